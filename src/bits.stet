@@ -1,0 +1,37 @@
+// A sequence of bits, packed 64 to a word with the earliest in the lowest place.
+
+pub type Bits {
+  pub readonly size: Size,
+  // There's always a word after the last bit's, so that `word_at` needs no special case.
+  words: List<u64>,
+} where words.size == size / 64 + 2
+
+pub fn Bits.zeros(size: Size) -> Bits { Bits { size, words: List.filled(size / 64 + 2, u64(0)) } }
+
+// Takes the first `size` bits of the words. Any others have to be 0.
+pub fn Bits.of_words(take words: List<u64>, size: Size) -> Bits {
+  require words.size == size.ceil_div(64)
+
+  words.grow_to(size / 64 + 2, 0)
+  Bits { size, words }
+}
+
+pub fn Bits.get(self, at: Int) -> Bool {
+  require 0 <= at < @size
+
+  (@words[at / 64] >> (at % 64)) & 1 == 1
+}
+
+pub fn Bits.flip(edit self, at: Int) {
+  require 0 <= at < @size
+
+  @words[at / 64] ^= u64(1) << (at % 64)
+}
+
+// Returns the 64 bits that begin at `at`, with zeros for those past the end.
+pub inline fn Bits.word_at(self, at: Int) -> u64 {
+  require 0 <= at < @size
+
+  // Two shifts, since a single one would be by 64 when `at` begins a word.
+  (@words[at / 64] >> (at % 64)) | ((@words[at / 64 + 1] <<% 1) <<% (63 - at % 64))
+}
