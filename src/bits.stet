@@ -35,3 +35,14 @@ pub inline fn Bits.word_at(self, at: Int) -> u64 {
   // Two shifts, since a single one would be by 64 when `at` begins a word.
   (@words[at / 64] >> (at % 64)) | ((@words[at / 64 + 1] <<% 1) <<% (63 - at % 64))
 }
+
+// Sets the bits from `start` up to `end` to 0.
+pub fn Bits.clear(edit self, start: Int, end: Int) {
+  require 0 <= start <= end <= @size
+
+  for index in start / 64..end.ceil_div(64) {
+    from_start = u64.max_value() <<% max(start - index * 64, 0)
+    before_end = u64.max_value() >> max(index * 64 + 64 - end, 0)
+    @words[index] &= ~(from_start & before_end)
+  }
+}

@@ -1,0 +1,46 @@
+// Where the frames of a recording lie.
+
+// The limit is only there to rule out overflow. A search of such a width would never finish.
+pub type Width = Int where 1 <= it <= 1 << 24
+
+// Frames begin at bit `offset` of the recording, and every `width` bits after that.
+pub data Framing { width: Width, offset: Size } where offset < width
+
+// The bits from `start` up to `end`.
+pub data Stretch { start: Size, end: Size } where start <= end
+
+// Consecutive frames, of which the first begins at bit `first`.
+pub data Run { first: Int, count: Int, width: Width }
+
+// Returns the frames whose first `reach` bits are all in the stretch.
+pub fn Stretch.frames(self, framing: Framing, reach: Size) -> Run {
+  claim result.width == framing.width and result.count >= 0
+  claim result.first % framing.width == framing.offset
+
+  // No frame reaches outside the stretch.
+  claim result.first >= @start
+  claim if result.count > 0 {
+    result.first + (result.count - 1) * framing.width + reach <= @end
+  }
+
+  // The frames before and after would, so none is left out.
+  claim result.first - framing.width < @start
+  claim result.first + result.count * framing.width + reach > @end
+
+  first = framing.offset + (@start - framing.offset).ceil_div(framing.width) * framing.width
+  room = @end - reach - first
+  Run { first, count: if room < 0 { 0 } else { room / framing.width + 1 }, width: framing.width }
+}
+
+pub fn Run.starts(self) -> List<Int> { List.filled_by(@count, index => @first + index * @width) }
+
+// Returns up to `count` of the frames, after the first `skipped`.
+pub fn Run.part(self, skipped: Int, count: Int) -> Run {
+  Run { first: @first + skipped * @width, count: min(count, @count - skipped), width: @width }
+}
+
+// Cuts the run into pieces that each fold into a matrix that's small enough to stay in the cache.
+pub fn Run.batches(self) -> List<Run> {
+  size = 4096
+  List.filled_by(@count.ceil_div(size), index => @part(index * size, size))
+}

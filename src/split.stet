@@ -1,0 +1,49 @@
+// Divides a recording into the bits that are searched and those that are held out to test what's
+// found. It's cut into stretches that take turns, and not into halves, so that both sides see the
+// whole range of anything that changes slowly, such as the high bits of a counter.
+import ./bits { Bits }
+import ./frames { Framing, Run, Stretch }
+
+// It's odd so that the stretches don't keep step with a counter in a recording of 2^n frames.
+pub const stretch_count = 15
+
+pub type Side = searched | held_out
+
+// One side of a recording. The other side's bits are erased, so its user can't learn from them.
+pub type Share { pub readonly bits: Bits, stretches: List<Stretch> }
+
+pub fn share(recording: Bits, side: Side) -> Share {
+  var bits = copy recording
+  for stretch in stretches(recording.size, if side is :searched { :held_out } else { :searched }) {
+    bits.clear(stretch.start, stretch.end)
+  }
+
+  Share { bits, stretches: stretches(recording.size, side) }
+}
+
+// Returns the frames whose first `reach` bits are all on this side.
+pub fn Share.frames(self, framing: Framing, reach: Size) -> List<Run> {
+  @stretches.map(stretch => stretch.frames(framing, reach))
+}
+
+// The number of bits in each stretch, except that the end of the recording may cut some short.
+pub fn stretch_size(size: Size) -> Size { size.ceil_div(stretch_count) }
+
+fn stretches(size: Size, side: Side) -> List<Stretch> {
+  first = if side is :searched { 0 } else { 1 }
+  List.filled_by((stretch_count - first).ceil_div(2), turn => nth_stretch(size, first + 2 * turn))
+}
+
+fn nth_stretch(size: Size, index: Int) -> Stretch {
+  require 0 <= index < stretch_count
+
+  step = stretch_size(size)
+  Stretch { start: min(index * step, size), end: min((index + 1) * step, size) }
+}
+
+// No bit lies in both a searched stretch and a held-out one.
+pub proof fn sides_never_overlap(size: Size) {
+  claim every a in stretches(size, :searched) {
+    every b in stretches(size, :held_out) { a.end <= b.start or b.end <= a.start }
+  }
+}
