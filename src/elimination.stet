@@ -44,7 +44,7 @@ type Reduction {
 fn Reduction.new(sample: Matrix, chosen: [Int]) -> Reduction {
   height = (chosen.size + spare_rows).ceil_div(64)
   row_count = min(height * 64, sample.row_count)
-  var rows = List.filled_by(height, w => u64.max_value() >> max(64 * (w + 1) - row_count, 0))
+  var rows = List.filled_by(height, w => matrix.row_mask(row_count, w))
   var planes = List.filled(height * chosen.size, u64(0)), minorities = List<Int>()
   for index, column in chosen {
     words = sample.column(column)[..height]

@@ -36,6 +36,11 @@ pub fn Matrix.column(self, index: Int) -> [u64] {
   @words[index * @height()..(index + 1) * @height()]
 }
 
+// The bits of a column's word `w` that stand for rows, and aren't padding.
+pub inline fn row_mask(row_count: Size, w: Int) -> u64 {
+  u64.max_value() >> max(64 * (w + 1) - row_count, 0)
+}
+
 pub simd fn count_ones(words: [u64]) -> Int { words.sum(word => word.count_ones()) }
 
 simd fn transpose(edit tile: [u64; 64]) {

@@ -1,0 +1,113 @@
+// Counts how often an equation holds, and decides whether that's enough to believe it.
+import parallel
+import ./equation { Equation }
+import ./frames { Framing }
+import ./matrix { Matrix }
+import ./split { Share }
+
+const parity_percent = 80
+const padding_percent = 95
+
+// By Hoeffding's inequality, chance gives a lead this large less than once in 10^10 tries.
+const standard_deviations = 7
+
+// A high pass count alone means little, since lopsided or silent bits pass almost any equation. So
+// each of an equation's bits is also watched. When it changes from one frame to the next, a real
+// parity rule makes up for the change, while unrelated bits do so at most half of the time.
+pub data Watch { changes: Size = 0, made_up: Size = 0 } where made_up <= changes
+
+pub data Tally { frames: Size = 0, passes: Size = 0, watches: List<Watch> }
+
+pub fn Tally.shows_parity(self) -> Bool {
+  claim result
+    == (5 * @passes >= 4 * @frames
+      and any watch in @watches { is_seven_sigma(watch.made_up, watch.changes) })
+
+  // Bits that hardly change are never evidence, however often they pass.
+  claim if result {
+    any watch in @watches { watch.made_up >= 25 and 2 * watch.made_up > watch.changes }
+  }
+
+  100 * @passes >= parity_percent * @frames
+    and @watches.any(watch => beats_chance(watch.made_up, watch.changes))
+}
+
+pub fn Tally.shows_padding(self) -> Bool {
+  claim result == (20 * @passes >= 19 * @frames and is_seven_sigma(@passes, @frames))
+
+  100 * @passes >= padding_percent * @frames and beats_chance(@passes, @frames)
+}
+
+spec fn is_seven_sigma(wins: Int, trials: Int) -> Bool {
+  losses = trials - wins
+  trials > 0 and wins > losses and (wins - losses) * (wins - losses) >= 49 * trials
+}
+
+fn beats_chance(wins: Size, trials: Size) -> Bool {
+  lead = i128(2 * wins - trials)
+  trials > 0
+    and lead > 0
+    and lead * lead >= standard_deviations * standard_deviations * i128(trials)
+}
+
+// Tries each equation on every frame that lies wholly in the share.
+pub fn tally_all(share: Share, framing: Framing, equations: [Equation]) -> List<Tally> {
+  batches = share.frames(framing, framing.width).flat_map(run => run.batches())
+  parallel.fold(
+    batches.size,
+    16,
+    equations.map(equation => Tally { watches: equation.bits.map(_ => Watch {}) }),
+    (edit totals, index) => {
+      rows = matrix.fold(share.bits, batches[index].starts(), framing.width)
+      for at, equation in equations { totals[at].add(tally(rows, equation)) }
+    },
+    (edit totals, take more) => {
+      for at, each_tally in more { totals[at].add(each_tally) }
+    },
+  )
+}
+
+fn Tally.add(edit self, other: Tally) {
+  @frames += other.frames
+  @passes += other.passes
+  for at, watch in other.watches {
+    Watch { changes, made_up } = @watches[at]
+    @watches[at] = Watch { changes: changes + watch.changes, made_up: made_up + watch.made_up }
+  }
+}
+
+pub fn tally(rows: Matrix, equation: Equation) -> Tally {
+  failed = failures(rows, equation)
+  Tally {
+    frames: rows.row_count,
+    passes: rows.row_count - matrix.count_ones(failed),
+    watches: equation.bits.map(bit => watch(rows.column(bit), failed, rows.row_count)),
+  }
+}
+
+// Returns a bit for each row, which is 1 where the equation fails.
+pub simd fn failures(rows: Matrix, equation: Equation) -> List<u64> {
+  var failed = List.filled(rows.height(), u64(0))
+  if equation.is_odd {
+    for w in 0..failed.size { failed[w] = matrix.row_mask(rows.row_count, w) }
+  }
+
+  for bit in equation.bits {
+    column = rows.column(bit)[..failed.size]
+    for w in 0..failed.size { failed[w] ^= column[w] }
+  }
+
+  failed
+}
+
+// Compares each row with the next, except across the end of a word.
+simd fn watch(column: [u64], failed: [u64], row_count: Size) -> Watch {
+  var changes = 0, made_up = 0
+  for w, word in column {
+    changed = (word ^ (word >> 1)) & (matrix.row_mask(row_count, w) >> 1)
+    changes += changed.count_ones()
+    made_up += (changed & ~(failed[w] ^ (failed[w] >> 1))).count_ones()
+  }
+
+  Watch { changes, made_up }
+}

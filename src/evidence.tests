@@ -1,0 +1,56 @@
+import random
+import ./samples
+
+fn held_out_tally(values: [Bool], framing: Framing, equation: Equation) -> Tally {
+  tally_all(split.share(samples.to_bits(values), :held_out), framing, [equation])[0]
+}
+
+fn expect_exact(values: [Bool], framing: Framing, equation: Equation) {
+  counted = held_out_tally(values, framing, equation)
+  expect (counted.passes, counted.frames)
+    == samples.count_by_hand(values, framing.width, framing.offset, equation.bits, equation.is_odd)
+}
+
+test "a pass count is the one that's counted by hand" (seed: u16, is_odd: Bool) {
+  var rng = random.new(seed)
+  width = rng.between(1, if rng.chance(0.5) { 5 } else { 150 })
+  bits = rng.sample(List.filled_by(width, bit => bit), rng.between(1, width)).sorted()
+  framing = Framing { width, offset: rng.below(width) }
+  expect_exact(samples.noise(seed, rng.below(6000)), framing, Equation { bits, is_odd })
+}
+
+test "a pass count is exact when a stretch takes several batches" {
+  equation = Equation { bits: [0, 1], is_odd: true }
+  expect_exact(samples.noise(1, 130_001), Framing { width: 2, offset: 1 }, equation)
+}
+
+test "a watch counts its bit's changes, and those that the other bits made up for" {
+  values = "00 11 10 00 11".bytes.filter(c => c != ' ').map(c => c == '1')
+  rows = matrix.fold(samples.to_bits(values), [0, 2, 4, 6, 8], 2)
+  watches = [Watch { changes: 3, made_up: 2 }, Watch { changes: 3, made_up: 2 }]
+  expect tally(rows, Equation { bits: [0, 1] }) == Tally { frames: 5, passes: 4, watches }
+}
+
+const pairs = Framing { width: 2, offset: 0 }
+
+test "a bit that's sent twice shows parity" {
+  values = samples.noise(1, 1000).flat_map(value => [value, value])
+  expect held_out_tally(values, pairs, Equation { bits: [0, 1] }).shows_parity()
+  expect not held_out_tally(values, pairs, Equation { bits: [0, 1], is_odd: true }).shows_parity()
+  expect not held_out_tally(values, pairs, Equation { bits: [0] }).shows_padding()
+}
+
+test "lopsided, constant and mostly silent bits pass often, but don't show parity" {
+  values = each(
+    samples.noise(1, 30_000, share_of_ones: 0.08),
+    samples.noise(1, 30_000, share_of_ones: 0.0),
+    List.filled(25_000, false) + samples.noise(1, 5000),
+  )
+  counted = held_out_tally(values, pairs, Equation { bits: [0, 1] })
+  expect 100 * counted.passes > 80 * counted.frames
+  expect not counted.shows_parity()
+}
+
+expect not Tally { frames: 48, passes: 48, watches: [] }.shows_padding()
+expect Tally { frames: 49, passes: 49, watches: [] }.shows_padding()
+expect not Tally { watches: [Watch {}] }.shows_parity()
