@@ -38,3 +38,66 @@ pub fn count_by_hand(
 
   (passes, frames)
 }
+
+// A transmitter. Each frame is `sync`, then the codewords, then `tail`. A codeword is its data
+// bits, and then for each rule, the sum of the data bits that it lists.
+pub data Beacon {
+  data_size: Int = 4,
+  rules: List<List<Int>> = [[0, 1, 2], [0, 1, 3], [0, 2, 3]],  // The (7,4) Hamming code.
+  codewords: Int = 1,
+  is_interleaved: Bool = false,
+  sync: Text = "",
+  tail: Text = "",
+  offset: Int = 0,  // The recording begins with this many bits from the end of a frame.
+}
+
+pub fn Beacon.block_size(self) -> Int { @data_size + @rules.size }
+
+pub fn Beacon.width(self) -> Int { @sync.size + @codewords * @block_size() + @tail.size }
+
+// Where a codeword's bit is in the frame.
+pub fn Beacon.position(self, codeword: Int, bit: Int) -> Int {
+  @sync.size
+    + if @is_interleaved { bit * @codewords + codeword } else { codeword * @block_size() + bit }
+}
+
+// The bits of each parity equation, as positions in the frame.
+pub fn Beacon.equations(self) -> Set<List<Int>> {
+  var equations = Set<List<Int>>()
+  for codeword in 0..@codewords {
+    for index, rule in @rules {
+      equations.add((rule + [@data_size + index]).map(bit => @position(codeword, bit)))
+    }
+  }
+
+  equations
+}
+
+pub fn Beacon.send(self, payload: [Bool]) -> List<Bool> {
+  var values = noise(0, @offset)
+  for message in payload.chunks(@data_size * @codewords) {
+    var frame =
+      from_digits(@sync) + List.filled(@codewords * @block_size(), false) + from_digits(@tail)
+    for codeword in 0..@codewords {
+      part = message[codeword * @data_size..][..@data_size]
+      parity = @rules.map(rule => rule.count(bit => part[bit]) % 2 == 1)
+      for bit, value in part + parity { frame[@position(codeword, bit)] = value }
+    }
+
+    values.append(frame)
+  }
+
+  values
+}
+
+pub fn Beacon.record(self, seed: Int, frame_count: Int) -> List<Bool> {
+  @send(noise(seed, frame_count * @data_size * @codewords))
+}
+
+pub fn from_digits(digits: Str) -> List<Bool> { digits.bytes.map(digit => digit == '1') }
+
+// Flips each bit with the given probability.
+pub fn damage(values: [Bool], seed: Int, error_rate: F64) -> List<Bool> {
+  errors = noise(-1 - seed, values.size, error_rate)
+  List.filled_by(values.size, at => values[at] != errors[at])
+}

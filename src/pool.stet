@@ -1,0 +1,97 @@
+// The searched frames on which one width is tried, and the hunt for equations among them.
+import random
+import ./basis { Basis }
+import ./bits { Bits }
+import ./elimination
+import ./equation { Equation }
+import ./evidence { Tally }
+import ./frames { Framing, Run, Width }
+import ./matrix { Matrix }
+import ./split { Share }
+
+// This many frames measure a pass rate to within about 1%, so more would only take longer.
+const ample_frames = 4096
+
+// Frames are taken in runs, because evidence comes from comparing each frame with the next.
+const run_size = 64
+
+// Nothing is known yet about alignment, so these frames begin at multiples of the width, and each
+// row covers two of them. That shows any equation whole, wherever it begins.
+pub type Pool { pub readonly width: Width, starts: List<Int>, pub readonly rows: Matrix }
+
+// Whether there are enough frames to eliminate on a window that's two frames wide.
+pub fn can_search(share: Share, width: Width) -> Bool {
+  usable_frames(share, width).sum(run => run.count) >= 2 * width + elimination.spare_rows
+}
+
+// A window may begin anywhere in the first frame, so it can reach into the third.
+fn usable_frames(share: Share, width: Width) -> List<Run> {
+  share.frames(Framing { width, offset: 0 }, 3 * width)
+}
+
+pub fn Pool.new(share: Share, width: Width) -> Pool {
+  require can_search(share, width)
+
+  runs = usable_frames(share, width)
+  step = run_size * max(runs.sum(run => run.count) / max(ample_frames, 4 * width), 1)
+  var starts = List<Int>()
+  for run in runs {
+    for skipped in 0..run.count by step { starts.append(run.part(skipped, run_size).starts()) }
+  }
+
+  Pool { width, starts, rows: matrix.fold(share.bits, starts, 2 * width) }
+}
+
+pub fn Pool.tally(self, equation: Equation) -> Tally { evidence.tally(@rows, equation) }
+
+pub fn Pool.failure_count(self, equation: Equation) -> Int {
+  matrix.count_ones(evidence.failures(@rows, equation))
+}
+
+// Returns the equation on these bits, odd or even, that holds more often.
+fn Pool.fit(self, bits: [Int]) -> Equation {
+  even = Equation { bits }.shifted(bits[0].floor_mod(@width) - bits[0])
+  Equation { ..even, is_odd: 2 * @failure_count(even) > @rows.row_count }
+}
+
+// Returns the value of each bit of a frame, or none for those that aren't constant.
+pub fn Pool.constants(self) -> List<Bool?> {
+  List.filled_by(@width, bit => {
+    equation = @fit([bit])
+    if @tally(equation).shows_padding() { equation.is_odd } else { none }
+  })
+}
+
+// Eliminates on separate random samples of the frames, since noise can hide an equation in any one
+// of them, and keeps the equations that hold throughout the pool. `bits` are the pool's own.
+pub fn Pool.hunt(self, bits: Bits, sample_count: Int) -> Basis {
+  constants = @constants()
+  var known = Basis.new(@width), starts = copy @starts
+  var rng = random.new(@width)  // The seed is fixed, so a recording always gets the same report.
+  for sample in 0..sample_count {
+    // Only a window of two frames is sure to hold all of a long codeword, but it costs eight times
+    // as much as a window of one.
+    size = if sample % 4 == 0 { 2 * @width } else { @width }
+    shift = rng.below(@width)
+
+    // Leaving out bits that are already explained leaves fewer pivots for noise to strike.
+    chosen = List.filled_by(size, column => column).filter(column => {
+      constants[(shift + column) % @width] is none and not known.determines(shift, shift + column)
+    })
+
+    row_count = min((chosen.size + elimination.spare_rows).round_up(64), starts.size)
+    for row in 0..row_count { starts.swap(row, row + rng.below(starts.size - row)) }
+    window = matrix.fold(bits, starts[..row_count].map(start => start + shift), size)
+    for columns in elimination.dependencies(window, chosen) {
+      @consider(columns.map(column => shift + column), edit known)
+    }
+  }
+
+  known
+}
+
+fn Pool.consider(self, bits: [Int], edit known: Basis) {
+  if (Equation { bits }).span() > @width { return }
+  equation = @fit(bits)
+  if @tally(equation).shows_parity() { known.add(equation) }
+}
