@@ -68,6 +68,10 @@ pub fn Basis.determines(self, start: Int, position: Int) -> Bool {
   @ending_at(position) is some(equation) and position - equation.span() + 1 >= start
 }
 
+pub fn Basis.has_end_before(self, offset: Int) -> Bool {
+  @ending_at(offset + @width - 1) is not none
+}
+
 // For each offset at which a frame could begin, counts the equations that would be cut in two.
 pub fn Basis.crossings(self) -> List<Int> {
   var counts = List.filled(@width, 0)

@@ -1,0 +1,85 @@
+// The best account of the searched bits at one width. It hasn't yet met the held-out bits.
+import ./equation { Equation }
+import ./frames { Framing, Width }
+import ./pool { Pool }
+import ./split { Share }
+
+// A shorter pattern than this is likelier to be start and stop bits than a sync word.
+const shortest_sync = 7
+
+// An equation, with how many bits of a frame it's worth: 1 if it never fails, and less if it does.
+pub data Finding { equation: Equation, worth: F64 }
+
+pub data Candidate {
+  framing: Framing,
+  offsets: List<Int>,  // Every offset that fits the equations as well as the framing's does.
+  is_seamless: Bool,   // Whether each possible cut between frames goes through an equation.
+  parity: List<Finding>,
+  padding: List<Finding>,
+}
+
+// The share of the recording's bits that this candidate shows to be redundant.
+pub fn Candidate.score(self) -> F64 {
+  (@parity + @padding).sum(finding => finding.worth) / F64(@framing.width)
+}
+
+pub fn examine(share: Share, width: Width, sample_count: Int) -> Candidate {
+  frames = Pool.new(share, width)
+  known = frames.hunt(share.bits, sample_count)
+  constants = frames.constants()
+  crossings = known.crossings()
+  fewest = crossings.min() else panic("a frame has at least one bit")
+  offsets = List.filled_by(width, offset => offset).filter(offset => crossings[offset] == fewest)
+  offset = offsets.max_by(offset => {
+    (
+      sync_size(constants, offset),
+      padding_before(constants, offset),
+      known.has_end_before(offset),
+      -offset,
+    )
+  }) else panic("some offset has the fewest crossings")
+
+  parity = known.within_frame(offset)
+    .filter(equation => { frames.tally(equation.shifted(offset)).shows_parity() })
+
+  var padding = List<Equation>()
+  for bit in 0..width {
+    if constants[(offset + bit) % width] is some(is_odd) {
+      padding.push(Equation { bits: [bit], is_odd })
+    }
+  }
+
+  Candidate {
+    framing: Framing { width, offset },
+    offsets,
+    is_seamless: fewest > 0,
+    parity: parity.map(equation => weigh(frames, offset, equation)),
+    padding: padding.map(equation => weigh(frames, offset, equation)),
+  }
+}
+
+fn weigh(frames: Pool, offset: Int, equation: Equation) -> Finding {
+  rate = F64(frames.failure_count(equation.shifted(offset))) / F64(frames.rows.row_count)
+  entropy = if rate == 0.0 { 0.0 } else { -rate * rate.log2() - (1.0 - rate) * (1.0 - rate).log2() }
+  Finding { equation, worth: 1.0 - entropy }
+}
+
+// Counts the constant bits from `offset` on if they look like a sync word, and otherwise returns 0.
+fn sync_size(constants: [Bool?], offset: Int) -> Int {
+  run = constant_run(constants, offset, 1)
+  if run.size >= shortest_sync and run.has(true) and run.has(false) { run.size } else { 0 }
+}
+
+fn padding_before(constants: [Bool?], offset: Int) -> Int {
+  constant_run(constants, offset - 1, -1).size
+}
+
+// Returns the constants that are met, going around the frame from `start`, before any other bit.
+fn constant_run(constants: [Bool?], start: Int, step: Int) -> List<Bool> {
+  var run = List<Bool>()
+  for taken in 0..constants.size {
+    run.push(constants[(start + taken * step).floor_mod(constants.size)] else break)
+  }
+
+  run
+}

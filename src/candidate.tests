@@ -1,0 +1,38 @@
+import ./samples { Beacon }
+
+fn examine_values(values: [Bool], width: Width) -> Candidate {
+  examine(split.share(samples.to_bits(values), :searched), width, 32)
+}
+
+fn examine_beacon(beacon: Beacon) -> Candidate {
+  examine_values(beacon.record(1, 600), beacon.width())
+}
+
+test "interleaved codewords allow just one alignment" {
+  offset = each(0, 1, 13, 20)
+  found = examine_beacon(Beacon { codewords: 3, is_interleaved: true, offset })
+  expect found.framing.offset == offset and found.offsets == [offset]
+  expect found.parity.size == 9 and found.padding.is_empty() and not found.is_seamless
+  expect found.score() == 9.0 / 21.0
+}
+
+test "a frame begins with its sync word, though other cuts fit the equations too" {
+  found = examine_beacon(Beacon { sync: "1110010", codewords: 2, offset: 10 })
+  expect found.framing.offset == 10
+  expect found.offsets == [3, 10, 11, 12, 13, 14, 15, 16, 17]
+  expect found.padding.map(finding => finding.equation.is_odd) == samples.from_digits("1110010")
+}
+
+test "plain padding ends a frame" {
+  expect examine_beacon(Beacon { tail: each("0", "10", "00000000"), offset: 5 }).framing.offset == 5
+}
+
+test "with no padding, a frame ends with a parity bit" {
+  expect examine_beacon(Beacon { data_size: 6, rules: [[3, 4, 5]], offset: 4 }).framing.offset == 4
+}
+
+test "a width that's a multiple of the right one scores no more, and noise lowers a score" {
+  values = Beacon {}.record(1, 2000)
+  expect examine_values(values, 14).score() == examine_values(values, 7).score()
+  expect 0.3 < examine_values(samples.damage(values, 1, 0.01), 7).score() < 0.36
+}
