@@ -1,0 +1,83 @@
+// Turns a frame's parity equations into codewords.
+import ./equation { Equation }
+
+// Bits that equations tie to one another, and to no other bits of the frame. Both lists hold
+// positions in the frame.
+pub data Codeword { bits: List<Int>, equations: List<Equation> }
+
+// Returns equations with the same solutions, in a form that doesn't depend on how they were found.
+// Each ends on a parity bit of its own, and they're in the order of those bits.
+pub fn simplify(equations: [Equation]) -> List<Equation> {
+  var rows = systematic(equations)
+  for index in 0..rows.size { rows[index] = lighten(rows[index], rows[..index]) }
+  rows
+}
+
+// Returns the reduced echelon form, in which no equation has the last bit of another.
+fn systematic(equations: [Equation]) -> List<Equation> {
+  var rows = List<Equation>()
+  for equation in equations {
+    var reduced = copy equation
+    for row in rows {
+      if reduced.bits.has(row.last()) { reduced = reduced.plus(row) }
+    }
+
+    parity_bit = reduced.bits.last() else continue
+    for edit row in rows {
+      if row.bits.has(parity_bit) { row = row.plus(reduced) }
+    }
+
+    rows.push(reduced)
+  }
+
+  rows.sorted_by(row => row.last())
+}
+
+// Adds other equations for as long as that leaves fewer bits, which noise then strikes less often.
+fn lighten(equation: Equation, others: [Equation]) -> Equation {
+  var lightest = copy equation
+  loop {
+    weight = lightest.bits.size
+    for other in others {
+      sum = lightest.plus(other)
+      if sum.bits.size < lightest.bits.size { lightest = sum }
+    }
+
+    if lightest.bits.size == weight { return lightest }
+  }
+}
+
+// Groups equations that share bits. The codewords are in the order of their first bits.
+pub fn codewords(equations: [Equation]) -> List<Codeword> {
+  var groups = List<Codeword>()
+  for equation in equations {
+    touched = Set.of(equation.bits)
+    var joined = Codeword { bits: equation.bits, equations: [equation] }, apart = List<Codeword>()
+    for group in take groups {
+      if group.bits.any(bit => touched.has(bit)) {
+        joined.bits.extend(group.bits)
+        joined.equations.extend(group.equations)
+      } else {
+        apart.push(group)
+      }
+    }
+
+    joined.bits.sort()
+    joined.bits.dedup()
+    joined.equations.sort_by(row => row.last())
+    groups = apart + [joined]
+  }
+
+  groups.sorted_by(group => group.bits[0])
+}
+
+pub fn Codeword.data_size(self) -> Int { @bits.size - @equations.size }
+
+// The most codewords that are under way at once. It's 1 if they aren't interleaved.
+pub fn interleaving_depth(words: [Codeword]) -> Int {
+  depths = words.map(word => {
+    words.count(other => other.bits[0] <= word.bits[0] <= other.bits[other.bits.size - 1])
+  })
+
+  depths.max() else 0
+}
