@@ -1,0 +1,93 @@
+import random
+import ./frames { Framing }
+import ./samples { Beacon }
+import ./verdict { Frame }
+
+fn verdict_of(values: [Bool]) -> Verdict {
+  analyze(samples.to_bits(values), Plan { max_width: 64, samples: 8 }).verdict
+}
+
+fn frame_of(values: [Bool]) -> Frame {
+  :framed(frame) = verdict_of(values) else panic("no frame was found")
+  frame
+}
+
+fn parity_bits(frame: Frame) -> Set<List<Int>> {
+  Set.of(frame.parity.map(one => one.equation.bits))
+}
+
+// Takes the searched bits from one recording, and the held-out bits from another.
+fn splice(searched: [Bool], held_out: [Bool]) -> List<Bool> {
+  stretch = (searched.size + 14) / 15
+  List.filled_by(searched.size, at => if at / stretch % 2 == 0 {
+    searched[at]
+  } else {
+    held_out[at]
+  })
+}
+
+test "a beacon under light noise is described exactly, with exact counts" (seed: u16) {
+  var rng = random.new(seed)
+  var beacon = Beacon {
+    codewords: rng.between(2, 5),
+    is_interleaved: rng.chance(0.5),
+    sync: "11100010010",
+  }
+
+  beacon.offset = rng.below(beacon.width())
+  values = samples.damage(beacon.record(seed, 800), seed, 0.005)
+
+  frame = frame_of(values)
+  expect frame.framing == Framing { width: beacon.width(), offset: beacon.offset }
+  expect parity_bits(frame) == beacon.equations()
+  expect frame.padding.map(one => one.equation.is_odd) == samples.from_digits(beacon.sync)
+  for one in frame.parity + frame.padding {
+    expect (one.tally.passes, one.tally.frames) == samples.count_by_hand(
+      values,
+      beacon.width(),
+      beacon.offset,
+      one.equation.bits,
+      one.equation.is_odd,
+    )
+  }
+}
+
+test "a code on only one side of the split isn't reported" {
+  coded = Beacon {}.record(1, 2000)
+  plain = samples.noise(2, coded.size)
+  expect verdict_of(splice(coded, plain)) is :nothing
+  expect verdict_of(splice(plain, coded)) is :nothing
+}
+
+test "an equation that fails on the held-out bits is dropped, and the rest are kept" {
+  other = Beacon { rules: [[0, 1, 2], [0, 1, 3], [1, 2, 3]] }
+  frame = frame_of(splice(Beacon {}.record(1, 2000), other.record(2, 2000)))
+  expect parity_bits(frame) == Set.of<List<Int>>([[0, 1, 2, 4], [0, 1, 3, 5]])
+  expect frame.dropped == 1
+}
+
+test "noise has no code, however lopsided or silent it is" (seed: u16, percent: u8, silence: u8) {
+  ones = F64(Int(percent) % 101) / 100.0
+  values = samples.noise(seed, 8000, ones) + List.filled(100 * Int(silence), false)
+  expect not verdict_of(values).has_code()
+}
+
+test "a repeating pattern is padding, and not parity" {
+  frame = frame_of(samples.from_digits("1100101".repeat(1000)))
+  expect frame.framing.width == 7 and frame.padding.size == 7 and frame.parity.is_empty()
+}
+
+test "a fixed scrambling pattern makes some equations odd" {
+  values = Beacon {}.record(1, 1000)
+  frame = frame_of(List.filled_by(values.size, at => values[at] != (at % 7 == 1)))
+  expect frame.parity.map(one => one.equation.is_odd) == [true, true, false]
+}
+
+test "a convolutional code isn't given a block length" {
+  message = samples.noise(1, 10_000)
+  values = List.filled_by(message.size - 2, at => {
+    [(message[at] != message[at + 1]) != message[at + 2], message[at] != message[at + 2]]
+  })
+
+  expect verdict_of(values.flat_map(pair => pair)) is :unframed
+}
