@@ -2,19 +2,27 @@
 import cli
 import io
 import system
+import ./analysis
+import ./frames { Width }
 import ./recording { Format, NotABit }
+import ./report
+import ./search { Plan, SampleCount }
 
 // Finds the block length, parity rules and interleaving in a recording of bits.
 data Options {
-  file: cli.FileOrDash,    // the recording, or - for standard input
-  format: Format = :text,  // text is 0s and 1s, and packed is 8 bits a byte, highest first
-}
+  file: cli.FileOrDash,       // the recording, or - for standard input
+  format: Format = :text,     // text is 0s and 1s, and packed is 8 bits a byte, highest first
+  min_width: Width = 1,       // the narrowest frame to try, in bits
+  max_width: Width = 512,     // the widest frame to try, in bits
+  samples: SampleCount = 32,  // samples for each width: more take longer, but bear more noise
+} where min_width <= max_width, "--min-width is above --max-width"
 
 Options is cli.Cli { file as "FILE", format as "-f --format" }
 
 type Failure = bad_input(Text) | write_failed(Text)
 
-fn run(options: Options) {
+// Returns whether a code was found.
+fn run(options: Options) -> Bool {
   bytes = io.reader_or_stdin(options.file.path()).read_all() catch e {
     fail Failure.bad_input("{e}")
   }
@@ -25,7 +33,15 @@ fn run(options: Options) {
     )
   }
 
-  print("Read {bits.size} bits.\n")
+  plan = Plan {
+    min_width: options.min_width,
+    max_width: options.max_width,
+    samples: options.samples,
+  }
+
+  found = analysis.analyze(bits, plan)
+  print(report.describe(found))
+  found.verdict.has_code()
 }
 
 fn print(text: Str) {
@@ -40,12 +56,12 @@ fn report_error(exit_code: u8, message: Str) -> u8 {
 
 fn main() -> u8 {
   options = cli.read<Options>("beacon") catch e { return cli.report(e) }
-  run(options) catch failure {
+  has_code = run(options) catch failure {
     return match failure {
       :bad_input(message) => report_error(2, message)
       :write_failed(message) => report_error(3, message)
     }
   }
 
-  0
+  if has_code { 0 } else { 1 }
 }

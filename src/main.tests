@@ -1,14 +1,86 @@
 // These tests run the real main on a simulated machine.
 import server/scenarios { CommandResult, run_command, write_file }
+import ./samples { Beacon }
 
 fn with_tool(scene: fn()) { scenarios.run(main, autostart: false, scene) }
 
-test "a recording comes from a file or from standard input" with scenarios {
+const beacon = Beacon { sync: "1110010", codewords: 2, is_interleaved: true, offset: 5 }
+
+test "a code is reported in full" with scenarios {
+  var values = beacon.record(1, 600)
+  values[5 + 50 * 21 + 2] = not values[5 + 50 * 21 + 2]  // These two frames are held out.
+  values[5 + 51 * 21 + 9] = not values[5 + 51 * 21 + 9]
+  values[5 + 90 * 21 + 9] = not values[5 + 90 * 21 + 9]  // This one is searched.
   with_tool(() => {
-    write_file("in", "01 1\n")
-    expect run_command("in") == CommandResult { stdout: "Read 3 bits.\n" }
-    expect run_command("- -f packed", input: "ab") == CommandResult { stdout: "Read 16 bits.\n" }
+    write_file("in", samples.to_digits(values))
+    expect run_command("in --max-width 30") == CommandResult {
+      stdout: """
+        Recording  12,605 bits
+        Widths     1-30
+        Held out   bits 841-1681, and every second stretch of 841 after them
+        Frame      21 bits, and the first whole one begins at bit 5
+                   (beginning at any of 5-12 would fit as well)
+        Code       2 codewords of 7 bits (4 data, 3 parity)
+        Interleave depth 2
+
+        Parity, with the held-out frames that pass (b0 is a frame's first bit, + is XOR)
+          Codeword 1: bits 7-19 in steps of 2
+            273/274  b15 = b7 + b9 + b11
+            273/274  b17 = b7 + b9 + b13
+            274/274  b19 = b7 + b11 + b13
+          Codeword 2: bits 8-20 in steps of 2
+            274/274  b16 = b8 + b10 + b12
+            274/274  b18 = b8 + b10 + b14
+            274/274  b20 = b8 + b12 + b14
+
+        Constant padding, with the held-out frames that pass for each run's worst bit
+            273/274  bits 0-6 = 1110010
+
+        """,
+    }
   })
+
+  expect samples.count_by_hand(values, 21, 5, [7, 9, 11, 15], false) == (273, 274)
+}
+
+test "padding alone is reported, but isn't a code" with scenarios {
+  values = Beacon { rules: [], tail: "0" }.record(1, 600)
+  with_tool(() => {
+    expect run_command("-", input: samples.to_digits(values)) == CommandResult {
+      exit_code: 1,
+      stdout: """
+        Recording  3,000 bits
+        Widths     1-14
+        Held out   bits 200-399, and every second stretch of 200 after them
+        Frame      5 bits, and the first whole one begins at bit 0
+                   (beginning at any of 0-4 would fit as well)
+        Unchecked  frame bits 0-3
+
+        Constant padding, with the held-out frames that pass for each run's worst bit
+            280/280  bit 4 = 0
+
+        No code found. No parity equation cleared the evidence threshold.
+
+        """,
+    }
+  })
+}
+
+test "noise, and a recording that's too short, have no code" with scenarios {
+  with_tool(() => {
+    noise = run_command("-", input: samples.to_digits(samples.noise(1, 3000)))
+    expect noise.exit_code == 1
+    expect noise.stdout.ends_with("\nNo code found. No equation cleared the evidence threshold.\n")
+    expect run_command("- -f packed", input: "ab") == CommandResult {
+      exit_code: 1,
+      stdout: "Recording  16 bits\n\nNo code found. The recording is too short to search.\n",
+    }
+  })
+}
+
+test "widths and sample counts that make no sense are refused" with scenarios {
+  options = each("--min-width 0", "--min-width 9 --max-width 8", "--samples 0")
+  with_tool(() => { expect run_command("- {options}").exit_code == 2 })
 }
 
 test "input that can't be read is refused with exit code 2" with scenarios {

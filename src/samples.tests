@@ -96,6 +96,8 @@ pub fn Beacon.record(self, seed: Int, frame_count: Int) -> List<Bool> {
 
 pub fn from_digits(digits: Str) -> List<Bool> { digits.bytes.map(digit => digit == '1') }
 
+pub fn to_digits(values: [Bool]) -> Text { values.map(value => "{Int(value)}").join("") }
+
 // Flips each bit with the given probability.
 pub fn damage(values: [Bool], seed: Int, error_rate: F64) -> List<Bool> {
   errors = noise(-1 - seed, values.size, error_rate)

@@ -7,7 +7,7 @@ import ./split { Share }
 
 pub type SampleCount = Int where 1 <= it <= 1 << 32
 
-pub data Plan { min_width: Width = 1, max_width: Width = 512, samples: SampleCount = 32 }
+pub data Plan { min_width: Width = 1, max_width: Width, samples: SampleCount }
 
 // The few widths that come out of the first round get this many times the samples.
 const second_round_factor = 32

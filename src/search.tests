@@ -26,6 +26,6 @@ expect framing_of(List.filled(5000, true)) == Framing { width: 1, offset: 0 }
 
 test "the widths stop where the plan or the recording does" {
   share = searched(samples.noise(1, 1500))
-  expect widths(share, Plan { min_width: 2, max_width: 4 }) == [2, 3, 4]
-  expect widths(share, Plan { min_width: 6 }) == [6, 7, 8]
+  expect widths(share, Plan { min_width: 2, max_width: 4, samples: 1 }) == [2, 3, 4]
+  expect widths(share, Plan { min_width: 6, max_width: 99, samples: 1 }) == [6, 7, 8]
 }

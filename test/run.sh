@@ -19,8 +19,8 @@ expect_text() {
 }
 
 printf '0110\n' > in
-expect_exit 0 "$PROGRAM" in
-expect_text out 'Read 4 bits'
+expect_exit 1 "$PROGRAM" in
+expect_text out 'No code found'
 
 expect_exit 2 "$PROGRAM" missing
 expect_text err 'no such file or folder'
