@@ -1,0 +1,84 @@
+// Locates isolated errors, by which of a codeword's equations fail.
+import parallel
+import ./bits { Bits }
+import ./code { Codeword }
+import ./evidence
+import ./frames { Framing, Run, Stretch }
+import ./matrix
+
+pub data Repairs {
+  flips: List<Int> = [],  // The wrong bits' positions in the recording, in rising order.
+  unresolved: Int = 0,    // How many codewords fail an equation, with no one bit to blame.
+}
+
+// Looks at every whole frame of the recording, on both sides of the split.
+pub fn locate_errors(recording: Bits, framing: Framing, words: [Codeword]) -> Repairs {
+  signatures = words.map(word => signatures_of(word))
+  batches = Stretch { start: 0, end: recording.size }.frames(framing, framing.width).batches()
+  var all = Repairs {}
+  for part in parallel.map(batches, batch => locate_in_batch(recording, batch, words, signatures)) {
+    all.flips.extend(part.flips)
+    all.unresolved += part.unresolved
+  }
+
+  all
+}
+
+// Says, for each equation of a codeword, whether it fails.
+type Signature = List<Bool>
+
+// For each of the codeword's bits, the signature that an error in just that bit leaves.
+fn signatures_of(word: Codeword) -> List<Signature> {
+  word.bits.map(bit => word.equations.map(equation => equation.bits.has(bit)))
+}
+
+fn locate_in_batch(
+  recording: Bits,
+  batch: Run,
+  words: [Codeword],
+  signatures: [List<Signature>],
+) -> Repairs {
+  starts = batch.starts()
+  rows = matrix.fold(recording, starts, batch.width)
+  var repairs = Repairs {}
+  for index, word in words {
+    failures = word.equations.map(equation => evidence.failures(rows, equation))
+    for w in 0..rows.height() {
+      var damaged = u64(0)
+      for failed in failures { damaged |= failed[w] }
+      while damaged != 0 {
+        place = damaged.trailing_zeros()
+        damaged &= damaged - 1
+        seen = failures.map(failed => (failed[w] >> place) & 1 == 1)
+        match culprit(signatures[index], seen) {
+          some(bit) => repairs.flips.push(starts[64 * w + place] + word.bits[bit])
+          none => repairs.unresolved += 1
+        }
+      }
+    }
+  }
+
+  repairs.flips.sort()
+  repairs
+}
+
+// Returns the one bit whose signature was seen, or none if there are several or none.
+fn culprit(signatures: [Signature], seen: Signature) -> Int? {
+  claim if result is some(bit) { 0 <= bit < signatures.size and signatures[bit] == seen }
+
+  // If the failures could come from an error in some bit, no other bit is ever blamed.
+  claim every wrong in 0..signatures.size {
+    if signatures[wrong] == seen { result is none or result == wrong }
+  }
+
+  // It only gives up on such a bit if another would explain the failures as well.
+  claim every wrong in 0..signatures.size {
+    if signatures[wrong] == seen and result is none {
+      any other in 0..signatures.size { other != wrong and signatures[other] == seen }
+    }
+  }
+
+  first = try signatures.find_where(signature => signature == seen)
+  last = try signatures.find_last_where(signature => signature == seen)
+  if first == last { first } else { none }
+}

@@ -1,0 +1,61 @@
+import random
+import ./equation { Equation }
+import ./samples { Beacon }
+
+fn locate(beacon: Beacon, values: [Bool]) -> Repairs {
+  words = code.codewords(beacon.equations().keys().map(bits => Equation { bits }))
+  framing = Framing { width: beacon.width(), offset: beacon.offset }
+  locate_errors(samples.to_bits(values), framing, words)
+}
+
+fn flipped(take values: List<Bool>, positions: [Int]) -> List<Bool> {
+  for at in positions { values[at] = not values[at] }
+  values
+}
+
+test "with any code, only wrong bits are flipped when no codeword has two" (seed: u16) {
+  var rng = random.new(seed), rules = List<List<Int>>()
+  data_size = rng.between(1, 6)
+  for _ in 0..rng.between(1, 5) {
+    rules.push(
+      rng.sample(List.filled_by(data_size, bit => bit), rng.between(1, data_size)).sorted()
+    )
+  }
+
+  beacon = Beacon { data_size, rules, codewords: 3, is_interleaved: rng.chance(0.5), offset: 2 }
+  var errors = List<Int>()
+  for frame in 0..70 {
+    for codeword in 0..3 {
+      at = 2 + frame * beacon.width() + beacon.position(codeword, rng.below(beacon.block_size()))
+      if rng.chance(0.3) { errors.push(at) }
+    }
+  }
+
+  clean = beacon.record(seed, 70)
+  expect locate(beacon, clean) == Repairs {}
+  expect locate(beacon, flipped(clean, errors)).flips.all(at => errors.has(at))
+}
+
+test "every single error in a Hamming code is located, from the first frame to the last" {
+  beacon = Beacon { offset: 3 }
+  errors = List.filled_by(9000, frame => 3 + 7 * frame + frame % 7)
+  expect locate(beacon, flipped(beacon.record(1, 9000), errors)) == Repairs { flips: errors }
+}
+
+test "interleaving spreads a burst into errors that can be located" {
+  beacon = Beacon { codewords: 4, is_interleaved: true }
+  burst = [34, 35, 36, 37]
+  expect locate(beacon, flipped(beacon.record(1, 3), burst)) == Repairs { flips: burst }
+}
+
+test "a lone parity bit shows an error, but can't locate it" {
+  beacon = Beacon { rules: [[0, 1, 2, 3]] }
+  expect locate(beacon, flipped(beacon.record(1, 3), [6])) == Repairs { unresolved: 1 }
+}
+
+test "two errors in an extended Hamming codeword are left alone" {
+  beacon = Beacon { rules: [[0, 1, 2], [0, 1, 3], [0, 2, 3], [1, 2, 3]] }
+  first = each(0..8)
+  second = (first + each(1..8)) % 8
+  expect locate(beacon, flipped(beacon.record(1, 1), [first, second])) == Repairs { unresolved: 1 }
+}
