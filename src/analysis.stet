@@ -1,10 +1,12 @@
-// The whole analysis of a recording: search one side, and test the result on the other.
+// The whole analysis of a recording: search one side, test the result on the other, and use
+// what's left to locate errors.
 import ./bits { Bits }
+import ./mend { Repairs }
 import ./search { Plan }
 import ./split
 import ./verdict { Verdict }
 
-pub data Analysis { size: Size, widths: List<Int>, verdict: Verdict }
+pub data Analysis { size: Size, widths: List<Int>, verdict: Verdict, repairs: Repairs }
 
 pub fn analyze(recording: Bits, plan: Plan) -> Analysis {
   searched = split.share(recording, :searched)
@@ -14,5 +16,11 @@ pub fn analyze(recording: Bits, plan: Plan) -> Analysis {
     none => Verdict.nothing
   }
 
-  Analysis { size: recording.size, widths, verdict: outcome }
+  repairs = if outcome is :framed(frame) and outcome.has_code() {
+    mend.locate_errors(recording, frame.framing, frame.codewords())
+  } else {
+    Repairs {}
+  }
+
+  Analysis { size: recording.size, widths, verdict: outcome, repairs }
 }

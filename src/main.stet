@@ -12,18 +12,24 @@ import ./search { Plan, SampleCount }
 data Options {
   file: cli.FileOrDash,       // the recording, or - for standard input
   format: Format = :text,     // text is 0s and 1s, and packed is 8 bits a byte, highest first
+  mended: cli.File?,          // save a mended copy of the recording as this new file
   min_width: Width = 1,       // the narrowest frame to try, in bits
   max_width: Width = 512,     // the widest frame to try, in bits
   samples: SampleCount = 32,  // samples for each width: more take longer, but bear more noise
 } where min_width <= max_width, "--min-width is above --max-width"
 
-Options is cli.Cli { file as "FILE", format as "-f --format" }
+Options is cli.Cli {
+  file as "FILE", format as "-f --format", mended as "-o --mended NEW_FILE"
+}
 
 type Failure = bad_input(Text) | write_failed(Text)
 
 // Returns whether a code was found.
 fn run(options: Options) -> Bool {
-  bytes = io.reader_or_stdin(options.file.path()).read_all() catch e {
+  // The only way that it writes a file is one that can't replace another, such as the recording.
+  claim never uses files except [io.reader_or_stdin, io.Reader.read_all, io.save_new]
+
+  var bytes = io.reader_or_stdin(options.file.path()).read_all() catch e {
     fail Failure.bad_input("{e}")
   }
 
@@ -40,8 +46,16 @@ fn run(options: Options) -> Bool {
   }
 
   found = analysis.analyze(bits, plan)
+  has_code = found.verdict.has_code()
+
+  // Saving comes first, since a reader that closes the pipe ends the program.
+  if has_code and options.mended is some(file) {
+    recording.flip_bits(edit bytes, options.format, found.repairs.flips)
+    io.save_new(file.path(), bytes) catch e { fail Failure.write_failed("nothing was saved: {e}") }
+  }
+
   print(report.describe(found))
-  found.verdict.has_code()
+  has_code
 }
 
 fn print(text: Str) {

@@ -1,5 +1,5 @@
 // These tests run the real main on a simulated machine.
-import server/scenarios { CommandResult, run_command, write_file }
+import server/scenarios { CommandResult, read_file, run_command, write_file }
 import ./samples { Beacon }
 
 fn with_tool(scene: fn()) { scenarios.run(main, autostart: false, scene) }
@@ -36,11 +36,45 @@ test "a code is reported in full" with scenarios {
         Constant padding, with the held-out frames that pass for each run's worst bit
             273/274  bits 0-6 = 1110010
 
+        Errors, in the whole recording
+            2 isolated errors can be mended, at bits 1085, 1904
+            0 codewords fail with no one bit to blame
+
         """,
     }
   })
 
   expect samples.count_by_hand(values, 21, 5, [7, 9, 11, 15], false) == (273, 274)
+}
+
+test "a mended copy is the recording as it was sent" with scenarios {
+  sent = beacon.record(1, 600)
+  var heard = copy sent
+  for frame in 0..600 by 9 {
+    at = 5 + 21 * frame + 7 + frame % 14
+    heard[at] = not heard[at]
+  }
+
+  with_tool(() => {
+    write_file("in", samples.to_digits(heard) + "\n")
+    expect run_command("in --max-width 30 -o out").exit_code == 0
+    expect read_file("out") == samples.to_digits(sent) + "\n"
+  })
+}
+
+test "no file is overwritten, and none is made without a code" with scenarios {
+  digits = samples.to_digits(samples.damage(beacon.record(1, 600), 1, 0.002))
+  with_tool(() => {
+    write_file("in", digits)
+    expect run_command("in --max-width 30 -o in") == CommandResult {
+      exit_code: 3,
+      stderr: "beacon: nothing was saved: \"in\": it already exists\n",
+    }
+
+    expect read_file("in") == digits
+    expect run_command("in --max-width 6 -o out").exit_code == 1
+    expect read_file("out") is none
+  })
 }
 
 test "padding alone is reported, but isn't a code" with scenarios {

@@ -22,3 +22,22 @@ test "text is refused exactly when it has something besides bits and white space
     expect decode(bytes, :text).size == bytes.count(byte => byte is '0' | '1')
   }
 }
+
+test "flipping changes just the named bits, in either format" (pairs: List<(u8, u8)>) {
+  masks = pairs.map(pair => Int(pair.1).to_radix(2, 8)).join("")
+  positions = List.filled_by(masks.size, at => at).filter(at => masks[at] == '1')
+  before = pairs.map(pair => pair.0)
+  after = pairs.map(pair => pair.0 ^ pair.1)
+
+  var packed = copy before
+  flip_bits(edit packed, :packed, positions)
+  expect packed == after
+
+  var text = as_lines(before)
+  flip_bits(edit text, :text, positions)
+  expect text == as_lines(after)
+}
+
+fn as_lines(bytes: [u8]) -> List<u8> {
+  bytes.map(byte => " {Int(byte).to_radix(2, 8)}\r\n").join("").into_bytes()
+}

@@ -1,8 +1,11 @@
 // Words an analysis for the terminal.
 import ./analysis { Analysis }
 import ./code { Codeword }
+import ./mend { Repairs }
 import ./split
 import ./verdict { Checked, Frame }
+
+const errors_shown = 3
 
 pub fn describe(found: Analysis) -> Text {
   var out = field("Recording", found.size.with_noun("bit", "bits"))
@@ -27,6 +30,7 @@ pub fn describe(found: Analysis) -> Text {
     :framed(frame) => describe_frame(frame, edit out)
   }
 
+  if found.verdict.has_code() { describe_repairs(found.repairs, edit out) }
   out
 }
 
@@ -98,6 +102,18 @@ fn describe_padding(padding: [Checked], edit out: Text) {
     values = run.map(one => if one.equation.is_odd { "1" } else { "0" }).join("")
     out += "    {pass_count(worst)}  {bit_list(positions[start..end])} = {values}\n"
   }
+}
+
+fn describe_repairs(repairs: Repairs, edit out: Text) {
+  out += "\nErrors, in the whole recording\n"
+  out += "    {repairs.flips.size.with_noun("isolated error", "isolated errors")} can be mended"
+  if not repairs.flips.is_empty() {
+    more = if repairs.flips.size > errors_shown { ", ..." } else { "" }
+    out += ", at {bit_list(repairs.flips.first_items(errors_shown))}{more}"
+  }
+
+  codewords = repairs.unresolved.with_noun("codeword fails", "codewords fail")
+  out += "\n    {codewords} with no one bit to blame\n"
 }
 
 fn pass_count(one: Checked) -> Text {
