@@ -49,7 +49,7 @@ fn Basis.rival_of(self, equation: Equation) -> Equation? {
 }
 
 fn Basis.ending_at(self, position: Int) -> read Equation? {
-  @by_first[try @first_by_last[position % @width]]
+  @by_first[try @first_by_last[position.floor_mod(@width)]]
 }
 
 fn Basis.insert(edit self, take equation: Equation) {
@@ -68,9 +68,7 @@ pub fn Basis.determines(self, start: Int, position: Int) -> Bool {
   @ending_at(position) is some(equation) and position - equation.span() + 1 >= start
 }
 
-pub fn Basis.has_end_before(self, offset: Int) -> Bool {
-  @ending_at(offset + @width - 1) is not none
-}
+pub fn Basis.has_end_before(self, offset: Int) -> Bool { @ending_at(offset - 1) is not none }
 
 // For each offset at which a frame could begin, counts the equations that would be cut in two.
 pub fn Basis.crossings(self) -> List<Int> {

@@ -26,7 +26,7 @@ pub fn Candidate.score(self) -> F64 {
 pub fn examine(share: Share, width: Width, sample_count: Int) -> Candidate {
   frames = Pool.new(share, width)
   known = frames.hunt(share.bits, sample_count)
-  constants = frames.constants()
+  constants = frames.constants
   crossings = known.crossings()
   fewest = crossings.min() else panic("a frame has at least one bit")
   offsets = List.filled_by(width, offset => offset).filter(offset => crossings[offset] == fewest)

@@ -17,7 +17,12 @@ const run_size = 64
 
 // Nothing is known yet about alignment, so these frames begin at multiples of the width, and each
 // row covers two of them. That shows any equation whole, wherever it begins.
-pub type Pool { pub readonly width: Width, starts: List<Int>, pub readonly rows: Matrix }
+pub type Pool {
+  pub readonly width: Width,
+  starts: List<Int>,
+  pub readonly rows: Matrix,
+  pub readonly constants: List<Bool?> = [],  // Each bit's value, or none if it varies.
+}
 
 // Whether there are enough frames to eliminate on a window that's two frames wide.
 pub fn can_search(share: Share, width: Width) -> Bool {
@@ -39,7 +44,9 @@ pub fn Pool.new(share: Share, width: Width) -> Pool {
     for skipped in 0..run.count by step { starts.append(run.part(skipped, run_size).starts()) }
   }
 
-  Pool { width, starts, rows: matrix.fold(share.bits, starts, 2 * width) }
+  var pool = Pool { width, starts, rows: matrix.fold(share.bits, starts, 2 * width) }
+  pool.constants = List.filled_by(width, bit => pool.constant_value(bit))
+  pool
 }
 
 pub fn Pool.tally(self, equation: Equation) -> Tally { evidence.tally(@rows, equation) }
@@ -54,44 +61,65 @@ fn Pool.fit(self, bits: [Int]) -> Equation {
   Equation { ..even, is_odd: 2 * @failure_count(even) > @rows.row_count }
 }
 
-// Returns the value of each bit of a frame, or none for those that aren't constant.
-pub fn Pool.constants(self) -> List<Bool?> {
-  List.filled_by(@width, bit => {
-    equation = @fit([bit])
-    if @tally(equation).shows_padding() { equation.is_odd } else { none }
-  })
+fn Pool.constant_value(self, bit: Int) -> Bool? {
+  equation = @fit([bit])
+  if @tally(equation).shows_padding() { equation.is_odd } else { none }
 }
+
+fn Pool.varies(self, position: Int) -> Bool { @constants[position.floor_mod(@width)] is none }
 
 // Eliminates on separate random samples of the frames, since noise can hide an equation in any one
 // of them, and keeps the equations that hold throughout the pool. `bits` are the pool's own.
 pub fn Pool.hunt(self, bits: Bits, sample_count: Int) -> Basis {
-  constants = @constants()
   var known = Basis.new(@width), starts = copy @starts
   var rng = random.new(@width)  // The seed is fixed, so a recording always gets the same report.
   for sample in 0..sample_count {
     // Only a window of two frames is sure to hold all of a long codeword, but it costs eight times
     // as much as a window of one.
-    size = if sample % 4 == 0 { 2 * @width } else { @width }
+    is_double = sample % 4 == 0
+    size = if is_double { 2 * @width } else { @width }
     shift = rng.below(@width)
 
     // Leaving out bits that are already explained leaves fewer pivots for noise to strike.
-    chosen = List.filled_by(size, column => column).filter(column => {
-      constants[(shift + column) % @width] is none and not known.determines(shift, shift + column)
+    is_open = List.filled_by(size, column => {
+      @varies(shift + column) and not known.determines(shift, shift + column)
     })
 
-    row_count = min((chosen.size + elimination.spare_rows).round_up(64), starts.size)
+    wanted_rows = (is_open.count(open => open) + elimination.spare_rows).round_up(64)
+    row_count = min(wanted_rows, starts.size)
     for row in 0..row_count { starts.swap(row, row + rng.below(starts.size - row)) }
     window = matrix.fold(bits, starts[..row_count].map(start => start + shift), size)
-    for columns in elimination.dependencies(window, chosen) {
-      @consider(columns.map(column => shift + column), edit known)
+
+    // With the right stride, the columns hold one of many interleaved codewords, and need few
+    // pivots.
+    last_stride = if is_double { max(@width / 2, 1) } else { 1 }
+    for stride in 1..=last_stride {
+      chosen = List.filled_by(size.ceil_div(stride), at => at * stride).filter(at => is_open[at])
+      for columns in elimination.dependencies(window, chosen) {
+        @consider(Equation { bits: columns }.shifted(shift), edit known)
+      }
     }
   }
 
   known
 }
 
-fn Pool.consider(self, bits: [Int], edit known: Basis) {
-  if (Equation { bits }).span() > @width { return }
-  equation = @fit(bits)
-  if @tally(equation).shows_parity() { known.add(equation) }
+// An equation that holds often holds one bit along too: in the next of the interleaved codewords,
+// or further on in a cyclic code. So one lucky sample can reveal a whole family.
+fn Pool.consider(self, proposal: Equation, edit known: Basis) {
+  if proposal.span() > @width or not @admit(proposal, edit known) { return }
+  for step in [1, -1] {
+    var neighbor = proposal.shifted(step)
+    while @admit(neighbor, edit known) { neighbor = neighbor.shifted(step) }
+  }
+}
+
+// Adds an equation on these bits if it holds, has no padding in it, and isn't known already.
+fn Pool.admit(self, proposal: Equation, edit known: Basis) -> Bool {
+  if known.determines(proposal.first(), proposal.last()) { return false }
+  if not proposal.bits.all(bit => @varies(bit)) { return false }
+  equation = @fit(proposal.bits)
+  if not @tally(equation).shows_parity() { return false }
+  known.add(equation)
+  true
 }

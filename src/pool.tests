@@ -22,11 +22,27 @@ test "an equation that's as long as the frame is found" {
     == [Equation { bits: List.filled_by(70, bit => bit) }]
 }
 
+test "a deep interleaver is found in noise that would spoil any sample of whole frames" {
+  beacon = Beacon { codewords: 32, is_interleaved: true, offset: 100 }
+  values = samples.damage(beacon.record(1, 1200), 1, 0.02)
+  expect hunt_in(values, 224).within_frame(100).size == 96
+}
+
 test "constant bits are told apart, and appear in no equation" {
   values = samples.damage(Beacon { sync: "10" }.record(1, 1000), 1, 0.005)
-  expect Pool.new(searched(values), 9).constants() == [true, false] + List.filled<Bool?>(7, none)
+  expect Pool.new(searched(values), 9).constants == [true, false] + List.filled<Bool?>(7, none)
   equations = hunt_in(values, 9).within_frame(0)
   expect equations.size == 3 and equations.all(equation => equation.first() >= 2)
+}
+
+test "an equation isn't slid onto the padding, even where it would hold" {
+  // This is the cyclic (7,4) code, with its first data bit fixed at 0 and sent as the sync bit.
+  beacon = Beacon { sync: "0", data_size: 3, rules: [[0, 1], [0, 1, 2], [1, 2]] }
+  values = beacon.record(1, 1000)
+  expect samples.count_by_hand(values, 7, 0, [0, 1, 2, 4], false).0
+    == samples.count_by_hand(values, 7, 0, [1, 2, 3, 5], false).0
+  equations = hunt_in(values, 7).within_frame(0)
+  expect equations.size == 3 and equations.all(equation => equation.first() >= 1)
 }
 
 test "the widest search that a recording allows has enough rows" (size: u16) {
