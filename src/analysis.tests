@@ -4,7 +4,7 @@ import ./samples { Beacon }
 import ./verdict { Frame }
 
 fn verdict_of(values: [Bool]) -> Verdict {
-  analyze(samples.to_bits(values), Plan { max_width: 64, samples: 8 }).verdict
+  analyze(samples.to_bits(values), Plan { max_width: 100, samples: 8 }).verdict
 }
 
 fn frame_of(values: [Bool]) -> Frame {
@@ -90,4 +90,68 @@ test "a convolutional code isn't given a block length" {
   })
 
   expect verdict_of(values.flat_map(pair => pair)) is :unframed
+}
+
+// A beacon with 16 data bits, of which some are given by `field`, from a random number for each
+// frame.
+fn telemetry(beacon: Beacon, field: fn(Int, F64) -> List<Bool>) -> List<Bool> {
+  var rng = random.new(1), payload = List<Bool>()
+  for frame in 0..2000 {
+    bits = field(frame, rng.float())
+    payload.append(bits + samples.noise(frame, 16 - bits.size))
+  }
+
+  beacon.send(payload)
+}
+
+const weather = Beacon { sync: "1110010", codewords: 4, is_interleaved: true }
+
+fn expect_only_the_code(values: [Bool]) {
+  found = analyze(samples.to_bits(values), Plan { max_width: 140, samples: 8 })
+  :framed(frame) = found.verdict else panic("no frame was found")
+  expect frame.framing == Framing { width: 35, offset: 0 }
+  expect parity_bits(frame) == weather.equations()
+  expect frame.padding.size == 7
+  expect found.repairs == Repairs {}
+}
+
+test "a flag that's seldom set is data, and not padding" {
+  expect_only_the_code(telemetry(weather, (_, chance) => [chance < 0.03]))
+}
+
+test "sign bits that usually agree are data, and aren't mended" {
+  expect_only_the_code(telemetry(weather, (_, chance) => [
+    chance < 0.5,
+    chance < 0.54,
+    chance < 0.58,
+  ]))
+}
+
+test "lopsided data doesn't crowd out the code" {
+  values = weather.send(samples.noise(1, 16 * 4000, share_of_ones: 0.15))
+  expect parity_bits(frame_of(samples.damage(values, 1, 0.002))) == weather.equations()
+}
+
+fn binary(number: Int, size: Int) -> List<Bool> { samples.from_digits(number.to_radix(2, size)) }
+
+test "a frame counter doesn't make a multiple of the frame look better" {
+  modulus = each(2, 8, 64)
+  size = u64(modulus - 1).bit_width()
+  expect_only_the_code(telemetry(weather, (frame, _) => binary(frame % modulus, size)))
+}
+
+test "a counter isn't a code" {
+  bare = Beacon { sync: "1110010", data_size: 16, rules: [] }
+  frame = frame_of(telemetry(bare, (frame, _) => binary(frame % 256, 8)))
+  expect frame.framing.width == 23 and frame.padding.size == 7 and frame.parity.is_empty()
+}
+
+test "a checksum across bytes is found, though their padding repeats sooner" {
+  values = samples.noise(1, 9 * 2000).chunks(9).list().flat_map(message => {
+    checksum = List.filled_by(3, at => (message[at] != message[at + 3]) != message[at + 6])
+    (message + checksum).chunks(3).list().flat_map(byte => byte + [false])
+  })
+
+  frame = frame_of(values)
+  expect frame.framing.width == 16 and frame.parity.size == 3 and frame.padding.size == 4
 }

@@ -1,14 +1,24 @@
 // The best account of the searched bits at one width. It hasn't yet met the held-out bits.
 import ./equation { Equation }
 import ./frames { Framing, Width }
+import ./noise { Level }
 import ./pool { Pool }
 import ./split { Share }
 
 // A shorter pattern than this is likelier to be start and stop bits than a sync word.
 const shortest_sync = 7
 
-// An equation, with how many bits of a frame it's worth: 1 if it never fails, and less if it does.
-pub data Finding { equation: Equation, worth: F64 }
+pub data Finding { equation: Equation, level: Level }
+
+// How many bits of a frame this accounts for: 1 if it never fails, and less if it does.
+pub fn Finding.worth(self) -> F64 {
+  rate = @level.rate()
+  if rate == 0.0 {
+    1.0
+  } else {
+    1.0 + rate * rate.log2() + (1.0 - rate) * (1.0 - rate).log2()
+  }
+}
 
 pub data Candidate {
   framing: Framing,
@@ -20,11 +30,21 @@ pub data Candidate {
 
 // The share of the recording's bits that this candidate shows to be redundant.
 pub fn Candidate.score(self) -> F64 {
-  (@parity + @padding).sum(finding => finding.worth) / F64(@framing.width)
+  (@parity + @padding).sum(finding => finding.worth()) / F64(@framing.width)
 }
 
-pub fn examine(share: Share, width: Width, sample_count: Int) -> Candidate {
-  frames = Pool.new(share, width)
+// The channel's noise, as shown by the most reliable parity equation.
+pub fn Candidate.yardstick(self) -> Level? {
+  @parity.min_by(finding => finding.level.rate())?.level
+}
+
+pub fn examine(
+  share: Share,
+  width: Width,
+  sample_count: Int,
+  yardstick: Level? = none,
+) -> Candidate {
+  frames = Pool.new(share, width, yardstick)
   known = frames.hunt(share.bits, sample_count)
   constants = frames.constants
   crossings = known.crossings()
@@ -39,8 +59,8 @@ pub fn examine(share: Share, width: Width, sample_count: Int) -> Candidate {
     )
   }) else panic("some offset has the fewest crossings")
 
-  parity = known.within_frame(offset)
-    .filter(equation => { frames.tally(equation.shifted(offset)).shows_parity() })
+  parity =
+    known.within_frame(offset).filter(equation => { frames.shows_parity(equation.shifted(offset)) })
 
   var padding = List<Equation>()
   for bit in 0..width {
@@ -59,9 +79,7 @@ pub fn examine(share: Share, width: Width, sample_count: Int) -> Candidate {
 }
 
 fn weigh(frames: Pool, offset: Int, equation: Equation) -> Finding {
-  rate = F64(frames.failure_count(equation.shifted(offset))) / F64(frames.rows.row_count)
-  entropy = if rate == 0.0 { 0.0 } else { -rate * rate.log2() - (1.0 - rate) * (1.0 - rate).log2() }
-  Finding { equation, worth: 1.0 - entropy }
+  Finding { equation, level: frames.level(equation.shifted(offset)) }
 }
 
 // Counts the constant bits from `offset` on if they look like a sync word, and otherwise returns 0.

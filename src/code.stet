@@ -13,6 +13,9 @@ pub fn simplify(equations: [Equation]) -> List<Equation> {
   rows
 }
 
+// Counts the equations that don't follow from the others.
+pub fn rank(equations: [Equation]) -> Int { systematic(equations).size }
+
 // Returns the reduced echelon form, in which no equation has the last bit of another.
 fn systematic(equations: [Equation]) -> List<Equation> {
   var rows = List<Equation>()

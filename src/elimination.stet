@@ -4,25 +4,22 @@ import ./matrix { Matrix }
 // Rows beyond those that pivots can use up. They tell a real dependency from a lucky one.
 pub const spare_rows = 64
 
-// Returns sets of the chosen columns whose sum is the same in nearly every row. It goes from left
-// to right, and gives one set for each column that depends on earlier ones, with that column last.
+// Finds sets of the chosen columns whose sum is the same in nearly every row. It goes from left to
+// right, and offers one set for each column that depends on earlier ones, with that column last. If
+// `accept` refuses the set, the column becomes a pivot after all, so that later sets can use it.
 //
 // An error in a spare row is tolerated, but one in a pivot's row hides the dependency, so a caller
 // with noisy data has to try several samples.
-pub fn dependencies(sample: Matrix, chosen: [Int]) -> List<List<Int>> {
+pub fn offer_dependencies(sample: Matrix, chosen: [Int], accept: fn([Int]) -> Bool) {
   require chosen.size + spare_rows <= sample.row_count
 
-  var work = Reduction.new(sample, chosen), found = List<List<Int>>()
+  var work = Reduction.new(sample, chosen)
   for index, column in chosen {
-    work.load(index)
-    if work.is_explained(index) {
-      found.push(work.pivots_used().map(pivot => chosen[pivot]) + [column])
-    } else {
-      work.pivot_on(index)
-    }
+    mistakes = work.load(index)
+    is_dependent = work.is_explained(index, mistakes)
+      and accept(work.pivots_used().map(pivot => chosen[pivot]) + [column])
+    if not is_dependent and mistakes > 0 { work.pivot_on(index) }
   }
-
-  found
 }
 
 data Pivot { column: Int, row: Int }
@@ -71,15 +68,20 @@ fn Reduction.new(sample: Matrix, chosen: [Int]) -> Reduction {
   }
 }
 
-fn Reduction.load(edit self, index: Int) {
-  for w in 0..@current.size { @current[w] = @planes[w * @column_count + index] }
+// Makes a column the current one, and counts the free rows in which the pivots mispredict it.
+simd fn Reduction.load(edit self, index: Int) -> Int {
+  var mistakes = 0
+  for w in 0..@current.size {
+    @current[w] = @planes[w * @column_count + index]
+    mistakes += (@current[w] & @free_rows[w]).count_ones()
+  }
+
+  mistakes
 }
 
-// Whether the pivots predict the current column with at most a third of the mistakes that guessing
-// its commoner value would make. So a lopsided column isn't mistaken for a dependent one.
-simd fn Reduction.is_explained(self, index: Int) -> Bool {
-  var mistakes = 0
-  for w, word in @current { mistakes += (word & @free_rows[w]).count_ones() }
+// Whether the pivots make at most a third of the mistakes that guessing the column's commoner value
+// would. So a lopsided column isn't mistaken for a dependent one.
+fn Reduction.is_explained(self, index: Int, mistakes: Int) -> Bool {
   free_count = @row_count - 1 - @pivots.size
   3 * mistakes * @row_count <= @minorities[index] * free_count
 }

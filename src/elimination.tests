@@ -10,6 +10,16 @@ fn from_columns(columns: [List<Bool>]) -> Matrix {
 
 fn sum(a: [Bool], b: [Bool]) -> List<Bool> { List.filled_by(a.size, row => a[row] != b[row]) }
 
+fn dependencies(sample: Matrix, chosen: [Int], accepted: Bool = true) -> List<List<Int>> {
+  var offered = List<List<Int>>()
+  offer_dependencies(sample, chosen, columns => {
+    offered.push(columns)
+    accepted
+  })
+
+  offered
+}
+
 test "it finds exactly the dependencies that were planted" (seed: u8) {
   var rng = random.new(seed)
   var columns = List<List<Bool>>(), free = List<Int>(), planted = List<List<Int>>()
@@ -51,4 +61,13 @@ test "a lopsided column is a pivot like any other" {
   a = samples.noise(1, 128, share_of_ones: 0.1)
   b = samples.noise(2, 128)
   expect dependencies(from_columns([a, b, sum(a, b)]), [0, 1, 2]) == [[0, 1, 2]]
+}
+
+test "a column whose dependency is refused becomes a pivot" {
+  a = samples.noise(1, 128)
+  b = samples.noise(2, 128)
+  nearly_a = sum(a, List.filled_by(128, row => row is 50 | 90))
+  sample = from_columns([a, nearly_a, b, sum(nearly_a, b)])
+  expect dependencies(sample, [0, 1, 2, 3], accepted: true) == [[0, 1], [0, 2, 3]]
+  expect dependencies(sample, [0, 1, 2, 3], accepted: false) == [[0, 1], [1, 2, 3]]
 }

@@ -4,9 +4,10 @@ import ./basis { Basis }
 import ./bits { Bits }
 import ./elimination
 import ./equation { Equation }
-import ./evidence { Tally }
+import ./evidence
 import ./frames { Framing, Run, Width }
 import ./matrix { Matrix }
+import ./noise { Level }
 import ./split { Share }
 
 // This many frames measure a pass rate to within about 1%, so more would only take longer.
@@ -20,7 +21,8 @@ const run_size = 64
 pub type Pool {
   pub readonly width: Width,
   starts: List<Int>,
-  pub readonly rows: Matrix,
+  rows: Matrix,
+  yardstick: Level?,                         // The channel's noise, once that's known.
   pub readonly constants: List<Bool?> = [],  // Each bit's value, or none if it varies.
 }
 
@@ -34,7 +36,7 @@ fn usable_frames(share: Share, width: Width) -> List<Run> {
   share.frames(Framing { width, offset: 0 }, 3 * width)
 }
 
-pub fn Pool.new(share: Share, width: Width) -> Pool {
+pub fn Pool.new(share: Share, width: Width, yardstick: Level? = none) -> Pool {
   require can_search(share, width)
 
   runs = usable_frames(share, width)
@@ -44,26 +46,35 @@ pub fn Pool.new(share: Share, width: Width) -> Pool {
     for skipped in 0..run.count by step { starts.append(run.part(skipped, run_size).starts()) }
   }
 
-  var pool = Pool { width, starts, rows: matrix.fold(share.bits, starts, 2 * width) }
+  var pool = Pool { width, starts, rows: matrix.fold(share.bits, starts, 2 * width), yardstick }
   pool.constants = List.filled_by(width, bit => pool.constant_value(bit))
   pool
 }
 
-pub fn Pool.tally(self, equation: Equation) -> Tally { evidence.tally(@rows, equation) }
+pub fn Pool.level(self, equation: Equation) -> Level {
+  failures = matrix.count_ones(evidence.failures(@rows, equation))
+  Level { failures, frames: @rows.row_count, weight: equation.bits.size }
+}
 
-pub fn Pool.failure_count(self, equation: Equation) -> Int {
-  matrix.count_ones(evidence.failures(@rows, equation))
+pub fn Pool.shows_parity(self, equation: Equation) -> Bool {
+  @fails_only_by_noise(equation) and evidence.tally(@rows, equation).shows_parity()
+}
+
+fn Pool.fails_only_by_noise(self, equation: Equation) -> Bool {
+  yardstick = @yardstick else return true
+  @level(equation).is_explained_by(yardstick)
 }
 
 // Returns the equation on these bits, odd or even, that holds more often.
 fn Pool.fit(self, bits: [Int]) -> Equation {
   even = Equation { bits }.shifted(bits[0].floor_mod(@width) - bits[0])
-  Equation { ..even, is_odd: 2 * @failure_count(even) > @rows.row_count }
+  Equation { ..even, is_odd: @level(even).rate() > 0.5 }
 }
 
 fn Pool.constant_value(self, bit: Int) -> Bool? {
   equation = @fit([bit])
-  if @tally(equation).shows_padding() { equation.is_odd } else { none }
+  is_constant = @fails_only_by_noise(equation) and evidence.tally(@rows, equation).shows_padding()
+  if is_constant { equation.is_odd } else { none }
 }
 
 fn Pool.varies(self, position: Int) -> Bool { @constants[position.floor_mod(@width)] is none }
@@ -95,23 +106,27 @@ pub fn Pool.hunt(self, bits: Bits, sample_count: Int) -> Basis {
     last_stride = if is_double { max(@width / 2, 1) } else { 1 }
     for stride in 1..=last_stride {
       chosen = List.filled_by(size.ceil_div(stride), at => at * stride).filter(at => is_open[at])
-      for columns in elimination.dependencies(window, chosen) {
+      elimination.offer_dependencies(window, chosen, columns => {
         @consider(Equation { bits: columns }.shifted(shift), edit known)
-      }
+      })
     }
   }
 
   known
 }
 
-// An equation that holds often holds one bit along too: in the next of the interleaved codewords,
-// or further on in a cyclic code. So one lucky sample can reveal a whole family.
-fn Pool.consider(self, proposal: Equation, edit known: Basis) {
-  if proposal.span() > @width or not @admit(proposal, edit known) { return }
-  for step in [1, -1] {
-    var neighbor = proposal.shifted(step)
-    while @admit(neighbor, edit known) { neighbor = neighbor.shifted(step) }
+// Returns whether the proposal's last bit is now explained.
+fn Pool.consider(self, proposal: Equation, edit known: Basis) -> Bool {
+  // An equation that holds often holds one bit along too: in the next of the interleaved codewords,
+  // or further on in a cyclic code. So one lucky sample can reveal a whole family.
+  if proposal.span() <= @width and @admit(proposal, edit known) {
+    for step in [1, -1] {
+      var neighbor = proposal.shifted(step)
+      while @admit(neighbor, edit known) { neighbor = neighbor.shifted(step) }
+    }
   }
+
+  known.determines(proposal.first(), proposal.last())
 }
 
 // Adds an equation on these bits if it holds, has no padding in it, and isn't known already.
@@ -119,7 +134,7 @@ fn Pool.admit(self, proposal: Equation, edit known: Basis) -> Bool {
   if known.determines(proposal.first(), proposal.last()) { return false }
   if not proposal.bits.all(bit => @varies(bit)) { return false }
   equation = @fit(proposal.bits)
-  if not @tally(equation).shows_parity() { return false }
+  if not @shows_parity(equation) { return false }
   known.add(equation)
   true
 }

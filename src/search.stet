@@ -2,6 +2,8 @@
 import parallel
 import ./candidate { Candidate }
 import ./frames { Width }
+import ./noise
+import ./period
 import ./pool
 import ./split { Share }
 
@@ -9,11 +11,8 @@ pub type SampleCount = Int where 1 <= it <= 1 << 32
 
 pub data Plan { min_width: Width = 1, max_width: Width, samples: SampleCount }
 
-// The few widths that come out of the first round get this many times the samples.
+// The width that comes out of the first round gets this many times the samples.
 const second_round_factor = 32
-
-// How much higher a multiple of a width may score, by chance, without being preferred to it.
-const score_tolerance = 1.1
 
 // Returns the plan's widths, as far as the recording is long enough for them.
 pub fn widths(share: Share, plan: Plan) -> List<Width> {
@@ -29,24 +28,31 @@ pub fn widths(share: Share, plan: Plan) -> List<Width> {
 // Returns none if no width shows any parity or padding.
 pub fn best_candidate(share: Share, plan: Plan) -> Candidate? {
   all = widths(share, plan)
-  scores = parallel.map(all, width => candidate.examine(share, width, plan.samples).score())
-  leader = try scores.find_max_by(score => score)
-  if scores[leader] == 0.0 { return none }
+  surveyed = parallel.map(all, width => candidate.examine(share, width, plan.samples))
+  leader = try surveyed.max_by(found => found.score())
+  if leader.score() == 0.0 { return none }
 
-  // Whatever repeats at one width repeats at its multiples, so the leader may be several frames.
-  divisors = all.filter(width => all[leader] % width == 0)
-  finalists = parallel.map(divisors, width => {
-    candidate.examine(share, width, second_round_factor * plan.samples)
-  })
-
-  wide = try finalists.max_by(finalist => finalist.score())
-  finalists.first_where(narrow => is_repetition(wide, narrow))
+  // A close look can drop the very equations that made a multiple of the frame seem right.
+  var width = shortest_period(share, leader, all)
+  loop {
+    found = examine_closely(share, width, plan)
+    width = shortest_period(share, found, all)
+    if width == found.framing.width { return found }
+  }
 }
 
-// Whether the wide frame is only the narrow one, several times over.
-fn is_repetition(wide: Candidate, narrow: Candidate) -> Bool {
-  if wide.framing.width % narrow.framing.width != 0 { return false }
-  copies = wide.framing.width / narrow.framing.width
-  wide.parity.size + wide.padding.size <= copies * (narrow.parity.size + narrow.padding.size)
-    and wide.score() <= score_tolerance * narrow.score()
+fn shortest_period(share: Share, found: Candidate, allowed: [Width]) -> Width {
+  allowed.first_where(width => period.repeats_every(share, found, width))
+    else panic("a frame repeats at its own width")
+}
+
+// Measures the noise by the most reliable equation that can be found, and then hunts for just the
+// equations that this much noise can account for. A lax hunt alone wouldn't do for the measuring,
+// since the payload's habits can crowd the real equations out of it.
+fn examine_closely(share: Share, width: Width, plan: Plan) -> Candidate {
+  sample_count = second_round_factor * plan.samples
+  trials =
+    parallel.map(noise.guesses, guess => candidate.examine(share, width, sample_count, guess))
+  yardstick = trials.filter_map(trial => trial.yardstick()).min_by(level => level.rate())
+  candidate.examine(share, width, sample_count, yardstick)
 }

@@ -1,0 +1,39 @@
+// Tells the channel's noise from the payload's habits. A flag that's seldom set, or a small
+// reading's sign bits, obey an equation most of the time, and mending by it would destroy real
+// data. But they break it far more often than noise breaks a real parity equation.
+
+// How often an equation on `weight` bits failed.
+pub data Level { failures: Int, frames: Int, weight: Int }
+
+// An equation may fail this many times as often as expected, since noise is never quite even.
+const leeway = 2.0
+
+// Yardsticks to try before the noise is known, from the strictest up.
+pub const guesses: List<Level?> = [
+  Level { failures: 0, frames: 10_000, weight: 4 },
+  Level { failures: 50, frames: 10_000, weight: 4 },
+  Level { failures: 200, frames: 10_000, weight: 4 },
+  none,
+]
+
+pub fn Level.rate(self) -> F64 { F64(@failures) / F64(@frames) }
+
+// Whether noise can account for an equation's failures, given those of the most reliable one.
+pub fn Level.is_explained_by(self, yardstick: Level) -> Bool {
+  // Scattered errors strike more bits more often, but a burst strikes few bits as often as many.
+  scale = max(F64(@weight) / F64(yardstick.weight), 1.0)
+
+  // The yardstick was picked for its few failures, which were partly luck.
+  highest_rate = with_luck(F64(yardstick.failures)) / F64(yardstick.frames)
+  F64(@failures) <= with_luck(leeway * scale * highest_rate * F64(@frames))
+}
+
+// About the most that chance would add to a count of rare events.
+fn with_luck(count: F64) -> F64 { count + 3.0 * count.sqrt() + 2.0 }
+
+const one_percent = Level { failures: 40, frames: 4000, weight: 4 }
+
+expect Level { failures: 120, frames: 4000, weight: 1 }.is_explained_by(one_percent)
+expect not Level { failures: 200, frames: 4000, weight: 4 }.is_explained_by(one_percent)
+expect Level { failures: 10, frames: 200, weight: 4 }.is_explained_by(one_percent)
+expect Level { failures: 200, frames: 4000, weight: 8 }.is_explained_by(one_percent)
