@@ -38,7 +38,7 @@ test "a code is reported in full" with scenarios {
 
         Errors, in the whole recording
             2 isolated errors can be mended, at bits 1085, 1904
-            0 codewords fail with no one bit to blame
+            0 other codewords are damaged, with no one bit to blame
 
         """,
     }

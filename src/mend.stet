@@ -6,9 +6,13 @@ import ./evidence
 import ./frames { Framing, Run, Stretch }
 import ./matrix
 
+// Errors aren't isolated where an equation fails in more than this many of 64 frames in a row. The
+// signal has faded or slipped there, and chance would blame innocent bits.
+const most_failures_in_64 = 21
+
 pub data Repairs {
   flips: List<Int> = [],  // The wrong bits' positions in the recording, in rising order.
-  unresolved: Int = 0,    // How many codewords fail an equation, with no one bit to blame.
+  unresolved: Int = 0,    // How many codewords fail an equation, but aren't mended.
 }
 
 // Looks at every whole frame of the recording, on both sides of the split.
@@ -46,6 +50,11 @@ fn locate_in_batch(
     for w in 0..rows.height() {
       var damaged = u64(0)
       for failed in failures { damaged |= failed[w] }
+      if failures.any(failed => failed[w].count_ones() > most_failures_in_64) {
+        repairs.unresolved += damaged.count_ones()
+        continue
+      }
+
       while damaged != 0 {
         place = damaged.trailing_zeros()
         damaged &= damaged - 1

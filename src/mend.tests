@@ -38,7 +38,8 @@ test "with any code, only wrong bits are flipped when no codeword has two" (seed
 
 test "every single error in a Hamming code is located, from the first frame to the last" {
   beacon = Beacon { offset: 3 }
-  errors = List.filled_by(9000, frame => 3 + 7 * frame + frame % 7)
+  phase = each(0..3)
+  errors = List.filled_by(3000, turn => 3 + 7 * (3 * turn + phase) + turn % 7)
   expect locate(beacon, flipped(beacon.record(1, 9000), errors)) == Repairs { flips: errors }
 }
 
@@ -58,4 +59,12 @@ test "two errors in an extended Hamming codeword are left alone" {
   first = each(0..8)
   second = (first + each(1..8)) % 8
   expect locate(beacon, flipped(beacon.record(1, 1), [first, second])) == Repairs { unresolved: 1 }
+}
+
+test "nothing is mended after the signal has faded or slipped" {
+  beacon = Beacon {}
+  sent = beacon.record(1, 1280)
+  rest = each(samples.noise(2, 7 * 640), sent[7 * 640 + 1..] + [false])
+  repairs = locate(beacon, flipped(sent[..7 * 640] + rest, [100]))
+  expect repairs.flips == [100] and repairs.unresolved > 400
 }

@@ -112,8 +112,8 @@ fn describe_repairs(repairs: Repairs, edit out: Text) {
     out += ", at {bit_list(repairs.flips.first_items(errors_shown))}{more}"
   }
 
-  codewords = repairs.unresolved.with_noun("codeword fails", "codewords fail")
-  out += "\n    {codewords} with no one bit to blame\n"
+  codewords = repairs.unresolved.with_noun("other codeword is", "other codewords are")
+  out += "\n    {codewords} damaged, with no one bit to blame\n"
 }
 
 fn pass_count(one: Checked) -> Text {
