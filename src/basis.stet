@@ -71,10 +71,13 @@ pub fn Basis.determines(self, start: Int, position: Int) -> Bool {
 pub fn Basis.has_end_before(self, offset: Int) -> Bool { @ending_at(offset - 1) is not none }
 
 // For each offset at which a frame could begin, counts the equations that would be cut in two.
-pub fn Basis.crossings(self) -> List<Int> {
+pub fn Basis.crossings(self) -> List<Int> { @crossings_where(_ => true) }
+
+pub fn Basis.crossings_where(self, is_counted: fn(Equation) -> Bool) -> List<Int> {
   var counts = List.filled(@width, 0)
   for slot in @by_first {
     equation = slot else continue
+    if not is_counted(equation) { continue }
     for cut in equation.first() + 1..=equation.last() { counts[cut % @width] += 1 }
   }
 

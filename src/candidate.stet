@@ -1,4 +1,5 @@
 // The best account of the searched bits at one width. It hasn't yet met the held-out bits.
+import ./basis { Basis }
 import ./equation { Equation }
 import ./frames { Framing, Width }
 import ./noise { Level }
@@ -46,25 +47,12 @@ pub fn examine(
 ) -> Candidate {
   frames = Pool.new(share, width, yardstick)
   known = frames.hunt(share.bits, sample_count)
-  constants = frames.constants
-  crossings = known.crossings()
-  fewest = crossings.min() else panic("a frame has at least one bit")
-  offsets = List.filled_by(width, offset => offset).filter(offset => crossings[offset] == fewest)
-  offset = offsets.max_by(offset => {
-    (
-      sync_size(constants, offset),
-      padding_before(constants, offset),
-      known.has_end_before(offset),
-      -offset,
-    )
-  }) else panic("some offset has the fewest crossings")
-
-  parity =
-    known.within_frame(offset).filter(equation => { frames.shows_parity(equation.shifted(offset)) })
+  Alignment { offset, offsets, is_seamless } = align(frames, known)
+  parity = known.within_frame(offset).filter(rule => frames.shows_parity(rule.shifted(offset)))
 
   var padding = List<Equation>()
   for bit in 0..width {
-    if constants[(offset + bit) % width] is some(is_odd) {
+    if frames.constants[(offset + bit) % width] is some(is_odd) {
       padding.push(Equation { bits: [bit], is_odd })
     }
   }
@@ -72,7 +60,7 @@ pub fn examine(
   Candidate {
     framing: Framing { width, offset },
     offsets,
-    is_seamless: fewest > 0,
+    is_seamless,
     parity: parity.map(equation => weigh(frames, offset, equation)),
     padding: padding.map(equation => weigh(frames, offset, equation)),
   }
@@ -80,6 +68,29 @@ pub fn examine(
 
 fn weigh(frames: Pool, offset: Int, equation: Equation) -> Finding {
   Finding { equation, level: frames.level(equation.shifted(offset)) }
+}
+
+data Alignment { offset: Int, offsets: List<Int>, is_seamless: Bool }
+
+// Chooses where a frame begins. A slow bit matches its copies in the next frame as well as those in
+// its own, so equations on such bits count for less than a sync word does.
+fn align(frames: Pool, known: Basis) -> Alignment {
+  crossings = known.crossings()
+  lively = known.crossings_where(equation => frames.is_lively(equation))
+  all = List.filled_by(frames.width, offset => offset)
+  best = all.max_by(
+    offset => (
+      -lively[offset],
+      sync_size(frames.constants, offset),
+      -crossings[offset],
+      padding_before(frames.constants, offset),
+      known.has_end_before(offset),
+      -offset,
+    )
+  ) else panic("a frame has at least one bit")
+
+  offsets = all.filter(at => lively[at] == lively[best] and crossings[at] <= crossings[best])
+  Alignment { offset: best, offsets, is_seamless: not crossings.has(0) }
 }
 
 // Counts the constant bits from `offset` on if they look like a sync word, and otherwise returns 0.

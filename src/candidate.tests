@@ -23,6 +23,17 @@ test "a frame begins with its sync word, though other cuts fit the equations too
   expect found.padding.map(finding => finding.equation.is_odd) == samples.from_digits("1110010")
 }
 
+test "a slow bit that's tied to the next frame doesn't move the frame off its sync word" {
+  slow = samples.noise(2, 301)
+  fast = Beacon {}.record(1, 6000)
+  values = List.filled_by(6000, frame => {
+    sync = samples.from_digits("1110010")
+    sync + [slow[frame / 20]] + fast[7 * frame..][..7] + [slow[(frame + 1) / 20]]
+  })
+
+  expect examine_values(values.flat_map(frame => frame), 16).framing.offset == 0
+}
+
 test "plain padding ends a frame" {
   expect examine_beacon(Beacon { tail: each("0", "10", "00000000"), offset: 5 }).framing.offset == 5
 }

@@ -60,6 +60,11 @@ pub fn Pool.shows_parity(self, equation: Equation) -> Bool {
   @fails_only_by_noise(equation) and evidence.tally(@rows, equation).shows_parity()
 }
 
+// Whether any of the equation's bits changes in at least one frame in eight.
+pub fn Pool.is_lively(self, equation: Equation) -> Bool {
+  evidence.tally(@rows, equation).watches.any(watch => 8 * watch.changes >= @rows.row_count)
+}
+
 fn Pool.fails_only_by_noise(self, equation: Equation) -> Bool {
   yardstick = @yardstick else return true
   @level(equation).is_explained_by(yardstick)
