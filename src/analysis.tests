@@ -77,6 +77,27 @@ test "a repeating pattern is padding, and not parity" {
   expect frame.framing.width == 7 and frame.padding.size == 7 and frame.parity.is_empty()
 }
 
+// Fills each ? of the repeated pattern with a random bit.
+fn from_pattern(pattern: Str, size: Size, share_of_ones: F64) -> List<Bool> {
+  filler = samples.noise(1, size, share_of_ones)
+  List.filled_by(size, at => match pattern[at % pattern.size] {
+    '?' => filler[at]
+    digit => digit == '1'
+  })
+}
+
+test "padding isn't parity at a part of its frame, even when the whole is too wide to search" {
+  expect not verdict_of(from_pattern("10????10001?0?11", 1688, 0.6)).has_code()
+  expect not verdict_of(from_pattern("?000?101", 18_138, 0.57)).has_code()
+  expect frame_of(from_pattern("11??11", 17_880, 0.2)).padding.size == 4
+}
+
+test "no mix of padding and lopsided data is a code" (seed: u16, size: u16, percent: u8) {
+  var rng = random.new(seed), pattern = ""
+  for _ in 0..rng.between(1, 16) { pattern.push("01??"[rng.below(4)]) }
+  expect not verdict_of(from_pattern(pattern, size / 4, F64(Int(percent) % 101) / 100.0)).has_code()
+}
+
 test "a fixed scrambling pattern makes some equations odd" {
   values = Beacon {}.record(1, 1000)
   frame = frame_of(List.filled_by(values.size, at => values[at] != (at % 7 == 1)))
@@ -106,11 +127,11 @@ fn telemetry(beacon: Beacon, field: fn(Int, F64) -> List<Bool>) -> List<Bool> {
 
 const weather = Beacon { sync: "1110010", codewords: 4, is_interleaved: true }
 
-fn expect_only_the_code(values: [Bool]) {
+fn expect_only_the_code(values: [Bool], without: [List<Int>] = []) {
   found = analyze(samples.to_bits(values), Plan { max_width: 140, samples: 8 })
   :framed(frame) = found.verdict else panic("no frame was found")
   expect frame.framing == Framing { width: 35, offset: 0 }
-  expect parity_bits(frame) == weather.equations()
+  expect parity_bits(frame) == weather.equations().difference(Set.of(without))
   expect frame.padding.size == 7
   expect found.repairs == Repairs {}
 }
@@ -137,7 +158,11 @@ fn binary(number: Int, size: Int) -> List<Bool> { samples.from_digits(number.to_
 test "a frame counter doesn't make a multiple of the frame look better" {
   modulus = each(2, 8, 64)
   size = u64(modulus - 1).bit_width()
-  expect_only_the_code(telemetry(weather, (frame, _) => binary(frame % modulus, size)))
+
+  // An equation on just the bits of a short counter is a repeating pattern, like padding.
+  patterns: List<List<Int>> = if modulus == 8 { [[7, 11, 15, 23]] } else { [] }
+  values = telemetry(weather, (frame, _) => binary(frame % modulus, size))
+  expect_only_the_code(values, without: patterns)
 }
 
 test "a counter isn't a code" {

@@ -11,25 +11,31 @@ const padding_percent = 95
 // By Hoeffding's inequality, chance gives a lead this large less than once in 10^10 tries.
 const standard_deviations = 7
 
+// Frames are compared at each distance up to this, if the recording is long enough.
+const longest_lag = 16
+
 // A high pass count alone means little, since lopsided or silent bits pass almost any equation. So
-// each of an equation's bits is also watched. When it changes from one frame to the next, a real
-// parity rule makes up for the change, while unrelated bits do so at most half of the time.
+// each of an equation's bits is also watched. When it differs between two frames, a real parity
+// rule makes up for the change, while unrelated bits do so at most half of the time.
 pub data Watch { changes: Size = 0, made_up: Size = 0 } where made_up <= changes
 
-pub data Tally { frames: Size = 0, passes: Size = 0, watches: List<Watch> }
+// `lags[n]` has a watch on each bit, for frames that are n + 1 apart. Padding that takes turns
+// between a few patterns can pass for parity at one lag, but not at the one where it repeats.
+pub data Tally { frames: Size = 0, passes: Size = 0, lags: List<List<Watch>> } where lags.size > 0
 
 pub fn Tally.shows_parity(self) -> Bool {
   claim result
-    == (5 * @passes >= 4 * @frames
-      and any watch in @watches { is_seven_sigma(watch.made_up, watch.changes) })
+    == (5 * @passes >= 4 * @frames and every watches in @lags {
+      any watch in watches { is_seven_sigma(watch.made_up, watch.changes) }
+    })
 
   // Bits that hardly change are never evidence, however often they pass.
   claim if result {
-    any watch in @watches { watch.made_up >= 25 and 2 * watch.made_up > watch.changes }
+    any watch in @lags[0] { watch.made_up >= 49 and 2 * watch.made_up > watch.changes }
   }
 
   100 * @passes >= parity_percent * @frames
-    and @watches.any(watch => beats_chance(watch.made_up, watch.changes))
+    and @lags.all(watches => watches.any(watch => beats_chance(watch.made_up, watch.changes)))
 }
 
 pub fn Tally.shows_padding(self) -> Bool {
@@ -53,13 +59,17 @@ fn beats_chance(wins: Size, trials: Size) -> Bool {
 // Tries each equation on every frame that lies wholly in the share.
 pub fn tally_all(share: Share, framing: Framing, equations: [Equation]) -> List<Tally> {
   batches = share.frames(framing, framing.width).flat_map(run => run.batches())
+
+  // A longer lag would leave too few pairs of frames in a stretch to show anything.
+  lag_count = ((batches.map(batch => batch.count).max() else 0) / 4).clamp(1, longest_lag)
+  no_rows = matrix.fold(share.bits, [], framing.width)
   parallel.fold(
     batches.size,
     16,
-    equations.map(equation => Tally { watches: equation.bits.map(_ => Watch {}) }),
+    equations.map(equation => tally(no_rows, equation, lag_count)),
     (edit totals, index) => {
       rows = matrix.fold(share.bits, batches[index].starts(), framing.width)
-      for at, equation in equations { totals[at].add(tally(rows, equation)) }
+      for at, equation in equations { totals[at].add(tally(rows, equation, lag_count)) }
     },
     (edit totals, take more) => {
       for at, each_tally in more { totals[at].add(each_tally) }
@@ -70,19 +80,27 @@ pub fn tally_all(share: Share, framing: Framing, equations: [Equation]) -> List<
 fn Tally.add(edit self, other: Tally) {
   @frames += other.frames
   @passes += other.passes
-  for at, watch in other.watches {
-    Watch { changes, made_up } = @watches[at]
-    @watches[at] = Watch { changes: changes + watch.changes, made_up: made_up + watch.made_up }
+  for lag, watches in other.lags {
+    for at, watch in watches {
+      Watch { changes, made_up } = @lags[lag][at]
+      @lags[lag][at] = Watch { changes: changes + watch.changes, made_up: made_up + watch.made_up }
+    }
   }
 }
 
-pub fn tally(rows: Matrix, equation: Equation) -> Tally {
+pub fn tally(rows: Matrix, equation: Equation, lag_count: Int = 1) -> Tally {
   failed = failures(rows, equation)
   Tally {
     frames: rows.row_count,
     passes: rows.row_count - matrix.count_ones(failed),
-    watches: equation.bits.map(bit => watch(rows.column(bit), failed, rows.row_count)),
+    lags: List.filled_by(lag_count, index => {
+      equation.bits.map(bit => watch(rows.column(bit), failed, rows.row_count, index + 1))
+    }),
   }
+}
+
+pub fn failure_count(rows: Matrix, equation: Equation) -> Int {
+  matrix.count_ones(failures(rows, equation))
 }
 
 // Returns a bit for each row, which is 1 where the equation fails.
@@ -100,13 +118,15 @@ pub simd fn failures(rows: Matrix, equation: Equation) -> List<u64> {
   failed
 }
 
-// Compares each row with the next, except across the end of a word.
-simd fn watch(column: [u64], failed: [u64], row_count: Size) -> Watch {
+// Compares each row with the one `lag` later, except across the end of a word.
+simd fn watch(column: [u64], failed: [u64], row_count: Size, lag: Int) -> Watch {
+  require 1 <= lag <= longest_lag
+
   var changes = 0, made_up = 0
   for w, word in column {
-    changed = (word ^ (word >> 1)) & (matrix.row_mask(row_count, w) >> 1)
+    changed = (word ^ (word >> lag)) & (matrix.row_mask(row_count, w) >> lag)
     changes += changed.count_ones()
-    made_up += (changed & ~(failed[w] ^ (failed[w] >> 1))).count_ones()
+    made_up += (changed & ~(failed[w] ^ (failed[w] >> lag))).count_ones()
   }
 
   Watch { changes, made_up }

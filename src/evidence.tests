@@ -28,7 +28,9 @@ test "a watch counts its bit's changes, and those that the other bits made up fo
   values = "00 11 10 00 11".bytes.filter(c => c != ' ').map(c => c == '1')
   rows = matrix.fold(samples.to_bits(values), [0, 2, 4, 6, 8], 2)
   watches = [Watch { changes: 3, made_up: 2 }, Watch { changes: 3, made_up: 2 }]
-  expect tally(rows, Equation { bits: [0, 1] }) == Tally { frames: 5, passes: 4, watches }
+  two_apart = [Watch { changes: 2, made_up: 1 }, Watch { changes: 2, made_up: 1 }]
+  expect tally(rows, Equation { bits: [0, 1] }, lag_count: 2)
+    == Tally { frames: 5, passes: 4, lags: [watches, two_apart] }
 }
 
 const pairs = Framing { width: 2, offset: 0 }
@@ -51,6 +53,12 @@ test "lopsided, constant and mostly silent bits pass often, but don't show parit
   expect not counted.shows_parity()
 }
 
-expect not Tally { frames: 48, passes: 48, watches: [] }.shows_padding()
-expect Tally { frames: 49, passes: 49, watches: [] }.shows_padding()
-expect not Tally { watches: [Watch {}] }.shows_parity()
+test "padding that takes turns between patterns passes, but doesn't show parity" {
+  values = samples.from_digits(each("0011", "001111", "0000111100110011").repeat(2000))
+  counted = held_out_tally(values, pairs, Equation { bits: [0, 1] })
+  expect counted.passes == counted.frames and not counted.shows_parity()
+}
+
+expect not Tally { frames: 48, passes: 48, lags: [[]] }.shows_padding()
+expect Tally { frames: 49, passes: 49, lags: [[]] }.shows_padding()
+expect not Tally { lags: [[Watch {}]] }.shows_parity()

@@ -25,12 +25,21 @@ pub fn repeats_every(share: Share, wide: Candidate, period: Width) -> Bool {
   padding = wide.padding.map(finding => finding.equation)
   parity = wide.parity.map(finding => finding.equation)
 
-  // A pattern with no data in it has no counter either, so its values have to repeat too.
-  if padding.size == width {
-    return padding[period..].all(bit => bit.is_odd == padding[bit.first() - period].is_odd)
-  }
+  // A counter's low bit is a constant with another value in each copy. Allowing for that only helps
+  // if there's parity to explain.
+  shifts = List.filled_by(width / period - 1, copy_index => (copy_index + 1) * period)
+  padding_recurs = padding.all(bit => shifts.all(shift => {
+    moved = bit.shifted(shift)
+    8
+        * (if parity.is_empty() {
+          evidence.failure_count(rows, moved)
+        } else {
+          exceptions(rows, moved)
+        })
+      <= rows.row_count
+  }))
 
-  if not padding.all(bit => recurs(rows, bit, width, period)) { return false }
+  if not padding_recurs { return false }
 
   // An equation that doesn't recur is excused if all that it adds is a tie between drifting bits.
   // But if every bit drifts and none is padding, such ties may be all there is to mark the frame.
@@ -41,18 +50,12 @@ pub fn repeats_every(share: Share, wide: Candidate, period: Width) -> Bool {
     drifts
   }
 
-  recurring = parity.filter(equation => recurs(rows, equation, width, period))
+  recurring = parity.filter(equation => {
+    equation.span() <= period
+      and shifts.all(shift => 3 * exceptions(rows, equation.shifted(shift)) <= rows.row_count)
+  })
+
   rank_without(parity, is_excused) == rank_without(recurring, is_excused)
-}
-
-// Whether the equation fits in the shorter frame, and has a steady sum in each of the other copies.
-fn recurs(rows: Matrix, equation: Equation, width: Width, period: Width) -> Bool {
-  if equation.span() > period { return false }
-  for shift in period..width by period {
-    if 3 * exceptions(rows, equation.shifted(shift)) > rows.row_count { return false }
-  }
-
-  true
 }
 
 // The distances at which to compare a bit with its later self. Any bit of a counter, and any slow
@@ -75,7 +78,7 @@ fn drifting_bits(rows: Matrix, width: Width, period: Width, lags: [Int]) -> List
 
 // Counts the rows in which the sum of the equation's bits has its rarer value.
 fn exceptions(rows: Matrix, equation: Equation) -> Int {
-  failures = matrix.count_ones(evidence.failures(rows, equation))
+  failures = evidence.failure_count(rows, equation)
   min(failures, rows.row_count - failures)
 }
 

@@ -52,7 +52,7 @@ pub fn Pool.new(share: Share, width: Width, yardstick: Level? = none) -> Pool {
 }
 
 pub fn Pool.level(self, equation: Equation) -> Level {
-  failures = matrix.count_ones(evidence.failures(@rows, equation))
+  failures = evidence.failure_count(@rows, equation)
   Level { failures, frames: @rows.row_count, weight: equation.bits.size }
 }
 
@@ -62,7 +62,7 @@ pub fn Pool.shows_parity(self, equation: Equation) -> Bool {
 
 // Whether any of the equation's bits changes in at least one frame in eight.
 pub fn Pool.is_lively(self, equation: Equation) -> Bool {
-  evidence.tally(@rows, equation).watches.any(watch => 8 * watch.changes >= @rows.row_count)
+  evidence.tally(@rows, equation).lags[0].any(watch => 8 * watch.changes >= @rows.row_count)
 }
 
 fn Pool.fails_only_by_noise(self, equation: Equation) -> Bool {
