@@ -1,0 +1,128 @@
+#!/usr/bin/env python3
+"""Runs the built program, $PROGRAM, on long recordings of known codes.
+
+Every pass count that it prints is counted again here, from the words of the report alone.
+"""
+import math
+import os
+import random
+import re
+import subprocess
+import time
+
+rng = random.Random(1)
+SYNC = "1110101110010000"
+HAMMING = (4, [[0, 1, 2], [0, 1, 3], [0, 2, 3]])
+
+
+def cyclic(size, generator):
+    """Returns a cyclic code's number of data bits, and those that each parity bit sums."""
+    degree = generator.bit_length() - 1
+    rules = [[] for _ in range(degree)]
+    for bit in range(size - degree):
+        rest = 1 << (size - 1 - bit)
+        while rest.bit_length() > degree:
+            rest ^= generator << (rest.bit_length() - 1 - degree)
+        for place in range(degree):
+            if rest >> (degree - 1 - place) & 1:
+                rules[place].append(bit)
+    return size - degree, rules
+
+
+def transmit(code, depth, sync, frame_count):
+    """Returns frames of a sync word and `depth` interleaved codewords, as the digits 0 and 1."""
+    data_size, rules = code
+    words = []
+    for _ in range(depth):
+        word = [rng.getrandbits(frame_count) for _ in range(data_size)]
+        for rule in rules:
+            word.append(0)
+            for bit in rule:
+                word[-1] ^= word[bit]
+        words.append(word)
+    columns = [int(digit) * ((1 << frame_count) - 1) for digit in sync]
+    columns += [column for turn in zip(*words) for column in turn]
+    digits = bytearray(len(columns) * frame_count)
+    for at, column in enumerate(columns):
+        digits[at :: len(columns)] = format(column, f"0{frame_count}b").encode()
+    return digits
+
+
+def add_noise(digits, error_rate):
+    heard, at = bytearray(digits), -1
+    while error_rate > 0:
+        at += 1 + int(math.log(1 - rng.random()) / math.log(1 - error_rate))
+        if at >= len(heard):
+            break
+        heard[at] ^= 1
+    return heard
+
+
+def pack(digits):
+    return int(digits, 2).to_bytes(len(digits) // 8, "big")
+
+
+def count_by_hand(digits, stretch, width, offset, bits, value):
+    passes = frames = 0
+    for start in range(stretch, len(digits), 2 * stretch):
+        first = start + (offset - start) % width
+        count = (min(start + stretch, len(digits)) - first) // width
+        failed = value * ((1 << count) - 1)
+        for bit in bits:
+            failed ^= int(digits[first + bit : first + count * width : width], 2)
+        frames += count
+        passes += count - bin(failed).count("1")
+    return passes, frames
+
+
+def check(name, code, depth, sync, frame_count, error_rate, share_left):
+    """`share_left` is the most of the codewords' errors that may be left after mending."""
+    data_size, rules = code
+    size = data_size + len(rules)
+    width = len(sync) + depth * size
+    sent = transmit(code, depth, sync, frame_count)[8:]
+    heard = add_noise(sent, error_rate)
+    with open(name, "wb") as file:
+        file.write(pack(heard))
+
+    began = time.monotonic()
+    command = [os.environ["PROGRAM"], name, "--format", "packed", "--mended", f"{name}.mended"]
+    report = subprocess.run(command, check=True, capture_output=True, text=True).stdout
+    print(f"{name}: {len(heard):,} bits in {time.monotonic() - began:.1f} s")
+
+    offset = -8 % width
+    assert f"{width} bits, and the first whole one begins at bit {offset}\n" in report, report
+    assert re.search(rf" {depth} codewords? of {size} bits \({data_size} data, \d+ parity\)\n", report)
+    assert f"Interleave {'none' if depth == 1 else f'depth {depth}'}\n" in report, report
+    assert (f"bits 0-15 = {sync}\n" in report) if sync else ("padding" not in report), report
+
+    stretch = int(re.search(r"every second stretch of (\d+)", report)[1])
+    equations = re.findall(r"(\d+)/(\d+)  (b\d+ = .*)", report)
+    assert len(equations) == depth * len(rules), report
+    for passes, frames, equation in equations:
+        bits = [int(bit) for bit in re.findall(r"b(\d+)", equation)]
+        value = int(equation.endswith("+ 1"))
+        counted = count_by_hand(heard, stretch, width, offset, bits, value)
+        assert (int(passes), int(frames)) == counted, (equation, counted)
+
+    with open(f"{name}.mended", "rb") as file:
+        mended = int.from_bytes(file.read(), "big")
+    coded = int((b"0" * len(sync) + b"1" * (depth * size)) * (frame_count - 1), 2)
+    sent, heard = int(sent, 2), int(heard, 2)
+    assert (mended ^ heard) & ~coded == 0, "only the codewords of whole frames may change"
+    before, after = (bin((bits ^ sent) & coded).count("1") for bits in (heard, mended))
+    assert after <= share_left * before, (before, after)
+
+
+check("hamming", HAMMING, 1, "", 200_000, 0.02, 0.2)
+check("deep", HAMMING, 64, SYNC, 4000, 0.02, 0.2)
+check("golay", cyclic(23, 0xC75), 4, SYNC, 10_000, 0.005, 0.15)
+check("bch", cyclic(63, 0o12471), 1, "", 20_000, 0.001, 0.1)
+check("crc", cyclic(200, 0x11021), 1, SYNC, 10_000, 0.0001, 0.1)
+check("widest", cyclic(496, 0x11021), 1, SYNC, 3000, 0, 0)
+check("long", HAMMING, 8, SYNC, 1_400_000, 0.001, 0.02)
+
+noise = subprocess.run(
+    [os.environ["PROGRAM"], "-", "-f", "packed"], input=rng.randbytes(1 << 20), capture_output=True
+)
+assert noise.returncode == 1 and b"No code found" in noise.stdout, noise
