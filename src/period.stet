@@ -4,7 +4,7 @@
 import ./candidate { Candidate }
 import ./code
 import ./equation { Equation }
-import ./evidence
+import ./evidence { failure_count }
 import ./frames { Width }
 import ./matrix { Matrix }
 import ./split { Share }
@@ -17,34 +17,39 @@ pub fn repeats_every(share: Share, wide: Candidate, period: Width) -> Bool {
   if period == width { return true }
   if width % period != 0 { return false }
 
-  lags = telling_lags(width, period)
-  reach = width + (lags.max() else panic("there are always lags"))
+  reach = width + (telling_lags(width, period).max() else panic("there are always lags"))
   runs = share.frames(wide.framing, reach)
   starts = runs.flat_map(run => run.part(0, frames_per_stretch).starts())
   rows = matrix.fold(share.bits, starts, reach)
-  padding = wide.padding.map(finding => finding.equation)
-  parity = wide.parity.map(finding => finding.equation)
+  shifts = List.filled_by(width / period - 1, index => (index + 1) * period)
+  padding_recurs(rows, wide, shifts) and parity_recurs(rows, wide, period, shifts)
+}
 
-  // A counter's low bit is a constant with another value in each copy. Allowing for that only helps
-  // if there's parity to explain.
-  shifts = List.filled_by(width / period - 1, copy_index => (copy_index + 1) * period)
-  padding_recurs = padding.all(bit => shifts.all(shift => {
-    moved = bit.shifted(shift)
-    8
-        * (if parity.is_empty() {
-          evidence.failure_count(rows, moved)
-        } else {
-          exceptions(rows, moved)
-        })
-      <= rows.row_count
+// Whether each constant bit is constant in the other copies of the shorter frame too.
+fn padding_recurs(rows: Matrix, wide: Candidate, shifts: [Int]) -> Bool {
+  wide.padding.all(finding => shifts.all(shift => {
+    moved = finding.equation.shifted(shift)
+
+    // A counter's low bit is a constant with another value in each copy. Allowing for that only
+    // helps if there's parity to explain.
+    misses = if wide.parity.is_empty() {
+      failure_count(rows, moved)
+    } else {
+      exceptions(rows, moved)
+    }
+
+    8 * misses <= rows.row_count
   }))
+}
 
-  if not padding_recurs { return false }
+// Whether each equation fits in the shorter frame, and has a steady sum in its other copies too.
+fn parity_recurs(rows: Matrix, wide: Candidate, period: Width, shifts: [Int]) -> Bool {
+  parity = wide.parity.map(finding => finding.equation)
 
   // An equation that doesn't recur is excused if all that it adds is a tie between drifting bits.
   // But if every bit drifts and none is padding, such ties may be all there is to mark the frame.
-  drifts = drifting_bits(rows, width, period, lags)
-  is_excused = if padding.is_empty() and drifts.all(bit => bit) {
+  drifts = drifting_bits(rows, wide.framing.width, period)
+  is_excused = if wide.padding.is_empty() and drifts.all(bit => bit) {
     List.filled(period, false)
   } else {
     drifts
@@ -65,7 +70,8 @@ fn telling_lags(width: Width, period: Width) -> List<Int> {
 }
 
 // For each bit of the shorter frame, whether every copy of it foretells its later self.
-fn drifting_bits(rows: Matrix, width: Width, period: Width, lags: [Int]) -> List<Bool> {
+fn drifting_bits(rows: Matrix, width: Width, period: Width) -> List<Bool> {
+  lags = telling_lags(width, period)
   var drifts = List.filled(period, true)
   for bit in 0..width {
     drifts[bit % period] = drifts[bit % period] and lags.any(lag => {
@@ -78,7 +84,7 @@ fn drifting_bits(rows: Matrix, width: Width, period: Width, lags: [Int]) -> List
 
 // Counts the rows in which the sum of the equation's bits has its rarer value.
 fn exceptions(rows: Matrix, equation: Equation) -> Int {
-  failures = evidence.failure_count(rows, equation)
+  failures = failure_count(rows, equation)
   min(failures, rows.row_count - failures)
 }
 
