@@ -6,6 +6,7 @@
 - The spec gives no evidence threshold. Ours is in README.md.
 - "Block length" is taken to mean a block code in frames of one fixed width, in a recording that
   never drops or repeats a bit. Should convolutional codes, or bit slips, be handled too?
+- The spec mends by "the equations", so a wrong bit of padding is left as it is. Should it be mended?
 
 ## Rules that must always hold
 
@@ -18,3 +19,22 @@
 6. Mending flips a bit only if that bit alone explains every failed equation of its codeword, so a
    codeword with one error or none is never made worse.
 7. My recording is never overwritten.
+
+## Other rules
+
+- The same recording and options always give the same report.
+- The frame is the shortest one that repeats. Codewords with nothing between them are a frame each.
+- Of the alignments that fit equally well, the one that's shown begins at the longest sync word (7
+  or more constant bits, with both values), or else just after the longest padding, or else just
+  after a parity bit.
+- Padding with no parity is reported, but counts as no code.
+- If bits depend on one another at every alignment, and no padding marks a frame, the report says
+  so, and counts that as no code.
+- An equation or a constant that fails far more often than the most reliable parity equation is
+  taken for a habit of the payload, and left out.
+- An equation whose bits hardly change, or repeat within 16 frames as a short counter's do, isn't
+  reported as parity.
+- Mending leaves alone the partial frames at each end, and a codeword's errors in any group of 64
+  frames where one of its equations fails more than 21 times.
+- The mended copy of a text recording keeps its white space. If it can't be saved, no report is
+  printed.

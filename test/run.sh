@@ -27,3 +27,13 @@ expect_text err 'no such file or folder'
 
 expect_exit 0 "$PROGRAM" --help
 expect_text out usage
+
+# The example in README.md prints what it's shown to.
+project=$(dirname "$0")/..
+expect_exit 0 "$PROGRAM" "$project/demo/pass.bits" --format packed --mended mended
+awk '/^```/ { inside = !inside; next } inside' "$project/README.md" | diff - out
+
+# A recording that arrives on standard input isn't overwritten either.
+cp "$project/demo/pass.bits" recording
+expect_exit 3 "$PROGRAM" - --format packed --mended recording < recording
+cmp recording "$project/demo/pass.bits"
