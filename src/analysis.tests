@@ -180,3 +180,30 @@ test "a checksum across bytes is found, though their padding repeats sooner" {
   frame = frame_of(values)
   expect frame.framing.width == 16 and frame.parity.size == 3 and frame.padding.size == 4
 }
+
+const long_sync = "11100010010"
+
+test "uncoded data has no code and no padding, whatever its habits" (seed: u16) {
+  var rng = random.new(seed), columns = List.filled_by(3, bit => samples.noise(seed + bit, 3000))
+
+  // A habit is the sum of some earlier bits, or of none, except in a share of the frames.
+  for _ in 0..rng.between(1, 5) {
+    terms = rng.sample(columns[..3], rng.between(0, 3))
+    lapses = samples.noise(rng.below(1 << 30), 3000, F64(rng.between(4, 15)) / 100.0)
+    columns.push(
+      List.filled_by(3000, frame => (terms.count(term => term[frame]) % 2 == 1) != lapses[frame])
+    )
+  }
+
+  rng.shuffle(edit columns)
+  bare = Beacon { sync: long_sync, data_size: columns.size, rules: [] }
+  sent =
+    bare.send(List.filled_by(3000, frame => columns.map(bits => bits[frame])).flat_map(it => it))
+  heard = samples.damage(sent, seed, if rng.chance(0.5) { 0.0 } else { 0.001 })
+
+  found = analyze(samples.to_bits(heard), Plan { max_width: 40, samples: 4 })
+  :framed(frame) = found.verdict else panic("no frame was found")
+  expect frame.parity.is_empty() and found.repairs == Repairs {}
+  expect frame.framing == Framing { width: bare.width(), offset: 0 }
+  expect frame.padding.map(one => one.equation.is_odd) == samples.from_digits(long_sync)
+}
