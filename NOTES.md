@@ -30,8 +30,8 @@
 - Padding with no parity is reported, but counts as no code.
 - If bits depend on one another at every alignment, and no padding marks a frame, the report says
   so, and counts that as no code.
-- An equation or a constant that fails far more often than the most reliable parity equation is
-  taken for a habit of the payload, and left out.
+- An equation or a constant is taken for a habit of the payload, and left out, if either the padding
+  or the most reliable parity equation shows too little noise to account for its failures.
 - An equation whose bits hardly change, or repeat within 16 frames as a short counter's do, isn't
   reported as parity.
 - Mending leaves alone the partial frames at each end, and a codeword's errors in any group of 64

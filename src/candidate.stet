@@ -2,7 +2,7 @@
 import ./basis { Basis }
 import ./equation { Equation }
 import ./frames { Framing, Width }
-import ./noise { Level }
+import ./noise { Level, Noise }
 import ./pool { Pool }
 import ./split { Share }
 
@@ -43,9 +43,9 @@ pub fn examine(
   share: Share,
   width: Width,
   sample_count: Int,
-  yardstick: Level? = none,
+  channel: Noise = Noise {},
 ) -> Candidate {
-  frames = Pool.new(share, width, yardstick)
+  frames = Pool.new(share, width, channel)
   known = frames.hunt(share.bits, sample_count)
   Alignment { offset, offsets, is_seamless } = align(frames, known)
   parity = known.within_frame(offset).filter(rule => frames.shows_parity(rule.shifted(offset)))

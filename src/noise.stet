@@ -5,8 +5,21 @@
 // How often an equation on `weight` bits failed.
 pub data Level { failures: Int, frames: Int, weight: Int }
 
+// What the parity equations and the padding each show of the noise. It strikes all bits alike, and
+// habits only add failures, so either is enough to rule an equation out.
+pub data Noise {
+  by_parity: Level? = none,
+  by_padding: F64? = none,  // The highest share of wrong bits that the padding allows.
+}
+
 // An equation may fail this many times as often as expected, since noise is never quite even.
 const leeway = 2.0
+
+// The padding is measured on this many constants in a row, so that a sync word is enough.
+const constants_measured = 7
+
+// How many errors those constants may have escaped by luck. A burst spares neighbors together.
+const errors_escaped = 8.0
 
 // Yardsticks to try before the noise is known, from the strictest up.
 pub const guesses: List<Level?> = [
@@ -18,8 +31,31 @@ pub const guesses: List<Level?> = [
 
 pub fn Level.rate(self) -> F64 { F64(@failures) / F64(@frames) }
 
-// Whether noise can account for an equation's failures, given those of the most reliable one.
-pub fn Level.is_explained_by(self, yardstick: Level) -> Bool {
+pub fn Noise.explains(self, level: Level) -> Bool {
+  if @by_parity is some(yardstick) and not level.is_explained_by(yardstick) { return false }
+  error_rate = @by_padding else return true
+  F64(level.failures) <= with_luck(error_rate * F64(level.weight * level.frames))
+}
+
+// Measures the noise on a frame's constant bits, which are given in order. It takes the quietest
+// run of them, since one bit alone may be lucky, and all of them together may include habits.
+pub fn of_padding(constants: [Level]) -> F64? {
+  quiet = near_the_best(constants)
+  size = min(quiet.size, constants_measured)
+  around = quiet + quiet
+  sums = List.filled_by(quiet.size, start => around[start..][..size].sum(level => level.failures))
+  fewest = try sums.min()
+  (leeway * F64(fewest) + errors_escaped) / F64(size * quiet[0].frames)
+}
+
+// Returns the levels that the most reliable one can account for.
+fn near_the_best(levels: [Level]) -> List<Level> {
+  best = levels.min_by(level => level.rate()) else return []
+  levels.filter(level => level.is_explained_by(best))
+}
+
+// Whether noise can account for an equation's failures, given those of a reliable one.
+fn Level.is_explained_by(self, yardstick: Level) -> Bool {
   // Scattered errors strike more bits more often, but a burst strikes few bits as often as many.
   scale = max(F64(@weight) / F64(yardstick.weight), 1.0)
 

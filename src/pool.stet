@@ -7,7 +7,7 @@ import ./equation { Equation }
 import ./evidence
 import ./frames { Framing, Run, Width }
 import ./matrix { Matrix }
-import ./noise { Level }
+import ./noise { Level, Noise }
 import ./split { Share }
 
 // This many frames measure a pass rate to within about 1%, so more would only take longer.
@@ -22,7 +22,7 @@ pub type Pool {
   pub readonly width: Width,
   starts: List<Int>,
   rows: Matrix,
-  yardstick: Level?,                         // The channel's noise, once that's known.
+  channel: Noise,                            // As much as is known of it so far.
   pub readonly constants: List<Bool?> = [],  // Each bit's value, or none if it varies.
 }
 
@@ -36,7 +36,7 @@ fn usable_frames(share: Share, width: Width) -> List<Run> {
   share.frames(Framing { width, offset: 0 }, 3 * width)
 }
 
-pub fn Pool.new(share: Share, width: Width, yardstick: Level? = none) -> Pool {
+pub fn Pool.new(share: Share, width: Width, channel: Noise = Noise {}) -> Pool {
   require can_search(share, width)
 
   runs = usable_frames(share, width)
@@ -46,7 +46,7 @@ pub fn Pool.new(share: Share, width: Width, yardstick: Level? = none) -> Pool {
     for skipped in 0..run.count by step { starts.append(run.part(skipped, run_size).starts()) }
   }
 
-  var pool = Pool { width, starts, rows: matrix.fold(share.bits, starts, 2 * width), yardstick }
+  var pool = Pool { width, starts, rows: matrix.fold(share.bits, starts, 2 * width), channel }
   pool.constants = List.filled_by(width, bit => pool.constant_value(bit))
   pool
 }
@@ -54,6 +54,12 @@ pub fn Pool.new(share: Share, width: Width, yardstick: Level? = none) -> Pool {
 pub fn Pool.level(self, equation: Equation) -> Level {
   failures = evidence.failure_count(@rows, equation)
   Level { failures, frames: @rows.row_count, weight: equation.bits.size }
+}
+
+// How often each constant bit fails, in order.
+pub fn Pool.padding_levels(self) -> List<Level> {
+  constant_bits = List.filled_by(@width, bit => bit).filter(bit => not @varies(bit))
+  constant_bits.map(bit => @level(@fit([bit])))
 }
 
 pub fn Pool.shows_parity(self, equation: Equation) -> Bool {
@@ -66,8 +72,7 @@ pub fn Pool.is_lively(self, equation: Equation) -> Bool {
 }
 
 fn Pool.fails_only_by_noise(self, equation: Equation) -> Bool {
-  yardstick = @yardstick else return true
-  @level(equation).is_explained_by(yardstick)
+  @channel.explains(@level(equation))
 }
 
 // Returns the equation on these bits, odd or even, that holds more often.

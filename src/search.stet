@@ -2,9 +2,9 @@
 import parallel
 import ./candidate { Candidate }
 import ./frames { Width }
-import ./noise
+import ./noise { Noise }
 import ./period
-import ./pool
+import ./pool { Pool }
 import ./split { Share }
 
 pub type SampleCount = Int where 1 <= it <= 1 << 32
@@ -46,13 +46,16 @@ fn shortest_period(share: Share, found: Candidate, allowed: [Width]) -> Width {
     else panic("a frame repeats at its own width")
 }
 
-// Measures the noise by the most reliable equation that can be found, and then hunts for just the
-// equations that this much noise can account for. A lax hunt alone wouldn't do for the measuring,
-// since the payload's habits can crowd the real equations out of it.
+// Measures the noise by the padding and by the most reliable equation that can be found, and then
+// hunts for just the equations that this much noise can account for. A lax hunt alone wouldn't do
+// for the measuring, since the payload's habits can crowd the real equations out of it.
 fn examine_closely(share: Share, width: Width, plan: Plan) -> Candidate {
   sample_count = second_round_factor * plan.samples
-  trials =
-    parallel.map(noise.guesses, guess => candidate.examine(share, width, sample_count, guess))
-  yardstick = trials.filter_map(trial => trial.yardstick()).min_by(level => level.rate())
-  candidate.examine(share, width, sample_count, yardstick)
+  by_padding = noise.of_padding(Pool.new(share, width).padding_levels())
+  trials = parallel.map(noise.guesses, guess => {
+    candidate.examine(share, width, sample_count, Noise { by_parity: guess, by_padding })
+  })
+
+  by_parity = trials.filter_map(trial => trial.yardstick()).min_by(level => level.rate())
+  candidate.examine(share, width, sample_count, Noise { by_parity, by_padding })
 }
