@@ -224,3 +224,40 @@ test "a real code is found though its equations fail far more often than its pad
     }
   })
 }
+
+const gusts: [u8] = embed "../test/recordings/gusts.bits"
+
+test "gusts in the held-out frames aren't mended" with scenarios {
+  with_tool(() => {
+    write_file("gusts.txt", as_lines(gusts, 23))
+    expect run_command("gusts.txt --mended mended.txt") == CommandResult {
+      stdout: """
+        Recording  34,500 bits
+        Widths     1-76
+        Held out   bits 2300-4599, and every second stretch of 2300 after them
+        Frame      23 bits, and the first whole one begins at bit 0
+                   (beginning at any of 0-13 would fit as well)
+        Code       1 codeword of 9 bits (6 data, 3 parity)
+        Interleave none
+        Unchecked  frame bits 11-12, 20
+        Dropped    1 equation that fell short on the held-out bits
+
+        Parity, with the held-out frames that pass (b0 is a frame's first bit, + is XOR)
+          Codeword 1: bits 13-19, 21-22
+            700/700  b19 = b13 + b15 + b18 + 1
+            700/700  b21 = b13 + b14 + b16 + b18
+            700/700  b22 = b14 + b17 + b18 + 1
+
+        Constant padding, with the held-out frames that pass for each run's worst bit
+            700/700  bits 0-10 = 11100010010
+
+        Errors, in the whole recording
+            0 isolated errors can be mended
+            0 other codewords are damaged, with no one bit to blame
+
+        """,
+    }
+
+    expect read_file("mended.txt") == as_lines(gusts, 23)
+  })
+}
