@@ -1,4 +1,5 @@
 import random
+import ./equation { Equation }
 import ./frames { Framing }
 import ./samples { Beacon }
 import ./verdict { Frame }
@@ -206,4 +207,40 @@ test "uncoded data has no code and no padding, whatever its habits" (seed: u16) 
   expect frame.parity.is_empty() and found.repairs == Repairs {}
   expect frame.framing == Framing { width: bare.width(), offset: 0 }
   expect frame.padding.map(one => one.equation.is_odd) == samples.from_digits(long_sync)
+}
+
+// A reading's top three bits follow a habit, except in a spell of 150 frames. Nothing that the
+// spell breaks may be reported or mended, and the other three codewords have to be found.
+fn expect_spell_left_alone(seed: Int, frame_count: Int, first_frame: Int) {
+  var rng = random.new(seed), payload = samples.noise(seed, 16 * frame_count)
+  is_signed = rng.chance(0.5)
+  calm = samples.noise(seed + 1, 3)
+  for frame in 0..frame_count {
+    if first_frame <= frame < first_frame + 150 { continue }
+    sign = is_signed and rng.chance(0.5)
+    for bit, value in calm { payload[16 * frame + bit] = value != sign }
+  }
+
+  sent = weather.send(payload)
+  found = analyze(samples.to_bits(sent), Plan { min_width: 35, max_width: 35, samples: 2 })
+  :framed(frame) = found.verdict else panic("no frame was found")
+  expect found.repairs == Repairs {}
+
+  // If the searched side has just a few frames of the spell, it's a habit too rare to tell from
+  // noise there, and may move the place where frames begin.
+  offset = frame.framing.offset
+  rows = sent[offset..][..35 * (frame_count - 1)]
+  for one in frame.parity + frame.padding {
+    Equation { bits, is_odd } = one.equation
+    expect rows.chunks(35).all(row => bits.count(bit => row[bit]) % 2 == Int(is_odd))
+  }
+
+  shown = Set.of(frame.parity.map(one => one.equation.shifted(offset).bits))
+  others = weather.equations().keys().filter(bits => bits[0] != weather.position(0, 0))
+  expect shown.has_all(Set.of(others))
+}
+
+test "a spell of other weather is left alone, wherever it falls" (seed: u16) {
+  var rng = random.new(-1 - Int(seed))
+  expect_spell_left_alone(seed, 6000, rng.below(6000 - 150))
 }
