@@ -19,6 +19,8 @@
 6. Mending flips a bit only if that bit alone explains every failed equation of its codeword, so a
    codeword with one error or none is never made worse.
 7. My recording is never overwritten.
+8. An equation that fails far more often than my recording's noise can account for is never
+   reported, and never changes a bit.
 
 ## Other rules
 
@@ -31,7 +33,10 @@
 - If bits depend on one another at every alignment, and no padding marks a frame, the report says
   so, and counts that as no code.
 - An equation or a constant is taken for a habit of the payload, and left out, if either the padding
-  or the most reliable parity equation shows too little noise to account for its failures.
+  or the most reliable parity equation shows too little noise to account for its failures. The
+  searched bits and the held-out bits each have their say.
+- "Dropped" counts the equations that only the held-out bits rule out. A bit that's left with no
+  equation or constant is "Unchecked".
 - An equation whose bits hardly change, or repeat within 16 frames as a short counter's do, isn't
   reported as parity.
 - Mending leaves alone the partial frames at each end, and a codeword's errors in any group of 64

@@ -244,3 +244,16 @@ test "a spell of other weather is left alone, wherever it falls" (seed: u16) {
   var rng = random.new(-1 - Int(seed))
   expect_spell_left_alone(seed, 6000, rng.below(6000 - 150))
 }
+
+test "the held-out padding alone, or the parity alone, can rule an equation out" {
+  has_sync = each(true, false)
+  beacon = if has_sync { Beacon { sync: long_sync, rules: [[0, 1, 2]] } } else { Beacon {} }
+  var values = beacon.record(1, 1500)
+  for frame in 100..130 {
+    at = frame * beacon.width() + beacon.position(0, 4)
+    values[at] = not values[at]
+  }
+
+  frame = frame_of(values)
+  expect frame.dropped == 1 and frame.parity.size == beacon.rules.size - 1
+}

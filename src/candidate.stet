@@ -36,7 +36,7 @@ pub fn Candidate.score(self) -> F64 {
 
 // The channel's noise, as shown by the most reliable parity equation.
 pub fn Candidate.yardstick(self) -> Level? {
-  @parity.min_by(finding => finding.level.rate())?.level
+  noise.of_parity(@parity.map(finding => finding.level))
 }
 
 pub fn examine(

@@ -37,6 +37,17 @@ pub fn Noise.explains(self, level: Level) -> Bool {
   F64(level.failures) <= with_luck(error_rate * F64(level.weight * level.frames))
 }
 
+pub fn measure(parity: [Level], constants: [Level]) -> Noise {
+  Noise { by_parity: of_parity(parity), by_padding: of_padding(constants) }
+}
+
+// Returns the most reliable equation's level. Among many equations, the best few owe too much to
+// luck, so one in eight is passed over.
+pub fn of_parity(parity: [Level]) -> Level? {
+  quiet = near_the_best(parity).sorted_by(level => level.rate())
+  quiet.get(quiet.size / 8)
+}
+
 // Measures the noise on a frame's constant bits, which are given in order. It takes the quietest
 // run of them, since one bit alone may be lucky, and all of them together may include habits.
 pub fn of_padding(constants: [Level]) -> F64? {

@@ -39,3 +39,15 @@ test "a lucky bit of padding doesn't rule out a real equation" {
     expect channel.explains(struck(edit rng, weight, error_rate))
   }
 }
+
+test "a lucky equation among many doesn't rule out the rest" {
+  var rng = random.new(1)
+  parity = List.filled_by(192, _ => struck(edit rng, 4, 0.004))
+  lucky = Level { ..parity[0], failures: 0 }
+  expect not parity.all(level => level.is_explained_by(lucky))
+  expect parity.all(level => measure([lucky] + parity, []).explains(level))
+}
+
+test "one clean equation rules out any number of habits" {
+  expect of_parity([pair(0)] + List.filled(50, pair(25))) == pair(0)
+}

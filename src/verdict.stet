@@ -1,12 +1,22 @@
-// Puts a candidate to the held-out bits. Only what clears the evidence threshold comes out.
+// Puts a candidate to the held-out bits. Only what clears the evidence threshold, and fails no more
+// often than noise can account for, comes out.
 import ./candidate { Candidate }
 import ./code
 import ./equation { Equation }
 import ./evidence { Tally }
 import ./frames { Framing }
+import ./noise { Level, Noise }
 import ./split { Share }
 
 pub data Checked { equation: Equation, tally: Tally }
+
+fn Checked.level(self) -> Level {
+  Level {
+    failures: @tally.frames - @tally.passes,
+    frames: @tally.frames,
+    weight: @equation.bits.size,
+  }
+}
 
 // The report and the mending take their equations from here, and nowhere else.
 pub type Frame {
@@ -15,9 +25,12 @@ pub type Frame {
   pub readonly parity: List<Checked>,
   pub readonly padding: List<Checked>,
   pub readonly dropped: Int,  // How many parity equations fell short on the held-out bits.
+  channel: Noise,             // As the held-out bits show it.
 }
   claim every checked in @parity { checked.tally.shows_parity() }
   claim every checked in @padding { checked.tally.shows_padding() }
+  claim every checked in @parity { @channel.explains(checked.level()) }
+  claim every checked in @padding { @channel.explains(checked.level()) }
 
 pub type Verdict =
   | nothing
@@ -27,15 +40,25 @@ pub type Verdict =
 pub fn judge(found: Candidate, held_out: Share) -> Verdict {
   proposed = code.simplify(found.parity.map(finding => finding.equation))
   constants = found.padding.map(finding => finding.equation)
-  parity = check(proposed, found.framing, held_out).filter(one => one.tally.shows_parity())
-  padding = check(constants, found.framing, held_out).filter(one => one.tally.shows_padding())
+  all_parity = check(proposed, found.framing, held_out)
+  all_padding = check(constants, found.framing, held_out)
+  channel = noise.measure(all_parity.map(one => one.level()), all_padding.map(one => one.level()))
+  parity = all_parity.filter(one => one.tally.shows_parity() and channel.explains(one.level()))
+  padding = all_padding.filter(one => one.tally.shows_padding() and channel.explains(one.level()))
   if parity.is_empty() and padding.is_empty() { return :nothing }
 
   // With neither a clean cut nor padding to mark the frames, their width would mean nothing.
   if found.is_seamless and padding.is_empty() { return :unframed }
 
   dropped = proposed.size - parity.size
-  :framed(Frame { framing: found.framing, offsets: found.offsets, parity, padding, dropped })
+  :framed(Frame {
+    framing: found.framing,
+    offsets: found.offsets,
+    parity,
+    padding,
+    dropped,
+    channel,
+  })
 }
 
 fn check(equations: [Equation], framing: Framing, held_out: Share) -> List<Checked> {
