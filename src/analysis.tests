@@ -257,3 +257,7 @@ test "the held-out padding alone, or the parity alone, can rule an equation out"
   frame = frame_of(values)
   expect frame.dropped == 1 and frame.parity.size == beacon.rules.size - 1
 }
+
+test "a spell is left alone in searched frames that the hunt skips" {
+  expect_spell_left_alone(1, 60_000, 100)
+}
