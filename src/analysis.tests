@@ -240,9 +240,10 @@ fn expect_spell_left_alone(seed: Int, frame_count: Int, first_frame: Int) {
   expect shown.has_all(Set.of(others))
 }
 
-test "a spell of other weather is left alone, wherever it falls" (seed: u16) {
+test "a spell of other weather is left alone, wherever it falls" (seed: u16, is_long: Bool) {
   var rng = random.new(-1 - Int(seed))
-  expect_spell_left_alone(seed, 6000, rng.below(6000 - 150))
+  frame_count = if is_long { 40_000 } else { 6000 }
+  expect_spell_left_alone(seed, frame_count, rng.below(frame_count - 150))
 }
 
 test "the held-out padding alone, or the parity alone, can rule an equation out" {
