@@ -1,6 +1,8 @@
 // The best account of the searched bits at one width. It hasn't yet met the held-out bits.
 import ./basis { Basis }
+import ./code
 import ./equation { Equation }
+import ./evidence
 import ./frames { Framing, Width }
 import ./noise { Level, Noise }
 import ./pool { Pool }
@@ -68,6 +70,21 @@ pub fn examine(
 
 fn weigh(frames: Pool, offset: Int, equation: Equation) -> Finding {
   Finding { equation, level: frames.level(equation.shifted(offset)) }
+}
+
+// Puts the parity in its standard form, and leaves out whatever fails more often in the whole share
+// than noise can account for. The hunt sees only some frames of a long one.
+pub fn Candidate.finished(self, share: Share) -> Candidate {
+  equations = code.simplify(@parity.map(finding => finding.equation))
+  all = equations + @padding.map(finding => finding.equation)
+  levels = evidence.levels(share, @framing, all)
+  channel = noise.measure(levels[..equations.size], levels[equations.size..])
+  findings = List.filled_by(all.size, at => Finding { equation: all[at], level: levels[at] })
+  Candidate {
+    ..self,
+    parity: findings[..equations.size].filter(finding => channel.explains(finding.level)),
+    padding: findings[equations.size..].filter(finding => channel.explains(finding.level)),
+  }
 }
 
 data Alignment { offset: Int, offsets: List<Int>, is_seamless: Bool }

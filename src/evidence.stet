@@ -3,6 +3,7 @@ import parallel
 import ./equation { Equation }
 import ./frames { Framing }
 import ./matrix { Matrix }
+import ./noise { Level }
 import ./split { Share }
 
 const parity_percent = 80
@@ -75,6 +76,22 @@ pub fn tally_all(share: Share, framing: Framing, equations: [Equation]) -> List<
       for at, each_tally in more { totals[at].add(each_tally) }
     },
   )
+}
+
+// Counts just the failures, in the same frames as `tally_all` but much sooner.
+pub fn levels(share: Share, framing: Framing, equations: [Equation]) -> List<Level> {
+  batches = share.frames(framing, framing.width).flat_map(run => run.batches())
+  counts = parallel.map(batches, batch => {
+    rows = matrix.fold(share.bits, batch.starts(), framing.width)
+    equations.map(equation => failure_count(rows, equation))
+  })
+
+  frame_count = batches.sum(batch => batch.count)
+  List.filled_by(equations.size, at => Level {
+    failures: counts.sum(count => count[at]),
+    frames: frame_count,
+    weight: equations[at].bits.size,
+  })
 }
 
 fn Tally.add(edit self, other: Tally) {

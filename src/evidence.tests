@@ -9,6 +9,8 @@ fn expect_exact(values: [Bool], framing: Framing, equation: Equation) {
   counted = held_out_tally(values, framing, equation)
   expect (counted.passes, counted.frames)
     == samples.count_by_hand(values, framing.width, framing.offset, equation.bits, equation.is_odd)
+  level = levels(split.share(samples.to_bits(values), :held_out), framing, [equation])[0]
+  expect (level.frames - level.failures, level.frames) == (counted.passes, counted.frames)
 }
 
 test "a pass count is the one that's counted by hand" (seed: u16, is_odd: Bool) {

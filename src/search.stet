@@ -37,7 +37,7 @@ pub fn best_candidate(share: Share, plan: Plan) -> Candidate? {
   loop {
     found = examine_closely(share, width, plan)
     width = shortest_period(share, found, all)
-    if width == found.framing.width { return found }
+    if width == found.framing.width { return found.finished(share) }
   }
 }
 

@@ -38,7 +38,7 @@ pub type Verdict =
   | framed(Frame)
 
 pub fn judge(found: Candidate, held_out: Share) -> Verdict {
-  proposed = code.simplify(found.parity.map(finding => finding.equation))
+  proposed = found.parity.map(finding => finding.equation)
   constants = found.padding.map(finding => finding.equation)
   all_parity = check(proposed, found.framing, held_out)
   all_padding = check(constants, found.framing, held_out)
