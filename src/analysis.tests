@@ -262,3 +262,17 @@ test "the held-out padding alone, or the parity alone, can rule an equation out"
 test "a spell is left alone in searched frames that the hunt skips" {
   expect_spell_left_alone(1, 60_000, 100)
 }
+
+test "lines of text don't widen a frame to something that isn't even a multiple of it" {
+  var rng = random.new(1), payload = List<Bool>()
+  for _ in 0..1200 {
+    line = "WIND {rng.below(100).zero_pad(4)}\n"
+    payload.append(line.bytes.flat_map(byte => binary(byte, 8)))
+  }
+
+  beacon = Beacon { sync: "1110101110010000", codewords: 8, is_interleaved: true }
+  found = analyze(samples.to_bits(beacon.send(payload)), Plan { max_width: 180, samples: 8 })
+  :framed(frame) = found.verdict else panic("no frame was found")
+  expect frame.framing == Framing { width: 72, offset: 0 }
+  expect found.verdict.has_code() and found.repairs == Repairs {}
+}

@@ -261,3 +261,77 @@ test "gusts in the held-out frames aren't mended" with scenarios {
     expect read_file("mended.txt") == as_lines(gusts, 23)
   })
 }
+
+const sensors: [u8] = embed "../test/recordings/sensors.bits"
+
+test "sensors that take turns don't widen the frame" with scenarios {
+  with_tool(() => {
+    write_file("sensors.txt", as_lines(sensors, 25))
+    expect run_command("sensors.txt") == CommandResult {
+      stdout: """
+        Recording  37,500 bits
+        Widths     1-80
+        Held out   bits 2500-4999, and every second stretch of 2500 after them
+        Frame      25 bits, and the first whole one begins at bit 0
+                   (beginning at any of 0-11 would fit as well)
+        Code       2 codewords of 7 bits (4 data, 3 parity)
+        Interleave depth 2
+
+        Parity, with the held-out frames that pass (b0 is a frame's first bit, + is XOR)
+          Codeword 1: bits 11-23 in steps of 2
+            700/700  b19 = b11 + b13 + b15
+            700/700  b21 = b11 + b13 + b17
+            700/700  b23 = b11 + b15 + b17
+          Codeword 2: bits 12-24 in steps of 2
+            700/700  b20 = b12 + b14 + b16
+            700/700  b22 = b12 + b14 + b18
+            700/700  b24 = b12 + b16 + b18
+
+        Constant padding, with the held-out frames that pass for each run's worst bit
+            700/700  bits 0-10 = 11100010010
+
+        Errors, in the whole recording
+            0 isolated errors can be mended
+            0 other codewords are damaged, with no one bit to blame
+
+        """,
+    }
+  })
+}
+
+const sensors_noisy: [u8] = embed "../test/recordings/sensors-noisy.bits"
+
+test "nor do they widen it under light noise" with scenarios {
+  with_tool(() => {
+    write_file("sensors-noisy.txt", as_lines(sensors_noisy, 25))
+    expect run_command("sensors-noisy.txt") == CommandResult {
+      stdout: """
+        Recording  37,500 bits
+        Widths     1-80
+        Held out   bits 2500-4999, and every second stretch of 2500 after them
+        Frame      25 bits, and the first whole one begins at bit 0
+                   (beginning at any of 0-11 would fit as well)
+        Code       2 codewords of 7 bits (4 data, 3 parity)
+        Interleave depth 2
+
+        Parity, with the held-out frames that pass (b0 is a frame's first bit, + is XOR)
+          Codeword 1: bits 11-23 in steps of 2
+            696/700  b19 = b11 + b13 + b15
+            698/700  b21 = b11 + b13 + b17
+            695/700  b23 = b11 + b15 + b17
+          Codeword 2: bits 12-24 in steps of 2
+            697/700  b20 = b12 + b14 + b16
+            696/700  b22 = b12 + b14 + b18
+            696/700  b24 = b12 + b16 + b18
+
+        Constant padding, with the held-out frames that pass for each run's worst bit
+            696/700  bits 0-10 = 11100010010
+
+        Errors, in the whole recording
+            24 isolated errors can be mended, at bits 919, 949, 1314, ...
+            0 other codewords are damaged, with no one bit to blame
+
+        """,
+    }
+  })
+}
