@@ -276,3 +276,35 @@ test "lines of text don't widen a frame to something that isn't even a multiple 
   expect frame.framing == Framing { width: 72, offset: 0 }
   expect found.verdict.has_code() and found.repairs == Repairs {}
 }
+
+test "no pattern in the data widens a frame that a sync word and a code mark" (seed: u16) {
+  var rng = random.new(seed), pattern = "????"
+  for _ in 0..4 * rng.between(1, 6) { pattern.push("01??"[rng.below(4)]) }
+  var beacon = Beacon {
+    sync: if rng.chance(0.5) { "1110010" } else { long_sync },
+    codewords: rng.between(1, 3),
+    is_interleaved: rng.chance(0.5),
+  }
+
+  beacon.offset = rng.below(beacon.width())
+  sent = beacon.send(from_pattern(pattern, 4 * beacon.codewords * 4000, 0.5))
+  heard = samples.damage(sent, seed, if rng.chance(0.5) { 0.0 } else { 0.002 })
+  frame = frame_of(heard)
+  expect frame.framing.width == beacon.width() and not frame.parity.is_empty()
+}
+
+test "a sync word alone, or a code alone, doesn't settle the width" {
+  beacon = each(Beacon { sync: long_sync, rules: [] }, Beacon {}, Beacon { sync: "111001" })
+  values = beacon.send(from_pattern("01??????????", 4 * 3000, 0.5))
+  expect frame_of(values).framing.width == 3 * beacon.width()
+}
+
+test "a codeword that spans two sync words is found, though padding takes turns beside it" {
+  sync = samples.from_digits(long_sync)
+  values = Beacon {}.record(1, 2000).chunks(7).list().flat_map(word => {
+    sync + [false, false] + word[..4] + sync + [true, true] + word[4..] + [word[0]]
+  })
+
+  frame = frame_of(values)
+  expect frame.framing.width == 34 and frame.parity.size == 4
+}
