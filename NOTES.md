@@ -21,11 +21,15 @@
 7. My recording is never overwritten.
 8. An equation that fails far more often than my recording's noise can account for is never
    reported, and never changes a bit.
+9. What the data does from frame to frame never widens a frame that a sync word and a code mark.
 
 ## Other rules
 
 - The same recording and options always give the same report.
 - The frame is the shortest one that repeats. Codewords with nothing between them are a frame each.
+- Where a sync word and a block code both repeat at one of the widths tried, the frame is no wider
+  than that. A code counts for this if one of its equations clears the evidence threshold on the
+  searched bits.
 - Of the alignments that fit equally well, the one that's shown begins at the longest sync word (7
   or more constant bits, with both values), or else just after the longest padding, or else just
   after a parity bit.

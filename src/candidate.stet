@@ -110,6 +110,15 @@ fn align(frames: Pool, known: Basis) -> Alignment {
   Alignment { offset: best, offsets, is_seamless: not crossings.has(0) }
 }
 
+pub fn Candidate.has_sync_word(self) -> Bool {
+  var constants = List.filled<Bool?>(@framing.width, none)
+  for finding in @padding {
+    constants[finding.equation.first()] = finding.equation.is_odd
+  }
+
+  @padding.any(finding => sync_size(constants, finding.equation.first()) > 0)
+}
+
 // Counts the constant bits from `offset` on if they look like a sync word, and otherwise returns 0.
 fn sync_size(constants: [Bool?], offset: Int) -> Int {
   run = constant_run(constants, offset, 1)

@@ -1,4 +1,5 @@
-// Tries every width, and picks the one that explains the most.
+// Tries every width, and picks the one that explains the most, unless a sync word and a code mark a
+// narrower one.
 import parallel
 import ./candidate { Candidate }
 import ./frames { Width }
@@ -6,6 +7,7 @@ import ./noise { Noise }
 import ./period
 import ./pool { Pool }
 import ./split { Share }
+import ./verdict
 
 pub type SampleCount = Int where 1 <= it <= 1 << 32
 
@@ -32,11 +34,41 @@ pub fn best_candidate(share: Share, plan: Plan) -> Candidate? {
   leader = try surveyed.max_by(found => found.score())
   if leader.score() == 0.0 { return none }
 
+  found = single_frame(share, leader, all, plan)
+
+  // Data that takes several frames to repeat explains more at a greater width, which needn't even
+  // be a multiple. A sync word and a code outrank that.
+  narrower =
+    surveyed.filter(rough => rough.framing.width < found.framing.width and rough.has_sync_word())
+  first_with_code(share, narrower.map(rough => rough.framing.width), plan) else found
+}
+
+// Returns the candidate at the first of these widths that has both a sync word and a code.
+fn first_with_code(share: Share, allowed: [Width], plan: Plan) -> Candidate? {
+  // One hunt is enough to pass over a width with no equations at all.
+  hunts = parallel.map(allowed, width => {
+    channel = Noise { by_padding: padding_noise(share, width) }
+    candidate.examine(share, width, second_round_factor * plan.samples, channel)
+  })
+
+  for hunt in hunts.filter(hunt => not hunt.parity.is_empty()) {
+    found = examine_closely(share, hunt.framing.width, plan).finished(share)
+
+    // The code has to clear the whole threshold, or padding that takes turns could pass for one.
+    // The searched bits stand in for the held-out ones, which have no say in the choice.
+    if found.has_sync_word() and verdict.judge(found, share).has_code() { return found }
+  }
+
+  none
+}
+
+// Cuts the leading candidate down to the shortest frame that repeats, and examines that closely.
+fn single_frame(share: Share, leader: Candidate, allowed: [Width], plan: Plan) -> Candidate {
   // A close look can drop the very equations that made a multiple of the frame seem right.
-  var width = shortest_period(share, leader, all)
+  var width = shortest_period(share, leader, allowed)
   loop {
     found = examine_closely(share, width, plan)
-    width = shortest_period(share, found, all)
+    width = shortest_period(share, found, allowed)
     if width == found.framing.width { return found.finished(share) }
   }
 }
@@ -51,11 +83,15 @@ fn shortest_period(share: Share, found: Candidate, allowed: [Width]) -> Width {
 // for the measuring, since the payload's habits can crowd the real equations out of it.
 fn examine_closely(share: Share, width: Width, plan: Plan) -> Candidate {
   sample_count = second_round_factor * plan.samples
-  by_padding = noise.of_padding(Pool.new(share, width).padding_levels())
+  by_padding = padding_noise(share, width)
   trials = parallel.map(noise.guesses, guess => {
     candidate.examine(share, width, sample_count, Noise { by_parity: guess, by_padding })
   })
 
   by_parity = trials.filter_map(trial => trial.yardstick()).min_by(level => level.rate())
   candidate.examine(share, width, sample_count, Noise { by_parity, by_padding })
+}
+
+fn padding_noise(share: Share, width: Width) -> F64? {
+  noise.of_padding(Pool.new(share, width).padding_levels())
 }
