@@ -28,6 +28,14 @@ fn splice(searched: [Bool], held_out: [Bool]) -> List<Bool> {
 }
 
 test "a beacon under light noise is described exactly, with exact counts" (seed: u16) {
+  expect_exact_description(seed)
+}
+
+test "a lucky equation or run of padding, on either side, doesn't cost a real equation" {
+  expect_exact_description(each(787, 1088, 8281, 9705))
+}
+
+fn expect_exact_description(seed: Int) {
   var rng = random.new(seed)
   var beacon = Beacon {
     codewords: rng.between(2, 5),

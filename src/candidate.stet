@@ -36,11 +36,6 @@ pub fn Candidate.score(self) -> F64 {
   (@parity + @padding).sum(finding => finding.worth()) / F64(@framing.width)
 }
 
-// The channel's noise, as shown by the most reliable parity equation.
-pub fn Candidate.yardstick(self) -> Level? {
-  noise.of_parity(@parity.map(finding => finding.level))
-}
-
 pub fn examine(
   share: Share,
   width: Width,

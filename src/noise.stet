@@ -19,7 +19,7 @@ const leeway = 2.0
 const constants_measured = 7
 
 // How many errors those constants may have escaped by luck. A burst spares neighbors together.
-const errors_escaped = 8.0
+const errors_escaped = 12.0
 
 // Yardsticks to try before the noise is known, from the strictest up.
 pub const guesses: List<Level?> = [
@@ -41,11 +41,11 @@ pub fn measure(parity: [Level], constants: [Level]) -> Noise {
   Noise { by_parity: of_parity(parity), by_padding: of_padding(constants) }
 }
 
-// Returns the most reliable equation's level. Among many equations, the best few owe too much to
-// luck, so one in eight is passed over.
+// Returns the level of the most reliable equations. Where several are about as good, the best of
+// them owe too much to luck, so a third are passed over.
 pub fn of_parity(parity: [Level]) -> Level? {
   quiet = near_the_best(parity).sorted_by(level => level.rate())
-  quiet.get(quiet.size / 8)
+  quiet.get(quiet.size / 3)
 }
 
 // Measures the noise on a frame's constant bits, which are given in order. It takes the quietest

@@ -9,7 +9,7 @@ fn shown_by(failures: [Int]) -> Noise { Noise { by_padding: of_padding(constants
 fn pair(failures: Int) -> Level { Level { failures, frames: 460, weight: 2 } }
 
 expect shown_by([]).explains(pair(90))
-expect shown_by([0; 11]).explains(pair(8)) and not shown_by([0; 11]).explains(pair(10))
+expect shown_by([0; 11]).explains(pair(10)) and not shown_by([0; 11]).explains(pair(11))
 expect shown_by([10; 11]).explains(pair(40)) and not shown_by([10; 11]).explains(pair(70))
 
 test "either the padding or the parity is enough to rule an equation out" {

@@ -88,7 +88,7 @@ fn examine_closely(share: Share, width: Width, plan: Plan) -> Candidate {
     candidate.examine(share, width, sample_count, Noise { by_parity: guess, by_padding })
   })
 
-  by_parity = trials.filter_map(trial => trial.yardstick()).min_by(level => level.rate())
+  by_parity = noise.of_parity(trials.flat_map(trial => trial.parity.map(finding => finding.level)))
   candidate.examine(share, width, sample_count, Noise { by_parity, by_padding })
 }
 
