@@ -1,4 +1,5 @@
 import random
+import ./code
 import ./equation { Equation }
 import ./frames { Framing }
 import ./samples { Beacon }
@@ -315,4 +316,11 @@ test "a codeword that spans two sync words is found, though padding takes turns 
 
   frame = frame_of(values)
   expect frame.framing.width == 34 and frame.parity.size == 4
+}
+
+test "a frame counter doesn't lower the interleaving depth" {
+  beacon = Beacon { sync: long_sync, codewords: 8, is_interleaved: true }
+  payload = List.filled_by(2000, frame => binary(frame, 16) + samples.noise(frame, 16))
+  words = frame_of(beacon.send(payload.flat_map(message => message))).codewords()
+  expect words.size < 8 and code.interleaving_depth(words) == 8
 }

@@ -335,3 +335,50 @@ test "nor do they widen it under light noise" with scenarios {
     }
   })
 }
+
+const spare: [u8] = embed "../test/recordings/spare.bits"
+
+test "a codeword whose data never changes still counts toward the depth" with scenarios {
+  with_tool(() => {
+    write_file("spare.txt", as_lines(spare, 39))
+    expect run_command("spare.txt") == CommandResult {
+      stdout: """
+        Recording  27,300 bits
+        Widths     1-66
+        Held out   bits 1820-3639, and every second stretch of 1820 after them
+        Frame      39 bits, and the first whole one begins at bit 0
+                   (beginning at any of 0-12 would fit as well)
+        Code       3 codewords of 7 bits (4 data, 3 parity)
+        Interleave depth 4
+
+        Parity, with the held-out frames that pass (b0 is a frame's first bit, + is XOR)
+          Codeword 1: bits 12-36 in steps of 4
+            322/322  b28 = b12 + b16 + b20
+            322/322  b32 = b12 + b16 + b24
+            322/322  b36 = b12 + b20 + b24
+          Codeword 2: bits 13-37 in steps of 4
+            322/322  b29 = b13 + b17 + b21
+            322/322  b33 = b13 + b17 + b25
+            322/322  b37 = b13 + b21 + b25
+          Codeword 3: bits 14-38 in steps of 4
+            322/322  b30 = b14 + b18 + b22
+            322/322  b34 = b14 + b18 + b26
+            322/322  b38 = b14 + b22 + b26
+
+        Constant padding, with the held-out frames that pass for each run's worst bit
+            322/322  bits 0-11 = 111000100100
+            322/322  bit 15 = 0
+            322/322  bit 19 = 0
+            322/322  bit 23 = 0
+            322/322  bit 27 = 0
+            322/322  bit 31 = 0
+            322/322  bit 35 = 0
+
+        Errors, in the whole recording
+            0 isolated errors can be mended
+            0 other codewords are damaged, with no one bit to blame
+
+        """,
+    }
+  })
+}
