@@ -38,3 +38,20 @@ test "a later equation can join two groups" {
     codewords([Equation { bits: [0, 1] }, Equation { bits: [2, 3] }, Equation { bits: [1, 2, 4] }])
   expect words.map(word => word.bits) == [[0, 1, 2, 3, 4]]
 }
+
+test "the depth is the transmitter's, whichever codewords and equations are seen" (seed: u16) {
+  var rng = random.new(seed)
+  beacon = Beacon { codewords: rng.between(2, 12), is_interleaved: rng.chance(0.5), sync: "10" }
+  all = equations_of(beacon)
+  words = codewords(rng.sample(all, rng.between(1, all.size)))
+  expected = if beacon.is_interleaved and words.size > 1 { beacon.codewords } else { 1 }
+  expect interleaving_depth(words) == expected
+}
+
+fn depth_of(words: [List<Int>]) -> Int {
+  interleaving_depth(codewords(words.map(bits => Equation { bits })))
+}
+
+expect depth_of([[0, 1, 4, 5], [2, 3, 6, 7]]) == 2  // These take turns two bits at a time.
+expect depth_of([[0, 6, 12], [1, 10, 19]]) == 3
+expect depth_of([[0, 4, 8]]) == 1
