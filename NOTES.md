@@ -33,6 +33,8 @@
 - Of the alignments that fit equally well, the one that's shown begins at the longest sync word (7
   or more constant bits, with both values), or else just after the longest padding, or else just
   after a parity bit.
+- With two or more codewords, the interleaving depth is the largest step that divides every distance
+  between two bits of the same codeword, or the most codewords under way at once if that's larger.
 - Padding with no parity is reported, but counts as no code.
 - If bits depend on one another at every alignment, and no padding marks a frame, the report says
   so, and counts that as no code.

@@ -76,8 +76,25 @@ pub fn codewords(equations: [Equation]) -> List<Codeword> {
 
 pub fn Codeword.data_size(self) -> Int { @bits.size - @equations.size }
 
-// The most codewords that are under way at once. It's 1 if they aren't interleaved.
+// It's 1 if the codewords aren't interleaved. Some of an interleaver's codewords may go unseen, as
+// when their data never changes, but the step between the bits of the others still counts them.
 pub fn interleaving_depth(words: [Codeword]) -> Int {
+  if words.size < 2 { return words.size }
+  max(common_step(words), most_under_way(words))
+}
+
+// The largest step that divides every distance between two bits of the same codeword.
+fn common_step(words: [Codeword]) -> Int {
+  var step = 0
+  for word in words {
+    for bit in word.bits { step = step.gcd(bit - word.bits[0]) }
+  }
+
+  step
+}
+
+// The most codewords that are under way at once.
+fn most_under_way(words: [Codeword]) -> Int {
   depths = words.map(word => {
     words.count(other => other.bits[0] <= word.bits[0] <= other.bits[other.bits.size - 1])
   })
