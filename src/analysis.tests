@@ -2,6 +2,7 @@ import random
 import ./code
 import ./equation { Equation }
 import ./frames { Framing }
+import ./report
 import ./samples { Beacon }
 import ./verdict { Frame }
 
@@ -323,4 +324,91 @@ test "a frame counter doesn't lower the interleaving depth" {
   payload = List.filled_by(2000, frame => binary(frame, 16) + samples.noise(frame, 16))
   words = frame_of(beacon.send(payload.flat_map(message => message))).codewords()
   expect words.size < 8 and code.interleaving_depth(words) == 8
+}
+
+test "wherever silence falls, just the other frames are counted and mended" (seed: u16) {
+  expect_silence_left_out(seed)
+}
+
+fn expect_silence_left_out(seed: Int) {
+  var rng = random.new(seed)
+  var beacon = Beacon {
+    sync: if rng.chance(0.5) { "1110010" } else { long_sync },
+    rules: if rng.chance(0.8) { Beacon {}.rules } else { [] },
+    codewords: rng.between(1, 3),
+    is_interleaved: rng.chance(0.5),
+  }
+
+  width = beacon.width()
+  beacon.offset = rng.below(width)
+
+  // Silence passes even equations, and fails odd ones. At most one bit of a frame is wrong.
+  is_odd = rng.chance(0.5)
+  error_rate = if rng.chance(0.5) { 0.0 } else { 0.05 }
+  var values = beacon.record(seed, 2000), errors = List<Int>()
+  for start in beacon.offset..values.size by width {
+    for bit in beacon.sync.size..width {
+      if is_odd and beacon.equations().any(bits => bits[3] == bit) {
+        values[start + bit] = not values[start + bit]
+      }
+    }
+
+    if rng.chance(error_rate) { errors.push(start + rng.below(width)) }
+  }
+
+  for at in errors { values[at] = not values[at] }
+  heard = samples.with_gaps(values, seed, width)
+  left_out = samples.silent_frames(heard, width, beacon.offset)
+
+  found = analyze(samples.to_bits(heard), Plan { max_width: 100, samples: 4 })
+  :framed(frame) = found.verdict else panic("no frame was found")
+  expect frame.framing == Framing { width, offset: beacon.offset }
+  expect parity_bits(frame) == beacon.equations()
+  expect frame.parity.all(one => one.equation.is_odd == is_odd)
+  expect frame.padding.map(one => one.equation.is_odd) == samples.from_digits(beacon.sync)
+  for one in frame.parity + frame.padding {
+    Equation { bits, is_odd: sum } = one.equation
+    expect (one.tally.passes, one.tally.frames)
+      == samples.count_by_hand(heard, width, beacon.offset, bits, sum, left_out)
+  }
+
+  mendable = errors.filter(at => {
+    bit = (at - beacon.offset) % width
+    not beacon.rules.is_empty() and bit >= beacon.sync.size and not left_out.has(at - bit)
+  })
+
+  expect found.repairs == Repairs { flips: mendable }
+  expect report.describe(found)
+    .contains("\nSilence    {left_out.size.with_noun("frame", "frames")} left out\n\n")
+}
+
+// Expects the answer that comes of searching, counting and mending every frame.
+fn expect_nothing_left_out(values: [Bool], plan: Plan) {
+  recording = samples.to_bits(values)
+  found = analyze(recording, plan)
+  best = search.best_candidate(split.share(recording, :searched), plan)
+  expect found.verdict
+    == (best.map(one => verdict.judge(one, split.share(recording, :held_out))) else :nothing)
+  expect not report.describe(found).contains("Silence")
+}
+
+test "without a sync word, no run is a silence" (seed: u16) {
+  var rng = random.new(seed)
+  beacon = Beacon { sync: ["", "111001", "0000000"][rng.below(3)], codewords: rng.between(1, 3) }
+  heard = samples.with_gaps(beacon.record(seed, 1500), seed, beacon.width())
+  expect_nothing_left_out(heard, Plan { max_width: 60, samples: 2 })
+}
+
+test "a run of less than two frames is noise" (seed: u16) {
+  var rng = random.new(seed)
+  beacon = Beacon { sync: long_sync, codewords: rng.between(1, 3) }
+  var values = beacon.record(seed, 1500)
+  for start in 1..values.size - 100 by rng.between(200, 10_000) {
+    size = 2 * beacon.width() - rng.between(1, 3)
+    value = rng.chance(0.5)
+    samples.mute(edit values, start - 1, size + 2, not value)
+    samples.mute(edit values, start, size, value)
+  }
+
+  expect_nothing_left_out(values, Plan { max_width: 60, samples: 2 })
 }

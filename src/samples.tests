@@ -17,6 +17,24 @@ pub fn noise(seed: Int, size: Size, share_of_ones: F64 = 0.5) -> List<Bool> {
   values
 }
 
+// Returns where each whole frame begins that has a bit in a run of two frames or more.
+pub fn silent_frames(values: [Bool], width: Int, offset: Int) -> Set<Int> {
+  var starts = Set<Int>(), run_start = 0
+  for end in 1..=values.size {
+    if end < values.size and values[end] == values[run_start] { continue }
+    if end - run_start >= 2 * width {
+      for at in run_start..end {
+        start = at - (at - offset).floor_mod(width)
+        if 0 <= start <= values.size - width { starts.add(start) }
+      }
+    }
+
+    run_start = end
+  }
+
+  starts
+}
+
 // Counts the held-out frames, and those that pass, in the way that README.md describes.
 pub fn count_by_hand(
   values: [Bool],
@@ -24,11 +42,13 @@ pub fn count_by_hand(
   offset: Int,
   bits: [Int],
   is_odd: Bool,
+  left_out: Set<Int> = Set(),
 ) -> (Int, Int) {
   stretch = (values.size + 14) / 15
   var passes = 0, frames = 0, start = offset
   while start + width <= values.size {
-    if start / stretch % 2 == 1 and start / stretch == (start + width - 1) / stretch {
+    is_held_out = start / stretch % 2 == 1 and start / stretch == (start + width - 1) / stretch
+    if is_held_out and not left_out.has(start) {
       frames += 1
       if bits.count(bit => values[start + bit]) % 2 == Int(is_odd) { passes += 1 }
     }
@@ -102,4 +122,27 @@ pub fn to_digits(values: [Bool]) -> Text { values.map(value => "{Int(value)}").j
 pub fn damage(values: [Bool], seed: Int, error_rate: F64) -> List<Bool> {
   errors = noise(-1 - seed, values.size, error_rate)
   List.filled_by(values.size, at => values[at] != errors[at])
+}
+
+// Overwrites `size` bits with one value, as far as the recording goes.
+pub fn mute(edit values: [Bool], start: Int, size: Int, value: Bool) {
+  for at in start..min(start + size, values.size) { values[at] = value }
+}
+
+// Silences up to about half of a recording, in anything from a few long gaps to hundreds of short
+// ones. They're evenly or unevenly spaced, and hold zeros, ones or some of each.
+pub fn with_gaps(take values: List<Bool>, seed: Int, width: Int) -> List<Bool> {
+  var rng = random.new(-2 - seed)
+  spacing = width * [20, 50, 150, 400][rng.below(4)] + [0, rng.below(width)][rng.below(2)]
+  longest = max(spacing / [2, 2, 10, 100][rng.below(4)], 2 * width)
+  is_even = rng.chance(0.3)
+  share_of_ones = [0.0, 0.5, 1.0][rng.below(3)]
+  var at = [0, rng.below(spacing)][rng.below(2)]
+  while at < values.size {
+    size = if is_even { longest } else { rng.between(2 * width, longest) }
+    mute(edit values, at, size, rng.chance(share_of_ones))
+    at += if is_even { spacing } else { rng.between(size, 2 * spacing - size) }
+  }
+
+  values
 }
