@@ -46,3 +46,32 @@ pub fn Bits.clear(edit self, start: Int, end: Int) {
     @words[index] &= ~(from_start & before_end)
   }
 }
+
+// Returns where the run of equal bits that holds `at` begins, but no earlier than `limit`.
+pub fn Bits.run_start(self, at: Int, limit: Int) -> Int {
+  require 0 <= limit <= at < @size
+
+  fill = u64(0) -% u64(@get(at))
+  var start = at
+  while start > limit {
+    size = min(start - limit, 64)
+    differences = (@word_at(start - size) ^ fill) <<% (64 - size)
+    if differences != 0 { return start - differences.leading_zeros() }
+    start -= size
+  }
+
+  limit
+}
+
+// Returns where the run of equal bits that holds `at` ends, but no later than `limit`.
+pub fn Bits.run_end(self, at: Int, limit: Int) -> Int {
+  require 0 <= at < limit <= @size
+
+  fill = u64(0) -% u64(@get(at))
+  for start in at..limit by 64 {
+    differences = @word_at(start) ^ fill
+    if differences != 0 { return min(start + differences.trailing_zeros(), limit) }
+  }
+
+  limit
+}

@@ -32,6 +32,24 @@ pub fn Stretch.frames(self, framing: Framing, reach: Size) -> Run {
   Run { first, count: if room < 0 { 0 } else { room / framing.width + 1 }, width: framing.width }
 }
 
+// Widens a stretch to the frames that have a bit in it, as far as a recording of `size` bits goes.
+pub fn Stretch.widened(self, framing: Framing, size: Size) -> Stretch {
+  require @start < @end <= size
+  claim result.start <= @start and @end <= result.end <= size
+
+  // It ends where a frame or the recording does, so it holds all of each such frame.
+  claim result.start == 0 or (result.start - framing.offset) % framing.width == 0
+  claim result.end == size or (result.end - framing.offset) % framing.width == 0
+
+  // It holds no other frame.
+  claim @start - result.start < framing.width and result.end - @end < framing.width
+
+  Stretch {
+    start: max(@start - (@start - framing.offset).floor_mod(framing.width), 0),
+    end: min(@end + (framing.offset - @end).floor_mod(framing.width), size),
+  }
+}
+
 pub fn Run.starts(self) -> List<Int> { List.filled_by(@count, index => @first + index * @width) }
 
 // Returns up to `count` of the frames, after the first `skipped`.

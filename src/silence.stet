@@ -1,0 +1,47 @@
+// A receiver with no signal writes all zeros or all ones. A sync word has both, so where the frame
+// has one, a run of equal bits that's two frames long can only be such a silence.
+import ./bits { Bits }
+import ./frames { Framing, Stretch, Width }
+
+// The frames that are left out, because they have a bit in a silence.
+pub data Silence {
+  gaps: List<Stretch> = [],  // In rising order, and apart.
+}
+
+// Takes it that the frame has a sync word. A silence may cross from one side of the split to the
+// other, so this needs the whole recording.
+pub fn find(recording: Bits, framing: Framing) -> Silence {
+  var gaps = List<Stretch>()
+  for run in long_runs(recording, Stretch { start: 0, end: recording.size }, framing.width) {
+    gap = run.widened(framing, recording.size)
+    if edit gaps.last() is some(previous) and gap.start <= previous.end {
+      previous.end = gap.end
+    } else {
+      gaps.push(gap)
+    }
+  }
+
+  Silence { gaps }
+}
+
+// Returns the runs of equal bits that have at least two frames' worth in the window.
+fn long_runs(recording: Bits, window: Stretch, width: Width) -> List<Stretch> {
+  shortest = 2 * width
+
+  // The next such run has to cover this bit, or else begin after it.
+  var runs = List<Stretch>(), at = window.start + shortest - 1
+  while at < window.end {
+    start = recording.run_start(at, window.start)
+    end = recording.run_end(at, window.end)
+    if end - start >= shortest { runs.push(Stretch { start, end }) }
+    at = end + shortest - 1
+  }
+
+  runs
+}
+
+pub fn Silence.is_empty(self) -> Bool { @gaps.is_empty() }
+
+pub fn Silence.frame_count(self, framing: Framing) -> Int {
+  @gaps.sum(gap => gap.frames(framing, framing.width).count)
+}
