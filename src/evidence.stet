@@ -57,9 +57,9 @@ fn beats_chance(wins: Size, trials: Size) -> Bool {
     and lead * lead >= standard_deviations * standard_deviations * i128(trials)
 }
 
-// Tries each equation on every frame that lies wholly in the share.
+// Tries each equation on every frame that lies wholly in the share, and isn't left out as silent.
 pub fn tally_all(share: Share, framing: Framing, equations: [Equation]) -> List<Tally> {
-  batches = share.frames(framing, framing.width).flat_map(run => run.batches())
+  batches = share.batches(framing)
 
   // A longer lag would leave too few pairs of frames in a stretch to show anything.
   lag_count = ((batches.map(batch => batch.count).max() else 0) / 4).clamp(1, longest_lag)
@@ -69,7 +69,7 @@ pub fn tally_all(share: Share, framing: Framing, equations: [Equation]) -> List<
     16,
     equations.map(equation => tally(no_rows, equation, lag_count)),
     (edit totals, index) => {
-      rows = matrix.fold(share.bits, batches[index].starts(), framing.width)
+      rows = share.silence.fold(share.bits, batches[index])
       for at, equation in equations { totals[at].add(tally(rows, equation, lag_count)) }
     },
     (edit totals, take more) => {
@@ -80,15 +80,14 @@ pub fn tally_all(share: Share, framing: Framing, equations: [Equation]) -> List<
 
 // Counts just the failures, in the same frames as `tally_all` but much sooner.
 pub fn levels(share: Share, framing: Framing, equations: [Equation]) -> List<Level> {
-  batches = share.frames(framing, framing.width).flat_map(run => run.batches())
-  counts = parallel.map(batches, batch => {
-    rows = matrix.fold(share.bits, batch.starts(), framing.width)
-    equations.map(equation => failure_count(rows, equation))
+  counts = parallel.map(share.batches(framing), batch => {
+    rows = share.silence.fold(share.bits, batch)
+    (rows.kept_count(), equations.map(equation => failure_count(rows, equation)))
   })
 
-  frame_count = batches.sum(batch => batch.count)
+  frame_count = counts.sum(((kept, _)) => kept)
   List.filled_by(equations.size, at => Level {
-    failures: counts.sum(count => count[at]),
+    failures: counts.sum(((_, failed)) => failed[at]),
     frames: frame_count,
     weight: equations[at].bits.size,
   })
@@ -108,10 +107,10 @@ fn Tally.add(edit self, other: Tally) {
 pub fn tally(rows: Matrix, equation: Equation, lag_count: Int = 1) -> Tally {
   failed = failures(rows, equation)
   Tally {
-    frames: rows.row_count,
-    passes: rows.row_count - matrix.count_ones(failed),
+    frames: rows.kept_count(),
+    passes: rows.kept_count() - matrix.count_ones(failed),
     lags: List.filled_by(lag_count, index => {
-      equation.bits.map(bit => watch(rows.column(bit), failed, rows.row_count, index + 1))
+      equation.bits.map(bit => watch(rows.column(bit), failed, rows.kept, index + 1))
     }),
   }
 }
@@ -120,28 +119,26 @@ pub fn failure_count(rows: Matrix, equation: Equation) -> Int {
   matrix.count_ones(failures(rows, equation))
 }
 
-// Returns a bit for each row, which is 1 where the equation fails.
+// Returns a bit for each row, which is 1 where the equation fails. No row that's left out does.
 pub simd fn failures(rows: Matrix, equation: Equation) -> List<u64> {
-  var failed = List.filled(rows.height(), u64(0))
-  if equation.is_odd {
-    for w in 0..failed.size { failed[w] = matrix.row_mask(rows.row_count, w) }
-  }
-
+  var failed = List.filled(rows.height(), u64(0) -% u64(equation.is_odd))
   for bit in equation.bits {
     column = rows.column(bit)[..failed.size]
     for w in 0..failed.size { failed[w] ^= column[w] }
   }
 
+  kept = rows.kept[..failed.size]
+  for w in 0..failed.size { failed[w] &= kept[w] }
   failed
 }
 
-// Compares each row with the one `lag` later, except across the end of a word.
-simd fn watch(column: [u64], failed: [u64], row_count: Size, lag: Int) -> Watch {
+// Compares each row with the one `lag` later if both are kept, except across the end of a word.
+simd fn watch(column: [u64], failed: [u64], kept: [u64], lag: Int) -> Watch {
   require 1 <= lag <= longest_lag
 
   var changes = 0, made_up = 0
   for w, word in column {
-    changed = (word ^ (word >> lag)) & (matrix.row_mask(row_count, w) >> lag)
+    changed = (word ^ (word >> lag)) & kept[w] & (kept[w] >> lag)
     changes += changed.count_ones()
     made_up += (changed & ~(failed[w] ^ (failed[w] >> lag))).count_ones()
   }

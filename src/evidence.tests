@@ -1,5 +1,6 @@
 import random
 import ./samples
+import ./silence
 
 fn held_out_tally(values: [Bool], framing: Framing, equation: Equation) -> Tally {
   tally_all(split.share(samples.to_bits(values), :held_out), framing, [equation])[0]
@@ -64,3 +65,40 @@ test "padding that takes turns between patterns passes, but doesn't show parity"
 expect not Tally { frames: 48, passes: 48, lags: [[]] }.shows_padding()
 expect Tally { frames: 49, passes: 49, lags: [[]] }.shows_padding()
 expect not Tally { lags: [[Watch {}]] }.shows_parity()
+
+fn held_out_around_silence(values: [Bool], framing: Framing) -> Share {
+  recording = samples.to_bits(values)
+  split.share(recording, :held_out, silence.find(recording, framing))
+}
+
+test "a pass count is exact over the frames that aren't left out" (seed: u16, is_long: Bool) {
+  var rng = random.new(seed)
+  width = rng.between(1, if is_long { 3 } else { 150 })
+  framing = Framing { width, offset: rng.below(width) }
+  bits = rng.sample(List.filled_by(width, bit => bit), rng.between(1, width)).sorted()
+  equation = Equation { bits, is_odd: rng.chance(0.5) }
+  size = rng.below(if is_long { 200_000 } else { 20_000 })
+  values = samples.with_gaps(samples.noise(seed, size), seed, width)
+  left_out = samples.silent_frames(values, width, framing.offset)
+  expected = samples.count_by_hand(values, width, framing.offset, bits, equation.is_odd, left_out)
+
+  share = held_out_around_silence(values, framing)
+  counted = tally_all(share, framing, [equation])[0]
+  expect (counted.passes, counted.frames) == expected
+  level = levels(share, framing, [equation])[0]
+  expect (level.frames - level.failures, level.frames) == expected
+}
+
+test "what a frame that's left out holds changes no tally" (seed: u16) {
+  framing = Framing { width: 12, offset: 5 }
+  values = samples.with_gaps(samples.noise(seed, 20_000), seed, 12)
+  var other = copy values
+  for start in samples.silent_frames(values, 12, 5) {
+    for at, value in samples.noise(start, 12) { other[start + at] = value }
+  }
+
+  share = held_out_around_silence(values, framing)
+  equations = [Equation { bits: [0, 11] }, Equation { bits: [3], is_odd: true }]
+  expect tally_all(share, framing, equations)
+    == tally_all(split.share(samples.to_bits(other), :held_out, share.silence), framing, equations)
+}

@@ -5,7 +5,8 @@ import ./bits { Bits }
 pub type Matrix {
   pub readonly row_count: Size,
   pub readonly column_count: Size,
-  words: List<u64>,  // Each column in turn, padded with zeros to a whole word.
+  pub readonly kept: List<u64>,  // A column with a 1 for each row that isn't left out.
+  words: List<u64>,              // Each column in turn, padded with zeros to a whole word.
 }
 
 // Row r of the result is the `column_count` bits that begin at `starts[r]`.
@@ -24,8 +25,18 @@ pub fn fold(bits: Bits, starts: [Int], column_count: Size) -> Matrix {
     }
   }
 
-  Matrix { row_count: starts.size, column_count, words }
+  kept = List.filled_by(height, w => row_mask(starts.size, w))
+  Matrix { row_count: starts.size, column_count, kept, words }
 }
+
+// The other rows keep their places, and so their distances from one another.
+pub fn Matrix.leave_out(edit self, row: Int) {
+  require 0 <= row < @row_count
+
+  @kept[row / 64] &= ~(u64(1) << (row % 64))
+}
+
+pub fn Matrix.kept_count(self) -> Int { count_ones(@kept) }
 
 // The number of words in a column.
 pub fn Matrix.height(self) -> Size { @row_count.ceil_div(64) }

@@ -4,7 +4,8 @@ import ./bits { Bits }
 import ./code { Codeword }
 import ./evidence
 import ./frames { Framing, Run, Stretch }
-import ./matrix
+import ./matrix { Matrix }
+import ./silence { Silence }
 
 // Errors aren't isolated where an equation fails in more than this many of 64 frames in a row. The
 // signal has faded or slipped there, and chance would blame innocent bits.
@@ -15,12 +16,21 @@ pub data Repairs {
   unresolved: Int = 0,    // How many codewords fail an equation, but aren't mended.
 }
 
-// Looks at every whole frame of the recording, on both sides of the split.
-pub fn locate_errors(recording: Bits, framing: Framing, words: [Codeword]) -> Repairs {
+// Looks at every whole frame of the recording, on both sides of the split, but the silent ones.
+pub fn locate_errors(
+  recording: Bits,
+  framing: Framing,
+  words: [Codeword],
+  silent: Silence = Silence {},
+) -> Repairs {
   signatures = words.map(word => signatures_of(word))
   batches = Stretch { start: 0, end: recording.size }.frames(framing, framing.width).batches()
+  parts = parallel.map(batches, batch => {
+    locate_in_batch(silent.fold(recording, batch), batch, words, signatures)
+  })
+
   var all = Repairs {}
-  for part in parallel.map(batches, batch => locate_in_batch(recording, batch, words, signatures)) {
+  for part in parts {
     all.flips.extend(part.flips)
     all.unresolved += part.unresolved
   }
@@ -37,13 +47,11 @@ fn signatures_of(word: Codeword) -> List<Signature> {
 }
 
 fn locate_in_batch(
-  recording: Bits,
+  rows: Matrix,
   batch: Run,
   words: [Codeword],
   signatures: [List<Signature>],
 ) -> Repairs {
-  starts = batch.starts()
-  rows = matrix.fold(recording, starts, batch.width)
   var repairs = Repairs {}
   for index, word in words {
     failures = word.equations.map(equation => evidence.failures(rows, equation))
@@ -60,7 +68,8 @@ fn locate_in_batch(
         damaged &= damaged - 1
         seen = failures.map(failed => (failed[w] >> place) & 1 == 1)
         match culprit(signatures[index], seen) {
-          some(bit) => repairs.flips.push(starts[64 * w + place] + word.bits[bit])
+          some(bit) =>
+            repairs.flips.push(batch.first + (64 * w + place) * batch.width + word.bits[bit])
           none => repairs.unresolved += 1
         }
       }

@@ -1,6 +1,7 @@
 import random
 import ./equation { Equation }
 import ./samples { Beacon }
+import ./silence
 
 fn locate(beacon: Beacon, values: [Bool]) -> Repairs {
   words = code.codewords(beacon.equations().keys().map(bits => Equation { bits }))
@@ -67,4 +68,15 @@ test "nothing is mended after the signal has faded or slipped" {
   rest = each(samples.noise(2, 7 * 640), sent[7 * 640 + 1..] + [false])
   repairs = locate(beacon, flipped(sent[..7 * 640] + rest, [100]))
   expect repairs.flips == [100] and repairs.unresolved > 400
+}
+
+test "a silence is neither mended nor damaged, and the errors beside it are mended" {
+  beacon = Beacon { sync: "1110010" }
+  var values = flipped(beacon.record(1, 64), [14 * 9 + 8, 14 * 10 + 8, 14 * 41 + 8])
+  samples.mute(edit values, 14 * 10 + 12, 14 * 30, each(true, false))
+  recording = samples.to_bits(values)
+  framing = Framing { width: 14, offset: 0 }
+  words = code.codewords(beacon.equations().keys().map(bits => Equation { bits }))
+  expect locate_errors(recording, framing, words, silence.find(recording, framing))
+    == Repairs { flips: [14 * 9 + 8, 14 * 41 + 8] }
 }

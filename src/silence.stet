@@ -1,7 +1,8 @@
 // A receiver with no signal writes all zeros or all ones. A sync word has both, so where the frame
 // has one, a run of equal bits that's two frames long can only be such a silence.
 import ./bits { Bits }
-import ./frames { Framing, Stretch, Width }
+import ./frames { Framing, Run, Stretch, Width }
+import ./matrix { Matrix }
 
 // The frames that are left out, because they have a bit in a silence.
 pub data Silence {
@@ -44,4 +45,21 @@ pub fn Silence.is_empty(self) -> Bool { @gaps.is_empty() }
 
 pub fn Silence.frame_count(self, framing: Framing) -> Int {
   @gaps.sum(gap => gap.frames(framing, framing.width).count)
+}
+
+// Folds the frames into a row each, and leaves out those with a bit in a gap.
+pub fn Silence.fold(self, bits: Bits, batch: Run) -> Matrix {
+  var rows = matrix.fold(bits, batch.starts(), batch.width)
+  for gap in @overlapping(batch.first, batch.first + batch.count * batch.width) {
+    first = max(gap.start - batch.first, 0) / batch.width
+    end = min((gap.end - batch.first).ceil_div(batch.width), batch.count)
+    for row in first..end { rows.leave_out(row) }
+  }
+
+  rows
+}
+
+fn Silence.overlapping(self, start: Int, end: Int) -> [Stretch] {
+  later = @gaps[@gaps.partition_point(gap => gap.end <= start)..]
+  later[..later.partition_point(gap => gap.start < end)]
 }

@@ -3,6 +3,7 @@
 // whole range of anything that changes slowly, such as the high bits of a counter.
 import ./bits { Bits }
 import ./frames { Framing, Run, Stretch }
+import ./silence { Silence }
 
 // It's odd so that the stretches don't keep step with a counter in a recording of 2^n frames.
 pub const stretch_count = 15
@@ -10,20 +11,25 @@ pub const stretch_count = 15
 pub type Side = searched | held_out
 
 // One side of a recording. The other side's bits are erased, so its user can't learn from them.
-pub type Share { pub readonly bits: Bits, stretches: List<Stretch> }
+pub type Share { pub readonly bits: Bits, pub readonly silence: Silence, stretches: List<Stretch> }
 
-pub fn share(recording: Bits, side: Side) -> Share {
+pub fn share(recording: Bits, side: Side, silence: Silence = Silence {}) -> Share {
   var bits = copy recording
   for stretch in stretches(recording.size, if side is :searched { :held_out } else { :searched }) {
     bits.clear(stretch.start, stretch.end)
   }
 
-  Share { bits, stretches: stretches(recording.size, side) }
+  Share { bits, silence, stretches: stretches(recording.size, side) }
 }
 
 // Returns the frames whose first `reach` bits are all on this side.
 pub fn Share.frames(self, framing: Framing, reach: Size) -> List<Run> {
   @stretches.map(stretch => stretch.frames(framing, reach))
+}
+
+// Returns all of this side's whole frames, silent or not, for `Silence.fold` to fold.
+pub fn Share.batches(self, framing: Framing) -> List<Run> {
+  @stretches.flat_map(stretch => stretch.frames(framing, framing.width).batches())
 }
 
 // The number of bits in each stretch, except that the end of the recording may cut some short.
