@@ -15,13 +15,17 @@ const standard_deviations = 7
 // Frames are compared at each distance up to this, if the recording is long enough.
 const longest_lag = 16
 
+// Fewer pairs of frames than this could agree by chance.
+const fewest_pairs = 16
+
 // A high pass count alone means little, since lopsided or silent bits pass almost any equation. So
 // each of an equation's bits is also watched. When it differs between two frames, a real parity
 // rule makes up for the change, while unrelated bits do so at most half of the time.
-pub data Watch { changes: Size = 0, made_up: Size = 0 } where made_up <= changes
+pub data Watch { pairs: Size = 0, changes: Size = 0, made_up: Size = 0 } where made_up <= changes
 
-// `lags[n]` has a watch on each bit, for frames that are n + 1 apart. Padding that takes turns
-// between a few patterns can pass for parity at one lag, but not at the one where it repeats.
+// Each lag has a watch on each bit, and the first is for frames that are 1 apart. Padding that
+// takes turns between a few patterns can pass for parity at one lag, but not at the one where it
+// repeats.
 pub data Tally { frames: Size = 0, passes: Size = 0, lags: List<List<Watch>> } where lags.size > 0
 
 pub fn Tally.shows_parity(self) -> Bool {
@@ -64,7 +68,7 @@ pub fn tally_all(share: Share, framing: Framing, equations: [Equation]) -> List<
   // A longer lag would leave too few pairs of frames in a stretch to show anything.
   lag_count = ((batches.map(batch => batch.count).max() else 0) / 4).clamp(1, longest_lag)
   no_rows = matrix.fold(share.bits, [], framing.width)
-  parallel.fold(
+  tallies = parallel.fold(
     batches.size,
     16,
     equations.map(equation => tally(no_rows, equation, lag_count)),
@@ -76,6 +80,18 @@ pub fn tally_all(share: Share, framing: Framing, equations: [Equation]) -> List<
       for at, each_tally in more { totals[at].add(each_tally) }
     },
   )
+
+  tallies.map(all => Tally {
+    ..all,
+    lags: all.lags[..1] + all.lags[1..].filter(watches => is_telling(watches, all.frames)),
+  })
+}
+
+// Gaps can leave so few pairs of frames at some lag that no real equation would clear the threshold
+// there. Such a lag only counts if it shows that the bits repeat. With no gaps, every lag counts.
+fn is_telling(watches: [Watch], frames: Size) -> Bool {
+  pairs = watches[0].pairs
+  2 * pairs >= frames or (pairs >= fewest_pairs and watches.all(watch => 4 * watch.changes < pairs))
 }
 
 // Counts just the failures, in the same frames as `tally_all` but much sooner.
@@ -98,8 +114,12 @@ fn Tally.add(edit self, other: Tally) {
   @passes += other.passes
   for lag, watches in other.lags {
     for at, watch in watches {
-      Watch { changes, made_up } = @lags[lag][at]
-      @lags[lag][at] = Watch { changes: changes + watch.changes, made_up: made_up + watch.made_up }
+      Watch { pairs, changes, made_up } = @lags[lag][at]
+      @lags[lag][at] = Watch {
+        pairs: pairs + watch.pairs,
+        changes: changes + watch.changes,
+        made_up: made_up + watch.made_up,
+      }
     }
   }
 }
@@ -136,12 +156,14 @@ pub simd fn failures(rows: Matrix, equation: Equation) -> List<u64> {
 simd fn watch(column: [u64], failed: [u64], kept: [u64], lag: Int) -> Watch {
   require 1 <= lag <= longest_lag
 
-  var changes = 0, made_up = 0
+  var pairs = 0, changes = 0, made_up = 0
   for w, word in column {
-    changed = (word ^ (word >> lag)) & kept[w] & (kept[w] >> lag)
+    paired = kept[w] & (kept[w] >> lag)
+    changed = (word ^ (word >> lag)) & paired
+    pairs += paired.count_ones()
     changes += changed.count_ones()
     made_up += (changed & ~(failed[w] ^ (failed[w] >> lag))).count_ones()
   }
 
-  Watch { changes, made_up }
+  Watch { pairs, changes, made_up }
 }

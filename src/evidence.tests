@@ -30,8 +30,8 @@ test "a pass count is exact when a stretch takes several batches" {
 test "a watch counts its bit's changes, and those that the other bits made up for" {
   values = "00 11 10 00 11".bytes.filter(c => c != ' ').map(c => c == '1')
   rows = matrix.fold(samples.to_bits(values), [0, 2, 4, 6, 8], 2)
-  watches = [Watch { changes: 3, made_up: 2 }, Watch { changes: 3, made_up: 2 }]
-  two_apart = [Watch { changes: 2, made_up: 1 }, Watch { changes: 2, made_up: 1 }]
+  watches = List.filled(2, Watch { pairs: 4, changes: 3, made_up: 2 })
+  two_apart = List.filled(2, Watch { pairs: 3, changes: 2, made_up: 1 })
   expect tally(rows, Equation { bits: [0, 1] }, lag_count: 2)
     == Tally { frames: 5, passes: 4, lags: [watches, two_apart] }
 }
@@ -101,4 +101,30 @@ test "what a frame that's left out holds changes no tally" (seed: u16) {
   equations = [Equation { bits: [0, 11] }, Equation { bits: [3], is_odd: true }]
   expect tally_all(share, framing, equations)
     == tally_all(split.share(samples.to_bits(other), :held_out, share.silence), framing, equations)
+}
+
+// Sends each bit twice, between a 1 and a 0, in bursts with silences of the same length between.
+fn tally_in_bursts(message: [Bool], burst: Int) -> Tally {
+  var values = message.flat_map(value => [true, value, value, false])
+  for start in 0..values.size by 8 * burst { samples.mute(edit values, start, 4 * burst, false) }
+  framing = Framing { width: 4, offset: 0 }
+  tally_all(held_out_around_silence(values, framing), framing, [Equation { bits: [1, 2] }])[0]
+}
+
+test "parity shows between gaps that leave no pairs of frames at some lags" {
+  expect tally_in_bursts(samples.noise(1, 3000), each(4..24)).shows_parity()
+}
+
+test "padding that takes turns doesn't show parity between gaps either" {
+  message = samples.from_digits(each("01", "011", "00101", "00001111", "0000100110101111"))
+  counted = tally_in_bursts(List.filled_by(6000, at => message[at % message.size]), each(12, 30))
+  expect counted.passes == counted.frames and not counted.shows_parity()
+}
+
+test "with no gaps, every lag counts" {
+  frame_count = each(8..200)
+  values = samples.noise(1, 30 * frame_count - each(0, 14))
+  share = split.share(samples.to_bits(values), each(split.Side.all))
+  expect tally_all(share, pairs, [Equation { bits: [0, 1] }])[0].lags.size
+    == min(frame_count / 4, 16)
 }
