@@ -11,15 +11,21 @@ import ./split { Share }
 
 const frames_per_stretch = 256
 
+// Where there are gaps, a lag is only used if this many rows of its length fit between them.
+const fewest_rows = 64
+
 // Whether the wide frame is only a frame of `period` bits, several times over.
 pub fn repeats_every(share: Share, wide: Candidate, period: Width) -> Bool {
   width = wide.framing.width
   if period == width { return true }
   if width % period != 0 { return false }
 
-  reach = width + (telling_lags(width, period).max() else panic("there are always lags"))
-  runs = share.frames(wide.framing, reach)
-  starts = runs.flat_map(run => run.part(0, frames_per_stretch).starts())
+  longest_lag = telling_lags(width, period).sorted().last_where(lag => {
+    share.silence.is_empty() or share.frame_count(wide.framing, width + lag) >= fewest_rows
+  })
+
+  reach = width + max(longest_lag else width, width)
+  starts = share.sample(wide.framing, reach, frames_per_stretch, step: share.bits.size)
   rows = matrix.fold(share.bits, starts, reach)
   shifts = List.filled_by(width / period - 1, index => (index + 1) * period)
   padding_recurs(rows, wide, shifts) and parity_recurs(rows, wide, period, shifts)
@@ -71,7 +77,7 @@ fn telling_lags(width: Width, period: Width) -> List<Int> {
 
 // For each bit of the shorter frame, whether every copy of it foretells its later self.
 fn drifting_bits(rows: Matrix, width: Width, period: Width) -> List<Bool> {
-  lags = telling_lags(width, period)
+  lags = telling_lags(width, period).filter(lag => width + lag <= rows.column_count)
   var drifts = List.filled(period, true)
   for bit in 0..width {
     drifts[bit % period] = drifts[bit % period] and lags.any(lag => {

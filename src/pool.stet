@@ -5,7 +5,7 @@ import ./bits { Bits }
 import ./elimination
 import ./equation { Equation }
 import ./evidence
-import ./frames { Framing, Run, Width }
+import ./frames { Framing, Width }
 import ./matrix { Matrix }
 import ./noise { Level, Noise }
 import ./split { Share }
@@ -28,24 +28,24 @@ pub type Pool {
 
 // Whether there are enough frames to eliminate on a window that's two frames wide.
 pub fn can_search(share: Share, width: Width) -> Bool {
-  usable_frames(share, width).sum(run => run.count) >= 2 * width + elimination.spare_rows
+  usable_count(share, width) >= 2 * width + elimination.spare_rows
 }
 
 // A window may begin anywhere in the first frame, so it can reach into the third.
-fn usable_frames(share: Share, width: Width) -> List<Run> {
-  share.frames(Framing { width, offset: 0 }, 3 * width)
+const frames_reached = 3
+
+fn usable_count(share: Share, width: Width) -> Int {
+  share.frame_count(Framing { width, offset: 0 }, frames_reached * width)
 }
 
+fn sample_starts(share: Share, width: Width) -> List<Int> {
+  step = run_size * max(usable_count(share, width) / max(ample_frames, 4 * width), 1)
+  share.sample(Framing { width, offset: 0 }, frames_reached * width, run_size, step)
+}
+
+// Silence may leave fewer frames than `can_search` asks for, or none. The hunt makes do with them.
 pub fn Pool.new(share: Share, width: Width, channel: Noise = Noise {}) -> Pool {
-  require can_search(share, width)
-
-  runs = usable_frames(share, width)
-  step = run_size * max(runs.sum(run => run.count) / max(ample_frames, 4 * width), 1)
-  var starts = List<Int>()
-  for run in runs {
-    for skipped in 0..run.count by step { starts.append(run.part(skipped, run_size).starts()) }
-  }
-
+  starts = sample_starts(share, width)
   var pool = Pool { width, starts, rows: matrix.fold(share.bits, starts, 2 * width), channel }
   pool.constants = List.filled_by(width, bit => pool.constant_value(bit))
   pool
@@ -93,6 +93,7 @@ fn Pool.varies(self, position: Int) -> Bool { @constants[position.floor_mod(@wid
 // of them, and keeps the equations that hold throughout the pool. `bits` are the pool's own.
 pub fn Pool.hunt(self, bits: Bits, sample_count: Int) -> Basis {
   var known = Basis.new(@width), starts = copy @starts
+  most_columns = Size.of(starts.size - elimination.spare_rows) else return known
   var rng = random.new(@width)  // The seed is fixed, so a recording always gets the same report.
   for sample in 0..sample_count {
     // Only a window of two frames is sure to hold all of a long codeword, but it costs eight times
@@ -116,7 +117,7 @@ pub fn Pool.hunt(self, bits: Bits, sample_count: Int) -> Basis {
     last_stride = if is_double { max(@width / 2, 1) } else { 1 }
     for stride in 1..=last_stride {
       chosen = List.filled_by(size.ceil_div(stride), at => at * stride).filter(at => is_open[at])
-      elimination.offer_dependencies(window, chosen, columns => {
+      elimination.offer_dependencies(window, chosen.first_items(most_columns), columns => {
         @consider(Equation { bits: columns }.shifted(shift), edit known)
       })
     }

@@ -27,9 +27,12 @@ pub fn widths(share: Share, plan: Plan) -> List<Width> {
   all
 }
 
-// Returns none if no width shows any parity or padding.
 pub fn best_candidate(share: Share, plan: Plan) -> Candidate? {
-  all = widths(share, plan)
+  best_among(share, widths(share, plan), plan)
+}
+
+// Returns none if no width shows any parity or padding.
+pub fn best_among(share: Share, all: [Width], plan: Plan) -> Candidate? {
   surveyed = parallel.map(all, width => candidate.examine(share, width, plan.samples))
   leader = try surveyed.max_by(found => found.score())
   if leader.score() == 0.0 { return none }

@@ -1,5 +1,6 @@
 import ./frames { Framing }
 import ./samples { Beacon }
+import ./silence
 
 fn searched(values: [Bool]) -> Share { split.share(samples.to_bits(values), :searched) }
 
@@ -28,4 +29,34 @@ test "the widths stop where the plan or the recording does" {
   share = searched(samples.noise(1, 1500))
   expect widths(share, Plan { min_width: 2, max_width: 4, samples: 1 }) == [2, 3, 4]
   expect widths(share, Plan { min_width: 6, max_width: 99, samples: 1 }) == [6, 7, 8]
+}
+
+fn searched_around_silence(values: [Bool], framing: Framing) -> Share {
+  recording = samples.to_bits(values)
+  split.share(recording, :searched, silence.find(recording, framing))
+}
+
+test "a multiple of the frame is cut down, though little of it fits between the gaps" {
+  beacon = Beacon { sync: "11100010010", rules: each(Beacon {}.rules, []) }
+  width = beacon.width()
+  burst = each(8, 12, 30)
+  var values = samples.damage(beacon.record(1, 3000), 1, 0.002)
+  for start in 0..values.size by (burst + 5) * width { samples.mute(edit values, start, 70, true) }
+
+  share = searched_around_silence(values, Framing { width, offset: 0 })
+  wide = candidate.examine(share, 2 * width, 8)
+  expect [1, 3, width].filter(size => period.repeats_every(share, wide, size)) == [width]
+}
+
+test "the hunt makes do with the frames that silence leaves" {
+  beacon = Beacon { sync: "11100010010", codewords: 16, is_interleaved: true }
+  framing = Framing { width: beacon.width(), offset: 0 }
+  (frames_left, equations) = each((400, 48), (120, 0), (0, 0))
+  var values = beacon.record(1, 800)
+  samples.mute(edit values, frames_left * framing.width, values.size, false)
+
+  share = searched_around_silence(values, framing)
+  expect not pool.can_search(share, framing.width)
+  found = best_among(share, [framing.width], Plan { max_width: framing.width, samples: 2 })
+  expect (found?.parity.size else 0) == equations
 }

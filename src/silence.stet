@@ -59,6 +59,18 @@ pub fn Silence.fold(self, bits: Bits, batch: Run) -> Matrix {
   rows
 }
 
+// Returns the parts of the stretch that are in no gap.
+pub fn Silence.cut(self, stretch: Stretch) -> List<Stretch> {
+  var parts = List<Stretch>(), start = stretch.start
+  for gap in @overlapping(stretch.start, stretch.end) {
+    if start < gap.start { parts.push(Stretch { start, end: gap.start }) }
+    start = gap.end
+  }
+
+  if start < stretch.end { parts.push(Stretch { start, end: stretch.end }) }
+  parts
+}
+
 fn Silence.overlapping(self, start: Int, end: Int) -> [Stretch] {
   later = @gaps[@gaps.partition_point(gap => gap.end <= start)..]
   later[..later.partition_point(gap => gap.start < end)]

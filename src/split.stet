@@ -22,9 +22,34 @@ pub fn share(recording: Bits, side: Side, silence: Silence = Silence {}) -> Shar
   Share { bits, silence, stretches: stretches(recording.size, side) }
 }
 
-// Returns the frames whose first `reach` bits are all on this side.
+// Returns the frames whose first `reach` bits are all on this side, and in no gap.
 pub fn Share.frames(self, framing: Framing, reach: Size) -> List<Run> {
-  @stretches.map(stretch => stretch.frames(framing, reach))
+  @stretches.flat_map(stretch => @silence.cut(stretch).map(part => part.frames(framing, reach)))
+}
+
+pub fn Share.frame_count(self, framing: Framing, reach: Size) -> Int {
+  @frames(framing, reach).sum(run => run.count)
+}
+
+// Returns where the first `size` in every `step` of those frames begin. The count starts again in
+// each stretch, but not after a gap, or many gaps would make for a huge sample.
+pub fn Share.sample(self, framing: Framing, reach: Size, size: Int, step: Int) -> List<Int> {
+  var starts = List<Int>()
+  for stretch in @stretches {
+    var passed = 0
+    for part in @silence.cut(stretch) {
+      run = part.frames(framing, reach)
+      for first in -(passed % step)..run.count by step {
+        for index in max(first, 0)..min(first + size, run.count) {
+          starts.push(run.first + index * run.width)
+        }
+      }
+
+      passed += run.count
+    }
+  }
+
+  starts
 }
 
 // Returns all of this side's whole frames, silent or not, for `Silence.fold` to fold.

@@ -1,4 +1,6 @@
+import random
 import ./samples
+import ./silence
 
 test "each bit is on one side, and erased from the other" (hundreds: u8, ones: u8) {
   size = Int(hundreds) % 30 * 100 + ones
@@ -14,4 +16,31 @@ test "each bit is on one side, and erased from the other" (hundreds: u8, ones: u
   }
 
   expect held_out.frames(Framing { width: 1, offset: 0 }, 1).flat_map(run => run.starts()) == held
+}
+
+test "the frames and their sample stay clear of every gap" (seed: u16) {
+  var rng = random.new(seed)
+  framing = Framing { width: rng.between(4, 9), offset: rng.below(4) }
+  values = samples.with_gaps(samples.noise(seed, 15_000), seed, framing.width)
+  recording = samples.to_bits(values)
+  silent = silence.find(recording, framing)
+  searched = share(recording, :searched, silent)
+
+  other = Framing { width: rng.between(3, 20), offset: rng.below(3) }
+  (reach, size, step) = (rng.between(1, 60), rng.between(1, 10), rng.between(10, 99))
+  var all = List<Int>(), sampled = List<Int>()
+  for stretch in 0..15_000 by 2000 {
+    clear = List.filled_by(1000 - reach + 1, at => stretch + at).filter(at => {
+      at % other.width == other.offset
+        and silent.gaps.all(gap => at + reach <= gap.start or gap.end <= at)
+    })
+
+    all.extend(clear)
+    for index, at in clear {
+      if index % step < size { sampled.push(at) }
+    }
+  }
+
+  expect searched.frames(other, reach).flat_map(run => run.starts()) == all
+  expect searched.sample(other, reach, size, step) == sampled
 }
