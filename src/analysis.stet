@@ -3,24 +3,29 @@
 import ./bits { Bits }
 import ./mend { Repairs }
 import ./search { Plan }
+import ./signal
 import ./split
 import ./verdict { Verdict }
 
-pub data Analysis { size: Size, widths: List<Int>, verdict: Verdict, repairs: Repairs }
+pub data Analysis {
+  size: Size,
+  widths: List<Int>,
+  verdict: Verdict = :nothing,
+  silent_frames: Int = 0,  // How many were left out, in the whole recording.
+  repairs: Repairs = Repairs {},
+}
 
 pub fn analyze(recording: Bits, plan: Plan) -> Analysis {
-  searched = split.share(recording, :searched)
-  widths = search.widths(searched, plan).map(width => Int(width))
-  outcome = match search.best_candidate(searched, plan) {
-    some(found) => verdict.judge(found, split.share(recording, :held_out))
-    none => Verdict.nothing
-  }
-
+  widths = search.widths(split.share(recording, :searched), plan)
+  tried = Analysis { size: recording.size, widths: widths.map(width => Int(width)) }
+  found = signal.best_candidate(recording, widths, plan) else return tried
+  silent = signal.silence_of(recording, found)
+  outcome = verdict.judge(found, split.share(recording, :held_out, silent))
   repairs = if outcome is :framed(frame) and outcome.has_code() {
-    mend.locate_errors(recording, frame.framing, frame.codewords())
+    mend.locate_errors(recording, frame.framing, frame.codewords(), silent)
   } else {
     Repairs {}
   }
 
-  Analysis { size: recording.size, widths, verdict: outcome, repairs }
+  Analysis { ..tried, verdict: outcome, silent_frames: silent.frame_count(found.framing), repairs }
 }

@@ -386,7 +386,8 @@ fn expect_silence_left_out(seed: Int) {
 fn expect_nothing_left_out(values: [Bool], plan: Plan) {
   recording = samples.to_bits(values)
   found = analyze(recording, plan)
-  best = search.best_candidate(split.share(recording, :searched), plan)
+  searched = split.share(recording, :searched)
+  best = search.best_candidate(searched, search.widths(searched, plan), plan)
   expect found.verdict
     == (best.map(one => verdict.judge(one, split.share(recording, :held_out))) else :nothing)
   expect not report.describe(found).contains("Silence")

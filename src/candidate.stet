@@ -115,7 +115,7 @@ pub fn Candidate.has_sync_word(self) -> Bool {
 }
 
 // Counts the constant bits from `offset` on if they look like a sync word, and otherwise returns 0.
-fn sync_size(constants: [Bool?], offset: Int) -> Int {
+pub fn sync_size(constants: [Bool?], offset: Int) -> Int {
   run = constant_run(constants, offset, 1)
   if run.size >= shortest_sync and run.has(true) and run.has(false) { run.size } else { 0 }
 }

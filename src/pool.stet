@@ -32,7 +32,7 @@ pub fn can_search(share: Share, width: Width) -> Bool {
 }
 
 // A window may begin anywhere in the first frame, so it can reach into the third.
-const frames_reached = 3
+pub const frames_reached = 3
 
 fn usable_count(share: Share, width: Width) -> Int {
   share.frame_count(Framing { width, offset: 0 }, frames_reached * width)

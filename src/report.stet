@@ -19,6 +19,11 @@ pub fn describe(found: Analysis) -> Text {
     "Held out",
     "bits {stretch}-{2 * stretch - 1}, and every second stretch of {stretch} after them",
   )
+  if found.verdict is :framed(frame) { describe_frame(frame, edit out) }
+  if found.silent_frames > 0 {
+    out += field("Silence", "{found.silent_frames.with_noun("frame", "frames")} left out")
+  }
+
   match found.verdict {
     :nothing => out += "\nNo code found. No equation cleared the evidence threshold.\n"
     :unframed => out += """
@@ -27,7 +32,7 @@ pub fn describe(found: Analysis) -> Text {
       That suggests a convolutional code, a test pattern, or a signal that's sampled too often.
 
       """
-    :framed(frame) => describe_frame(frame, edit out)
+    :framed(frame) => describe_equations(frame, edit out)
   }
 
   if found.verdict.has_code() { describe_repairs(found.repairs, edit out) }
@@ -56,7 +61,10 @@ fn describe_frame(frame: Frame, edit out: Text) {
     equations = frame.dropped.with_noun("equation", "equations")
     out += field("Dropped", "{equations} that fell short on the held-out bits")
   }
+}
 
+fn describe_equations(frame: Frame, edit out: Text) {
+  words = frame.codewords()
   if not words.is_empty() { describe_parity(frame, words, edit out) }
   if not frame.padding.is_empty() { describe_padding(frame.padding, edit out) }
   if words.is_empty() {

@@ -27,12 +27,8 @@ pub fn widths(share: Share, plan: Plan) -> List<Width> {
   all
 }
 
-pub fn best_candidate(share: Share, plan: Plan) -> Candidate? {
-  best_among(share, widths(share, plan), plan)
-}
-
 // Returns none if no width shows any parity or padding.
-pub fn best_among(share: Share, all: [Width], plan: Plan) -> Candidate? {
+pub fn best_candidate(share: Share, all: [Width], plan: Plan) -> Candidate? {
   surveyed = parallel.map(all, width => candidate.examine(share, width, plan.samples))
   leader = try surveyed.max_by(found => found.score())
   if leader.score() == 0.0 { return none }
@@ -84,7 +80,7 @@ fn shortest_period(share: Share, found: Candidate, allowed: [Width]) -> Width {
 // Measures the noise by the padding and by the most reliable equation that can be found, and then
 // hunts for just the equations that this much noise can account for. A lax hunt alone wouldn't do
 // for the measuring, since the payload's habits can crowd the real equations out of it.
-fn examine_closely(share: Share, width: Width, plan: Plan) -> Candidate {
+pub fn examine_closely(share: Share, width: Width, plan: Plan) -> Candidate {
   sample_count = second_round_factor * plan.samples
   by_padding = padding_noise(share, width)
   trials = parallel.map(noise.guesses, guess => {

@@ -5,7 +5,8 @@ import ./silence
 fn searched(values: [Bool]) -> Share { split.share(samples.to_bits(values), :searched) }
 
 fn framing_of(values: [Bool]) -> Framing? {
-  best_candidate(searched(values), Plan { max_width: 64, samples: 8 })?.framing
+  (share, plan) = (searched(values), Plan { max_width: 64, samples: 8 })
+  best_candidate(share, widths(share, plan), plan)?.framing
 }
 
 test "the frame is found, and not a multiple or a part of it" {
@@ -57,6 +58,6 @@ test "the hunt makes do with the frames that silence leaves" {
 
   share = searched_around_silence(values, framing)
   expect not pool.can_search(share, framing.width)
-  found = best_among(share, [framing.width], Plan { max_width: framing.width, samples: 2 })
+  found = best_candidate(share, [framing.width], Plan { max_width: framing.width, samples: 2 })
   expect (found?.parity.size else 0) == equations
 }

@@ -25,6 +25,18 @@ pub fn find(recording: Bits, framing: Framing) -> Silence {
   Silence { gaps }
 }
 
+// Whether any bit of the stretch is in a silence. It only looks nearby, so it's quick.
+pub fn touches(recording: Bits, stretch: Stretch, width: Width) -> Bool {
+  // A run that lies wholly in a margin is too short.
+  margin = 2 * width - 1
+  window = Stretch {
+    start: max(stretch.start - margin, 0),
+    end: min(stretch.end + margin, recording.size),
+  }
+
+  not long_runs(recording, window, width).is_empty()
+}
+
 // Returns the runs of equal bits that have at least two frames' worth in the window.
 fn long_runs(recording: Bits, window: Stretch, width: Width) -> List<Stretch> {
   shortest = 2 * width

@@ -30,3 +30,15 @@ test "a frame between zeros and ones is counted once" {
   recording = samples.to_bits(samples.from_digits("101" + "000000" + "111111" + "010"))
   expect find(recording, Framing { width: 3, offset: 1 }).gaps == [Stretch { start: 1, end: 16 }]
 }
+
+test "a look nearby agrees with a look at the whole recording" (seed: u16) {
+  var rng = random.new(seed)
+  width = rng.between(1, 100)
+  values = draw_runs(edit rng, width)
+  recording = samples.to_bits(values)
+  offset = rng.below(width)
+  expected = samples.silent_frames(values, width, offset)
+  for start in offset..=values.size - width by width {
+    expect touches(recording, Stretch { start, end: start + width }, width) == expected.has(start)
+  }
+}
