@@ -16,7 +16,10 @@ const standard_deviations = 7
 const longest_lag = 16
 
 // Fewer pairs of frames than this could agree by chance.
-const fewest_pairs = 16
+const fewest_pairs = 32
+
+// This many are enough for a real equation to clear the threshold under noise.
+const ample_pairs = 256
 
 // A high pass count alone means little, since lopsided or silent bits pass almost any equation. So
 // each of an equation's bits is also watched. When it differs between two frames, a real parity
@@ -81,6 +84,7 @@ pub fn tally_all(share: Share, framing: Framing, equations: [Equation]) -> List<
     },
   )
 
+  if share.silence.is_empty() { return tallies }
   tallies.map(all => Tally {
     ..all,
     lags: all.lags[..1] + all.lags[1..].filter(watches => is_telling(watches, all.frames)),
@@ -88,10 +92,11 @@ pub fn tally_all(share: Share, framing: Framing, equations: [Equation]) -> List<
 }
 
 // Gaps can leave so few pairs of frames at some lag that no real equation would clear the threshold
-// there. Such a lag only counts if it shows that the bits repeat. With no gaps, every lag counts.
+// there. Such a lag only counts if it shows that the bits repeat.
 fn is_telling(watches: [Watch], frames: Size) -> Bool {
   pairs = watches[0].pairs
-  2 * pairs >= frames or (pairs >= fewest_pairs and watches.all(watch => 4 * watch.changes < pairs))
+  pairs >= min(ample_pairs, 3 * frames / 4)
+    or (pairs >= fewest_pairs and watches.all(watch => 8 * watch.changes < pairs))
 }
 
 // Counts just the failures, in the same frames as `tally_all` but much sooner.
