@@ -16,16 +16,17 @@ pub data Analysis {
 }
 
 pub fn analyze(recording: Bits, plan: Plan) -> Analysis {
-  widths = search.widths(split.share(recording, :searched), plan)
+  searched = split.share(recording, :searched)
+  widths = search.widths(searched, plan)
   tried = Analysis { size: recording.size, widths: widths.map(width => Int(width)) }
-  found = signal.best_candidate(recording, widths, plan) else return tried
-  silent = signal.silence_of(recording, found)
-  outcome = verdict.judge(found, split.share(recording, :held_out, silent))
+  heard = signal.find(recording, searched, widths, plan) else return tried
+  outcome = verdict.judge(heard.found, split.share(recording, :held_out).without(heard.silent))
   repairs = if outcome is :framed(frame) and outcome.has_code() {
-    mend.locate_errors(recording, frame.framing, frame.codewords(), silent)
+    mend.locate_errors(recording, frame.framing, frame.codewords(), heard.silent)
   } else {
     Repairs {}
   }
 
-  Analysis { ..tried, verdict: outcome, silent_frames: silent.frame_count(found.framing), repairs }
+  silent_frames = heard.silent.frame_count(heard.found.framing)
+  Analysis { ..tried, verdict: outcome, silent_frames, repairs }
 }

@@ -68,7 +68,7 @@ expect not Tally { lags: [[Watch {}]] }.shows_parity()
 
 fn held_out_around_silence(values: [Bool], framing: Framing) -> Share {
   recording = samples.to_bits(values)
-  split.share(recording, :held_out, silence.find(recording, framing))
+  split.share(recording, :held_out).without(silence.find(recording, framing))
 }
 
 test "a pass count is exact over the frames that aren't left out" (seed: u16, is_long: Bool) {
@@ -99,8 +99,11 @@ test "what a frame that's left out holds changes no tally" (seed: u16) {
 
   share = held_out_around_silence(values, framing)
   equations = [Equation { bits: [0, 11] }, Equation { bits: [3], is_odd: true }]
-  expect tally_all(share, framing, equations)
-    == tally_all(split.share(samples.to_bits(other), :held_out, share.silence), framing, equations)
+  expect tally_all(share, framing, equations) == tally_all(
+    split.share(samples.to_bits(other), :held_out).without(share.silence),
+    framing,
+    equations,
+  )
 }
 
 // Sends each bit twice, between a 1 and a 0, in bursts with silences of the same length between.

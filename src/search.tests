@@ -34,7 +34,7 @@ test "the widths stop where the plan or the recording does" {
 
 fn searched_around_silence(values: [Bool], framing: Framing) -> Share {
   recording = samples.to_bits(values)
-  split.share(recording, :searched, silence.find(recording, framing))
+  split.share(recording, :searched).without(silence.find(recording, framing))
 }
 
 test "a multiple of the frame is cut down, though little of it fits between the gaps" {

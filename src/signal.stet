@@ -1,6 +1,5 @@
 // Finds the frame of a recording that may have silences. What's silent depends on the frame, and
-// the frame can't be found until the silence is left out. So a glimpse of the sync word comes
-// first.
+// the frame can't be found until the silence is left out. So a glimpse of the sync word is first.
 import parallel
 import random
 import ./bits { Bits }
@@ -15,49 +14,55 @@ import ./split { Share }
 
 const glimpses_per_stretch = 512
 
-// The search itself only gets the searched bits. The others just say how long a run is.
-pub fn best_candidate(recording: Bits, widths: [Width], plan: Plan) -> Candidate? {
-  if search_around_silence(recording, widths, plan) is some(found) { return found }
-  found = try search.best_candidate(split.share(recording, :searched), widths, plan)
-  look_again(recording, found, plan) else found
+// The best account of the searched bits, and the frames that it leaves out on both sides.
+pub type Signal { pub readonly found: Candidate, pub readonly silent: Silence }
+  // Without a sync word nothing is silence, since idle data looks the same.
+  claim @found.has_sync_word() or @silent.is_empty()
+
+fn Signal.new(recording: Bits, found: Candidate) -> Signal {
+  silent = if found.has_sync_word() { silence.find(recording, found.framing) } else { Silence {} }
+  Signal { found, silent }
 }
 
-// Without a sync word nothing is silence, since idle data looks the same.
-pub fn silence_of(recording: Bits, found: Candidate) -> Silence {
-  claim if not found.has_sync_word() { result.is_empty() }
-
-  if found.has_sync_word() { silence.find(recording, found.framing) } else { Silence {} }
+// The recording is only used to tell how long a run is. The search gets just the searched bits.
+pub fn find(recording: Bits, searched: Share, widths: [Width], plan: Plan) -> Signal? {
+  if around_silence(recording, searched, widths, plan) is some(signal) { return signal }
+  plain = Signal(recording, try search.best_candidate(searched, widths, plan))
+  look_again(recording, searched, plain, plan) else plain
 }
 
 // Returns none unless the frame turns out to have a sync word and a silence.
-fn search_around_silence(recording: Bits, widths: [Width], plan: Plan) -> Candidate? {
-  likely = try likely_framing(recording, widths)
+fn around_silence(recording: Bits, searched: Share, widths: [Width], plan: Plan) -> Signal? {
+  likely = try likely_framing(recording, searched, widths)
   silent = silence.find(recording, likely)
   if silent.is_empty() { return none }
 
   // A wider frame is made of whole sync words. Any other could seem to repeat between even gaps.
   allowed = widths.filter(width => width < likely.width or width % likely.width == 0)
-  found = try search.best_candidate(split.share(recording, :searched, silent), allowed, plan)
-  if found.framing == likely and found.has_sync_word() { return found }
-  look_again(recording, found, plan)
+  found = try search.best_candidate(searched.without(silent), allowed, plan)
+  if found.framing == likely and found.has_sync_word() { return Signal { found, silent } }
+  look_again(recording, searched, Signal(recording, found), plan)
 }
 
 // Examines a width again, now that it's known just which frames to leave out. Returns none if there
 // are none, or if the rest have no sync word.
-fn look_again(recording: Bits, rough: Candidate, plan: Plan) -> Candidate? {
-  silent = silence_of(recording, rough)
-  if silent.is_empty() { return none }
-  share = split.share(recording, :searched, silent)
-  found = search.examine_closely(share, rough.framing.width, plan).finished(share)
-  if found.has_sync_word() { found } else { none }
+fn look_again(recording: Bits, searched: Share, rough: Signal, plan: Plan) -> Signal? {
+  if rough.silent.is_empty() { return none }
+  share = searched.without(rough.silent)
+  found = search.examine_closely(share, rough.found.framing.width, plan).finished(share)
+  if found.has_sync_word() { Signal(recording, found) } else { none }
 }
 
 // A sync word that shows at some width, once the silences for that width are passed over.
 data Glimpse { framing: Framing, constants: List<Bool?> }
 
 // Takes the narrowest frame with a sync word, unless its silences are a wider one's padding.
-fn likely_framing(recording: Bits, widths: [Width]) -> Framing? {
-  searched = split.share(recording, :searched)
+// Returns none as soon as it's plain that there's no silence.
+fn likely_framing(recording: Bits, searched: Share, widths: [Width]) -> Framing? {
+  first = try parallel.find_where(widths, width => glimpse(recording, searched, width) is not none)
+  whole = Stretch { start: 0, end: recording.size }
+  if not silence.touches(recording, whole, widths[first]) { return none }
+
   seen = parallel.map(widths, width => glimpse(recording, searched, width)).filter_map(one => one)
   padding = try seen.map(one => longest_equal_run(one.constants)).max()
   seen.first_where(one => 2 * one.framing.width > padding)?.framing

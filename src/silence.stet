@@ -25,7 +25,7 @@ pub fn find(recording: Bits, framing: Framing) -> Silence {
   Silence { gaps }
 }
 
-// Whether any bit of the stretch is in a silence. It only looks nearby, so it's quick.
+// Whether any bit of the stretch is in a silence. It looks no further than two frames outside it.
 pub fn touches(recording: Bits, stretch: Stretch, width: Width) -> Bool {
   // A run that lies wholly in a margin is too short.
   margin = 2 * width - 1
@@ -40,14 +40,23 @@ pub fn touches(recording: Bits, stretch: Stretch, width: Width) -> Bool {
 // Returns the runs of equal bits that have at least two frames' worth in the window.
 fn long_runs(recording: Bits, window: Stretch, width: Width) -> List<Stretch> {
   shortest = 2 * width
+  probe_size = min(width, 64)
+  probe_mask = u64.max_value() >> (64 - probe_size)
+  stride = shortest - probe_size + 1
 
-  // The next such run has to cover this bit, or else begin after it.
-  var runs = List<Stretch>(), at = window.start + shortest - 1
-  while at < window.end {
+  // The next such run either covers the probe that begins at this bit, or begins after it.
+  var runs = List<Stretch>(), at = window.start + stride - 1
+  while at + probe_size <= window.end {
+    probe = recording.word_at(at) & probe_mask
+    if probe != 0 and probe != probe_mask {
+      at += stride
+      continue
+    }
+
     start = recording.run_start(at, window.start)
     end = recording.run_end(at, window.end)
     if end - start >= shortest { runs.push(Stretch { start, end }) }
-    at = end + shortest - 1
+    at = end + stride - 1
   }
 
   runs

@@ -11,16 +11,22 @@ pub const stretch_count = 15
 pub type Side = searched | held_out
 
 // One side of a recording. The other side's bits are erased, so its user can't learn from them.
-pub type Share { pub readonly bits: Bits, pub readonly silence: Silence, stretches: List<Stretch> }
+pub type Share {
+  pub readonly bits: Frozen<Bits>,
+  pub readonly silence: Silence,
+  stretches: List<Stretch>,
+}
 
-pub fn share(recording: Bits, side: Side, silence: Silence = Silence {}) -> Share {
+pub fn share(recording: Bits, side: Side) -> Share {
   var bits = copy recording
   for stretch in stretches(recording.size, if side is :searched { :held_out } else { :searched }) {
     bits.clear(stretch.start, stretch.end)
   }
 
-  Share { bits, silence, stretches: stretches(recording.size, side) }
+  Share { bits: Frozen.of(bits), silence: Silence {}, stretches: stretches(recording.size, side) }
 }
+
+pub fn Share.without(self, silence: Silence) -> Share { Share { ..self, silence } }
 
 // Returns the frames whose first `reach` bits are all on this side, and in no gap.
 pub fn Share.frames(self, framing: Framing, reach: Size) -> List<Run> {

@@ -24,7 +24,7 @@ test "the frames and their sample stay clear of every gap" (seed: u16) {
   values = samples.with_gaps(samples.noise(seed, 15_000), seed, framing.width)
   recording = samples.to_bits(values)
   silent = silence.find(recording, framing)
-  searched = share(recording, :searched, silent)
+  searched = share(recording, :searched).without(silent)
 
   other = Framing { width: rng.between(3, 20), offset: rng.below(3) }
   (reach, size, step) = (rng.between(1, 60), rng.between(1, 10), rng.between(10, 99))
