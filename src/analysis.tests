@@ -413,3 +413,16 @@ test "a run of less than two frames is noise" (seed: u16) {
 
   expect_nothing_left_out(values, Plan { max_width: 60, samples: 2 })
 }
+
+test "with every held-out frame silent, there's no evidence of anything" {
+  beacon = Beacon { sync: long_sync }
+  sent = beacon.record(1, 1500)
+  found = analyze(samples.to_bits(splice(sent, List.filled(sent.size, each(true, false)))), Plan {
+    max_width: 40,
+    samples: 4,
+  })
+
+  expect found.verdict is :nothing and found.silent_frames >= 700
+  expect report.describe(found)
+    .ends_with(" frames left out\n\nNo code found. No equation cleared the evidence threshold.\n")
+}

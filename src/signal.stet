@@ -28,7 +28,7 @@ fn Signal.new(recording: Bits, found: Candidate) -> Signal {
 pub fn find(recording: Bits, searched: Share, widths: [Width], plan: Plan) -> Signal? {
   if around_silence(recording, searched, widths, plan) is some(signal) { return signal }
   plain = Signal(recording, try search.best_candidate(searched, widths, plan))
-  look_again(recording, searched, plain, plan) else plain
+  look_again(recording, searched.without(plain.silent), plain.found.framing.width, plan) else plain
 }
 
 // Returns none unless the frame turns out to have a sync word and a silence.
@@ -41,15 +41,25 @@ fn around_silence(recording: Bits, searched: Share, widths: [Width], plan: Plan)
   allowed = widths.filter(width => width < likely.width or width % likely.width == 0)
   found = try search.best_candidate(searched.without(silent), allowed, plan)
   if found.framing == likely and found.has_sync_word() { return Signal { found, silent } }
-  look_again(recording, searched, Signal(recording, found), plan)
+
+  width = found.framing.width
+  rough = Signal(recording, found)
+  if rough.silent.is_empty() { return none }
+  if look_again(recording, searched.without(rough.silent), width, plan) is some(signal) {
+    return signal
+  }
+
+  // The shorter silences are noise to a wider frame, and have cost it its sync word. With no code,
+  // it was only wider because its data takes turns.
+  if width <= likely.width or not found.parity.is_empty() { return none }
+  look_again(recording, searched.without(silent), likely.width, plan)
 }
 
 // Examines a width again, now that it's known just which frames to leave out. Returns none if there
 // are none, or if the rest have no sync word.
-fn look_again(recording: Bits, searched: Share, rough: Signal, plan: Plan) -> Signal? {
-  if rough.silent.is_empty() { return none }
-  share = searched.without(rough.silent)
-  found = search.examine_closely(share, rough.found.framing.width, plan).finished(share)
+fn look_again(recording: Bits, share: Share, width: Width, plan: Plan) -> Signal? {
+  if share.silence.is_empty() { return none }
+  found = search.examine_closely(share, width, plan).finished(share)
   if found.has_sync_word() { Signal(recording, found) } else { none }
 }
 
