@@ -138,7 +138,7 @@ pub fn with_gaps(take values: List<Bool>, seed: Int, width: Int) -> List<Bool> {
   is_even = rng.chance(0.3)
   share_of_ones = [0.0, 0.5, 1.0][rng.below(3)]
   var at = [0, rng.below(spacing)][rng.below(2)]
-  while at < values.size {
+  while at + 2 * width <= values.size {
     size = if is_even { longest } else { rng.between(2 * width, longest) }
     mute(edit values, at, size, rng.chance(share_of_ones))
     at += if is_even { spacing } else { rng.between(size, 2 * spacing - size) }
