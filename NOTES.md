@@ -2,13 +2,16 @@
 
 ## Open questions about the spec
 
-- Does a code mark a frame if its data hardly changes but for a pattern of up to 16 frames, as in
-  nearly fixed lines of text? Its equations miss the evidence threshold at the true width, so we say
-  that it doesn't, and the frame may then come out wider.
+- Is a run of equal bits a silence if it comes back at an exact period, as after every fourth frame?
+  If that period is among the widths tried, we say that it's the padding of one wide frame.
+- Does a frame have a sync word if the searched bits show one and the held-out bits then drop part
+  of it? We say that it does, since the held-out bits have no say in the search. So a report can
+  have a "Silence" line and no whole sync word.
 
 ## Rules that must always hold
 
-1. The pass count beside an equation is exact: I get the same number if I count by hand.
+1. The pass count beside an equation is exact: I get the same number if I count by hand, over the
+   held-out frames that aren't left out.
 2. No bit that was used to find an equation is used for its pass count.
 3. I'm never told of a code that doesn't clear the evidence threshold. Noise has no code, even if
    it's lopsided or has silent gaps.
@@ -20,6 +23,9 @@
 8. An equation that fails far more often than my recording's noise can account for is never
    reported, and never changes a bit.
 9. What the data does from frame to frame never widens a frame that a sync word and a code mark.
+10. Where the frame has a sync word, silence is never evidence for or against an equation or a
+    constant, and is never mended.
+11. Looking for silence never changes the answer for a recording that has none.
 
 ## Other rules
 
@@ -32,8 +38,12 @@
 - If bits depend on one another at every alignment, and no padding marks a frame, the report says
   so, and counts that as no code.
 - An equation whose bits hardly change, or repeat within 16 frames as a short counter's do, isn't
-  reported as parity.
+  reported as parity. Where gaps leave few pairs of frames at some distance, that distance only
+  counts against an equation if its bits repeat there.
+- Uncoded data that takes turns doesn't widen a frame if silences that are too short for the wider
+  frame would cost it its sync word.
 - Mending leaves alone the partial frames at each end, and a codeword's errors in any group of 64
-  frames where one of its equations fails more than 21 times.
+  frames where one of its equations fails more than 21 times. Frames that are left out keep their
+  places in those groups, and never fail.
 - The mended copy of a text recording keeps its white space. If it can't be saved, no report is
   printed.

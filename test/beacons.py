@@ -134,7 +134,7 @@ def check(name, code, depth, sync, frame_count, error_rate, share_left, gaps=())
     masks = {ord("0"): b"0" * len(sync) + b"1" * (depth * size), ord("1"): b"0" * width}
     coded = int(b"".join(masks[flag] for flag in silent[: frame_count - 1]), 2)
     sent, heard = int(sent, 2), int(heard, 2)
-    assert (mended ^ heard) & ~coded == 0, "only the codewords of whole frames with a signal may change"
+    assert (mended ^ heard) & ~coded == 0, "only codewords in whole frames with a signal may change"
     before, after = (bin((bits ^ sent) & coded).count("1") for bits in (heard, mended))
     assert after <= share_left * before, (before, after)
 
