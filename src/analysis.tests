@@ -426,3 +426,24 @@ test "with every held-out frame silent, there's no evidence of anything" {
   expect report.describe(found)
     .ends_with(" frames left out\n\nNo code found. No equation cleared the evidence threshold.\n")
 }
+
+// Sends a sync word, a field and 16 random bits in each frame, with no code.
+fn uncoded(seed: Int, sync: Str, frame_count: Int, field: fn(Int) -> List<Bool>) -> List<Bool> {
+  marker = samples.from_digits(sync)
+  List
+    .filled_by(frame_count, frame => marker + field(frame) + samples.noise(seed << 16 | frame, 16))
+    .flat_map(frame => frame)
+}
+
+test "a counter isn't a code in short bursts between gaps either" {
+  (bursts, gaps) = each(((7, 8), (2, 9)), ((9, 10), (2, 11)), ((7, 8), (4, 9)))
+  seed = each(0..3)
+  sent = uncoded(seed, "1110101110010000", 8000, frame => binary(frame % 256, 8))
+  heard = samples.in_bursts(sent, seed, 40, bursts, gaps)
+
+  found = analyze(samples.to_bits(heard), Plan { max_width: 200, samples: 4 })
+  :framed(frame) = found.verdict else panic("no frame was found")
+  expect frame.framing == Framing { width: 40, offset: 0 }
+  expect frame.parity.is_empty() and frame.padding.size == 16 and found.repairs == Repairs {}
+  expect found.silent_frames == samples.silent_frames(heard, 40, 0).size
+}

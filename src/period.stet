@@ -5,14 +5,14 @@ import ./candidate { Candidate }
 import ./code
 import ./equation { Equation }
 import ./evidence { failure_count }
-import ./frames { Width }
+import ./frames { Stretch, Width }
 import ./matrix { Matrix }
 import ./split { Share }
 
 const frames_per_stretch = 256
 
-// Where there are gaps, a lag is only used if this many rows of its length fit between them.
-const fewest_rows = 64
+// Where there are gaps, a lag is only used if they leave this many pairs of frames that far apart.
+const fewest_pairs = 64
 
 // Whether the wide frame is only a frame of `period` bits, several times over.
 pub fn repeats_every(share: Share, wide: Candidate, period: Width) -> Bool {
@@ -20,15 +20,14 @@ pub fn repeats_every(share: Share, wide: Candidate, period: Width) -> Bool {
   if period == width { return true }
   if width % period != 0 { return false }
 
-  longest_lag = telling_lags(width, period).sorted().last_where(lag => {
-    share.silence.is_empty() or share.frame_count(wide.framing, width + lag) >= fewest_rows
-  })
-
-  reach = width + max(longest_lag else width, width)
+  // Long rows may not fit between gaps, so there each lag finds its own pairs of frames.
+  longest_lag = if share.silence.is_empty() { telling_lags(width, period).max() } else { none }
+  reach = width + (longest_lag else width)
   starts = share.sample(wide.framing, reach, frames_per_stretch, step: share.bits.size)
-  rows = matrix.fold(share.bits, starts, reach)
+  rows = matrix.fold(share.bits, starts, 2 * width)
   shifts = List.filled_by(width / period - 1, index => (index + 1) * period)
-  padding_recurs(rows, wide, shifts) and parity_recurs(rows, wide, period, shifts)
+  padding_recurs(rows, wide, shifts)
+    and parity_recurs(rows, wide, shifts, drifting_bits(share, starts, width, period))
 }
 
 // Whether each constant bit is constant in the other copies of the shorter frame too.
@@ -49,16 +48,16 @@ fn padding_recurs(rows: Matrix, wide: Candidate, shifts: [Int]) -> Bool {
 }
 
 // Whether each equation fits in the shorter frame, and has a steady sum in its other copies too.
-fn parity_recurs(rows: Matrix, wide: Candidate, period: Width, shifts: [Int]) -> Bool {
+fn parity_recurs(rows: Matrix, wide: Candidate, shifts: [Int], drifts: [Bool]) -> Bool {
+  period = drifts.size
   parity = wide.parity.map(finding => finding.equation)
 
   // An equation that doesn't recur is excused if all that it adds is a tie between drifting bits.
   // But if every bit drifts and none is padding, such ties may be all there is to mark the frame.
-  drifts = drifting_bits(rows, wide.framing.width, period)
   is_excused = if wide.padding.is_empty() and drifts.all(bit => bit) {
     List.filled(period, false)
   } else {
-    drifts
+    copy drifts
   }
 
   recurring = parity.filter(equation => {
@@ -75,17 +74,27 @@ fn telling_lags(width: Width, period: Width) -> List<Int> {
   List.filled_by(16, frames => (frames + 1) * period) + [width, 2 * width, 4 * width]
 }
 
-// For each bit of the shorter frame, whether every copy of it foretells its later self.
-fn drifting_bits(rows: Matrix, width: Width, period: Width) -> List<Bool> {
-  lags = telling_lags(width, period).filter(lag => width + lag <= rows.column_count)
-  var drifts = List.filled(period, true)
-  for bit in 0..width {
-    drifts[bit % period] = drifts[bit % period] and lags.any(lag => {
-      5 * exceptions(rows, Equation { bits: [bit, bit + lag] }) <= rows.row_count
-    })
+// For each bit of the shorter frame, whether every copy of it foretells its later self. Frames keep
+// their step across a gap, so the later self may be on the other side of one.
+fn drifting_bits(share: Share, starts: [Int], width: Width, period: Width) -> List<Bool> {
+  var foretells = List.filled(width, false)
+  for lag in telling_lags(width, period) {
+    paired = starts.filter(at => share.has(Stretch { start: at + lag, end: at + lag + width }))
+    if paired.size < min(fewest_pairs, starts.size) { continue }
+
+    earlier = matrix.fold(share.bits, paired, width)
+    later = matrix.fold(share.bits, paired.map(at => at + lag), width)
+    for bit in 0..width {
+      changes = differences(earlier.column(bit), later.column(bit))
+      if 5 * min(changes, paired.size - changes) <= paired.size { foretells[bit] = true }
+    }
   }
 
-  drifts
+  List.filled_by(period, bit => foretells.chunks(period).all(each_copy => each_copy[bit]))
+}
+
+fn differences(column: [u64], other: [u64]) -> Int {
+  matrix.count_ones(List.filled_by(column.size, w => column[w] ^ other[w]))
 }
 
 // Counts the rows in which the sum of the equation's bits has its rarer value.

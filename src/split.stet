@@ -28,6 +28,12 @@ pub fn share(recording: Bits, side: Side) -> Share {
 
 pub fn Share.without(self, silence: Silence) -> Share { Share { ..self, silence } }
 
+// Whether all of these bits are on this side, and in no gap.
+pub fn Share.has(self, part: Stretch) -> Bool {
+  @stretches.any(stretch => stretch.start <= part.start and part.end <= stretch.end)
+    and @silence.cut(part) == [part]
+}
+
 // Returns the frames whose first `reach` bits are all on this side, and in no gap.
 pub fn Share.frames(self, framing: Framing, reach: Size) -> List<Run> {
   @stretches.flat_map(stretch => @silence.cut(stretch).map(part => part.frames(framing, reach)))

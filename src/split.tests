@@ -44,3 +44,13 @@ test "the frames and their sample stay clear of every gap" (seed: u16) {
   expect searched.frames(other, reach).flat_map(run => run.starts()) == all
   expect searched.sample(other, reach, size, step) == sampled
 }
+
+test "a share has just the bits that are on its side and in no gap" (start: u8, size: u8) {
+  var values = List.filled_by(450, at => at % 2 == 0)
+  samples.mute(edit values, 70, 9, true)
+  recording = samples.to_bits(values)
+  silent = silence.find(recording, Framing { width: 2, offset: 0 })
+  part = Stretch { start, end: Int(start) + size % 30 + 1 }
+  expect share(recording, :searched).without(silent).has(part)
+    == every at in part.start..part.end { at / 30 % 2 == 0 and not (70 <= at < 80) }
+}
