@@ -1,7 +1,7 @@
 import random
 import ./code
 import ./equation { Equation }
-import ./frames { Framing }
+import ./frames { Framing, Width }
 import ./report
 import ./samples { Beacon }
 import ./verdict { Frame }
@@ -440,10 +440,51 @@ test "a counter isn't a code in short bursts between gaps either" {
   seed = each(0..3)
   sent = uncoded(seed, "1110101110010000", 8000, frame => binary(frame % 256, 8))
   heard = samples.in_bursts(sent, seed, 40, bursts, gaps)
+  expect_only_the_sync_word(heard, "1110101110010000", 40, Plan { max_width: 200, samples: 4 })
+}
 
-  found = analyze(samples.to_bits(heard), Plan { max_width: 200, samples: 4 })
+fn expect_only_the_sync_word(heard: [Bool], sync: Str, width: Width, plan: Plan) {
+  found = analyze(samples.to_bits(heard), plan)
   :framed(frame) = found.verdict else panic("no frame was found")
-  expect frame.framing == Framing { width: 40, offset: 0 }
-  expect frame.parity.is_empty() and frame.padding.size == 16 and found.repairs == Repairs {}
-  expect found.silent_frames == samples.silent_frames(heard, 40, 0).size
+  expect frame.framing == Framing { width, offset: 0 }
+  expect frame.padding.map(one => one.equation.is_odd) == samples.from_digits(sync)
+  expect frame.parity.is_empty() and found.repairs == Repairs {}
+  expect found.silent_frames == samples.silent_frames(heard, width, 0).size
+}
+
+test "gaps that are too short for a wider frame don't make a code of its sync word" {
+  turns = each(2, 3)
+  sent = uncoded(1, long_sync, 4000, frame => binary(frame % turns + 1, 2))
+  heard = samples.in_bursts(sent, 1, 29, (20, 30), (2, 3), share_of_ones: each(0.0, 1.0))
+  expect_only_the_sync_word(heard, long_sync, 29, Plan { max_width: 130, samples: 2 })
+}
+
+test "no bursts and gaps make a code of a sync word, whatever the data does" (seed: u16) {
+  expect_no_code_from_gaps(seed)
+}
+
+test "gaps don't pass for the noise that would hide a short counter's repeating" {
+  expect_no_code_from_gaps(each(201, 829))
+}
+
+fn expect_no_code_from_gaps(seed: Int) {
+  var rng = random.new(seed)
+  (sync, size) = (if rng.chance(0.5) { "1110010" } else { long_sync }, rng.between(1, 8))
+  modulus = rng.between(1, 1 << size)
+  sent = uncoded(seed, sync, 4000, frame => binary(frame % modulus, size))
+
+  // Gaps at an exact period are a wide frame's padding, so these vary.
+  (burst, gap, width) = (rng.between(4, 24), rng.between(2, 5), sync.size + size + 16)
+  bursts = (burst, burst + rng.between(1, 4))
+  gaps = (gap, gap + rng.between(1, 9))
+  heard = samples.in_bursts(sent, seed, width, bursts, gaps, [0.0, 0.5, 1.0][rng.below(3)])
+
+  found = analyze(samples.to_bits(heard), Plan { max_width: 4 * width, samples: 2 })
+  :framed(frame) = found.verdict else panic("no frame was found")
+  Framing { width: shown, offset } = frame.framing
+  expect shown % width == 0 and found.repairs.flips.is_empty()
+  expect found.silent_frames == samples.silent_frames(heard, shown, offset).size
+
+  // Some counters really do tie a frame to the next, and those ties may be shown.
+  expect frame.parity.all(one => one.equation.bits.all(bit => (offset + bit) % width >= sync.size))
 }

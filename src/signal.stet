@@ -11,6 +11,7 @@ import ./pool { frames_reached }
 import ./search { Plan }
 import ./silence { Silence }
 import ./split { Share }
+import ./verdict
 
 const glimpses_per_stretch = 512
 
@@ -26,33 +27,76 @@ fn Signal.new(recording: Bits, found: Candidate) -> Signal {
 
 // The recording is only used to tell how long a run is. The search gets just the searched bits.
 pub fn find(recording: Bits, searched: Share, widths: [Width], plan: Plan) -> Signal? {
-  if around_silence(recording, searched, widths, plan) is some(signal) { return signal }
+  if likely_framing(recording, searched, widths) is some(likely)
+      and around_silence(recording, searched, likely, widths, plan) is some(signal) {
+    return signal
+  }
+
+  as_it_stands(recording, searched, widths, plan)
+}
+
+// Searches every frame, and leaves silence out afterward if they show a sync word all the same.
+fn as_it_stands(recording: Bits, searched: Share, widths: [Width], plan: Plan) -> Signal? {
   plain = Signal(recording, try search.best_candidate(searched, widths, plan))
   look_again(recording, searched.without(plain.silent), plain.found.framing.width, plan) else plain
 }
 
-// Returns none unless the frame turns out to have a sync word and a silence.
-fn around_silence(recording: Bits, searched: Share, widths: [Width], plan: Plan) -> Signal? {
-  likely = try likely_framing(recording, searched, widths)
-  silent = silence.find(recording, likely)
-  if silent.is_empty() { return none }
+// Searches between the likely frame's silences. Returns none if it turns out that there are none,
+// because the frame is another one or has no sync word.
+fn around_silence(
+  recording: Bits,
+  searched: Share,
+  likely: Framing,
+  widths: [Width],
+  plan: Plan,
+) -> Signal? {
+  clear = searched.without(silence.find(recording, likely))
+  if clear.silence.is_empty() { return none }
 
   // A wider frame is made of whole sync words. Any other could seem to repeat between even gaps.
   allowed = widths.filter(width => width < likely.width or width % likely.width == 0)
-  found = try search.best_candidate(searched.without(silent), allowed, plan)
-  if found.framing == likely and found.has_sync_word() { return Signal { found, silent } }
+  rough = Signal(recording, try search.best_candidate(clear, allowed, plan))
+  framing = rough.found.framing
+  if framing == likely and rough.found.has_sync_word() { return rough }
 
-  width = found.framing.width
-  rough = Signal(recording, found)
-  if rough.silent.is_empty() { return none }
-  if look_again(recording, searched.without(rough.silent), width, plan) is some(signal) {
-    return signal
+  again = look_again(recording, searched.without(rough.silent), framing.width, plan)
+  if framing.width > likely.width {
+    wide = if rough.silent.is_empty() {
+      as_it_stands(recording, searched, widths, plan)
+    } else {
+      again
+    }
+
+    if wide is some(signal) and stands_in_spite_of_gaps(signal, framing.width, clear) {
+      return signal
+    }
+
+    // The gaps have cost the wider frame its sync word, but its code may still mark it.
+    if not rough.silent.is_empty()
+        and shows_code(rough, clear)
+        and shows_code(rough, clear.without(rough.silent)) {
+      return rough
+    }
+
+    if look_again(recording, clear, likely.width, plan) is some(single) { return single }
   }
 
-  // The shorter silences are noise to a wider frame, and have cost it its sync word. With no code,
-  // it was only wider because its data takes turns.
-  if width <= likely.width or not found.parity.is_empty() { return none }
-  look_again(recording, searched.without(silent), likely.width, plan)
+  // A search of every frame would take these silences for data, and the sync word for a code.
+  if rough.silent.is_empty() { none } else { again else rough }
+}
+
+// The single frame's shorter silences are noise to a wider one. They mustn't make a code for it, or
+// cost an uncoded one its sync word. `clear` leaves all of them out.
+fn stands_in_spite_of_gaps(wide: Signal, width: Width, clear: Share) -> Bool {
+  if shows_code(wide, clear) {
+    wide.found.has_sync_word() or wide.found.framing.width == width
+  } else {
+    wide.found.has_sync_word() and not shows_code(wide, clear.without(wide.silent))
+  }
+}
+
+fn shows_code(signal: Signal, share: Share) -> Bool {
+  verdict.judge(signal.found, share).has_code()
 }
 
 // Examines a width again, now that it's known just which frames to leave out. Returns none if there

@@ -96,3 +96,19 @@ test "static in the rest of a frame that's left out costs nothing" (seed: u16) {
   expect found.parity.size == 6 and found.padding.size == 11
   expect (found.parity + found.padding).all(finding => finding.level.failures == 0)
 }
+
+test "a wide frame with a code keeps its silence out, though shorter runs cost it its sync word" {
+  marker = samples.from_digits(sync)
+  var values = Beacon {}.record(1, 3000)
+    .chunks(7)
+    .list()
+    .flat_map(word => marker + word[..4] + marker + word[4..] + [word[0]])
+
+  for frame in 10..3000 by 13 { samples.mute(edit values, 30 * frame, 30, false) }
+  samples.mute(edit values, 30 * 300, 30 * 500, false)
+  signal = signal_in(values)
+  expect signal.found.framing.width == 30 and signal.found.has_sync_word()
+  expect signal.found.parity.size == 4 and signal.found.padding.size == 22
+  expect signal.silent.frame_count(signal.found.framing)
+    == samples.silent_frames(values, 30, signal.found.framing.offset).size
+}
