@@ -488,3 +488,10 @@ fn expect_no_code_from_gaps(seed: Int) {
   // Some counters really do tie a frame to the next, and those ties may be shown.
   expect frame.parity.all(one => one.equation.bits.all(bit => (offset + bit) % width >= sync.size))
 }
+
+test "bursts that are too brief to search show their sync word, and no code" {
+  (bursts, gaps) = each(((2, 2), (2, 9)), ((2, 3), (2, 4)), ((3, 3), (4, 8)))
+  sent = uncoded(1, "1110101110010000", 8000, frame => binary(frame % 256, 8))
+  heard = samples.in_bursts(sent, 1, 40, bursts, gaps, share_of_ones: each(0.0, 0.5, 1.0))
+  expect_only_the_sync_word(heard, "1110101110010000", 40, Plan { max_width: 100, samples: 4 })
+}

@@ -46,14 +46,7 @@ pub fn examine(
   known = frames.hunt(share.bits, sample_count)
   Alignment { offset, offsets, is_seamless } = align(frames, known)
   parity = known.within_frame(offset).filter(rule => frames.shows_parity(rule.shifted(offset)))
-
-  var padding = List<Equation>()
-  for bit in 0..width {
-    if frames.constants[(offset + bit) % width] is some(is_odd) {
-      padding.push(Equation { bits: [bit], is_odd })
-    }
-  }
-
+  padding = padding_from(frames.constants, offset)
   Candidate {
     framing: Framing { width, offset },
     offsets,
@@ -61,6 +54,35 @@ pub fn examine(
     parity: parity.map(equation => weigh(frames, offset, equation)),
     padding: padding.map(equation => weigh(frames, offset, equation)),
   }
+}
+
+// An account of frames that can't be searched for parity, from the bits that were seen to be
+// constant.
+pub fn of_constants(share: Share, framing: Framing, constants: [Bool?]) -> Candidate {
+  padding = padding_from(constants, framing.offset)
+  levels = evidence.levels(share, framing, padding)
+  Candidate {
+    framing,
+    offsets: List.filled_by(framing.width, offset => offset),
+    is_seamless: false,
+    parity: [],
+    padding: List.filled_by(padding.size, at => Finding {
+      equation: padding[at],
+      level: levels[at],
+    }),
+  }
+}
+
+// Returns an equation for each constant, by its position in a frame that begins at `offset`.
+fn padding_from(constants: [Bool?], offset: Int) -> List<Equation> {
+  var padding = List<Equation>()
+  for bit in 0..constants.size {
+    if constants[(offset + bit) % constants.size] is some(is_odd) {
+      padding.push(Equation { bits: [bit], is_odd })
+    }
+  }
+
+  padding
 }
 
 fn weigh(frames: Pool, offset: Int, equation: Equation) -> Finding {

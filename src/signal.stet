@@ -32,7 +32,9 @@ pub fn find(recording: Bits, searched: Share, widths: [Width], plan: Plan) -> Si
     return signal
   }
 
-  as_it_stands(recording, searched, widths, plan)
+  plain = as_it_stands(recording, searched, widths, plan)
+  if plain is some(signal) and signal.found.has_sync_word() { return signal }
+  in_brief_bursts(recording, searched, widths, plain) else plain
 }
 
 // Searches every frame, and leaves silence out afterward if they show a sync word all the same.
@@ -107,6 +109,31 @@ fn look_again(recording: Bits, share: Share, width: Width, plan: Plan) -> Signal
   if found.has_sync_word() { Signal(recording, found) } else { none }
 }
 
+// Bursts that are too brief to search can still show their sync word, a frame at a time. That's
+// then all that is reported, since any equation on all of the frames may only tell signal from
+// silence.
+fn in_brief_bursts(recording: Bits, searched: Share, widths: [Width], plain: Signal?) -> Signal? {
+  // An opening this long with no silence would be enough to search.
+  broken = widths.filter(width => {
+    opening = Stretch { start: 0, end: min((4 * width + 256) * width, recording.size) }
+    silence.touches(recording, opening, width)
+  })
+
+  seen = parallel.map(broken, width => glimpse(recording, searched, width, in_a_row: 1))
+  Glimpse { framing, constants } = try try seen.first_where(one => one is not none)
+  clear = searched.without(silence.find(recording, framing))
+  if pool.can_search(clear, framing.width) { return none }
+
+  // A counter can look like a sync word in a multiple of a frame that has none.
+  if plain is some(narrow) and narrow.found.framing.width < framing.width {
+    is_just_padding = narrow.found.parity.is_empty() and not narrow.found.padding.is_empty()
+    if is_just_padding or shows_code(narrow, clear) { return none }
+  }
+
+  found = candidate.of_constants(clear, framing, constants)
+  if found.has_sync_word() { Signal(recording, found) } else { none }
+}
+
 // A sync word that shows at some width, once the silences for that width are passed over.
 data Glimpse { framing: Framing, constants: List<Bool?> }
 
@@ -122,8 +149,13 @@ fn likely_framing(recording: Bits, searched: Share, widths: [Width]) -> Framing?
   seen.first_where(one => 2 * one.framing.width > padding)?.framing
 }
 
-fn glimpse(recording: Bits, searched: Share, width: Width) -> Glimpse? {
-  rows = matrix.fold(searched.bits, frames_with_signal(recording, searched, width), width)
+fn glimpse(
+  recording: Bits,
+  searched: Share,
+  width: Width,
+  in_a_row: Int = frames_reached,
+) -> Glimpse? {
+  rows = matrix.fold(searched.bits, frames_with_signal(recording, searched, width, in_a_row), width)
   constants = List.filled_by<Bool?>(width, bit => {
     ones = matrix.count_ones(rows.column(bit))
     zeros = rows.row_count - ones
@@ -138,10 +170,10 @@ fn glimpse(recording: Bits, searched: Share, width: Width) -> Glimpse? {
 }
 
 // Returns where some frames begin that have no bit in a silence. They're drawn at random, since
-// gaps may keep any step. They come several in a row, or a lone piece of a wider frame could pass
+// gaps may keep any step. Unless they come several in a row, a lone piece of a wider frame can pass
 // for one.
-fn frames_with_signal(recording: Bits, searched: Share, width: Width) -> List<Int> {
-  reach = frames_reached * width
+fn frames_with_signal(recording: Bits, searched: Share, width: Width, in_a_row: Int) -> List<Int> {
+  reach = in_a_row * width
   var starts = List<Int>(), rng = random.new(width)
   for run in searched.frames(Framing { width, offset: 0 }, reach) {
     for turn in 0..min(run.count, glimpses_per_stretch) {

@@ -112,3 +112,19 @@ test "a wide frame with a code keeps its silence out, though shorter runs cost i
   expect signal.silent.frame_count(signal.found.framing)
     == samples.silent_frames(values, 30, signal.found.framing.offset).size
 }
+
+test "a counter that looks like a sync word makes no brief bursts of a short recording" {
+  payload = List.filled_by(4800, frame => {
+    samples.from_digits((frame % 8).to_radix(2, 3)) + [frame % 2 == 0] + samples.noise(frame, 4)
+  })
+
+  var values = Beacon { codewords: 2 }.send(payload.flat_map(message => message))
+  samples.mute(edit values, 14 * 100, 14 * 150, false)
+  recording = samples.to_bits(values)
+  searched = split.share(recording, :searched)
+  silent = silence.find(recording, Framing { width: 112, offset: 0 })
+  expect pool.can_search(searched, 112) and not pool.can_search(searched.without(silent), 112)
+
+  signal = signal_in(values, max_width: 112)
+  expect signal.found.framing.width == 7 and signal.silent.is_empty()
+}
