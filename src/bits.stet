@@ -16,8 +16,14 @@ pub fn Bits.of_words(take words: List<u64>, size: Size) -> Bits {
   Bits { size, words }
 }
 
+// The bit at any position, for claims. It's 0 outside the sequence.
+pub spec fn Bits.bit(self, at: Int) -> Bool {
+  0 <= at < @size and has_bit(@words[at / 64], at % 64)
+}
+
 pub fn Bits.get(self, at: Int) -> Bool {
   require 0 <= at < @size
+  claim result == @bit(at)
 
   (@words[at / 64] >> (at % 64)) & 1 == 1
 }
@@ -39,12 +45,31 @@ pub inline fn Bits.word_at(self, at: Int) -> u64 {
 // Sets the bits from `start` up to `end` to 0.
 pub fn Bits.clear(edit self, start: Int, end: Int) {
   require 0 <= start <= end <= @size
+  claim @size == old @size
+  claim every at in 0..@size { @bit(at) == ((old self).bit(at) and not start <= at < end) }
 
   for index in start / 64..end.ceil_div(64) {
-    from_start = u64.max_value() <<% max(start - index * 64, 0)
-    before_end = u64.max_value() >> max(index * 64 + 64 - end, 0)
-    @words[index] &= ~(from_start & before_end)
+    invariant @size == old @size and @words.size == (old @words).size
+    invariant every w in 0..@words.size {
+      every k in 0..64 {
+        has_bit(@words[w], k)
+          == (has_bit((old @words)[w], k) and not (w < index and start <= 64 * w + k < end))
+      }
+    }
+
+    @words[index] =
+      cleared(@words[index], max(start - index * 64, 0), max(index * 64 + 64 - end, 0))
   }
+}
+
+// Keeps just the lowest `low` bits and the highest `high`.
+inline fn cleared(word: u64, low: Int, high: Int) -> u64 {
+  require 0 <= low < 64, 0 <= high < 64
+  claim every k in 0..64 {
+    has_bit(result, k) == (has_bit(word, k) and not low <= k < 64 - high)
+  }
+
+  word & ~((u64.max_value() <<% low) & (u64.max_value() >> high))
 }
 
 // Returns where the run of equal bits that holds `at` begins, but no earlier than `limit`.

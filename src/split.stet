@@ -13,17 +13,43 @@ pub type Side = searched | held_out
 // One side of a recording. The other side's bits are erased, so its user can't learn from them.
 pub type Share {
   pub readonly bits: Frozen<Bits>,
+  pub readonly side: Side,
   pub readonly silence: Silence,
   stretches: List<Stretch>,
 }
+  claim @stretches == stretches(@bits.size, @side)
+  claim every at in 0..@bits.size { side_of(@bits.size, at) == @side or not @bits.bit(at) }
+
+// The 2nd, 4th and so on of 15 stretches are held out.
+pub spec fn side_of(size: Int, at: Int) -> Side {
+  if at / max((size + 14) / 15, 1) % 2 == 0 { :searched } else { :held_out }
+}
 
 pub fn share(recording: Bits, side: Side) -> Share {
-  var bits = copy recording
-  for stretch in stretches(recording.size, if side is :searched { :held_out } else { :searched }) {
-    bits.clear(stretch.start, stretch.end)
+  claim result.side == side and result.bits.size == recording.size and result.silence.is_empty()
+  claim every at in 0..recording.size {
+    result.bits.bit(at) == (recording.bit(at) and side_of(recording.size, at) == side)
   }
 
-  Share { bits: Frozen.of(bits), silence: Silence {}, stretches: stretches(recording.size, side) }
+  var bits = copy recording
+  step = stretch_size(recording.size)
+  for index in 0..stretch_count {
+    invariant bits.size == recording.size
+    invariant every at in 0..recording.size {
+      bits.bit(at)
+        == (recording.bit(at) and (at >= index * step or side_of(recording.size, at) == side))
+    }
+
+    stretch = nth_stretch(recording.size, index)
+    if (index % 2 == 0) != (side is :searched) { bits.clear(stretch.start, stretch.end) }
+  }
+
+  Share {
+    bits: Frozen.of(bits),
+    side,
+    silence: Silence {},
+    stretches: stretches(recording.size, side),
+  }
 }
 
 pub fn Share.without(self, silence: Silence) -> Share { Share { ..self, silence } }
@@ -79,6 +105,9 @@ fn stretches(size: Size, side: Side) -> List<Stretch> {
 
 fn nth_stretch(size: Size, index: Int) -> Stretch {
   require 0 <= index < stretch_count
+  claim every at in result.start..result.end {
+    (side_of(size, at) is :searched) == (index % 2 == 0)
+  }
 
   step = stretch_size(size)
   Stretch { start: min(index * step, size), end: min((index + 1) * step, size) }
