@@ -6,8 +6,15 @@ pub type Width = Int where 1 <= it <= 1 << 24
 // Frames begin at bit `offset` of the recording, and every `width` bits after that.
 pub data Framing { width: Width, offset: Size } where offset < width
 
+// Whether a frame begins at this bit, and a recording of `size` bits has all of it.
+pub spec fn Framing.has_frame_at(self, start: Int, size: Int) -> Bool {
+  0 <= start <= size - @width and start % @width == @offset
+}
+
 // The bits from `start` up to `end`.
 pub data Stretch { start: Size, end: Size } where start <= end
+
+pub spec fn Stretch.overlaps(self, start: Int, end: Int) -> Bool { @start < end and start < @end }
 
 // Consecutive frames, of which the first begins at bit `first`.
 pub data Run { first: Int, count: Int, width: Width }
@@ -43,6 +50,11 @@ pub fn Stretch.widened(self, framing: Framing, size: Size) -> Stretch {
 
   // It holds no other frame.
   claim @start - result.start < framing.width and result.end - @end < framing.width
+  claim every start in 0..size {
+    if framing.has_frame_at(start, size) {
+      result.overlaps(start, start + framing.width) == @overlaps(start, start + framing.width)
+    }
+  }
 
   Stretch {
     start: max(@start - (@start - framing.offset).floor_mod(framing.width), 0),

@@ -21,7 +21,7 @@ pub fn locate_errors(
   recording: Bits,
   framing: Framing,
   words: [Codeword],
-  silent: Silence = Silence {},
+  silent: Silence = Silence(),
 ) -> Repairs {
   signatures = words.map(word => signatures_of(word))
   batches = Stretch { start: 0, end: recording.size }.frames(framing, framing.width).batches()

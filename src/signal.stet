@@ -21,7 +21,7 @@ pub type Signal { pub readonly found: Candidate, pub readonly silent: Silence }
   claim @found.has_sync_word() or @silent.is_empty()
 
 fn Signal.new(recording: Bits, found: Candidate) -> Signal {
-  silent = if found.has_sync_word() { silence.find(recording, found.framing) } else { Silence {} }
+  silent = if found.has_sync_word() { silence.find(recording, found.framing) } else { Silence() }
   Signal { found, silent }
 }
 

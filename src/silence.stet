@@ -4,16 +4,56 @@ import ./bits { Bits }
 import ./frames { Framing, Run, Stretch, Width }
 import ./matrix { Matrix }
 
+// Whether any bit from `start` up to `end` is in a run of equal bits that's two frames long.
+pub spec fn has_silent_bit(recording: Bits, width: Int, start: Int, end: Int) -> Bool {
+  any first in start - 2 * width + 1..end { recording.is_run(first, first + 2 * width) }
+}
+
 // The frames that are left out, because they have a bit in a silence.
-pub data Silence {
-  gaps: List<Stretch> = [],  // In rising order, and apart.
+pub type Silence { pub readonly gaps: List<Stretch> }
+  claim are_in_order(@gaps)
+
+spec fn are_in_order(stretches: [Stretch]) -> Bool {
+  (every stretch in stretches { stretch.start < stretch.end }) and every j in 0..stretches.size {
+    every i in 0..j { stretches[i].end <= stretches[j].start }
+  }
+}
+
+// It leaves nothing out.
+pub fn Silence.new() -> Silence { Silence { gaps: [] } }
+
+pub spec fn Silence.leaves_out(self, start: Int, end: Int) -> Bool {
+  any gap in @gaps { gap.overlaps(start, end) }
 }
 
 // Takes it that the frame has a sync word. A silence may cross from one side of the split to the
 // other, so this needs the whole recording.
 pub fn find(recording: Bits, framing: Framing) -> Silence {
+  // Just the frames with a bit in a silence are left out.
+  claim every start in 0..recording.size {
+    if framing.has_frame_at(start, recording.size) {
+      result.leaves_out(start, start + framing.width)
+        == has_silent_bit(recording, framing.width, start, start + framing.width)
+    }
+  }
+
+  runs = long_runs(recording, Stretch { start: 0, end: recording.size }, framing.width)
   var gaps = List<Stretch>()
-  for run in long_runs(recording, Stretch { start: 0, end: recording.size }, framing.width) {
+  for index, run in runs {
+    invariant are_in_order(gaps)
+    invariant (index == 0) == gaps.is_empty()
+    invariant if gaps.last() is some(last) {
+      last.start <= runs[index - 1].widened(framing, recording.size).start
+        and last.end == runs[index - 1].widened(framing, recording.size).end
+    }
+
+    invariant every start in 0..recording.size {
+      if framing.has_frame_at(start, recording.size) {
+        (any gap in gaps { gap.overlaps(start, start + framing.width) })
+          == any done in runs[..index] { done.overlaps(start, start + framing.width) }
+      }
+    }
+
     gap = run.widened(framing, recording.size)
     if edit gaps.last() is some(previous) and gap.start <= previous.end {
       previous.end = gap.end
@@ -27,6 +67,8 @@ pub fn find(recording: Bits, framing: Framing) -> Silence {
 
 // Whether any bit of the stretch is in a silence. It looks no further than two frames outside it.
 pub fn touches(recording: Bits, stretch: Stretch, width: Width) -> Bool {
+  claim result == has_silent_bit(recording, width, stretch.start, stretch.end)
+
   // A run that lies wholly in a margin is too short.
   margin = 2 * width - 1
   window = Stretch {
@@ -39,16 +81,44 @@ pub fn touches(recording: Bits, stretch: Stretch, width: Width) -> Bool {
 
 // Returns the runs of equal bits that have at least two frames' worth in the window.
 fn long_runs(recording: Bits, window: Stretch, width: Width) -> List<Stretch> {
+  require window.end <= recording.size
+  claim are_in_order(result)
+  claim every run in result {
+    window.start <= run.start
+      and run.start + 2 * width <= run.end <= window.end
+      and recording.is_run(run.start, run.end)
+  }
+
+  claim every first in window.start..window.end - 2 * width + 1 {
+    if recording.is_run(first, first + 2 * width) {
+      any run in result { run.start <= first and first + 2 * width <= run.end }
+    }
+  }
+
   shortest = 2 * width
   probe_size = min(width, 64)
-  probe_mask = u64.max_value() >> (64 - probe_size)
   stride = shortest - probe_size + 1
 
   // The next such run either covers the probe that begins at this bit, or begins after it.
   var runs = List<Stretch>(), at = window.start + stride - 1
   while at + probe_size <= window.end {
-    probe = recording.word_at(at) & probe_mask
-    if probe != 0 and probe != probe_mask {
+    spec from = at - stride + 1
+
+    invariant window.start <= from and are_in_order(runs)
+    invariant every run in runs {
+      window.start <= run.start
+        and run.start + shortest <= run.end <= min(from, window.end)
+        and recording.is_run(run.start, run.end)
+        and (run.end == window.end or recording.bit(run.end) != recording.bit(run.end - 1))
+    }
+
+    invariant every first in window.start..min(from, window.end - shortest + 1) {
+      if recording.is_run(first, first + shortest) {
+        any run in runs { run.start <= first and first + shortest <= run.end }
+      }
+    }
+
+    if not recording.is_steady(at, probe_size) {
       at += stride
       continue
     }

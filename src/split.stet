@@ -47,7 +47,7 @@ pub fn share(recording: Bits, side: Side) -> Share {
   Share {
     bits: Frozen.of(bits),
     side,
-    silence: Silence {},
+    silence: Silence(),
     stretches: stretches(recording.size, side),
   }
 }
