@@ -2,6 +2,7 @@
 // what's left to locate errors.
 import ./bits { Bits }
 import ./mend { Repairs }
+import ./runs { Runs }
 import ./search { Plan }
 import ./signal
 import ./split
@@ -16,10 +17,13 @@ pub data Analysis {
 }
 
 pub fn analyze(recording: Bits, plan: Plan) -> Analysis {
+  // What's found on the searched side is judged on the other.
+  claim before signal.find(_, share, _, _) { share.side is :searched }
+
   searched = split.share(recording, :searched)
   widths = search.widths(searched, plan)
   tried = Analysis { size: recording.size, widths: widths.map(width => Int(width)) }
-  heard = signal.find(recording, searched, widths, plan) else return tried
+  heard = signal.find(Runs.of(recording), searched, widths, plan) else return tried
   outcome = verdict.judge(heard.found, split.share(recording, :held_out).without(heard.silent))
   repairs = if outcome is :framed(frame) and outcome.has_code() {
     mend.locate_errors(recording, frame.framing, frame.codewords(), heard.silent)

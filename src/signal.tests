@@ -5,7 +5,8 @@ fn signal_in(values: [Bool], max_width: Width = 100) -> Signal {
   recording = samples.to_bits(values)
   searched = split.share(recording, :searched)
   plan = Plan { max_width, samples: 4 }
-  find(recording, searched, search.widths(searched, plan), plan) else panic("no frame was found")
+  find(Runs.of(recording), searched, search.widths(searched, plan), plan)
+    else panic("no frame was found")
 }
 
 const sync = "11100010010"
@@ -75,7 +76,7 @@ test "a counter that looks like a sync word in a multiple of the frame makes no 
   var values = Beacon { codewords: 2 }.send(payload.flat_map(message => message))
   samples.mute(edit values, 14 * 100, 14 * 40, false)
   recording = samples.to_bits(values)
-  expect glimpse(recording, split.share(recording, :searched), 8 * 14) is not none
+  expect glimpse(Runs.of(recording), split.share(recording, :searched), 8 * 14) is not none
 
   // Codewords with nothing between them are a frame each.
   signal = signal_in(values, max_width: 120)
@@ -127,4 +128,29 @@ test "a counter that looks like a sync word makes no brief bursts of a short rec
 
   signal = signal_in(values, max_width: 112)
   expect signal.found.framing.width == 7 and signal.silent.is_empty()
+}
+
+test "nothing about the held-out bits but their long runs changes what's found" (seed: u16) {
+  var rng = random.new(seed)
+  beacon = Beacon { sync: if rng.chance(0.7) { sync } else { "" }, codewords: 3 }
+  width = beacon.width()
+  var values = samples.damage(beacon.record(seed, 1500), seed, 0.002)
+  if rng.chance(0.7) { values = samples.with_gaps(values, seed, width) }
+
+  // A sync word is at least 7 bits, so a run of less than 14 is never a silence. A stretch's first
+  // and last bits can lengthen a searched run, so those stay too.
+  var other = copy values
+  stretch = (values.size + 14) / 15
+  for start in stretch..values.size by 2 * stretch {
+    for at in start + 20..start + stretch - 20 by 40 {
+      around = values[at - 14..at + 18]
+      if around.chunks_by(value => value).all(run => run.size < 5) {
+        for bit in at..at + 4 { other[bit] = rng.chance(0.5) }
+      }
+    }
+  }
+
+  expect other != values
+  (one, another) = (signal_in(values, max_width: 64), signal_in(other, max_width: 64))
+  expect one.found == another.found and one.silent == another.silent
 }

@@ -26,16 +26,20 @@ pub spec fn Silence.leaves_out(self, start: Int, end: Int) -> Bool {
   any gap in @gaps { gap.overlaps(start, end) }
 }
 
-// Takes it that the frame has a sync word. A silence may cross from one side of the split to the
-// other, so this needs the whole recording.
-pub fn find(recording: Bits, framing: Framing) -> Silence {
-  // Just the frames with a bit in a silence are left out.
-  claim every start in 0..recording.size {
+// Whether just the frames with a bit in a silence are left out.
+pub spec fn Silence.is_exact(self, recording: Bits, framing: Framing) -> Bool {
+  every start in 0..recording.size {
     if framing.has_frame_at(start, recording.size) {
-      result.leaves_out(start, start + framing.width)
+      @leaves_out(start, start + framing.width)
         == has_silent_bit(recording, framing.width, start, start + framing.width)
     }
   }
+}
+
+// Takes it that the frame has a sync word. A silence may cross from one side of the split to the
+// other, so this needs the whole recording.
+pub fn find(recording: Bits, framing: Framing) -> Silence {
+  claim result.is_exact(recording, framing)
 
   runs = long_runs(recording, Stretch { start: 0, end: recording.size }, framing.width)
   var gaps = List<Stretch>()
