@@ -1,6 +1,13 @@
+import ./bits { Bits }
+
 // A rule about a frame: the sum of these bits, modulo 2, is 1 if `is_odd` and otherwise 0. The
 // positions are in rising order. A rule with just one of them describes a constant bit.
 pub data Equation { bits: List<Int>, is_odd: Bool = false }
+
+// Whether it holds in the frame that begins at bit `start`.
+pub spec fn Equation.holds_at(self, recording: Bits, start: Int) -> Bool {
+  @bits.count(bit => recording.bit(start + bit)) % 2 == Int(@is_odd)
+}
 
 pub fn Equation.first(self) -> Int { @bits[0] }
 

@@ -1,9 +1,11 @@
 // Counts how often an equation holds, and decides whether that's enough to believe it.
 import parallel
+import ./bits { Bits }
 import ./equation { Equation }
-import ./frames { Framing }
-import ./matrix { Matrix }
+import ./frames { Framing, Run }
+import ./matrix { Matrix, is_set }
 import ./noise { Level }
+import ./silence { Silence }
 import ./split { Share }
 
 const parity_percent = 80
@@ -146,15 +148,64 @@ pub fn failure_count(rows: Matrix, equation: Equation) -> Int {
 
 // Returns a bit for each row, which is 1 where the equation fails. No row that's left out does.
 pub simd fn failures(rows: Matrix, equation: Equation) -> List<u64> {
+  claim result.size == rows.kept.size
+  claim every bit in equation.bits { 0 <= bit < rows.column_count }
+  claim every row in 0..64 * result.size { is_set(result, row) == fails_in(rows, equation, row) }
+
   var failed = List.filled(rows.height(), u64(0) -% u64(equation.is_odd))
-  for bit in equation.bits {
-    column = rows.column(bit)[..failed.size]
-    for w in 0..failed.size { failed[w] ^= column[w] }
+  for index, bit in equation.bits {
+    invariant failed.size == rows.kept.size
+    invariant every done in equation.bits[..index] { 0 <= done < rows.column_count }
+    invariant every row in 0..rows.row_count {
+      is_set(failed, row)
+        == (equation.bits[..index].count(done => rows.bit(row, done)) % 2 != Int(equation.is_odd))
+    }
+
+    add_column(edit failed, rows.column(bit))
   }
 
   kept = rows.kept[..failed.size]
-  for w in 0..failed.size { failed[w] &= kept[w] }
+  spec sums = failed
+  for w in 0..failed.size {
+    invariant failed.size == sums.size
+    invariant every at in 0..failed.size {
+      failed[at] == if at < w { sums[at] & kept[at] } else { sums[at] }
+    }
+
+    failed[w] &= kept[w]
+  }
+
   failed
+}
+
+pub spec fn fails_in(rows: Matrix, equation: Equation, row: Int) -> Bool {
+  is_set(rows.kept, row)
+    and equation.bits.count(bit => rows.bit(row, bit)) % 2 != Int(equation.is_odd)
+}
+
+inline fn add_column(edit sums: [u64], column: [u64]) {
+  require column.size == sums.size
+  claim every row in 0..64 * sums.size {
+    is_set(sums, row) == (is_set(old sums, row) != is_set(column, row))
+  }
+
+  for w in 0..sums.size { sums[w] ^= column[w] }
+}
+
+// A row fails just when its frame does.
+pub proof fn failures_are_the_frames(
+  silent: Silence,
+  bits: Bits,
+  batch: Run,
+  rows: Matrix,
+  equation: Equation,
+) {
+  require silent.folds_to(bits, batch, rows)
+  require every bit in equation.bits { 0 <= bit < rows.column_count }
+  claim every row in 0..64 * rows.kept.size {
+    fails_in(rows, equation, row)
+      == (silent.keeps(batch, row) and not equation.holds_at(bits, batch.start_of(row)))
+  }
 }
 
 // Compares each row with the one `lag` later if both are kept, except across the end of a word.

@@ -1,6 +1,5 @@
 import random
 import ./samples
-import ./silence
 
 fn held_out_tally(values: [Bool], framing: Framing, equation: Equation) -> Tally {
   tally_all(split.share(samples.to_bits(values), :held_out), framing, [equation])[0]

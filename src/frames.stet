@@ -62,6 +62,9 @@ pub fn Stretch.widened(self, framing: Framing, size: Size) -> Stretch {
   }
 }
 
+// Where one of the frames begins.
+pub spec fn Run.start_of(self, row: Int) -> Int { @first + row * @width }
+
 pub fn Run.starts(self) -> List<Int> { List.filled_by(@count, index => @first + index * @width) }
 
 // Returns up to `count` of the frames, after the first `skipped`.

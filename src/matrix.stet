@@ -21,6 +21,11 @@ pub spec fn Matrix.bit(self, row: Int, column: Int) -> Bool {
   0 <= index < @words.size and has_bit(@words[index], row % 64)
 }
 
+// Whether the two differ only in the rows that they leave out.
+pub spec fn Matrix.has_bits_of(self, other: Matrix) -> Bool {
+  @row_count == other.row_count and @column_count == other.column_count and @words == other.words
+}
+
 // Row r of the result is the `column_count` bits that begin at `starts[r]`.
 pub fn fold(bits: Bits, starts: [Int], column_count: Size) -> Matrix {
   require every start in starts { 0 <= start <= bits.size - column_count }
@@ -92,7 +97,7 @@ spec fn is_folded(word: u64, bits: Bits, starts: [Int], band: Int, column: Int) 
 // The other rows keep their places, and so their distances from one another.
 pub fn Matrix.leave_out(edit self, row: Int) {
   require 0 <= row < @row_count
-  claim identical(self, Matrix { ..old self, kept: @kept })
+  claim @has_bits_of(old self)
   claim every other in 0..@row_count {
     is_set(@kept, other) == (other != row and is_set(old @kept, other))
   }

@@ -142,13 +142,53 @@ pub fn Silence.frame_count(self, framing: Framing) -> Int {
   @gaps.sum(gap => gap.frames(framing, framing.width).count)
 }
 
+// Whether `rows` has each frame's bits, and keeps just the frames with none in a gap.
+pub spec fn Silence.folds_to(self, bits: Bits, batch: Run, rows: Matrix) -> Bool {
+  rows.row_count == batch.count
+    and rows.column_count == batch.width
+    and (every row in 0..batch.count { matrix.is_set(rows.kept, row) == @keeps(batch, row) })
+    and every row in 0..batch.count {
+      every column in 0..batch.width {
+        rows.bit(row, column) == bits.bit(batch.start_of(row) + column)
+      }
+    }
+}
+
+pub spec fn Silence.keeps(self, batch: Run, row: Int) -> Bool {
+  0 <= row < batch.count and not @leaves_out(batch.start_of(row), batch.start_of(row) + batch.width)
+}
+
 // Folds the frames into a row each, and leaves out those with a bit in a gap.
 pub fn Silence.fold(self, bits: Bits, batch: Run) -> Matrix {
+  claim @folds_to(bits, batch, result)
+
   var rows = matrix.fold(bits, batch.starts(), batch.width)
-  for gap in @overlapping(batch.first, batch.first + batch.count * batch.width) {
+  spec whole = rows
+  gaps = @overlapping(batch.first, batch.first + batch.count * batch.width)
+  for index, gap in gaps {
+    invariant rows.has_bits_of(whole)
+    invariant every row in 0..batch.count {
+      matrix.is_set(rows.kept, row) == not any done in gaps[..index] {
+        done.overlaps(batch.start_of(row), batch.start_of(row) + batch.width)
+      }
+    }
+
     first = max(gap.start - batch.first, 0) / batch.width
     end = min((gap.end - batch.first).ceil_div(batch.width), batch.count)
-    for row in first..end { rows.leave_out(row) }
+    prove every row in 0..batch.count {
+      (first <= row < end) == gap.overlaps(batch.start_of(row), batch.start_of(row) + batch.width)
+    }
+
+    spec before = rows
+    for row in first..end {
+      invariant rows.has_bits_of(whole)
+      invariant every other in 0..batch.count {
+        matrix.is_set(rows.kept, other)
+          == (matrix.is_set(before.kept, other) and not first <= other < row)
+      }
+
+      rows.leave_out(row)
+    }
   }
 
   rows
@@ -167,6 +207,11 @@ pub fn Silence.cut(self, stretch: Stretch) -> List<Stretch> {
 }
 
 fn Silence.overlapping(self, start: Int, end: Int) -> [Stretch] {
+  claim every gap in result { @gaps.has(gap) }
+  claim every gap in @gaps {
+    if gap.overlaps(start, end) { result.has(gap) }
+  }
+
   later = @gaps[@gaps.partition_point(gap => gap.end <= start)..]
   later[..later.partition_point(gap => gap.start < end)]
 }
