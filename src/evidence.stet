@@ -31,12 +31,18 @@ pub data Watch { pairs: Size = 0, changes: Size = 0, made_up: Size = 0 } where m
 // Each lag has a watch on each bit, and the first is for frames that are 1 apart. Padding that
 // takes turns between a few patterns can pass for parity at one lag, but not at the one where it
 // repeats.
-pub data Tally { frames: Size = 0, passes: Size = 0, lags: List<List<Watch>> } where lags.size > 0
+pub data Tally {
+  frames: Size = 0,
+  passes: Size = 0,
+  lags: List<List<Watch>>,
+  has_gaps: Bool = false,  // Whether the recording has a silence.
+} where lags.size > 0
 
 pub fn Tally.shows_parity(self) -> Bool {
   claim result
-    == (5 * @passes >= 4 * @frames and every watches in @lags {
-      any watch in watches { is_seven_sigma(watch.made_up, watch.changes) }
+    == (5 * @passes >= 4 * @frames and every index, watches in @lags {
+      (@has_gaps and index > 0 and is_too_thin(watches, @frames))
+        or any watch in watches { is_seven_sigma(watch.made_up, watch.changes) }
     })
 
   // Bits that hardly change are never evidence, however often they pass.
@@ -44,8 +50,34 @@ pub fn Tally.shows_parity(self) -> Bool {
     any watch in @lags[0] { watch.made_up >= 49 and 2 * watch.made_up > watch.changes }
   }
 
+  // Nor are bits that are seen to repeat, whatever gaps there are.
+  claim if result {
+    every watches in @lags {
+      any watch in watches { watch.pairs < 32 or watch.changes > 0 }
+    }
+  }
+
   100 * @passes >= parity_percent * @frames
-    and @lags.all(watches => watches.any(watch => beats_chance(watch.made_up, watch.changes)))
+    and is_made_up_for(@lags[0])
+    and @lags[1..].all(
+      watches => is_made_up_for(watches) or (@has_gaps and not is_telling(watches, @frames))
+    )
+}
+
+spec fn is_too_thin(watches: [Watch], frames: Int) -> Bool {
+  (every watch in watches { watch.pairs < 256 and watch.pairs < 3 * frames / 4 })
+    and any watch in watches { watch.pairs < 32 or 8 * watch.changes >= watch.pairs }
+}
+
+fn is_made_up_for(watches: [Watch]) -> Bool {
+  watches.any(watch => beats_chance(watch.made_up, watch.changes))
+}
+
+// Gaps can leave so few pairs of frames at some lag that no real equation would clear the threshold
+// there. Such a lag only counts if it shows that the bits repeat.
+fn is_telling(watches: [Watch], frames: Size) -> Bool {
+  watches.any(watch => watch.pairs >= min(ample_pairs, 3 * frames / 4))
+    or watches.all(watch => watch.pairs >= fewest_pairs and 8 * watch.changes < watch.pairs)
 }
 
 pub fn Tally.shows_padding(self) -> Bool {
@@ -68,6 +100,8 @@ fn beats_chance(wins: Size, trials: Size) -> Bool {
 
 // Tries each equation on every frame that lies wholly in the share, and isn't left out as silent.
 pub fn tally_all(share: Share, framing: Framing, equations: [Equation]) -> List<Tally> {
+  claim every counted in result { counted.has_gaps == not share.silence.is_empty() }
+
   batches = share.batches(framing)
 
   // A longer lag would leave too few pairs of frames in a stretch to show anything.
@@ -86,19 +120,7 @@ pub fn tally_all(share: Share, framing: Framing, equations: [Equation]) -> List<
     },
   )
 
-  if share.silence.is_empty() { return tallies }
-  tallies.map(all => Tally {
-    ..all,
-    lags: all.lags[..1] + all.lags[1..].filter(watches => is_telling(watches, all.frames)),
-  })
-}
-
-// Gaps can leave so few pairs of frames at some lag that no real equation would clear the threshold
-// there. Such a lag only counts if it shows that the bits repeat.
-fn is_telling(watches: [Watch], frames: Size) -> Bool {
-  pairs = watches[0].pairs
-  pairs >= min(ample_pairs, 3 * frames / 4)
-    or (pairs >= fewest_pairs and watches.all(watch => 8 * watch.changes < pairs))
+  tallies.map(all => Tally { ..all, has_gaps: not share.silence.is_empty() })
 }
 
 // Counts just the failures, in the same frames as `tally_all` but much sooner.

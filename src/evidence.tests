@@ -65,6 +65,24 @@ expect not Tally { frames: 48, passes: 48, lags: [[]] }.shows_padding()
 expect Tally { frames: 49, passes: 49, lags: [[]] }.shows_padding()
 expect not Tally { lags: [[Watch {}]] }.shows_parity()
 
+// Whether an equation that never fails shows parity, given its evidence at the second lag.
+fn shows_parity_with(has_gaps: Bool, pair_count: Size, changes: Size) -> Bool {
+  first = Watch { pairs: 900, changes: 450, made_up: 450 }
+  second = Watch { pairs: pair_count, changes, made_up: changes }
+  Tally { frames: 1000, passes: 1000, lags: [[first], [second]], has_gaps }.shows_parity()
+}
+
+test shows_parity_with {
+  false, 0, 0   => false
+  true, 0, 0    => true
+  true, 31, 0   => true
+  true, 32, 0   => false
+  true, 255, 31 => false
+  true, 255, 32 => true
+  true, 256, 48 => false
+  true, 256, 49 => true
+}
+
 fn held_out_around_silence(values: [Bool], framing: Framing) -> Share {
   recording = samples.to_bits(values)
   split.share(recording, :held_out).without(silence.find(recording, framing))
