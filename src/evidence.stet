@@ -1,6 +1,9 @@
 // Counts how often an equation holds, and decides whether that's enough to believe it.
+part proofs/evidence
+
 import parallel
 import ./bits { Bits }
+import ./by_hand
 import ./equation { Equation }
 import ./frames { Framing, Run }
 import ./matrix { Matrix, is_set }
@@ -16,6 +19,9 @@ const standard_deviations = 7
 
 // Frames are compared at each distance up to this, if the recording is long enough.
 const longest_lag = 16
+
+// The batches are counted in this many parts, side by side.
+const part_count = 16
 
 // Fewer pairs of frames than this could agree by chance.
 const fewest_pairs = 32
@@ -98,29 +104,128 @@ fn beats_chance(wins: Size, trials: Size) -> Bool {
     and lead * lead >= standard_deviations * standard_deviations * i128(trials)
 }
 
+// Whether the tally is what you get by trying the equation on each frame of the batches.
+pub spec fn Tally.is_count_of(self, equation: Equation, share: Share, batches: [Run]) -> Bool {
+  @frames == batches.sum(batch => by_hand.frames(share, batch))
+    and @passes == batches.sum(batch => by_hand.passes(share, batch, equation))
+    and every index, watches in @lags {
+      watches.size == equation.bits.size and every at, watch in watches {
+        watch.is_count_of(index + 1, equation.bits[at], equation, share, batches)
+      }
+    }
+}
+
+spec fn Watch.is_count_of(
+  self,
+  lag: Int,
+  bit: Int,
+  equation: Equation,
+  share: Share,
+  batches: [Run],
+) -> Bool {
+  @pairs == batches.sum(batch => by_hand.pairs(share, batch, lag))
+    and @changes == batches.sum(batch => by_hand.changes(share, batch, lag, bit))
+    and @made_up == batches.sum(batch => by_hand.made_up(share, batch, lag, bit, equation))
+}
+
 // Tries each equation on every frame that lies wholly in the share, and isn't left out as silent.
 pub fn tally_all(share: Share, framing: Framing, equations: [Equation]) -> List<Tally> {
+  claim result.size == equations.size
+  claim every at, counted in result {
+    counted.is_count_of(equations[at], share, share.batches(framing))
+  }
+
   claim every counted in result { counted.has_gaps == not share.silence.is_empty() }
+
+  // Every lag up to 16 is watched, if some batch is four times as long.
+  claim every counted in result {
+    every batch in share.batches(framing) { counted.lags.size >= min(batch.count / 4, 16) }
+  }
 
   batches = share.batches(framing)
 
   // A longer lag would leave too few pairs of frames in a stretch to show anything.
   lag_count = ((batches.map(batch => batch.count).max() else 0) / 4).clamp(1, longest_lag)
-  no_rows = matrix.fold(share.bits, [], framing.width)
-  tallies = parallel.fold(
-    batches.size,
-    16,
-    equations.map(equation => tally(no_rows, equation, lag_count)),
-    (edit totals, index) => {
-      rows = share.silence.fold(share.bits, batches[index])
-      for at, equation in equations { totals[at].add(tally(rows, equation, lag_count)) }
-    },
-    (edit totals, take more) => {
-      for at, each_tally in more { totals[at].add(each_tally) }
-    },
-  )
+  parts = parallel.filled_by(part_count, part => {
+    tally_batches(
+      share,
+      batches[part * batches.size / part_count..(part + 1) * batches.size / part_count],
+      equations,
+      lag_count,
+    )
+  })
 
-  tallies.map(all => Tally { ..all, has_gaps: not share.silence.is_empty() })
+  var totals = tally_batches(share, [], equations, lag_count)
+  for index, part in parts {
+    invariant are_counts_of(
+      totals,
+      equations,
+      share,
+      batches[..index * batches.size / part_count],
+      lag_count,
+    )
+
+    spec (start, end) = (index * batches.size / part_count, (index + 1) * batches.size / part_count)
+    spec before = totals
+    add_all(edit totals, part)
+    proof counts_add_up(
+      before,
+      part,
+      totals,
+      equations,
+      share,
+      batches[..start],
+      batches[start..end],
+      lag_count,
+    )
+  }
+
+  totals.map(all => Tally { ..all, has_gaps: not share.silence.is_empty() })
+}
+
+fn tally_batches(
+  share: Share,
+  batches: [Run],
+  equations: [Equation],
+  lag_count: Int,
+) -> List<Tally> {
+  claim are_counts_of(result, equations, share, batches, lag_count)
+
+  var totals = equations.map(equation => Tally {
+    lags: List.filled(lag_count, equation.bits.map(_ => Watch {})),
+  })
+
+  for index, batch in batches {
+    invariant are_counts_of(totals, equations, share, batches[..index], lag_count)
+
+    more = tally_batch(share, batch, equations, lag_count)
+    spec before = totals
+    add_all(edit totals, more)
+    proof counts_add_up(
+      before,
+      more,
+      totals,
+      equations,
+      share,
+      batches[..index],
+      [batch],
+      lag_count,
+    )
+  }
+
+  totals
+}
+
+fn tally_batch(share: Share, batch: Run, equations: [Equation], lag_count: Int) -> List<Tally> {
+  claim are_counts_of(result, equations, share, [batch], lag_count)
+
+  rows = share.silence.fold(share.bits, batch)
+  tallies = equations.map(equation => tally(rows, equation, lag_count))
+  prove every at, counted in tallies { counted.is_count_of(equations[at], share, [batch]) } by {
+    rows_count_as_frames(counted, equations[at], share, batch, rows)
+  }
+
+  tallies
 }
 
 // Counts just the failures, in the same frames as `tally_all` but much sooner.
@@ -138,30 +243,78 @@ pub fn levels(share: Share, framing: Framing, equations: [Equation]) -> List<Lev
   })
 }
 
-fn Tally.add(edit self, other: Tally) {
-  @frames += other.frames
-  @passes += other.passes
-  for lag, watches in other.lags {
-    for at, watch in watches {
-      Watch { pairs, changes, made_up } = @lags[lag][at]
-      @lags[lag][at] = Watch {
-        pairs: pairs + watch.pairs,
-        changes: changes + watch.changes,
-        made_up: made_up + watch.made_up,
-      }
-    }
+fn add_all(edit totals: [Tally], more: [Tally]) {
+  require more.size == totals.size
+  claim every at, counted in totals { counted.is_sum_of((old totals)[at], more[at]) }
+
+  for at, other in more { totals[at] = totals[at].plus(other) }
+}
+
+fn Tally.plus(self, other: Tally) -> Tally {
+  require other.lags.size == @lags.size
+  claim result.is_sum_of(self, other)
+
+  Tally {
+    frames: @frames + other.frames,
+    passes: @passes + other.passes,
+    lags: List.filled_by(@lags.size, index => {
+      List.filled_by(@lags[index].size, at => @lags[index][at].plus(other.lags[index][at]))
+    }),
+  }
+}
+
+fn Watch.plus(self, other: Watch) -> Watch {
+  Watch {
+    pairs: @pairs + other.pairs,
+    changes: @changes + other.changes,
+    made_up: @made_up + other.made_up,
   }
 }
 
 pub fn tally(rows: Matrix, equation: Equation, lag_count: Int = 1) -> Tally {
+  claim result.lags.size == lag_count and result.is_count_in(rows, equation)
+
   failed = failures(rows, equation)
+  proof padding_adds_nothing(rows, row => is_set(rows.kept, row), row => is_set(rows.kept, row))
+  proof padding_adds_nothing(rows, row => is_set(failed, row), row => fails_in(rows, equation, row))
   Tally {
     frames: rows.kept_count(),
     passes: rows.kept_count() - matrix.count_ones(failed),
     lags: List.filled_by(lag_count, index => {
-      equation.bits.map(bit => watch(rows.column(bit), failed, rows.kept, index + 1))
+      equation.bits.map(bit => watch_bit(rows, failed, index + 1, bit, equation))
     }),
   }
+}
+
+fn watch_bit(rows: Matrix, failed: [u64], lag: Int, bit: Int, equation: Equation) -> Watch {
+  require lag >= 1
+  proved require every row in 0..rows.row_count {
+    is_set(failed, row) == fails_in(rows, equation, row)
+  }
+
+  claim result.is_count_in(rows, lag, bit, equation)
+
+  column = rows.column(bit)
+  proof padding_adds_nothing(
+    rows,
+    row => is_paired(rows.kept, row, lag),
+    row => is_paired(rows.kept, row, lag),
+  )
+  proof padding_adds_nothing(
+    rows,
+    row => is_change(column, rows.kept, row, lag),
+    row => is_paired(rows.kept, row, lag) and rows.bit(row, bit) != rows.bit(row + lag, bit),
+  )
+  proof padding_adds_nothing(
+    rows,
+    row => is_made_up(column, failed, rows.kept, row, lag),
+    row => {
+      is_paired(rows.kept, row, lag)
+        and rows.bit(row, bit) != rows.bit(row + lag, bit)
+        and fails_in(rows, equation, row) == fails_in(rows, equation, row + lag)
+    },
+  )
+  watch(column, failed, rows.kept, lag)
 }
 
 pub fn failure_count(rows: Matrix, equation: Equation) -> Int {
@@ -214,34 +367,40 @@ inline fn add_column(edit sums: [u64], column: [u64]) {
   for w in 0..sums.size { sums[w] ^= column[w] }
 }
 
-// A row fails just when its frame does.
-pub proof fn failures_are_the_frames(
-  silent: Silence,
-  bits: Bits,
-  batch: Run,
-  rows: Matrix,
-  equation: Equation,
-) {
-  require silent.folds_to(bits, batch, rows)
-  require every bit in equation.bits { 0 <= bit < rows.column_count }
-  claim every row in 0..64 * rows.kept.size {
-    fails_in(rows, equation, row)
-      == (silent.keeps(batch, row) and not equation.holds_at(bits, batch.start_of(row)))
-  }
-}
-
 // Compares each row with the one `lag` later if both are kept, except across the end of a word.
 simd fn watch(column: [u64], failed: [u64], kept: [u64], lag: Int) -> Watch {
   require 1 <= lag <= longest_lag
+  claim result.pairs == range_list(0, 64 * column.size).count(row => is_paired(kept, row, lag))
+  claim result.changes
+    == range_list(0, 64 * column.size).count(row => is_change(column, kept, row, lag))
+  claim result.made_up
+    == range_list(0, 64 * column.size).count(row => is_made_up(column, failed, kept, row, lag))
 
   var pairs = 0, changes = 0, made_up = 0
   for w, word in column {
-    paired = kept[w] & (kept[w] >> lag)
-    changed = (word ^ (word >> lag)) & paired
+    invariant pairs == range_list(0, 64 * w).count(row => is_paired(kept, row, lag))
+    invariant changes == range_list(0, 64 * w).count(row => is_change(column, kept, row, lag))
+    invariant made_up
+      == range_list(0, 64 * w).count(row => is_made_up(column, failed, kept, row, lag))
+
+    paired = kept[w] & later(kept[w], lag)
+    changed = (word ^ later(word, lag)) & paired
+    steady = changed & ~(failed[w] ^ later(failed[w], lag))
+    proof matrix.ones_of_word(paired, 64 * w, row => is_paired(kept, row, lag))
+    proof matrix.ones_of_word(changed, 64 * w, row => is_change(column, kept, row, lag))
+    proof matrix.ones_of_word(steady, 64 * w, row => is_made_up(column, failed, kept, row, lag))
     pairs += paired.count_ones()
     changes += changed.count_ones()
-    made_up += (changed & ~(failed[w] ^ (failed[w] >> lag))).count_ones()
+    made_up += steady.count_ones()
   }
 
   Watch { pairs, changes, made_up }
+}
+
+// Moves each row's bit to the row `lag` before it.
+inline fn later(word: u64, lag: Int) -> u64 {
+  require 1 <= lag <= longest_lag
+  claim every k in 0..64 { has_bit(result, k) == has_bit(word, k + lag) }
+
+  word >> lag
 }
