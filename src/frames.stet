@@ -1,4 +1,5 @@
 // Where the frames of a recording lie.
+part proofs/frames
 
 // The limit is only there to rule out overflow. A search of such a width would never finish.
 pub type Width = Int where 1 <= it <= 1 << 24
@@ -65,6 +66,27 @@ pub fn Stretch.widened(self, framing: Framing, size: Size) -> Stretch {
 // Where one of the frames begins.
 pub spec fn Run.start_of(self, row: Int) -> Int { @first + row * @width }
 
+pub spec fn Run.end(self) -> Int { @start_of(@count) }
+
+// Whether the runs have each frame that `is_wanted` exactly once, in order, and no other.
+pub spec fn are_just(runs: [Run], framing: Framing, size: Int, is_wanted: fn(Int) -> Bool) -> Bool {
+  (every run in runs {
+    run.width == framing.width
+      and run.count > 0
+      and run.first >= 0
+      and run.end() <= size
+      and run.first % framing.width == framing.offset
+  })
+    and (every j in 0..runs.size {
+      every i in 0..j { runs[i].end() <= runs[j].first }
+    })
+    and every start in 0..size {
+      if start % framing.width == framing.offset {
+        is_wanted(start) == any run in runs { run.first <= start < run.end() }
+      }
+    }
+}
+
 pub fn Run.starts(self) -> List<Int> { List.filled_by(@count, index => @first + index * @width) }
 
 // Returns up to `count` of the frames, after the first `skipped`.
@@ -74,6 +96,29 @@ pub fn Run.part(self, skipped: Int, count: Int) -> Run {
 
 // Cuts the run into pieces that each fold into a matrix that's small enough to stay in the cache.
 pub fn Run.batches(self) -> List<Run> {
+  require @first >= 0
+  claim every batch in result {
+    batch.width == @width
+      and batch.count > 0
+      and @first <= batch.first
+      and batch.end() <= @end()
+      and batch.first % @width == @first % @width
+  }
+
+  claim every j in 0..result.size {
+    every i in 0..j { result[i].end() <= result[j].first }
+  }
+
+  claim every at in @first..@end() {
+    any batch in result { batch.first <= at < batch.end() }
+  }
+
   size = 4096
-  List.filled_by(@count.ceil_div(size), index => @part(index * size, size))
+  all = List.filled_by(@count.ceil_div(size), index => @part(index * size, size))
+  prove every at in @first..@end() {
+    index = (at - @first) / @width / size
+    0 <= index < all.size and all[index].first <= at < all[index].end()
+  }
+
+  all
 }

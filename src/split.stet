@@ -25,6 +25,11 @@ pub spec fn side_of(size: Int, at: Int) -> Side {
   if at / max((size + 14) / 15, 1) % 2 == 0 { :searched } else { :held_out }
 }
 
+// Whether a recording of `size` bits has all of these, on this side.
+pub spec fn is_on(side: Side, size: Int, start: Int, end: Int) -> Bool {
+  0 <= start and end <= size and every at in start..end { side_of(size, at) == side }
+}
+
 pub fn share(recording: Bits, side: Side) -> Share {
   claim result.side == side and result.bits.size == recording.size and result.silence.is_empty()
   claim every at in 0..recording.size {
@@ -92,7 +97,41 @@ pub fn Share.sample(self, framing: Framing, reach: Size, size: Int, step: Int) -
 
 // Returns all of this side's whole frames, silent or not, for `Silence.fold` to fold.
 pub fn Share.batches(self, framing: Framing) -> List<Run> {
-  @stretches.flat_map(stretch => stretch.frames(framing, framing.width).batches())
+  claim frames.are_just(
+    result,
+    framing,
+    @bits.size,
+    start => is_on(@side, @bits.size, start, start + framing.width),
+  )
+
+  var all = List<Run>()
+  for index, stretch in @stretches {
+    spec done = if index == 0 { 0 } else { @stretches[index - 1].end }
+
+    invariant frames.are_just(
+      all,
+      framing,
+      done,
+      start => is_on(@side, @bits.size, start, start + framing.width),
+    )
+
+    run = stretch.frames(framing, framing.width)
+    proof sides_take_turns(@bits.size, @side, index)
+    prove every start in done..stretch.end {
+      is_on(@side, @bits.size, start, start + framing.width)
+        == (stretch.start <= start <= stretch.end - framing.width)
+    }
+
+    prove every start in done..stretch.end {
+      if start % framing.width == framing.offset {
+        (stretch.start <= start <= stretch.end - framing.width) == (run.first <= start < run.end())
+      }
+    }
+
+    all.append(run.batches())
+  }
+
+  all
 }
 
 // The number of bits in each stretch, except that the end of the recording may cut some short.
@@ -118,4 +157,15 @@ pub proof fn sides_never_overlap(size: Size) {
   claim every a in stretches(size, :searched) {
     every b in stretches(size, :held_out) { a.end <= b.start or b.end <= a.start }
   }
+}
+
+// Each of a side's stretches has the other side's bits before and after it.
+proof fn sides_take_turns(size: Size, side: Side, index: Int) {
+  require 0 <= index < stretches(size, side).size
+
+  spec stretch = stretches(size, side)[index]
+  spec previous_end = if index == 0 { 0 } else { stretches(size, side)[index - 1].end }
+  claim previous_end <= stretch.start and is_on(side, size, stretch.start, stretch.end)
+  claim every at in previous_end..stretch.start { side_of(size, at) != side }
+  claim stretch.end == size or side_of(size, stretch.end) != side
 }
