@@ -1,18 +1,24 @@
 // The whole analysis of a recording: search one side, test the result on the other, and use
 // what's left to locate errors.
+part proofs/analysis
+
 import ./bits { Bits }
+import ./by_hand
+import ./frames { Framing }
 import ./mend { Repairs }
 import ./runs { Runs }
 import ./search { Plan }
 import ./signal
-import ./split
-import ./verdict { Verdict }
+import ./silence { Silence }
+import ./split { Share }
+import ./verdict { Checked, Verdict }
 
 pub data Analysis {
   size: Size,
   widths: List<Int>,
   verdict: Verdict = :nothing,
-  silent_frames: Int = 0,  // How many were left out, in the whole recording.
+  has_sync_word: Bool = false,  // Whether the search found one.
+  silent_frames: Int = 0,       // How many were left out, in the whole recording.
   repairs: Repairs = Repairs {},
 }
 
@@ -20,11 +26,22 @@ pub fn analyze(recording: Bits, plan: Plan) -> Analysis {
   // What's found on the searched side is judged on the other.
   claim before signal.find(_, share, _, _) { share.side is :searched }
 
+  // Each pass count is the one that you get by hand, over the held-out frames that aren't silent.
+  claim if result.verdict is :framed(frame) {
+    every one in frame.parity + frame.padding {
+      is_exact(one, recording, frame.framing, result.has_sync_word)
+    }
+  }
+
   searched = split.share(recording, :searched)
   widths = search.widths(searched, plan)
   tried = Analysis { size: recording.size, widths: widths.map(width => Int(width)) }
   heard = signal.find(Runs.of(recording), searched, widths, plan) else return tried
-  outcome = verdict.judge(heard.found, split.share(recording, :held_out).without(heard.silent))
+  has_sync_word = heard.found.has_sync_word()
+  held_out = split.share(recording, :held_out).without(heard.silent)
+  outcome = verdict.judge(heard.found, held_out)
+  proof all_are_exact(outcome, recording, held_out, has_sync_word)
+
   repairs = if outcome is :framed(frame) and outcome.has_code() {
     mend.locate_errors(recording, frame.framing, frame.codewords(), heard.silent)
   } else {
@@ -32,5 +49,10 @@ pub fn analyze(recording: Bits, plan: Plan) -> Analysis {
   }
 
   silent_frames = heard.silent.frame_count(heard.found.framing)
-  Analysis { ..tried, verdict: outcome, silent_frames, repairs }
+  Analysis { ..tried, verdict: outcome, has_sync_word, silent_frames, repairs }
+}
+
+spec fn is_exact(one: Checked, recording: Bits, framing: Framing, has_sync_word: Bool) -> Bool {
+  one.tally.frames == by_hand.counted_frames(recording, framing, has_sync_word)
+    and one.tally.passes == by_hand.pass_count(recording, framing, has_sync_word, one.equation)
 }

@@ -1,8 +1,39 @@
 // What the counts mean, a frame at a time. Only claims use these.
+import ./bits { Bits }
 import ./equation { Equation }
-import ./frames { Run }
+import ./frames { Framing, Run }
+import ./silence
 import ./split { Share }
 
+// Whether a whole frame begins at this bit, and isn't silent. It takes a sync word to be silent.
+pub spec fn is_heard(recording: Bits, framing: Framing, has_sync_word: Bool, start: Int) -> Bool {
+  framing.has_frame_at(start, recording.size)
+    and not (has_sync_word
+      and silence.has_silent_bit(recording, framing.width, start, start + framing.width))
+}
+
+// Whether it's one of the frames that a pass count is over.
+pub spec fn is_counted(recording: Bits, framing: Framing, has_sync_word: Bool, start: Int) -> Bool {
+  is_heard(recording, framing, has_sync_word, start)
+    and split.is_on(:held_out, recording.size, start, start + framing.width)
+}
+
+pub spec fn counted_frames(recording: Bits, framing: Framing, has_sync_word: Bool) -> Int {
+  range_list(0, recording.size).count(start => is_counted(recording, framing, has_sync_word, start))
+}
+
+pub spec fn pass_count(
+  recording: Bits,
+  framing: Framing,
+  has_sync_word: Bool,
+  equation: Equation,
+) -> Int {
+  range_list(0, recording.size).count(start => {
+    is_counted(recording, framing, has_sync_word, start) and equation.holds_at(recording, start)
+  })
+}
+
+// The rest are about one batch of a share's frames.
 pub spec fn frames(share: Share, batch: Run) -> Int {
   range_list(0, batch.count).count(row => share.silence.keeps(batch, row))
 }

@@ -9,6 +9,10 @@ pub spec fn Equation.holds_at(self, recording: Bits, start: Int) -> Bool {
   @bits.count(bit => recording.bit(start + bit)) % 2 == Int(@is_odd)
 }
 
+pub spec fn Equation.fits_in(self, width: Int) -> Bool {
+  every bit in @bits { 0 <= bit < width }
+}
+
 pub fn Equation.first(self) -> Int { @bits[0] }
 
 pub fn Equation.last(self) -> Int { @bits[@bits.size - 1] }

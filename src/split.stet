@@ -108,6 +108,7 @@ pub fn Share.batches(self, framing: Framing) -> List<Run> {
   for index, stretch in @stretches {
     spec done = if index == 0 { 0 } else { @stretches[index - 1].end }
 
+    invariant all.size <= index << 44  // So the list never fills up, and claims can call this.
     invariant frames.are_just(
       all,
       framing,

@@ -10,6 +10,13 @@ import ./split { Share }
 
 pub data Checked { equation: Equation, tally: Tally }
 
+pub spec fn Checked.is_counted_on(self, share: Share, framing: Framing) -> Bool {
+  @equation.fits_in(framing.width)
+    and @tally.is_count_of(@equation, share, share.batches(framing))
+    and @tally.has_gaps == not share.silence.is_empty()
+    and every batch in share.batches(framing) { @tally.lags.size >= min(batch.count / 4, 16) }
+}
+
 fn Checked.level(self) -> Level {
   Level {
     failures: @tally.frames - @tally.passes,
@@ -38,6 +45,12 @@ pub type Verdict =
   | framed(Frame)
 
 pub fn judge(found: Candidate, held_out: Share) -> Verdict {
+  // The threshold is applied to true counts.
+  claim if result is :framed(frame) {
+    frame.framing == found.framing
+      and every one in frame.parity + frame.padding { one.is_counted_on(held_out, frame.framing) }
+  }
+
   proposed = found.parity.map(finding => finding.equation)
   constants = found.padding.map(finding => finding.equation)
   all_parity = check(proposed, found.framing, held_out)
@@ -62,6 +75,11 @@ pub fn judge(found: Candidate, held_out: Share) -> Verdict {
 }
 
 fn check(equations: [Equation], framing: Framing, held_out: Share) -> List<Checked> {
+  claim result.size == equations.size
+  claim every at, one in result {
+    one.equation == equations[at] and one.is_counted_on(held_out, framing)
+  }
+
   tallies = evidence.tally_all(held_out, framing, equations)
   List.filled_by(equations.size, at => Checked { equation: equations[at], tally: tallies[at] })
 }
