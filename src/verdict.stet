@@ -25,6 +25,10 @@ fn Checked.level(self) -> Level {
   }
 }
 
+fn Checked.has_a_bit_of(self, others: [Checked]) -> Bool {
+  others.any(other => other.equation.bits.any(bit => @equation.bits.has(bit)))
+}
+
 // The report and the mending take their equations from here, and nowhere else.
 pub type Frame {
   pub readonly framing: Framing,
@@ -38,6 +42,12 @@ pub type Frame {
   claim every checked in @padding { checked.tally.shows_padding() }
   claim every checked in @parity { @channel.explains(checked.level()) }
   claim every checked in @padding { @channel.explains(checked.level()) }
+  // Constant padding is never passed off as parity.
+  claim every checked in @parity {
+    every constant in @padding {
+      every bit in constant.equation.bits { not checked.equation.bits.has(bit) }
+    }
+  }
 
 pub type Verdict =
   | nothing
@@ -56,8 +66,13 @@ pub fn judge(found: Candidate, held_out: Share) -> Verdict {
   all_parity = check(proposed, found.framing, held_out)
   all_padding = check(constants, found.framing, held_out)
   channel = noise.measure(all_parity.map(one => one.level()), all_padding.map(one => one.level()))
-  parity = all_parity.filter(one => one.tally.shows_parity() and channel.explains(one.level()))
   padding = all_padding.filter(one => one.tally.shows_padding() and channel.explains(one.level()))
+
+  // The hunt keeps constants out of its equations, but the report doesn't rest on that.
+  parity = all_parity.filter(one => {
+    one.tally.shows_parity() and channel.explains(one.level()) and not one.has_a_bit_of(padding)
+  })
+
   if parity.is_empty() and padding.is_empty() { return :nothing }
 
   // With neither a clean cut nor padding to mark the frames, their width would mean nothing.
