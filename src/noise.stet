@@ -1,6 +1,7 @@
 // Tells the channel's noise from the payload's habits. A flag that's seldom set, or a small
 // reading's sign bits, obey an equation most of the time, and mending by it would destroy real
 // data. But they break it far more often than noise breaks a real parity equation.
+part proofs/noise
 
 // How often an equation on `weight` bits failed.
 pub data Level { failures: Int, frames: Int, weight: Int }
@@ -32,6 +33,15 @@ pub const guesses: List<Level?> = [
 pub fn Level.rate(self) -> F64 { F64(@failures) / F64(@frames) }
 
 pub fn Noise.explains(self, level: Level) -> Bool {
+  claim if result and @by_parity is some(yardstick) { level.is_explained_by(yardstick) }
+
+  // By the padding, it allows the failures that its error rate would cause, 21% more, and 13.1.
+  claim if result
+      and @by_padding is some(rate)
+      and 0.0 <= rate * F64(level.weight * level.frames) <= 1e30 {
+    F64(level.failures) <= 1.21 * (rate * F64(level.weight * level.frames)) + 13.1
+  }
+
   if @by_parity is some(yardstick) and not level.is_explained_by(yardstick) { return false }
   error_rate = @by_padding else return true
   F64(level.failures) <= with_luck(error_rate * F64(level.weight * level.frames))
@@ -44,6 +54,8 @@ pub fn measure(parity: [Level], constants: [Level]) -> Noise {
 // Returns the level of the most reliable equations. Where several are about as good, the best of
 // them owe too much to luck, so a third are passed over.
 pub fn of_parity(parity: [Level]) -> Level? {
+  claim if result is some(yardstick) { near_the_best(parity).has(yardstick) }
+
   quiet = near_the_best(parity).sorted_by(level => level.rate())
   quiet.get(quiet.size / 3)
 }
@@ -61,22 +73,62 @@ pub fn of_padding(constants: [Level]) -> F64? {
 
 // Returns the levels that the most reliable one can account for.
 fn near_the_best(levels: [Level]) -> List<Level> {
-  best = levels.min_by(level => level.rate()) else return []
+  claim every level in result {
+    levels.has(level) and most_reliable(levels) is some(best) and level.is_explained_by(best)
+  }
+
+  best = most_reliable(levels) else return []
   levels.filter(level => level.is_explained_by(best))
 }
 
+fn most_reliable(levels: [Level]) -> Level? { levels.min_by(level => level.rate()) }
+
 // Whether noise can account for an equation's failures, given those of a reliable one.
 fn Level.is_explained_by(self, yardstick: Level) -> Bool {
+  // Nearly twice the failures are always allowed.
+  claim if @is_comparable_to(yardstick) and F64(@failures) <= 1.99 * F64(yardstick.failures) {
+    result
+  }
+
+  // Far more never are: at most three times as many and 60, for each time that it's as long.
+  claim if @is_comparable_to(yardstick) and result {
+    F64(@failures)
+      <= max(F64(@weight) / F64(yardstick.weight), 1.0) * (3.0 * F64(yardstick.failures) + 60.0)
+  }
+
   // Scattered errors strike more bits more often, but a burst strikes few bits as often as many.
   scale = max(F64(@weight) / F64(yardstick.weight), 1.0)
 
   // The yardstick was picked for its few failures, which were partly luck.
   highest_rate = with_luck(F64(yardstick.failures)) / F64(yardstick.frames)
-  F64(@failures) <= with_luck(leeway * scale * highest_rate * F64(@frames))
+  expected = leeway * scale * highest_rate * F64(@frames)
+  proof if @is_comparable_to(yardstick) {
+    margin_is_bounded(F64(yardstick.failures), F64(@frames), scale)
+  }
+
+  F64(@failures) <= with_luck(expected)
+}
+
+// Whether the two were counted on the same frames.
+spec fn Level.is_comparable_to(self, other: Level) -> Bool {
+  @frames == other.frames
+    and 1 <= @frames <= 1 << 40
+    and 0 <= @failures <= @frames
+    and 0 <= other.failures <= @frames
+    and 1 <= @weight <= 1 << 24
+    and 1 <= other.weight <= 1 << 24
 }
 
 // About the most that chance would add to a count of rare events.
-fn with_luck(count: F64) -> F64 { count + 3.0 * count.sqrt() + 2.0 }
+fn with_luck(count: F64) -> F64 {
+  claim if 0.0 <= count <= 1e30 { count * 0.999999 + 1.999 <= result <= 1.21 * count + 13.1 }
+
+  spec root = count.sqrt()
+  prove if 0.0 <= count <= 1e30 { 0.0 <= root <= 1e16 }
+  prove if 0.0 <= count <= 1e30 { root * root <= 1.000001 * count + 1e-9 }
+  prove if 0.0 <= root <= 1e16 { 3.0 * root <= 0.205 * (root * root) + 10.99 }
+  count + 3.0 * count.sqrt() + 2.0
+}
 
 const one_percent = Level { failures: 40, frames: 4000, weight: 4 }
 

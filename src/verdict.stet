@@ -63,8 +63,25 @@ pub fn judge(found: Candidate, held_out: Share) -> Verdict {
 
   proposed = found.parity.map(finding => finding.equation)
   constants = found.padding.map(finding => finding.equation)
-  all_parity = check(proposed, found.framing, held_out)
-  all_padding = check(constants, found.framing, held_out)
+  sift(found, check(proposed, found.framing, held_out), check(constants, found.framing, held_out))
+}
+
+fn sift(found: Candidate, all_parity: [Checked], all_padding: [Checked]) -> Verdict {
+  // The noise is measured on the same counts, and on all of them.
+  spec measured =
+    noise.measure(all_parity.map(one => one.level()), all_padding.map(one => one.level()))
+  claim if result is :framed(frame) { identical(frame.channel, measured) }
+
+  // Nothing is left out that clears the threshold, is within the margin, and has no constant in it.
+  claim every one in all_parity {
+    if one.tally.shows_parity()
+        and measured.explains(one.level())
+        and not one.has_a_bit_of(all_padding) {
+      (result is :framed(frame) and frame.parity.has(one))
+        or (result is :unframed and found.is_seamless)
+    }
+  }
+
   channel = noise.measure(all_parity.map(one => one.level()), all_padding.map(one => one.level()))
   padding = all_padding.filter(one => one.tally.shows_padding() and channel.explains(one.level()))
 
@@ -78,7 +95,7 @@ pub fn judge(found: Candidate, held_out: Share) -> Verdict {
   // With neither a clean cut nor padding to mark the frames, their width would mean nothing.
   if found.is_seamless and padding.is_empty() { return :unframed }
 
-  dropped = proposed.size - parity.size
+  dropped = all_parity.size - parity.size
   :framed(Frame {
     framing: found.framing,
     offsets: found.offsets,
