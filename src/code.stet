@@ -50,13 +50,61 @@ fn lighten(equation: Equation, others: [Equation]) -> Equation {
   }
 }
 
+// Whether each equation is in a codeword, the codewords have no others, and no two share a bit.
+pub spec fn are_grouped(equations: [Equation], words: [Codeword]) -> Bool {
+  (every equation in equations {
+    any word in words { word.equations.has(equation) }
+  })
+    and (every word in words {
+      word.is_whole() and every equation in word.equations { equations.has(equation) }
+    })
+    and are_apart(words)
+}
+
+// Whether its bits are just those of its equations.
+pub spec fn Codeword.is_whole(self) -> Bool {
+  (every equation in @equations {
+    every bit in equation.bits { @bits.has(bit) }
+  })
+    and every bit in @bits {
+      any equation in @equations { equation.bits.has(bit) }
+    }
+}
+
+spec fn are_apart(words: [Codeword]) -> Bool {
+  every i in 0..words.size {
+    every j in 0..words.size { i == j or words[i].is_apart_from(words[j]) }
+  }
+}
+
+spec fn Codeword.is_apart_from(self, other: Codeword) -> Bool {
+  every bit in @bits { not other.bits.has(bit) }
+}
+
 // Groups equations that share bits. The codewords are in the order of their first bits.
 pub fn codewords(equations: [Equation]) -> List<Codeword> {
+  claim are_grouped(equations, result)
+
   var groups = List<Codeword>()
-  for equation in equations {
+  for index, equation in equations {
+    invariant are_grouped(equations[..index], groups)
+
+    spec before = groups
     touched = Set.of(equation.bits)
     var joined = Codeword { bits: equation.bits, equations: [equation] }, apart = List<Codeword>()
-    for group in take groups {
+    for at, group in take groups {
+      invariant joined.is_whole() and joined.equations.has(equation)
+      invariant every row in joined.equations { equations[..index + 1].has(row) }
+      invariant every bit in joined.bits {
+        equation.bits.has(bit) or any done in before[..at] { done.bits.has(bit) }
+      }
+
+      invariant every other in apart { before[..at].has(other) and other.is_apart_from(joined) }
+      invariant are_apart(apart)
+      invariant every done in before[..at] {
+        apart.has(done) or every row in done.equations { joined.equations.has(row) }
+      }
+
       if group.bits.any(bit => touched.has(bit)) {
         joined.bits.extend(group.bits)
         joined.equations.extend(group.equations)
@@ -65,10 +113,14 @@ pub fn codewords(equations: [Equation]) -> List<Codeword> {
       }
     }
 
+    spec unsorted = joined
     joined.bits.sort()
     joined.bits.dedup()
     joined.equations.sort_by(row => row.last())
+    prove every bit in joined.bits { unsorted.bits.has(bit) }
+    prove every other in apart { other.is_apart_from(joined) and joined.is_apart_from(other) }
     groups = apart + [joined]
+    prove are_apart(groups)
   }
 
   groups.sorted_by(group => group.bits[0])
