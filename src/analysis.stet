@@ -33,6 +33,17 @@ pub fn analyze(recording: Bits, plan: Plan) -> Analysis {
     }
   }
 
+  // A bit is only mended in a frame that isn't silent, if it alone explains its codeword's
+  // failures.
+  claim every at in result.repairs.flips {
+    result.verdict is :framed(frame) and any word in frame.codewords() {
+      any bit in word.bits {
+        by_hand.is_heard(recording, frame.framing, result.has_sync_word, at - bit)
+          and word.blames(bit, recording, at - bit)
+      }
+    }
+  }
+
   searched = split.share(recording, :searched)
   widths = search.widths(searched, plan)
   tried = Analysis { size: recording.size, widths: widths.map(width => Int(width)) }

@@ -1,4 +1,5 @@
 // Turns a frame's parity equations into codewords.
+import ./bits { Bits }
 import ./equation { Equation }
 
 // Bits that equations tie to one another, and to no other bits of the frame. Both lists hold
@@ -124,6 +125,19 @@ pub fn codewords(equations: [Equation]) -> List<Codeword> {
   }
 
   groups.sorted_by(group => group.bits[0])
+}
+
+// Whether, in the frame at `start`, the equations that fail are just those that have this bit.
+pub spec fn Codeword.is_explained_by(self, bit: Int, recording: Bits, start: Int) -> Bool {
+  every equation in @equations {
+    equation.holds_at(recording, start) != equation.bits.has(bit)
+  }
+}
+
+// Whether that's so of this bit of the codeword, and of no other.
+pub spec fn Codeword.blames(self, bit: Int, recording: Bits, start: Int) -> Bool {
+  @bits.has(bit)
+    and every other in @bits { @is_explained_by(other, recording, start) == (other == bit) }
 }
 
 pub fn Codeword.data_size(self) -> Int { @bits.size - @equations.size }

@@ -9,8 +9,9 @@ pub spec fn Equation.holds_at(self, recording: Bits, start: Int) -> Bool {
   @bits.count(bit => recording.bit(start + bit)) % 2 == Int(@is_odd)
 }
 
-pub spec fn Equation.fits_in(self, width: Int) -> Bool {
-  every bit in @bits { 0 <= bit < width }
+// Whether it names bits of a frame this wide, in order, and none of them twice.
+pub fn Equation.fits_in(self, width: Int) -> Bool {
+  every at, bit in @bits { 0 <= bit < width and (at == 0 or @bits[at - 1] < bit) }
 }
 
 pub fn Equation.first(self) -> Int { @bits[0] }

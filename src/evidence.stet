@@ -130,7 +130,7 @@ spec fn Watch.is_count_of(
 
 // Tries each equation on every frame that lies wholly in the share, and isn't left out as silent.
 pub fn tally_all(share: Share, framing: Framing, equations: [Equation]) -> List<Tally> {
-  require equations.all(equation => equation.bits.all(bit => 0 <= bit < framing.width))
+  require equations.all(equation => equation.fits_in(framing.width))
   claim result.size == equations.size
   claim every at, counted in result {
     counted.is_count_of(equations[at], share, share.batches(framing))

@@ -1,10 +1,13 @@
 // Locates isolated errors, by which of a codeword's equations fail.
+part proofs/mend
+
 import parallel
 import ./bits { Bits }
 import ./code { Codeword }
+import ./equation { Equation }
 import ./evidence
-import ./frames { Framing, Run, Stretch }
-import ./matrix { Matrix }
+import ./frames { Framing, Run, Stretch, Width }
+import ./matrix
 import ./silence { Silence }
 
 // Errors aren't isolated where an equation fails in more than this many of 64 frames in a row. The
@@ -16,6 +19,24 @@ pub data Repairs {
   unresolved: Int = 0,    // How many codewords fail an equation, but aren't mended.
 }
 
+// Whether the bit is in a whole frame that isn't left out, and alone explains which equations of
+// its codeword fail there.
+pub spec fn is_to_blame(
+  at: Int,
+  recording: Bits,
+  framing: Framing,
+  words: [Codeword],
+  silent: Silence,
+) -> Bool {
+  any word in words {
+    any bit in word.bits {
+      framing.has_frame_at(at - bit, recording.size)
+        and not silent.leaves_out(at - bit, at - bit + framing.width)
+        and word.blames(bit, recording, at - bit)
+    }
+  }
+}
+
 // Looks at every whole frame of the recording, on both sides of the split, but the silent ones.
 pub fn locate_errors(
   recording: Bits,
@@ -23,14 +44,18 @@ pub fn locate_errors(
   words: [Codeword],
   silent: Silence = Silence(),
 ) -> Repairs {
+  claim every at in result.flips { is_to_blame(at, recording, framing, words, silent) }
+
   signatures = words.map(word => signatures_of(word))
   batches = Stretch { start: 0, end: recording.size }.frames(framing, framing.width).batches()
   parts = parallel.map(batches, batch => {
-    locate_in_batch(silent.fold(recording, batch), batch, words, signatures)
+    locate_in_batch(recording, framing, batch, words, signatures, silent)
   })
 
   var all = Repairs {}
   for part in parts {
+    invariant every at in all.flips { is_to_blame(at, recording, framing, words, silent) }
+
     all.flips.extend(part.flips)
     all.unresolved += part.unresolved
   }
@@ -43,33 +68,83 @@ type Signature = List<Bool>
 
 // For each of the codeword's bits, the signature that an error in just that bit leaves.
 fn signatures_of(word: Codeword) -> List<Signature> {
+  claim are_signatures_of(result, word)
+
   word.bits.map(bit => word.equations.map(equation => equation.bits.has(bit)))
 }
 
 fn locate_in_batch(
-  rows: Matrix,
+  recording: Bits,
+  framing: Framing,
   batch: Run,
   words: [Codeword],
   signatures: [List<Signature>],
+  silent: Silence,
 ) -> Repairs {
+  proved require signatures.size == words.size
+    and every index, word in words { are_signatures_of(signatures[index], word) }
+  proved require batch.width == framing.width
+    and batch.first >= 0
+    and batch.first % framing.width == framing.offset
+    and batch.end() <= recording.size
+  claim every at in result.flips { is_to_blame(at, recording, framing, words, silent) }
+
+  rows = silent.fold(recording, batch)
   var repairs = Repairs {}
   for index, word in words {
+    invariant every at in repairs.flips { is_to_blame(at, recording, framing, words, silent) }
+
     failures = word.equations.map(equation => evidence.failures(rows, equation))
     for w in 0..rows.height() {
+      invariant every at in repairs.flips { is_to_blame(at, recording, framing, words, silent) }
+
       var damaged = u64(0)
-      for failed in failures { damaged |= failed[w] }
+      for failed in failures {
+        invariant every k in 0..64 {
+          if has_bit(damaged, k) { matrix.is_set(rows.kept, 64 * w + k) }
+        }
+
+        damaged |= failed[w]
+      }
+
       if failures.any(failed => failed[w].count_ones() > most_failures_in_64) {
         repairs.unresolved += damaged.count_ones()
         continue
       }
 
       while damaged != 0 {
-        place = damaged.trailing_zeros()
-        damaged &= damaged - 1
+        invariant every k in 0..64 {
+          if has_bit(damaged, k) { matrix.is_set(rows.kept, 64 * w + k) }
+        }
+
+        invariant every at in repairs.flips { is_to_blame(at, recording, framing, words, silent) }
+
+        place = take_lowest(edit damaged)
+        row = 64 * w + place
         seen = failures.map(failed => (failed[w] >> place) & 1 == 1)
+        prove silent.keeps(batch, row) and framing.has_frame_at(batch.start_of(row), recording.size)
+        prove every at, equation in word.equations {
+          seen[at] == evidence.fails_in(rows, equation, row)
+        }
+
+        prove every at, equation in word.equations {
+          seen[at] != equation.holds_at(recording, batch.start_of(row))
+        } by {
+          evidence.failures_are_the_frames(silent, recording, batch, rows, equation)
+        }
+
         match culprit(signatures[index], seen) {
-          some(bit) =>
-            repairs.flips.push(batch.first + (64 * w + place) * batch.width + word.bits[bit])
+          some(bit) => {
+            proof culprit_is_blamed(
+              word,
+              signatures[index],
+              seen,
+              bit,
+              recording,
+              batch.start_of(row),
+            )
+            repairs.flips.push(batch.first + row * batch.width + word.bits[bit])
+          }
           none => repairs.unresolved += 1
         }
       }
@@ -78,6 +153,17 @@ fn locate_in_batch(
 
   repairs.flips.sort()
   repairs
+}
+
+// Clears the word's lowest 1, and returns its place.
+inline fn take_lowest(edit word: u64) -> Int {
+  require word != 0
+  claim has_bit(old word, result)
+    and every k in 0..64 { has_bit(word, k) == (has_bit(old word, k) and k != result) }
+
+  place = word.trailing_zeros()
+  word &= word - 1
+  place
 }
 
 // Returns the one bit whose signature was seen, or none if there are several or none.
@@ -100,3 +186,36 @@ fn culprit(signatures: [Signature], seen: Signature) -> Int? {
   last = try signatures.find_last_where(signature => signature == seen)
   if first == last { first } else { none }
 }
+
+// If a real codeword was heard with one error or none, a bit that's blamed is that error.
+pub proof fn never_blames_a_good_bit(
+  word: Codeword,
+  width: Width,
+  sent: Bits,
+  heard: Bits,
+  start: Int,
+  blamed: Int,
+) {
+  require word.is_whole()
+  require every equation in word.equations {
+    equation.fits_in(width) and equation.holds_at(sent, start)
+  }
+
+  require every one in word.bits {
+    every other in word.bits {
+      one == other or is_right(sent, heard, start + one) or is_right(sent, heard, start + other)
+    }
+  }
+
+  require word.blames(blamed, heard, start)
+  claim not is_right(sent, heard, start + blamed)
+
+  spec wrong = word.bits.first_where(bit => not is_right(sent, heard, start + bit)) else -1
+  prove every equation in word.equations {
+    equation.holds_at(heard, start) != equation.bits.has(wrong)
+  } by {
+    one_error_shows(equation, width, equation.bits.size, sent, heard, start, wrong)
+  }
+}
+
+spec fn is_right(sent: Bits, heard: Bits, at: Int) -> Bool { heard.bit(at) == sent.bit(at) }

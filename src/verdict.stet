@@ -117,6 +117,8 @@ fn check(equations: [Equation], framing: Framing, held_out: Share) -> List<Check
 }
 
 pub fn Frame.codewords(self) -> List<code.Codeword> {
+  claim code.are_grouped(@parity.map(checked => checked.equation), result)
+
   code.codewords(@parity.map(checked => checked.equation))
 }
 
