@@ -11,6 +11,8 @@ pub fn Bits.zeros(size: Size) -> Bits { Bits { size, words: List.filled(size / 6
 // Takes the first `size` bits of the words. Any others have to be 0.
 pub fn Bits.of_words(take words: List<u64>, size: Size) -> Bits {
   require words.size == size.ceil_div(64)
+  claim result.size == size
+  claim every at in 0..size { result.bit(at) == has_bit((old words)[at / 64], at % 64) }
 
   words.grow_to(size / 64 + 2, 0)
   Bits { size, words }

@@ -29,6 +29,16 @@ fn run(options: Options) -> Bool {
   // The only way that it writes a file is one that can't replace another, such as the recording.
   claim never uses files except [io.reader_or_stdin, io.Reader.read_all, io.save_new]
 
+  // The mended copy is the file that was read, but for the bits that its analysis blames.
+  claim before io.save_new(_, saved) {
+    any io.Reader.read_all(_) returned input {
+      any analysis.analyze(bits, _) returned found {
+        recording.holds(input, options.format, bits)
+          and recording.differ_at(input, saved, options.format, found.repairs.flips)
+      }
+    }
+  }
+
   var bytes = io.reader_or_stdin(options.file.path()).read_all() catch e {
     fail Failure.bad_input("{e}")
   }
@@ -50,6 +60,7 @@ fn run(options: Options) -> Bool {
 
   // Saving comes first, since a reader that closes the pipe ends the program.
   if has_code and options.mended is some(file) {
+    // allow(slow-guard): one pass over the positions, so that none is flipped twice
     recording.flip_bits(edit bytes, options.format, found.repairs.flips)
     io.save_new(file.path(), bytes) catch e { fail Failure.write_failed("nothing was saved: {e}") }
   }
