@@ -495,3 +495,14 @@ test "bursts that are too brief to search show their sync word, and no code" {
   heard = samples.in_bursts(sent, 1, 40, bursts, gaps, share_of_ones: each(0.0, 0.5, 1.0))
   expect_only_the_sync_word(heard, "1110101110010000", 40, Plan { max_width: 100, samples: 4 })
 }
+
+test "runs that are short for a frame with a code are noise, though they cost it its sync word" {
+  marker = samples.from_digits(long_sync)
+  var values = Beacon {}.record(1, 3000)
+    .chunks(7)
+    .list()
+    .flat_map(word => { marker + word[..4] + marker + word[4..] + [word[0]] })
+
+  for frame in 10..3000 by 13 { samples.mute(edit values, 30 * frame, 30, false) }
+  expect_nothing_left_out(values, Plan { max_width: 30, samples: 4 })
+}

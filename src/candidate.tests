@@ -47,3 +47,26 @@ test "a width that's a multiple of the right one scores no more, and noise lower
   expect examine_values(values, 14).score() == examine_values(values, 7).score()
   expect 0.3 < examine_values(samples.damage(values, 1, 0.01), 7).score() < 0.36
 }
+
+// Each digit of the pattern is a constant, and each ? is a bit that varies.
+fn has_sync_word(pattern: Str) -> Bool {
+  values = List.filled_by(600 * pattern.size, at => pattern[at % pattern.size])
+  filler = samples.noise(1, values.size)
+  bits = List.filled_by(values.size, at => if values[at] == '?' {
+    filler[at]
+  } else {
+    values[at] == '1'
+  })
+
+  examine_values(bits, pattern.size).has_sync_word()
+}
+
+test has_sync_word {
+  "1110010??"  => true
+  "0000001??"  => true
+  "010??1110"  => true
+  "111001??"   => false
+  "1110?010??" => false
+  "11111111??" => false
+  "00000000??" => false
+}

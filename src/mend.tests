@@ -80,3 +80,11 @@ test "a silence is neither mended nor damaged, and the errors beside it are mend
   expect locate_errors(recording, framing, words, silence.find(recording, framing))
     == Repairs { flips: [14 * 9 + 8, 14 * 41 + 8] }
 }
+
+test "errors are mended until an equation fails more than 21 times in a group of 64 frames" {
+  beacon = Beacon {}
+  count = each(21, 22)
+  errors = List.filled_by(count, turn => 7 * (64 + 3 * turn) + 4)
+  expected = if count == 21 { Repairs { flips: errors } } else { Repairs { unresolved: 22 } }
+  expect locate(beacon, flipped(beacon.record(1, 192), errors)) == expected
+}

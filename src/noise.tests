@@ -51,3 +51,7 @@ test "a lucky equation among many doesn't rule out the rest" {
 test "one clean equation rules out any number of habits" {
   expect of_parity([pair(0)] + List.filled(50, pair(25))) == pair(0)
 }
+
+test "of several equations that are about as good, the luckiest third are passed over" {
+  expect of_parity([9, 4, 8, 5, 7, 6].map(failures => pair(failures))) == pair(6)
+}
