@@ -139,6 +139,23 @@ def check(name, code, depth, sync, frame_count, error_rate, share_left, gaps=())
     assert after <= share_left * before, (before, after)
 
 
+def check_uncoded(bursts, gaps):
+    """Zeros fill the gaps between bursts of a sync word, a counter and noise. Sizes are in frames."""
+    frames = (f"{SYNC}{count % 256:08b}{rng.getrandbits(16):016b}" for count in range(8000))
+    heard, at = bytearray("".join(frames).encode()), 0
+    while (at := at + rng.randint(40 * bursts[0], 40 * bursts[1])) <= len(heard) - 80:
+        size = min(rng.randint(40 * gaps[0], 40 * gaps[1]), len(heard) - at)
+        heard[at : at + size] = b"0" * size
+        at += size
+
+    command = [os.environ["PROGRAM"], "-", "--max-width", "200"]
+    run = subprocess.run(command, input=heard.decode(), capture_output=True, text=True)
+    assert run.returncode == 1 and "Frame      40 bits" in run.stdout, run.stdout
+    assert f"bits 0-15 = {SYNC}\n" in run.stdout, run.stdout
+    left_out = silent_frames(heard, 40, 0).count(b"1")
+    assert f"Silence    {left_out:,} frames left out\n" in run.stdout, run.stdout
+
+
 check("hamming", HAMMING, 1, "", 200_000, 0.02, 0.2)
 check("deep", HAMMING, 64, SYNC, 4000, 0.02, 0.2)
 check("golay", cyclic(23, 0xC75), 4, SYNC, 10_000, 0.005, 0.15)
@@ -156,6 +173,10 @@ check("fades", HAMMING, 8, SYNC, 1_400_000, 0.001, 0.02, fades)
 ends = [(0, 5_500_000, b"0"), (5_740_000, 6_259_992, b"0")]
 check("brief", HAMMING, 2, SYNC, 400_000, 0, 0, ends)
 check("widest-half", cyclic(496, 0x11021), 1, SYNC, 3000, 0, 0, [(400_000, 768_000, b"0")])
+
+for _ in range(12):
+    check_uncoded((7, 8), (2, 9))
+    check_uncoded((9, 10), (2, 11))
 
 noise = subprocess.run(
     [os.environ["PROGRAM"], "-", "-f", "packed"], input=rng.randbytes(1 << 20), capture_output=True
