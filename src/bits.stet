@@ -68,14 +68,6 @@ pub fn Bits.clear(edit self, start: Int, end: Int) {
   claim every at in 0..@size { @bit(at) == ((old self).bit(at) and not start <= at < end) }
 
   for index in start / 64..end.ceil_div(64) {
-    invariant @size == old @size and @words.size == (old @words).size
-    invariant every w in 0..@words.size {
-      every k in 0..64 {
-        has_bit(@words[w], k)
-          == (has_bit((old @words)[w], k) and not (w < index and start <= 64 * w + k < end))
-      }
-    }
-
     @words[index] =
       cleared(@words[index], max(start - index * 64, 0), max(index * 64 + 64 - end, 0))
   }
@@ -129,8 +121,6 @@ pub fn Bits.run_end(self, at: Int, limit: Int) -> Int {
   value = @get(at)
   var end = at
   while end < limit {
-    invariant at <= end and every other in at..min(end, limit) { @bit(other) == value }
-
     equal = equal_at_bottom(@word_at(end), value)
     if equal < 64 { return min(end + equal, limit) }
     end += 64

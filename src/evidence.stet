@@ -197,8 +197,6 @@ fn tally_batches(
   })
 
   for index, batch in batches {
-    invariant are_counts_of(totals, equations, share, batches[..index], lag_count)
-
     more = tally_batch(share, batch, equations, lag_count)
     spec before = totals
     add_all(edit totals, more)
@@ -379,11 +377,6 @@ simd fn watch(column: [u64], failed: [u64], kept: [u64], lag: Int) -> Watch {
 
   var pairs = 0, changes = 0, made_up = 0
   for w, word in column {
-    invariant pairs == range_list(0, 64 * w).count(row => is_paired(kept, row, lag))
-    invariant changes == range_list(0, 64 * w).count(row => is_change(column, kept, row, lag))
-    invariant made_up
-      == range_list(0, 64 * w).count(row => is_made_up(column, failed, kept, row, lag))
-
     paired = kept[w] & later(kept[w], lag)
     changed = (word ^ later(word, lag)) & paired
     steady = changed & ~(failed[w] ^ later(failed[w], lag))

@@ -38,40 +38,14 @@ pub fn fold(bits: Bits, starts: [Int], column_count: Size) -> Matrix {
   height = starts.size.ceil_div(64)
   var words = List.filled(column_count * height, u64(0))
   for band in 0..height {
-    invariant words.size == column_count * height
-    invariant every column in 0..column_count {
-      every done in 0..band {
-        is_folded(words[column * height + done], bits, starts, done, column)
-      }
-    }
-
     band_starts = starts[band * 64..min(band * 64 + 64, starts.size)]
     for first in 0..column_count by 64 {
-      invariant words.size == column_count * height
-      invariant every column in 0..column_count {
-        every done in 0..band + Int(column < first) {
-          is_folded(words[column * height + done], bits, starts, done, column)
-        }
-      }
-
       var tile = [u64(0); 64]
-      for row, start in band_starts {
-        invariant every done in 0..row {
-          every k in 0..min(64, column_count - first) {
-            has_bit(tile[done], k) == bits.bit(band_starts[done] + first + k)
-          }
-        }
-
-        tile[row] = bits.word_at(start + first)
-      }
+      for row, start in band_starts { tile[row] = bits.word_at(start + first) }
 
       transpose(edit tile)
-      prove every k in 0..min(64, column_count - first) {
-        is_folded(tile[k], bits, starts, band, first + k)
-      }
 
       for k in 0..min(64, column_count - first) {
-        invariant words.size == column_count * height
         invariant every column in 0..column_count {
           every done in 0..band + Int(column < first + k) {
             is_folded(words[column * height + done], bits, starts, done, column)
@@ -156,8 +130,6 @@ pub proof fn ones_of_word(word: u64, first: Int, is_counted: fn(Int) -> Bool) {
     range_list(0, first + size).count(is_counted)
       == range_list(0, first).count(is_counted) + ones_below(word, size)
   }
-
-  prove ones_below(word, 64) == word.count_ones() by { unfold ones_below(word, 64) 65 }
 }
 
 spec fn ones_below(word: u64, size: Int) -> Int {

@@ -54,8 +54,6 @@ pub fn locate_errors(
 
   var all = Repairs {}
   for part in parts {
-    invariant every at in all.flips { is_to_blame(at, recording, framing, words, silent) }
-
     all.flips.extend(part.flips)
     all.unresolved += part.unresolved
   }

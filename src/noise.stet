@@ -124,8 +124,6 @@ fn with_luck(count: F64) -> F64 {
   claim if 0.0 <= count <= 1e30 { count * 0.999999 + 1.999 <= result <= 1.21 * count + 13.1 }
 
   spec root = count.sqrt()
-  prove if 0.0 <= count <= 1e30 { 0.0 <= root <= 1e16 }
-  prove if 0.0 <= count <= 1e30 { root * root <= 1.000001 * count + 1e-9 }
   prove if 0.0 <= root <= 1e16 { 3.0 * root <= 0.205 * (root * root) + 10.99 }
   count + 3.0 * count.sqrt() + 2.0
 }

@@ -138,11 +138,7 @@ fn flip_in_packed(edit bytes: [u8], positions: [Int]) {
   proved require are_rising(positions)
   claim differ_at(old bytes, bytes, :packed, positions)
 
-  for index, at in positions {
-    invariant differ_at(old bytes, bytes, :packed, positions[..index])
-
-    bytes[at / 8] ^= u8(0x80) >> (at % 8)
-  }
+  for at in positions { bytes[at / 8] ^= u8(0x80) >> (at % 8) }
 }
 
 fn flip_in_text(edit bytes: [u8], positions: [Int]) {
@@ -151,7 +147,6 @@ fn flip_in_text(edit bytes: [u8], positions: [Int]) {
 
   var offset = 0, bits_passed = 0
   for index, at in positions {
-    invariant 0 <= offset <= bytes.size and bits_passed == digits_before(old bytes, offset)
     invariant bits_passed == if index == 0 { 0 } else { positions[index - 1] + 1 }
     invariant every later in offset..bytes.size { bytes[later] == (old bytes)[later] }
     invariant differ_at(old bytes, bytes, :text, positions[..index])
@@ -164,10 +159,6 @@ fn flip_in_text(edit bytes: [u8], positions: [Int]) {
 
       bits_passed += Int(is_bit(bytes[offset]))
       offset += 1
-    }
-
-    prove every other, byte in old bytes {
-      if is_digit(byte) and digits_before(old bytes, other) == at { other == offset - 1 }
     }
 
     bytes[offset - 1] ^= 1

@@ -163,10 +163,8 @@ pub fn Silence.fold(self, bits: Bits, batch: Run) -> Matrix {
   claim @folds_to(bits, batch, result)
 
   var rows = matrix.fold(bits, batch.starts(), batch.width)
-  spec whole = rows
   gaps = @overlapping(batch.first, batch.first + batch.count * batch.width)
   for index, gap in gaps {
-    invariant rows.has_bits_of(whole)
     invariant every row in 0..batch.count {
       matrix.is_set(rows.kept, row) == not any done in gaps[..index] {
         done.overlaps(batch.start_of(row), batch.start_of(row) + batch.width)
@@ -181,7 +179,6 @@ pub fn Silence.fold(self, bits: Bits, batch: Run) -> Matrix {
 
     spec before = rows
     for row in first..end {
-      invariant rows.has_bits_of(whole)
       invariant every other in 0..batch.count {
         matrix.is_set(rows.kept, other)
           == (matrix.is_set(before.kept, other) and not first <= other < row)

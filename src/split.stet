@@ -39,7 +39,6 @@ pub fn share(recording: Bits, side: Side) -> Share {
   var bits = copy recording
   step = stretch_size(recording.size)
   for index in 0..stretch_count {
-    invariant bits.size == recording.size
     invariant every at in 0..recording.size {
       bits.bit(at)
         == (recording.bit(at) and (at >= index * step or side_of(recording.size, at) == side))

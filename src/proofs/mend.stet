@@ -22,10 +22,6 @@ proof fn culprit_is_blamed(
   require seen.size == word.equations.size
     and every at, equation in word.equations { seen[at] != equation.holds_at(recording, start) }
   claim word.blames(word.bits[found], recording, start)
-
-  prove every at, bit in word.bits {
-    word.is_explained_by(bit, recording, start) == (signatures[at] == seen)
-  }
 }
 
 proof fn one_error_shows(

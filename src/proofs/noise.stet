@@ -8,9 +8,4 @@ proof fn margin_is_bounded(seen: F64, frames: F64, scale: F64) {
   spec expected = leeway * scale * (lucky / frames) * frames
   claim 1.9999 * seen + 1.0 <= with_luck(expected)
   claim with_luck(expected) <= scale * (3.0 * seen + 60.0)
-
-  prove 1.9 <= lucky <= 3e12
-  prove 1.999999 * scale * lucky <= expected <= 2.000001 * scale * lucky
-  prove 1.999999 * lucky <= expected <= 1e21
-  prove expected <= 2.000002 * scale * (1.21 * seen + 13.1)
 }
