@@ -23,8 +23,24 @@ pub data Analysis {
 }
 
 pub fn analyze(recording: Bits, plan: Plan) -> Analysis {
-  // What's found on the searched side is judged on the other.
+  // The frame, and whether it has a sync word, are found on the searched side.
   claim before signal.find(_, share, _, _) { share.side is :searched }
+  claim if result.verdict is :framed(frame) {
+    any signal.find(_, _, _, _) returned answer {
+      answer is some(heard)
+        and frame.framing == heard.found.framing
+        and result.has_sync_word == heard.found.has_sync_word()
+    }
+  }
+
+  // The threshold sees the held-out side, less just the silent frames.
+  claim if result.verdict is :framed(frame) {
+    any verdict.judge(_, share) returned judged {
+      identical(judged, result.verdict)
+        and is_held_out_of(share, recording)
+        and is_silence_of(share.silence, recording, frame.framing, result.has_sync_word)
+    }
+  }
 
   // Each pass count is the one that you get by hand, over the held-out frames that aren't silent.
   claim if result.verdict is :framed(frame) {
@@ -66,4 +82,19 @@ pub fn analyze(recording: Bits, plan: Plan) -> Analysis {
 spec fn is_exact(one: Checked, recording: Bits, framing: Framing, has_sync_word: Bool) -> Bool {
   one.tally.frames == by_hand.counted_frames(recording, framing, has_sync_word)
     and one.tally.passes == by_hand.pass_count(recording, framing, has_sync_word, one.equation)
+}
+
+spec fn is_held_out_of(share: Share, recording: Bits) -> Bool {
+  share.side is :held_out and share.bits.size == recording.size and every at in 0..recording.size {
+    if split.side_of(recording.size, at) is :held_out { share.bits.bit(at) == recording.bit(at) }
+  }
+}
+
+spec fn is_silence_of(
+  silent: Silence,
+  recording: Bits,
+  framing: Framing,
+  has_sync_word: Bool,
+) -> Bool {
+  if has_sync_word { silent.is_exact(recording, framing) } else { silent.is_empty() }
 }

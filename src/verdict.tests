@@ -1,4 +1,3 @@
-import ./candidate { Finding }
 import ./samples { Beacon }
 
 const beacon = Beacon { sync: "1110010" }

@@ -140,7 +140,7 @@ def check(name, code, depth, sync, frame_count, error_rate, share_left, gaps=())
 
 
 def check_uncoded(bursts, gaps):
-    """Zeros fill the gaps between bursts of a sync word, a counter and noise. Sizes are in frames."""
+    """Leaves bursts of a sync word, a counter and noise between zeros. Sizes are in frames."""
     frames = (f"{SYNC}{count % 256:08b}{rng.getrandbits(16):016b}" for count in range(8000))
     heard, at = bytearray("".join(frames).encode()), 0
     while (at := at + rng.randint(40 * bursts[0], 40 * bursts[1])) <= len(heard) - 80:

@@ -90,18 +90,3 @@ proof fn all_are_exact(outcome: Verdict, recording: Bits, held_out: Share, has_s
     }
   }
 }
-
-spec fn is_held_out_of(share: Share, recording: Bits) -> Bool {
-  share.side is :held_out and share.bits.size == recording.size and every at in 0..recording.size {
-    if split.side_of(recording.size, at) is :held_out { share.bits.bit(at) == recording.bit(at) }
-  }
-}
-
-spec fn is_silence_of(
-  silent: Silence,
-  recording: Bits,
-  framing: Framing,
-  has_sync_word: Bool,
-) -> Bool {
-  if has_sync_word { silent.is_exact(recording, framing) } else { silent.is_empty() }
-}
