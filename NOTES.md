@@ -7,6 +7,9 @@
 - Does a frame have a sync word if the searched bits show one and the held-out bits then drop part
   of it? We say that it does, since the held-out bits have no say in the search. So a report can
   have a "Silence" line and no whole sync word.
+- Do rules 4 and 10 hold if the sync word can't be seen, in bursts of about one frame or under
+  hundreds of dropouts that are too short to be silences? Its bits then rise and fall together just
+  as a code's do, and we report them as one. Telling the two apart would take a new rule.
 
 ## Rules that must always hold
 
@@ -41,7 +44,9 @@
   reported as parity. Where gaps leave few pairs of frames at some distance, that distance only
   counts against an equation if its bits repeat there.
 - Uncoded data that takes turns doesn't widen a frame if silences that are too short for the wider
-  frame would cost it its sync word.
+  frame would cost it its sync word, or make a code for it.
+- If the bursts between silences are too brief to search, the report has their sync word, any other
+  constants, and no code.
 - Mending leaves alone the partial frames at each end, and a codeword's errors in any group of 64
   frames where one of its equations fails more than 21 times. Frames that are left out keep their
   places in those groups, and never fail.
