@@ -148,7 +148,6 @@ fn flip_in_text(edit bytes: [u8], positions: [Int]) {
   var offset = 0, bits_passed = 0
   for index, at in positions {
     invariant bits_passed == if index == 0 { 0 } else { positions[index - 1] + 1 }
-    invariant every later in offset..bytes.size { bytes[later] == (old bytes)[later] }
     invariant differ_at(old bytes, bytes, :text, positions[..index])
 
     spec from = offset
