@@ -506,3 +506,33 @@ test "runs that are short for a frame with a code are noise, though they cost it
   for frame in 10..3000 by 13 { samples.mute(edit values, 30 * frame, 30, false) }
   expect_nothing_left_out(values, Plan { max_width: 30, samples: 4 })
 }
+
+// The (12,8) Hamming code.
+const bytewise = Beacon {
+  data_size: 8,
+  rules: [[0, 2, 4, 5], [0, 1, 3, 5, 6], [0, 1, 2, 4, 6, 7], [1, 3, 4, 7]],
+  is_interleaved: true,
+  sync: long_sync,
+}
+
+test "a slow count doesn't pull the frame off its sync word, or get good bits flipped" {
+  beacon = Beacon { ..bytewise, codewords: 4 }
+  readings = samples.walk(1, 8000, 0.1)
+  payload = List.filled_by(8000, frame => {
+    binary(frame / 2, 16) + binary(readings[frame], 8) + samples.noise(frame, 8)
+  })
+
+  sent = beacon.send(payload.flat_map(message => message))
+  heard = samples.damage(sent, 1, 0.0005)
+  found = analyze(samples.to_bits(heard), Plan { max_width: 60, samples: 8 })
+  :framed(frame) = found.verdict else panic("no frame was found")
+  expect found.repairs.flips.count(at => heard[at] == sent[at]) == 0
+  expect frame.framing == Framing { width: 59, offset: 0 }
+}
+
+test "nor does the number of a sensor, outside the code" {
+  marker = samples.from_digits(long_sync)
+  words = Beacon {}.record(1, 20_000).chunks(7).list()
+  frames = List.filled_by(words.size, frame => marker + binary(frame % 3, 2) + words[frame])
+  expect frame_of(frames.flat_map(frame => frame)).framing == Framing { width: 20, offset: 0 }
+}

@@ -166,3 +166,15 @@ pub fn in_bursts(
     at += size
   }
 }
+
+// An 8-bit reading that goes up or down by one in this share of the frames.
+pub fn walk(seed: Int, frame_count: Int, pace: F64) -> List<Int> {
+  var rng = random.new(seed), readings = List<Int>()
+  var reading = rng.below(256)
+  for _ in 0..frame_count {
+    if rng.chance(pace) { reading = (reading + [1, 255][rng.below(2)]) % 256 }
+    readings.push(reading)
+  }
+
+  readings
+}
