@@ -536,3 +536,26 @@ test "nor does the number of a sensor, outside the code" {
   frames = List.filled_by(words.size, frame => marker + binary(frame % 3, 2) + words[frame])
   expect frame_of(frames.flat_map(frame => frame)).framing == Framing { width: 20, offset: 0 }
 }
+
+// Each frame's message is one or two slow bytes.
+fn slow_messages(seed: Int, frame_count: Int) -> List<List<Bool>> {
+  fields = List.filled_by(1 + seed % 2, field => samples.slow_bytes(2 * seed + field, frame_count))
+  List.filled_by(frame_count, frame => fields.flat_map(bytes => binary(bytes[frame], 8)))
+}
+
+test "a frame begins at its sync word, however well its data foretells the next" (seed: u16) {
+  var rng = random.new(seed)
+  payload = slow_messages(seed, 2000)
+  size = payload[0].size + 8
+  kind = if rng.chance(0.5) { weather } else { bytewise }
+  var beacon = Beacon { ..kind, sync: long_sync, codewords: size / kind.data_size }
+  width = beacon.width()
+  beacon.offset = rng.below(width)
+
+  // The last byte is random, so there's a code to find, and no padding before the sync word.
+  sent = beacon.send(payload.flat_map(message => message + samples.noise(rng.below(1 << 30), 8)))
+  heard = samples.damage(sent, seed, [0.0, 0.0005, 0.003][rng.below(3)])
+  found = analyze(samples.to_bits(heard), Plan { min_width: width, max_width: width, samples: 4 })
+  :framed(frame) = found.verdict else panic("no frame was found")
+  expect frame.framing == Framing { width, offset: beacon.offset } and found.verdict.has_code()
+}

@@ -178,3 +178,15 @@ pub fn walk(seed: Int, frame_count: Int, pace: F64) -> List<Int> {
 
   readings
 }
+
+// A byte for each frame, of a kind that foretells the next: a reading that drifts, a count of every
+// few frames, or a reading that's kept for several.
+pub fn slow_bytes(seed: Int, frame_count: Int) -> List<Int> {
+  var rng = random.new(-4 - seed)
+  step = rng.between(1, 10)
+  match rng.below(3) {
+    0 => walk(seed, frame_count, [0.03, 0.1, 0.5, 1.0][rng.below(4)])
+    1 => List.filled_by(frame_count, frame => frame / step % 256)
+    else => List.filled_by(frame_count, frame => random.new(seed + frame / (6 * step)).below(256))
+  }
+}
