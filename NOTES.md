@@ -37,6 +37,8 @@
 - Of the alignments that fit equally well, the one that's shown begins at the longest sync word (7
   or more constant bits, with both values), or else just after the longest padding, or else just
   after a parity bit.
+- A tie between one frame's data and the next's doesn't move the frame off its sync word, if the
+  equation holds as well within one frame, or if its bits repeat within 16 frames.
 - Padding with no parity is reported, but counts as no code.
 - If bits depend on one another at every alignment, and no padding marks a frame, the report says
   so, and counts that as no code.

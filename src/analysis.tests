@@ -559,3 +559,14 @@ test "a frame begins at its sync word, however well its data foretells the next"
   :framed(frame) = found.verdict else panic("no frame was found")
   expect frame.framing == Framing { width, offset: beacon.offset } and found.verdict.has_code()
 }
+
+test "a sync word that really is inside a codeword doesn't cut it, though some of its data is slow" {
+  payload = slow_messages(each(0, 2, 4, 6), 2000)
+  sent = Beacon { ..bytewise, sync: "", codewords: 2 }.send(
+    List.filled_by(2000, frame => payload[frame] + samples.noise(frame, 8)).flat_map(it => it)
+  )
+  marker = samples.from_digits(long_sync)
+  frame = frame_of(sent.chunks(24).list().flat_map(word => word[..12] + marker + word[12..]))
+  expect frame.framing.width == 35 and frame.framing.offset != 12
+  expect frame.codewords().any(word => word.bits.size == 12 and word.data_size() == 8)
+}

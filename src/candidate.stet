@@ -109,8 +109,21 @@ data Alignment { offset: Int, offsets: List<Int>, is_seamless: Bool }
 // Chooses where a frame begins. A slow bit matches its copies in the next frame as well as those in
 // its own, so equations on such bits count for less than a sync word does.
 fn align(frames: Pool, known: Basis) -> Alignment {
+  first = best_cut(frames, known, doubted: [])
+  marks = sync_starts(frames.constants)
+  if marks.is_empty() or marks.has(first.offset) { return first }
+
+  // A lively equation can take in such a copy too, and so pull the frame off its sync word.
+  best_cut(frames, known, doubted: marks + [first.offset])
+}
+
+// An equation doesn't count as lively if it's only a tie between frames at a doubted offset.
+fn best_cut(frames: Pool, known: Basis, doubted: [Int]) -> Alignment {
   crossings = known.crossings()
-  lively = known.crossings_where(equation => frames.is_lively(equation))
+  lively = known.crossings_where(equation => {
+    frames.is_lively(equation) and not doubted.any(offset => frames.is_tie_across(equation, offset))
+  })
+
   all = List.filled_by(frames.width, offset => offset)
   best = all.max_by(
     offset => (
@@ -140,6 +153,12 @@ pub fn Candidate.has_sync_word(self) -> Bool {
 pub fn sync_size(constants: [Bool?], offset: Int) -> Int {
   run = constant_run(constants, offset, 1)
   if run.size >= shortest_sync and run.has(true) and run.has(false) { run.size } else { 0 }
+}
+
+// Returns where each sync word begins.
+pub fn sync_starts(constants: [Bool?]) -> List<Int> {
+  all = List.filled_by(constants.size, offset => offset)
+  all.filter(offset => padding_before(constants, offset) == 0 and sync_size(constants, offset) > 0)
 }
 
 fn padding_before(constants: [Bool?], offset: Int) -> Int {

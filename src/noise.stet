@@ -120,7 +120,7 @@ spec fn Level.is_comparable_to(self, other: Level) -> Bool {
 }
 
 // About the most that chance would add to a count of rare events.
-fn with_luck(count: F64) -> F64 {
+pub fn with_luck(count: F64) -> F64 {
   claim if 0.0 <= count <= 1e30 { count * 0.999999 + 1.999 <= result <= 1.21 * count + 13.1 }
 
   spec root = count.sqrt()

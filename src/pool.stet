@@ -16,6 +16,9 @@ const ample_frames = 4096
 // Frames are taken in runs, because evidence comes from comparing each frame with the next.
 const run_size = 64
 
+// A bit that repeats within this many frames is a pattern, like a short counter's.
+const most_turns = 16
+
 // Nothing is known yet about alignment, so these frames begin at multiples of the width, and each
 // row covers two of them. That shows any equation whole, wherever it begins.
 pub type Pool {
@@ -69,6 +72,33 @@ pub fn Pool.shows_parity(self, equation: Equation) -> Bool {
 // Whether any of the equation's bits changes in at least one frame in eight.
 pub fn Pool.is_lively(self, equation: Equation) -> Bool {
   evidence.tally(@rows, equation).lags[0].any(watch => 8 * watch.changes >= @rows.row_count)
+}
+
+// Whether the equation crosses a cut at this offset only because each frame's data foretells the
+// next one's. It then holds as well on the bits of one frame alone, or all of its bits take turns.
+pub fn Pool.is_tie_across(self, equation: Equation, offset: Int) -> Bool {
+  cut = if offset > equation.first() { offset } else { offset + @width }
+  if cut > equation.last() { return false }
+
+  in_one_frame = equation.bits.map(bit => if bit < cut { bit } else { bit - @width }).sorted()
+  F64(@level(@fit(in_one_frame)).failures) <= noise.with_luck(F64(@level(equation).failures))
+    or equation.bits.all(bit => @takes_turns(bit))
+}
+
+// Whether a short pattern gives the bit's value in 95% of the frames.
+fn Pool.takes_turns(self, bit: Int) -> Bool {
+  column = @rows.column(bit)
+  for turns in 2..=most_turns {
+    var leads = List.filled(turns, 0)  // How many more ones than zeros each turn has.
+    for row, start in @starts {
+      is_one = (column[row / 64] >> (row % 64)) & 1 == 1
+      leads[start / @width % turns] += if is_one { 1 } else { -1 }
+    }
+
+    if 10 * leads.sum(lead => lead.abs()) >= 9 * @starts.size { return true }
+  }
+
+  false
 }
 
 fn Pool.fails_only_by_noise(self, equation: Equation) -> Bool {
