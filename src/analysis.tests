@@ -570,3 +570,18 @@ test "a sync word that really is inside a codeword doesn't cut it, though some o
   expect frame.framing.width == 35 and frame.framing.offset != 12
   expect frame.codewords().any(word => word.bits.size == 12 and word.data_size() == 8)
 }
+
+test "a slow count doesn't hide the frame, or put sync bits in an equation" {
+  beacon = Beacon { sync: "1110101110010000", codewords: 4, is_interleaved: true }
+  payload = List.filled_by(8000, frame => binary(frame / 10, 16))
+  sent = beacon.send(payload.flat_map(message => message))
+  found = analyze(samples.to_bits(sent), Plan { max_width: 200, samples: 8 })
+  :framed(frame) = found.verdict else panic("no frame was found")
+  expect frame.framing == Framing { width: 44, offset: 0 } and found.verdict.has_code()
+}
+
+test "a slow reading isn't taken for a convolutional code" {
+  bare = Beacon { sync: long_sync, data_size: 8, rules: [] }
+  sent = bare.send(samples.walk(1, 4000, 0.03).flat_map(reading => binary(reading, 8)))
+  expect frame_of(sent).framing.width == 19
+}
