@@ -585,3 +585,18 @@ test "a slow reading isn't taken for a convolutional code" {
   sent = bare.send(samples.walk(1, 4000, 0.03).flat_map(reading => binary(reading, 8)))
   expect frame_of(sent).framing.width == 19
 }
+
+test "a sync word is found and is never parity, however slow the data is" (seed: u16) {
+  var rng = random.new(seed)
+  payload = slow_messages(seed, 2000)
+  kind = [weather, bytewise, Beacon { data_size: 8, rules: [] }][rng.below(3)]
+  beacon = Beacon { ..kind, sync: long_sync, codewords: payload[0].size / kind.data_size }
+  sent = beacon.send(payload.flat_map(message => message))
+  frame = frame_of(samples.damage(sent, seed, [0.0, 0.0005, 0.003][rng.below(3)]))
+
+  // With no code to mark it, the frame may be several of the real ones.
+  Framing { width, offset } = frame.framing
+  expect width % beacon.width() == 0
+  is_sync = List.filled_by(width, bit => (offset + bit) % beacon.width() < long_sync.size)
+  expect frame.padding.count(one => is_sync[one.equation.first()]) == is_sync.count(bit => bit)
+}
