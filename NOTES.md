@@ -34,6 +34,8 @@
 
 - The same recording and options always give the same report.
 - The frame is the shortest one that repeats. Codewords with nothing between them are a frame each.
+- If bits depend on one another at every alignment of the best width, as slow data makes them, a
+  width that shows a sync word is preferred.
 - Of the alignments that fit equally well, the one that's shown begins at the longest sync word (7
   or more constant bits, with both values), or else just after the longest padding, or else just
   after a parity bit.

@@ -30,16 +30,24 @@ pub fn widths(share: Share, plan: Plan) -> List<Width> {
 // Returns none if no width shows any parity or padding.
 pub fn best_candidate(share: Share, all: [Width], plan: Plan) -> Candidate? {
   surveyed = parallel.map(all, width => candidate.examine(share, width, plan.samples))
-  leader = try surveyed.max_by(found => found.score())
-  if leader.score() == 0.0 { return none }
-
-  found = single_frame(share, leader, all, plan)
+  found = single_frame(share, try leader_of(surveyed), all, plan)
 
   // Data that takes several frames to repeat explains more at a greater width, which needn't even
   // be a multiple. A sync word and a code outrank that.
   narrower =
     surveyed.filter(rough => rough.framing.width < found.framing.width and rough.has_sync_word())
   first_with_code(share, narrower.map(rough => rough.framing.width), plan) else found
+}
+
+// Returns the candidate that explains the most, or none if none explains anything.
+fn leader_of(surveyed: [Candidate]) -> read Candidate? {
+  best = try surveyed.max_by(found => found.score())
+  if best.score() == 0.0 { return none }
+  if not best.is_seamless { return best }
+
+  // Where the data is slow, most bits are copies of those a frame earlier. Any greater width sees
+  // that, and may explain more by it, but only the frame and its multiples show the sync word.
+  surveyed.max_by(found => (found.has_sync_word(), found.score()))
 }
 
 // Returns the candidate at the first of these widths that has both a sync word and a code.
