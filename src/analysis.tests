@@ -600,3 +600,25 @@ test "a sync word is found and is never parity, however slow the data is" (seed:
   is_sync = List.filled_by(width, bit => (offset + bit) % beacon.width() < long_sync.size)
   expect frame.padding.count(one => is_sync[one.equation.first()]) == is_sync.count(bit => bit)
 }
+
+fn expect_whole_frame(beacon: Beacon, values: [Bool]) {
+  found = analyze(samples.to_bits(values), Plan { max_width: beacon.width(), samples: 4 })
+  :framed(frame) = found.verdict else panic("no frame was found")
+  expect frame.framing == Framing { width: beacon.width(), offset: beacon.offset }
+  expect frame.padding.map(one => one.equation.is_odd) == samples.from_digits(beacon.sync)
+  expect frame.parity.size == beacon.equations().size
+  expect frame.codewords().map(word => word.bits.size)
+    == List.filled(beacon.codewords, beacon.block_size())
+}
+
+fn spelled(text: Str) -> Text {
+  samples.to_digits(text.bytes.flat_map(byte => binary(byte, 8)))
+}
+
+test "a preamble or a call sign doesn't halve the frame" {
+  beacon = each(
+    Beacon { ..weather, sync: "01".repeat(32) + "1110101110010000" },
+    Beacon { ..bytewise, sync: "1110101110010000" + spelled("NOAA-9") },
+  )
+  expect_whole_frame(beacon, beacon.record(1, 1500))
+}
