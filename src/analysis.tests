@@ -622,3 +622,55 @@ test "a preamble or a call sign doesn't halve the frame" {
   )
   expect_whole_frame(beacon, beacon.record(1, 1500))
 }
+
+test "no fixed header is taken for frames of its own" (seed: u16) {
+  var rng = random.new(seed), letters = ""
+  for _ in 0..rng.between(2, 8) { letters.push(u8(rng.between(65, 90))) }
+  header = match rng.below(3) {
+    0 => "01".repeat(rng.between(8, 40)) + "1110101110010000"
+    1 => "01111110".repeat(rng.between(3, 9))
+    else => "1110101110010000" + spelled(letters)
+  }
+
+  extended = Beacon { rules: weather.rules + [[1, 2, 3]] }
+  var beacon = Beacon {
+    ..[weather, extended, bytewise][rng.below(3)],
+    sync: header,
+    codewords: rng.between(1, 4),
+    is_interleaved: rng.chance(0.5),
+  }
+
+  beacon.offset = rng.below(beacon.width())
+  expect_whole_frame(beacon, samples.damage(beacon.record(seed, 1200), seed, 0.001))
+}
+
+test "frames that really are idle by turns keep their width" (seed: u16) {
+  var rng = random.new(seed)
+  kind = if rng.chance(0.5) { weather } else { bytewise }
+  beacon = Beacon {
+    ..kind,
+    sync: if rng.chance(0.5) { "1110010" } else { long_sync },
+    codewords: rng.between(1, 2),
+  }
+
+  // The first data bit says which frames are busy, and the rest of an idle one is fixed.
+  (size, turns) = (kind.data_size * beacon.codewords, rng.between(2, 3))
+  idle = "0" + samples.to_digits(samples.noise(seed, size - 1))
+  pattern = "1" + "?".repeat(size - 1) + idle.repeat(turns - 1)
+  sent = beacon.send(from_pattern(pattern, size * 3000, 0.5))
+  expect frame_of(sent).framing.width == beacon.width()
+}
+
+test "so do lines of text that have their digits in every second frame" {
+  var rng = random.new(1), text = ""
+  for _ in 0..1000 { text.add("TEMP {rng.below(100).zero_pad(2)}\n") }
+  beacon = Beacon { ..bytewise, codewords: 4 }
+  expect frame_of(beacon.send(samples.from_digits(spelled(text)))).framing.width == 59
+}
+
+test "a sync word of 16 bits marks idle frames, whatever comes before it" {
+  beacon = Beacon { ..bytewise, sync: "1110101110010000" }
+  frames = beacon.send(from_pattern("1???????00000000", 8 * 3000, 0.5)).chunks(28).list()
+  values = List.filled_by(frames.size, frame => frames[frame] + [frame % 2 == 0])
+  expect frame_of(values.flat_map(frame => frame)).framing.width == 29
+}
