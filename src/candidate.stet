@@ -140,12 +140,18 @@ fn best_cut(frames: Pool, known: Basis, doubted: [Int]) -> Alignment {
   Alignment { offset: best, offsets, is_seamless: not crossings.has(0) }
 }
 
-pub fn Candidate.has_sync_word(self) -> Bool {
+// Each bit of the frame, or none if it varies.
+pub fn Candidate.constants(self) -> List<Bool?> {
   var constants = List.filled<Bool?>(@framing.width, none)
   for finding in @padding {
     constants[finding.equation.first()] = finding.equation.is_odd
   }
 
+  constants
+}
+
+pub fn Candidate.has_sync_word(self) -> Bool {
+  constants = @constants()
   @padding.any(finding => sync_size(constants, finding.equation.first()) > 0)
 }
 
@@ -166,7 +172,7 @@ fn padding_before(constants: [Bool?], offset: Int) -> Int {
 }
 
 // Returns the constants that are met, going around the frame from `start`, before any other bit.
-fn constant_run(constants: [Bool?], start: Int, step: Int) -> List<Bool> {
+pub fn constant_run(constants: [Bool?], start: Int, step: Int) -> List<Bool> {
   var run = List<Bool>()
   for taken in 0..constants.size {
     run.push(constants[(start + taken * step).floor_mod(constants.size)] else break)

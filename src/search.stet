@@ -3,6 +3,7 @@
 import parallel
 import ./candidate { Candidate }
 import ./frames { Width }
+import ./header
 import ./noise { Noise }
 import ./period
 import ./pool { Pool }
@@ -36,7 +37,7 @@ pub fn best_candidate(share: Share, all: [Width], plan: Plan) -> Candidate? {
   // be a multiple. A sync word and a code outrank that.
   narrower =
     surveyed.filter(rough => rough.framing.width < found.framing.width and rough.has_sync_word())
-  first_with_code(share, narrower.map(rough => rough.framing.width), plan) else found
+  first_with_code(share, narrower.map(rough => rough.framing.width), found, plan) else found
 }
 
 // Returns the candidate that explains the most, or none if none explains anything.
@@ -50,8 +51,9 @@ fn leader_of(surveyed: [Candidate]) -> read Candidate? {
   surveyed.max_by(found => (found.has_sync_word(), found.score()))
 }
 
-// Returns the candidate at the first of these widths that has both a sync word and a code.
-fn first_with_code(share: Share, allowed: [Width], plan: Plan) -> Candidate? {
+// Returns the candidate at the first of these widths that has both a sync word and a code, and
+// isn't just a piece of the wide frame.
+fn first_with_code(share: Share, allowed: [Width], wide: Candidate, plan: Plan) -> Candidate? {
   // One hunt is enough to pass over a width with no equations at all.
   hunts = parallel.map(allowed, width => {
     channel = Noise { by_padding: padding_noise(share, width) }
@@ -60,6 +62,7 @@ fn first_with_code(share: Share, allowed: [Width], plan: Plan) -> Candidate? {
 
   for hunt in hunts.filter(hunt => not hunt.parity.is_empty()) {
     found = examine_closely(share, hunt.framing.width, plan).finished(share)
+    if header.is_mistaken_for_frames(wide, found) { continue }
 
     // The code has to clear the whole threshold, or padding that takes turns could pass for one.
     // The searched bits stand in for the held-out ones, which have no say in the choice.
