@@ -8,8 +8,17 @@
   of it? We say that it does, since the held-out bits have no say in the search. So a report can
   have a "Silence" line and no whole sync word.
 - Do rules 4 and 10 hold if the sync word can't be seen, in bursts of about one frame or under
-  hundreds of dropouts that are too short to be silences? Its bits then rise and fall together just
-  as a code's do, and we report them as one. Telling the two apart would take a new rule.
+  dropouts that are too short to be silences, one in 40 frames or more? Its bits then rise and fall
+  together just as a code's do, and we report them as one. Telling the two apart would take a new
+  rule, such as a shorter least size for a silence.
+- Does rule 9 hold for frames that can't be told from one long header? Where a code's bits change in
+  just one of every few frames, we take the wider frame in two cases. One is a sync word that's a
+  preamble. The other is a sync word of under 16 bits, when every second frame is fixed, the code
+  needs a bit that takes turns, and the fixed bits are one run that the sync word doesn't begin.
+- Should static be left out, as silence is? We count it as noise. So a recording that's a tenth
+  static can show no code, and a fade of up to about 40 frames is mended.
+- Is a reading that's repeated in several frames, or a message that loops, a code? We report the
+  dependence as one, though a loop's held-out bits are only copies of the searched ones.
 
 ## Rules that must always hold
 
