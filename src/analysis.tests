@@ -674,3 +674,39 @@ test "a sync word of 16 bits marks idle frames, whatever comes before it" {
   values = List.filled_by(frames.size, frame => frames[frame] + [frame % 2 == 0])
   expect frame_of(values.flat_map(frame => frame)).framing.width == 29
 }
+
+// A sync word of 7 to 32 bits, with anything from one 1 to one 0.
+fn any_sync(edit rng: random.Rng) -> Text {
+  [
+    "1110010",
+    long_sync,
+    "1110101110010000",
+    "00011010110011111111110000011101",
+    "0001000",
+    "11111110",
+  ][rng.below(6)]
+}
+
+test "short dropouts cost no bit of the sync word, and make no equation" (seed: u16) {
+  var rng = random.new(seed)
+  var beacon = Beacon {
+    sync: any_sync(edit rng),
+    rules: if rng.chance(0.5) { weather.rules } else { [] },
+    codewords: rng.between(2, 4),
+    is_interleaved: true,
+  }
+
+  width = beacon.width()
+  beacon.offset = rng.below(width)
+  sent = beacon.record(seed, 4000)
+  longest = rng.between(4, 2 * width - 10)
+  heard = beacon.with_dropouts(sent, seed, rng.between(20, 130), (edit dice) => {
+    (dice.below(sent.size), dice.between(longest / 2, longest))
+  })
+
+  found = analyze(samples.to_bits(heard), Plan { max_width: 64, samples: 4 })
+  :framed(frame) = found.verdict else panic("no frame was found")
+  expect frame.framing == Framing { width, offset: beacon.offset }
+  expect frame.padding.map(one => one.equation.is_odd) == samples.from_digits(beacon.sync)
+  expect parity_bits(frame) == beacon.equations()
+}

@@ -190,3 +190,29 @@ pub fn slow_bytes(seed: Int, frame_count: Int) -> List<Int> {
     else => List.filled_by(frame_count, frame => random.new(seed + frame / (6 * step)).below(256))
   }
 }
+
+// Overwrites runs of less than two frames, until one more would spoil some sync bit in more than
+// `most` frames. `place` says where each begins, and how long it is.
+pub fn Beacon.with_dropouts(
+  self,
+  sent: [Bool],
+  seed: Int,
+  most: Int,
+  place: fn(edit random.Rng) -> (Int, Int),
+) -> List<Bool> {
+  var rng = random.new(-5 - seed), heard = copy sent, spoiled = List.filled(@sync.size, 0)
+  share_of_ones = [0.0, 0.5, 1.0][rng.below(3)]
+  for _ in 0..20 * most {
+    (start, size) = place(edit rng)
+    value = rng.chance(share_of_ones)
+    for at in start..min(start + size, sent.size) {
+      bit = (at - @offset).floor_mod(@width())
+      if bit < @sync.size and sent[at] != value { spoiled[bit] += 1 }
+    }
+
+    if spoiled.max() is some(worst) and worst > most { break }
+    mute(edit heard, start, size, value)
+  }
+
+  heard
+}
