@@ -710,3 +710,37 @@ test "short dropouts cost no bit of the sync word, and make no equation" (seed: 
   expect frame.padding.map(one => one.equation.is_odd) == samples.from_digits(beacon.sync)
   expect parity_bits(frame) == beacon.equations()
 }
+
+// Strikes one value at up to this rate, and the other never, less often or as often.
+fn mistuned(sent: [Bool], seed: Int, highest_rate: F64) -> List<Bool> {
+  var rng = random.new(-6 - seed)
+  rate = highest_rate * F64(rng.between(1, 10)) / 10.0
+  other = rate * [0.0, 0.0, 0.2, 1.0][rng.below(4)]
+  (of_ones, of_zeros) = if rng.chance(0.5) { (rate, other) } else { (other, rate) }
+  samples.damage_unevenly(sent, seed, of_ones, of_zeros)
+}
+
+test "a code with a sync word is found, whichever value the noise strikes" (seed: u16) {
+  var rng = random.new(seed)
+  var beacon = Beacon { ..weather, sync: any_sync(edit rng), codewords: rng.between(1, 3) }
+  beacon.offset = rng.below(beacon.width())
+  sent = beacon.record(seed, [2500, 20_000][rng.below(2)])
+  expect_whole_frame(beacon, mistuned(sent, seed, 0.02))
+}
+
+test "uneven noise doesn't pass a habit off as parity or as padding" (seed: u16) {
+  var rng = random.new(seed), payload = List<Bool>()
+  bare = Beacon { sync: any_sync(edit rng), data_size: 8, rules: [] }
+
+  // Two sign bits differ in one frame in ten, and a flag is set in one in 25.
+  usual = rng.chance(0.5)
+  for _ in 0..4000 {
+    sign = rng.chance(0.5)
+    payload.extend([sign, sign != rng.chance(0.1), usual != rng.chance(0.04)])
+    payload.append(samples.noise(rng.below(1 << 30), 5))
+  }
+
+  frame = frame_of(mistuned(bare.send(payload), seed, 0.005))
+  expect frame.framing == Framing { width: bare.width(), offset: 0 } and frame.parity.is_empty()
+  expect frame.padding.map(one => one.equation.is_odd) == samples.from_digits(bare.sync)
+}

@@ -124,6 +124,12 @@ pub fn damage(values: [Bool], seed: Int, error_rate: F64) -> List<Bool> {
   List.filled_by(values.size, at => values[at] != errors[at])
 }
 
+// Flips ones with one probability, and zeros with another.
+pub fn damage_unevenly(values: [Bool], seed: Int, of_ones: F64, of_zeros: F64) -> List<Bool> {
+  (weak, strong) = (damage(values, seed, of_ones), damage(values, seed, of_zeros))
+  List.filled_by(values.size, at => if values[at] { weak[at] } else { strong[at] })
+}
+
 // Overwrites `size` bits with one value, as far as the recording goes.
 pub fn mute(edit values: [Bool], start: Int, size: Int, value: Bool) {
   for at in start..min(start + size, values.size) { values[at] = value }
