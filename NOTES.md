@@ -38,6 +38,8 @@
 10. Where the frame has a sync word, silence is never evidence for or against an equation or a
     constant, and is never mended.
 11. Looking for silence never changes the answer for a recording that has none.
+12. A code with a sync word is found under light noise that strikes only ones or only zeros, as it
+    is under even noise.
 
 ## Other rules
 

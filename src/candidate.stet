@@ -4,7 +4,7 @@ import ./code
 import ./equation { Equation }
 import ./evidence
 import ./frames { Framing, Width }
-import ./noise { Level, Noise }
+import ./noise { Constant, ErrorRate, Level, Noise }
 import ./pool { Pool }
 import ./split { Share }
 
@@ -22,6 +22,8 @@ pub fn Finding.worth(self) -> F64 {
     1.0 + rate * rate.log2() + (1.0 - rate) * (1.0 - rate).log2()
   }
 }
+
+fn Finding.as_constant(self) -> Constant { Constant { value: @equation.is_odd, level: @level } }
 
 pub data Candidate {
   framing: Framing,
@@ -89,18 +91,38 @@ fn weigh(frames: Pool, offset: Int, equation: Equation) -> Finding {
   Finding { equation, level: frames.level(equation.shifted(offset)) }
 }
 
+// What the padding at this width shows of the noise, before there's been any hunt.
+pub fn padding_noise(share: Share, width: Width) -> ErrorRate? {
+  frames = Pool.new(share, width)
+  error_rate(padding_from(frames.constants, 0).map(equation => weigh(frames, 0, equation)), width)
+}
+
+// Which bits are constant depends on the noise. So each value is given its own, to see whether
+// that leaves a sync word.
+fn error_rate(padding: [Finding], width: Width) -> ErrorRate? {
+  all = padding.map(finding => finding.as_constant())
+  uneven = Noise { by_padding: noise.of_padding(all, has_sync_word: true) }
+  kept = padding.filter(finding => uneven.explains_constant(finding.as_constant()))
+  noise.of_padding(all, has_sync_word: shows_sync_word(constants_of(kept, width)))
+}
+
 // Puts the parity in its standard form, and leaves out whatever fails more often in the whole share
 // than noise can account for. The hunt sees only some frames of a long one.
 pub fn Candidate.finished(self, share: Share) -> Candidate {
   equations = code.simplify(@parity.map(finding => finding.equation))
   all = equations + @padding.map(finding => finding.equation)
   levels = evidence.levels(share, @framing, all)
-  channel = noise.measure(levels[..equations.size], levels[equations.size..])
   findings = List.filled_by(all.size, at => Finding { equation: all[at], level: levels[at] })
+  (parity, padding) = (findings[..equations.size], findings[equations.size..])
+  channel = Noise {
+    by_parity: noise.of_parity(levels[..equations.size]),
+    by_padding: error_rate(padding, @framing.width),
+  }
+
   Candidate {
     ..self,
-    parity: findings[..equations.size].filter(finding => channel.explains(finding.level)),
-    padding: findings[equations.size..].filter(finding => channel.explains(finding.level)),
+    parity: parity.filter(finding => channel.explains(finding.level)),
+    padding: padding.filter(finding => channel.explains_constant(finding.as_constant())),
   }
 }
 
@@ -141,18 +163,21 @@ fn best_cut(frames: Pool, known: Basis, doubted: [Int]) -> Alignment {
 }
 
 // Each bit of the frame, or none if it varies.
-pub fn Candidate.constants(self) -> List<Bool?> {
-  var constants = List.filled<Bool?>(@framing.width, none)
-  for finding in @padding {
+pub fn Candidate.constants(self) -> List<Bool?> { constants_of(@padding, @framing.width) }
+
+fn constants_of(padding: [Finding], width: Width) -> List<Bool?> {
+  var constants = List.filled<Bool?>(width, none)
+  for finding in padding {
     constants[finding.equation.first()] = finding.equation.is_odd
   }
 
   constants
 }
 
-pub fn Candidate.has_sync_word(self) -> Bool {
-  constants = @constants()
-  @padding.any(finding => sync_size(constants, finding.equation.first()) > 0)
+pub fn Candidate.has_sync_word(self) -> Bool { shows_sync_word(@constants()) }
+
+fn shows_sync_word(constants: [Bool?]) -> Bool {
+  any offset in 0..constants.size { sync_size(constants, offset) > 0 }
 }
 
 // Counts the constant bits from `offset` on if they look like a sync word, and otherwise returns 0.

@@ -6,12 +6,16 @@ part proofs/noise
 // How often an equation on `weight` bits failed.
 pub data Level { failures: Int, frames: Int, weight: Int }
 
-// What the parity equations and the padding each show of the noise. It strikes all bits alike, and
-// habits only add failures, so either is enough to rule an equation out.
-pub data Noise {
-  by_parity: Level? = none,
-  by_padding: F64? = none,  // The highest share of wrong bits that the padding allows.
-}
+// How often a bit of padding didn't have its value.
+pub data Constant { value: Bool, level: Level }
+
+// The highest share of wrong bits that the padding allows. A dropout or a badly tuned receiver
+// strikes one value more than the other, but it takes a sync word to tell that from a habit.
+pub type ErrorRate = even(F64) | by_value(ones: F64, zeros: F64)
+
+// What the parity equations and the padding each show of the noise. Habits only add failures, so
+// either is enough to rule an equation out.
+pub data Noise { by_parity: Level? = none, by_padding: ErrorRate? = none }
 
 // An equation may fail this many times as often as expected, since noise is never quite even.
 const leeway = 2.0
@@ -21,6 +25,9 @@ const constants_measured = 7
 
 // How many errors those constants may have escaped by luck. A burst spares neighbors together.
 const errors_escaped = 12.0
+
+// Fewer constants of one value escape fewer errors, but never fewer than this many would.
+const fewest_escaping = 3
 
 // Yardsticks to try before the noise is known, from the strictest up.
 pub const guesses: List<Level?> = [
@@ -32,23 +39,54 @@ pub const guesses: List<Level?> = [
 
 pub fn Level.rate(self) -> F64 { F64(@failures) / F64(@frames) }
 
-pub fn Noise.explains(self, level: Level) -> Bool {
-  claim if result and @by_parity is some(yardstick) { level.is_explained_by(yardstick) }
-
-  // By the padding, it allows the failures that its error rate would cause, 21% more, and 13.1.
-  claim if result
-      and @by_padding is some(rate)
-      and 0.0 <= rate * F64(level.weight * level.frames) <= 1e30 {
-    F64(level.failures) <= 1.21 * (rate * F64(level.weight * level.frames)) + 13.1
+fn ErrorRate.highest(self) -> F64 {
+  match self {
+    :even(rate) => rate
+    :by_value(ones, zeros) => max(ones, zeros)
   }
+}
+
+// Whether noise can account for an equation's failures. Its bits may have either value.
+pub fn Noise.explains(self, level: Level) -> Bool {
+  claim result
+    == ((if @by_parity is some(yardstick) { level.is_explained_by(yardstick) })
+      and if @by_padding is some(rate) { level.is_within(rate.highest()) })
 
   if @by_parity is some(yardstick) and not level.is_explained_by(yardstick) { return false }
   error_rate = @by_padding else return true
-  F64(level.failures) <= with_luck(error_rate * F64(level.weight * level.frames))
+  level.is_within(error_rate.highest())
 }
 
-pub fn measure(parity: [Level], constants: [Level]) -> Noise {
-  Noise { by_parity: of_parity(parity), by_padding: of_padding(constants) }
+// The equations have no say where noise is measured by value, since a dropout spoils a constant
+// and yet passes them.
+pub fn Noise.explains_constant(self, constant: Constant) -> Bool {
+  claim if @by_padding is some(:by_value(ones, _)) and constant.value {
+    result == constant.level.is_within(ones)
+  }
+
+  claim if @by_padding is some(:by_value(_, zeros)) and not constant.value {
+    result == constant.level.is_within(zeros)
+  }
+
+  match @by_padding {
+    some(:by_value(ones, zeros)) =>
+      constant.level.is_within(if constant.value { ones } else { zeros })
+    else => @explains(constant.level)
+  }
+}
+
+// Whether this share of wrong bits can account for the failures.
+fn Level.is_within(self, error_rate: F64) -> Bool {
+  // It allows the failures that the rate would cause, and at most 21% and 13.1 more.
+  spec caused = error_rate * F64(@weight * @frames)
+  claim if 0.0 <= caused <= 1e30 and F64(@failures) <= 0.999999 * caused { result }
+  claim if 0.0 <= caused <= 1e30 and result { F64(@failures) <= 1.21 * caused + 13.1 }
+
+  F64(@failures) <= with_luck(error_rate * F64(@weight * @frames))
+}
+
+pub fn measure(parity: [Level], constants: [Constant], has_sync_word: Bool) -> Noise {
+  Noise { by_parity: of_parity(parity), by_padding: of_padding(constants, has_sync_word) }
 }
 
 // Returns the level of the most reliable equations. Where several are about as good, the best of
@@ -60,15 +98,39 @@ pub fn of_parity(parity: [Level]) -> Level? {
   quiet.get(quiet.size / 3)
 }
 
-// Measures the noise on a frame's constant bits, which are given in order. It takes the quietest
-// run of them, since one bit alone may be lucky, and all of them together may include habits.
-pub fn of_padding(constants: [Level]) -> F64? {
-  quiet = near_the_best(constants)
-  size = min(quiet.size, constants_measured)
-  around = quiet + quiet
-  sums = List.filled_by(quiet.size, start => around[start..][..size].sum(level => level.failures))
+// Measures the noise on a frame's constant bits, which are given in order.
+pub fn of_padding(constants: [Constant], has_sync_word: Bool) -> ErrorRate? {
+  // Without a sync word, noise is taken to be even.
+  claim if result is some(:by_value(_, _)) { has_sync_word }
+
+  if has_sync_word
+      and of_value(constants, true) is some(ones)
+      and of_value(constants, false) is some(zeros) {
+    return :by_value(ones, zeros)
+  }
+
+  quiet = near_the_best(constants.map(constant => constant.level))
+  :even(try quietest_rate(quiet, min(quiet.size, constants_measured), errors_escaped))
+}
+
+// A sync word may have only a few bits of this value, and habits mustn't make up the number. So
+// runs of every size are tried.
+fn of_value(constants: [Constant], value: Bool) -> F64? {
+  quiet = near_the_best(constants.filter(one => one.value == value).map(one => one.level))
+  longest = min(quiet.size, constants_measured)
+  escaped = errors_escaped * F64(max(longest, fewest_escaping)) / F64(constants_measured)
+  rates = List.filled_by(longest, at => quietest_rate(quiet, at + 1, escaped))
+  rates.filter_map(rate => rate).min_by(rate => rate)
+}
+
+// Takes the quietest run of `size` constants, since one bit alone may be lucky, and all of them
+// together may include habits.
+fn quietest_rate(constants: [Level], size: Int, escaped: F64) -> F64? {
+  around = constants + constants
+  sums =
+    List.filled_by(constants.size, start => around[start..][..size].sum(level => level.failures))
   fewest = try sums.min()
-  (leeway * F64(fewest) + errors_escaped) / F64(size * quiet[0].frames)
+  (leeway * F64(fewest) + escaped) / F64(size * constants[0].frames)
 }
 
 // Returns the levels that the most reliable one can account for.

@@ -7,7 +7,7 @@ import ./equation { Equation }
 import ./evidence
 import ./frames { Framing, Width }
 import ./matrix { Matrix }
-import ./noise { Level, Noise }
+import ./noise { Constant, Level, Noise }
 import ./split { Share }
 
 // This many frames measure a pass rate to within about 1%, so more would only take longer.
@@ -59,14 +59,8 @@ pub fn Pool.level(self, equation: Equation) -> Level {
   Level { failures, frames: @rows.row_count, weight: equation.bits.size }
 }
 
-// How often each constant bit fails, in order.
-pub fn Pool.padding_levels(self) -> List<Level> {
-  constant_bits = List.filled_by(@width, bit => bit).filter(bit => not @varies(bit))
-  constant_bits.map(bit => @level(@fit([bit])))
-}
-
 pub fn Pool.shows_parity(self, equation: Equation) -> Bool {
-  @fails_only_by_noise(equation) and evidence.tally(@rows, equation).shows_parity()
+  @channel.explains(@level(equation)) and evidence.tally(@rows, equation).shows_parity()
 }
 
 // Whether any of the equation's bits changes in at least one frame in eight.
@@ -101,10 +95,6 @@ fn Pool.takes_turns(self, bit: Int) -> Bool {
   false
 }
 
-fn Pool.fails_only_by_noise(self, equation: Equation) -> Bool {
-  @channel.explains(@level(equation))
-}
-
 // Returns the equation on these bits, odd or even, that holds more often.
 fn Pool.fit(self, bits: [Int]) -> Equation {
   even = Equation { bits }.shifted(bits[0].floor_mod(@width) - bits[0])
@@ -113,7 +103,11 @@ fn Pool.fit(self, bits: [Int]) -> Equation {
 
 fn Pool.constant_value(self, bit: Int) -> Bool? {
   equation = @fit([bit])
-  is_constant = @fails_only_by_noise(equation) and evidence.tally(@rows, equation).shows_padding()
+  is_constant = @channel.explains_constant(Constant {
+    value: equation.is_odd,
+    level: @level(equation),
+  }) and evidence.tally(@rows, equation).shows_padding()
+
   if is_constant { equation.is_odd } else { none }
 }
 

@@ -6,7 +6,7 @@ import ./frames { Width }
 import ./header
 import ./noise { Noise }
 import ./period
-import ./pool { Pool }
+import ./pool
 import ./split { Share }
 import ./verdict
 
@@ -56,7 +56,7 @@ fn leader_of(surveyed: [Candidate]) -> read Candidate? {
 fn first_with_code(share: Share, allowed: [Width], wide: Candidate, plan: Plan) -> Candidate? {
   // One hunt is enough to pass over a width with no equations at all.
   hunts = parallel.map(allowed, width => {
-    channel = Noise { by_padding: padding_noise(share, width) }
+    channel = Noise { by_padding: candidate.padding_noise(share, width) }
     candidate.examine(share, width, second_round_factor * plan.samples, channel)
   })
 
@@ -93,15 +93,11 @@ fn shortest_period(share: Share, found: Candidate, allowed: [Width]) -> Width {
 // for the measuring, since the payload's habits can crowd the real equations out of it.
 pub fn examine_closely(share: Share, width: Width, plan: Plan) -> Candidate {
   sample_count = second_round_factor * plan.samples
-  by_padding = padding_noise(share, width)
+  by_padding = candidate.padding_noise(share, width)
   trials = parallel.map(noise.guesses, guess => {
     candidate.examine(share, width, sample_count, Noise { by_parity: guess, by_padding })
   })
 
   by_parity = noise.of_parity(trials.flat_map(trial => trial.parity.map(finding => finding.level)))
   candidate.examine(share, width, sample_count, Noise { by_parity, by_padding })
-}
-
-fn padding_noise(share: Share, width: Width) -> F64? {
-  noise.of_padding(Pool.new(share, width).padding_levels())
 }

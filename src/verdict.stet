@@ -5,7 +5,7 @@ import ./code
 import ./equation { Equation }
 import ./evidence { Tally }
 import ./frames { Framing }
-import ./noise { Level, Noise }
+import ./noise { Constant, Level, Noise }
 import ./split { Share }
 
 pub data Checked { equation: Equation, tally: Tally }
@@ -25,6 +25,8 @@ fn Checked.level(self) -> Level {
   }
 }
 
+fn Checked.as_constant(self) -> Constant { Constant { value: @equation.is_odd, level: @level() } }
+
 fn Checked.has_a_bit_of(self, others: [Checked]) -> Bool {
   others.any(other => other.equation.bits.any(bit => @equation.bits.has(bit)))
 }
@@ -41,7 +43,7 @@ pub type Frame {
   claim every checked in @parity { checked.tally.shows_parity() }
   claim every checked in @padding { checked.tally.shows_padding() }
   claim every checked in @parity { @channel.explains(checked.level()) }
-  claim every checked in @padding { @channel.explains(checked.level()) }
+  claim every checked in @padding { @channel.explains_constant(checked.as_constant()) }
   // Constant padding is never passed off as parity.
   claim every checked in @parity {
     every constant in @padding {
@@ -84,9 +86,13 @@ spec fn are_checks_of(
 }
 
 fn sift(found: Candidate, all_parity: [Checked], all_padding: [Checked]) -> Verdict {
-  // The noise is measured on the same counts, and on all of them.
-  spec measured =
-    noise.measure(all_parity.map(one => one.level()), all_padding.map(one => one.level()))
+  // The noise is measured on the same counts, and on all of them. The searched bits alone say
+  // whether there's a sync word.
+  spec measured = noise.measure(
+    all_parity.map(one => one.level()),
+    all_padding.map(one => one.as_constant()),
+    found.has_sync_word(),
+  )
   claim if result is :framed(frame) { identical(frame.channel, measured) }
 
   // Nothing is left out that clears the threshold, is within the margin, and has no constant in it.
@@ -99,8 +105,21 @@ fn sift(found: Candidate, all_parity: [Checked], all_padding: [Checked]) -> Verd
     }
   }
 
-  channel = noise.measure(all_parity.map(one => one.level()), all_padding.map(one => one.level()))
-  padding = all_padding.filter(one => one.tally.shows_padding() and channel.explains(one.level()))
+  // Nor is a constant that clears the threshold and is within the margin.
+  claim every one in all_padding {
+    if one.tally.shows_padding() and measured.explains_constant(one.as_constant()) {
+      result is :framed(frame) and frame.padding.has(one)
+    }
+  }
+
+  channel = noise.measure(
+    all_parity.map(one => one.level()),
+    all_padding.map(one => one.as_constant()),
+    found.has_sync_word(),
+  )
+  padding = all_padding.filter(
+    one => one.tally.shows_padding() and channel.explains_constant(one.as_constant())
+  )
 
   // The hunt keeps constants out of its equations, but the report doesn't rest on that.
   parity = all_parity.filter(one => {
