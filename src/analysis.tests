@@ -744,3 +744,13 @@ test "uneven noise doesn't pass a habit off as parity or as padding" (seed: u16)
   expect frame.framing == Framing { width: bare.width(), offset: 0 } and frame.parity.is_empty()
   expect frame.padding.map(one => one.equation.is_odd) == samples.from_digits(bare.sync)
 }
+
+test "dropouts that keep to one place in the frame don't make a code of the sync word" {
+  bare = Beacon { sync: "1110101110010000", data_size: 16, rules: [] }
+  var values = bare.record(1, 3000), rng = random.new(1)
+  for frame in 0..3000 by 25 {
+    samples.mute(edit values, 32 * (frame + rng.below(25)), 6, false)
+  }
+
+  expect not verdict_of(values).has_code()
+}
