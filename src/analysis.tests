@@ -754,3 +754,49 @@ test "dropouts that keep to one place in the frame don't make a code of the sync
 
   expect not verdict_of(values).has_code()
 }
+
+test "no sync bit is in an equation, while dropouts spoil none in more than 1 frame in 25" (
+  seed: u16,
+) {
+  var rng = random.new(seed)
+  beacon = Beacon {
+    sync: any_sync(edit rng),
+    rules: if rng.chance(0.5) { weather.rules } else { [] },
+    codewords: rng.between(1, 3),
+  }
+
+  // A run of zeros fails an odd equation, unless that takes in a one of the sync word.
+  (width, frame_count, is_odd) = (beacon.width(), rng.between(1500, 5000), rng.chance(0.5))
+  plain = beacon.record(seed, frame_count)
+  sent = List.filled_by(plain.size, at => plain[at] != (is_odd and at % width == beacon.sync.size))
+
+  // They may keep to one place in the frame, or to one spell of the recording.
+  (place, spread) = (rng.below(width), [1, 4, width][rng.below(3)])
+  spell = frame_count / [1, 1, 5][rng.below(3)]
+  (first, longest) = (rng.between(0, frame_count - spell), rng.between(4, 2 * width - 6))
+  heard = beacon.with_dropouts(sent, seed, frame_count / 25, (edit dice) => {
+    start = (first + dice.below(spell)) * width + place + dice.below(spread)
+    (start, dice.between(longest / 2, longest))
+  })
+
+  frame = frame_of(samples.damage(heard, seed, [0.0, 0.0, 0.01][rng.below(3)]))
+  Framing { width: shown, offset } = frame.framing
+  expect shown % width == 0
+  expect frame.parity.all(
+    one => one.equation.bits.all(bit => (offset + bit) % width >= beacon.sync.size)
+  )
+}
+
+test "a rare flag beside the sync word stays in its code" (seed: u16) {
+  var rng = random.new(seed)
+  beacon = Beacon { sync: "1110101110010000", codewords: 2, is_interleaved: rng.chance(0.5) }
+  (flags, share) = (rng.between(1, 8), F64(rng.between(3, 10)) / 100.0)
+  (rare, usual) = (samples.noise(seed, 8 * 5000, share), rng.chance(0.5))
+  lively = samples.noise(seed + 1, rare.size)
+  payload =
+    List.filled_by(rare.size, at => if at % 8 < flags { rare[at] != usual } else { lively[at] })
+  plan = Plan { min_width: 30, max_width: 30, samples: 4 }
+  :framed(frame) =
+    analyze(samples.to_bits(beacon.send(payload)), plan).verdict else panic("no frame was found")
+  expect parity_bits(frame) == beacon.equations()
+}
