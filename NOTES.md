@@ -40,6 +40,7 @@
 11. Looking for silence never changes the answer for a recording that has none.
 12. A code with a sync word is found under light noise that strikes only ones or only zeros, as it
     is under even noise.
+13. While dropouts spoil no sync bit in more than one frame in 25, no sync bit is in an equation.
 
 ## Other rules
 
@@ -58,6 +59,8 @@
 - An equation whose bits hardly change, or repeat within 16 frames as a short counter's do, isn't
   reported as parity. Where gaps leave few pairs of frames at some distance, that distance only
   counts against an equation if its bits repeat there.
+- Rare flags in or beside a sync word aren't reported as parity if they only change together, in one
+  run of equal bits, since a dropout does just that.
 - Uncoded data that takes turns doesn't widen a frame if silences that are too short for the wider
   frame would cost it its sync word, or make a code for it.
 - If the bursts between silences are too brief to search, the report has their sync word, any other

@@ -2,6 +2,7 @@
 import random
 import ./basis { Basis }
 import ./bits { Bits }
+import ./dropout
 import ./elimination
 import ./equation { Equation }
 import ./evidence
@@ -25,7 +26,8 @@ pub type Pool {
   pub readonly width: Width,
   starts: List<Int>,
   rows: Matrix,
-  channel: Noise,                            // As much as is known of it so far.
+  channel: Noise,  // As much as is known of it so far.
+  suspects: List<Bool?>,  // The bits that may be a sync word's, whether or not they're constant.
   pub readonly constants: List<Bool?> = [],  // Each bit's value, or none if it varies.
 }
 
@@ -49,7 +51,8 @@ fn sample_starts(share: Share, width: Width) -> List<Int> {
 // Silence may leave fewer frames than `can_search` asks for, or none. The hunt makes do with them.
 pub fn Pool.new(share: Share, width: Width, channel: Noise = Noise {}) -> Pool {
   starts = sample_starts(share, width)
-  var pool = Pool { width, starts, rows: matrix.fold(share.bits, starts, 2 * width), channel }
+  rows = matrix.fold(share.bits, starts, 2 * width)
+  var pool = Pool { width, starts, suspects: dropout.suspects(rows, width), rows, channel }
   pool.constants = List.filled_by(width, bit => pool.constant_value(bit))
   pool
 }
@@ -170,6 +173,11 @@ fn Pool.admit(self, proposal: Equation, edit known: Basis) -> Bool {
   if not proposal.bits.all(bit => @varies(bit)) { return false }
   equation = @fit(proposal.bits)
   if not @shows_parity(equation) { return false }
+  unspoiled = dropout.without_spoiled_bits(@rows, @suspects, equation)
+  if unspoiled != equation.bits {
+    return not unspoiled.is_empty() and @admit(Equation { bits: unspoiled }, edit known)
+  }
+
   known.add(equation)
   true
 }
