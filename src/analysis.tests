@@ -800,3 +800,70 @@ test "a rare flag beside the sync word stays in its code" (seed: u16) {
     analyze(samples.to_bits(beacon.send(payload)), plan).verdict else panic("no frame was found")
   expect parity_bits(frame) == beacon.equations()
 }
+
+// Counts the failures of the frame's equations in the searched frames that begin at `start`, with
+// each bit taken from where it falls in those. Also returns the distances between each one's bits.
+fn read_from(values: [Bool], frame: Frame, start: Int) -> (Int, List<List<Int>>) {
+  Framing { width, offset } = frame.framing
+  var failures = 0, shapes = List<List<Int>>()
+  for one in frame.parity {
+    bits = one.equation.bits.map(bit => (offset + bit - start).floor_mod(width)).sorted()
+    (passes, frames) =
+      samples.count_by_hand(values, width, start, bits, one.equation.is_odd, is_searched: true)
+    failures += frames - passes
+    shapes.push(bits.map(bit => bit - bits[0]))
+  }
+
+  (failures, shapes)
+}
+
+// Sends slow data under a code, between these fixed bits.
+fn slow_recording(seed: Int, header: Str, frame_count: Int) -> (Beacon, List<Bool>) {
+  var rng = random.new(-7 - seed)
+  kind = if rng.chance(0.3) { weather } else { bytewise }
+  payload = slow_messages(seed, frame_count)
+  var beacon = Beacon {
+    ..kind,
+    sync: header,
+    codewords: payload[0].size / kind.data_size,
+    is_interleaved: rng.chance(0.5),
+  }
+
+  beacon.offset = rng.below(beacon.width())
+  (beacon, beacon.send(payload.flat_map(message => message)))
+}
+
+test "no start is given or listed where the equations fail more often" (seed: u16) {
+  var rng = random.new(seed)
+  (beacon, sent) = slow_recording(seed, ["10", "1", "0110", long_sync][rng.below(4)], 3000)
+  heard = samples.damage(sent, seed, [0.0, 0.0, 0.002][rng.below(3)])
+  width = beacon.width()
+  found = analyze(samples.to_bits(heard), Plan { min_width: width, max_width: width, samples: 4 })
+  :framed(frame) = found.verdict else panic("no frame was found")
+
+  // Starts that cut no equation differently are as good, whatever the frames at their edges hold.
+  (failures, shapes) = read_from(heard, frame, frame.framing.offset)
+  expect frame.offsets.has(frame.framing.offset)
+  for start in 0..width {
+    (other_failures, other_shapes) = read_from(heard, frame, start)
+    if other_shapes == shapes { continue }
+    expect found.has_sync_word or other_failures >= failures
+    expect not frame.offsets.has(start) or other_failures <= failures
+  }
+}
+
+test "a count with no errors is never mended, though there's no sync word" (seed: u16) {
+  var rng = random.new(seed)
+  beacon = Beacon { ..bytewise, sync: ["10", "1", "0110"][rng.below(3)], offset: rng.below(13) }
+  (first, step) = (rng.below(256), rng.between(1, 4))
+  counts = List.filled_by([3000, 40_000][rng.below(2)], frame => (first + frame / step) % 256)
+  sent = beacon.send(counts.flat_map(count => binary(count, 8)))
+  found = analyze(samples.to_bits(sent), Plan { max_width: 64, samples: 4 })
+  :framed(frame) = found.verdict else panic("no frame was found")
+  expect frame.framing == Framing {
+    width: beacon.width(),
+    offset: (beacon.offset + beacon.sync.size) % beacon.width(),
+  }
+
+  expect frame.parity.size == 4 and found.repairs == Repairs {}
+}

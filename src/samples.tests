@@ -35,7 +35,8 @@ pub fn silent_frames(values: [Bool], width: Int, offset: Int) -> Set<Int> {
   starts
 }
 
-// Counts the held-out frames, and those that pass, in the way that README.md describes.
+// Counts the held-out frames or the searched ones, and those that pass, in the way that README.md
+// describes.
 pub fn count_by_hand(
   values: [Bool],
   width: Int,
@@ -43,12 +44,14 @@ pub fn count_by_hand(
   bits: [Int],
   is_odd: Bool,
   left_out: Set<Int> = Set(),
+  is_searched: Bool = false,
 ) -> (Int, Int) {
   stretch = (values.size + 14) / 15
   var passes = 0, frames = 0, start = offset
   while start + width <= values.size {
-    is_held_out = start / stretch % 2 == 1 and start / stretch == (start + width - 1) / stretch
-    if is_held_out and not left_out.has(start) {
+    is_on_side =
+      (start / stretch % 2 == 0) == is_searched and start / stretch == (start + width - 1) / stretch
+    if is_on_side and not left_out.has(start) {
       frames += 1
       if bits.count(bit => values[start + bit]) % 2 == Int(is_odd) { passes += 1 }
     }
