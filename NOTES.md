@@ -41,6 +41,8 @@
 12. A code with a sync word is found under light noise that strikes only ones or only zeros, as it
     is under even noise.
 13. While dropouts spoil no sync bit in more than one frame in 25, no sync bit is in an equation.
+14. Where two starts fit the same equations and no sync word decides, I'm never given the one that
+    fails more on the searched bits.
 
 ## Other rules
 
@@ -48,6 +50,9 @@
 - The frame is the shortest one that repeats. Codewords with nothing between them are a frame each.
 - If bits depend on one another at every alignment of the best width, as slow data makes them, a
   width that shows a sync word is preferred.
+- Starts are compared by the total failures of the equations, as they're written for the start
+  that's shown, in the searched frames. Starts that give each equation the same bits count as one.
+  A sync word decides only if the frame begins at it, and then not between two that are as long.
 - Of the alignments that fit equally well, the one that's shown begins at the longest sync word (7
   or more constant bits, with both values), or else just after the longest padding, or else just
   after a parity bit.

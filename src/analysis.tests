@@ -1,4 +1,5 @@
 import random
+import ./candidate { Candidate }
 import ./code
 import ./equation { Equation }
 import ./frames { Framing, Width }
@@ -801,20 +802,21 @@ test "a rare flag beside the sync word stays in its code" (seed: u16) {
   expect parity_bits(frame) == beacon.equations()
 }
 
-// Counts the failures of the frame's equations in the searched frames that begin at `start`, with
-// each bit taken from where it falls in those. Also returns the distances between each one's bits.
-fn read_from(values: [Bool], frame: Frame, start: Int) -> (Int, List<List<Int>>) {
-  Framing { width, offset } = frame.framing
-  var failures = 0, shapes = List<List<Int>>()
-  for one in frame.parity {
+// What comes of taking each equation's bits from the searched frames that begin at one offset.
+data Reading { failures: Int, distances: List<List<Int>> }
+
+fn read_from(values: [Bool], found: Candidate, start: Int) -> Reading {
+  Framing { width, offset } = found.framing
+  var failures = 0, distances = List<List<Int>>()
+  for one in found.parity {
     bits = one.equation.bits.map(bit => (offset + bit - start).floor_mod(width)).sorted()
     (passes, frames) =
       samples.count_by_hand(values, width, start, bits, one.equation.is_odd, is_searched: true)
     failures += frames - passes
-    shapes.push(bits.map(bit => bit - bits[0]))
+    distances.push(bits.map(bit => bit - bits[0]))
   }
 
-  (failures, shapes)
+  Reading { failures, distances }
 }
 
 // Sends slow data under a code, between these fixed bits.
@@ -838,32 +840,40 @@ test "no start is given or listed where the equations fail more often" (seed: u1
   (beacon, sent) = slow_recording(seed, ["10", "1", "0110", long_sync][rng.below(4)], 3000)
   heard = samples.damage(sent, seed, [0.0, 0.0, 0.002][rng.below(3)])
   width = beacon.width()
-  found = analyze(samples.to_bits(heard), Plan { min_width: width, max_width: width, samples: 4 })
-  :framed(frame) = found.verdict else panic("no frame was found")
+  searched = split.share(samples.to_bits(heard), :searched)
+  found = search.best_candidate(searched, [width], Plan { max_width: width, samples: 4 })
+    else panic("no frame was found")
 
-  // Starts that cut no equation differently are as good, whatever the frames at their edges hold.
-  (failures, shapes) = read_from(heard, frame, frame.framing.offset)
-  expect frame.offsets.has(frame.framing.offset)
-  for start in 0..width {
-    (other_failures, other_shapes) = read_from(heard, frame, start)
-    if other_shapes == shapes { continue }
-    expect found.has_sync_word or other_failures >= failures
-    expect not frame.offsets.has(start) or other_failures <= failures
+  readings = List.filled_by(width, start => read_from(heard, found, start))
+  given = readings[found.framing.offset]
+  expect found.offsets.has(found.framing.offset)
+  for start, reading in readings {
+    // Starts that take the same bits differ only by the frames at the edges, so they count as one.
+    alike = readings.filter(other => other.distances == reading.distances)
+    expect found.has_sync_word() or alike.any(other => other.failures >= given.failures)
+    expect not found.offsets.has(start) or alike.any(other => other.failures <= given.failures)
   }
 }
 
 test "a count with no errors is never mended, though there's no sync word" (seed: u16) {
   var rng = random.new(seed)
-  beacon = Beacon { ..bytewise, sync: ["10", "1", "0110"][rng.below(3)], offset: rng.below(13) }
+  beacon = Beacon { ..bytewise, sync: ["10", "1", "0110"][rng.below(3)] }
+  (width, missed) = (beacon.width(), rng.below(13))
   (first, step) = (rng.below(256), rng.between(1, 4))
   counts = List.filled_by([3000, 40_000][rng.below(2)], frame => (first + frame / step) % 256)
   sent = beacon.send(counts.flat_map(count => binary(count, 8)))
-  found = analyze(samples.to_bits(sent), Plan { max_width: 64, samples: 4 })
+  plan = Plan { min_width: width, max_width: width, samples: 4 }
+  found = analyze(samples.to_bits(sent[missed..]), plan)
   :framed(frame) = found.verdict else panic("no frame was found")
-  expect frame.framing == Framing {
-    width: beacon.width(),
-    offset: (beacon.offset + beacon.sync.size) % beacon.width(),
+
+  // If the top bit only changes in held-out frames, the searched ones can't tell two starts apart.
+  stretch = (found.size + 14) / 15
+  is_settled = any at in 1..counts.size - 1 {
+    (begin, end) = ((at - 1) * width - missed, (at + 2) * width - missed)
+    counts[at] / 128 != counts[at - 1] / 128 and begin / stretch % 2 == 0 and end / stretch % 2 == 0
   }
 
+  if not is_settled { return }
+  expect frame.framing == Framing { width, offset: (beacon.sync.size - missed).floor_mod(width) }
   expect frame.parity.size == 4 and found.repairs == Repairs {}
 }

@@ -7,6 +7,7 @@ import ./frames { Framing, Width }
 import ./noise { Constant, ErrorRate, Level, Noise }
 import ./pool { Pool }
 import ./split { Share }
+import ./start { Cut, Fit }
 
 // A shorter pattern than this is likelier to be start and stop bits than a sync word.
 const shortest_sync = 7
@@ -27,8 +28,9 @@ fn Finding.as_constant(self) -> Constant { Constant { value: @equation.is_odd, l
 
 pub data Candidate {
   framing: Framing,
-  offsets: List<Int>,  // Every offset that fits the equations as well as the framing's does.
-  is_seamless: Bool,   // Whether each possible cut between frames goes through an equation.
+  offsets: List<Int>,    // Every offset that fits the equations as well as the framing's does.
+  cuts: List<Cut> = [],  // Every offset, best first, as the hunt alone would rank them.
+  is_seamless: Bool,     // Whether each possible cut between frames goes through an equation.
   parity: List<Finding>,
   padding: List<Finding>,
 }
@@ -46,13 +48,15 @@ pub fn examine(
 ) -> Candidate {
   frames = Pool.new(share, width, channel)
   known = frames.hunt(share.bits, sample_count)
-  Alignment { offset, offsets, is_seamless } = align(frames, known)
+  cuts = align(frames, known)
+  offset = cuts[0].offset
   parity = known.within_frame(offset).filter(rule => frames.shows_parity(rule.shifted(offset)))
   padding = padding_from(frames.constants, offset)
   Candidate {
     framing: Framing { width, offset },
-    offsets,
-    is_seamless,
+    offsets: cuts.filter(cut => cut.is_as_clean_as(cuts[0])).map(cut => cut.offset).sorted(),
+    is_seamless: cuts.all(cut => cut.crossings > 0),
+    cuts,
     parity: parity.map(equation => weigh(frames, offset, equation)),
     padding: padding.map(equation => weigh(frames, offset, equation)),
   }
@@ -106,48 +110,95 @@ fn error_rate(padding: [Finding], width: Width) -> ErrorRate? {
   noise.of_padding(all, has_sync_word: shows_sync_word(constants_of(kept, width)))
 }
 
-// Puts the parity in its standard form, and leaves out whatever fails more often in the whole share
-// than noise can account for. The hunt sees only some frames of a long one.
+// Puts the parity in its standard form, settles where the frame begins, and leaves out whatever
+// fails more often than noise can account for. All of that goes by the whole share, since the hunt
+// sees only some frames of a long one.
 pub fn Candidate.finished(self, share: Share) -> Candidate {
-  equations = code.simplify(@parity.map(finding => finding.equation))
-  all = equations + @padding.map(finding => finding.equation)
-  levels = evidence.levels(share, @framing, all)
+  // At the wrong start a real equation can look like a habit, and a habit can pick the wrong start.
+  placed = @begun_at(@framing.offset, share).settled(share)
+  kept = placed.without_habits()
+  if kept == placed { kept } else { kept.settled(share) }
+}
+
+// Returns the same equations for frames that begin at this offset, counted on the whole share.
+fn Candidate.begun_at(take self, offset: Int, share: Share) -> Candidate {
+  framing = Framing { ..@framing, offset }
+  parity =
+    code.simplify(@parity.map(finding => start.reframed(finding.equation, @framing, framing)))
+  all = parity + padding_from(@constants(), (offset - @framing.offset).floor_mod(framing.width))
+  levels = evidence.levels(share, framing, all)
   findings = List.filled_by(all.size, at => Finding { equation: all[at], level: levels[at] })
-  (parity, padding) = (findings[..equations.size], findings[equations.size..])
+  Candidate { ..self, framing, parity: findings[..parity.size], padding: findings[parity.size..] }
+}
+
+// Moves the frame to where its equations fail least, and lists the offsets that are as good.
+fn Candidate.settled(take self, share: Share) -> Candidate {
+  var found = self, tried = Set<Int>()
+
+  // The standard form depends on the start, so each move has to be looked at again.
+  loop {
+    (own, rivals) = (found.own_fit(), found.rivals())
+    cuts = found.cuts.filter(cut => rivals.has(cut.offset) or cut.is_as_clean_as(own.cut))
+    equations = found.parity.map(finding => finding.equation)
+    fits = start.fits(share, found.framing, equations, own.failures, cuts)
+    best = start.least_failing(fits.filter(fit => rivals.has(fit.cut.offset)))
+      else panic("a frame fits where it is")
+
+    tried.add(own.cut.offset)
+    if tried.has(best.cut.offset) {
+      return Candidate { ..found, offsets: start.as_good_as(own, fits) }
+    }
+
+    found = found.begun_at(best.cut.offset, share)
+  }
+}
+
+fn Candidate.own_fit(self) -> Fit {
+  cut = @cuts.first_where(one => one.offset == @framing.offset) else panic("each offset has a cut")
+  Fit { cut, failures: @parity.sum(finding => finding.level.failures) }
+}
+
+// The offsets that the frame may move to. If it begins at a sync word, that rules out the rest.
+fn Candidate.rivals(self) -> Set<Int> {
+  constants = @constants()
+  own = sync_size(constants, 0)
+  all = List.filled_by(@framing.width, offset => offset)
+  Set.of(all.filter(offset => sync_size(constants, offset - @framing.offset) >= own))
+}
+
+fn Candidate.without_habits(self) -> Candidate {
   channel = Noise {
-    by_parity: noise.of_parity(levels[..equations.size]),
-    by_padding: error_rate(padding, @framing.width),
+    by_parity: noise.of_parity(@parity.map(finding => finding.level)),
+    by_padding: error_rate(@padding, @framing.width),
   }
 
   Candidate {
     ..self,
-    parity: parity.filter(finding => channel.explains(finding.level)),
-    padding: padding.filter(finding => channel.explains_constant(finding.as_constant())),
+    parity: @parity.filter(finding => channel.explains(finding.level)),
+    padding: @padding.filter(finding => channel.explains_constant(finding.as_constant())),
   }
 }
 
-data Alignment { offset: Int, offsets: List<Int>, is_seamless: Bool }
-
-// Chooses where a frame begins. A slow bit matches its copies in the next frame as well as those in
-// its own, so equations on such bits count for less than a sync word does.
-fn align(frames: Pool, known: Basis) -> Alignment {
-  first = best_cut(frames, known, doubted: [])
+// Ranks the places where a frame could begin. A slow bit matches its copies in the next frame as
+// well as those in its own, so equations on such bits count for less than a sync word does.
+fn align(frames: Pool, known: Basis) -> List<Cut> {
+  cuts = ranked_cuts(frames, known, doubted: [])
   marks = sync_starts(frames.constants)
-  if marks.is_empty() or marks.has(first.offset) { return first }
+  if marks.is_empty() or marks.has(cuts[0].offset) { return cuts }
 
   // A lively equation can take in such a copy too, and so pull the frame off its sync word.
-  best_cut(frames, known, doubted: marks + [first.offset])
+  ranked_cuts(frames, known, doubted: marks + [cuts[0].offset])
 }
 
 // An equation doesn't count as lively if it's only a tie between frames at a doubted offset.
-fn best_cut(frames: Pool, known: Basis, doubted: [Int]) -> Alignment {
+fn ranked_cuts(frames: Pool, known: Basis, doubted: [Int]) -> List<Cut> {
   crossings = known.crossings()
   lively = known.crossings_where(equation => {
     frames.is_lively(equation) and not doubted.any(offset => frames.is_tie_across(equation, offset))
   })
 
-  all = List.filled_by(frames.width, offset => offset)
-  best = all.max_by(
+  merits = List.filled_by(
+    frames.width,
     offset => (
       -lively[offset],
       sync_size(frames.constants, offset),
@@ -155,11 +206,16 @@ fn best_cut(frames: Pool, known: Basis, doubted: [Int]) -> Alignment {
       padding_before(frames.constants, offset),
       known.has_end_before(offset),
       -offset,
-    )
-  ) else panic("a frame has at least one bit")
+    ),
+  )
 
-  offsets = all.filter(at => lively[at] == lively[best] and crossings[at] <= crossings[best])
-  Alignment { offset: best, offsets, is_seamless: not crossings.has(0) }
+  cuts = List.filled_by(frames.width, offset => Cut {
+    offset,
+    crossings: crossings[offset],
+    lively_crossings: lively[offset],
+  })
+
+  cuts.sorted_by(cut => merits[cut.offset]).reversed()
 }
 
 // Each bit of the frame, or none if it varies.
@@ -196,11 +252,11 @@ fn padding_before(constants: [Bool?], offset: Int) -> Int {
   constant_run(constants, offset - 1, -1).size
 }
 
-// Returns the constants that are met, going around the frame from `start`, before any other bit.
-pub fn constant_run(constants: [Bool?], start: Int, step: Int) -> List<Bool> {
+// Returns the constants that are met, going around the frame from `first`, before any other bit.
+pub fn constant_run(constants: [Bool?], first: Int, step: Int) -> List<Bool> {
   var run = List<Bool>()
   for taken in 0..constants.size {
-    run.push(constants[(start + taken * step).floor_mod(constants.size)] else break)
+    run.push(constants[(first + taken * step).floor_mod(constants.size)] else break)
   }
 
   run
