@@ -759,6 +759,14 @@ test "dropouts that keep to one place in the frame don't make a code of the sync
 test "no sync bit is in an equation, while dropouts spoil none in more than 1 frame in 25" (
   seed: u16,
 ) {
+  expect_no_sync_bit_in_parity(seed)
+}
+
+test "a sync word that dropouts have hidden isn't taken for a codeword of a narrower frame" {
+  expect_no_sync_bit_in_parity(249)
+}
+
+fn expect_no_sync_bit_in_parity(seed: Int) {
   var rng = random.new(seed)
   beacon = Beacon {
     sync: any_sync(edit rng),
