@@ -33,6 +33,7 @@ pub data Candidate {
   is_seamless: Bool,     // Whether each possible cut between frames goes through an equation.
   parity: List<Finding>,
   padding: List<Finding>,
+  suspects: List<Equation> = [],  // The bits that may be a sync word's, even if it can't be seen.
 }
 
 // The share of the recording's bits that this candidate shows to be redundant.
@@ -59,6 +60,7 @@ pub fn examine(
     cuts,
     parity: parity.map(equation => weigh(frames, offset, equation)),
     padding: padding.map(equation => weigh(frames, offset, equation)),
+    suspects: padding_from(frames.suspects, offset),
   }
 }
 

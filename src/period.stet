@@ -27,6 +27,7 @@ pub fn repeats_every(share: Share, wide: Candidate, period: Width) -> Bool {
   rows = matrix.fold(share.bits, starts, 2 * width)
   shifts = List.filled_by(width / period - 1, index => (index + 1) * period)
   padding_recurs(rows, wide, shifts)
+    and (wide.has_sync_word() or suspects_recur(rows, wide, shifts))
     and parity_recurs(rows, wide, shifts, drifting_bits(share, starts, width, period))
 }
 
@@ -45,6 +46,14 @@ fn padding_recurs(rows: Matrix, wide: Candidate, shifts: [Int]) -> Bool {
 
     8 * misses <= rows.row_count
   }))
+}
+
+// A sync word that dropouts have hidden is no padding, and any equation has a steady sum in it. So
+// it would pass for one more codeword, unless its bits have to be steady in the other copies too.
+fn suspects_recur(rows: Matrix, wide: Candidate, shifts: [Int]) -> Bool {
+  wide.suspects.all(
+    bit => shifts.all(shift => 3 * exceptions(rows, bit.shifted(shift)) <= rows.row_count)
+  )
 }
 
 // Whether each equation fits in the shorter frame, and has a steady sum in its other copies too.

@@ -27,7 +27,8 @@ pub type Pool {
   starts: List<Int>,
   rows: Matrix,
   channel: Noise,  // As much as is known of it so far.
-  suspects: List<Bool?>,  // The bits that may be a sync word's, whether or not they're constant.
+  // The bits that may be a sync word's, whether or not they're constant.
+  pub readonly suspects: List<Bool?>,
   pub readonly constants: List<Bool?> = [],  // Each bit's value, or none if it varies.
 }
 
