@@ -885,3 +885,24 @@ test "a count with no errors is never mended, though there's no sync word" (seed
   expect frame.framing == Framing { width, offset: (beacon.sync.size - missed).floor_mod(width) }
   expect frame.parity.size == 4 and found.repairs == Repairs {}
 }
+
+test "a rare flag in a code doesn't make a sync word of the plain padding beside it" (seed: u16) {
+  var rng = random.new(seed)
+  usual = rng.chance(0.5)
+  beacon = Beacon {
+    ..if rng.chance(0.5) { weather } else { bytewise },
+    sync: "{Int(not usual)}".repeat(rng.between(6, 12)),
+    codewords: 1,
+  }
+
+  (size, share) = (beacon.data_size, F64(rng.between(2, 4)) / 100.0)
+  (rare, lively) = (samples.noise(seed, 6000, share), samples.noise(seed + 1, 6000 * size))
+  payload = List.filled_by(lively.size, at => if at % size == 0 {
+    rare[at / size] != usual
+  } else {
+    lively[at]
+  })
+
+  frame = frame_of(samples.damage(beacon.send(payload), seed, [0.0, 0.0005][rng.below(2)]))
+  expect frame.padding.size == beacon.sync.size and frame.parity.size == beacon.rules.size
+}
