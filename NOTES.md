@@ -64,6 +64,8 @@
 - An equation whose bits hardly change, or repeat within 16 frames as a short counter's do, isn't
   reported as parity. Where gaps leave few pairs of frames at some distance, that distance only
   counts against an equation if its bits repeat there.
+- To see whether there's a sync word, ones and zeros are each given their own noise. But a rare flag
+  that's in a code doesn't make a sync word of the plain padding beside it.
 - Rare flags in or beside a sync word aren't reported as parity if they only change together, in one
   run of equal bits, since a dropout does just that.
 - Uncoded data that takes turns doesn't widen a frame if silences that are too short for the wider

@@ -97,19 +97,35 @@ fn weigh(frames: Pool, offset: Int, equation: Equation) -> Finding {
   Finding { equation, level: frames.level(equation.shifted(offset)) }
 }
 
-// What the padding at this width shows of the noise, before there's been any hunt.
-pub fn padding_noise(share: Share, width: Width) -> ErrorRate? {
+// What the padding at this width shows of the noise, for a hunt to go by.
+pub fn padding_noise(share: Share, width: Width, sample_count: Int) -> ErrorRate? {
   frames = Pool.new(share, width)
-  error_rate(padding_from(frames.constants, 0).map(equation => weigh(frames, 0, equation)), width)
+  padding = padding_from(frames.constants, 0).map(equation => weigh(frames, 0, equation))
+  rate = error_rate(padding, width)
+  even = noise.of_padding(padding.map(finding => finding.as_constant()), has_sync_word: false)
+  if rate == even or keeps_sync_word(padding, width, even) { return rate }
+
+  // A rare flag beside plain padding looks like a sync word under uneven noise, unless a code shows
+  // it to be data.
+  plain = examine(share, width, sample_count, Noise { by_padding: even })
+  coded = plain.parity.flat_map(finding => finding.equation.shifted(plain.framing.offset).bits)
+  uncoded = padding.filter(finding => not coded.any(bit => bit % width == finding.equation.first()))
+  if keeps_sync_word(uncoded, width, rate) { rate } else { even }
 }
 
 // Which bits are constant depends on the noise. So each value is given its own, to see whether
 // that leaves a sync word.
 fn error_rate(padding: [Finding], width: Width) -> ErrorRate? {
   all = padding.map(finding => finding.as_constant())
-  uneven = Noise { by_padding: noise.of_padding(all, has_sync_word: true) }
-  kept = padding.filter(finding => uneven.explains_constant(finding.as_constant()))
-  noise.of_padding(all, has_sync_word: shows_sync_word(constants_of(kept, width)))
+  uneven = noise.of_padding(all, has_sync_word: true)
+  noise.of_padding(all, has_sync_word: keeps_sync_word(padding, width, uneven))
+}
+
+// Whether there's a sync word among the constants that this much noise can account for.
+fn keeps_sync_word(padding: [Finding], width: Width, rate: ErrorRate?) -> Bool {
+  channel = Noise { by_padding: rate }
+  kept = padding.filter(finding => channel.explains_constant(finding.as_constant()))
+  shows_sync_word(constants_of(kept, width))
 }
 
 // Puts the parity in its standard form, settles where the frame begins, and leaves out whatever

@@ -55,9 +55,10 @@ fn leader_of(surveyed: [Candidate]) -> read Candidate? {
 // isn't just a piece of the wide frame.
 fn first_with_code(share: Share, allowed: [Width], wide: Candidate, plan: Plan) -> Candidate? {
   // One hunt is enough to pass over a width with no equations at all.
+  sample_count = second_round_factor * plan.samples
   hunts = parallel.map(allowed, width => {
-    channel = Noise { by_padding: candidate.padding_noise(share, width) }
-    candidate.examine(share, width, second_round_factor * plan.samples, channel)
+    channel = Noise { by_padding: candidate.padding_noise(share, width, sample_count) }
+    candidate.examine(share, width, sample_count, channel)
   })
 
   for hunt in hunts.filter(hunt => not hunt.parity.is_empty()) {
@@ -93,7 +94,7 @@ fn shortest_period(share: Share, found: Candidate, allowed: [Width]) -> Width {
 // for the measuring, since the payload's habits can crowd the real equations out of it.
 pub fn examine_closely(share: Share, width: Width, plan: Plan) -> Candidate {
   sample_count = second_round_factor * plan.samples
-  by_padding = candidate.padding_noise(share, width)
+  by_padding = candidate.padding_noise(share, width, sample_count)
   trials = parallel.map(noise.guesses, guess => {
     candidate.examine(share, width, sample_count, Noise { by_parity: guess, by_padding })
   })
