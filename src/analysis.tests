@@ -804,10 +804,7 @@ test "a rare flag beside the sync word stays in its code" (seed: u16) {
   lively = samples.noise(seed + 1, rare.size)
   payload =
     List.filled_by(rare.size, at => if at % 8 < flags { rare[at] != usual } else { lively[at] })
-  plan = Plan { min_width: 30, max_width: 30, samples: 4 }
-  :framed(frame) =
-    analyze(samples.to_bits(beacon.send(payload)), plan).verdict else panic("no frame was found")
-  expect parity_bits(frame) == beacon.equations()
+  expect_whole_frame(beacon, beacon.send(payload))
 }
 
 // What comes of taking each equation's bits from the searched frames that begin at one offset.
@@ -905,4 +902,9 @@ test "a rare flag in a code doesn't make a sync word of the plain padding beside
 
   frame = frame_of(samples.damage(beacon.send(payload), seed, [0.0, 0.0005][rng.below(2)]))
   expect frame.padding.size == beacon.sync.size and frame.parity.size == beacon.rules.size
+}
+
+test "a frame is found though all of its data is rare flags" {
+  beacon = Beacon { sync: "1110101110010000", codewords: 2, is_interleaved: true }
+  expect_whole_frame(beacon, beacon.send(samples.noise(1, 8 * 5000, share_of_ones: 0.03)))
 }
