@@ -37,8 +37,8 @@ fn padding_recurs(rows: Matrix, wide: Candidate, shifts: [Int]) -> Bool {
     moved = finding.equation.shifted(shift)
 
     // A counter's low bit is a constant with another value in each copy. Allowing for that only
-    // helps if there's parity to explain.
-    misses = if wide.parity.is_empty() {
+    // helps if there's parity to explain, and would let any period fit if no bit changes much.
+    misses = if wide.parity.is_empty() or wide.suspects.size == wide.framing.width {
       failure_count(rows, moved)
     } else {
       exceptions(rows, moved)
