@@ -48,13 +48,14 @@ def transmit(code, depth, sync, frame_count):
     return digits
 
 
-def add_noise(digits, error_rate):
+def add_noise(digits, error_rate, struck):
     heard, at = bytearray(digits), -1
     while error_rate > 0:
         at += 1 + int(math.log(1 - rng.random()) / math.log(1 - error_rate))
         if at >= len(heard):
             break
-        heard[at] ^= 1
+        if heard[at] in struck:
+            heard[at] ^= 1
     return heard
 
 
@@ -89,16 +90,16 @@ def count_by_hand(digits, stretch, width, offset, bits, value, silent):
     return passes, frames
 
 
-def check(name, code, depth, sync, frame_count, error_rate, share_left, gaps=()):
+def check(name, code, depth, sync, frame_count, error_rate, share_left, gaps=(), struck=b"01"):
     """`share_left` is the most of the codewords' errors that may be left after mending.
 
-    Each gap is a start, a size and the digit that fills it.
+    Each gap is a start, a size and the digit that fills it. Noise changes only the `struck` digits.
     """
     data_size, rules = code
     size = data_size + len(rules)
     width = len(sync) + depth * size
     sent = transmit(code, depth, sync, frame_count)[8:]
-    heard = add_noise(sent, error_rate)
+    heard = add_noise(sent, error_rate, struck)
     for start, length, digit in gaps:
         heard[start : start + length] = digit * length
     with open(name, "wb") as file:
@@ -163,6 +164,8 @@ check("bch", cyclic(63, 0o12471), 1, "", 20_000, 0.001, 0.1)
 check("crc", cyclic(200, 0x11021), 1, SYNC, 10_000, 0.0001, 0.1)
 check("widest", cyclic(496, 0x11021), 1, SYNC, 3000, 0, 0)
 check("long", HAMMING, 8, SYNC, 1_400_000, 0.001, 0.02)
+check("weak", HAMMING, 8, SYNC, 1_400_000, 0.005, 0.05, struck=b"1")
+check("strong", cyclic(23, 0xC75), 4, SYNC, 10_000, 0.005, 0.15, struck=b"0")
 
 # A gap of ones passes this code's first equation, and fails the others.
 shortened = (3, [[0, 1, 2], [0, 1], [0, 2]])
