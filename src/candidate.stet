@@ -146,7 +146,13 @@ fn Candidate.begun_at(take self, offset: Int, share: Share) -> Candidate {
   all = parity + padding_from(@constants(), (offset - @framing.offset).floor_mod(framing.width))
   levels = evidence.levels(share, framing, all)
   findings = List.filled_by(all.size, at => Finding { equation: all[at], level: levels[at] })
-  Candidate { ..self, framing, parity: findings[..parity.size], padding: findings[parity.size..] }
+  Candidate {
+    ..self,
+    framing,
+    parity: findings[..parity.size],
+    padding: findings[parity.size..],
+    suspects: @suspects.map(bit => start.reframed(bit, @framing, framing)),
+  }
 }
 
 // Moves the frame to where its equations fail least, and lists the offsets that are as good.
