@@ -68,6 +68,8 @@ pub fn Noise.explains_constant(self, constant: Constant) -> Bool {
     result == constant.level.is_within(zeros)
   }
 
+  claim if @by_padding is not some(:by_value(_, _)) { result == @explains(constant.level) }
+
   match @by_padding {
     some(:by_value(ones, zeros)) =>
       constant.level.is_within(if constant.value { ones } else { zeros })
