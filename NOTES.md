@@ -2,23 +2,15 @@
 
 ## Open questions about the spec
 
-- Is a run of equal bits a silence if it comes back at an exact period, as after every fourth frame?
-  If that period is among the widths tried, we say that it's the padding of one wide frame.
-- Does a frame have a sync word if the searched bits show one and the held-out bits then drop part
-  of it? We say that it does, since the held-out bits have no say in the search. So a report can
-  have a "Silence" line and no whole sync word.
-- Do rules 4 and 10 hold if the sync word can't be seen, in bursts of about one frame or under
-  dropouts that are too short to be silences, one in 40 frames or more? Its bits then rise and fall
-  together just as a code's do, and we report them as one. Telling the two apart would take a new
-  rule, such as a shorter least size for a silence.
-- Does rule 9 hold for frames that can't be told from one long header? Where a code's bits change in
-  just one of every few frames, we take the wider frame in two cases. One is a sync word that's a
-  preamble. The other is a sync word of under 16 bits, when every second frame is fixed, the code
-  needs a bit that takes turns, and the fixed bits are one run that the sync word doesn't begin.
-- Should static be left out, as silence is? We count it as noise. So a recording that's a tenth
-  static can show no code, and a fade of up to about 40 frames is mended.
-- Is a reading that's repeated in several frames, or a message that loops, a code? We report the
-  dependence as one, though a loop's held-out bits are only copies of the searched ones.
+- Does rule 13 hold if noise comes on top of the dropouts, and the two together make the sync word
+  miss the threshold? We still keep its bits out of the equations at the true width. But a sync word
+  that can't be seen marks no frame, and in rare cases half of the frame then passes for the whole.
+- Do rules 5 and 12 outrank judging an equation by the most reliable ones? A dropout of zeros passes
+  an even equation and fails an odd one, and lost ones spare an equation whose bits are mostly
+  zeros. We judge as the owner ruled, so a real equation can be left out beside such a one.
+- Should rule 14 also find the frame where slow data, with no sync word, makes bits depend on one
+  another at every alignment? We say that it only chooses among starts, so that's still no code.
+  Preferring a width that shows padding would find most of those codes, and a few false ones.
 
 ## Rules that must always hold
 
@@ -35,6 +27,10 @@
 8. An equation that fails far more often than my recording's noise can account for is never
    reported, and never changes a bit.
 9. What the data does from frame to frame never widens a frame that a sync word and a code mark.
+   There are two exceptions, for frames that can't be told from one long header, where a code's bits
+   change in just one of every few frames. One is a sync word that's a preamble. The other is a sync
+   word of under 16 bits, when every second frame is fixed, the code needs a bit that takes turns,
+   and the fixed bits are one run that the sync word doesn't begin.
 10. Where the frame has a sync word, silence is never evidence for or against an equation or a
     constant, and is never mended.
 11. Looking for silence never changes the answer for a recording that has none.
@@ -47,6 +43,14 @@
 ## Other rules
 
 - The same recording and options always give the same report.
+- A run of equal bits that comes back at an exact period is padding, and not silence, if that period
+  is among the widths tried.
+- The searched bits alone decide whether there's a sync word. So a report can have a "Silence" line,
+  or be judged for uneven noise, and show no whole sync word.
+- In bursts of about one frame the sync word may not be seen, and its bits may then be reported as a
+  code. That's a stated limit of rules 4 and 10.
+- Static is noise, and isn't left out as silence is.
+- A reading that's repeated in several frames, or a message that loops, may be reported as a code.
 - The frame is the shortest one that repeats. Codewords with nothing between them are a frame each.
 - If bits depend on one another at every alignment of the best width, as slow data makes them, a
   width that shows a sync word is preferred.
