@@ -2,21 +2,18 @@
 
 ## Open questions about the spec
 
-- Does rule 13 hold if noise comes on top of the dropouts, and the two together make the sync word
-  miss the threshold? We still keep its bits out of the equations at the true width. But a sync word
-  that can't be seen marks no frame, and in rare cases half of the frame then passes for the whole.
-- Do rules 5 and 12 outrank judging an equation by the most reliable ones? A dropout of zeros passes
-  an even equation and fails an odd one, and lost ones spare an equation whose bits are mostly
-  zeros. We judge as the owner ruled, so a real equation can be left out beside such a one.
-- Should rule 14 also find the frame where slow data, with no sync word, makes bits depend on one
-  another at every alignment? We say that it only chooses among starts, so that's still no code.
-  Preferring a width that shows padding would find most of those codes, and a few false ones.
+- Should a recording that's too short to search get `Lock       none`? That line goes after any
+  "Held out" line, and such a report has none, so we leave it out.
+- Is fixed padding beside the sync word part of it? We say so, as we do without `--follow`. But a
+  long run of equal bits then lets the word hit one bit off, and a lock can run on through a slip.
 
 ## Rules that must always hold
 
 1. The pass count beside an equation is exact: I get the same number if I count by hand, over the
-   held-out frames that aren't left out.
-2. No bit that was used to find an equation is used for its pass count.
+   held-out frames that aren't left out. With `--follow`, the printed width and sync word give me
+   the same locks by hand, and the same pass counts over them.
+2. No bit that was used to find an equation is used for its pass count. The search may know the
+   locks, but the sync word and the width come from the searched bits alone.
 3. I'm never told of a code that doesn't clear the evidence threshold. Noise has no code, even if
    it's lopsided or has silent gaps.
 4. Constant padding is never passed off as parity.
@@ -39,6 +36,15 @@
 13. While dropouts spoil no sync bit in more than one frame in 25, no sync bit is in an equation.
 14. Where two starts fit the same equations and no sync word decides, I'm never given the one that
     fails more on the searched bits.
+15. With locks, no bit outside them counts for or against an equation, or is ever changed.
+16. Following never makes a code out of static, slips or inversions.
+17. With `--follow`, a sync word of 16 bits or more is found, with its code, under light noise, with
+    a slip every 50 frames, or with two thirds of the recording static. That takes as many locked
+    frames as a steady recording needs.
+
+The owner has accepted three limits of these, which README.md states. Rule 13 needs a sync word that
+clears the threshold. Rules 5 and 12 give way to judging an equation by the most reliable ones. Rule
+14 only chooses among starts, and not among widths.
 
 ## Other rules
 
