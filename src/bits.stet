@@ -73,6 +73,21 @@ pub fn Bits.clear(edit self, start: Int, end: Int) {
   }
 }
 
+// Flips the bits from `start` up to `end`.
+pub fn Bits.invert(edit self, start: Int, end: Int) {
+  require 0 <= start <= end <= @size
+  claim @size == old @size
+  claim every at in 0..@size { @bit(at) == ((old self).bit(at) != (start <= at < end)) }
+
+  for index in start / 64..end.ceil_div(64) {
+    @words[index] ^= ~cleared(
+      u64.max_value(),
+      max(start - index * 64, 0),
+      max(index * 64 + 64 - end, 0),
+    )
+  }
+}
+
 // Keeps just the lowest `low` bits and the highest `high`.
 inline fn cleared(word: u64, low: Int, high: Int) -> u64 {
   require 0 <= low < 64, 0 <= high < 64

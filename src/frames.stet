@@ -15,6 +15,8 @@ pub spec fn Framing.has_frame_at(self, start: Int, size: Int) -> Bool {
 // The bits from `start` up to `end`.
 pub data Stretch { start: Size, end: Size } where start <= end
 
+pub fn Stretch.size(self) -> Size { @end - @start }
+
 pub spec fn Stretch.overlaps(self, start: Int, end: Int) -> Bool { @start < end and start < @end }
 
 // Consecutive frames, of which the first begins at bit `first`.

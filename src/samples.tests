@@ -225,3 +225,76 @@ pub fn Beacon.with_dropouts(
 
   heard
 }
+
+pub fn inverted(values: [Bool]) -> List<Bool> { values.map(value => not value) }
+
+// Drops or repeats up to three bits, about once in every `spacing`.
+pub fn with_slips(values: [Bool], seed: Int, spacing: Int) -> List<Bool> {
+  var rng = random.new(-6 - seed), heard = List<Bool>(), at = 0
+  loop {
+    end = at + rng.between(spacing / 2, 3 * spacing / 2)
+    if end + 3 >= values.size { return heard + values[at..] }
+    heard.extend(values[at..end])
+    at = end + [-3, -2, -1, 1, 2, 3][rng.below(6)]
+  }
+}
+
+// Leaves bits upright and inverts them by turns. Each range is a number of bits.
+pub fn with_inversions(
+  take values: List<Bool>,
+  seed: Int,
+  upright: (Int, Int),
+  turned: (Int, Int),
+) -> List<Bool> {
+  var rng = random.new(-7 - seed), end = 0
+  while end < values.size {
+    start = end + rng.between(upright.0, upright.1)
+    end = start + rng.between(turned.0, turned.1)
+    for at in start..min(end, values.size) { values[at] = not values[at] }
+  }
+
+  values
+}
+
+pub data HandLock { first: Int, frames: Int, is_inverted: Bool }
+
+// Places the locks by the four rules in README.md, taking the word as it's given to be upright.
+pub fn locks_by_hand(values: [Bool], word: [Bool], width: Int) -> List<HandLock> {
+  var chains = List<(Int, HandLock)>()
+  for is_inverted in [false, true] {
+    var hits = Map<Int, Int>(), used = Set<Int>()
+    for at in 0..=values.size - word.size {
+      var wrong = 0
+      for bit, value in word { wrong += Int((values[at + bit] != value) != is_inverted) }
+      if wrong <= word.size / 8 { hits[at] = wrong }
+    }
+
+    for first, _ in hits {
+      if used.has(first) { continue }
+      var chain: List<Int> = [first], last = first
+      while [1, 2, 3].find_where(step => hits.has(last + step * width)) is some(missed) {
+        last += (missed + 1) * width
+        chain.push(last)
+      }
+
+      used.extend(chain)
+      if chain.any(at => every step in 0..9 { hits.has(at + step * width) }) {
+        exact = chain.count(at => hits.get(at) == 0)
+        chains.push((exact, HandLock { first, frames: (last - first) / width, is_inverted }))
+      }
+    }
+  }
+
+  var is_kept = List.filled(values.size, false), locks = List<HandLock>()
+  for (_, chain) in chains.sorted_by(((exact, one)) => (-exact, one.first)) {
+    starts = List.filled_by(chain.frames, frame => chain.first + frame * width)
+    before = copy is_kept
+    for run in starts.split_where(start => before[start..start + width].has(true)) {
+      if run.size < 8 { continue }
+      locks.push(HandLock { ..chain, first: run[0], frames: run.size })
+      mute(edit is_kept, run[0], run.size * width, true)
+    }
+  }
+
+  locks.sorted_by(lock => lock.first)
+}

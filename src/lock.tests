@@ -1,0 +1,77 @@
+import random
+import ./samples { Beacon, HandLock }
+
+const beacon = Beacon { sync: "1110101110010000", codewords: 2 }
+
+fn locks_of(values: [Bool], sync: Str = beacon.sync, width: Width = 30) -> Locks? {
+  place(samples.to_bits(values), SyncWord(samples.from_digits(sync)), width)
+}
+
+fn listed(found: Locks?) -> List<HandLock> {
+  locks = found else return []
+  locks.all.map(lock => HandLock {
+    first: lock.span.start,
+    frames: lock.span.size() / locks.width,
+    is_inverted: lock.is_inverted,
+  })
+}
+
+// Each lock's first frame and its number of frames, where these frames have this many wrong sync
+// bits.
+fn spoiled(frame_count: Int, frames: [Int], wrong: Int) -> List<(Int, Int)> {
+  var values = beacon.record(1, frame_count)
+  for frame in frames {
+    for at in 30 * frame..30 * frame + wrong { values[at] = not values[at] }
+  }
+
+  listed(locks_of(values)).map(lock => (lock.first / 30, lock.frames))
+}
+
+test "it takes nine hits in a row, and the last one's frame is left out" {
+  expect spoiled(8, [], 0) == []
+  expect spoiled(9, [], 0) == [(0, 8)]
+  expect spoiled(26, [8, 17], 3) == []
+}
+
+test "a hit may have one wrong bit in eight, and a chain may miss two hits" {
+  expect spoiled(30, [10, 11, 12], 2) == [(0, 29)]
+  expect spoiled(30, [10, 11], 3) == [(0, 29)]
+  expect spoiled(30, [10, 11, 12], 3) == [(0, 9), (13, 16)]
+}
+
+test "a hit needs room for the whole word, and no more" {
+  values = beacon.record(1, 9)
+  expect locks_of(values[..8 * 30 + 16]) is not none
+  expect locks_of(values[..each(0, 5, 8 * 30 + 15)]) is none
+}
+
+test "upright is the polarity with more frames, or on a tie the first lock's" {
+  later = each(19, 20, 21)
+  values = samples.inverted(beacon.record(1, 20)) + beacon.record(2, later)
+  locks = locks_of(values, each("1110101110010000", "0001010001101111")) else panic("no lock")
+  expect locks.all.map(lock => lock.is_inverted) == [later > 20, later <= 20]
+  upright = locks.upright(samples.to_bits(values))
+  expect locks.all.all(lock => locks.word.differences(upright, lock.span.start) == 0)
+}
+
+test "a chain is one lock across the parts that are scanned" {
+  expect spoiled(5000, [], 0) == [(0, 4999)]
+}
+
+test "the locks are those that you get by hand, even where chains compete" (seed: u16) {
+  var rng = random.new(seed)
+
+  // A lopsided word hits beside its true place too, and all through a silence.
+  size = [7, 8, 15, 16, 24, 64, 65, 130][rng.below(8)]
+  sync = samples.to_digits(samples.noise(seed, size, [0.5, 0.1][rng.below(2)]))
+  source = Beacon { sync }
+  width = source.width()
+  var values = samples.with_slips(source.record(seed, 150), seed, rng.between(5, 60) * width)
+  values = samples.with_inversions(values, seed, (0, 60 * width), (1, 40 * width))
+  samples.mute(edit values, rng.below(values.size), rng.below(20 * width), rng.chance(0.5))
+  values = samples.damage(values, seed, [0.0, 0.01, 0.08][rng.below(3)])
+
+  found = locks_of(values, sync, width)
+  word = found.map(locks => locks.word.values()) else samples.from_digits(sync)
+  expect listed(found) == samples.locks_by_hand(values, word, width)
+}
