@@ -70,7 +70,7 @@ pub fn analyze(recording: Bits, plan: Plan) -> Analysis {
   proof all_are_exact(outcome, recording, held_out, has_sync_word)
 
   repairs = if outcome is :framed(frame) and outcome.has_code() {
-    mend.locate_errors(recording, frame.framing, frame.codewords(), heard.silent)
+    mend.locate_errors(recording, frame.framing, held_out.spans, frame.codewords(), heard.silent)
   } else {
     Repairs {}
   }

@@ -41,7 +41,7 @@ pub data Tally {
   frames: Size = 0,
   passes: Size = 0,
   lags: List<List<Watch>>,
-  has_gaps: Bool = false,  // Whether the recording has a silence.
+  has_gaps: Bool = false,  // Whether a silence or the end of a lock breaks up the frames.
 } where lags.size > 0
 
 pub fn Tally.shows_parity(self) -> Bool {
@@ -136,7 +136,7 @@ pub fn tally_all(share: Share, framing: Framing, equations: [Equation]) -> List<
     counted.is_count_of(equations[at], share, share.batches(framing))
   }
 
-  claim every counted in result { counted.has_gaps == not share.silence.is_empty() }
+  claim every counted in result { counted.has_gaps == share.has_gaps() }
 
   // Every lag up to 16 is watched, if some batch is four times as long.
   claim every counted in result {
@@ -181,7 +181,7 @@ pub fn tally_all(share: Share, framing: Framing, equations: [Equation]) -> List<
     )
   }
 
-  totals.map(all => Tally { ..all, has_gaps: not share.silence.is_empty() })
+  totals.map(all => Tally { ..all, has_gaps: share.has_gaps() })
 }
 
 fn tally_batches(

@@ -17,7 +17,44 @@ pub data Stretch { start: Size, end: Size } where start <= end
 
 pub fn Stretch.size(self) -> Size { @end - @start }
 
+pub fn Stretch.holds(self, part: Stretch) -> Bool { @start <= part.start and part.end <= @end }
+
 pub spec fn Stretch.overlaps(self, start: Int, end: Int) -> Bool { @start < end and start < @end }
+
+pub spec fn are_in_order(stretches: [Stretch]) -> Bool {
+  every j in 0..stretches.size {
+    every i in 0..j { stretches[i].end <= stretches[j].start }
+  }
+}
+
+// Returns those of the stretches that have a bit from `start` up to `end`.
+pub fn overlapping(stretches: [Stretch], start: Int, end: Int) -> [Stretch] {
+  proved require are_in_order(stretches)
+  claim every one in result { stretches.has(one) }
+  claim every one in stretches {
+    if one.overlaps(start, end) { result.has(one) }
+  }
+
+  later = stretches[stretches.partition_point(one => one.end <= start)..]
+  later[..later.partition_point(one => one.start < end)]
+}
+
+// Returns the bits that are in both, which may be none.
+pub fn Stretch.clipped_to(self, other: Stretch) -> Stretch {
+  start = max(@start, other.start)
+  Stretch { start, end: max(min(@end, other.end), start) }
+}
+
+// A span is a stretch in which frames keep their step: a lock, or all of a steady recording. The
+// offset counts from the span's first bit, and this makes it count from the recording's.
+pub fn Framing.in_span(self, span: Stretch) -> Framing {
+  Framing { width: @width, offset: (span.start + @offset) % @width }
+}
+
+// Whether a frame begins at this bit, and the span has all of it.
+pub spec fn Framing.has_frame_in(self, span: Stretch, start: Int) -> Bool {
+  span.start <= start and @in_span(span).has_frame_at(start, span.end)
+}
 
 // Consecutive frames, of which the first begins at bit `first`.
 pub data Run { first: Int, count: Int, width: Width }

@@ -19,37 +19,43 @@ pub data Repairs {
   unresolved: Int = 0,    // How many codewords fail an equation, but aren't mended.
 }
 
-// Whether the bit is in a whole frame that isn't left out, and alone explains which equations of
-// its codeword fail there.
+// Whether the bit is in a whole frame of a span that isn't left out, and alone explains which
+// equations of its codeword fail there.
 pub spec fn is_to_blame(
   at: Int,
   recording: Bits,
   framing: Framing,
+  spans: [Stretch],
   words: [Codeword],
   silent: Silence,
 ) -> Bool {
   any word in words {
     any bit in word.bits {
-      framing.has_frame_at(at - bit, recording.size)
+      has_frame_at(at - bit, framing, spans)
         and not silent.leaves_out(at - bit, at - bit + framing.width)
         and word.blames(bit, recording, at - bit)
     }
   }
 }
 
-// Looks at every whole frame of the recording, on both sides of the split, but the silent ones.
+spec fn has_frame_at(start: Int, framing: Framing, spans: [Stretch]) -> Bool {
+  any span in spans { framing.has_frame_in(span, start) }
+}
+
+// Looks at every whole frame of the spans, on both sides of the split, but the silent ones.
 pub fn locate_errors(
   recording: Bits,
   framing: Framing,
+  spans: [Stretch],
   words: [Codeword],
   silent: Silence = Silence(),
 ) -> Repairs {
-  claim every at in result.flips { is_to_blame(at, recording, framing, words, silent) }
+  claim every at in result.flips { is_to_blame(at, recording, framing, spans, words, silent) }
 
   signatures = words.map(word => signatures_of(word))
-  batches = Stretch { start: 0, end: recording.size }.frames(framing, framing.width).batches()
+  batches = spans.flat_map(span => span.frames(framing.in_span(span), framing.width).batches())
   parts = parallel.map(batches, batch => {
-    locate_in_batch(recording, framing, batch, words, signatures, silent)
+    locate_in_batch(recording, framing, spans, batch, words, signatures, silent)
   })
 
   var all = Repairs {}
@@ -74,6 +80,7 @@ fn signatures_of(word: Codeword) -> List<Signature> {
 fn locate_in_batch(
   recording: Bits,
   framing: Framing,
+  spans: [Stretch],
   batch: Run,
   words: [Codeword],
   signatures: [List<Signature>],
@@ -82,19 +89,21 @@ fn locate_in_batch(
   proved require signatures.size == words.size
     and every index, word in words { are_signatures_of(signatures[index], word) }
   proved require batch.width == framing.width
-    and batch.first >= 0
-    and batch.first % framing.width == framing.offset
-    and batch.end() <= recording.size
-  claim every at in result.flips { is_to_blame(at, recording, framing, words, silent) }
+    and every row in 0..batch.count { has_frame_at(batch.start_of(row), framing, spans) }
+  claim every at in result.flips { is_to_blame(at, recording, framing, spans, words, silent) }
 
   rows = silent.fold(recording, batch)
   var repairs = Repairs {}
   for index, word in words {
-    invariant every at in repairs.flips { is_to_blame(at, recording, framing, words, silent) }
+    invariant every at in repairs.flips {
+      is_to_blame(at, recording, framing, spans, words, silent)
+    }
 
     failures = word.equations.map(equation => evidence.failures(rows, equation))
     for w in 0..rows.height() {
-      invariant every at in repairs.flips { is_to_blame(at, recording, framing, words, silent) }
+      invariant every at in repairs.flips {
+        is_to_blame(at, recording, framing, spans, words, silent)
+      }
 
       var damaged = u64(0)
       for failed in failures {
@@ -115,12 +124,14 @@ fn locate_in_batch(
           if has_bit(damaged, k) { matrix.is_set(rows.kept, 64 * w + k) }
         }
 
-        invariant every at in repairs.flips { is_to_blame(at, recording, framing, words, silent) }
+        invariant every at in repairs.flips {
+          is_to_blame(at, recording, framing, spans, words, silent)
+        }
 
         place = take_lowest(edit damaged)
         row = 64 * w + place
         seen = failures.map(failed => (failed[w] >> place) & 1 == 1)
-        prove silent.keeps(batch, row) and framing.has_frame_at(batch.start_of(row), recording.size)
+        prove silent.keeps(batch, row) and has_frame_at(batch.start_of(row), framing, spans)
         prove every at, equation in word.equations {
           seen[at] == evidence.fails_in(rows, equation, row)
         }

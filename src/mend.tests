@@ -4,9 +4,13 @@ import ./samples { Beacon }
 import ./silence
 
 fn locate(beacon: Beacon, values: [Bool]) -> Repairs {
+  locate_in(beacon, values, [Stretch { start: 0, end: values.size }])
+}
+
+fn locate_in(beacon: Beacon, values: [Bool], spans: [Stretch]) -> Repairs {
   words = code.codewords(beacon.equations().keys().map(bits => Equation { bits }))
   framing = Framing { width: beacon.width(), offset: beacon.offset }
-  locate_errors(samples.to_bits(values), framing, words)
+  locate_errors(samples.to_bits(values), framing, spans, words)
 }
 
 fn flipped(take values: List<Bool>, positions: [Int]) -> List<Bool> {
@@ -77,7 +81,8 @@ test "a silence is neither mended nor damaged, and the errors beside it are mend
   recording = samples.to_bits(values)
   framing = Framing { width: 14, offset: 0 }
   words = code.codewords(beacon.equations().keys().map(bits => Equation { bits }))
-  expect locate_errors(recording, framing, words, silence.find(recording, framing))
+  whole = Stretch { start: 0, end: values.size }
+  expect locate_errors(recording, framing, [whole], words, silence.find(recording, framing))
     == Repairs { flips: [14 * 9 + 8, 14 * 41 + 8] }
 }
 
@@ -87,4 +92,15 @@ test "errors are mended until an equation fails more than 21 times in a group of
   errors = List.filled_by(count, turn => 7 * (64 + 3 * turn) + 4)
   expected = if count == 21 { Repairs { flips: errors } } else { Repairs { unresolved: 22 } }
   expect locate(beacon, flipped(beacon.record(1, 192), errors)) == expected
+}
+
+test "the groups of 64 start afresh with each lock, and nothing outside the locks is looked at" {
+  beacon = Beacon {}
+  values = beacon.record(1, 40) + samples.noise(2, 100) + beacon.record(3, 128)
+  locks = [Stretch { start: 0, end: 7 * 40 }, Stretch { start: 380, end: values.size }]
+
+  // Any other grouping would put more than 21 of these together.
+  errors = List.filled_by(21, turn => 7 * (19 + turn) + 4)
+    + List.filled_by(42, turn => 380 + 7 * (43 + turn) + 4)
+  expect locate_in(beacon, flipped(values, errors), locks) == Repairs { flips: errors }
 }

@@ -14,9 +14,7 @@ pub type Silence { pub readonly gaps: List<Stretch> }
   claim are_in_order(@gaps)
 
 spec fn are_in_order(stretches: [Stretch]) -> Bool {
-  (every stretch in stretches { stretch.start < stretch.end }) and every j in 0..stretches.size {
-    every i in 0..j { stretches[i].end <= stretches[j].start }
-  }
+  (every stretch in stretches { stretch.start < stretch.end }) and frames.are_in_order(stretches)
 }
 
 // It leaves nothing out.
@@ -63,6 +61,28 @@ pub fn find(recording: Bits, framing: Framing) -> Silence {
       previous.end = gap.end
     } else {
       gaps.push(gap)
+    }
+  }
+
+  Silence { gaps }
+}
+
+// The same for the frames of these locks. Each gap is one frame.
+pub fn find_in(recording: Bits, locks: [Stretch], width: Width) -> Silence {
+  Silence.of_frames(locks, width, frame => touches(recording, frame, width))
+}
+
+// Leaves out the chosen frames of these locks.
+pub fn Silence.of_frames(
+  locks: [Stretch],
+  width: Width,
+  is_chosen: fn(Stretch) -> Bool,
+) -> Silence {
+  var gaps = List<Stretch>()
+  for lock in locks {
+    for row in 0..lock.size() / width {
+      frame = Stretch { start: lock.start + row * width, end: lock.start + (row + 1) * width }
+      if is_chosen(frame) { gaps.push(frame) }
     }
   }
 
@@ -163,7 +183,7 @@ pub fn Silence.fold(self, bits: Bits, batch: Run) -> Matrix {
   claim @folds_to(bits, batch, result)
 
   var rows = matrix.fold(bits, batch.starts(), batch.width)
-  gaps = @overlapping(batch.first, batch.first + batch.count * batch.width)
+  gaps = frames.overlapping(@gaps, batch.first, batch.first + batch.count * batch.width)
   for index, gap in gaps {
     invariant every row in 0..batch.count {
       matrix.is_set(rows.kept, row) == not any done in gaps[..index] {
@@ -194,21 +214,11 @@ pub fn Silence.fold(self, bits: Bits, batch: Run) -> Matrix {
 // Returns the parts of the stretch that are in no gap.
 pub fn Silence.cut(self, stretch: Stretch) -> List<Stretch> {
   var parts = List<Stretch>(), start = stretch.start
-  for gap in @overlapping(stretch.start, stretch.end) {
+  for gap in frames.overlapping(@gaps, stretch.start, stretch.end) {
     if start < gap.start { parts.push(Stretch { start, end: gap.start }) }
     start = gap.end
   }
 
   if start < stretch.end { parts.push(Stretch { start, end: stretch.end }) }
   parts
-}
-
-fn Silence.overlapping(self, start: Int, end: Int) -> [Stretch] {
-  claim every gap in result { @gaps.has(gap) }
-  claim every gap in @gaps {
-    if gap.overlaps(start, end) { result.has(gap) }
-  }
-
-  later = @gaps[@gaps.partition_point(gap => gap.end <= start)..]
-  later[..later.partition_point(gap => gap.start < end)]
 }

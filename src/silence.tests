@@ -42,3 +42,10 @@ test "a look nearby agrees with a look at the whole recording" (seed: u16) {
     expect touches(recording, Stretch { start, end: start + width }, width) == expected.has(start)
   }
 }
+
+test "a locked frame is silent even if most of its run is outside the lock" {
+  var values = List.filled_by(100, at => at % 2 == 0)
+  samples.mute(edit values, 22, 21, true)
+  locks = [Stretch { start: 3, end: 23 }, Stretch { start: 36, end: 61 }]
+  expect find_in(samples.to_bits(values), locks, 5).gaps.map(gap => Int(gap.start)) == [18, 36, 41]
+}

@@ -15,8 +15,10 @@ pub type Share {
   pub readonly bits: Frozen<Bits>,
   pub readonly side: Side,
   pub readonly silence: Silence,
+  pub readonly spans: List<Stretch>,  // Its frames lie in these, and keep their step within each.
   stretches: List<Stretch>,
 }
+  claim frames.are_in_order(@spans)
   claim @stretches == stretches(@bits.size, @side)
   claim every at in 0..@bits.size { side_of(@bits.size, at) == @side or not @bits.bit(at) }
 
@@ -32,6 +34,7 @@ pub spec fn is_on(side: Side, size: Int, start: Int, end: Int) -> Bool {
 
 pub fn share(recording: Bits, side: Side) -> Share {
   claim result.side == side and result.bits.size == recording.size and result.silence.is_empty()
+  claim result.is_steady()
   claim every at in 0..recording.size {
     result.bits.bit(at) == (recording.bit(at) and side_of(recording.size, at) == side)
   }
@@ -52,21 +55,41 @@ pub fn share(recording: Bits, side: Side) -> Share {
     bits: Frozen.of(bits),
     side,
     silence: Silence(),
+    spans: [Stretch { start: 0, end: recording.size }],
     stretches: stretches(recording.size, side),
   }
 }
 
 pub fn Share.without(self, silence: Silence) -> Share { Share { ..self, silence } }
 
-// Whether all of these bits are on this side, and in no gap.
+// Keeps just the frames of these locks. A framing's offset then counts from the start of each.
+pub fn Share.within(self, locks: [Stretch]) -> Share {
+  proved require frames.are_in_order(locks)
+
+  Share { ..self, spans: locks }
+}
+
+// Whether frames keep their step through the whole recording.
+pub fn Share.is_steady(self) -> Bool { @spans == [Stretch { start: 0, end: @bits.size }] }
+
+pub fn Share.has_gaps(self) -> Bool { not (@is_steady() and @silence.is_empty()) }
+
+// Whether all of these bits are on this side, in one span, and in no gap.
 pub fn Share.has(self, part: Stretch) -> Bool {
-  @stretches.any(stretch => stretch.start <= part.start and part.end <= stretch.end)
+  @stretches.any(stretch => stretch.holds(part))
+    and frames.overlapping(@spans, part.start, part.end).any(span => span.holds(part))
     and @silence.cut(part) == [part]
 }
 
-// Returns the frames whose first `reach` bits are all on this side, and in no gap.
+// Returns the frames whose first `reach` bits are all on this side, in one span, and in no gap.
 pub fn Share.frames(self, framing: Framing, reach: Size) -> List<Run> {
-  @stretches.flat_map(stretch => @silence.cut(stretch).map(part => part.frames(framing, reach)))
+  @stretches.flat_map(stretch => @frames_of(stretch, framing, reach))
+}
+
+fn Share.frames_of(self, stretch: Stretch, framing: Framing, reach: Size) -> List<Run> {
+  frames.overlapping(@spans, stretch.start, stretch.end).flat_map(span => {
+    @silence.cut(stretch.clipped_to(span)).map(part => part.frames(framing.in_span(span), reach))
+  })
 }
 
 pub fn Share.frame_count(self, framing: Framing, reach: Size) -> Int {
@@ -79,8 +102,7 @@ pub fn Share.sample(self, framing: Framing, reach: Size, size: Int, step: Int) -
   var starts = List<Int>()
   for stretch in @stretches {
     var passed = 0
-    for part in @silence.cut(stretch) {
-      run = part.frames(framing, reach)
+    for run in @frames_of(stretch, framing, reach) {
       for first in -(passed % step)..run.count by step {
         for index in max(first, 0)..min(first + size, run.count) {
           starts.push(run.first + index * run.width)
@@ -96,11 +118,20 @@ pub fn Share.sample(self, framing: Framing, reach: Size, size: Int, step: Int) -
 
 // Returns all of this side's whole frames, silent or not, for `Silence.fold` to fold.
 pub fn Share.batches(self, framing: Framing) -> List<Run> {
+  @spans.flat_map(span => @batches_in(span, framing.in_span(span)))
+}
+
+// Whether the span has all of these bits, on this side.
+pub spec fn Share.has_in(self, span: Stretch, start: Int, end: Int) -> Bool {
+  span.start <= start and end <= span.end and is_on(@side, @bits.size, start, end)
+}
+
+pub fn Share.batches_in(self, span: Stretch, framing: Framing) -> List<Run> {
   claim frames.are_just(
     result,
     framing,
     @bits.size,
-    start => is_on(@side, @bits.size, start, start + framing.width),
+    start => @has_in(span, start, start + framing.width),
   )
 
   var all = List<Run>()
@@ -112,10 +143,11 @@ pub fn Share.batches(self, framing: Framing) -> List<Run> {
       all,
       framing,
       done,
-      start => is_on(@side, @bits.size, start, start + framing.width),
+      start => @has_in(span, start, start + framing.width),
     )
 
-    run = stretch.frames(framing, framing.width)
+    part = stretch.clipped_to(span)
+    run = part.frames(framing, framing.width)
     proof sides_take_turns(@bits.size, @side, index)
     prove every start in done..stretch.end {
       is_on(@side, @bits.size, start, start + framing.width)
@@ -124,7 +156,7 @@ pub fn Share.batches(self, framing: Framing) -> List<Run> {
 
     prove every start in done..stretch.end {
       if start % framing.width == framing.offset {
-        (stretch.start <= start <= stretch.end - framing.width) == (run.first <= start < run.end())
+        (part.start <= start <= part.end - framing.width) == (run.first <= start < run.end())
       }
     }
 

@@ -54,3 +54,26 @@ test "a share has just the bits that are on its side and in no gap" (start: u8, 
   expect share(recording, :searched).without(silent).has(part)
     == every at in part.start..part.end { at / 30 % 2 == 0 and not (70 <= at < 80) }
 }
+
+test "with locks, a side has just their frames that are wholly in one of its stretches" (
+  seed: u16,
+) {
+  var rng = random.new(seed), locks = List<Stretch>(), wanted = List<Int>(), end = 0
+  framing = Framing { width: rng.between(7, 30), offset: 0 }
+  side = Side.all[rng.below(2)]
+  while end < 12_000 {
+    start = end + rng.below(50)
+    end = start + rng.between(8, 90) * framing.width
+    locks.push(Stretch { start, end })
+    for at in start..end by framing.width {
+      is_whole = at / 1000 == (at + framing.width - 1) / 1000
+      if is_whole and (at / 1000 % 2 == 0) == (side is :searched) { wanted.push(at) }
+    }
+  }
+
+  locked = share(Bits.zeros(15_000), side).within(locks)
+  expect locked.frames(framing, framing.width).flat_map(run => run.starts()) == wanted
+  expect locked.batches(framing).flat_map(run => run.starts()) == wanted
+  expect wanted.all(start => locked.has(Stretch { start, end: start + framing.width }))
+  expect not locks.any(lock => locked.has(Stretch { start: lock.end - 1, end: lock.end + 1 }))
+}
