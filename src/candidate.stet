@@ -10,7 +10,7 @@ import ./split { Share }
 import ./start { Cut, Fit }
 
 // A shorter pattern than this is likelier to be start and stop bits than a sync word.
-const shortest_sync = 7
+pub const shortest_sync = 7
 
 pub data Finding { equation: Equation, level: Level }
 

@@ -5,10 +5,10 @@
 import ./candidate { Candidate }
 
 // A preamble repeats a pattern of up to this many bits.
-const longest_pattern = 8
+pub const longest_pattern = 8
 
 // Fewer bits than this can match by chance, somewhere in two halves of a header.
-const shortest_sure_sync = 16
+pub const shortest_sure_sync = 16
 
 // The wide frame's constants, with positions that count from where a narrow frame begins in it.
 data View { constants: [Bool?], start: Int }

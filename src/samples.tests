@@ -298,3 +298,13 @@ pub fn locks_by_hand(values: [Bool], word: [Bool], width: Int) -> List<HandLock>
 
   locks.sorted_by(lock => lock.first)
 }
+
+// Makes a whole pass of these frames: a slip every 50 of them, long inversions, light noise, and
+// twice as much static as signal.
+pub fn as_pass(sent: [Bool], seed: Int, width: Int, error_rate: F64 = 0.005) -> List<Bool> {
+  long = (20 * width, 300 * width)
+  heard = with_inversions(with_slips(sent, seed, 50 * width), seed, long, long)
+  static = noise(-8 - seed, 2 * sent.size)
+  rise = random.new(-9 - seed).below(static.size)
+  static[..rise] + damage(heard, seed, error_rate) + static[rise..]
+}

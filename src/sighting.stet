@@ -1,0 +1,157 @@
+// A first look for the sync word of a recording that slips. Frames only keep their step for a
+// while, so it's folded a few frames at a time, and those blocks vote on the bits that stand still.
+import random
+import ./bits { Bits }
+import ./candidate { shortest_sync }
+import ./frames { Framing, Width }
+import ./header { longest_pattern, shortest_sure_sync }
+import ./lock
+import ./split { Share }
+import ./sync_word { SyncWord }
+
+const block_frames = lock.hits_in_a_row
+
+// Fewer blocks than this could agree by chance, and more would only take longer.
+const fewest_blocks = 4
+const ample_blocks = 512
+
+// The word may be inverted, or be only part of the sync word, or take in some lopsided data.
+pub data Sighting { width: Width, word: SyncWord, bits_covered: Int }
+
+pub fn at_width(searched: Share, width: Width) -> Sighting? {
+  var starts = promising_starts(searched, width), rng = random.new(width)
+  count = min(starts.size, ample_blocks)
+  for at in 0..count { starts.swap(at, at + rng.below(starts.size - at)) }
+  blocks = starts[..count]
+    .map(start => Block(searched.bits, start, width))
+    .filter(block => not block.is_tone())
+
+  // Slow data stands still too, so a short piece has to be in more of the blocks than a long one.
+  piece = try (commonest(blocks, shortest_sure_sync, 75) else commonest(blocks, shortest_sync, 90))
+  Sighting {
+    width,
+    word: SyncWord(piece.grown(blocks, width)),
+    bits_covered: starts.size * block_count(piece.places) / count * block_frames * width,
+  }
+}
+
+// Returns where each block begins that seems to have a sync word.
+simd fn promising_starts(searched: Share, width: Width) -> List<Int> {
+  overlap = shortest_sync - 1
+  var starts = List<Int>()
+  for run in searched.frames(Framing { width, offset: 0 }, block_frames * width + overlap) {
+    for start in run.first..run.first + run.count * width by block_frames * width {
+      for first in 0..width by 64 - overlap {
+        if still_runs(searched.bits, start + first, width) <<% max(first + 64 - width, 0) != 0 {
+          starts.push(start)
+          break
+        }
+      }
+    }
+  }
+
+  starts
+}
+
+// Of 64 columns of a block, marks each that begins a shortest sync word. A column may lapse once.
+inline fn still_runs(bits: Bits, start: Int, width: Width) -> u64 {
+  var a_one = u64(0), two_ones = u64(0), a_zero = u64(0), two_zeros = u64(0)
+  for frame in 0..block_frames {
+    row = bits.word_at(start + frame * width)
+    two_ones |= a_one & row
+    two_zeros |= a_zero & ~row
+    a_one |= row
+    a_zero |= ~row
+  }
+
+  var are_still = u64.max_value(), have_one = u64(0), have_zero = u64(0)
+  for column in 0..shortest_sync {
+    are_still &= (two_ones ^ two_zeros) >> column
+    have_one |= two_ones >> column
+    have_zero |= two_zeros >> column
+  }
+
+  are_still & have_one & have_zero
+}
+
+// A few frames in a row, with the number of ones in each column.
+data Block { ones: List<Int> }
+
+fn Block.new(bits: Bits, start: Int, width: Width) -> Block {
+  var ones = List.filled(width, 0)
+  for frame in 0..block_frames {
+    for column in 0..width {
+      ones[column] += Int(bits.get(start + frame * width + column))
+    }
+  }
+
+  Block { ones }
+}
+
+// A column's commoner value, going around the frame.
+fn Block.value(self, column: Int) -> Bool { 2 * @ones[column.floor_mod(@ones.size)] > block_frames }
+
+// This allows one more lapse than `still_runs`, so that a block with part of the word shows it all.
+fn Block.is_still(self, column: Int) -> Bool {
+  ones = @ones[column % @ones.size]
+  min(ones, block_frames - ones) <= 2
+}
+
+// A whistle in the static stands still at many widths, and would outvote the sync word.
+fn Block.is_tone(self) -> Bool {
+  any step in 1..=min(longest_pattern, @ones.size) {
+    every column in 0..@ones.size {
+      if step == @ones.size { @is_still(column) } else { @value(column) == @value(column + step) }
+    }
+  }
+}
+
+data Place { block: Int, column: Int, is_inverted: Bool }
+
+// Bits that stand still at these places, which are in the order of their blocks.
+data Piece { values: List<Bool>, places: List<Place> }
+
+fn block_count(places: [Place]) -> Int { places.chunks_by(place => place.block).size }
+
+// Returns the piece of this size, with both values, that the most blocks have, if enough of them
+// do.
+fn commonest(blocks: [Block], size: Int, percent: Int) -> Piece? {
+  var found = Map<List<Bool>, List<Place>>()
+  for index, block in blocks {
+    if block.ones.size < size { return none }
+    for column in 0..block.ones.size {
+      if any at in column..column + size { not block.is_still(at) } { continue }
+      is_inverted = block.value(column)
+      values = List.filled_by(size, at => block.value(column + at) != is_inverted)
+      if values.has(true) {
+        found.get_or_insert(values, []).push(Place { block: index, column, is_inverted })
+      }
+    }
+  }
+
+  pieces = found.map((values, places) => Piece { values, places })
+  best = try pieces.max_by(piece => block_count(piece.places))
+  count = block_count(best.places)
+  if count >= fewest_blocks and 100 * count >= percent * blocks.size { best } else { none }
+}
+
+// Adds bits to each end for as long as 99% of the piece's blocks have them. A slow field mustn't be
+// taken in, or the word would only lock where that has one value.
+fn Piece.grown(self, blocks: [Block], width: Width) -> List<Bool> {
+  least = (99 * block_count(@places)).ceil_div(100)
+  var values = copy @values, places = copy @places
+  for (first, step) in [(@values.size, 1), (-1, -1)] {
+    for taken in 0..width - values.size {
+      distance = first + taken * step
+      choices = [false, true].map(value => places.filter(place => {
+        (blocks[place.block].value(place.column + distance) != place.is_inverted) == value
+      }))
+
+      digit = choices.find_where(kept => block_count(kept) >= least) else break
+      values.insert(if step > 0 { values.size } else { 0 }, digit == 1)
+      places = choices[digit]
+    }
+  }
+
+  values
+}
