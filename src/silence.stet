@@ -69,20 +69,11 @@ pub fn find(recording: Bits, framing: Framing) -> Silence {
 
 // The same for the frames of these locks. Each gap is one frame.
 pub fn find_in(recording: Bits, locks: [Stretch], width: Width) -> Silence {
-  Silence.of_frames(locks, width, frame => touches(recording, frame, width))
-}
-
-// Leaves out the chosen frames of these locks.
-pub fn Silence.of_frames(
-  locks: [Stretch],
-  width: Width,
-  is_chosen: fn(Stretch) -> Bool,
-) -> Silence {
   var gaps = List<Stretch>()
   for lock in locks {
     for row in 0..lock.size() / width {
       frame = Stretch { start: lock.start + row * width, end: lock.start + (row + 1) * width }
-      if is_chosen(frame) { gaps.push(frame) }
+      if touches(recording, frame, width) { gaps.push(frame) }
     }
   }
 

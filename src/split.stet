@@ -64,7 +64,7 @@ pub fn Share.without(self, silence: Silence) -> Share { Share { ..self, silence 
 
 // Keeps just the frames of these locks. A framing's offset then counts from the start of each.
 pub fn Share.within(self, locks: [Stretch]) -> Share {
-  proved require frames.are_in_order(locks)
+  require every at in 1..locks.size { locks[at - 1].end <= locks[at].start }
 
   Share { ..self, spans: locks }
 }
