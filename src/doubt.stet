@@ -6,20 +6,23 @@ import ./frames { Framing, Stretch }
 import ./split { Share }
 import ./sync_word { SyncWord }
 
-// Keeps the locked frames that the word vouches for at both ends. It stands at `bit` of each.
-pub fn sure_frames(locked: Share, framing: Framing, word: SyncWord, bit: Int = 0) -> Share {
+// Keeps the locked frames that the word vouches for at both ends.
+pub fn sure_frames(locked: Share, framing: Framing, word: SyncWord) -> Share {
+  anchored_frames(locked, framing, word, Stretch { start: 0, end: word.size() })
+}
+
+// The same, where only the `anchor` bits of the word have to hit.
+pub fn anchored_frames(locked: Share, framing: Framing, word: SyncWord, anchor: Stretch) -> Share {
+  piece = SyncWord(word.values()[anchor.start..anchor.end])
   var spans = List<Stretch>()
   for run in locked.frames(framing, framing.width) {
     whole = Stretch { start: run.first, end: run.first + run.count * run.width }
     var start = run.first
     for at in whole.start..whole.end by run.width {
-      errors = word.differences(locked.bits, at + bit)
-
       // The trouble before the first of these frames may have reached into its word.
-      allowed = if at == start { 0 } else { word.tolerance() }
-      if errors == 0 or (errors <= allowed and fits_best(locked.bits, whole, word, at + bit)) {
-        continue
-      }
+      allowed = if at == start { 0 } else { piece.tolerance() }
+      is_hit = piece.differences(locked.bits, at + anchor.start) <= allowed
+      if is_hit and not has_better_hit(locked.bits, whole, word, at) { continue }
 
       if start < at - run.width { spans.push(Stretch { start, end: at - run.width }) }
       start = at + run.width
@@ -31,10 +34,13 @@ pub fn sure_frames(locked: Share, framing: Framing, word: SyncWord, bit: Int = 0
   locked.within(spans)
 }
 
-// Whether no place in the stretch that overlaps this one has fewer wrong bits, in either polarity.
-fn fits_best(bits: Bits, stretch: Stretch, word: SyncWord, at: Int) -> Bool {
-  (size, errors) = (word.size(), word.differences(bits, at))
-  every other in max(at - size + 1, stretch.start)..min(at + size, stretch.end - size + 1) {
-    errors <= word.differences(bits, other) <= size - errors
+// Whether the stretch has a hit with fewer wrong bits, within half a word of this place.
+fn has_better_hit(bits: Bits, stretch: Stretch, word: SyncWord, at: Int) -> Bool {
+  size = word.size()
+  most = min(word.differences(bits, at) - 1, word.tolerance())
+  if most < 0 { return false }
+
+  any other in max(at - size / 2, stretch.start)..=min(at + size / 2, stretch.end - size) {
+    not most < word.differences(bits, other) < size - most
   }
 }

@@ -57,8 +57,7 @@ fn first_with_code(share: Share, allowed: [Width], wide: Candidate, plan: Plan) 
   // One hunt is enough to pass over a width with no equations at all.
   sample_count = second_round_factor * plan.samples
   hunts = parallel.map(allowed, width => {
-    channel = Noise { by_padding: candidate.padding_noise(share, width, sample_count) }
-    candidate.examine(share, width, sample_count, channel)
+    candidate.examine(share, width, sample_count, padding_noise(share, width, plan))
   })
 
   for hunt in hunts.filter(hunt => not hunt.parity.is_empty()) {
@@ -94,11 +93,15 @@ fn shortest_period(share: Share, found: Candidate, allowed: [Width]) -> Width {
 // for the measuring, since the payload's habits can crowd the real equations out of it.
 pub fn examine_closely(share: Share, width: Width, plan: Plan) -> Candidate {
   sample_count = second_round_factor * plan.samples
-  by_padding = candidate.padding_noise(share, width, sample_count)
+  by_padding = padding_noise(share, width, plan).by_padding
   trials = parallel.map(noise.guesses, guess => {
     candidate.examine(share, width, sample_count, Noise { by_parity: guess, by_padding })
   })
 
   by_parity = noise.of_parity(trials.flat_map(trial => trial.parity.map(finding => finding.level)))
   candidate.examine(share, width, sample_count, Noise { by_parity, by_padding })
+}
+
+pub fn padding_noise(share: Share, width: Width, plan: Plan) -> Noise {
+  Noise { by_padding: candidate.padding_noise(share, width, second_round_factor * plan.samples) }
 }

@@ -16,7 +16,12 @@ const fewest_blocks = 4
 const ample_blocks = 512
 
 // The word may be inverted, or be only part of the sync word, or take in some lopsided data.
-pub data Sighting { width: Width, word: SyncWord, bits_covered: Int }
+pub data Sighting {
+  width: Width,
+  word: SyncWord,
+  bits_covered: Int,  // About how many searched bits are in blocks that show the word.
+  still_edges: Int,   // About how often a searched 0 and 1 stand still side by side.
+}
 
 pub fn at_width(searched: Share, width: Width) -> Sighting? {
   var starts = promising_starts(searched, width), rng = random.new(width)
@@ -26,12 +31,14 @@ pub fn at_width(searched: Share, width: Width) -> Sighting? {
     .map(start => Block(searched.bits, start, width))
     .filter(block => not block.is_tone())
 
-  // Slow data stands still too, so a short piece has to be in more of the blocks than a long one.
-  piece = try (commonest(blocks, shortest_sure_sync, 75) else commonest(blocks, shortest_sync, 90))
+  // A block with a slip may show just part of a long word. But slow data stands still too, so a
+  // short piece has to be in nearly all of them.
+  piece = try (commonest(blocks, shortest_sure_sync, 66) else commonest(blocks, shortest_sync, 90))
   Sighting {
     width,
     word: SyncWord(piece.grown(blocks, width)),
     bits_covered: starts.size * block_count(piece.places) / count * block_frames * width,
+    still_edges: starts.size * blocks.sum(block => block.still_edges()) / count * block_frames,
   }
 }
 
@@ -91,10 +98,18 @@ fn Block.new(bits: Bits, start: Int, width: Width) -> Block {
 // A column's commoner value, going around the frame.
 fn Block.value(self, column: Int) -> Bool { 2 * @ones[column.floor_mod(@ones.size)] > block_frames }
 
+fn Block.lapses(self, column: Int) -> Int {
+  ones = @ones[column.floor_mod(@ones.size)]
+  min(ones, block_frames - ones)
+}
+
 // This allows one more lapse than `still_runs`, so that a block with part of the word shows it all.
-fn Block.is_still(self, column: Int) -> Bool {
-  ones = @ones[column % @ones.size]
-  min(ones, block_frames - ones) <= 2
+fn Block.is_still(self, column: Int) -> Bool { @lapses(column) <= 2 }
+
+fn Block.still_edges(self) -> Int {
+  List.filled_by(@ones.size, column => column).count(column => {
+    @value(column) != @value(column + 1) and max(@lapses(column), @lapses(column + 1)) <= 1
+  })
 }
 
 // A whistle in the static stands still at many widths, and would outvote the sync word.

@@ -1,0 +1,115 @@
+// Finds the sync word and the width of a recording that slips, from the searched bits alone.
+import parallel
+import ./candidate
+import ./doubt
+import ./equation { Equation }
+import ./evidence { Tally }
+import ./frames { Framing, Stretch, Width }
+import ./header { longest_pattern, shortest_sure_sync }
+import ./lock
+import ./noise { Constant, Level, Noise }
+import ./search { Plan }
+import ./sighting { Sighting }
+import ./silence
+import ./split { Share }
+import ./sync_word { SyncWord }
+
+// The shortest word that may have a wrong bit.
+const anchor_size = 8
+
+pub data Sync { word: SyncWord, width: Width }
+
+pub fn find(searched: Share, widths: [Width], plan: Plan) -> Sync? {
+  seen = parallel.map(widths, width => sighting.at_width(searched, width)).filter_map(one => one)
+  most = try seen.map(one => one.bits_covered).max()
+  common = seen.filter(one => 2 * one.bits_covered >= most)
+
+  // Part of a word may line up at other widths, but all of it only at the frame's multiples.
+  leader = try common.max_by(one => one.still_edges)
+  divisors = common.filter(one => leader.width % one.width == 0)
+  narrowest = narrowest_frame(searched, divisors, plan)
+  for one in divisors.filter(one => one.width >= narrowest) {
+    if exact_word(searched, one, plan) is some(word) { return Sync { word, width: one.width } }
+  }
+
+  none
+}
+
+// A short word or a preamble may be only a piece of a wider frame's sync word. The rules for a
+// steady recording settle that, on the wider frame's locks.
+fn narrowest_frame(searched: Share, seen: [Sighting], plan: Plan) -> Width {
+  narrow = seen[0].width
+  sure = seen.first_where(one => is_sure(one.word.values())) else return narrow
+  if sure.width == narrow { return narrow }
+
+  locked = locked_on(searched, sure) else return narrow
+  widths = seen.map(one => one.width).filter(width => sure.width % width == 0)
+  search.best_candidate(locked, widths, plan)?.framing.width else narrow
+}
+
+fn is_sure(word: [Bool]) -> Bool {
+  word.size >= shortest_sure_sync
+    and every step in 1..=longest_pattern { word[step..] != word[..word.size - step] }
+}
+
+// Places locks on the searched bits, and returns their frames.
+fn locked_on(searched: Share, seen: Sighting) -> Share? {
+  locks = try lock.place(searched.bits, seen.word, seen.width)
+  silent = silence.find_in(searched.bits, locks.spans(), seen.width)
+  split.share(locks.upright(searched.bits), :searched).within(locks.spans()).without(silent)
+}
+
+// Settles which bits are constant, by the threshold and the margin for noise, and returns the run
+// of them that a frame begins with.
+fn exact_word(searched: Share, seen: Sighting, plan: Plan) -> SyncWord? {
+  locked = try locked_on(searched, seen)
+  channel = search.padding_noise(locked, seen.width, plan)
+  constants = usual_values(try anchored(locked, seen), seen.width).map<Bool?>(bit => {
+    tally = Tally {
+      frames: bit.level.frames,
+      passes: bit.level.frames - bit.level.failures,
+      lags: [[]],
+    }
+
+    if tally.shows_padding() and channel.explains_constant(bit) { bit.value } else { none }
+  })
+
+  // A fixed field can pass for a sync word too, and then the equations show which begins the frame.
+  starts = if constants.has(none) { candidate.sync_starts(constants) } else { [0] }
+  words = starts.map(start => candidate.constant_run(constants, start, 1))
+  first = try words.first()
+  if words.size == 1 and not is_weak(first) { return SyncWord(first) }
+
+  found = search.examine_closely(locked, seen.width, plan)
+  word = words[found.cuts.filter_map(cut => starts.find(cut.offset))[0]]
+  if is_weak(word) and not found.has_sync_word() { none } else { SyncWord(word) }
+}
+
+// Locking flatters a short word, and a nearly plain one may be just a rare flag beside padding. So
+// these have to pass the rules for a steady recording as well, on all of the locked frames.
+fn is_weak(word: [Bool]) -> Bool {
+  word.size < shortest_sure_sync or [false, true].any(value => word.count(bit => bit == value) <= 2)
+}
+
+// Keeps the frames that the word's most reliable piece vouches for. The whole word would pass over
+// those in which lopsided data has its rarer value, and so make that look constant.
+fn anchored(locked: Share, seen: Sighting) -> Share? {
+  usual = usual_values(locked, seen.width)
+  values = usual[..seen.word.size()].map(bit => bit.value)  // The word that was seen, but upright.
+  size = min(anchor_size, values.size)
+  start = try List
+    .filled_by(values.size - size + 1, at => at)
+    .filter(at => values[at..at + size].has(not values[at]))
+    .min_by(at => usual[at..at + size].sum(bit => bit.level.failures))
+  framing = Framing { width: seen.width, offset: 0 }
+  doubt.anchored_frames(locked, framing, SyncWord(values), Stretch { start, end: start + size })
+}
+
+// For each bit of the frame, its commoner value and how often it has the other.
+fn usual_values(locked: Share, width: Width) -> List<Constant> {
+  all_zero = List.filled_by(width, bit => Equation { bits: [bit] })
+  evidence.levels(locked, Framing { width, offset: 0 }, all_zero).map(level => {
+    (ones, zeros) = (level.failures, level.frames - level.failures)
+    Constant { value: ones > zeros, level: Level { ..level, failures: min(ones, zeros) } }
+  })
+}

@@ -1,0 +1,105 @@
+import random
+import ./samples { Beacon }
+
+const sync = "1110101110010000"
+
+// The width, and the word in the polarity that begins with a 1.
+fn sync_of(values: [Bool]) -> (Int, Text)? {
+  searched = split.share(samples.to_bits(values), :searched)
+  plan = Plan { max_width: 100, samples: 2 }
+  found = try find(searched, search.widths(searched, plan), plan)
+  word = if found.word.values()[0] { found.word } else { found.word.inverted() }
+  (found.width, samples.to_digits(word.values()))
+}
+
+// A pass of 1,000 frames, in which each ? is a random bit.
+fn pass_of(seed: Int, frame: fn(Int) -> Text) -> List<Bool> {
+  digits = List.filled_by(1000, frame).join("")
+  filler = samples.noise(seed, digits.size)
+  sent = List.filled_by(digits.size, at => digits[at] == '1' or (digits[at] == '?' and filler[at]))
+  samples.as_pass(sent, seed, frame(0).size, 0.002)
+}
+
+test "a word of 16 bits or more is found exactly, with its width" (seed: u16) {
+  expect_exact_word(seed)
+}
+
+test "a word that's first seen inverted is found" { expect_exact_word(14) }
+
+test "a width at which every second row has the word isn't taken for a multiple of the frame" {
+  expect_exact_word(50)
+}
+
+test "a word that begins again half a frame later marks the frame that a steady recording has" {
+  expect_exact_word(389)
+}
+
+fn expect_exact_word(seed: Int) {
+  var rng = random.new(seed)
+  word = "1" + samples.to_digits(samples.noise(seed, rng.between(14, 68))) + "0"
+  beacon = Beacon { sync: word, codewords: rng.between(1, 4) }
+  width = beacon.width()
+  sent = beacon.record(seed, 4 * width + 500)
+  found = sync_of(samples.as_pass(sent, seed, width))
+  if found == (width, word) { return }
+
+  // A word that's over half of the frame may have 7 bits that are the same in both halves. Rule 9
+  // of NOTES.md can make that the sync word, but only if it does so in a steady recording too.
+  searched = split.share(samples.to_bits(sent), :searched)
+  plan = Plan { max_width: width, samples: 2 }
+  steady = search.best_candidate(searched, search.widths(searched, plan), plan)
+  expect 2 * word.size > width and steady?.framing.width == width / 2
+  expect found is some((narrow, _)) and narrow == width / 2
+}
+
+test "data beside the word is no part of it, whether it's slow, lopsided or takes turns" {
+  kind = each(0..4)
+  values = pass_of(1, frame => {
+    field = match kind {
+      0 => frame / 4
+      1 => if frame < 850 { 0x5a } else { 0xa5 }
+      2 => if random.new(frame).chance(0.1) { 255 } else { 0 }
+      else => [0x1d, 0xb2][frame % 2]
+    }
+
+    "{sync}{field.to_radix(2, 8)}????????"
+  })
+
+  expect sync_of(values) == (32, sync)
+}
+
+test "neither a preamble nor a piece of the word that recurs makes a narrower frame" {
+  preamble = "10".repeat(26)
+  expect sync_of(pass_of(1, _ => preamble + "1100100001??????????"))
+    == (72, preamble + "1100100001")
+  expect sync_of(pass_of(1, _ => sync + "????????11101011????????????????")) == (48, sync)
+}
+
+test "a short word is found too, and a counter beside it doesn't widen a coded frame" {
+  coded = samples.to_digits(Beacon {}.record(1, 1000))
+  values = pass_of(
+    1,
+    frame => "1111100110101{(frame % 4 * 2 + frame % 2).to_radix(2, 3)}{coded[7 * frame..][..7]}",
+  )
+  expect sync_of(values) == (23, "1111100110101")
+}
+
+test "a longer fixed field in the middle of a codeword doesn't begin the frame" {
+  coded = samples.to_digits(Beacon {}.record(1, 1000))
+  values = pass_of(1, frame => {
+    "{sync}{coded[7 * frame..][..4]}10010110011100001101{coded[7 * frame + 4..][..3]}"
+  })
+
+  expect sync_of(values) == (43, sync)
+}
+
+test "slow data is no sync word" {
+  readings = samples.walk(each(0..5), 1000, 0.1)
+  expect sync_of(pass_of(1, frame => "{readings[frame].to_radix(2, 8)}????")) is none
+}
+
+test "a rare flag that's in a code makes no sync word of plain padding" {
+  var payload = samples.noise(1, 4 * 3000)
+  for frame, flag in samples.noise(2, 3000, 0.03) { payload[4 * frame] = flag }
+  expect sync_of(Beacon { sync: "00000000" }.send(payload)) is none
+}
