@@ -4,18 +4,23 @@ part proofs/analysis
 
 import ./bits { Bits }
 import ./by_hand
-import ./frames { Framing }
+import ./frames { Framing, Width }
+import ./lock { Locks }
 import ./mend { Repairs }
 import ./runs { Runs }
 import ./search { Plan }
 import ./signal
 import ./silence { Silence }
 import ./split { Share }
+import ./sync
 import ./verdict { Checked, Verdict }
+
+pub type Following = off | no_lock | locked(Locks)
 
 pub data Analysis {
   size: Size,
   widths: List<Int>,
+  following: Following = :off,
   verdict: Verdict = :nothing,
   has_sync_word: Bool = false,  // Whether the search found one.
   silent_frames: Int = 0,       // How many were left out, in the whole recording.
@@ -77,6 +82,44 @@ pub fn analyze(recording: Bits, plan: Plan) -> Analysis {
 
   silent_frames = heard.silent.frame_count(heard.found.framing)
   Analysis { ..tried, verdict: outcome, has_sync_word, silent_frames, repairs }
+}
+
+// Locks onto the sync word, and analyzes just the locked frames.
+pub fn follow(recording: Bits, plan: Plan) -> Analysis {
+  searched = split.share(recording, :searched)
+  widths = search.widths(searched, plan)
+  if sync.find(searched, widths, plan) is some(found)
+      and lock.place(recording, found.word, found.width) is some(locks) {
+    analyze_locked(recording, locks, widths, plan)
+  } else {
+    Analysis { ..analyze(recording, plan), following: :no_lock }
+  }
+}
+
+fn analyze_locked(recording: Bits, locks: Locks, widths: [Width], plan: Plan) -> Analysis {
+  upright = locks.upright(recording)
+  spans = locks.spans()
+  silent = silence.find_in(recording, spans, locks.width)
+  searched = split.share(upright, :searched).within(spans).without(silent)
+  found = search.examine_locked(searched, locks, plan)
+  held_out = split.share(upright, :held_out).within(spans).without(silent)
+  outcome = verdict.judge(found, held_out)
+
+  repairs = if outcome is :framed(frame) and outcome.has_code() {
+    mend.locate_errors(upright, frame.framing, spans, frame.codewords(), silent)
+  } else {
+    Repairs {}
+  }
+
+  Analysis {
+    size: recording.size,
+    widths: widths.map(width => Int(width)),
+    following: :locked(locks),
+    verdict: outcome,
+    has_sync_word: true,
+    silent_frames: silent.gaps.size,
+    repairs,
+  }
 }
 
 spec fn is_exact(one: Checked, recording: Bits, framing: Framing, has_sync_word: Bool) -> Bool {

@@ -46,10 +46,16 @@ pub fn examine(
   width: Width,
   sample_count: Int,
   channel: Noise = Noise {},
+  is_aligned: Bool = false,  // Whether frames are known to begin at offset 0.
 ) -> Candidate {
   frames = Pool.new(share, width, channel)
   known = frames.hunt(share.bits, sample_count)
-  cuts = align(frames, known)
+  cuts: List<Cut> = if is_aligned {
+    [Cut { offset: 0, crossings: 0, lively_crossings: 0 }]
+  } else {
+    align(frames, known)
+  }
+
   offset = cuts[0].offset
   parity = known.within_frame(offset).filter(rule => frames.shows_parity(rule.shifted(offset)))
   padding = padding_from(frames.constants, offset)

@@ -3,6 +3,7 @@ import cli
 import io
 import system
 import ./analysis
+import ./bits { Bits }
 import ./frames { Width }
 import ./recording { Format, NotABit }
 import ./report
@@ -13,6 +14,7 @@ data Options {
   file: cli.FileOrDash,       // the recording, or - for standard input
   format: Format = :text,     // text is 0s and 1s, and packed is 8 bits a byte, highest first
   mended: cli.File?,          // save a mended copy of the recording as this new file
+  follow: Bool,               // lock onto the sync word, through static, slips and inversions
   min_width: Width = 1,       // the narrowest frame to try, in bits
   max_width: Width = 512,     // the widest frame to try, in bits
   samples: SampleCount = 32,  // samples for each width: more take longer, but bear more noise
@@ -32,9 +34,14 @@ fn run(options: Options) -> Bool {
   // The mended copy is the file that was read, but for the bits that its analysis blames.
   claim before io.save_new(_, saved) {
     any io.Reader.read_all(_) returned input {
-      any analysis.analyze(bits, _) returned found {
-        recording.holds(input, options.format, bits)
-          and recording.differ_at(input, saved, options.format, found.repairs.flips)
+      if options.follow {
+        any analysis.follow(bits, _) returned found {
+          is_mended_copy(saved, input, options.format, bits, found.repairs.flips)
+        }
+      } else {
+        any analysis.analyze(bits, _) returned found {
+          is_mended_copy(saved, input, options.format, bits, found.repairs.flips)
+        }
       }
     }
   }
@@ -55,7 +62,7 @@ fn run(options: Options) -> Bool {
     samples: options.samples,
   }
 
-  found = analysis.analyze(bits, plan)
+  found = if options.follow { analysis.follow(bits, plan) } else { analysis.analyze(bits, plan) }
   has_code = found.verdict.has_code()
 
   // Saving comes first, since a reader that closes the pipe ends the program.
@@ -67,6 +74,10 @@ fn run(options: Options) -> Bool {
 
   print(report.describe(found))
   has_code
+}
+
+spec fn is_mended_copy(saved: [u8], input: [u8], format: Format, bits: Bits, flips: [Int]) -> Bool {
+  recording.holds(input, format, bits) and recording.differ_at(input, saved, format, flips)
 }
 
 fn print(text: Str) {

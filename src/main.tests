@@ -900,3 +900,79 @@ test "without a sync word, a slow count doesn't move the frame or get good bits 
     expect read_file("mended.txt") == text
   })
 }
+
+// The mended copy differs in just this many bits, of which these are the first.
+fn expect_mended(text: Str, total: Int, first: [Int]) {
+  changed = mended_bits(text)
+  expect changed.size == total and changed.first_items(first.size) == first
+}
+
+const slips: [u8] = embed "../test/recordings/slips.bits"
+
+test "a code is followed through slips" with scenarios {
+  text = as_text(slips, 59_978)
+  with_tool(() => {
+    write_file("slips.txt", text)
+    expect run_command("slips.txt --follow --mended mended.txt") == CommandResult {
+      stdout: """
+        Recording  59,978 bits
+        Widths     1-106
+        Held out   bits 3999-7997, and every second stretch of 3999 after them
+        Lock       1,994 frames on 1110101110010000, and 158 bits outside them
+        Frame      30 bits, and the first locked one begins at bit 11
+        Code       2 codewords of 7 bits (4 data, 3 parity)
+        Interleave depth 2
+
+        Locks
+            bits 11-11830, 394 frames
+            bits 11860-24129, 409 frames, slip -1
+            bits 24159-35678, 384 frames, slip -1
+            bits 35707-48276, 419 frames, slip -2
+            bits 48308-59947, 388 frames, slip +1
+
+        Parity, with the held-out frames that pass (b0 is a frame's first bit, + is XOR)
+          Codeword 1: bits 16-28 in steps of 2
+            918/926  b24 = b16 + b18 + b20
+            924/926  b26 = b18 + b20 + b22
+            920/926  b28 = b16 + b18 + b22
+          Codeword 2: bits 17-29 in steps of 2
+            920/926  b25 = b17 + b19 + b21
+            923/926  b27 = b19 + b21 + b23
+            921/926  b29 = b17 + b19 + b23
+
+        Constant padding, with the held-out frames that pass for each run's worst bit
+            922/926  bits 0-15 = 1110101110010000
+
+        Errors, in the whole recording
+            47 isolated errors can be mended, at bits 1744, 2517, 3396, ...
+            0 other codewords are damaged, with no one bit to blame
+
+        """,
+    }
+
+    expect_mended(text, 47, [1744, 2517, 3396])
+  })
+}
+
+const static: [u8] = embed "../test/recordings/static.bits"
+
+test "static has no lock and no code" with scenarios {
+  text = as_text(static, 40_000)
+  with_tool(() => {
+    write_file("static.txt", text)
+    expect run_command("static.txt --follow --max-width 64 --mended mended.txt") == CommandResult {
+      exit_code: 1,
+      stdout: """
+        Recording  40,000 bits
+        Widths     1-64
+        Held out   bits 2667-5333, and every second stretch of 2667 after them
+        Lock       none
+
+        No code found. No equation cleared the evidence threshold.
+
+        """,
+    }
+
+    expect read_file("mended.txt") is none
+  })
+}

@@ -1,6 +1,7 @@
 // Words an analysis for the terminal.
 import ./analysis { Analysis }
 import ./code { Codeword }
+import ./lock { Locks }
 import ./mend { Repairs }
 import ./split
 import ./verdict { Checked, Frame }
@@ -19,11 +20,19 @@ pub fn describe(found: Analysis) -> Text {
     "Held out",
     "bits {stretch}-{2 * stretch - 1}, and every second stretch of {stretch} after them",
   )
-  if found.verdict is :framed(frame) { describe_frame(frame, edit out) }
+  if found.following is :no_lock { out += field("Lock", "none") }
+  if found.following is :locked(locks) {
+    describe_locked_frame(locks, found.size, edit out)
+  } else if found.verdict is :framed(frame) {
+    describe_frame(frame, edit out)
+  }
+
+  if found.verdict is :framed(frame) { describe_code(frame, edit out) }
   if found.silent_frames > 0 {
     out += field("Silence", "{found.silent_frames.with_noun("frame", "frames")} left out")
   }
 
+  if found.following is :locked(locks) { list_locks(locks, edit out) }
   match found.verdict {
     :nothing => out += "\nNo code found. No equation cleared the evidence threshold.\n"
     :unframed => out += """
@@ -47,7 +56,44 @@ fn describe_frame(frame: Frame, edit out: Text) {
   if frame.offsets.size > 1 {
     out += field("", "(beginning at any of {ranges(frame.offsets)} would fit as well)")
   }
+}
 
+fn describe_locked_frame(locks: Locks, size: Size, edit out: Text) {
+  inside = locks.all.sum(lock => lock.span.size())
+  frames = (inside / locks.width).with_noun("frame", "frames")
+  word = locks.word.values().map(value => if value { "1" } else { "0" }).join("")
+  outside = (size - inside).with_noun("bit", "bits")
+  out += field("Lock", "{frames} on {word}, and {outside} outside them")
+
+  width = locks.width.with_noun("bit", "bits")
+  first = locks.all[0].span.start
+  out += field("Frame", "{width}, and the first locked one begins at bit {first}")
+}
+
+fn list_locks(locks: Locks, edit out: Text) {
+  out += "\nLocks\n"
+  var previous = locks.all[0].span.start
+  for lock in locks.all {
+    frames = (lock.span.size() / locks.width).with_noun("frame", "frames")
+    out += "    bits {lock.span.start}-{lock.span.end - 1}, {frames}"
+    if lock.is_inverted { out += ", inverted" }
+    bits = slip(lock.span.start - previous, locks.width)
+    if bits != 0 {
+      out += if bits > 0 { ", slip +{bits}" } else { ", slip {bits}" }
+    }
+
+    out += "\n"
+    previous = lock.span.start
+  }
+}
+
+// The distance, less the nearest whole number of frames. Exactly half a frame is positive.
+fn slip(distance: Int, width: Int) -> Int {
+  ahead = distance % width
+  if 2 * ahead > width { ahead - width } else { ahead }
+}
+
+fn describe_code(frame: Frame, edit out: Text) {
   words = frame.codewords()
   if not words.is_empty() {
     out += field("Code", summarize(words))
@@ -166,3 +212,5 @@ expect bit_list([4]) == "bit 4"
 expect bit_list([4, 5, 6, 9]) == "bits 4-6, 9"
 expect bit_list([1, 4, 7, 10]) == "bits 1-10 in steps of 3"
 expect bit_list([1, 4, 7, 11]) == "bits 1, 4, 7, 11"
+expect [300, 315, 316].map(distance => slip(distance, 30)) == [0, 15, -14]
+expect [73, 74].map(distance => slip(distance, 7)) == [3, -3]

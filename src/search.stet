@@ -2,8 +2,10 @@
 // narrower one.
 import parallel
 import ./candidate { Candidate }
+import ./doubt
 import ./frames { Width }
 import ./header
+import ./lock { Locks }
 import ./noise { Noise }
 import ./period
 import ./pool
@@ -92,14 +94,31 @@ fn shortest_period(share: Share, found: Candidate, allowed: [Width]) -> Width {
 // hunts for just the equations that this much noise can account for. A lax hunt alone wouldn't do
 // for the measuring, since the payload's habits can crowd the real equations out of it.
 pub fn examine_closely(share: Share, width: Width, plan: Plan) -> Candidate {
+  examine_under(padding_noise(share, width, plan), share, width, plan, is_aligned: false)
+}
+
+// The same for locked frames, which begin at the sync word. All of them show the noise, but only
+// the sure ones are hunted in.
+pub fn examine_locked(locked: Share, locks: Locks, plan: Plan) -> Candidate {
+  sure = doubt.sure_frames(locked, locks.framing(), locks.word)
+  channel = padding_noise(locked, locks.width, plan)
+  examine_under(channel, sure, locks.width, plan, is_aligned: true).finished(locked)
+}
+
+fn examine_under(
+  channel: Noise,
+  share: Share,
+  width: Width,
+  plan: Plan,
+  is_aligned: Bool,
+) -> Candidate {
   sample_count = second_round_factor * plan.samples
-  by_padding = padding_noise(share, width, plan).by_padding
   trials = parallel.map(noise.guesses, guess => {
-    candidate.examine(share, width, sample_count, Noise { by_parity: guess, by_padding })
+    candidate.examine(share, width, sample_count, Noise { ..channel, by_parity: guess }, is_aligned)
   })
 
   by_parity = noise.of_parity(trials.flat_map(trial => trial.parity.map(finding => finding.level)))
-  candidate.examine(share, width, sample_count, Noise { by_parity, by_padding })
+  candidate.examine(share, width, sample_count, Noise { ..channel, by_parity }, is_aligned)
 }
 
 pub fn padding_noise(share: Share, width: Width, plan: Plan) -> Noise {

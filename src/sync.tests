@@ -41,7 +41,10 @@ fn expect_exact_word(seed: Int) {
   width = beacon.width()
   sent = beacon.record(seed, 4 * width + 500)
   found = sync_of(samples.as_pass(sent, seed, width))
-  if found == (width, word) { return }
+  if found.map(((narrow, _)) => narrow) != width / 2 {
+    expect found == (width, word)
+    return
+  }
 
   // A word that's over half of the frame may have 7 bits that are the same in both halves. Rule 9
   // of NOTES.md can make that the sync word, but only if it does so in a steady recording too.
@@ -49,7 +52,6 @@ fn expect_exact_word(seed: Int) {
   plan = Plan { max_width: width, samples: 2 }
   steady = search.best_candidate(searched, search.widths(searched, plan), plan)
   expect 2 * word.size > width and steady?.framing.width == width / 2
-  expect found is some((narrow, _)) and narrow == width / 2
 }
 
 test "data beside the word is no part of it, whether it's slow, lopsided or takes turns" {
