@@ -18,17 +18,18 @@ pub fn anchored_frames(locked: Share, framing: Framing, word: SyncWord, anchor: 
   for run in locked.frames(framing, framing.width) {
     whole = Stretch { start: run.first, end: run.first + run.count * run.width }
     var start = run.first
-    for at in whole.start..whole.end by run.width {
-      // The trouble before the first of these frames may have reached into its word.
-      allowed = if at == start { 0 } else { piece.tolerance() }
-      is_hit = piece.differences(locked.bits, at + anchor.start) <= allowed
-      if is_hit and not has_better_hit(locked.bits, whole, word, at) { continue }
+    for at in whole.start..=whole.end by run.width {
+      is_good = at < whole.end
+        and piece.hits(locked.bits, at + anchor.start, is_inverted: false)
+        and not has_better_hit(locked.bits, whole, word, at)
+      if is_good { continue }
 
-      if start < at - run.width { spans.push(Stretch { start, end: at - run.width }) }
+      // The trouble before a run of good hits may have reached into its first word.
+      if start < at and word.differences(locked.bits, start) > 0 { start += run.width }
+      end = if at < whole.end { at - run.width } else { at }
+      if start < end { spans.push(Stretch { start, end }) }
       start = at + run.width
     }
-
-    if start < whole.end { spans.push(Stretch { start, end: whole.end }) }
   }
 
   locked.within(spans)

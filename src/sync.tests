@@ -105,3 +105,9 @@ test "a rare flag that's in a code makes no sync word of plain padding" {
   for frame, flag in samples.noise(2, 3000, 0.03) { payload[4 * frame] = flag }
   expect sync_of(Beacon { sync: "00000000" }.send(payload)) is none
 }
+
+test "slips in the word's first bits don't make habits of them" {
+  word = "111110101111001100100000"
+  values = samples.with_slips(Beacon { sync: word }.record(1, 6000), each(0..3), 12 * 31)
+  expect sync_of(values) == (31, word)
+}
