@@ -150,23 +150,36 @@ fn commonest(blocks: [Block], size: Int, percent: Int) -> Piece? {
   if count >= fewest_blocks and 100 * count >= percent * blocks.size { best } else { none }
 }
 
-// Adds bits to each end for as long as 99% of the piece's blocks have them. A slow field mustn't be
-// taken in, or the word would only lock where that has one value.
+// Adds bits to each end for as long as most of the piece's blocks show them, and 99% may have them.
+// A slow field mustn't be taken in, or the word would only lock where that has one value.
 fn Piece.grown(self, blocks: [Block], width: Width) -> List<Bool> {
-  least = (99 * block_count(@places)).ceil_div(100)
+  total = block_count(@places)
   var values = copy @values, places = copy @places
   for (first, step) in [(@values.size, 1), (-1, -1)] {
     for taken in 0..width - values.size {
       distance = first + taken * step
-      choices = [false, true].map(value => places.filter(place => {
-        (blocks[place.block].value(place.column + distance) != place.is_inverted) == value
-      }))
+      choices = [false, true].map(value => showing(blocks, places, distance, value))
+      digit = choices.find_where(shown => 2 * block_count(shown) > total) else break
 
-      digit = choices.find_where(kept => block_count(kept) >= least) else break
+      // A slip blurs some columns of its block, which then has no say on them.
+      voters = Set.of(choices[digit].map(place => place.block))
+      blurred = showing(blocks, places, distance, none).filter(place => not voters.has(place.block))
+      if 100 * (voters.size + block_count(blurred)) < 99 * total { break }
+
       values.insert(if step > 0 { values.size } else { 0 }, digit == 1)
-      places = choices[digit]
+      places = (choices[digit] + blurred).sorted_by(place => place.block)
     }
   }
 
   values
+}
+
+// Keeps the places where the column this far on has the value, or for none, doesn't stand still.
+fn showing(blocks: [Block], places: [Place], distance: Int, value: Bool?) -> List<Place> {
+  places.filter(place => {
+    block = blocks[place.block]
+    column = place.column + distance
+    if not block.is_still(column) { return value is none }
+    value == (block.value(column) != place.is_inverted)
+  })
 }

@@ -111,3 +111,8 @@ test "slips in the word's first bits don't make habits of them" {
   values = samples.with_slips(Beacon { sync: word }.record(1, 6000), each(0..3), 12 * 31)
   expect sync_of(values) == (31, word)
 }
+
+test "a word that begins with a preamble is found whole, though slips blur the rest of it" {
+  word = "101010101010101011010011"
+  expect sync_of(pass_of(each(0..12), _ => word + "????????????")) == (36, word)
+}
