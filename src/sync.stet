@@ -64,7 +64,8 @@ fn locked_on(searched: Share, seen: Sighting) -> Share? {
 fn exact_word(searched: Share, seen: Sighting, plan: Plan) -> SyncWord? {
   locked = try locked_on(searched, seen)
   channel = search.padding_noise(locked, seen.width, plan)
-  constants = usual_values(try anchored(locked, seen), seen.width).map<Bool?>(bit => {
+  sure = try anchored(locked, seen)
+  constants = usual_values(sure, seen.width).map<Bool?>(bit => {
     tally = Tally {
       frames: bit.level.frames,
       passes: bit.level.frames - bit.level.failures,
@@ -74,15 +75,22 @@ fn exact_word(searched: Share, seen: Sighting, plan: Plan) -> SyncWord? {
     if tally.shows_padding() and channel.explains_constant(bit) { bit.value } else { none }
   })
 
-  // A fixed field can pass for a sync word too, and then the equations show which begins the frame.
-  starts = if constants.has(none) { candidate.sync_starts(constants) } else { [0] }
-  words = starts.map(start => candidate.constant_run(constants, start, 1))
-  first = try words.first()
-  if words.size == 1 and not is_weak(first) { return SyncWord(first) }
+  word = candidate.constant_run(constants, try frame_start(sure, constants, plan), 1)
+  if is_weak(word) and not search.examine_closely(locked, seen.width, plan).has_sync_word() {
+    return none
+  }
 
-  found = search.examine_closely(locked, seen.width, plan)
-  word = words[found.cuts.filter_map(cut => starts.find(cut.offset))[0]]
-  if is_weak(word) and not found.has_sync_word() { none } else { SyncWord(word) }
+  SyncWord(word)
+}
+
+// A fixed field can pass for a sync word too, and then the equations show which begins the frame.
+fn frame_start(sure: Share, constants: [Bool?], plan: Plan) -> Int? {
+  if not constants.has(none) { return 0 }
+  starts = candidate.sync_starts(constants)
+  if starts.size <= 1 { return starts.first() }
+
+  cuts = search.examine_closely(sure, constants.size, plan).cuts
+  cuts.first_where(cut => starts.has(cut.offset))?.offset
 }
 
 // Locking flatters a short word, and a nearly plain one may be just a rare flag beside padding. So

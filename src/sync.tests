@@ -116,3 +116,10 @@ test "a word that begins with a preamble is found whole, though slips blur the r
   word = "101010101010101011010011"
   expect sync_of(pass_of(each(0..12), _ => word + "????????????")) == (36, word)
 }
+
+test "brief inversions don't move the frame to a shorter fixed field" {
+  sent = Beacon { sync, data_size: 9, rules: [], tail: "0000011101?" }.record(1, 2000)
+  filler = samples.noise(2, sent.size)
+  values = List.filled_by(sent.size, at => if at % 36 == 35 { filler[at] } else { sent[at] })
+  expect sync_of(samples.with_inversions(values, 1, (36, 800), (36, 72))) == (36, sync)
+}
