@@ -128,8 +128,8 @@ data Piece { values: List<Bool>, places: List<Place> }
 
 fn block_count(places: [Place]) -> Int { places.chunks_by(place => place.block).size }
 
-// Returns the piece of this size, with both values, that the most blocks have, if enough of them
-// do.
+// Returns the piece of this size, with both values, that gets the most votes, if enough blocks
+// have it.
 fn commonest(blocks: [Block], size: Int, percent: Int) -> Piece? {
   var found = Map<List<Bool>, List<Place>>()
   for index, block in blocks {
@@ -145,13 +145,26 @@ fn commonest(blocks: [Block], size: Int, percent: Int) -> Piece? {
   }
 
   pieces = found.map((values, places) => Piece { values, places })
-  best = try pieces.max_by(piece => block_count(piece.places))
+  best = try pieces.max_by(piece => piece.votes(blocks))
   count = block_count(best.places)
   if count >= fewest_blocks and 100 * count >= percent * blocks.size { best } else { none }
 }
 
-// Adds bits to each end for as long as most of the piece's blocks show them, and 99% may have them.
-// A slow field mustn't be taken in, or the word would only lock where that has one value.
+// Each block gives three votes for a bit, less its lapses. So lopsided data loses to a sync word.
+fn Piece.votes(self, blocks: [Block]) -> Int {
+  var votes = 0
+  for places in @places.chunks_by(place => place.block) {
+    for at in 0..@values.size {
+      votes += 3 - blocks[places[0].block].lapses(places[0].column + at)
+    }
+  }
+
+  votes
+}
+
+// Adds bits to each end for as long as most of the piece's blocks show them with no lapse, and 99%
+// may have them. A slow field mustn't be taken in, or the word would only lock where that has one
+// value.
 fn Piece.grown(self, blocks: [Block], width: Width) -> List<Bool> {
   total = block_count(@places)
   var values = copy @values, places = copy @places
@@ -159,7 +172,10 @@ fn Piece.grown(self, blocks: [Block], width: Width) -> List<Bool> {
     for taken in 0..width - values.size {
       distance = first + taken * step
       choices = [false, true].map(value => showing(blocks, places, distance, value))
-      digit = choices.find_where(shown => 2 * block_count(shown) > total) else break
+      digit = choices.find_where(shown => {
+        flawless = shown.filter(place => blocks[place.block].lapses(place.column + distance) == 0)
+        2 * block_count(flawless) > total
+      }) else break
 
       // A slip blurs some columns of its block, which then has no say on them.
       voters = Set.of(choices[digit].map(place => place.block))

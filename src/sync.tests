@@ -55,12 +55,13 @@ fn expect_exact_word(seed: Int) {
 }
 
 test "data beside the word is no part of it, whether it's slow, lopsided or takes turns" {
-  kind = each(0..4)
+  kind = each(0..5)
   values = pass_of(1, frame => {
     field = match kind {
       0 => frame / 4
       1 => if frame < 850 { 0x5a } else { 0xa5 }
       2 => if random.new(frame).chance(0.1) { 255 } else { 0 }
+      3 => if frame % 8 == 0 { 0x5a } else { 0xa5 }
       else => [0x1d, 0xb2][frame % 2]
     }
 
