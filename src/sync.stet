@@ -13,6 +13,7 @@ import ./sighting { Sighting }
 import ./silence
 import ./split { Share }
 import ./sync_word { SyncWord }
+import ./verdict
 
 // The shortest word that may have a wrong bit.
 const anchor_size = 8
@@ -80,7 +81,20 @@ fn exact_word(searched: Share, seen: Sighting, plan: Plan) -> SyncWord? {
     return none
   }
 
+  // A word that fills the frame may be just the idle data of a code that has no sync word.
+  if word.size == seen.width and has_code_outside(locked, seen.width, plan) { return none }
   SyncWord(word)
+}
+
+fn has_code_outside(locked: Share, width: Width, plan: Plan) -> Bool {
+  var between = List<Stretch>(), start: Size = 0
+  for span in locked.spans {
+    between.push(Stretch { start, end: span.start })
+    start = span.end
+  }
+
+  outside = locked.within(between + [Stretch { start, end: locked.bits.size }])
+  verdict.judge(search.examine_closely(outside, width, plan).finished(outside), outside).has_code()
 }
 
 // A fixed field can pass for a sync word too, and then the equations show which begins the frame.

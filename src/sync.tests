@@ -124,3 +124,13 @@ test "brief inversions don't move the frame to a shorter fixed field" {
   values = List.filled_by(sent.size, at => if at % 36 == 35 { filler[at] } else { sent[at] })
   expect sync_of(samples.with_inversions(values, 1, (36, 800), (36, 72))) == (36, sync)
 }
+
+test "spells of idle data are no sync word, but a beacon that only repeats itself is locked onto" {
+  beacon = Beacon { codewords: 3 }
+  idle = samples.from_digits("101100101110")
+  busy = samples.noise(1, 12 * 2000)
+  payload =
+    List.filled_by(busy.size, at => if at / 480 % 2 == 0 { busy[at] } else { idle[at % 12] })
+  expect sync_of(beacon.send(payload)) is none
+  expect sync_of(pass_of(1, _ => sync + "10011")) is some((21, word)) and word.size == 21
+}
