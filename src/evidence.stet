@@ -145,8 +145,11 @@ pub fn tally_all(share: Share, framing: Framing, equations: [Equation]) -> List<
 
   batches = share.batches(framing)
 
-  // A longer lag would leave too few pairs of frames in a stretch to show anything.
-  lag_count = ((batches.map(batch => batch.count).max() else 0) / 4).clamp(1, longest_lag)
+  // A longer lag would leave too few pairs of frames in a stretch to show anything. Short locks
+  // don't lower the limit, or slips would make a code of bits that repeat.
+  longest = batches.map(batch => batch.count).max() else 0
+  room = if share.is_steady() { 0 } else { split.stretch_size(share.bits.size) / framing.width }
+  lag_count = (max(longest, room) / 4).clamp(1, longest_lag)
   parts = parallel.filled_by(part_count, part => {
     tally_batches(
       share,
