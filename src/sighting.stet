@@ -167,7 +167,7 @@ fn Piece.votes(self, blocks: [Block]) -> Int {
 // value.
 fn Piece.grown(self, blocks: [Block], width: Width) -> List<Bool> {
   total = block_count(@places)
-  var values = copy @values, places = copy @places
+  var values = copy @values, places = @with_blurred_copies(blocks)
   for (first, step) in [(@values.size, 1), (-1, -1)] {
     for taken in 0..width - values.size {
       distance = first + taken * step
@@ -188,6 +188,22 @@ fn Piece.grown(self, blocks: [Block], width: Width) -> List<Bool> {
   }
 
   values
+}
+
+// A piece may come twice in a frame, and a block in which just one copy stands still has both.
+fn Piece.with_blurred_copies(self, blocks: [Block]) -> List<Place> {
+  var all = List<Place>()
+  for places in @places.chunks_by(place => place.block) {
+    block = blocks[places[0].block]
+    for column in 0..block.ones.size {
+      is_inverted = block.value(column) != @values[0]
+      if every at, value in @values { (block.value(column + at) != is_inverted) == value } {
+        all.push(Place { ..places[0], column, is_inverted })
+      }
+    }
+  }
+
+  all
 }
 
 // Keeps the places where the column this far on has the value, or for none, doesn't stand still.

@@ -134,3 +134,10 @@ test "spells of idle data are no sync word, but a beacon that only repeats itsel
   expect sync_of(beacon.send(payload)) is none
   expect sync_of(pass_of(1, _ => sync + "10011")) is some((21, word)) and word.size == 21
 }
+
+test "a long word with 16 bits that come twice is found whole" {
+  word = "{sync}0110001{sync}1001101"
+  sent = Beacon { sync: word }.record(1, 6000)
+  seed = each(0..3)
+  expect sync_of(samples.damage(samples.with_slips(sent, seed, 30 * 53), seed, 0.01)) == (53, word)
+}
