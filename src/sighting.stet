@@ -123,6 +123,13 @@ fn Block.is_tone(self) -> Bool {
 
 data Place { block: Int, column: Int, is_inverted: Bool }
 
+// The upright value of the column this far on, or none if it doesn't stand still.
+fn Place.bit(self, blocks: [Block], distance: Int) -> Bool? {
+  block = blocks[@block]
+  column = @column + distance
+  if block.is_still(column) { block.value(column) != @is_inverted } else { none }
+}
+
 // Bits that stand still at these places, which are in the order of their blocks.
 data Piece { values: List<Bool>, places: List<Place> }
 
@@ -167,23 +174,23 @@ fn Piece.votes(self, blocks: [Block]) -> Int {
 // value.
 fn Piece.grown(self, blocks: [Block], width: Width) -> List<Bool> {
   total = block_count(@places)
-  var values = copy @values, places = @with_blurred_copies(blocks)
+
+  // A slip blurs some columns of its block. That place may still have the word, but can't show it.
+  var values = copy @values, shown = copy @places, possible = @with_blurred_copies(blocks)
   for (first, step) in [(@values.size, 1), (-1, -1)] {
     for taken in 0..width - values.size {
       distance = first + taken * step
-      choices = [false, true].map(value => showing(blocks, places, distance, value))
-      digit = choices.find_where(shown => {
-        flawless = shown.filter(place => blocks[place.block].lapses(place.column + distance) == 0)
-        2 * block_count(flawless) > total
+      flawless = shown.filter(place => blocks[place.block].lapses(place.column + distance) == 0)
+      value = [false, true].first_where(one => {
+        2 * block_count(flawless.filter(place => place.bit(blocks, distance) == one)) > total
       }) else break
 
-      // A slip blurs some columns of its block, which then has no say on them.
-      voters = Set.of(choices[digit].map(place => place.block))
-      blurred = showing(blocks, places, distance, none).filter(place => not voters.has(place.block))
-      if 100 * (voters.size + block_count(blurred)) < 99 * total { break }
+      left = possible.filter(place => place.bit(blocks, distance) != (not value))
+      if 100 * block_count(left) < 99 * total { break }
 
-      values.insert(if step > 0 { values.size } else { 0 }, digit == 1)
-      places = (choices[digit] + blurred).sorted_by(place => place.block)
+      possible = left
+      shown.retain(place => place.bit(blocks, distance) == value)
+      values.insert(if step > 0 { values.size } else { 0 }, value)
     }
   }
 
@@ -204,14 +211,4 @@ fn Piece.with_blurred_copies(self, blocks: [Block]) -> List<Place> {
   }
 
   all
-}
-
-// Keeps the places where the column this far on has the value, or for none, doesn't stand still.
-fn showing(blocks: [Block], places: [Place], distance: Int, value: Bool?) -> List<Place> {
-  places.filter(place => {
-    block = blocks[place.block]
-    column = place.column + distance
-    if not block.is_still(column) { return value is none }
-    value == (block.value(column) != place.is_inverted)
-  })
 }

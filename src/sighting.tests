@@ -29,3 +29,18 @@ test "a tone is no sync word, and doesn't hide one" {
   expect word_seen(tone, 30) is none
   expect word_seen(tone + beacon.record(1, 700), 30) == beacon.sync
 }
+
+test "a word grows from a piece that comes twice, though some blocks blur one of its copies" {
+  word = "{beacon.sync}0110001{beacon.sync}1001101"
+  var values = Beacon { sync: word }.record(1, 15 * 90)
+
+  // Static blurs all but the first copy in some blocks, and all but the second in others.
+  for block in 0..150 by 5 {
+    spared = if block % 10 == 0 { 0 } else { 23 }
+    for at in 9 * 53 * block..9 * 53 * block + 3 * 53 {
+      if not spared <= at % 53 < spared + 16 { values[at] = not values[at] }
+    }
+  }
+
+  expect word_seen(values, 53) == word
+}
