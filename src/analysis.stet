@@ -4,7 +4,8 @@ part proofs/analysis
 
 import ./bits { Bits }
 import ./by_hand
-import ./frames { Framing, Width }
+import ./equation { Equation }
+import ./frames { Framing, Run, Stretch, Width }
 import ./lock { Locks }
 import ./mend { Repairs }
 import ./runs { Runs }
@@ -86,6 +87,9 @@ pub fn analyze(recording: Bits, plan: Plan) -> Analysis {
 
 // Locks onto the sync word, and analyzes just the locked frames.
 pub fn follow(recording: Bits, plan: Plan) -> Analysis {
+  // The sync word and the width are found on the searched side.
+  claim before sync.find(share, _, _) { share.side is :searched }
+
   searched = split.share(recording, :searched)
   widths = search.widths(searched, plan)
   if sync.find(searched, widths, plan) is some(found)
@@ -97,6 +101,36 @@ pub fn follow(recording: Bits, plan: Plan) -> Analysis {
 }
 
 fn analyze_locked(recording: Bits, locks: Locks, widths: [Width], plan: Plan) -> Analysis {
+  claim before search.examine_locked(share, _, _) { share.side is :searched }
+
+  // Each pass count is the one that you get by hand, a lock at a time.
+  claim if result.verdict is :framed(frame) {
+    any Locks.upright(_, _) returned bits {
+      every one in frame.parity + frame.padding {
+        is_exact_in(one, recording, bits, locks.spans(), locks.width)
+      }
+    }
+  }
+
+  // A bit is only mended in a locked frame that isn't silent, if it alone explains its codeword's
+  // failures.
+  claim any Locks.upright(_, _) returned bits {
+    every at in result.repairs.flips {
+      result.verdict is :framed(frame) and any word in frame.codewords() {
+        any bit in word.bits {
+          word.blames(bit, bits, at - bit) and any span in locks.spans() {
+            by_hand.is_heard_in(recording, span, locks.width, at - bit)
+          }
+        }
+      }
+    }
+  }
+
+  // No bit outside the locks is ever changed.
+  claim every at in result.repairs.flips {
+    any span in locks.spans() { span.start <= at < span.end }
+  }
+
   upright = locks.upright(recording)
   spans = locks.spans()
   silent = silence.find_in(recording, spans, locks.width)
@@ -104,6 +138,12 @@ fn analyze_locked(recording: Bits, locks: Locks, widths: [Width], plan: Plan) ->
   found = search.examine_locked(searched, locks, plan)
   held_out = split.share(upright, :held_out).within(spans).without(silent)
   outcome = verdict.judge(found, held_out)
+  proof all_are_exact_in(outcome, recording, upright, held_out, locks.framing())
+  prove if outcome is :framed(frame) {
+    every one in frame.parity {
+      every bit in one.equation.bits { 0 <= bit < locks.width }
+    }
+  }
 
   repairs = if outcome is :framed(frame) and outcome.has_code() {
     mend.locate_errors(upright, frame.framing, spans, frame.codewords(), silent)
@@ -125,6 +165,18 @@ fn analyze_locked(recording: Bits, locks: Locks, widths: [Width], plan: Plan) ->
 spec fn is_exact(one: Checked, recording: Bits, framing: Framing, has_sync_word: Bool) -> Bool {
   one.tally.frames == by_hand.counted_frames(recording, framing, has_sync_word)
     and one.tally.passes == by_hand.pass_count(recording, framing, has_sync_word, one.equation)
+}
+
+spec fn is_exact_in(
+  one: Checked,
+  recording: Bits,
+  upright: Bits,
+  locks: [Stretch],
+  width: Width,
+) -> Bool {
+  one.tally.frames == locks.sum(span => by_hand.counted_frames_in(recording, span, width))
+    and one.tally.passes
+      == locks.sum(span => by_hand.pass_count_in(recording, upright, span, width, one.equation))
 }
 
 spec fn is_held_out_of(share: Share, recording: Bits) -> Bool {

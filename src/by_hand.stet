@@ -1,7 +1,7 @@
 // What the counts mean, a frame at a time. Only claims use these.
 import ./bits { Bits }
 import ./equation { Equation }
-import ./frames { Framing, Run }
+import ./frames { Framing, Run, Stretch, Width }
 import ./silence
 import ./split { Share }
 
@@ -30,6 +30,35 @@ pub spec fn pass_count(
 ) -> Int {
   range_list(0, recording.size).count(start => {
     is_counted(recording, framing, has_sync_word, start) and equation.holds_at(recording, start)
+  })
+}
+
+// Whether one of the lock's frames begins at this bit, and isn't silent.
+pub spec fn is_heard_in(recording: Bits, lock: Stretch, width: Width, start: Int) -> Bool {
+  lock.start <= start <= lock.end - width
+    and start % width == lock.start % width
+    and not silence.has_silent_bit(recording, width, start, start + width)
+}
+
+pub spec fn is_counted_in(recording: Bits, lock: Stretch, width: Width, start: Int) -> Bool {
+  is_heard_in(recording, lock, width, start)
+    and split.is_on(:held_out, recording.size, start, start + width)
+}
+
+pub spec fn counted_frames_in(recording: Bits, lock: Stretch, width: Width) -> Int {
+  range_list(0, recording.size).count(start => is_counted_in(recording, lock, width, start))
+}
+
+// Silence is looked for in the recording as it's given, and equations are tried on it upright.
+pub spec fn pass_count_in(
+  recording: Bits,
+  upright: Bits,
+  lock: Stretch,
+  width: Width,
+  equation: Equation,
+) -> Int {
+  range_list(0, recording.size).count(start => {
+    is_counted_in(recording, lock, width, start) and equation.holds_at(upright, start)
   })
 }
 

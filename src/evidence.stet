@@ -133,14 +133,14 @@ pub fn tally_all(share: Share, framing: Framing, equations: [Equation]) -> List<
   require equations.all(equation => equation.fits_in(framing.width))
   claim result.size == equations.size
   claim every at, counted in result {
-    counted.is_count_of(equations[at], share, share.batches(framing))
+    counted.is_count_of(equations[at], share, share.all_batches(framing))
   }
 
   claim every counted in result { counted.has_gaps == share.has_gaps() }
 
   // Every lag up to 16 is watched, if some batch is four times as long.
   claim every counted in result {
-    every batch in share.batches(framing) { counted.lags.size >= min(batch.count / 4, 16) }
+    every batch in share.all_batches(framing) { counted.lags.size >= min(batch.count / 4, 16) }
   }
 
   batches = share.batches(framing)

@@ -22,7 +22,7 @@ pub type Locks {
   pub readonly word: SyncWord,  // As it stands in the upright locks.
   pub readonly width: Width,
   pub readonly all: List<Lock>,
-} where all.size > 0
+} where all.size > 0 and every at in 1..all.size { all[at - 1].span.end <= all[at].span.start }
 
 // Returns none if there's no lock. The word may be given in either polarity.
 pub fn place(recording: Bits, word: SyncWord, width: Width) -> Locks? {
@@ -114,14 +114,32 @@ fn free_runs(span: Stretch, width: Width, taken: Bits) -> List<Stretch> {
 // Each lock begins with a frame.
 pub fn Locks.framing(self) -> Framing { Framing { width: @width, offset: 0 } }
 
-pub fn Locks.spans(self) -> List<Stretch> { @all.map(lock => lock.span) }
+pub fn Locks.spans(self) -> List<Stretch> {
+  claim frames.are_in_order(result)
+
+  @all.map(lock => lock.span)
+}
 
 // Returns the recording with each inverted lock turned upright.
 pub fn Locks.upright(self, recording: Bits) -> Bits {
+  claim result.size == recording.size
+  claim every at in 0..recording.size {
+    result.bit(at) == (recording.bit(at) != is_inverted_at(@all, at))
+  }
+
   var bits = copy recording
-  for lock in @all {
+  for index, lock in @all {
+    invariant bits.size == recording.size
+    invariant every at in 0..recording.size {
+      bits.bit(at) == (recording.bit(at) != is_inverted_at(@all[..index], at))
+    }
+
     if lock.is_inverted { bits.invert(lock.span.start, lock.span.end) }
   }
 
   bits
+}
+
+pub spec fn is_inverted_at(locks: [Lock], at: Int) -> Bool {
+  any lock in locks { lock.is_inverted and lock.span.start <= at < lock.span.end }
 }

@@ -53,7 +53,7 @@ pub fn locate_errors(
   claim every at in result.flips { is_to_blame(at, recording, framing, spans, words, silent) }
 
   signatures = words.map(word => signatures_of(word))
-  batches = spans.flat_map(span => span.frames(framing.in_span(span), framing.width).batches())
+  batches = batches_of(spans, framing)
   parts = parallel.map(batches, batch => {
     locate_in_batch(recording, framing, spans, batch, words, signatures, silent)
   })
@@ -65,6 +65,30 @@ pub fn locate_errors(
   }
 
   all
+}
+
+// Each span begins a batch, and so a group of 64 frames.
+fn batches_of(spans: [Stretch], framing: Framing) -> List<Run> {
+  claim every batch in result { are_frames_of(batch, framing, spans) }
+
+  var all = List<Run>()
+  for span in spans {
+    invariant every batch in all { are_frames_of(batch, framing, spans) }
+
+    more = span.frames(framing.in_span(span), framing.width).batches()
+    prove every batch in more {
+      every row in 0..batch.count { framing.has_frame_in(span, batch.start_of(row)) }
+    }
+
+    all.append(more)
+  }
+
+  all
+}
+
+spec fn are_frames_of(batch: Run, framing: Framing, spans: [Stretch]) -> Bool {
+  batch.width == framing.width
+    and every row in 0..batch.count { has_frame_at(batch.start_of(row), framing, spans) }
 }
 
 // Says, for each equation of a codeword, whether it fails.
@@ -88,8 +112,7 @@ fn locate_in_batch(
 ) -> Repairs {
   proved require signatures.size == words.size
     and every index, word in words { are_signatures_of(signatures[index], word) }
-  proved require batch.width == framing.width
-    and every row in 0..batch.count { has_frame_at(batch.start_of(row), framing, spans) }
+  proved require are_frames_of(batch, framing, spans)
   claim every at in result.flips { is_to_blame(at, recording, framing, spans, words, silent) }
 
   rows = silent.fold(recording, batch)

@@ -100,9 +100,13 @@ pub fn examine_closely(share: Share, width: Width, plan: Plan) -> Candidate {
 // The same for locked frames, which begin at the sync word. All of them show the noise, but only
 // the sure ones are hunted in.
 pub fn examine_locked(locked: Share, locks: Locks, plan: Plan) -> Candidate {
+  claim result.framing == locks.framing()
+
   sure = doubt.sure_frames(locked, locks.framing(), locks.word)
   channel = padding_noise(locked, locks.width, plan)
-  examine_under(channel, sure, locks.width, plan, is_aligned: true).finished(locked)
+  found = examine_under(channel, sure, locks.width, plan, is_aligned: true).finished(locked)
+  if found.framing != locks.framing() { panic("an aligned frame has nowhere to move to") }
+  found
 }
 
 fn examine_under(

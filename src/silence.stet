@@ -69,15 +69,52 @@ pub fn find(recording: Bits, framing: Framing) -> Silence {
 
 // The same for the frames of these locks. Each gap is one frame.
 pub fn find_in(recording: Bits, locks: [Stretch], width: Width) -> Silence {
+  proved require frames.are_in_order(locks)
+  claim every lock in locks { result.is_exact_in(recording, lock, width) }
+
   var gaps = List<Stretch>()
-  for lock in locks {
-    for row in 0..lock.size() / width {
-      frame = Stretch { start: lock.start + row * width, end: lock.start + (row + 1) * width }
-      if touches(recording, frame, width) { gaps.push(frame) }
-    }
+  for index, lock in locks {
+    invariant are_in_order(gaps)
+    invariant every gap in gaps { index > 0 and gap.end <= locks[index - 1].end }
+    invariant every done in locks[..index] { are_exact_in(gaps, recording, done, width) }
+
+    gaps.append(silent_frames(recording, lock, width))
   }
 
   Silence { gaps }
+}
+
+fn silent_frames(recording: Bits, lock: Stretch, width: Width) -> List<Stretch> {
+  claim are_in_order(result) and every gap in result { lock.holds(gap) }
+  claim are_exact_in(result, recording, lock, width)
+
+  var gaps = List<Stretch>(), start = lock.start
+  while start + width <= lock.end {
+    invariant lock.start <= start <= lock.end and start % width == lock.start % width
+    invariant are_in_order(gaps)
+      and every gap in gaps { lock.start <= gap.start and gap.end <= start }
+    invariant are_exact_in(gaps, recording, Stretch { start: lock.start, end: start }, width)
+
+    frame = Stretch { start, end: start + width }
+    if touches(recording, frame, width) { gaps.push(frame) }
+    start = frame.end
+  }
+
+  gaps
+}
+
+// Whether just those of the lock's frames that have a bit in a silence are left out.
+pub spec fn Silence.is_exact_in(self, recording: Bits, lock: Stretch, width: Width) -> Bool {
+  are_exact_in(@gaps, recording, lock, width)
+}
+
+spec fn are_exact_in(gaps: [Stretch], recording: Bits, lock: Stretch, width: Width) -> Bool {
+  every start in lock.start..lock.end - width + 1 {
+    if start % width == lock.start % width {
+      (any gap in gaps { gap.overlaps(start, start + width) })
+        == has_silent_bit(recording, width, start, start + width)
+    }
+  }
 }
 
 // Whether any bit of the stretch is in a silence. It looks no further than two frames outside it.

@@ -118,6 +118,13 @@ pub fn Share.sample(self, framing: Framing, reach: Size, size: Int, step: Int) -
 
 // Returns all of this side's whole frames, silent or not, for `Silence.fold` to fold.
 pub fn Share.batches(self, framing: Framing) -> List<Run> {
+  claim result == @all_batches(framing)
+
+  @spans.flat_map(span => @batches_in(span, framing.in_span(span)))
+}
+
+// The same for claims, whose lists can't fill up.
+pub spec fn Share.all_batches(self, framing: Framing) -> [Run] {
   @spans.flat_map(span => @batches_in(span, framing.in_span(span)))
 }
 

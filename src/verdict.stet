@@ -12,9 +12,9 @@ pub data Checked { equation: Equation, tally: Tally }
 
 pub spec fn Checked.is_counted_on(self, share: Share, framing: Framing) -> Bool {
   @equation.fits_in(framing.width)
-    and @tally.is_count_of(@equation, share, share.batches(framing))
+    and @tally.is_count_of(@equation, share, share.all_batches(framing))
     and @tally.has_gaps == share.has_gaps()
-    and every batch in share.batches(framing) { @tally.lags.size >= min(batch.count / 4, 16) }
+    and every batch in share.all_batches(framing) { @tally.lags.size >= min(batch.count / 4, 16) }
 }
 
 fn Checked.level(self) -> Level {
