@@ -55,7 +55,19 @@ clears the threshold. Rules 5 and 12 give way to judging an equation by the most
   or be judged for uneven noise, and show no whole sync word.
 - In bursts of about one frame the sync word may not be seen, and its bits may then be reported as a
   code. That's a stated limit of rules 4 and 10.
-- Static is noise, and isn't left out as silence is.
+- Without locks, static is noise, and isn't left out as silence is.
+- With `--follow`, the frame is the narrowest that shows the sync word, even if uncoded data takes
+  turns. If that word is short or a preamble, and a multiple of the frame has a longer one, the
+  rules for a steady recording choose. So rule 9 outranks rule 17.
+- Of several fixed fields, the one that's locked onto is the one at which a steady frame would
+  soonest begin. A frame that's all fixed is its own sync word, from any of its bits, unless the
+  bits outside its locks show a code.
+- No equation is hunted for in a locked frame beside a missed hit, or beside one that fits better a
+  few bits along. Such frames are still counted, judged and mended.
+- With locks, frames are compared at as many distances as in a steady recording of that size, and
+  the ends of the locks count as gaps.
+- A locked frame is silent if it has a bit in a long run, even one that's mostly outside the lock.
+- If there are locks, they're reported with their width, even when nothing clears the threshold.
 - A reading that's repeated in several frames, or a message that loops, may be reported as a code.
 - The frame is the shortest one that repeats. Codewords with nothing between them are a frame each.
 - If bits depend on one another at every alignment of the best width, as slow data makes them, a
@@ -84,6 +96,6 @@ clears the threshold. Rules 5 and 12 give way to judging an equation by the most
   constants, and no code.
 - Mending leaves alone the partial frames at each end, and a codeword's errors in any group of 64
   frames where one of its equations fails more than 21 times. Frames that are left out keep their
-  places in those groups, and never fail.
+  places in those groups, and never fail. The groups start afresh with each lock.
 - The mended copy of a text recording keeps its white space. If it can't be saved, no report is
   printed.

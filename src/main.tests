@@ -977,7 +977,7 @@ test "static has no lock and no code" with scenarios {
   })
 }
 
-const pass: [u8] = embed "../test/recordings/pass.bits"
+const pass: [u8] = embed "../demo/whole-pass.bits"
 
 test "a whole pass is followed through static, slips and inversions" with scenarios {
   text = as_text(pass, 137_944)

@@ -28,10 +28,13 @@ expect_text err 'no such file or folder'
 expect_exit 0 "$PROGRAM" --help
 expect_text out usage
 
-# The example in README.md prints what it's shown to.
+# The examples in README.md print what they're shown to.
 project=$(dirname "$0")/..
 expect_exit 0 "$PROGRAM" "$project/demo/pass.bits" --format packed --mended mended
-awk '/^```/ { inside = !inside; next } inside' "$project/README.md" | diff - out
+mv out shown
+expect_exit 0 "$PROGRAM" "$project/demo/whole-pass.bits" --format packed --follow
+cat out >> shown
+awk '/^```/ { inside = !inside; next } inside' "$project/README.md" | diff - shown
 
 # A recording that arrives on standard input isn't overwritten either.
 cp "$project/demo/pass.bits" recording
