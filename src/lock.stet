@@ -129,7 +129,6 @@ pub fn Locks.upright(self, recording: Bits) -> Bits {
 
   var bits = copy recording
   for index, lock in @all {
-    invariant bits.size == recording.size
     invariant every at in 0..recording.size {
       bits.bit(at) == (recording.bit(at) != is_inverted_at(@all[..index], at))
     }

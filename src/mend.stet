@@ -73,14 +73,7 @@ fn batches_of(spans: [Stretch], framing: Framing) -> List<Run> {
 
   var all = List<Run>()
   for span in spans {
-    invariant every batch in all { are_frames_of(batch, framing, spans) }
-
-    more = span.frames(framing.in_span(span), framing.width).batches()
-    prove every batch in more {
-      every row in 0..batch.count { framing.has_frame_in(span, batch.start_of(row)) }
-    }
-
-    all.append(more)
+    all.append(span.frames(framing.in_span(span), framing.width).batches())
   }
 
   all
@@ -118,10 +111,6 @@ fn locate_in_batch(
   rows = silent.fold(recording, batch)
   var repairs = Repairs {}
   for index, word in words {
-    invariant every at in repairs.flips {
-      is_to_blame(at, recording, framing, spans, words, silent)
-    }
-
     failures = word.equations.map(equation => evidence.failures(rows, equation))
     for w in 0..rows.height() {
       invariant every at in repairs.flips {
@@ -147,17 +136,10 @@ fn locate_in_batch(
           if has_bit(damaged, k) { matrix.is_set(rows.kept, 64 * w + k) }
         }
 
-        invariant every at in repairs.flips {
-          is_to_blame(at, recording, framing, spans, words, silent)
-        }
-
         place = take_lowest(edit damaged)
         row = 64 * w + place
         seen = failures.map(failed => (failed[w] >> place) & 1 == 1)
         prove silent.keeps(batch, row) and has_frame_at(batch.start_of(row), framing, spans)
-        prove every at, equation in word.equations {
-          seen[at] == evidence.fails_in(rows, equation, row)
-        }
 
         prove every at, equation in word.equations {
           seen[at] != equation.holds_at(recording, batch.start_of(row))

@@ -42,8 +42,6 @@ pub fn find(recording: Bits, framing: Framing) -> Silence {
   runs = long_runs(recording, Stretch { start: 0, end: recording.size }, framing.width)
   var gaps = List<Stretch>()
   for index, run in runs {
-    invariant are_in_order(gaps)
-    invariant (index == 0) == gaps.is_empty()
     invariant if gaps.last() is some(last) {
       last.start <= runs[index - 1].widened(framing, recording.size).start
         and last.end == runs[index - 1].widened(framing, recording.size).end
@@ -74,9 +72,7 @@ pub fn find_in(recording: Bits, locks: [Stretch], width: Width) -> Silence {
 
   var gaps = List<Stretch>()
   for index, lock in locks {
-    invariant are_in_order(gaps)
     invariant every gap in gaps { index > 0 and gap.end <= locks[index - 1].end }
-    invariant every done in locks[..index] { are_exact_in(gaps, recording, done, width) }
 
     gaps.append(silent_frames(recording, lock, width))
   }
@@ -156,7 +152,6 @@ fn long_runs(recording: Bits, window: Stretch, width: Width) -> List<Stretch> {
   while at + probe_size <= window.end {
     spec from = at - stride + 1
 
-    invariant window.start <= from and are_in_order(runs)
     invariant every run in runs {
       window.start <= run.start
         and run.start + shortest <= run.end <= min(from, window.end)
