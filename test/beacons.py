@@ -3,64 +3,12 @@
 
 Every pass count that it prints is counted again here, from the words of the report alone.
 """
-import math
 import os
-import random
 import re
 import subprocess
 import time
 
-rng = random.Random(1)
-SYNC = "1110101110010000"
-HAMMING = (4, [[0, 1, 2], [0, 1, 3], [0, 2, 3]])
-
-
-def cyclic(size, generator):
-    """Returns a cyclic code's number of data bits, and those that each parity bit sums."""
-    degree = generator.bit_length() - 1
-    rules = [[] for _ in range(degree)]
-    for bit in range(size - degree):
-        rest = 1 << (size - 1 - bit)
-        while rest.bit_length() > degree:
-            rest ^= generator << (rest.bit_length() - 1 - degree)
-        for place in range(degree):
-            if rest >> (degree - 1 - place) & 1:
-                rules[place].append(bit)
-    return size - degree, rules
-
-
-def transmit(code, depth, sync, frame_count):
-    """Returns frames of a sync word and `depth` interleaved codewords, as the digits 0 and 1."""
-    data_size, rules = code
-    words = []
-    for _ in range(depth):
-        word = [rng.getrandbits(frame_count) for _ in range(data_size)]
-        for rule in rules:
-            word.append(0)
-            for bit in rule:
-                word[-1] ^= word[bit]
-        words.append(word)
-    columns = [int(digit) * ((1 << frame_count) - 1) for digit in sync]
-    columns += [column for turn in zip(*words) for column in turn]
-    digits = bytearray(len(columns) * frame_count)
-    for at, column in enumerate(columns):
-        digits[at :: len(columns)] = format(column, f"0{frame_count}b").encode()
-    return digits
-
-
-def add_noise(digits, error_rate, struck):
-    heard, at = bytearray(digits), -1
-    while error_rate > 0:
-        at += 1 + int(math.log(1 - rng.random()) / math.log(1 - error_rate))
-        if at >= len(heard):
-            break
-        if heard[at] in struck:
-            heard[at] ^= 1
-    return heard
-
-
-def pack(digits):
-    return int(digits, 2).to_bytes(len(digits) // 8, "big")
+from made_up import HAMMING, SYNC, add_noise, cyclic, pack, rng, transmit
 
 
 def silent_frames(digits, width, offset):
@@ -157,103 +105,6 @@ def check_uncoded(bursts, gaps):
     assert f"Silence    {left_out:,} frames left out\n" in run.stdout, run.stdout
 
 
-INVERT = bytes.maketrans(b"01", b"10")
-
-
-def as_pass(sent, spacing, static):
-    """Slips about every `spacing` bits, inverts now and then, and adds static at both ends."""
-    rise = rng.randint(1, static - 1)
-    heard, at, is_inverted = bytearray(format(rng.getrandbits(rise), f"0{rise}b").encode()), 0, False
-    while at < len(sent):
-        end = at + rng.randint(spacing // 2, spacing * 3 // 2)
-        heard += sent[at:end].translate(INVERT) if is_inverted else sent[at:end]
-        at = end + rng.choice([-3, -2, -1, 1, 2])
-        is_inverted ^= rng.random() < 0.2
-    rest = static - rise + -(len(heard) + static - rise) % 8
-    return heard + format(rng.getrandbits(rest), f"0{rest}b").encode()
-
-
-def hits_by_hand(digits, word):
-    """Returns each place where the word stands with at most one wrong bit in eight."""
-    count = len(digits) - len(word) + 1
-    bits, everywhere = int(digits, 2), (1 << count) - 1
-    at_least = [everywhere] + [0] * (len(word) // 8 + 1)  # The places with so many wrong bits.
-    for shift, digit in enumerate(reversed(word)):
-        wrong = (bits >> shift) ^ (everywhere if digit == ord("1") else 0)
-        for errors in reversed(range(1, len(at_least))):
-            at_least[errors] |= at_least[errors - 1] & wrong
-    return [hit.start() for hit in re.finditer("0", format(at_least[-1], f"0{count}b"))]
-
-
-def locks_by_hand(digits, word, width):
-    """Returns each lock's start, its end, and whether it's inverted."""
-    chains = []
-    for is_inverted, pattern in enumerate([word, word.translate(INVERT)]):
-        latest = {}
-        for at in hits_by_hand(digits, pattern):
-            if at % width not in latest or at - latest[at % width][-1] > 3 * width:
-                latest[at % width] = []
-                chains.append((latest[at % width], is_inverted, pattern))
-            latest[at % width].append(at)
-
-    ranked = sorted(
-        (-sum(digits.startswith(pattern, at) for at in hits), hits[0], hits[-1], is_inverted)
-        for hits, is_inverted, pattern in chains
-        if any(ninth - first == 8 * width for first, ninth in zip(hits, hits[8:]))
-    )
-    locks, kept = [], bytearray(len(digits))
-    for _, first, last, is_inverted in ranked:
-        frames = "".join("x" if 1 in kept[at : at + width] else "." for at in range(first, last, width))
-        for run in re.finditer(r"\.{8,}", frames):
-            start, end = first + run.start() * width, first + run.end() * width
-            kept[start:end] = b"\1" * (end - start)
-            locks.append((start, end, is_inverted))
-    return sorted(locks)
-
-
-def check_pass(name, code, depth, frame_count, error_rate):
-    """Follows a pass that slips every 50 frames, and is two thirds static."""
-    data_size, rules = code
-    width = len(SYNC) + depth * (data_size + len(rules))
-    sent = add_noise(transmit(code, depth, SYNC, frame_count), error_rate, b"01")
-    heard = as_pass(sent, 50 * width, 2 * len(sent))
-    with open(name, "wb") as file:
-        file.write(pack(heard))
-
-    began = time.monotonic()
-    command = [os.environ["PROGRAM"], name, "-f", "packed", "--follow", "-o", f"{name}.mended"]
-    report = subprocess.run(command, check=True, capture_output=True, text=True).stdout
-    print(f"{name}: {len(heard):,} bits in {time.monotonic() - began:.1f} s")
-
-    word = re.search(r" frames on ([01]+),", report)[1].encode()
-    assert SYNC.encode() in (word, word.translate(INVERT)) and f"Frame      {width} bits" in report
-    locks = locks_by_hand(heard, word, width)
-    listed = re.findall(r"bits (\d+)-(\d+), .* frames(, inverted)?", report)
-    assert locks == [(int(first), int(last) + 1, bool(mark)) for first, last, mark in listed]
-
-    stretch = int(re.search(r"every second stretch of (\d+)", report)[1])
-    held_out, is_locked = bytearray(), bytearray(b"0" * len(heard))
-    for start, end, is_inverted in locks:
-        is_locked[start:end] = b"1" * (end - start)
-        for at in range(start, end, width):
-            if at // stretch % 2 == (at + width - 1) // stretch % 2 == 1:
-                held_out += heard[at : at + width].translate(INVERT if is_inverted else None)
-
-    count = len(held_out) // width
-    equations = re.findall(r"(\d+)/(\d+)  (b\d+ = .*)", report)
-    assert len(equations) == depth * len(rules), equations
-    for passes, frames, equation in equations:
-        failed = int(equation.endswith("+ 1")) * ((1 << count) - 1)
-        for bit in re.findall(r"b(\d+)", equation):
-            failed ^= int(held_out[int(bit) :: width], 2)
-        assert (int(passes), int(frames)) == (count - bin(failed).count("1"), count), equation
-
-    with open(f"{name}.mended", "rb") as file:
-        changed = int.from_bytes(file.read(), "big") ^ int(heard, 2)
-    assert changed & ~int(is_locked, 2) == 0, "only locked frames may change"
-    assert f"    {bin(changed).count('1'):,} isolated error" in report
-
-
 check("hamming", HAMMING, 1, "", 200_000, 0.02, 0.2)
 check("deep", HAMMING, 64, SYNC, 4000, 0.02, 0.2)
 check("golay", cyclic(23, 0xC75), 4, SYNC, 10_000, 0.005, 0.15)
@@ -282,7 +133,3 @@ noise = subprocess.run(
     [os.environ["PROGRAM"], "-", "-f", "packed"], input=rng.randbytes(1 << 20), capture_output=True
 )
 assert noise.returncode == 1 and b"No code found" in noise.stdout, noise
-
-check_pass("long-pass", HAMMING, 8, 465_000, 0.001)
-check_pass("golay-pass", cyclic(23, 0xC75), 4, 1000, 0.002)
-check_pass("widest-pass", cyclic(496, 0x11021), 1, 2650, 0)

@@ -1,0 +1,55 @@
+"""Made-up beacons, for the scripts beside this file."""
+import math
+import random
+
+rng = random.Random(1)
+SYNC = "1110101110010000"
+HAMMING = (4, [[0, 1, 2], [0, 1, 3], [0, 2, 3]])
+
+
+def cyclic(size, generator):
+    """Returns a cyclic code's number of data bits, and those that each parity bit sums."""
+    degree = generator.bit_length() - 1
+    rules = [[] for _ in range(degree)]
+    for bit in range(size - degree):
+        rest = 1 << (size - 1 - bit)
+        while rest.bit_length() > degree:
+            rest ^= generator << (rest.bit_length() - 1 - degree)
+        for place in range(degree):
+            if rest >> (degree - 1 - place) & 1:
+                rules[place].append(bit)
+    return size - degree, rules
+
+
+def transmit(code, depth, sync, frame_count):
+    """Returns frames of a sync word and `depth` interleaved codewords, as the digits 0 and 1."""
+    data_size, rules = code
+    words = []
+    for _ in range(depth):
+        word = [rng.getrandbits(frame_count) for _ in range(data_size)]
+        for rule in rules:
+            word.append(0)
+            for bit in rule:
+                word[-1] ^= word[bit]
+        words.append(word)
+    columns = [int(digit) * ((1 << frame_count) - 1) for digit in sync]
+    columns += [column for turn in zip(*words) for column in turn]
+    digits = bytearray(len(columns) * frame_count)
+    for at, column in enumerate(columns):
+        digits[at :: len(columns)] = format(column, f"0{frame_count}b").encode()
+    return digits
+
+
+def add_noise(digits, error_rate, struck):
+    heard, at = bytearray(digits), -1
+    while error_rate > 0:
+        at += 1 + int(math.log(1 - rng.random()) / math.log(1 - error_rate))
+        if at >= len(heard):
+            break
+        if heard[at] in struck:
+            heard[at] ^= 1
+    return heard
+
+
+def pack(digits):
+    return int(digits, 2).to_bytes(len(digits) // 8, "big")
