@@ -66,16 +66,7 @@ fn exact_word(searched: Share, seen: Sighting, plan: Plan) -> SyncWord? {
   locked = try locked_on(searched, seen)
   channel = search.padding_noise(locked, seen.width, plan)
   sure = try anchored(locked, seen)
-  constants = usual_values(sure, seen.width).map<Bool?>(bit => {
-    tally = Tally {
-      frames: bit.level.frames,
-      passes: bit.level.frames - bit.level.failures,
-      lags: [[]],
-    }
-
-    if tally.shows_padding() and channel.explains_constant(bit) { bit.value } else { none }
-  })
-
+  constants = usual_values(sure, seen.width).map(bit => constant_value(bit, channel))
   word = candidate.constant_run(constants, try frame_start(sure, constants, plan), 1)
   if is_weak(word) and not search.examine_closely(locked, seen.width, plan).has_sync_word() {
     return none
@@ -84,6 +75,19 @@ fn exact_word(searched: Share, seen: Sighting, plan: Plan) -> SyncWord? {
   // A word that fills the frame may be just the idle data of a code that has no sync word.
   if word.size == seen.width and has_code_outside(locked, seen.width, plan) { return none }
   SyncWord(word)
+}
+
+fn constant_value(bit: Constant, channel: Noise) -> Bool? {
+  level = bit.level
+  tally = Tally { frames: level.frames, passes: level.frames - level.failures, lags: [[]] }
+
+  // One unlucky bit would cut the word in two, so each is let off one more standard deviation.
+  excused = Constant {
+    ..bit,
+    level: Level { ..level, failures: level.failures - level.failures.isqrt() },
+  }
+
+  if tally.shows_padding() and channel.explains_constant(excused) { bit.value } else { none }
 }
 
 fn has_code_outside(locked: Share, width: Width, plan: Plan) -> Bool {

@@ -34,6 +34,10 @@ test "a word that begins again half a frame later marks the frame that a steady 
   expect_exact_word(389)
 }
 
+test "a bit that noise strikes five times as often as the rest, by luck, stays in the word" {
+  expect_exact_word(762)
+}
+
 fn expect_exact_word(seed: Int) {
   var rng = random.new(seed)
   word = "1" + samples.to_digits(samples.noise(seed, rng.between(14, 68))) + "0"

@@ -7,6 +7,8 @@ const bits_per_error = 8
 pub type SyncWord { bits: Bits } where bits.size > 0
 
 pub fn SyncWord.new(values: [Bool]) -> SyncWord {
+  require values.size > 0
+
   var bits = Bits.zeros(values.size)
   for at, value in values {
     if value { bits.flip(at) }
