@@ -30,8 +30,8 @@ test "a width at which every second row has the word isn't taken for a multiple 
   expect_exact_word(50)
 }
 
-test "a word that begins again half a frame later marks the frame that a steady recording has" {
-  expect_exact_word(389)
+test "a piece that recurs in each half or third marks the frame that a steady recording has" {
+  expect_exact_word(each(389, 21_881))
 }
 
 test "a bit that noise strikes five times as often as the rest, by luck, stays in the word" {
@@ -45,17 +45,18 @@ fn expect_exact_word(seed: Int) {
   width = beacon.width()
   sent = beacon.record(seed, 4 * width + 500)
   found = sync_of(samples.as_pass(sent, seed, width))
-  if found.map(((narrow, _)) => narrow) != width / 2 {
+  (narrow, _) = found else panic("no sync word")
+  if narrow >= width {
     expect found == (width, word)
     return
   }
 
-  // A word that's over half of the frame may have 7 bits that are the same in both halves. Rule 9
+  // A word that's over half of the frame may have 7 bits that come again at an even step. Rule 9
   // of NOTES.md can make that the sync word, but only if it does so in a steady recording too.
   searched = split.share(samples.to_bits(sent), :searched)
   plan = Plan { max_width: width, samples: 2 }
   steady = search.best_candidate(searched, search.widths(searched, plan), plan)
-  expect 2 * word.size > width and steady?.framing.width == width / 2
+  expect 2 * word.size > width and steady?.framing.width == narrow
 }
 
 test "data beside the word is no part of it, whether it's slow, lopsided or takes turns" {
