@@ -44,8 +44,9 @@ fn narrowest_frame(searched: Share, seen: [Sighting], plan: Plan) -> Width {
   if sure.width == narrow { return narrow }
 
   locked = locked_on(searched, sure) else return narrow
+  vouched = anchored(locked, sure) else return narrow
   widths = seen.map(one => one.width).filter(width => sure.width % width == 0)
-  search.best_candidate(locked, widths, plan)?.framing.width else narrow
+  search.best_candidate(vouched, widths, plan)?.framing.width else narrow
 }
 
 fn is_sure(word: [Bool]) -> Bool {

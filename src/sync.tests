@@ -38,6 +38,10 @@ test "a bit that noise strikes five times as often as the rest, by luck, stays i
   expect_exact_word(762)
 }
 
+test "slips in a long word don't make it look like data, and so narrow the frame" {
+  expect_exact_word(21_912)
+}
+
 fn expect_exact_word(seed: Int) {
   var rng = random.new(seed)
   word = "1" + samples.to_digits(samples.noise(seed, rng.between(14, 68))) + "0"
