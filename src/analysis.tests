@@ -954,6 +954,31 @@ test "a pass gives its code, with the locks and counts that you get by hand" (se
   }
 }
 
+test "padding or a preamble costs neither the sync word nor the code" (seed: u16) {
+  var rng = random.new(seed)
+  beacon = Beacon {
+    sync: samples.padded_sync(seed),
+    codewords: rng.between(2, 8),
+    is_interleaved: rng.chance(0.5),
+  }
+
+  sent = beacon.record(seed, 4 * beacon.width() + 600)
+  expect_word_and_code(
+    beacon,
+    samples.as_pass(sent, seed, beacon.width(), [0.0, 0.002][rng.below(2)]),
+  )
+}
+
+fn expect_word_and_code(beacon: Beacon, heard: [Bool]) {
+  found = follow(samples.to_bits(heard), Plan { max_width: beacon.width() + 8, samples: 4 })
+  :locked(locks) = found.following else panic("no lock")
+  :framed(frame) = found.verdict else panic("no frame was found")
+  word = samples.from_digits(beacon.sync)
+  expect locks.width == beacon.width()
+  expect locks.word.values() == word or locks.word.values() == samples.inverted(word)
+  expect parity_bits(frame) == beacon.equations()
+}
+
 test "other bits outside the locks give the same report" (seed: u16) {
   heard = samples.as_pass(Beacon { sync: pass_sync, codewords: 2 }.record(seed, 700), seed, 30)
   found = followed(heard)

@@ -75,3 +75,39 @@ test "the locks are those that you get by hand, even where chains compete" (seed
   word = found.map(locks => locks.word.values()) else samples.from_digits(sync)
   expect listed(found) == samples.locks_by_hand(values, word, width)
 }
+
+test "so they are with padding or a preamble, and a silence or a tone that fits the word" (
+  seed: u16,
+) {
+  var rng = random.new(seed)
+  source = Beacon { sync: samples.padded_sync(seed), codewords: rng.between(1, 3) }
+  width = source.width()
+  var values = samples.with_slips(source.record(seed, 100), seed, rng.between(5, 40) * width)
+  values = samples.with_inversions(values, seed, (0, 60 * width), (1, 40 * width))
+  (start, is_tone) = (rng.below(values.size), rng.chance(0.5))
+  for at in start..min(start + rng.below(20 * width), values.size) {
+    values[at] = is_tone and at % 2 == 0
+  }
+
+  values = samples.damage(values, seed, [0.0, 0.001, 0.01, 0.08][rng.below(4)])
+  found = locks_of(values, source.sync, width)
+  word = found.map(locks => locks.word.values()) else samples.from_digits(source.sync)
+  expect listed(found) == samples.locks_by_hand(values, word, width)
+}
+
+test "every locked frame has its data as it was sent, however the receiver slips" (seed: u16) {
+  source = Beacon { sync: samples.padded_sync(seed), data_size: 32, rules: [] }
+  (width, size) = (source.width(), source.sync.size)
+  sent = source.record(seed, 200)
+  long = (10 * width, 60 * width)
+  heard = samples.with_inversions(samples.with_slips(sent, seed, 30 * width), seed, long, long)
+  locks = locks_of(heard, source.sync, width) else panic("no lock")
+  expect locks.spans().sum(span => span.size()) >= 120 * width
+
+  payloads = Set.of(sent.chunks(width).map(frame => copy frame[size..]))
+  for lock in locks.all {
+    for frame in heard[lock.span.start..lock.span.end].chunks(width) {
+      expect payloads.has(frame[size..]) or payloads.has(samples.inverted(frame[size..]))
+    }
+  }
+}

@@ -260,13 +260,20 @@ pub data HandLock { first: Int, frames: Int, is_inverted: Bool }
 
 // Places the locks by the four rules in README.md, taking the word as it's given to be upright.
 pub fn locks_by_hand(values: [Bool], word: [Bool], width: Int) -> List<HandLock> {
+  differences = List.filled_by(max(values.size - word.size + 1, 0), at => {
+    var count = 0
+    for bit, value in word { count += Int(values[at + bit] != value) }
+    count
+  })
+
   var chains = List<(Int, HandLock)>()
   for is_inverted in [false, true] {
     var hits = Map<Int, Int>(), used = Set<Int>()
-    for at in 0..=values.size - word.size {
-      var wrong = 0
-      for bit, value in word { wrong += Int((values[at + bit] != value) != is_inverted) }
-      if wrong <= word.size / 8 { hits[at] = wrong }
+    for at, count in differences {
+      wrong = if is_inverted { word.size - count } else { count }
+      if wrong > word.size / 8 { continue }
+      nearby = differences[max(at - word.size / 2, 0)..min(at + word.size / 2 + 1, differences.size)]
+      if not nearby.any(other => other < wrong or word.size - other < wrong) { hits[at] = wrong }
     }
 
     for first, _ in hits {
@@ -307,4 +314,21 @@ pub fn as_pass(sent: [Bool], seed: Int, width: Int, error_rate: F64 = 0.005) -> 
   static = noise(-8 - seed, 2 * sent.size)
   rise = random.new(-9 - seed).below(static.size)
   static[..rise] + damage(heard, seed, error_rate) + static[rise..]
+}
+
+const sync_words: List<Text> = [
+  "1110101110010000",
+  "0010110111010100",
+  "1111111100000000",
+  "111110101111001100100000",
+  "00011010110011111111110000011101",
+]
+
+// A sync word with up to 128 bits of plain padding or of a preamble, before it or after it.
+pub fn padded_sync(seed: Int) -> Text {
+  var rng = random.new(-10 - seed)
+  sync = sync_words[rng.below(sync_words.size)]
+  pattern = ["0", "1", "10", "01", "1100", "01111110"][rng.below(6)]
+  padding = pattern.repeat(128)[..[128, rng.between(1, 128)][rng.below(2)]]
+  if rng.chance(0.5) { "{padding}{sync}" } else { "{sync}{padding}" }
 }

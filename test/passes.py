@@ -26,7 +26,7 @@ def as_pass(sent, spacing, static):
     return heard + format(rng.getrandbits(rest), f"0{rest}b").encode()
 
 
-def hits_by_hand(digits, word):
+def fits_by_hand(digits, word):
     """Returns each place where the word stands with at most one wrong bit in eight."""
     count = len(digits) - len(word) + 1
     bits, everywhere = int(digits, 2), (1 << count) - 1
@@ -38,12 +38,29 @@ def hits_by_hand(digits, word):
     return [hit.start() for hit in re.finditer("0", format(at_least[-1], f"0{count}b"))]
 
 
+def hits_by_hand(digits, word):
+    """Returns the upright hits and the inverted ones: the fits that have no better one nearby."""
+    size, patterns = len(word), [word, word.translate(INVERT)]
+    fits = [fits_by_hand(digits, pattern) for pattern in patterns]
+    errors = {
+        at: bin(int(digits[at : at + size], 2) ^ int(pattern, 2)).count("1")
+        for places, pattern in zip(fits, patterns)
+        for at in places
+    }
+
+    def is_beaten(at):
+        nearby = range(at - size // 2, at + size // 2 + 1)
+        return any(errors[other] < errors[at] for other in nearby if other in errors)
+
+    return [[at for at in places if not is_beaten(at)] for places in fits]
+
+
 def locks_by_hand(digits, word, width):
     """Returns each lock's start, its end, and whether it's inverted."""
-    chains = []
+    chains, all_hits = [], hits_by_hand(digits, word)
     for is_inverted, pattern in enumerate([word, word.translate(INVERT)]):
         latest = {}
-        for at in hits_by_hand(digits, pattern):
+        for at in all_hits[is_inverted]:
             if at % width not in latest or at - latest[at % width][-1] > 3 * width:
                 latest[at % width] = []
                 chains.append((latest[at % width], is_inverted, pattern))
@@ -64,11 +81,11 @@ def locks_by_hand(digits, word, width):
     return sorted(locks)
 
 
-def check_pass(name, code, depth, frame_count, error_rate):
+def check_pass(name, code, depth, frame_count, error_rate, sync=SYNC):
     """Follows a pass that slips every 50 frames, and is two thirds static."""
     data_size, rules = code
-    width = len(SYNC) + depth * (data_size + len(rules))
-    sent = add_noise(transmit(code, depth, SYNC, frame_count), error_rate, b"01")
+    width = len(sync) + depth * (data_size + len(rules))
+    sent = add_noise(transmit(code, depth, sync, frame_count), error_rate, b"01")
     heard = as_pass(sent, 50 * width, 2 * len(sent))
     with open(name, "wb") as file:
         file.write(pack(heard))
@@ -79,7 +96,7 @@ def check_pass(name, code, depth, frame_count, error_rate):
     print(f"{name}: {len(heard):,} bits in {time.monotonic() - began:.1f} s")
 
     word = re.search(r" frames on ([01]+),", report)[1].encode()
-    assert SYNC.encode() in (word, word.translate(INVERT)) and f"Frame      {width} bits" in report
+    assert sync.encode() in (word, word.translate(INVERT)) and f"Frame      {width} bits" in report
     locks = locks_by_hand(heard, word, width)
     listed = re.findall(r"bits (\d+)-(\d+), .* frames(, inverted)?", report)
     assert locks == [(int(first), int(last) + 1, bool(mark)) for first, last, mark in listed]
@@ -110,3 +127,5 @@ def check_pass(name, code, depth, frame_count, error_rate):
 check_pass("long-pass", HAMMING, 8, 465_000, 0.001)
 check_pass("golay-pass", cyclic(23, 0xC75), 4, 1000, 0.002)
 check_pass("widest-pass", cyclic(496, 0x11021), 1, 2650, 0)
+check_pass("padded-pass", HAMMING, 4, 1300, 0.005, "0" * 128 + SYNC)
+check_pass("preamble-pass", HAMMING, 8, 1400, 0.005, "10" * 64 + SYNC)
