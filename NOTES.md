@@ -2,10 +2,9 @@
 
 ## Open questions about the spec
 
-- Should a recording that's too short to search get `Lock       none`? That line goes after any
-  "Held out" line, and such a report has none, so we leave it out.
-- Is fixed padding beside the sync word part of it? We say so, as we do without `--follow`. But a
-  long run of equal bits then lets the word hit one bit off, and a lock can run on through a slip.
+- Should a long tone be locked onto? If the word is mostly a preamble, a tone of that pattern fits it
+  equally well everywhere, so by the four rules it's all hits. We keep the rules. Its frames then
+  count, unlike a silence's, and can cost the word or the code.
 
 ## Rules that must always hold
 
@@ -41,10 +40,13 @@
 17. With `--follow`, a sync word of 16 bits or more is found, with its code, under light noise, with
     a slip every 50 frames, or with two thirds of the recording static. That takes as many locked
     frames as a steady recording needs.
+18. With `--follow`, up to 128 bits of plain padding or preamble beside a sync word of 16 bits or
+    more cost me neither the word nor the code, through slips, inversions and static.
 
-The owner has accepted three limits of these, which README.md states. Rule 13 needs a sync word that
+The owner has accepted five limits of these, which README.md states. Rule 13 needs a sync word that
 clears the threshold. Rules 5 and 12 give way to judging an equation by the most reliable ones. Rule
-14 only chooses among starts, and not among widths.
+14 only chooses among starts, and not among widths. A piece of the word that recurs in each half or
+third can narrow the frame. And a lock runs on through slips that cancel within three frames.
 
 ## Other rules
 
@@ -58,12 +60,13 @@ clears the threshold. Rules 5 and 12 give way to judging an equation by the most
 - Without locks, static is noise, and isn't left out as silence is.
 - With `--follow`, the frame is the narrowest that shows the sync word, even if uncoded data takes
   turns. If that word is short or a preamble, and a multiple of the frame has a longer one, the
-  rules for a steady recording choose. So rule 9 outranks rule 17.
+  rules for a steady recording choose. So rule 9 outranks rules 17 and 18.
 - Of several fixed fields, the one that's locked onto is the one at which a steady frame would
   soonest begin. A frame that's all fixed is its own sync word, from any of its bits, unless the
   bits outside its locks show a code.
-- No equation is hunted for in a locked frame beside a missed hit, or beside one that fits better a
-  few bits along. Such frames are still counted, judged and mended.
+- A better fit only rules out a hit if the recording has room for the whole word there.
+- No equation is hunted for in a locked frame beside a missed hit. Such frames are still counted,
+  judged and mended.
 - With locks, frames are compared at as many distances as in a steady recording of that size, and
   the ends of the locks count as gaps.
 - A locked frame is silent if it has a bit in a long run, even one that's mostly outside the lock.

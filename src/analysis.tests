@@ -997,7 +997,7 @@ test "other bits outside the locks give the same report" (seed: u16) {
 test "static, slips and inversions make no code, even where a lock runs through them" (seed: u16) {
   var rng = random.new(seed)
 
-  // The second word still hits after a slip of one bit.
+  // The second word still fits after a slip of one bit.
   sync = [pass_sync, "1111111100000000"][rng.below(2)]
   pattern = "{sync}??????011010??11???"
   filler = samples.noise(seed, 1500 * pattern.size)

@@ -1,6 +1,6 @@
-// A lock can hold bad frames. It runs on through two missed hits, and a word that's much like
-// itself a bit along still hits after a slip. Constant bits change together in such frames, just as
-// a code's bits do. So they're counted like any others, but nothing is learned from them.
+// A lock can hold bad frames, since it runs on through two missed hits: where the word doesn't fit,
+// or fits better nearby. Constant bits change together in such frames, just as a code's bits do. So
+// they're counted like any others, but nothing is learned from them.
 import ./bits { Bits }
 import ./frames { Framing, Stretch }
 import ./split { Share }
@@ -11,7 +11,7 @@ pub fn sure_frames(locked: Share, framing: Framing, word: SyncWord) -> Share {
   anchored_frames(locked, framing, word, Stretch { start: 0, end: word.size() })
 }
 
-// The same, where only the `anchor` bits of the word have to hit.
+// The same, where only the `anchor` bits of the word have to fit.
 pub fn anchored_frames(locked: Share, framing: Framing, word: SyncWord, anchor: Stretch) -> Share {
   piece = SyncWord(word.values()[anchor.start..anchor.end])
   var spans = List<Stretch>()
@@ -20,7 +20,7 @@ pub fn anchored_frames(locked: Share, framing: Framing, word: SyncWord, anchor: 
     var start = run.first
     for at in whole.start..=whole.end by run.width {
       is_good = at < whole.end
-        and piece.hits(locked.bits, at + anchor.start, is_inverted: false)
+        and piece.differences(locked.bits, at + anchor.start) <= piece.tolerance()
         and not has_better_hit(locked.bits, whole, word, at)
       if is_good { continue }
 
@@ -42,6 +42,6 @@ fn has_better_hit(bits: Bits, stretch: Stretch, word: SyncWord, at: Int) -> Bool
   if most < 0 { return false }
 
   any other in max(at - size / 2, stretch.start)..=min(at + size / 2, stretch.end - size) {
-    not most < word.differences(bits, other) < size - most
+    word.errors_at(bits, other) <= most
   }
 }

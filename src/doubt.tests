@@ -19,7 +19,7 @@ test "a missed hit puts the frames on both sides of it in doubt, and one wrong b
   expect doubted(beacon, values) == [4, 5, 14, 15, 16]
 }
 
-test "a hit is in doubt if the word fits better beside it" {
+test "a frame is in doubt if the word fits better beside it" {
   beacon = Beacon { sync: "1111111100000000", codewords: 2 }
   var values = beacon.record(1, 400)
   _ = values.remove(16 * 30 + 20)

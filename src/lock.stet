@@ -3,6 +3,7 @@
 import parallel
 import ./bits { Bits }
 import ./frames { Framing, Stretch, Width }
+import ./hits { Hit, Hits }
 import ./sync_word { SyncWord }
 
 // A chain only counts if it somewhere has this many hits, each a frame after the last.
@@ -26,11 +27,12 @@ pub type Locks {
 
 // Returns none if there's no lock. The word may be given in either polarity.
 pub fn place(recording: Bits, word: SyncWord, width: Width) -> Locks? {
+  found = hits.find(recording, word)
   parts = parallel.filled_by(recording.size.ceil_div(part_size), part => {
-    chains_from(recording, word, width, part * part_size)
+    chains_from(found, width, part * part_size, min((part + 1) * part_size, recording.size))
   })
 
-  chains = parts.flat_map(found => found).sorted_by(chain => (-chain.exact_hits, chain.span.start))
+  chains = parts.flat_map(part => part).sorted_by(chain => (-chain.exact_hits, chain.span.start))
   var taken = Bits.zeros(recording.size), all = List<Lock>()
   for chain in chains {
     for span in free_runs(chain.span, width, taken) {
@@ -51,40 +53,28 @@ pub fn place(recording: Bits, word: SyncWord, width: Width) -> Locks? {
 // The span ends at the last hit, since that hit's own frame may hold a slip.
 data Chain { span: Stretch, is_inverted: Bool, exact_hits: Int }
 
-// Returns the chains that count, of those whose first hit is in the part that begins at `start`.
-simd fn chains_from(recording: Bits, word: SyncWord, width: Width, start: Int) -> List<Chain> {
-  var chains = List<Chain>()
-  for at in start..min(start + part_size, recording.size - word.size() + 1) {
-    differences = word.differences(recording, at)
-    if min(differences, word.size() - differences) > word.tolerance() { continue }
-
-    is_inverted = differences > word.tolerance()
+// Returns the chains that count, of those whose first hit is from `start` up to `end`.
+simd fn chains_from(found: Hits, width: Width, start: Int, end: Int) -> List<Chain> {
+  var chains = List<Chain>(), next = start
+  while found.first_between(next, end) is some(hit) {
     is_first = every step in 1..=longest_step {
-      not word.hits(recording, at - step * width, is_inverted)
+      found.get(hit.at - step * width)?.is_inverted != hit.is_inverted
     }
 
-    if is_first and chain_at(recording, word, width, at, is_inverted) is some(chain) {
-      chains.push(chain)
-    }
+    if is_first and chain_at(found, width, hit) is some(chain) { chains.push(chain) }
+    next = hit.at + 1
   }
 
   chains
 }
 
 // Follows a chain from its first hit. Returns none if it doesn't count.
-fn chain_at(
-  recording: Bits,
-  word: SyncWord,
-  width: Width,
-  first: Int,
-  is_inverted: Bool,
-) -> Chain? {
-  var last = first, at = first, exact_hits = 0, in_a_row = 0, most_in_a_row = 0
+fn chain_at(found: Hits, width: Width, first: Hit) -> Chain? {
+  var last = first.at, at = first.at, exact_hits = 0, in_a_row = 0, most_in_a_row = 0
   while at <= last + longest_step * width {
-    errors = word.errors_at(recording, at, is_inverted) else break
-    if errors <= word.tolerance() {
+    if found.get(at) is some(hit) and hit.is_inverted == first.is_inverted {
       last = at
-      exact_hits += Int(errors == 0)
+      exact_hits += Int(hit.errors == 0)
       in_a_row += 1
       most_in_a_row = max(most_in_a_row, in_a_row)
     } else {
@@ -95,7 +85,7 @@ fn chain_at(
   }
 
   if most_in_a_row < hits_in_a_row { return none }
-  Chain { span: Stretch { start: first, end: last }, is_inverted, exact_hits }
+  Chain { span: Stretch { start: first.at, end: last }, is_inverted: first.is_inverted, exact_hits }
 }
 
 // Returns the span's runs of frames that have no bit taken, if they're long enough for a lock.

@@ -272,7 +272,8 @@ pub fn locks_by_hand(values: [Bool], word: [Bool], width: Int) -> List<HandLock>
     for at, count in differences {
       wrong = if is_inverted { word.size - count } else { count }
       if wrong > word.size / 8 { continue }
-      nearby = differences[max(at - word.size / 2, 0)..min(at + word.size / 2 + 1, differences.size)]
+      nearby =
+        differences[max(at - word.size / 2, 0)..min(at + word.size / 2 + 1, differences.size)]
       if not nearby.any(other => other < wrong or word.size - other < wrong) { hits[at] = wrong }
     }
 

@@ -39,13 +39,10 @@ pub inline fn SyncWord.differences(self, recording: Bits, at: Int) -> Int {
   count
 }
 
-// Returns how many bits are wrong, or none if the recording hasn't room for the whole word there.
-pub inline fn SyncWord.errors_at(self, recording: Bits, at: Int, is_inverted: Bool) -> Int? {
-  if not 0 <= at <= recording.size - @size() { return none }
-  count = @differences(recording, at)
-  if is_inverted { @size() - count } else { count }
-}
+// Counts the wrong bits, upright or inverted, whichever has fewer.
+pub inline fn SyncWord.errors_at(self, recording: Bits, at: Int) -> Int {
+  require 0 <= at <= recording.size - @size()
 
-pub inline fn SyncWord.hits(self, recording: Bits, at: Int, is_inverted: Bool) -> Bool {
-  @errors_at(recording, at, is_inverted) is some(errors) and errors <= @tolerance()
+  count = @differences(recording, at)
+  min(count, @size() - count)
 }
