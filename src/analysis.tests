@@ -969,6 +969,11 @@ test "padding or a preamble costs neither the sync word nor the code" (seed: u16
   )
 }
 
+test "a frame that's nearly all preamble isn't taken for one that's two bits narrower" {
+  beacon = Beacon { sync: "10".repeat(64) + pass_sync }
+  expect_word_and_code(beacon, samples.with_slips(beacon.record(1, 1214), 0, 50 * 151))
+}
+
 fn expect_word_and_code(beacon: Beacon, heard: [Bool]) {
   found = follow(samples.to_bits(heard), Plan { max_width: beacon.width() + 8, samples: 4 })
   :locked(locks) = found.following else panic("no lock")
