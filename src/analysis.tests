@@ -974,6 +974,13 @@ test "a frame that's nearly all preamble isn't taken for one that's two bits nar
   expect_word_and_code(beacon, samples.with_slips(beacon.record(1, 1214), 0, 50 * 151))
 }
 
+test "a frame that's nearly all preamble is found, however long the recording is" (seed: u16) {
+  var rng = random.new(seed)
+  beacon = Beacon { sync: samples.long_preamble(seed), data_size: 3, rules: [[0, 1, 2]] }
+  sent = beacon.record(seed, 4 * beacon.width() + rng.between(600, 750))
+  expect_word_and_code(beacon, samples.with_slips(sent, seed, 50 * beacon.width()))
+}
+
 fn expect_word_and_code(beacon: Beacon, heard: [Bool]) {
   found = follow(samples.to_bits(heard), Plan { max_width: beacon.width() + 8, samples: 4 })
   :locked(locks) = found.following else panic("no lock")

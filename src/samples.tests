@@ -325,11 +325,23 @@ const sync_words: List<Text> = [
   "00011010110011111111110000011101",
 ]
 
+const preambles: List<Text> = ["10", "01", "1100", "01111110"]
+
 // A sync word with up to 128 bits of plain padding or of a preamble, before it or after it.
 pub fn padded_sync(seed: Int) -> Text {
   var rng = random.new(-10 - seed)
+  size = [128, rng.between(1, 128)][rng.below(2)]
+  sync_beside(preambles + ["0", "1"], size, edit rng)
+}
+
+// A sync word with the longest preamble that has to be borne.
+pub fn long_preamble(seed: Int) -> Text {
+  var rng = random.new(-11 - seed)
+  sync_beside(preambles, 128, edit rng)
+}
+
+fn sync_beside(patterns: [Text], size: Int, edit rng: random.Rng) -> Text {
   sync = sync_words[rng.below(sync_words.size)]
-  pattern = ["0", "1", "10", "01", "1100", "01111110"][rng.below(6)]
-  padding = pattern.repeat(128)[..[128, rng.between(1, 128)][rng.below(2)]]
+  padding = patterns[rng.below(patterns.size)].repeat(size)[..size]
   if rng.chance(0.5) { "{padding}{sync}" } else { "{sync}{padding}" }
 }
