@@ -25,8 +25,9 @@ pub fn find(searched: Share, widths: [Width], plan: Plan) -> Sync? {
   most = try seen.map(one => one.bits_covered).max()
   common = seen.filter(one => 2 * one.bits_covered >= most)
 
-  // Part of a word may line up at other widths, but all of it only at the frame's multiples.
-  leader = try common.max_by(one => one.still_edges)
+  // Part of a word may line up at other widths, but all of it only at the frame's multiples. A
+  // long preamble can do better a few bits off than at the real width, but is then all that's seen.
+  leader = try common.max_by(one => (is_sure(one.word.values()), one.still_edges))
   divisors = common.filter(one => leader.width % one.width == 0)
   narrowest = narrowest_frame(searched, divisors, plan)
   for one in divisors.filter(one => one.width >= narrowest) {
