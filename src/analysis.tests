@@ -981,6 +981,13 @@ test "a frame that's nearly all preamble is found, however long the recording is
   expect_word_and_code(beacon, samples.with_slips(sent, seed, 50 * beacon.width()))
 }
 
+test "one unlucky bit of a long preamble doesn't halve the frame" {
+  beacon = Beacon { sync: "10".repeat(64) + pass_sync, codewords: 8, is_interleaved: true }
+  var heard = beacon.record(1, 1400)
+  for frame in 10..100 by 10 { heard[200 * frame + 40] = false }
+  expect_word_and_code(beacon, heard)
+}
+
 fn expect_word_and_code(beacon: Beacon, heard: [Bool]) {
   found = follow(samples.to_bits(heard), Plan { max_width: beacon.width() + 8, samples: 4 })
   :locked(locks) = found.following else panic("no lock")
