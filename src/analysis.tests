@@ -988,6 +988,22 @@ test "one unlucky bit of a long preamble doesn't halve the frame" {
   expect_word_and_code(beacon, heard)
 }
 
+test "a long preamble doesn't narrow the frame, whichever of its bits noise favors" (seed: u16) {
+  var rng = random.new(seed)
+  beacon = Beacon { sync: samples.long_preamble(seed), codewords: [4, 8][rng.below(2)] }
+  var heard = beacon.record(seed, 4 * beacon.width() + 600)
+
+  // The first frames are searched.
+  for bit in Set.of(List.filled_by(rng.between(1, 4), _ => rng.below(beacon.sync.size))) {
+    for frame in 1..=rng.between(7, 10) {
+      at = 5 * frame * beacon.width() + bit
+      heard[at] = not heard[at]
+    }
+  }
+
+  expect_word_and_code(beacon, heard)
+}
+
 fn expect_word_and_code(beacon: Beacon, heard: [Bool]) {
   found = follow(samples.to_bits(heard), Plan { max_width: beacon.width() + 8, samples: 4 })
   :locked(locks) = found.following else panic("no lock")
