@@ -2,8 +2,8 @@
 
 ## Open questions about the spec
 
-- Should a long tone be locked onto? If the word is mostly a preamble, a tone of that pattern fits it
-  equally well everywhere, so by the four rules it's all hits. We keep the rules. Its frames then
+- Should a long tone be locked onto? If the word is mostly a preamble, a tone of that pattern fits
+  it equally well everywhere, so by the four rules it's all hits. We keep the rules. Its frames then
   count, unlike a silence's, and can cost the word or the code.
 
 ## Rules that must always hold
@@ -60,7 +60,8 @@ third can narrow the frame. And a lock runs on through slips that cancel within 
 - Without locks, static is noise, and isn't left out as silence is.
 - With `--follow`, the frame is the narrowest that shows the sync word, even if uncoded data takes
   turns. If that word is short or a preamble, and a multiple of the frame has a longer one, the
-  rules for a steady recording choose. So rule 9 outranks rules 17 and 18.
+  rules for a steady recording choose. So rule 9 outranks rules 17 and 18. But a piece of a longer
+  preamble marks no frame, if the longer word leaves less than that frame's width for data.
 - Of several fixed fields, the one that's locked onto is the one at which a steady frame would
   soonest begin. A frame that's all fixed is its own sync word, from any of its bits, unless the
   bits outside its locks show a code.

@@ -47,6 +47,15 @@ pub fn is_mistaken_for_frames(wide: Candidate, narrow: Candidate) -> Bool {
   })
 }
 
+// Whether the piece is only some of a preamble that the word has.
+pub fn is_in_preamble(piece: [Bool], word: [Bool]) -> Bool {
+  constants = word.map<Bool?>(value => value) + [none]
+  any start in 0..word.size {
+    view = View { constants, start }
+    (every at, value in piece { view.bit(at) == value }) and view.has_preamble(0, piece)
+  }
+}
+
 // Whether the constants are all in one run, in a frame this wide.
 fn View.has_one_header(self, width: Int) -> Bool {
   List.filled_by(width, at => at).count(at => @changes(at) and not @changes(at + 1)) == 1

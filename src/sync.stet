@@ -40,14 +40,26 @@ pub fn find(searched: Share, widths: [Width], plan: Plan) -> Sync? {
 // A short word or a preamble may be only a piece of a wider frame's sync word. The rules for a
 // steady recording settle that, on the wider frame's locks.
 fn narrowest_frame(searched: Share, seen: [Sighting], plan: Plan) -> Width {
-  narrow = seen[0].width
-  sure = seen.first_where(one => is_sure(one.word.values())) else return narrow
+  sure = seen.first_where(one => is_sure(one.word.values())) else return seen[0].width
+  rivals = seen.filter(one => not is_just_preamble_of(one, sure)).map(one => one.width)
+  narrow = rivals[0]
   if sure.width == narrow { return narrow }
 
   locked = locked_on(searched, sure) else return narrow
   vouched = anchored(locked, sure) else return narrow
-  widths = seen.map(one => one.width).filter(width => sure.width % width == 0)
+  widths = rivals.filter(width => sure.width % width == 0)
   search.best_candidate(vouched, widths, plan)?.framing.width else narrow
+}
+
+// A preamble that's over half of the frame stands still in each half too. The rules for a steady
+// recording know that, but one unlucky bit of so many can break it up for them.
+fn is_just_preamble_of(narrow: Sighting, wide: Sighting) -> Bool {
+  word = wide.word.values()
+  narrow.width < wide.width
+    and word.size > wide.width - narrow.width
+    and [narrow.word, narrow.word.inverted()].any(
+      piece => header.is_in_preamble(piece.values(), word)
+    )
 }
 
 fn is_sure(word: [Bool]) -> Bool {
