@@ -96,18 +96,37 @@ test "so they are with padding or a preamble, and a silence or a tone that fits 
 }
 
 test "every locked frame has its data as it was sent, however the receiver slips" (seed: u16) {
+  expect_data_as_sent(seed, has_slips: each(false, true))
+}
+
+test "a word that an inversion splits may hit out of step, but only spoils the frames beside it" {
+  expect_data_as_sent(each(4998, 48_332), has_slips: true)
+}
+
+fn expect_data_as_sent(seed: Int, has_slips: Bool) {
   source = Beacon { sync: samples.padded_sync(seed), data_size: 32, rules: [] }
   (width, size) = (source.width(), source.sync.size)
   sent = source.record(seed, 200)
+  slipped = if has_slips { samples.with_slips(sent, seed, 30 * width) } else { copy sent }
   long = (10 * width, 60 * width)
-  heard = samples.with_inversions(samples.with_slips(sent, seed, 30 * width), seed, long, long)
+  heard = samples.with_inversions(slipped, seed, long, long)
   locks = locks_of(heard, source.sync, width) else panic("no lock")
   expect locks.spans().sum(span => span.size()) >= 120 * width
 
+  // A chance hit where the polarity turns can stretch a chain over a slip, by up to three frames.
+  turns = List.filled_by(heard.size - 1, at => at).filter(at => {
+    (heard[at] == slipped[at]) != (heard[at + 1] == slipped[at + 1])
+  })
+
   payloads = Set.of(sent.chunks(width).map(frame => copy frame[size..]))
   for lock in locks.all {
-    for frame in heard[lock.span.start..lock.span.end].chunks(width) {
-      expect payloads.has(frame[size..]) or payloads.has(samples.inverted(frame[size..]))
+    for at in lock.span.start..lock.span.end by width {
+      is_stretched = has_slips and [lock.span.start, lock.span.end].any(end => {
+        (at - end).abs() <= 3 * width and turns.any(turn => (turn - end).abs() <= 3 * width)
+      })
+
+      field = heard[at + size..at + width]
+      expect is_stretched or payloads.has(field) or payloads.has(samples.inverted(field))
     }
   }
 }
