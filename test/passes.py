@@ -124,8 +124,26 @@ def check_pass(name, code, depth, frame_count, error_rate, sync=SYNC):
     assert f"    {bin(changed).count('1'):,} isolated error" in report
 
 
+def check_clean_pass(name, sync, depth, size):
+    """Follows about `size` bits with slips and inversions, but no errors to mend."""
+    width = len(sync) + 7 * depth
+    heard = as_pass(transmit(HAMMING, depth, sync, size // width), 50 * width, 1000)
+    began = time.monotonic()
+    command = [os.environ["PROGRAM"], "-", "-f", "packed", "--follow"]
+    report = subprocess.run(command, input=pack(heard), check=True, capture_output=True).stdout
+    print(f"{name}: {len(heard):,} bits in {time.monotonic() - began:.1f} s")
+
+    word = re.search(rb" frames on ([01]+),", report)[1]
+    assert sync.encode() in (word, word.translate(INVERT)), word
+    counts = re.findall(rb"(\d+)/(\d+)  b\d+ = ", report)
+    assert len(counts) == 3 * depth and all(passes == frames for passes, frames in counts), counts
+    assert b"    0 isolated errors" in report
+
+
 check_pass("long-pass", HAMMING, 8, 465_000, 0.001)
 check_pass("golay-pass", cyclic(23, 0xC75), 4, 1000, 0.002)
 check_pass("widest-pass", cyclic(496, 0x11021), 1, 2650, 0)
 check_pass("padded-pass", HAMMING, 4, 1300, 0.005, "0" * 128 + SYNC)
 check_pass("preamble-pass", HAMMING, 8, 1400, 0.005, "10" * 64 + SYNC)
+check_clean_pass("long-padded-pass", "0" * 128 + SYNC, 8, 10**8)
+check_clean_pass("long-preamble-pass", "10" * 64 + SYNC, 4, 10**8)
