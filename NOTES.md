@@ -61,7 +61,7 @@ third can narrow the frame. And a lock runs on through slips that cancel within 
 - With `--follow`, the frame is the narrowest that shows the sync word, even if uncoded data takes
   turns. If that word is short or a preamble, and a multiple of the frame has a longer one, the
   rules for a steady recording choose. So rule 9 outranks rules 17 and 18. But a piece of a longer
-  preamble marks no frame, if the longer word leaves less than that frame's width for data.
+  word's preamble marks no frame, if that word leaves fewer bits for data than such a frame has.
 - Of several fixed fields, the one that's locked onto is the one at which a steady frame would
   soonest begin. A frame that's all fixed is its own sync word, from any of its bits, unless the
   bits outside its locks show a code.

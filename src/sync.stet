@@ -23,11 +23,12 @@ pub data Sync { word: SyncWord, width: Width }
 pub fn find(searched: Share, widths: [Width], plan: Plan) -> Sync? {
   seen = parallel.map(widths, width => sighting.at_width(searched, width)).filter_map(one => one)
   most = try seen.map(one => one.bits_covered).max()
-  common = seen.filter(one => 2 * one.bits_covered >= most)
+  plentiful = seen.filter(one => 2 * one.bits_covered >= most)
+  sure = plentiful.filter(one => is_sure(one.word.values()))
+  common = plentiful.filter(one => not sure.any(whole => is_just_preamble_of(one, whole)))
 
-  // Part of a word may line up at other widths, but all of it only at the frame's multiples. A
-  // long preamble can do better a few bits off than at the real width, but is then all that's seen.
-  leader = try common.max_by(one => (is_sure(one.word.values()), one.still_edges))
+  // Part of a word may line up at other widths, but all of it only at the frame's multiples.
+  leader = try common.max_by(one => one.still_edges)
   divisors = common.filter(one => leader.width % one.width == 0)
   narrowest = narrowest_frame(searched, divisors, plan)
   for one in divisors.filter(one => one.width >= narrowest) {
@@ -37,29 +38,30 @@ pub fn find(searched: Share, widths: [Width], plan: Plan) -> Sync? {
   none
 }
 
+// A long preamble stands still at other widths too. A few bits off, it can outscore the real width,
+// and in half of the frame it can pass for a sync word with a code.
+fn is_just_preamble_of(part: Sighting, whole: Sighting) -> Bool {
+  (seen, word) = (part.word.values(), whole.word.values())
+  if is_sure(seen) or not 0 < whole.width - word.size < part.width { return false }
+
+  // Half of the frame may be a real one, with just a preamble for a sync word and idle data by
+  // turns. So there the preamble has to be longer than all that's seen.
+  piece =
+    seen.first_items(if whole.width % part.width == 0 { seen.size } else { shortest_sure_sync })
+  header.is_in_preamble(piece, word) or header.is_in_preamble(piece.map(bit => not bit), word)
+}
+
 // A short word or a preamble may be only a piece of a wider frame's sync word. The rules for a
 // steady recording settle that, on the wider frame's locks.
 fn narrowest_frame(searched: Share, seen: [Sighting], plan: Plan) -> Width {
-  sure = seen.first_where(one => is_sure(one.word.values())) else return seen[0].width
-  rivals = seen.filter(one => not is_just_preamble_of(one, sure)).map(one => one.width)
-  narrow = rivals[0]
+  narrow = seen[0].width
+  sure = seen.first_where(one => is_sure(one.word.values())) else return narrow
   if sure.width == narrow { return narrow }
 
   locked = locked_on(searched, sure) else return narrow
   vouched = anchored(locked, sure) else return narrow
-  widths = rivals.filter(width => sure.width % width == 0)
+  widths = seen.map(one => one.width).filter(width => sure.width % width == 0)
   search.best_candidate(vouched, widths, plan)?.framing.width else narrow
-}
-
-// A preamble that's over half of the frame stands still in each half too. The rules for a steady
-// recording know that, but one unlucky bit of so many can break it up for them.
-fn is_just_preamble_of(narrow: Sighting, wide: Sighting) -> Bool {
-  word = wide.word.values()
-  narrow.width < wide.width
-    and word.size > wide.width - narrow.width
-    and [narrow.word, narrow.word.inverted()].any(
-      piece => header.is_in_preamble(piece.values(), word)
-    )
 }
 
 fn is_sure(word: [Bool]) -> Bool {

@@ -96,6 +96,12 @@ test "a short word is found too, and a counter beside it doesn't widen a coded f
   expect sync_of(values) == (23, "1111100110101")
 }
 
+test "idle data that makes a short word longer in every second frame needn't widen the frame" {
+  word = "0010110100000"
+  expect sync_of(pass_of(each(0..3), frame => word + ["1111", "????"][frame % 2]))
+    == (17, "1101001011111")
+}
+
 test "a longer fixed field in the middle of a codeword doesn't begin the frame" {
   coded = samples.to_digits(Beacon {}.record(1, 1000))
   values = pass_of(1, frame => {
