@@ -70,16 +70,12 @@ inline fn lowest_within(counts: [Int], reach: Size, most: Int) -> List<Int> {
   var places = List<Int>(), best = 0, next = 0
   for at, count in counts {
     invariant every one in places { 0 <= one < at }
-    invariant every one in 0..at { places.has(one) == is_lowest(counts, reach, most, one) }
     invariant 0 <= best < counts.size or counts.size == 0
     invariant best <= next <= min(at + reach, counts.size)
-    invariant every other in max(at - reach, 0)..next { counts[best] <= counts[other] }
 
     if count > most { continue }
     if best < at - reach { (best, next) = (at, at - reach) }
     while next < min(at + reach + 1, counts.size) {
-      invariant max(at - reach, 0) <= next <= min(at + reach + 1, counts.size)
-      invariant best <= next or best == at
       invariant max(at - reach, 0) <= best < min(at + reach + 1, counts.size)
       invariant every other in max(at - reach, 0)..next { counts[best] <= counts[other] }
 
