@@ -2,9 +2,10 @@
 
 ## Open questions about the spec
 
-- Should a long tone be locked onto? If the word is mostly a preamble, a tone of that pattern fits
-  it equally well everywhere, so by the four rules it's all hits. We keep the rules. Its frames then
-  count, unlike a silence's, and can cost the word or the code.
+- Should `--replace` ever replace the recording itself? The ticket makes no exception for it, but
+  doesn't lift rule 7, so we refuse. A pipe doesn't say which file it came from, so there we refuse
+  to change a file that holds just the bytes that were read, even if it's only a copy. A file that
+  was trimmed or converted on its way into the pipe isn't recognized, and is replaced.
 
 ## Rules that must always hold
 
@@ -19,7 +20,7 @@
 5. A block code under light noise is found, with its width, alignment and interleaving.
 6. Mending flips a bit only if that bit alone explains every failed equation of its codeword, so a
    codeword with one error or none is never made worse.
-7. My recording is never overwritten.
+7. My recording is never overwritten, even with `--replace`.
 8. An equation that fails far more often than my recording's noise can account for is never
    reported, and never changes a bit.
 9. What the data does from frame to frame never widens a frame that a sync word and a code mark.
@@ -42,11 +43,16 @@
     frames as a steady recording needs.
 18. With `--follow`, up to 128 bits of plain padding or preamble beside a sync word of 16 bits or
     more cost me neither the word nor the code, through slips, inversions and static.
+19. After any run with `--replace`, even one that fails or is stopped, the file is either just as it
+    was or the whole new mended copy, and never a part or a mix.
+20. With `--replace`, the copy that's saved and the report are just those that I'd get with a new
+    file's name.
 
-The owner has accepted five limits of these, which README.md states. Rule 13 needs a sync word that
+The owner has accepted six limits of these, which README.md states. Rule 13 needs a sync word that
 clears the threshold. Rules 5 and 12 give way to judging an equation by the most reliable ones. Rule
 14 only chooses among starts, and not among widths. A piece of the word that recurs in each half or
-third can narrow the frame. And a lock runs on through slips that cancel within three frames.
+third can narrow the frame. A lock runs on through slips that cancel within three frames. And a long
+tone that fits a preamble is locked onto, which can cost the word or the code.
 
 ## Other rules
 
@@ -103,3 +109,7 @@ third can narrow the frame. And a lock runs on through slips that cancel within 
   places in those groups, and never fail. The groups start afresh with each lock.
 - The mended copy of a text recording keeps its white space. If it can't be saved, no report is
   printed.
+- `--replace` only replaces an ordinary file that I may write, and not a folder, a pipe or a device.
+  A symbolic link stays, and the file that it leads to is replaced or made.
+- A file that can't be replaced, or is the recording, is only refused once a code has been found.
+  With no code, I get the report and exit code 1, whatever `--mended` names.
