@@ -8,17 +8,21 @@ import ./frames { Width }
 import ./recording { Format, NotABit }
 import ./report
 import ./search { Plan, SampleCount }
+import ./source { Source }
 
 // Finds the block length, parity rules and interleaving in a recording of bits.
 data Options {
   file: cli.FileOrDash,       // the recording, or - for standard input
   format: Format = :text,     // text is 0s and 1s, and packed is 8 bits a byte, highest first
   mended: cli.File?,          // save a mended copy of the recording as this new file
+  replace: Bool,              // let --mended replace a file that exists, but never the recording
   follow: Bool,               // lock onto the sync word, through static, slips and inversions
   min_width: Width = 1,       // the narrowest frame to try, in bits
   max_width: Width = 512,     // the widest frame to try, in bits
   samples: SampleCount = 32,  // samples for each width: more take longer, but bear more noise
-} where min_width <= max_width, "--min-width is above --max-width"
+}
+  where min_width <= max_width, "--min-width is above --max-width",
+    not replace or mended is not none, "--replace needs --mended"
 
 Options is cli.Cli {
   file as "FILE", format as "-f --format", mended as "-o --mended NEW_FILE"
@@ -28,8 +32,9 @@ type Failure = bad_input(Text) | write_failed(Text)
 
 // Returns whether a code was found.
 fn run(options: Options) -> Bool {
-  // The only way that it writes a file is one that can't replace another, such as the recording.
-  claim never uses files except [io.reader_or_stdin, io.Reader.read_all, io.save_new]
+  // Both ways that it writes a file are all or nothing. Only `--replace` can replace one.
+  claim never uses files except [files.read, io.save_new, replace_file]
+  claim if not options.replace { replace_file never called }
 
   // The mended copy is the file that was read, but for the bits that its analysis blames.
   claim before io.save_new(_, saved) {
@@ -46,9 +51,8 @@ fn run(options: Options) -> Bool {
     }
   }
 
-  var bytes = io.reader_or_stdin(options.file.path()).read_all() catch e {
-    fail Failure.bad_input("{e}")
-  }
+  (reader, origin) = source.open(options.file.path()) catch e { fail Failure.bad_input("{e}") }
+  var bytes = reader.read_all() catch e { fail Failure.bad_input("{e}") }
 
   bits = recording.decode(bytes, options.format) catch NotABit(e) {
     fail Failure.bad_input(
@@ -67,9 +71,16 @@ fn run(options: Options) -> Bool {
 
   // Saving comes first, since a reader that closes the pipe ends the program.
   if has_code and options.mended is some(file) {
+    path = file.path()
+    if options.replace {
+      check_replaceable(path, origin) catch io.Error(e) { fail not_saved("{e}") }
+    }
+
     // allow(slow-guard): one pass over the positions, so that none is flipped twice
     recording.flip_bits(edit bytes, options.format, found.repairs.flips)
-    io.save_new(file.path(), bytes) catch e { fail Failure.write_failed("nothing was saved: {e}") }
+    (if options.replace { replace_file(path, bytes) } else { io.save_new(path, bytes) }) catch e {
+      fail not_saved("{e}")
+    }
   }
 
   print(report.describe(found))
@@ -79,6 +90,19 @@ fn run(options: Options) -> Bool {
 spec fn is_mended_copy(saved: [u8], input: [u8], format: Format, bits: Bits, flips: [Int]) -> Bool {
   recording.holds(input, format, bits) and recording.differ_at(input, saved, format, flips)
 }
+
+// Fails unless the name is free, or belongs to an ordinary file that isn't the recording.
+fn check_replaceable(path: Path, origin: Source) {
+  target = io.stat(path) else return
+  if target.kind is :folder { fail io.error(path, :is_folder) }
+  if target.kind is not :file { fail io.error(path, :not_file) }
+  if origin.is_file(target) { fail not_saved("--mended names the recording itself") }
+}
+
+// `io.save` won't do, since it writes in place by a name such as /dev/fd/3.
+fn replace_file(path: Path, bytes: [u8]) { io.save_with(path, add => add(bytes)) }
+
+fn not_saved(reason: Str) -> Failure { :write_failed("nothing was saved: {reason}") }
 
 fn print(text: Str) {
   io.with_stdout(add => add(text)) catch e {

@@ -383,10 +383,12 @@ test "a codeword whose data never changes still counts toward the depth" with sc
   })
 }
 
-// Writes out the first `size` bits of a packed recording as text, with 100 on each line.
-fn as_text(packed: [u8], size: Int) -> Text {
+// Writes out the first `size` bits of a packed recording as text, in lines of `width`.
+fn as_text(packed: [u8], size: Int, width: Int = 100) -> Text {
   digits = packed.map(byte => Int(byte).to_radix(2, 8)).join("")[..size]
-  List.filled_by(size.ceil_div(100), line => "{digits[100 * line..].first_bytes(100)}\n").join("")
+  List
+    .filled_by(size.ceil_div(width), line => "{digits[width * line..].first_bytes(width)}\n")
+    .join("")
 }
 
 // The positions of the bits in which the mended copy differs from the recording.
@@ -1546,5 +1548,229 @@ test "long padding makes no code of an uncoded beacon that slips" with scenarios
       }
 
     expect read_file("mended.txt") is none
+  })
+}
+
+const steady: [u8] = embed "../test/recordings/steady.bits"
+const steady_uncoded: [u8] = embed "../test/recordings/steady-uncoded.bits"
+const evening: [u8] = embed "../test/recordings/evening.bits"
+
+fn older_try() -> Text { "an older and longer try\n".repeat(1500) }
+
+fn refusal(reason: Str) -> CommandResult {
+  CommandResult { exit_code: 3, stderr: "beacon: nothing was saved: {reason}\n" }
+}
+
+test "a mended copy replaces an older and longer file" with scenarios {
+  with_tool(() => {
+    write_file("steady.txt", as_text(steady, 29_981, 80))
+    write_file("mended.txt", older_try())
+    expect run_command("steady.txt --max-width 40 --mended mended.txt --replace") == CommandResult {
+      stdout: """
+        Recording  29,981 bits
+        Widths     1-40
+        Held out   bits 1999-3997, and every second stretch of 1999 after them
+        Frame      30 bits, and the first whole one begins at bit 11
+                   (beginning at any of 11-27 would fit as well)
+        Code       2 codewords of 7 bits (4 data, 3 parity)
+        Interleave depth 2
+
+        Parity, with the held-out frames that pass (b0 is a frame's first bit, + is XOR)
+          Codeword 1: bits 16-28 in steps of 2
+            456/459  b24 = b16 + b18 + b20
+            459/459  b26 = b18 + b20 + b22
+            457/459  b28 = b16 + b18 + b22
+          Codeword 2: bits 17-29 in steps of 2
+            457/459  b25 = b17 + b19 + b21
+            457/459  b27 = b19 + b21 + b23
+            458/459  b29 = b17 + b19 + b23
+
+        Constant padding, with the held-out frames that pass for each run's worst bit
+            457/459  bits 0-15 = 1110101110010000
+
+        Errors, in the whole recording
+            15 isolated errors can be mended, at bits 4385, 6152, 6306, ...
+            0 other codewords are damaged, with no one bit to blame
+
+        """,
+    }
+
+    expect run_command("mended.txt --max-width 40") == CommandResult {
+      stdout: """
+        Recording  29,981 bits
+        Widths     1-40
+        Held out   bits 1999-3997, and every second stretch of 1999 after them
+        Frame      30 bits, and the first whole one begins at bit 11
+                   (beginning at any of 11-27 would fit as well)
+        Code       2 codewords of 7 bits (4 data, 3 parity)
+        Interleave depth 2
+
+        Parity, with the held-out frames that pass (b0 is a frame's first bit, + is XOR)
+          Codeword 1: bits 16-28 in steps of 2
+            459/459  b24 = b16 + b18 + b20
+            459/459  b26 = b18 + b20 + b22
+            459/459  b28 = b16 + b18 + b22
+          Codeword 2: bits 17-29 in steps of 2
+            459/459  b25 = b17 + b19 + b21
+            459/459  b27 = b19 + b21 + b23
+            459/459  b29 = b17 + b19 + b23
+
+        Constant padding, with the held-out frames that pass for each run's worst bit
+            457/459  bits 0-15 = 1110101110010000
+
+        Errors, in the whole recording
+            0 isolated errors can be mended
+            0 other codewords are damaged, with no one bit to blame
+
+        """,
+    }
+  })
+}
+
+test "a followed pass replaces a file too, but only with --replace" with scenarios {
+  with_tool(() => {
+    write_file("evening.txt", as_text(evening, 44_976, 80))
+    write_file("mended.txt", older_try())
+    expect run_command("evening.txt --follow --max-width 40 --mended mended.txt")
+      == refusal("\"mended.txt\": it already exists")
+    expect read_file("mended.txt") == older_try()
+
+    expect run_command("evening.txt --follow --max-width 40 --mended mended.txt --replace")
+      == CommandResult {
+        stdout: """
+          Recording  44,976 bits
+          Widths     1-40
+          Held out   bits 2999-5997, and every second stretch of 2999 after them
+          Lock       1,193 frames on 1110101110010000, and 9,186 bits outside them
+          Frame      30 bits, and the first locked one begins at bit 4511
+          Code       2 codewords of 7 bits (4 data, 3 parity)
+          Interleave depth 2
+
+          Locks
+              bits 4511-13990, 316 frames
+              bits 14051-25150, 370 frames, inverted
+              bits 25179-29378, 140 frames, inverted, slip -2
+              bits 29439-40448, 367 frames
+
+          Parity, with the held-out frames that pass (b0 is a frame's first bit, + is XOR)
+            Codeword 1: bits 16-28 in steps of 2
+              589/590  b24 = b16 + b18 + b20
+              590/590  b26 = b18 + b20 + b22
+              590/590  b28 = b16 + b18 + b22
+            Codeword 2: bits 17-29 in steps of 2
+              588/590  b25 = b17 + b19 + b21
+              587/590  b27 = b19 + b21 + b23
+              589/590  b29 = b17 + b19 + b23
+
+          Constant padding, with the held-out frames that pass for each run's worst bit
+              587/590  bits 0-15 = 1110101110010000
+
+          Errors, in the whole recording
+              12 isolated errors can be mended, at bits 13108, 14729, 16928, ...
+              0 other codewords are damaged, with no one bit to blame
+
+          """,
+      }
+
+    expect run_command("mended.txt --follow --max-width 40") == CommandResult {
+      stdout: """
+        Recording  44,976 bits
+        Widths     1-40
+        Held out   bits 2999-5997, and every second stretch of 2999 after them
+        Lock       1,193 frames on 1110101110010000, and 9,186 bits outside them
+        Frame      30 bits, and the first locked one begins at bit 4511
+        Code       2 codewords of 7 bits (4 data, 3 parity)
+        Interleave depth 2
+
+        Locks
+            bits 4511-13990, 316 frames
+            bits 14051-25150, 370 frames, inverted
+            bits 25179-29378, 140 frames, inverted, slip -2
+            bits 29439-40448, 367 frames
+
+        Parity, with the held-out frames that pass (b0 is a frame's first bit, + is XOR)
+          Codeword 1: bits 16-28 in steps of 2
+            590/590  b24 = b16 + b18 + b20
+            590/590  b26 = b18 + b20 + b22
+            590/590  b28 = b16 + b18 + b22
+          Codeword 2: bits 17-29 in steps of 2
+            590/590  b25 = b17 + b19 + b21
+            590/590  b27 = b19 + b21 + b23
+            590/590  b29 = b17 + b19 + b23
+
+        Constant padding, with the held-out frames that pass for each run's worst bit
+            587/590  bits 0-15 = 1110101110010000
+
+        Errors, in the whole recording
+            0 isolated errors can be mended
+            0 other codewords are damaged, with no one bit to blame
+
+        """,
+    }
+  })
+}
+
+test "nothing is replaced if there's no code, or the recording is bad" with scenarios {
+  with_tool(() => {
+    write_file("uncoded.txt", as_text(steady_uncoded, 30_000, 80))
+    write_file("mended.txt", older_try())
+    expect run_command("uncoded.txt --max-width 40 --mended mended.txt --replace")
+      == CommandResult {
+        exit_code: 1,
+        stdout: """
+          Recording  30,000 bits
+          Widths     1-40
+          Held out   bits 2000-3999, and every second stretch of 2000 after them
+          Frame      30 bits, and the first whole one begins at bit 0
+                     (beginning at any of 0-29 would fit as well)
+          Unchecked  frame bits 16-29
+
+          Constant padding, with the held-out frames that pass for each run's worst bit
+              460/462  bits 0-15 = 1110101110010000
+
+          No code found. No parity equation cleared the evidence threshold.
+
+          """,
+      }
+
+    expect run_command("- --mended mended.txt --replace", input: "01x").exit_code == 2
+    expect run_command("missing --mended mended.txt --replace").exit_code == 2
+    expect read_file("mended.txt") == older_try()
+  })
+}
+
+test "a folder can't be replaced" with scenarios {
+  with_tool(() => {
+    write_file("steady.txt", as_text(steady, 29_981, 80))
+    write_file("copies/old.txt", "0110\n")
+    expect run_command("steady.txt --max-width 40 --mended copies --replace")
+      == refusal("\"copies\": it's a folder")
+    expect read_file("copies/old.txt") == "0110\n"
+  })
+}
+
+test "--replace needs --mended" with scenarios {
+  with_tool(() => {
+    write_file("steady.txt", as_text(steady, 29_981, 80))
+    expect run_command("steady.txt --max-width 40 --replace")
+      == CommandResult { exit_code: 2, stderr: "beacon: --replace needs --mended (see --help)\n" }
+  })
+}
+
+// A short recording with a code, and errors to mend.
+fn mendable(seed: Int) -> Text {
+  samples.to_digits(samples.damage(beacon.record(seed, 600), seed, 0.002))
+}
+
+test "the recording is never replaced, however its name is spelled" with scenarios {
+  name = each("in", "./in")
+  with_tool(() => {
+    write_file("in", mendable(1))
+    expect run_command("in --max-width 30 -o {name} --replace")
+      == refusal("--mended names the recording itself")
+
+    // With no code there's nothing to save, and so nothing to refuse.
+    expect run_command("in --max-width 6 -o {name} --replace") == run_command("in --max-width 6")
+    expect read_file("in") == mendable(1)
   })
 }

@@ -40,3 +40,39 @@ awk '/^```/ { inside = !inside; next } inside' "$project/README.md" | diff - sho
 cp "$project/demo/pass.bits" recording
 expect_exit 3 "$PROGRAM" - --format packed --mended recording < recording
 cmp recording "$project/demo/pass.bits"
+
+# Nor does --replace overwrite it, by any of its names.
+ln -s recording soft
+ln recording hard
+for name in recording "$PWD/recording" soft hard; do
+  for file in recording soft - /dev/stdin; do
+    expect_exit 3 "$PROGRAM" "$file" -f packed -o "$name" --replace < recording
+    expect_text err 'nothing was saved: --mended names the recording itself'
+    cmp "$name" "$project/demo/pass.bits"
+  done
+done
+
+# A copy of the recording is another file, so it's replaced.
+for file in recording -; do
+  cp recording copy
+  expect_exit 0 "$PROGRAM" "$file" -f packed -o copy --replace < recording
+  cmp copy mended
+done
+
+# A link stays a link, and the file that it leads to is made or replaced.
+ln -s target link
+for _ in made replaced; do
+  expect_exit 0 "$PROGRAM" recording -f packed -o link --replace
+  test -L link
+  cmp target mended
+  echo old > target
+done
+
+# What could only be written in place is refused.
+mkfifo fifo
+for name in fifo /dev/null /dev/stdout /dev/fd/3; do
+  expect_exit 3 "$PROGRAM" recording -f packed -o "$name" --replace 3<> target
+  expect_text err 'nothing was saved'
+  test ! -s out
+  echo old | cmp - target
+done
