@@ -73,7 +73,9 @@ fn run(options: Options) -> Bool {
   if has_code and options.mended is some(file) {
     path = file.path()
     if options.replace {
-      check_replaceable(path, origin) catch io.Error(e) { fail not_saved("{e}") }
+      check_replaceable(path, origin, bytes, found.repairs.flips) catch io.Error(e) {
+        fail not_saved("{e}")
+      }
     }
 
     // allow(slow-guard): one pass over the positions, so that none is flipped twice
@@ -92,11 +94,23 @@ spec fn is_mended_copy(saved: [u8], input: [u8], format: Format, bits: Bits, fli
 }
 
 // Fails unless the name is free, or belongs to an ordinary file that isn't the recording.
-fn check_replaceable(path: Path, origin: Source) {
+fn check_replaceable(path: Path, origin: Source, heard: [u8], flips: [Int]) {
   target = io.stat(path) else return
   if target.kind is :folder { fail io.error(path, :is_folder) }
   if target.kind is not :file { fail io.error(path, :not_file) }
   if origin.is_file(target) { fail not_saved("--mended names the recording itself") }
+
+  // After `cat FILE |`, the recording is only known by its bytes. Only a flip would change them.
+  if origin.is_unknown() and not flips.is_empty() and has_contents(path, heard) {
+    fail not_saved("--mended names a file that may be the recording, since it has the same bytes")
+  }
+}
+
+// Compares a piece at a time, so that a large recording isn't in memory twice.
+fn has_contents(path: Path, bytes: [u8]) -> Bool {
+  var reader = io.reader(path), rest = bytes
+  while reader.next() is some(piece) { rest = rest.strip_prefix(piece) else return false }
+  rest.is_empty()
 }
 
 // `io.save` won't do, since it writes in place by a name such as /dev/fd/3.

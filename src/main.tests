@@ -1774,3 +1774,30 @@ test "the recording is never replaced, however its name is spelled" with scenari
     expect read_file("in") == mendable(1)
   })
 }
+
+test "a piped recording is known by its bytes" with scenarios {
+  heard = mendable(1)
+  command = "- --max-width 30 -o in --replace"
+  with_tool(() => {
+    write_file("in", heard)
+    expect run_command(command, input: heard)
+      == refusal("--mended names a file that may be the recording, since it has the same bytes")
+    expect read_file("in") == heard
+
+    all_but_last = heard[..heard.size - 1]
+    for other in ["{all_but_last}", "{all_but_last} ", "{heard}\n"] {
+      write_file("in", other)
+      expect run_command(command, input: heard).exit_code == 0
+    }
+  })
+}
+
+test "a piped recording with nothing to mend can be saved again and again" with scenarios {
+  clean = samples.to_digits(beacon.record(1, 600))
+  with_tool(() => {
+    for _ in 0..2 {
+      expect run_command("- --max-width 30 -o out --replace", input: clean).exit_code == 0
+      expect read_file("out") == clean
+    }
+  })
+}

@@ -19,6 +19,12 @@ pub fn Source.is_file(self, file: io.Stat) -> Bool {
   @stat() is some(recording) and recording.is_same_file(file)
 }
 
+// Whether the bytes may have come from a file that `is_file` can't recognize, as a pipe's may.
+pub fn Source.is_unknown(self) -> Bool {
+  recording = @stat() else return true
+  recording.kind is not :file
+}
+
 fn Source.stat(self) -> io.Stat? {
   match self {
     :named(path) => io.stat(path)

@@ -52,6 +52,16 @@ for name in recording "$PWD/recording" soft hard; do
   done
 done
 
+# Through a pipe it's known by its bytes, and any other file is replaced.
+for file in - /dev/stdin; do
+  cat recording | expect_exit 3 "$PROGRAM" "$file" -f packed -o recording --replace
+  expect_text err 'may be the recording'
+  cmp recording "$project/demo/pass.bits"
+  echo old > other
+  cat recording | expect_exit 0 "$PROGRAM" "$file" -f packed -o other --replace
+  cmp other mended
+done
+
 # A copy of the recording is another file, so it's replaced.
 for file in recording -; do
   cp recording copy
