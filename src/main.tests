@@ -1,5 +1,5 @@
 // These tests run the real main on a simulated machine.
-import server/scenarios { CommandResult, read_file, run_command, write_file }
+import server/scenarios { CommandResult, read_file, read_file_bytes, run_command, write_file }
 import ./samples { Beacon }
 
 fn with_tool(scene: fn()) { scenarios.run(main, autostart: false, scene) }
@@ -1799,5 +1799,52 @@ test "a piped recording with nothing to mend can be saved again and again" with 
       expect run_command("- --max-width 30 -o out --replace", input: clean).exit_code == 0
       expect read_file("out") == clean
     }
+  })
+}
+
+test "--replace gives the copy and the report that a new name does" with scenarios {
+  (format, heard) = each(("text", as_text(steady, 29_981).into_bytes()), ("packed", copy steady))
+  command = "{each("in", "-")} -f {format} --max-width 30 {each("", "--follow")}"
+  with_tool(() => {
+    write_file("in", heard)
+    expected = run_command("{command} -o new", input: heard)
+    expect expected.exit_code == 0 and read_file_bytes("new") != heard
+
+    for old_size in [none, some(0), some(heard.size), some(2 * heard.size)] {
+      if old_size is some(size) { write_file("out", List.filled(size, u8(0xff))) }
+      expect run_command("{command} -o out --replace", input: heard) == expected
+      expect read_file_bytes("out") == read_file_bytes("new")
+    }
+  })
+}
+
+test "a kill, a power cut or a failing disk leaves the old file or the whole copy" with scenarios {
+  with_tool(() => {
+    // The blank lines make the copy too long for one write.
+    write_file("in", mendable(1) + "\n".repeat(100_000))
+    write_file("out", older_try())
+    scenarios.check_all_or_nothing("in --min-width 21 --max-width 21 --samples 4 -o out --replace")
+    expect read_file("out") != older_try()
+  })
+}
+
+test "a full disk leaves the old file, and gives no report" with scenarios {
+  with_tool(() => {
+    write_file("in", mendable(1))
+    write_file("out", older_try())
+    scenarios.set_disk_fault(:full)
+    expect run_command("in --max-width 30 -o out --replace") == refusal("\"out\": the disk is full")
+    expect read_file("out") == older_try()
+  })
+}
+
+test "two runs that replace one file leave one of their copies whole" with scenarios {
+  options = "--min-width 21 --max-width 21 --samples 4 -o out --replace"
+  with_tool(() => {
+    write_file("first", mendable(1))
+    write_file("second", mendable(2))
+    write_file("out", older_try())
+    scenarios.check_concurrent("first {options}", "second {options}")
+    expect read_file("out") != older_try()
   })
 }
