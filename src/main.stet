@@ -36,20 +36,10 @@ fn run(options: Options) -> Bool {
   claim never uses files except [files.read, io.save_new, replace_file]
   claim if not options.replace { replace_file never called }
 
-  // The mended copy is the file that was read, but for the bits that its analysis blames.
-  claim before io.save_new(_, saved) {
-    any io.Reader.read_all(_) returned input {
-      if options.follow {
-        any analysis.follow(bits, _) returned found {
-          is_mended_copy(saved, input, options.format, bits, found.repairs.flips)
-        }
-      } else {
-        any analysis.analyze(bits, _) returned found {
-          is_mended_copy(saved, input, options.format, bits, found.repairs.flips)
-        }
-      }
-    }
-  }
+  // Either way, what's saved is the mended copy.
+  claim before io.save_new(_, saved) { is_right_to_save(saved, options) }
+  claim before replace_file(_, saved) { is_right_to_save(saved, options) }
+  claim before replace_file(replaced, _) { check_replaceable(path: replaced) returned _ }
 
   (reader, origin) = source.open(options.file.path()) catch e { fail Failure.bad_input("{e}") }
   var bytes = reader.read_all() catch e { fail Failure.bad_input("{e}") }
@@ -87,6 +77,23 @@ fn run(options: Options) -> Bool {
 
   print(report.describe(found))
   has_code
+}
+
+// A code was found, and this is the file that was read, but for the bits that its analysis blames.
+spec fn is_right_to_save(saved: [u8], options: Options) -> Bool {
+  any io.Reader.read_all(_) returned input {
+    if options.follow {
+      any analysis.follow(bits, _) returned found {
+        found.verdict.has_code()
+          and is_mended_copy(saved, input, options.format, bits, found.repairs.flips)
+      }
+    } else {
+      any analysis.analyze(bits, _) returned found {
+        found.verdict.has_code()
+          and is_mended_copy(saved, input, options.format, bits, found.repairs.flips)
+      }
+    }
+  }
 }
 
 spec fn is_mended_copy(saved: [u8], input: [u8], format: Format, bits: Bits, flips: [Int]) -> Bool {
