@@ -1848,3 +1848,46 @@ test "two runs that replace one file leave one of their copies whole" with scena
     expect read_file("out") != older_try()
   })
 }
+
+const begins_alike = "--mended names a file that may be the recording, since it begins the same way"
+const growing: [u8] = embed "../test/recordings/growing.bits"
+
+test "a piped recording that has grown since it was read isn't replaced" with scenarios {
+  with_tool(() => {
+    write_file("growing.txt", as_text(growing, 60_000))
+    expect run_command(
+      "- --max-width 40 --mended growing.txt --replace",
+      input: as_text(growing, 30_000),
+    ) == refusal(begins_alike)
+    expect read_file("growing.txt") == as_text(growing, 60_000)
+    expect run_command("growing.txt --max-width 40") == CommandResult {
+      stdout: """
+        Recording  60,000 bits
+        Widths     1-40
+        Held out   bits 4000-7999, and every second stretch of 4000 after them
+        Frame      30 bits, and the first whole one begins at bit 0
+                   (beginning at any of 0-16 would fit as well)
+        Code       2 codewords of 7 bits (4 data, 3 parity)
+        Interleave depth 2
+
+        Parity, with the held-out frames that pass (b0 is a frame's first bit, + is XOR)
+          Codeword 1: bits 16-28 in steps of 2
+            925/928  b24 = b16 + b18 + b20
+            925/928  b26 = b18 + b20 + b22
+            922/928  b28 = b16 + b18 + b22
+          Codeword 2: bits 17-29 in steps of 2
+            922/928  b25 = b17 + b19 + b21
+            925/928  b27 = b19 + b21 + b23
+            923/928  b29 = b17 + b19 + b23
+
+        Constant padding, with the held-out frames that pass for each run's worst bit
+            926/928  bits 0-15 = 1110101110010000
+
+        Errors, in the whole recording
+            33 isolated errors can be mended, at bits 740, 1339, 1546, ...
+            0 other codewords are damaged, with no one bit to blame
+
+        """,
+    }
+  })
+}

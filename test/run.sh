@@ -52,6 +52,10 @@ for name in recording "$PWD/recording" soft hard; do
   done
 done
 
+# Nor if a header is skipped first.
+{ head -c 100 > /dev/null; expect_exit 3 "$PROGRAM" - -f packed -o recording --replace; } < recording
+cmp recording "$project/demo/pass.bits"
+
 # Through a pipe it's known by its bytes, and any other file is replaced.
 for file in - /dev/stdin; do
   cat recording | expect_exit 3 "$PROGRAM" "$file" -f packed -o recording --replace
