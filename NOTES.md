@@ -2,10 +2,7 @@
 
 ## Open questions about the spec
 
-- Should `--replace` ever replace the recording itself? The ticket makes no exception for it, but
-  doesn't lift rule 7, so we refuse. A pipe doesn't say which file it came from, so there we refuse
-  to change a file that holds just the bytes that were read, even if it's only a copy. A file that
-  was trimmed or converted on its way into the pipe isn't recognized, and is replaced.
+None.
 
 ## Rules that must always hold
 
@@ -20,7 +17,8 @@
 5. A block code under light noise is found, with its width, alignment and interleaving.
 6. Mending flips a bit only if that bit alone explains every failed equation of its codeword, so a
    codeword with one error or none is never made worse.
-7. My recording is never overwritten, even with `--replace`.
+7. My recording is never overwritten, even with `--replace`, however it's opened or renamed. The
+   exception is a file that's trimmed, converted or joined to another on its way into a pipe.
 8. An equation that fails far more often than my recording's noise can account for is never
    reported, and never changes a bit.
 9. What the data does from frame to frame never widens a frame that a sync word and a code mark.
@@ -111,5 +109,8 @@ tone that fits a preamble is locked onto, which can cost the word or the code.
   printed.
 - `--replace` only replaces an ordinary file that I may write, and not a folder, a pipe or a device.
   A symbolic link stays, and the file that it leads to is replaced or made.
+- A file that takes the recording's name during the run is refused too.
+- After a pipe, a file that's already just like the mended copy isn't written again, if there was
+  nothing to mend.
 - A file that can't be replaced, or is the recording, is only refused once a code has been found.
   With no code, I get the report and exit code 1, whatever `--mended` names.

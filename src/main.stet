@@ -1,5 +1,6 @@
 // The command: it reads the options and the recording, and prints what the other modules find.
 import cli
+import file_changes
 import io
 import system
 import ./analysis
@@ -38,11 +39,11 @@ fn run(options: Options) -> Bool {
 
   // Either way, what's saved is the mended copy.
   claim before io.save_new(_, saved) { is_right_to_save(saved, options) }
-  claim before replace_file(_, saved) { is_right_to_save(saved, options) }
-  claim before replace_file(replaced, _) { check_replaceable(path: replaced) returned _ }
+  claim before replace_file(_, saved, _, _) { is_right_to_save(saved, options) }
+  claim before replace_file(replaced, _, _, _) { check_replaceable(path: replaced) returned _ }
 
-  (reader, origin) = source.open(options.file.path()) catch e { fail Failure.bad_input("{e}") }
-  var bytes = reader.read_all() catch e { fail Failure.bad_input("{e}") }
+  origin = source.open(options.file.path()) catch e { fail Failure.bad_input("{e}") }
+  var bytes = origin.reader().read_all() catch e { fail Failure.bad_input("{e}") }
 
   bits = recording.decode(bytes, options.format) catch NotABit(e) {
     fail Failure.bad_input(
@@ -61,16 +62,21 @@ fn run(options: Options) -> Bool {
 
   // Saving comes first, since a reader that closes the pipe ends the program.
   if has_code and options.mended is some(file) {
-    path = file.path()
-    if options.replace {
-      check_replaceable(path, origin, bytes, found.repairs.flips) catch io.Error(e) {
-        fail not_saved("{e}")
-      }
-    }
+    (path, flips) = (file.path(), found.repairs.flips)
+    {
+      if not options.replace {
+        // allow(slow-guard): one pass over the positions, so that none is flipped twice
+        recording.flip_bits(edit bytes, options.format, flips)
+        io.save_new(path, bytes)
+      } else if not (flips.is_empty() and is_saved_already(path, origin, bytes)) {
+        check_replaceable(path, origin, bytes)
+        var mended = copy bytes
 
-    // allow(slow-guard): one pass over the positions, so that none is flipped twice
-    recording.flip_bits(edit bytes, options.format, found.repairs.flips)
-    (if options.replace { replace_file(path, bytes) } else { io.save_new(path, bytes) }) catch e {
+        // allow(slow-guard): the same pass
+        recording.flip_bits(edit mended, options.format, flips)
+        replace_file(path, mended, origin, heard: bytes)
+      }
+    } catch io.Error(e) {
       fail not_saved("{e}")
     }
   }
@@ -100,28 +106,48 @@ spec fn is_mended_copy(saved: [u8], input: [u8], format: Format, bits: Bits, fli
   recording.holds(input, format, bits) and recording.differ_at(input, saved, format, flips)
 }
 
+// Whether a file that may be a piped recording has just these bytes. It's then best left alone,
+// since a receiver that has it open would go on adding to the one that was replaced.
+fn is_saved_already(path: Path, origin: Source, bytes: [u8]) -> Bool {
+  target = io.stat(path) else return false
+  origin.is_unknown()
+    and target.kind is :file
+    and target.size == bytes.size
+    and begins_with(path, bytes)
+}
+
 // Fails unless the name is free, or belongs to an ordinary file that isn't the recording.
-fn check_replaceable(path: Path, origin: Source, heard: [u8], flips: [Int]) {
+fn check_replaceable(path: Path, origin: Source, heard: [u8]) {
   target = io.stat(path) else return
   if target.kind is :folder { fail io.error(path, :is_folder) }
   if target.kind is not :file { fail io.error(path, :not_file) }
   if origin.is_file(target) { fail not_saved("--mended names the recording itself") }
 
-  // After `cat FILE |`, the recording is only known by its bytes. Only a flip would change them.
-  if origin.is_unknown() and not flips.is_empty() and has_contents(path, heard) {
-    fail not_saved("--mended names a file that may be the recording, since it has the same bytes")
+  // After `cat FILE |`, the recording is only known by its bytes, and it may have grown since.
+  if origin.is_unknown() and begins_with(path, heard) {
+    fail not_saved("--mended names a file that may be the recording, since it begins the same way")
   }
 }
 
-// Compares a piece at a time, so that a large recording isn't in memory twice.
-fn has_contents(path: Path, bytes: [u8]) -> Bool {
+// Compares a piece at a time, since the file may be large.
+fn begins_with(path: Path, bytes: [u8]) -> Bool {
   var reader = io.reader(path), rest = bytes
-  while reader.next() is some(piece) { rest = rest.strip_prefix(piece) else return false }
+  while reader.next() is some(piece) {
+    rest = rest.strip_prefix(piece) else return piece.starts_with(rest)
+  }
+
   rest.is_empty()
 }
 
-// `io.save` won't do, since it writes in place by a name such as /dev/fd/3.
-fn replace_file(path: Path, bytes: [u8]) { io.save_with(path, add => add(bytes)) }
+// Writing takes a while, and the recording may be renamed meanwhile. So the name is checked again
+// when all that's left is to put the copy in its place.
+fn replace_file(path: Path, mended: [u8], origin: Source, heard: [u8]) {
+  file_changes.save_by_writer(path, out => {
+    out.add(mended)
+    out.sync()
+    check_replaceable(path, origin, heard)
+  })
+}
 
 fn not_saved(reason: Str) -> Failure { :write_failed("nothing was saved: {reason}") }
 

@@ -1757,6 +1757,8 @@ test "--replace needs --mended" with scenarios {
   })
 }
 
+const begins_alike = "--mended names a file that may be the recording, since it begins the same way"
+
 // A short recording with a code, and errors to mend.
 fn mendable(seed: Int) -> Text {
   samples.to_digits(samples.damage(beacon.record(seed, 600), seed, 0.002))
@@ -1779,13 +1781,14 @@ test "a piped recording is known by its bytes" with scenarios {
   heard = mendable(1)
   command = "- --max-width 30 -o in --replace"
   with_tool(() => {
-    write_file("in", heard)
-    expect run_command(command, input: heard)
-      == refusal("--mended names a file that may be the recording, since it has the same bytes")
-    expect read_file("in") == heard
+    for recording in ["{heard}", "{heard}\n"] {
+      write_file("in", recording)
+      expect run_command(command, input: heard) == refusal(begins_alike)
+      expect read_file("in") == recording
+    }
 
     all_but_last = heard[..heard.size - 1]
-    for other in ["{all_but_last}", "{all_but_last} ", "{heard}\n"] {
+    for other in ["{all_but_last}", "{all_but_last} ", "{all_but_last} 0"] {
       write_file("in", other)
       expect run_command(command, input: heard).exit_code == 0
     }
@@ -1849,7 +1852,6 @@ test "two runs that replace one file leave one of their copies whole" with scena
   })
 }
 
-const begins_alike = "--mended names a file that may be the recording, since it begins the same way"
 const growing: [u8] = embed "../test/recordings/growing.bits"
 
 test "a piped recording that has grown since it was read isn't replaced" with scenarios {
