@@ -1072,3 +1072,64 @@ test "a recording that's too short to search reads the same when it's followed" 
   expect report.describe(followed(values))
     == report.describe(analyze(samples.to_bits(values), Plan { max_width: 64, samples: 4 }))
 }
+
+// Expects every equation of every codeword, and that each codeword with one error or none is mended
+// to what was sent. The codewords have to be interleaved, and the recording to begin with a frame.
+fn expect_whole_code(beacon: Beacon, sent: [Bool], heard: [Bool]) {
+  width = beacon.width()
+  found = analyze(samples.to_bits(heard), Plan { min_width: width, max_width: width, samples: 8 })
+  :framed(frame) = found.verdict else panic("no frame was found")
+  expect frame.framing == Framing { width, offset: 0 }
+  expect frame.parity.size == beacon.equations().size
+  expect code.interleaving_depth(frame.codewords()) == beacon.codewords
+
+  words = List.filled_by(beacon.codewords, word => {
+    List.filled_by(beacon.block_size(), bit => beacon.position(word, bit))
+  })
+
+  expect frame.codewords().map(word => word.bits) == words
+
+  var mended = copy heard
+  for at in found.repairs.flips { mended[at] = not mended[at] }
+  for start in 0..sent.size by width {
+    for bits in words {
+      expect bits.count(bit => heard[start + bit] != sent[start + bit]) > 1
+        or bits.all(bit => mended[start + bit] == sent[start + bit])
+    }
+  }
+}
+
+// A code that can mend one error, with short equations or long ones.
+fn any_code(edit rng: random.Rng) -> Beacon {
+  all = [samples.crc(48, 0x11021), samples.crc(32, 0x18005), samples.crc(24, 0x107), bytewise]
+  Beacon { ..all[rng.below(all.size)], sync: pass_sync, is_interleaved: true }
+}
+
+// Sends random data, but for a few flags that are each set in this share of the frames.
+fn with_flags(beacon: Beacon, edit rng: random.Rng, frame_count: Int, share: F64) -> List<Bool> {
+  size = beacon.data_size * beacon.codewords
+  all = List.filled_by(size, bit => bit)
+  count = rng.between(1, beacon.data_size / 6)
+  places = if rng.chance(0.5) { all[..count] } else { rng.sample(all, count) }
+  usual = rng.chance(0.3)
+  var payload = samples.noise(rng.below(1 << 30), size * frame_count)
+  for start in 0..payload.size by size {
+    for bit in places { payload[start + bit] = usual != rng.chance(share) }
+  }
+
+  beacon.send(payload)
+}
+
+test "rare flags cost a code nothing, wherever they are in it" (seed: u16) {
+  var rng = random.new(seed)
+  beacon = any_code(edit rng)
+  sent = with_flags(beacon, edit rng, 4000, F64(rng.between(1, 10)) / 100.0)
+  expect_whole_code(beacon, sent, samples.damage(sent, seed, [0.0, 0.0005, 0.001][rng.below(3)]))
+}
+
+test "nor do flags that are too rare for a sample of the frames to show" (seed: u16) {
+  var rng = random.new(seed)
+  beacon = Beacon { ..samples.crc(18, 0x107), sync: pass_sync }
+  sent = with_flags(beacon, edit rng, 40_000, 0.001)
+  expect_whole_code(beacon, sent, sent)
+}

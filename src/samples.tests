@@ -74,6 +74,21 @@ pub data Beacon {
   offset: Int = 0,  // The recording begins with this many bits from the end of a frame.
 }
 
+// A CRC, or any other cyclic code, over this many data bits.
+pub fn crc(data_size: Int, generator: u64) -> Beacon {
+  degree = generator.bit_width() - 1
+  var rules = List.filled<List<Int>>(degree, []), rest = generator ^ (u64(1) << degree)
+  for bit in reverse 0..data_size {
+    for place, edit rule in rules {
+      if (rest >> (degree - 1 - place)) & 1 == 1 { rule.insert(0, bit) }
+    }
+
+    rest = (rest << 1) ^ (generator * (rest >> (degree - 1)))
+  }
+
+  Beacon { data_size, rules }
+}
+
 pub fn Beacon.block_size(self) -> Int { @data_size + @rules.size }
 
 pub fn Beacon.width(self) -> Int { @sync.size + @codewords * @block_size() + @tail.size }
