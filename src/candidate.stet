@@ -5,7 +5,7 @@ import ./equation { Equation }
 import ./evidence
 import ./frames { Framing, Width }
 import ./noise { Constant, ErrorRate, Level, Noise }
-import ./pool { Pool }
+import ./pool { DataBit, Pool }
 import ./split { Share }
 import ./start { Cut, Fit }
 
@@ -47,8 +47,9 @@ pub fn examine(
   sample_count: Int,
   channel: Noise = Noise {},
   is_aligned: Bool = false,  // Whether frames are known to begin at offset 0.
+  data_bits: [DataBit] = [],
 ) -> Candidate {
-  frames = Pool.new(share, width, channel)
+  frames = Pool.new(share, width, channel, data_bits)
   known = frames.hunt(share.bits, sample_count)
   cuts: List<Cut> = if is_aligned {
     [Cut { offset: 0, crossings: 0, lively_crossings: 0 }]

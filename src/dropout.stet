@@ -42,7 +42,7 @@ pub fn without_spoiled_bits(rows: Matrix, suspects: [Bool?], equation: Equation)
 
 // Whether the equation holds when this bit lapses alone: with no run of equal bits to join it to
 // another of the equation's.
-fn is_made_up_for(rows: Matrix, equation: Equation, bit: Int, usual: Bool) -> Bool {
+pub fn is_made_up_for(rows: Matrix, equation: Equation, bit: Int, usual: Bool) -> Bool {
   var lapses = evidence.failures(rows, Equation { bits: [bit], is_odd: usual })
   if equation.bits.last_where(other => other < bit) is some(before) {
     clear_runs(edit lapses, rows, before, bit)

@@ -6,6 +6,7 @@ import ./dropout
 import ./elimination
 import ./equation { Equation }
 import ./evidence
+import ./flag { Flag }
 import ./frames { Framing, Width }
 import ./matrix { Matrix }
 import ./noise { Constant, Level, Noise }
@@ -30,7 +31,11 @@ pub type Pool {
   // The bits that may be a sync word's, whether or not they're constant.
   pub readonly suspects: List<Bool?>,
   pub readonly constants: List<Bool?> = [],  // Each bit's value, or none if it varies.
+  flags: List<Flag> = [],                    // The columns that vary, but seldom.
 }
+
+// A bit that's known to be data, however constant it looks, and some rows that show it.
+pub data DataBit { bit: Int, starts: List<Int> }
 
 // Whether there are enough frames to eliminate on a window that's two frames wide.
 pub fn can_search(share: Share, width: Width) -> Bool {
@@ -50,11 +55,21 @@ fn sample_starts(share: Share, width: Width) -> List<Int> {
 }
 
 // Silence may leave fewer frames than `can_search` asks for, or none. The hunt makes do with them.
-pub fn Pool.new(share: Share, width: Width, channel: Noise = Noise {}) -> Pool {
-  starts = sample_starts(share, width)
+pub fn Pool.new(
+  share: Share,
+  width: Width,
+  channel: Noise = Noise {},
+  data_bits: [DataBit] = [],
+) -> Pool {
+  var starts = sample_starts(share, width)
+  for start in data_bits.flat_map(one => one.starts) { starts.push_unique(start) }
+
   rows = matrix.fold(share.bits, starts, 2 * width)
   var pool = Pool { width, starts, suspects: dropout.suspects(rows, width), rows, channel }
   pool.constants = List.filled_by(width, bit => pool.constant_value(bit))
+  for one in data_bits { pool.constants[one.bit] = none }
+  varying = List.filled_by(2 * width, column => column).filter(column => pool.varies(column))
+  pool.flags = varying.filter_map(column => Flag.at(pool.rows, column))
   pool
 }
 
@@ -158,14 +173,21 @@ pub fn Pool.hunt(self, bits: Bits, sample_count: Int) -> Basis {
 fn Pool.consider(self, proposal: Equation, edit known: Basis) -> Bool {
   // An equation that holds often holds one bit along too: in the next of the interleaved codewords,
   // or further on in a cyclic code. So one lucky sample can reveal a whole family.
-  if proposal.span() <= @width and @admit(proposal, edit known) {
+  if proposal.span() <= @width and @admit_corrected(proposal, edit known) is some(found) {
     for step in [1, -1] {
-      var neighbor = proposal.shifted(step)
-      while @admit(neighbor, edit known) { neighbor = neighbor.shifted(step) }
+      var last = copy found
+      while @admit_corrected(last.shifted(step), edit known) is some(next) { last = next }
     }
   }
 
   known.determines(proposal.first(), proposal.last())
+}
+
+// Gives the proposal the flags that it needs, and returns it if it's then admitted.
+fn Pool.admit_corrected(self, proposal: Equation, edit known: Basis) -> Equation? {
+  if known.determines(proposal.first(), proposal.last()) { return none }
+  equation = flag.corrected(@rows, @width, @flags, @fit(proposal.bits))
+  if @admit(equation, edit known) { equation } else { none }
 }
 
 // Adds an equation on these bits if it holds, has no padding in it, and isn't known already.

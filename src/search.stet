@@ -5,10 +5,11 @@ import ./candidate { Candidate }
 import ./doubt
 import ./frames { Width }
 import ./header
+import ./hidden_flags
 import ./lock { Locks }
 import ./noise { Noise }
 import ./period
-import ./pool
+import ./pool { DataBit }
 import ./split { Share }
 import ./verdict
 
@@ -117,12 +118,23 @@ fn examine_under(
   is_aligned: Bool,
 ) -> Candidate {
   sample_count = second_round_factor * plan.samples
-  trials = parallel.map(noise.guesses, guess => {
-    candidate.examine(share, width, sample_count, Noise { ..channel, by_parity: guess }, is_aligned)
-  })
+  var data_bits = List<DataBit>()
+  loop {
+    trials = parallel.map(noise.guesses, guess => {
+      trial = Noise { ..channel, by_parity: guess }
+      candidate.examine(share, width, sample_count, trial, is_aligned, data_bits)
+    })
 
-  by_parity = noise.of_parity(trials.flat_map(trial => trial.parity.map(finding => finding.level)))
-  candidate.examine(share, width, sample_count, Noise { ..channel, by_parity }, is_aligned)
+    // Only the laxest hunt is sure to have the equations that lack a flag.
+    flags = hidden_flags.find(trials[trials.size - 1], share)
+    if flags.is_empty() {
+      levels = trials.flat_map(trial => trial.parity.map(finding => finding.level))
+      measured = Noise { ..channel, by_parity: noise.of_parity(levels) }
+      return candidate.examine(share, width, sample_count, measured, is_aligned, data_bits)
+    }
+
+    data_bits.append(flags)
+  }
 }
 
 pub fn padding_noise(share: Share, width: Width, plan: Plan) -> Noise {

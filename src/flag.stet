@@ -1,0 +1,56 @@
+// A flag that's seldom set is easily left out of an equation, or put in one by mistake. A sample
+// may never show it set, and a long equation's margin for noise has room for the failures. But
+// those come just where the flag is set, and that shows whether it belongs.
+import ./equation { Equation }
+import ./evidence
+import ./frames { Width }
+import ./matrix { Matrix }
+
+// An equation that's wrong about a livelier bit than this misses the evidence threshold.
+const frames_per_lapse = 5
+
+// A column that seldom lapses from its usual value, and the rows in which it does.
+pub type Flag { column: Int, usual: Bool, lapses: List<u64>, count: Int }
+
+pub fn Flag.at(rows: Matrix, column: Int) -> Flag? {
+  usual = 2 * matrix.count_ones(rows.column(column)) > rows.row_count
+  lapses = evidence.failures(rows, Equation { bits: [column], is_odd: usual })
+  count = matrix.count_ones(lapses)
+  if frames_per_lapse * count > rows.row_count { return none }
+  Flag { column, usual, lapses, count }
+}
+
+// How many fewer failures an equation would have, if the flag were added to it.
+simd fn Flag.gain(self, failed: [u64]) -> Int {
+  var both = 0
+  for w, word in failed { both += (word & @lapses[w]).count_ones() }
+  2 * both - @count
+}
+
+// Puts flags in the equation or takes them out, for as long as that makes it fail less. Each row is
+// two frames.
+pub fn corrected(rows: Matrix, width: Width, flags: [Flag], take equation: Equation) -> Equation {
+  for _ in flags {
+    var most = 0, best = copy equation
+
+    // Between them, its places in a row show the bits on both sides of it.
+    for placed in [-width, 0, width].map(shift => equation.shifted(shift)) {
+      if placed.first() < 0 or placed.last() >= 2 * width { continue }
+      failed = evidence.failures(rows, placed)
+      if 3 * matrix.count_ones(failed) > rows.row_count { return equation }
+
+      for flag in flags {
+        if not placed.last() - width < flag.column < placed.first() + width { continue }
+        gain = flag.gain(failed)
+        if gain <= most { continue }
+        most = gain
+        best = placed.plus(Equation { bits: [flag.column], is_odd: flag.usual })
+      }
+    }
+
+    if most == 0 or best.bits.is_empty() { break }
+    equation = best
+  }
+
+  equation
+}
