@@ -1133,3 +1133,36 @@ test "nor do flags that are too rare for a sample of the frames to show" (seed: 
   sent = with_flags(beacon, edit rng, 40_000, 0.001)
   expect_whole_code(beacon, sent, sent)
 }
+
+test "bursts that are no longer than the depth neither lose nor join codewords" (seed: u16) {
+  var rng = random.new(seed)
+  kind = [weather, bytewise, samples.crc(16, 0x107)][rng.below(3)]
+  depth = rng.between(2, 112 / kind.block_size())
+  beacon = Beacon { ..kind, sync: pass_sync, codewords: depth, is_interleaved: true }
+  has_flags = kind.data_size >= 6 and rng.chance(0.5)
+  sent = if has_flags {
+    with_flags(beacon, edit rng, 6000, 0.05)
+  } else {
+    beacon.record(seed, 6000)
+  }
+
+  size = [depth, rng.between(2, depth)][rng.below(2)]
+  struck = samples.with_bursts(sent, seed, size, F64(rng.between(4, 8)) / 1000.0, beacon.width())
+  expect_whole_code(beacon, sent, samples.damage(struck, seed, [0.0, 0.0002][rng.below(2)]))
+}
+
+test "bursts pass neither a habit nor a sync bit off as parity" (seed: u16) {
+  expect_only_the_code_under_bursts(seed)
+}
+
+test "bursts that favor a sync word's last bits, or spare the word, cost nothing" {
+  expect_only_the_code_under_bursts(each(260, 1465))
+}
+
+fn expect_only_the_code_under_bursts(seed: Int) {
+  var rng = random.new(seed)
+  sent =
+    telemetry(Beacon { ..weather, sync: pass_sync }, (_, chance) => [chance < 0.5, chance < 0.66])
+  heard = samples.with_bursts(sent, seed, rng.between(2, 4), 0.004, 44)
+  expect_whole_code(Beacon { ..weather, sync: pass_sync }, sent, heard)
+}

@@ -148,6 +148,25 @@ pub fn damage_unevenly(values: [Bool], seed: Int, of_ones: F64, of_zeros: F64) -
   List.filled_by(values.size, at => if values[at] { weak[at] } else { strong[at] })
 }
 
+// Inverts about this share of the bits, in bursts of `size` that are more than `gap` bits apart.
+pub fn with_bursts(
+  take values: List<Bool>,
+  seed: Int,
+  size: Int,
+  share: F64,
+  gap: Int,
+) -> List<Bool> {
+  var rng = random.new(-12 - seed)
+  spacing = (F64(size) / share).to_int() else panic("the share isn't 0")
+  var start = rng.below(spacing)
+  while start + size <= values.size {
+    for at in start..start + size { values[at] = not values[at] }
+    start += size + gap + rng.below(2 * spacing)
+  }
+
+  values
+}
+
 // Overwrites `size` bits with one value, as far as the recording goes.
 pub fn mute(edit values: [Bool], start: Int, size: Int, value: Bool) {
   for at in start..min(start + size, values.size) { values[at] = value }
