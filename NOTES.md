@@ -15,7 +15,7 @@ None.
    it's lopsided or has silent gaps.
 4. Constant padding is never passed off as parity.
 5. A block code under light noise is found, with its width, alignment and interleaving. With a sync
-   word it's found whole, even with rare flags in it.
+   word it's found whole, even with rare flags in it, or bursts no longer than its depth.
 6. Mending flips a bit only if that bit alone explains every failed equation of its codeword, so a
    codeword with one error or none is never made worse.
 7. My recording is never overwritten, even with `--replace`, however it's opened or renamed. The
@@ -48,8 +48,8 @@ None.
     file's name.
 
 The owner has accepted six limits of these, which README.md states. Rule 13 needs a sync word that
-clears the threshold. Rules 5 and 12 give way to judging an equation by the most reliable ones. Rule
-14 only chooses among starts, and not among widths. A piece of the word that recurs in each half or
+clears the threshold. Rules 5 and 12 give way to judging an equation by the most reliable ones,
+unless the sync word shows bursts. Rule 14 only chooses among starts, and not among widths. A piece of the word that recurs in each half or
 third can narrow the frame. A lock runs on through slips that cancel within three frames. And a long
 tone that fits a preamble is locked onto, which can cost the word or the code.
 
@@ -95,6 +95,8 @@ tone that fits a preamble is locked onto, which can cost the word or the code.
 - An equation whose bits hardly change, or repeat within 16 frames as a short counter's do, isn't
   reported as parity. Where gaps leave few pairs of frames at some distance, that distance only
   counts against an equation if its bits repeat there.
+- The sync word shows bursts if an eighth of its errors in the searched frames come in single runs
+  that have both values. Dropouts and static aren't bursts.
 - To see whether there's a sync word, ones and zeros are each given their own noise. But a rare flag
   that's in a code doesn't make a sync word of the plain padding beside it.
 - Rare flags in or beside a sync word aren't reported as parity if they only change together, in one

@@ -34,6 +34,7 @@ pub data Candidate {
   parity: List<Finding>,
   padding: List<Finding>,
   suspects: List<Equation> = [],  // The bits that may be a sync word's, even if it can't be seen.
+  has_bursts: Bool = false,       // Whether the sync word shows bursts of inverted bits.
 }
 
 // The share of the recording's bits that this candidate shows to be redundant.
@@ -68,6 +69,7 @@ pub fn examine(
     parity: parity.map(equation => weigh(frames, offset, equation)),
     padding: padding.map(equation => weigh(frames, offset, equation)),
     suspects: padding_from(frames.suspects, offset),
+    has_bursts: frames.shows_bursts(),
   }
 }
 
@@ -108,7 +110,7 @@ fn weigh(frames: Pool, offset: Int, equation: Equation) -> Finding {
 pub fn padding_noise(share: Share, width: Width, sample_count: Int) -> ErrorRate? {
   frames = Pool.new(share, width)
   padding = padding_from(frames.constants, 0).map(equation => weigh(frames, 0, equation))
-  rate = error_rate(padding, width)
+  rate = error_rate(padding, width, frames.shows_bursts())
   even = noise.of_padding(padding.map(finding => finding.as_constant()), has_sync_word: false)
   if rate == even or keeps_sync_word(padding, width, even) { return rate }
 
@@ -122,10 +124,14 @@ pub fn padding_noise(share: Share, width: Width, sample_count: Int) -> ErrorRate
 
 // Which bits are constant depends on the noise. So each value is given its own, to see whether
 // that leaves a sync word.
-fn error_rate(padding: [Finding], width: Width) -> ErrorRate? {
+fn error_rate(padding: [Finding], width: Width, has_bursts: Bool) -> ErrorRate? {
   all = padding.map(finding => finding.as_constant())
-  uneven = noise.of_padding(all, has_sync_word: true)
-  noise.of_padding(all, has_sync_word: keeps_sync_word(padding, width, uneven))
+  uneven = noise.of_padding(all, has_sync_word: true, has_bursts: has_bursts)
+  noise.of_padding(
+    all,
+    has_sync_word: keeps_sync_word(padding, width, uneven),
+    has_bursts: has_bursts,
+  )
 }
 
 // Whether there's a sync word among the constants that this much noise can account for.
@@ -199,8 +205,8 @@ fn Candidate.rivals(self) -> Set<Int> {
 
 fn Candidate.without_habits(self) -> Candidate {
   channel = Noise {
-    by_parity: noise.of_parity(@parity.map(finding => finding.level)),
-    by_padding: error_rate(@padding, @framing.width),
+    by_parity: noise.of_parity(@parity.map(finding => finding.level), @has_bursts),
+    by_padding: error_rate(@padding, @framing.width, @has_bursts),
   }
 
   Candidate {

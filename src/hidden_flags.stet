@@ -24,22 +24,19 @@ pub fn find(found: Candidate, share: Share) -> List<DataBit> {
   lapses = evidence.levels(share, found.framing, constants).map(level => level.failures)
   typical = F64(lapses.sorted()[(lapses.size - 1) / 2])
 
-  // Unless most of its lapses are its own, a flag makes its equations no better.
-  most = max(noise.with_luck(typical), 1.5 * typical)
-  var steady = List<Equation>(), doubtful = List<(Equation, Int)>()
-  for at, constant in constants {
-    if F64(lapses[at]) > most {
-      doubtful.push((constant, lapses[at]))
-    } else {
-      steady.push(constant)
-    }
-  }
+  // Unless most of its lapses are its own, a flag makes its equations no better. Bursts make
+  // neighbors unlucky together, so it takes more to be sure that a bit isn't steady.
+  least =
+    max(noise.with_luck(if found.has_bursts { 2.0 * typical } else { typical }), 1.5 * typical)
+  all = List.filled_by(constants.size, at => at)
+  steady = all.filter(at => F64(lapses[at]) <= noise.with_luck(3.0 * typical + 2.0))
 
   width = found.framing.width
-  doubtful.filter_map(((constant, count)) => {
-    starts = lapses_of(constant, share, found.framing, step: max(count / ample_lapses, 1))
+  all.filter(at => F64(lapses[at]) > least).filter_map(at => {
+    (constant, others) = (constants[at], steady.filter(one => one != at).map(one => constants[one]))
+    starts = lapses_of(constant, share, found.framing, step: max(lapses[at] / ample_lapses, 1))
     rows =
-      try rows_that_need(constant, found.parity, steady, matrix.fold(share.bits, starts, width))
+      try rows_that_need(constant, found.parity, others, matrix.fold(share.bits, starts, width))
 
     // The hunt's rows are two frames long, so each lapse is in two of them.
     bit = (found.framing.offset + constant.first()) % width

@@ -26,6 +26,9 @@ const constants_measured = 7
 // How many errors those constants may have escaped by luck. A burst spares neighbors together.
 const errors_escaped = 12.0
 
+// Where bursts are known to be the rule, the constants may have escaped five whole ones.
+const errors_escaped_in_bursts = 35.0
+
 // Fewer constants of one value escape fewer errors, but never fewer than this many would.
 const fewest_escaping = 3
 
@@ -87,40 +90,55 @@ fn Level.is_within(self, error_rate: F64) -> Bool {
   F64(@failures) <= with_luck(error_rate * F64(@weight * @frames))
 }
 
-pub fn measure(parity: [Level], constants: [Constant], has_sync_word: Bool) -> Noise {
-  Noise { by_parity: of_parity(parity), by_padding: of_padding(constants, has_sync_word) }
+pub fn measure(
+  parity: [Level],
+  constants: [Constant],
+  has_sync_word: Bool,
+  has_bursts: Bool = false,
+) -> Noise {
+  Noise {
+    by_parity: of_parity(parity, has_bursts),
+    by_padding: of_padding(constants, has_sync_word, has_bursts),
+  }
 }
 
 // Returns the level of the most reliable equations. Where several are about as good, the best of
-// them owe too much to luck, so a third are passed over.
-pub fn of_parity(parity: [Level]) -> Level? {
+// them owe too much to luck, so a third are passed over. Bursts spare some equations far more than
+// others, so with those there's none to judge by.
+pub fn of_parity(parity: [Level], has_bursts: Bool = false) -> Level? {
   claim if result is some(yardstick) { near_the_best(parity).has(yardstick) }
 
+  if has_bursts { return none }
   quiet = near_the_best(parity).sorted_by(level => level.rate())
   quiet.get(quiet.size / 3)
 }
 
 // Measures the noise on a frame's constant bits, which are given in order.
-pub fn of_padding(constants: [Constant], has_sync_word: Bool) -> ErrorRate? {
+pub fn of_padding(
+  constants: [Constant],
+  has_sync_word: Bool,
+  has_bursts: Bool = false,
+) -> ErrorRate? {
   // Without a sync word, noise is taken to be even.
   claim if result is some(:by_value(_, _)) { has_sync_word }
 
+  escaped = if has_bursts { errors_escaped_in_bursts } else { errors_escaped }
   if has_sync_word
-      and of_value(constants, true) is some(ones)
-      and of_value(constants, false) is some(zeros) {
+      and of_value(constants, true, escaped) is some(ones)
+      and of_value(constants, false, escaped) is some(zeros) {
     return :by_value(ones, zeros)
   }
 
   quiet = near_the_best(constants.map(constant => constant.level))
-  :even(try quietest_rate(quiet, min(quiet.size, constants_measured), errors_escaped))
+  :even(try quietest_rate(quiet, min(quiet.size, constants_measured), escaped))
 }
 
 // A sync word may have only a few bits of this value, and habits mustn't make up the number. So
 // runs of every size are tried.
-fn of_value(constants: [Constant], value: Bool) -> F64? {
+fn of_value(constants: [Constant], value: Bool, most_escaped: F64) -> F64? {
   quiet = near_the_best(constants.filter(one => one.value == value).map(one => one.level))
   longest = min(quiet.size, constants_measured)
-  escaped = errors_escaped * F64(max(longest, fewest_escaping)) / F64(constants_measured)
+  escaped = most_escaped * F64(max(longest, fewest_escaping)) / F64(constants_measured)
   rates = List.filled_by(longest, at => quietest_rate(quiet, at + 1, escaped))
   rates.filter_map(rate => rate).min_by(rate => rate)
 }

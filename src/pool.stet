@@ -2,6 +2,7 @@
 import random
 import ./basis { Basis }
 import ./bits { Bits }
+import ./burst
 import ./dropout
 import ./elimination
 import ./equation { Equation }
@@ -72,6 +73,8 @@ pub fn Pool.new(
   pool.flags = varying.filter_map(column => Flag.at(pool.rows, column))
   pool
 }
+
+pub fn Pool.shows_bursts(self) -> Bool { burst.are_shown(@rows, @constants) }
 
 pub fn Pool.level(self, equation: Equation) -> Level {
   failures = evidence.failure_count(@rows, equation)

@@ -126,10 +126,11 @@ fn examine_under(
     })
 
     // Only the laxest hunt is sure to have the equations that lack a flag.
-    flags = hidden_flags.find(trials[trials.size - 1], share)
+    laxest = trials[trials.size - 1]
+    flags = hidden_flags.find(laxest, share)
     if flags.is_empty() {
       levels = trials.flat_map(trial => trial.parity.map(finding => finding.level))
-      measured = Noise { ..channel, by_parity: noise.of_parity(levels) }
+      measured = Noise { ..channel, by_parity: noise.of_parity(levels, laxest.has_bursts) }
       return candidate.examine(share, width, sample_count, measured, is_aligned, data_bits)
     }
 

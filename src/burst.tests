@@ -1,0 +1,33 @@
+import random
+import ./matrix
+import ./samples { Beacon }
+
+const beacon = Beacon { sync: "1110101110010000", codewords: 2 }
+
+fn shows_bursts(heard: [Bool]) -> Bool {
+  rows = matrix.fold(samples.to_bits(heard), List.filled_by(1999, frame => 30 * frame), 60)
+  word = samples.from_digits(beacon.sync).map<Bool?>(value => value)
+  are_shown(rows, word + List.filled<Bool?>(14, none))
+}
+
+test "inverted runs are bursts, short or long, and with other noise too" {
+  heard = samples.with_bursts(beacon.record(1, 2000), 1, each(2, 8, 64), 0.01, 30)
+  expect shows_bursts(samples.damage(heard, 1, each(0.0, 0.002)))
+}
+
+test "scattered errors aren't bursts" {
+  expect not shows_bursts(samples.damage(beacon.record(1, 2000), 1, each(0.0, 0.001, 0.02)))
+}
+
+test "nor are dropouts of either value, or spells of static" {
+  var heard = beacon.record(1, 2000), rng = random.new(1)
+  is_static = each(false, true)
+  for start in 0..heard.size - 50 by 1001 {
+    value = rng.chance(0.5)
+    for at in start..start + 50 {
+      heard[at] = if is_static { rng.chance(0.5) } else { value }
+    }
+  }
+
+  expect not shows_bursts(heard)
+}
