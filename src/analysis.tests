@@ -1166,3 +1166,19 @@ fn expect_only_the_code_under_bursts(seed: Int) {
   heard = samples.with_bursts(sent, seed, rng.between(2, 4), 0.004, 44)
   expect_whole_code(Beacon { ..weather, sync: pass_sync }, sent, heard)
 }
+
+// Sends a count of this many bits, and random data, under a CRC.
+fn expect_counted_frames(kind: Beacon, size: Int, frame_count: Int, seed: Int, error_rate: F64) {
+  beacon = Beacon { ..kind, sync: pass_sync }
+  var payload = samples.noise(seed, beacon.data_size * frame_count)
+  for frame in 0..frame_count {
+    for bit in 0..size { payload[frame * beacon.data_size + bit] = (frame >> (size - 1 - bit)) & 1 == 1 }
+  }
+
+  sent = beacon.send(payload)
+  expect_whole_code(beacon, sent, samples.damage(sent, seed, error_rate))
+}
+
+test "a count doesn't hide a CRC, though one of its bits changes just where the stretches do" {
+  expect_counted_frames(samples.crc(32, 0x11021), 16, 61_440, 1, 0.0)
+}

@@ -2102,3 +2102,44 @@ test "nor do they at half of that depth" with scenarios {
     expect_mended(text, 881, [765, 766, 767])
   })
 }
+
+const counter: [u8] = embed "../test/recordings/counter.bits"
+
+test "a frame counter doesn't hide a CRC" with scenarios {
+  text = as_text(counter, 552_960)
+  with_tool(() => {
+    write_file("counter.txt", text)
+    expect run_command("counter.txt --max-width 64 --mended mended.txt") == CommandResult {
+      stdout: """
+        Recording  552,960 bits
+        Widths     1-64
+        Held out   bits 36864-73727, and every second stretch of 36864 after them
+        Frame      32 bits, and the first whole one begins at bit 0
+                   (beginning at any of 0-8 would fit as well)
+        Code       1 codeword of 24 bits (16 data, 8 parity)
+        Interleave none
+
+        Parity, with the held-out frames that pass (b0 is a frame's first bit, + is XOR)
+          Codeword 1: bits 8-31
+            8064/8064  b24 = b8 + b10 + b12 + b16 + b17 + b18
+            8064/8064  b25 = b9 + b11 + b13 + b17 + b18 + b19
+            8064/8064  b26 = b14 + b16 + b17 + b19 + b20 + b24
+            8064/8064  b27 = b8 + b15 + b17 + b18 + b20 + b21 + b25
+            8064/8064  b28 = b9 + b10 + b12 + b14 + b16 + b20 + b21 + b22
+            8064/8064  b29 = b8 + b10 + b11 + b13 + b15 + b17 + b21 + b22 + b23
+            8064/8064  b30 = b9 + b13 + b14 + b15 + b21 + b29
+            8064/8064  b31 = b9 + b11 + b15 + b16 + b17 + b23
+
+        Constant padding, with the held-out frames that pass for each run's worst bit
+            8064/8064  bits 0-7 = 11101011
+
+        Errors, in the whole recording
+            0 isolated errors can be mended
+            0 other codewords are damaged, with no one bit to blame
+
+        """,
+    }
+
+    expect_mended(text, 0, [])
+  })
+}
