@@ -1172,7 +1172,9 @@ fn expect_counted_frames(kind: Beacon, size: Int, frame_count: Int, seed: Int, e
   beacon = Beacon { ..kind, sync: pass_sync }
   var payload = samples.noise(seed, beacon.data_size * frame_count)
   for frame in 0..frame_count {
-    for bit in 0..size { payload[frame * beacon.data_size + bit] = (frame >> (size - 1 - bit)) & 1 == 1 }
+    for bit in 0..size {
+      payload[frame * beacon.data_size + bit] = (frame >> (size - 1 - bit)) & 1 == 1
+    }
   }
 
   sent = beacon.send(payload)
@@ -1181,4 +1183,19 @@ fn expect_counted_frames(kind: Beacon, size: Int, frame_count: Int, seed: Int, e
 
 test "a count doesn't hide a CRC, though one of its bits changes just where the stretches do" {
   expect_counted_frames(samples.crc(32, 0x11021), 16, 61_440, 1, 0.0)
+}
+
+test "a count doesn't hide a CRC at any length of recording" (seed: u16) {
+  var rng = random.new(seed)
+
+  // Round lengths are the likeliest to keep step with it.
+  frame_count = match rng.below(3) {
+    0 => rng.between(4000, 32_000)
+    1 => 15 * 64 * rng.between(4, 32)
+    else => (15 << rng.between(8, 11)) + [0, rng.between(-3, 3)][rng.below(2)]
+  }
+
+  kind = if rng.chance(0.5) { samples.crc(24, 0x107) } else { samples.crc(24, 0x11021) }
+  size = [8, u64(frame_count).bit_width() - 1][rng.below(2)]
+  expect_counted_frames(kind, size, frame_count, seed, [0.0, 0.0005][rng.below(2)])
 }
