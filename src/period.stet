@@ -23,7 +23,11 @@ pub fn repeats_every(share: Share, wide: Candidate, period: Width) -> Bool {
   // Long rows may not fit between gaps, so there each lag finds its own pairs of frames.
   longest_lag = if share.silence.is_empty() { telling_lags(width, period).max() } else { none }
   reach = width + (longest_lag else width)
-  starts = share.sample(wide.framing, reach, frames_per_stretch, step: share.bits.size)
+  starts = share.sample(
+    wide.framing,
+    reach,
+    count => List.filled_by(min(count, frames_per_stretch), index => index),
+  )
   rows = matrix.fold(share.bits, starts, 2 * width)
   shifts = List.filled_by(width / period - 1, index => (index + 1) * period)
   padding_recurs(rows, wide, shifts)

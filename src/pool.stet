@@ -50,9 +50,23 @@ fn usable_count(share: Share, width: Width) -> Int {
   share.frame_count(Framing { width, offset: 0 }, frames_reached * width)
 }
 
+// Runs at even steps could keep step with a counter, and never see one of its bits change. So each
+// is at a random place in its step. A counter's slowest bits may only change near an end of a
+// stretch, so both ends are always taken.
 fn sample_starts(share: Share, width: Width) -> List<Int> {
   step = run_size * max(usable_count(share, width) / max(ample_frames, 4 * width), 1)
-  share.sample(Framing { width, offset: 0 }, frames_reached * width, run_size, step)
+  var rng = random.new(width)
+  share.sample(Framing { width, offset: 0 }, frames_reached * width, count => {
+    var indexes = List<Int>()
+    last_run = max(count - run_size, 0)
+    for block in 0..last_run by step {
+      first = if block == 0 { 0 } else { block + rng.below(step - run_size + 1) }
+      for index in first..min(first + run_size, last_run) { indexes.push(index) }
+    }
+
+    for index in last_run..count { indexes.push(index) }
+    indexes
+  })
 }
 
 // Silence may leave fewer frames than `can_search` asks for, or none. The hunt makes do with them.

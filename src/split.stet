@@ -96,20 +96,20 @@ pub fn Share.frame_count(self, framing: Framing, reach: Size) -> Int {
   @frames(framing, reach).sum(run => run.count)
 }
 
-// Returns where the first `size` in every `step` of those frames begin. The count starts again in
-// each stretch, but not after a gap, or many gaps would make for a huge sample.
-pub fn Share.sample(self, framing: Framing, reach: Size, size: Int, step: Int) -> List<Int> {
+// Returns where some of those frames begin. `pick` gets the number of them in each stretch, and
+// returns the indexes to take, in order. Gaps don't count, or many would make for a huge sample.
+pub fn Share.sample(self, framing: Framing, reach: Size, pick: fn(Int) -> List<Int>) -> List<Int> {
   var starts = List<Int>()
   for stretch in @stretches {
-    var passed = 0
-    for run in @frames_of(stretch, framing, reach) {
-      for first in -(passed % step)..run.count by step {
-        for index in max(first, 0)..min(first + size, run.count) {
-          starts.push(run.first + index * run.width)
-        }
+    runs = @frames_of(stretch, framing, reach)
+    var at = 0, passed = 0
+    for index in pick(runs.sum(run => run.count)) {
+      while index >= passed + runs[at].count {
+        passed += runs[at].count
+        at += 1
       }
 
-      passed += run.count
+      starts.push(runs[at].first + (index - passed) * framing.width)
     }
   }
 

@@ -42,7 +42,9 @@ test "the frames and their sample stay clear of every gap" (seed: u16) {
   }
 
   expect searched.frames(other, reach).flat_map(run => run.starts()) == all
-  expect searched.sample(other, reach, size, step) == sampled
+  expect sampled == searched.sample(other, reach, count => {
+    List.filled_by(count, index => index).filter(index => index % step < size)
+  })
 }
 
 test "a share has just the bits that are on its side and in no gap" (start: u8, size: u8) {
