@@ -15,7 +15,7 @@ None.
    it's lopsided or has silent gaps.
 4. Constant padding is never passed off as parity.
 5. A block code under light noise is found, with its width, alignment and interleaving. With a sync
-   word it's found whole, even with rare flags in it, or bursts no longer than its depth.
+   word it's found whole, even with rare flags or a counter in it, or bursts no longer than its depth.
 6. Mending flips a bit only if that bit alone explains every failed equation of its codeword, so a
    codeword with one error or none is never made worse.
 7. My recording is never overwritten, even with `--replace`, however it's opened or renamed. The

@@ -1199,3 +1199,13 @@ test "a count doesn't hide a CRC at any length of recording" (seed: u16) {
   size = [8, u64(frame_count).bit_width() - 1][rng.below(2)]
   expect_counted_frames(kind, size, frame_count, seed, [0.0, 0.0005][rng.below(2)])
 }
+
+test "a constant above a count is still padding, at the length that would hide a bit there" {
+  beacon = Beacon { ..samples.crc(24, 0x107), sync: pass_sync }
+  payload = List.filled_by(15 * 256, frame => {
+    samples.noise(frame, 15) + [false] + binary(frame % 256, 8)
+  })
+
+  frame = frame_of(beacon.send(payload.flat_map(message => message)))
+  expect frame.parity.size == 8 and frame.padding.any(one => one.equation.bits == [31])
+}

@@ -1,6 +1,7 @@
 // The best account of the searched bits at one width. It hasn't yet met the held-out bits.
 import ./basis { Basis }
 import ./code
+import ./counter
 import ./equation { Equation }
 import ./evidence
 import ./frames { Framing, Width }
@@ -76,18 +77,19 @@ pub fn examine(
 // An account of frames that can't be searched for parity, from the bits that were seen to be
 // constant.
 pub fn of_constants(share: Share, framing: Framing, constants: [Bool?]) -> Candidate {
-  padding = padding_from(constants, framing.offset)
-  levels = evidence.levels(share, framing, padding)
   Candidate {
     framing,
     offsets: List.filled_by(framing.width, offset => offset),
     is_seamless: false,
     parity: [],
-    padding: List.filled_by(padding.size, at => Finding {
-      equation: padding[at],
-      level: levels[at],
-    }),
+    padding: counted(padding_from(constants, framing.offset), share, framing),
   }
+}
+
+// Counts the failures on the whole share.
+fn counted(equations: [Equation], share: Share, framing: Framing) -> List<Finding> {
+  levels = evidence.levels(share, framing, equations)
+  List.filled_by(equations.size, at => Finding { equation: equations[at], level: levels[at] })
 }
 
 // Returns an equation for each constant, by its position in a frame that begins at `offset`.
@@ -147,8 +149,21 @@ fn keeps_sync_word(padding: [Finding], width: Width, rate: ErrorRate?) -> Bool {
 pub fn Candidate.finished(self, share: Share) -> Candidate {
   // At the wrong start a real equation can look like a habit, and a habit can pick the wrong start.
   placed = @begun_at(@framing.offset, share).settled(share)
-  kept = placed.without_habits()
+  kept = placed.with_unseen_count(share).without_habits()
   if kept == placed { kept } else { kept.settled(share) }
+}
+
+// Moves a counter's bit from the padding to the code, if the share only has one of its values.
+fn Candidate.with_unseen_count(self, share: Share) -> Candidate {
+  (constant, parity) = counter.unseen_bit(
+    share,
+    @framing,
+    @parity.map(finding => finding.equation),
+    @padding.map(finding => finding.equation),
+  ) else return self
+
+  padding = @padding.filter(finding => finding.equation != constant)
+  Candidate { ..self, parity: counted(code.simplify(parity), share, @framing), padding }
 }
 
 // Returns the same equations for frames that begin at this offset, counted on the whole share.
@@ -157,8 +172,7 @@ fn Candidate.begun_at(take self, offset: Int, share: Share) -> Candidate {
   parity =
     code.simplify(@parity.map(finding => start.reframed(finding.equation, @framing, framing)))
   all = parity + padding_from(@constants(), (offset - @framing.offset).floor_mod(framing.width))
-  levels = evidence.levels(share, framing, all)
-  findings = List.filled_by(all.size, at => Finding { equation: all[at], level: levels[at] })
+  findings = counted(all, share, framing)
   Candidate {
     ..self,
     framing,

@@ -18,7 +18,7 @@ pub fn simplify(equations: [Equation]) -> List<Equation> {
 pub fn rank(equations: [Equation]) -> Int { systematic(equations).size }
 
 // Returns the reduced echelon form, in which no equation has the last bit of another.
-fn systematic(equations: [Equation]) -> List<Equation> {
+pub fn systematic(equations: [Equation]) -> List<Equation> {
   var rows = List<Equation>()
   for equation in equations {
     var reduced = copy equation
@@ -150,7 +150,7 @@ pub fn interleaving_depth(words: [Codeword]) -> Int {
 }
 
 // The largest step that divides every distance between two bits of the same codeword.
-fn common_step(words: [Codeword]) -> Int {
+pub fn common_step(words: [Codeword]) -> Int {
   var step = 0
   for word in words {
     for bit in word.bits { step = step.gcd(bit - word.bits[0]) }
