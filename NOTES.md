@@ -24,7 +24,8 @@ None.
    reported, and never changes a bit.
 9. What the data does from frame to frame never widens a frame that a sync word and a code mark.
    There are two exceptions, for frames that can't be told from one long header, where a code's bits
-   change in just one of every few frames. One is a sync word that's a preamble. The other is a sync
+   change in just one of every few frames. One is a sync word that's a preamble, or other fill that
+   repeats within the frame. The other is a sync
    word of under 16 bits, when every second frame is fixed, the code needs a bit that takes turns,
    and the fixed bits are one run that the sync word doesn't begin.
 10. Where the frame has a sync word, silence is never evidence for or against an equation or a
@@ -46,6 +47,9 @@ None.
     was or the whole new mended copy, and never a part or a mix.
 20. With `--replace`, the copy that's saved and the report are just those that I'd get with a new
     file's name.
+
+21. Fixed fill in a frame whose width is tried never gives me a false code, or changes a bit of a
+    clean recording.
 
 The owner has accepted six limits of these, which README.md states. Rule 13 needs a sync word that
 clears the threshold. Rules 5 and 12 give way to judging an equation by the most reliable ones,

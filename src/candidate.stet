@@ -272,6 +272,13 @@ fn ranked_cuts(frames: Pool, known: Basis, doubted: [Int]) -> List<Cut> {
 // Each bit of the frame, or none if it varies.
 pub fn Candidate.constants(self) -> List<Bool?> { constants_of(@padding, @framing.width) }
 
+// The same for the bits that may be a sync word's, which bad luck can't thin out.
+pub fn Candidate.steady_bits(self) -> List<Bool?> {
+  var values = List.filled<Bool?>(@framing.width, none)
+  for suspect in @suspects { values[suspect.first()] = suspect.is_odd }
+  values
+}
+
 fn constants_of(padding: [Finding], width: Width) -> List<Bool?> {
   var constants = List.filled<Bool?>(width, none)
   for finding in padding {

@@ -83,8 +83,13 @@ pub fn Pool.new(
   var pool = Pool { width, starts, suspects: dropout.suspects(rows, width), rows, channel }
   pool.constants = List.filled_by(width, bit => pool.constant_value(bit))
   for one in data_bits { pool.constants[one.bit] = none }
-  varying = List.filled_by(2 * width, column => column).filter(column => pool.varies(column))
-  pool.flags = varying.filter_map(column => Flag.at(pool.rows, column))
+
+  // A first look tries every width, and at a wrong one long fill makes each bit look like a flag.
+  if channel != Noise {} {
+    varying = List.filled_by(2 * width, column => column).filter(column => pool.varies(column))
+    pool.flags = varying.filter_map(column => Flag.at(pool.rows, column))
+  }
+
   pool
 }
 

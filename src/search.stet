@@ -38,8 +38,12 @@ pub fn best_candidate(share: Share, all: [Width], plan: Plan) -> Candidate? {
 
   // Data that takes several frames to repeat explains more at a greater width, which needn't even
   // be a multiple. A sync word and a code outrank that.
-  narrower =
-    surveyed.filter(rough => rough.framing.width < found.framing.width and rough.has_sync_word())
+  narrower = surveyed.filter(rough => {
+    rough.framing.width < found.framing.width
+      and rough.has_sync_word()
+      and not header.has_only_fill(found, rough)
+  })
+
   first_with_code(share, narrower.map(rough => rough.framing.width), found, plan) else found
 }
 
