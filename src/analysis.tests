@@ -1239,3 +1239,11 @@ test "fixed fill never makes a false frame or code, or changes a clean recording
     == if beacon.rules.is_empty() { [] } else { [(7, 4)] }
   expect error_rate > 0.0 or found.repairs == Repairs {}
 }
+
+test "bursts cost a followed code nothing, though the hunt avoids a short word's missed hits" {
+  beacon = Beacon { sync: each("11101011", long_sync), codewords: 8, is_interleaved: true }
+  heard = samples.with_bursts(beacon.record(1, 6000), 1, each(4, 8), 0.004, 70)
+  found = follow(samples.to_bits(heard), Plan { max_width: 70, samples: 4 })
+  :framed(frame) = found.verdict else panic("no frame was found")
+  expect found.following is :locked(_) and parity_bits(frame) == beacon.equations()
+}

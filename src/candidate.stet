@@ -70,7 +70,6 @@ pub fn examine(
     parity: parity.map(equation => weigh(frames, offset, equation)),
     padding: padding.map(equation => weigh(frames, offset, equation)),
     suspects: padding_from(frames.suspects, offset),
-    has_bursts: frames.shows_bursts(),
   }
 }
 

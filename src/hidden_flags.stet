@@ -18,7 +18,7 @@ const most_chance = 1e-7
 
 // Returns the constants that are really flags in the code. It takes a sync word to show how often
 // a real constant lapses.
-pub fn find(found: Candidate, share: Share) -> List<DataBit> {
+pub fn find(found: Candidate, share: Share, has_bursts: Bool) -> List<DataBit> {
   if found.parity.is_empty() or not found.has_sync_word() { return [] }
   constants = found.padding.map(finding => finding.equation)
   lapses = evidence.levels(share, found.framing, constants).map(level => level.failures)
@@ -26,8 +26,7 @@ pub fn find(found: Candidate, share: Share) -> List<DataBit> {
 
   // Unless most of its lapses are its own, a flag makes its equations no better. Bursts make
   // neighbors unlucky together, so it takes more to be sure that a bit isn't steady.
-  least =
-    max(noise.with_luck(if found.has_bursts { 2.0 * typical } else { typical }), 1.5 * typical)
+  least = max(noise.with_luck(if has_bursts { 2.0 * typical } else { typical }), 1.5 * typical)
   all = List.filled_by(constants.size, at => at)
   steady = all.filter(at => F64(lapses[at]) <= noise.with_luck(3.0 * typical + 2.0))
 

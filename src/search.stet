@@ -9,7 +9,7 @@ import ./hidden_flags
 import ./lock { Locks }
 import ./noise { Noise }
 import ./period
-import ./pool { DataBit }
+import ./pool { DataBit, Pool }
 import ./split { Share }
 import ./verdict
 
@@ -99,7 +99,7 @@ fn shortest_period(share: Share, found: Candidate, allowed: [Width]) -> Width {
 // hunts for just the equations that this much noise can account for. A lax hunt alone wouldn't do
 // for the measuring, since the payload's habits can crowd the real equations out of it.
 pub fn examine_closely(share: Share, width: Width, plan: Plan) -> Candidate {
-  examine_under(padding_noise(share, width, plan), share, width, plan, is_aligned: false)
+  examine_in(share, share, width, plan, is_aligned: false)
 }
 
 // The same for locked frames, which begin at the sync word. All of them show the noise, but only
@@ -108,19 +108,15 @@ pub fn examine_locked(locked: Share, locks: Locks, plan: Plan) -> Candidate {
   claim result.framing == locks.framing()
 
   sure = doubt.sure_frames(locked, locks.framing(), locks.word)
-  channel = padding_noise(locked, locks.width, plan)
-  found = examine_under(channel, sure, locks.width, plan, is_aligned: true).finished(locked)
+  found = examine_in(sure, locked, locks.width, plan, is_aligned: true).finished(locked)
   if found.framing != locks.framing() { panic("an aligned frame has nowhere to move to") }
   found
 }
 
-fn examine_under(
-  channel: Noise,
-  share: Share,
-  width: Width,
-  plan: Plan,
-  is_aligned: Bool,
-) -> Candidate {
+// Hunts in `share`, under the noise that `whole` shows.
+fn examine_in(share: Share, whole: Share, width: Width, plan: Plan, is_aligned: Bool) -> Candidate {
+  channel = padding_noise(whole, width, plan)
+  has_bursts = Pool.new(whole, width, channel).shows_bursts()
   sample_count = second_round_factor * plan.samples
   var data_bits = List<DataBit>()
   loop {
@@ -130,12 +126,12 @@ fn examine_under(
     })
 
     // Only the laxest hunt is sure to have the equations that lack a flag.
-    laxest = trials[trials.size - 1]
-    flags = hidden_flags.find(laxest, share)
+    flags = hidden_flags.find(trials[trials.size - 1], whole, has_bursts)
     if flags.is_empty() {
       levels = trials.flat_map(trial => trial.parity.map(finding => finding.level))
-      measured = Noise { ..channel, by_parity: noise.of_parity(levels, laxest.has_bursts) }
-      return candidate.examine(share, width, sample_count, measured, is_aligned, data_bits)
+      measured = Noise { ..channel, by_parity: noise.of_parity(levels, has_bursts) }
+      found = candidate.examine(share, width, sample_count, measured, is_aligned, data_bits)
+      return Candidate { ..found, has_bursts }
     }
 
     data_bits.append(flags)
