@@ -1211,6 +1211,12 @@ test "a constant above a count is still padding, at the length that would hide a
 }
 
 test "fixed fill never makes a false frame or code, or changes a clean recording" (seed: u16) {
+  expect_fill_seen_through(seed)
+}
+
+test "two turns of a fill's pattern aren't followed as a sync word" { expect_fill_seen_through(3) }
+
+fn expect_fill_seen_through(seed: Int) {
   var rng = random.new(seed)
   pattern = match rng.below(3) {
     0 => ["01", "0011", "01111110"][rng.below(3)]

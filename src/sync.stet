@@ -43,13 +43,13 @@ pub fn find(searched: Share, widths: [Width], plan: Plan) -> Sync? {
 fn is_just_preamble_of(part: Sighting, whole: Sighting) -> Bool {
   (seen, word) = (part.word.values(), whole.word.values())
   is_all_fixed = seen.size == part.width
-  is_divisor = whole.width % part.width == 0
-  if is_sure(part) and not (is_divisor and part.width < whole.width) { return false }
   if not (is_all_fixed or whole.width - word.size < part.width) { return false }
 
   // Half of the frame may be a real one, with just a preamble for a sync word and idle data by
-  // turns. So there the preamble has to be longer than all that's seen.
-  piece = seen.first_items(if is_divisor { seen.size } else { shortest_sure_sync })
+  // turns. So there the preamble has to be longer than all that's seen, as it does if that
+  // could be a real word.
+  is_whole_needed = whole.width % part.width == 0 or is_sure(part)
+  piece = seen.first_items(if is_whole_needed { seen.size } else { shortest_sure_sync })
 
   // Fill may have a longer pattern than a preamble, and be a whole narrow frame by itself.
   longest_step = max(longest_pattern, if is_all_fixed { part.width } else { part.width / 2 })
