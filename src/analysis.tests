@@ -1128,6 +1128,14 @@ test "rare flags cost a code nothing, wherever they are in it" (seed: u16) {
 }
 
 test "nor do flags that are too rare for a sample of the frames to show" (seed: u16) {
+  expect_rarest_flags_found(seed)
+}
+
+test "nor does one whose few lapses could pass for dropouts" {
+  expect_rarest_flags_found(each(259, 946, 27_321))
+}
+
+fn expect_rarest_flags_found(seed: Int) {
   var rng = random.new(seed)
   beacon = Beacon { ..samples.crc(18, 0x107), sync: pass_sync }
   sent = with_flags(beacon, edit rng, 40_000, 0.001)
@@ -1252,4 +1260,18 @@ test "bursts cost a followed code nothing, though the hunt avoids a short word's
   found = follow(samples.to_bits(heard), Plan { max_width: 70, samples: 4 })
   :framed(frame) = found.verdict else panic("no frame was found")
   expect found.following is :locked(_) and parity_bits(frame) == beacon.equations()
+}
+
+test "dropouts don't make a flag of padding that stands alone, though they fail an odd equation" (
+  seed: u16,
+) {
+  var rng = random.new(seed)
+  sent = Beacon {}.record(seed, 3000).chunks(7).list().flat_map(word => {
+    samples.from_digits(pass_sync) + word[..2] + [true] + word[2..6] + [not word[6]]
+  })
+
+  var heard = copy sent
+  for _ in 0..rng.between(5, 60) { samples.mute(edit heard, rng.below(sent.size), 30, false) }
+  frame = frame_of(heard)
+  expect frame.framing.width == 24 and frame.parity.all(one => not one.equation.bits.has(18))
 }

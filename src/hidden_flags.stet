@@ -16,13 +16,17 @@ const ample_lapses = 64
 // Noise may be no likelier than this to make an equation fail in so many of them.
 const most_chance = 1e-7
 
-// Returns the constants that are really flags in the code. It takes a sync word to show how often
-// a real constant lapses.
+// Returns the nearly constant bits that the code lacks. It takes a sync word to show how often a
+// real constant lapses.
 pub fn find(found: Candidate, share: Share, has_bursts: Bool) -> List<DataBit> {
   if found.parity.is_empty() or not found.has_sync_word() { return [] }
-  constants = found.padding.map(finding => finding.equation)
+
+  // Beside the sync word, a flag's few lapses in the sample may also have passed for dropouts.
+  padding = found.padding.map(finding => finding.equation)
+  constants = padding + found.suspects.filter(suspect => not padding.has(suspect))
   lapses = evidence.levels(share, found.framing, constants).map(level => level.failures)
-  typical = F64(lapses.sorted()[(lapses.size - 1) / 2])
+  ranked = lapses[..padding.size].sorted().map(count => F64(count))
+  (typical, high) = (ranked[(ranked.size - 1) / 2], ranked[3 * ranked.size / 4])
 
   // Unless most of its lapses are its own, a flag makes its equations no better. Bursts make
   // neighbors unlucky together, so it takes more to be sure that a bit isn't steady.
@@ -32,14 +36,18 @@ pub fn find(found: Candidate, share: Share, has_bursts: Bool) -> List<DataBit> {
 
   width = found.framing.width
   all.filter(at => F64(lapses[at]) > least).filter_map(at => {
-    (constant, others) = (constants[at], steady.filter(one => one != at).map(one => constants[one]))
+    constant = constants[at]
     starts = lapses_of(constant, share, found.framing, step: max(lapses[at] / ample_lapses, 1))
-    rows =
-      try rows_that_need(constant, found.parity, others, matrix.fold(share.bits, starts, width))
+    rows = matrix.fold(share.bits, starts, width)
+    others = steady.filter(one => one != at).map(one => constants[one])
+
+    // Dropouts would strike the other constants of its value too, unless they keep to one place.
+    may_be_dropouts = found.suspects.has(constant) or F64(lapses[at]) <= noise.with_luck(2.0 * high)
+    telling = try rows_that_need(constant, found.parity, others, rows, may_be_dropouts)
 
     // The hunt's rows are two frames long, so each lapse is in two of them.
     bit = (found.framing.offset + constant.first()) % width
-    places = rows.map(row => starts[row] + constant.first() - bit)
+    places = telling.map(row => starts[row] + constant.first() - bit)
     DataBit { bit, starts: places.flat_map(start => [start - width, start]) }
   })
 }
@@ -68,6 +76,7 @@ fn rows_that_need(
   parity: [Finding],
   steady: [Equation],
   rows: Matrix,
+  may_be_dropouts: Bool,
 ) -> List<Int>? {
   var unspoiled = copy rows
   for other in steady {
@@ -79,13 +88,13 @@ fn rows_that_need(
     rate = F64(finding.level.failures + 1) / F64(finding.level.frames)
     is_needed = 2 * failing.size > rows.row_count
       and 2.0.powi(rows.row_count) * rate.powi(failing.size) <= most_chance
-      and dropout.is_made_up_for(
-        rows,
-        finding.equation.plus(constant),
-        constant.first(),
-        constant.is_odd,
-      )
-    if is_needed { return failing }
+    if not is_needed { continue }
+
+    with_flag = finding.equation.plus(constant)
+    if not may_be_dropouts
+        or dropout.is_made_up_for(rows, with_flag, constant.first(), constant.is_odd) {
+      return failing
+    }
   }
 
   none

@@ -82,7 +82,10 @@ pub fn Pool.new(
   rows = matrix.fold(share.bits, starts, 2 * width)
   var pool = Pool { width, starts, suspects: dropout.suspects(rows, width), rows, channel }
   pool.constants = List.filled_by(width, bit => pool.constant_value(bit))
-  for one in data_bits { pool.constants[one.bit] = none }
+  for one in data_bits {
+    pool.constants[one.bit] = none
+    pool.suspects[one.bit] = none
+  }
 
   // A first look tries every width, and at a wrong one long fill makes each bit look like a flag.
   if channel != Noise {} {
