@@ -30,6 +30,9 @@ simd fn Flag.gain(self, failed: [u64]) -> Int {
 // Puts flags in the equation or takes them out, for as long as that makes it fail less. Each row is
 // two frames.
 pub fn corrected(rows: Matrix, width: Width, flags: [Flag], take equation: Equation) -> Equation {
+  // Where all of the bits are rare, as in idle frames, that would only lead to their habits.
+  if equation.bits.all(bit => flags.any(flag => flag.column == bit)) { return equation }
+
   for _ in flags {
     var most = 0, best = copy equation
 
