@@ -5,6 +5,7 @@ import random
 rng = random.Random(1)
 SYNC = "1110101110010000"
 HAMMING = (4, [[0, 1, 2], [0, 1, 3], [0, 2, 3]])
+INVERT = bytes.maketrans(b"01", b"10")
 
 
 def cyclic(size, generator):
@@ -21,12 +22,16 @@ def cyclic(size, generator):
     return size - degree, rules
 
 
-def transmit(code, depth, sync, frame_count):
-    """Returns frames of a sync word and `depth` interleaved codewords, as the digits 0 and 1."""
+def transmit(code, depth, sync, frame_count, fields=()):
+    """Returns frames of a sync word and `depth` interleaved codewords, as the digits 0 and 1.
+
+    The data is random, after any `fields`. Each of those gives one bit's digit in every frame.
+    """
     data_size, rules = code
     words = []
     for _ in range(depth):
-        word = [rng.getrandbits(frame_count) for _ in range(data_size)]
+        word = [int(field, 2) for field in fields]
+        word += [rng.getrandbits(frame_count) for _ in range(data_size - len(fields))]
         for rule in rules:
             word.append(0)
             for bit in rule:
@@ -49,6 +54,16 @@ def add_noise(digits, error_rate, struck):
         if heard[at] in struck:
             heard[at] ^= 1
     return heard
+
+
+def flag(share, frame_count):
+    return add_noise(b"0" * frame_count, share, b"0")
+
+
+def counter(size, frame_count):
+    """Returns the fields of a count, highest bit first."""
+    runs = [min(1 << place, frame_count) for place in reversed(range(size))]
+    return [(("0" * run + "1" * run) * (frame_count // run))[:frame_count] for run in runs]
 
 
 def pack(digits):

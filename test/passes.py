@@ -8,9 +8,7 @@ import re
 import subprocess
 import time
 
-from made_up import HAMMING, SYNC, add_noise, cyclic, pack, rng, transmit
-
-INVERT = bytes.maketrans(b"01", b"10")
+from made_up import HAMMING, INVERT, SYNC, add_noise, cyclic, pack, rng, transmit
 
 
 def as_pass(sent, spacing, static):
