@@ -2,7 +2,14 @@
 
 ## Open questions about the spec
 
-None.
+- Is a counter's code to be found at every length? If its top bit changes only where the stretches
+  do, as an 8-bit count's does in 1,920 frames, the searched bits show just padding there. Finding
+  it would take the held-out bits (rule 2), or treating padding as data (rule 4). We keep those
+  rules, so part of the code is lost. Moving the stretches would settle it, but changes the report.
+- Is fill whose pattern is as long as a whole narrow frame one wide frame, or idle frames? The bits
+  are the same. We keep rule 9 over rule 21, and report the narrow frame.
+- Are README.md's other limits on flags, counters, bursts and fill acceptable? They narrow rules 5
+  and 21, mostly where the recording holds too little to tell.
 
 ## Rules that must always hold
 
@@ -15,7 +22,8 @@ None.
    it's lopsided or has silent gaps.
 4. Constant padding is never passed off as parity.
 5. A block code under light noise is found, with its width, alignment and interleaving. With a sync
-   word it's found whole, even with rare flags or a counter in it, or bursts no longer than its depth.
+   word it's found whole, even with rare flags or a counter in it, or bursts no longer than its
+   depth.
 6. Mending flips a bit only if that bit alone explains every failed equation of its codeword, so a
    codeword with one error or none is never made worse.
 7. My recording is never overwritten, even with `--replace`, however it's opened or renamed. The
@@ -25,9 +33,9 @@ None.
 9. What the data does from frame to frame never widens a frame that a sync word and a code mark.
    There are two exceptions, for frames that can't be told from one long header, where a code's bits
    change in just one of every few frames. One is a sync word that's a preamble, or other fill that
-   repeats within the frame. The other is a sync
-   word of under 16 bits, when every second frame is fixed, the code needs a bit that takes turns,
-   and the fixed bits are one run that the sync word doesn't begin.
+   repeats within the frame. The other is a sync word of under 16 bits, when every second frame is
+   fixed, the code needs a bit that takes turns, and the fixed bits are one run that the sync word
+   doesn't begin.
 10. Where the frame has a sync word, silence is never evidence for or against an equation or a
     constant, and is never mended.
 11. Looking for silence never changes the answer for a recording that has none.
@@ -47,15 +55,15 @@ None.
     was or the whole new mended copy, and never a part or a mix.
 20. With `--replace`, the copy that's saved and the report are just those that I'd get with a new
     file's name.
-
 21. Fixed fill in a frame whose width is tried never gives me a false code, or changes a bit of a
     clean recording.
 
-The owner has accepted six limits of these, which README.md states. Rule 13 needs a sync word that
+The owner has accepted some limits of these, which README.md states. Rule 13 needs a sync word that
 clears the threshold. Rules 5 and 12 give way to judging an equation by the most reliable ones,
-unless the sync word shows bursts. Rule 14 only chooses among starts, and not among widths. A piece of the word that recurs in each half or
-third can narrow the frame. A lock runs on through slips that cancel within three frames. And a long
-tone that fits a preamble is locked onto, which can cost the word or the code.
+unless the sync word shows bursts. Rule 14 only chooses among starts, and not among widths. A piece
+of the word that recurs in each half or third can narrow the frame. A lock runs on through slips
+that cancel within three frames. A long tone that fits a preamble is locked onto, which can cost the
+word or the code. The rest are what README.md lists as the ways to get a wrong code, or none.
 
 ## Other rules
 
@@ -84,7 +92,7 @@ tone that fits a preamble is locked onto, which can cost the word or the code.
 - A reading that's repeated in several frames, or a message that loops, may be reported as a code.
 - The frame is the shortest one that repeats. Codewords with nothing between them are a frame each.
 - If bits depend on one another at every alignment of the best width, as slow data makes them, a
-  width that shows a sync word is preferred.
+  width that shows a sync word is preferred. A word that's inverted in every second frame is missed.
 - Starts are compared by the total failures of the equations, as they're written for the start
   that's shown, in the searched frames. Starts that give each equation the same bits count as one.
   A sync word decides only if the frame begins at it, and then not between two that are as long.
@@ -97,8 +105,8 @@ tone that fits a preamble is locked onto, which can cost the word or the code.
 - If bits depend on one another at every alignment, and no padding marks a frame, the report says
   so, and counts that as no code.
 - An equation whose bits hardly change, or repeat within 16 frames as a short counter's do, isn't
-  reported as parity. Where gaps leave few pairs of frames at some distance, that distance only
-  counts against an equation if its bits repeat there.
+  reported as parity, given about 1,000 frames. Where gaps leave few pairs of frames at some
+  distance, that distance only counts against an equation if its bits repeat there.
 - The sync word shows bursts if an eighth of its errors in the searched frames come in single runs
   that have both values. Dropouts and static aren't bursts.
 - To see whether there's a sync word, ones and zeros are each given their own noise. But a rare flag
