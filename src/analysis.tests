@@ -1175,9 +1175,8 @@ fn expect_only_the_code_under_bursts(seed: Int) {
   expect_whole_code(Beacon { ..weather, sync: pass_sync }, sent, heard)
 }
 
-// Sends a count of this many bits, and random data, under a CRC.
-fn expect_counted_frames(kind: Beacon, size: Int, frame_count: Int, seed: Int, error_rate: F64) {
-  beacon = Beacon { ..kind, sync: pass_sync }
+// Sends a count of this many bits, and random data.
+fn with_count(beacon: Beacon, size: Int, frame_count: Int, seed: Int) -> List<Bool> {
   var payload = samples.noise(seed, beacon.data_size * frame_count)
   for frame in 0..frame_count {
     for bit in 0..size {
@@ -1185,7 +1184,12 @@ fn expect_counted_frames(kind: Beacon, size: Int, frame_count: Int, seed: Int, e
     }
   }
 
-  sent = beacon.send(payload)
+  beacon.send(payload)
+}
+
+fn expect_counted_frames(kind: Beacon, size: Int, frame_count: Int, seed: Int, error_rate: F64) {
+  beacon = Beacon { ..kind, sync: pass_sync }
+  sent = with_count(beacon, size, frame_count, seed)
   expect_whole_code(beacon, sent, samples.damage(sent, seed, error_rate))
 }
 
@@ -1274,4 +1278,75 @@ test "dropouts don't make a flag of padding that stands alone, though they fail 
   for _ in 0..rng.between(5, 60) { samples.mute(edit heard, rng.below(sent.size), 30, false) }
   frame = frame_of(heard)
   expect frame.framing.width == 24 and frame.parity.all(one => not one.equation.bits.has(18))
+}
+
+// Expects just the beacon's codewords, and returns their frame. Static may hide the sync word, so
+// the frame needn't begin there.
+fn frame_under_static(beacon: Beacon, heard: [Bool]) -> Frame {
+  width = beacon.width()
+  found = analyze(samples.to_bits(heard), Plan { max_width: max(width, 64), samples: 4 })
+  :framed(frame) = found.verdict else panic("no frame was found")
+  expect frame.framing.width == width and frame.parity.size == beacon.equations().size
+  expect frame.codewords().map(word => word.bits.map(bit => (frame.framing.offset + bit) % width))
+    == List.filled_by(beacon.codewords, word => {
+      List.filled_by(beacon.block_size(), bit => beacon.position(word, bit))
+    })
+
+  frame
+}
+
+test "static on up to a twentieth costs a code nothing, and still counts as noise" (seed: u16) {
+  var rng = random.new(seed)
+  (kind, highest_rate) = match rng.below(4) {
+    0 => (Beacon { ..weather, codewords: rng.between(1, 8) }, 0.005)
+    1 => (Beacon { ..bytewise, codewords: rng.between(1, 3), tail: "0000" }, 0.005)
+    2 => (samples.crc(48, 0x11021), 0.001)
+    else => (samples.crc(112, 0x11021), 0.0002)
+  }
+
+  beacon = Beacon { ..kind, sync: any_sync(edit rng) }
+  width = beacon.width()
+  sent = beacon.record(seed, [4 * width + 500, 2000, 4000, 20_000][rng.below(4)])
+  size = sent.size / [20, rng.between(20, 100)][rng.below(2)]
+  error_rate = highest_rate * [0.0, 0.2, 1.0][rng.below(3)]
+  heard = samples.with_static(samples.damage(sent, seed, error_rate), seed, size)
+
+  frame = frame_under_static(beacon, heard)
+  offset = frame.framing.offset
+  for one in frame.parity + frame.padding {
+    Equation { bits, is_odd } = one.equation
+    expect (one.tally.passes, one.tally.frames)
+      == samples.count_by_hand(heard, width, offset, bits, is_odd)
+  }
+
+  // No bit is shown as padding if it misses the threshold on the searched frames.
+  for one in frame.padding {
+    Equation { bits, is_odd } = one.equation
+    (passes, frames) = samples.count_by_hand(heard, width, offset, bits, is_odd, is_searched: true)
+    expect 20 * passes >= 19 * frames
+  }
+}
+
+test "nor does it bring back the trouble with flags, a counter, bursts or fill" (seed: u16) {
+  var rng = random.new(seed)
+  checked = Beacon { ..samples.crc(24, 0x107), sync: pass_sync }
+  deep = Beacon { ..weather, sync: pass_sync, codewords: 8 }
+  filled = Beacon { sync: ["0101", "0011"][rng.below(2)].repeat(43) + "0" + pass_sync }
+  (beacon, sent) = match rng.below(5) {
+    0 => (checked, samples.damage(with_flags(checked, edit rng, 4000, 0.03), seed, 0.001))
+    1 => (checked, with_flags(checked, edit rng, 40_000, 0.001))
+    2 => (checked, with_count(checked, 11, [3840, rng.between(4000, 20_000)][rng.below(2)], seed))
+    3 => (deep, samples.with_bursts(deep.record(seed, 6000), seed, 8, 0.004, deep.width()))
+    else => (filled, filled.record(seed, 1500))
+  }
+
+  _ = frame_under_static(beacon, samples.with_static(sent, seed, sent.size / 20))
+}
+
+test "more static puts no padding in an equation, with a sync word or without" (seed: u16) {
+  var rng = random.new(seed)
+  beacon = Beacon { sync: [pass_sync, "111001", "00000000"][rng.below(3)] }
+  sent = samples.damage(beacon.record(seed, 4000), seed, [0.0, 0.002][rng.below(2)])
+  size = sent.size * rng.between(5, 12) / 100
+  _ = frame_under_static(beacon, samples.with_static(sent, seed, size))
 }

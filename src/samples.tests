@@ -167,6 +167,19 @@ pub fn with_bursts(
   values
 }
 
+// Overwrites `size` bits with random ones: at the start, at the end, at both or in one fade.
+pub fn with_static(values: [Bool], seed: Int, size: Int) -> List<Bool> {
+  var rng = random.new(-13 - seed)
+  static = noise(-14 - seed, size)
+  if rng.chance(0.3) {
+    start = rng.below(values.size - size)
+    return values[..start] + static + values[start + size..]
+  }
+
+  rise = [0, size, size / 2, rng.between(0, size)][rng.below(4)]
+  static[..rise] + values[rise..values.size - size + rise] + static[rise..]
+}
+
 // Overwrites `size` bits with one value, as far as the recording goes.
 pub fn mute(edit values: [Bool], start: Int, size: Int, value: Bool) {
   for at in start..min(start + size, values.size) { values[at] = value }
