@@ -1327,7 +1327,7 @@ test "static on up to a twentieth costs a code nothing, and still counts as nois
   }
 }
 
-test "nor does it bring back the trouble with flags, a counter, bursts or fill" (seed: u16) {
+test "static doesn't bring back the trouble with flags, a counter, bursts or fill" (seed: u16) {
   var rng = random.new(seed)
   checked = Beacon { ..samples.crc(24, 0x107), sync: pass_sync }
   deep = Beacon { ..weather, sync: pass_sync, codewords: 8 }

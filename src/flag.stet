@@ -9,15 +9,25 @@ import ./matrix { Matrix }
 // An equation that's wrong about a livelier bit than this misses the evidence threshold.
 const frames_per_lapse = 5
 
+// Luck hardly ever gives a gain this large.
+const standard_deviations = 4
+
 // A column that seldom lapses from its usual value, and the rows in which it does.
-pub type Flag { column: Int, usual: Bool, lapses: List<u64>, count: Int }
+pub type Flag { column: Int, usual: Bool, lapses: List<u64>, count: Int, lucky_gain: Int }
 
 pub fn Flag.at(rows: Matrix, column: Int) -> Flag? {
   usual = 2 * matrix.count_ones(rows.column(column)) > rows.row_count
   lapses = evidence.failures(rows, Equation { bits: [column], is_odd: usual })
   count = matrix.count_ones(lapses)
   if frames_per_lapse * count > rows.row_count { return none }
-  Flag { column, usual, lapses, count }
+  Flag { column, usual, lapses, count, lucky_gain: lucky_gain(lapses, count) }
+}
+
+// Static makes padding look like a flag whose lapses come in spells, and any equation fails in
+// about half of those. So such a flag has to gain more than luck would, or most of what it could.
+fn lucky_gain(lapses: [u64], count: Int) -> Int {
+  repeated = lapses.sum(word => (word & (word >> 1)).count_ones())
+  if 4 * repeated < count { 0 } else { min(standard_deviations * count.isqrt(), count / 2) }
 }
 
 // How many fewer failures an equation would have, if the flag were added to it.
@@ -45,7 +55,7 @@ pub fn corrected(rows: Matrix, width: Width, flags: [Flag], take equation: Equat
       for flag in flags {
         if not placed.last() - width < flag.column < placed.first() + width { continue }
         gain = flag.gain(failed)
-        if gain <= most { continue }
+        if gain <= max(most, flag.lucky_gain) { continue }
         most = gain
         best = placed.plus(Equation { bits: [flag.column], is_odd: flag.usual })
       }
