@@ -3,7 +3,7 @@ import ./basis { Basis }
 import ./code
 import ./counter
 import ./equation { Equation }
-import ./evidence
+import ./evidence { Tally }
 import ./frames { Framing, Width }
 import ./noise { Constant, ErrorRate, Level, Noise }
 import ./pool { DataBit, Pool }
@@ -27,6 +27,14 @@ pub fn Finding.worth(self) -> F64 {
 
 fn Finding.as_constant(self) -> Constant { Constant { value: @equation.is_odd, level: @level } }
 
+fn Finding.shows_padding(self) -> Bool {
+  Tally {
+    frames: @level.frames,
+    passes: @level.frames - @level.failures,
+    lags: [[]],
+  }.shows_padding()
+}
+
 pub data Candidate {
   framing: Framing,
   offsets: List<Int>,    // Every offset that fits the equations as well as the framing's does.
@@ -36,6 +44,8 @@ pub data Candidate {
   padding: List<Finding>,
   suspects: List<Equation> = [],  // The bits that may be a sync word's, even if it can't be seen.
   has_bursts: Bool = false,       // Whether the sync word shows bursts of inverted bits.
+  has_static: Bool = false,       // Whether the hunt left any out.
+  drowned: List<Finding> = [],    // Constants that miss the threshold once that static is counted.
 }
 
 // The share of the recording's bits that this candidate shows to be redundant.
@@ -70,6 +80,7 @@ pub fn examine(
     parity: parity.map(equation => weigh(frames, offset, equation)),
     padding: padding.map(equation => weigh(frames, offset, equation)),
     suspects: padding_from(frames.suspects, offset),
+    has_static: frames.clear is not none,
   }
 }
 
@@ -149,7 +160,33 @@ pub fn Candidate.finished(self, share: Share) -> Candidate {
   // At the wrong start a real equation can look like a habit, and a habit can pick the wrong start.
   placed = @begun_at(@framing.offset, share).settled(share)
   kept = placed.with_unseen_count(share).without_habits()
-  if kept == placed { kept } else { kept.settled(share) }
+  found = if kept == placed { kept } else { kept.settled(share) }
+  if @has_static { found.with_static_counted(share) } else { found }
+}
+
+// Static is noise, so a constant that it keeps below the threshold isn't padding, and has no say in
+// which of the equally good starts is shown.
+fn Candidate.with_static_counted(take self, share: Share) -> Candidate {
+  Framing { width, offset: own } = @framing
+  shown = constants_of(@padding.filter(finding => finding.shows_padding()), width)
+  equations = @parity.map(finding => finding.equation)
+  best = @offsets.max_by(offset => {
+    at = (offset - own).floor_mod(width)
+    (
+      not equations.any(equation => equation.first() < at <= equation.last()),
+      sync_size(shown, at),
+      padding_before(shown, at),
+      equations.any(equation => (equation.last() + 1) % width == at),
+      -offset,
+    )
+  }) else panic("a frame fits where it is")
+
+  moved = if best == own { self } else { @begun_at(best, share) }
+  Candidate {
+    ..moved,
+    padding: moved.padding.filter(finding => finding.shows_padding()),
+    drowned: moved.padding.filter(finding => not finding.shows_padding()),
+  }
 }
 
 // Moves a counter's bit from the padding to the code, if the share only has one of its values.
@@ -269,7 +306,9 @@ fn ranked_cuts(frames: Pool, known: Basis, doubted: [Int]) -> List<Cut> {
 }
 
 // Each bit of the frame, or none if it varies.
-pub fn Candidate.constants(self) -> List<Bool?> { constants_of(@padding, @framing.width) }
+pub fn Candidate.constants(self) -> List<Bool?> {
+  constants_of(@padding + @drowned, @framing.width)
+}
 
 // The same for the bits that may be a sync word's, which bad luck can't thin out.
 pub fn Candidate.steady_bits(self) -> List<Bool?> {

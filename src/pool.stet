@@ -12,6 +12,7 @@ import ./frames { Framing, Width }
 import ./matrix { Matrix }
 import ./noise { Constant, Level, Noise }
 import ./split { Share }
+import ./static
 
 // This many frames measure a pass rate to within about 1%, so more would only take longer.
 const ample_frames = 4096
@@ -32,6 +33,7 @@ pub type Pool {
   // The bits that may be a sync word's, whether or not they're constant.
   pub readonly suspects: List<Bool?>,
   pub readonly constants: List<Bool?> = [],  // Each bit's value, or none if it varies.
+  pub readonly clear: Share? = none,         // The share without its static, if it has any.
   flags: List<Flag> = [],                    // The columns that vary, but seldom.
 }
 
@@ -69,7 +71,8 @@ fn sample_starts(share: Share, width: Width) -> List<Int> {
   })
 }
 
-// Silence may leave fewer frames than `can_search` asks for, or none. The hunt makes do with them.
+// Silence and static may leave fewer frames than `can_search` asks for, or none. The hunt makes do
+// with them.
 pub fn Pool.new(
   share: Share,
   width: Width,
@@ -77,10 +80,16 @@ pub fn Pool.new(
   data_bits: [DataBit] = [],
 ) -> Pool {
   var starts = sample_starts(share, width)
+  sampled = starts.size
   for start in data_bits.flat_map(one => one.starts) { starts.push_unique(start) }
 
   rows = matrix.fold(share.bits, starts, 2 * width)
-  var pool = Pool { width, starts, suspects: dropout.suspects(rows, width), rows, channel }
+  suspects = dropout.suspects(rows, width)
+  if static.left_out_of(share, starts[..sampled], rows, suspects) is some(clear) {
+    return Pool { ..Pool.new(clear, width, channel, data_bits), clear }
+  }
+
+  var pool = Pool { width, starts, suspects, rows, channel }
   pool.constants = List.filled_by(width, bit => pool.constant_value(bit))
   for one in data_bits {
     pool.constants[one.bit] = none

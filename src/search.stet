@@ -116,7 +116,8 @@ pub fn examine_locked(locked: Share, locks: Locks, plan: Plan) -> Candidate {
 // Hunts in `share`, under the noise that `whole` shows.
 fn examine_in(share: Share, whole: Share, width: Width, plan: Plan, is_aligned: Bool) -> Candidate {
   channel = padding_noise(whole, width, plan)
-  has_bursts = Pool.new(whole, width, channel).shows_bursts()
+  sample = Pool.new(whole, width, channel)
+  has_bursts = sample.shows_bursts()
   sample_count = second_round_factor * plan.samples
   var data_bits = List<DataBit>()
   loop {
@@ -126,7 +127,7 @@ fn examine_in(share: Share, whole: Share, width: Width, plan: Plan, is_aligned: 
     })
 
     // Only the laxest hunt is sure to have the equations that lack a flag.
-    flags = hidden_flags.find(trials[trials.size - 1], whole, has_bursts)
+    flags = hidden_flags.find(trials[trials.size - 1], sample.clear else whole, has_bursts)
     if flags.is_empty() {
       levels = trials.flat_map(trial => trial.parity.map(finding => finding.level))
       measured = Noise { ..channel, by_parity: noise.of_parity(levels, has_bursts) }

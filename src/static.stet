@@ -1,0 +1,99 @@
+// Static counts as noise, but it's no place to hunt. One frame of it can spoil a whole sample, and
+// it makes a sync word's bits look like rare flags. This finds it by what it does to that word.
+import ./candidate { shortest_sync }
+import ./frames { Stretch }
+import ./matrix { Matrix }
+import ./noise
+import ./split { Share }
+
+// This many of the word's bits are enough to tell by.
+const most_watched = 16
+
+// A row is garbled if more than one in this many of them change. Static changes half.
+const bits_per_change = 5
+
+// A spell has this many garbled rows in a window. A burst or a dropout only makes two or three.
+const window_size = 8
+const fewest_garbled = 6
+
+// More spells than this may be a wider frame's data, as it passes through the sync word's place.
+const most_spells = 16
+
+// A lively bit changes in at least one of this many rows.
+const rows_per_change = 8
+
+// Returns the share without its spells of static, or none if these frames of it show none. `starts`
+// says where the first of the rows begin, in order. `suspects` has what may be the sync word.
+pub fn left_out_of(share: Share, starts: [Int], rows: Matrix, suspects: [Bool?]) -> Share? {
+  all = List.filled_by(suspects.size, bit => bit)
+  word = all.filter(bit => suspects[bit] is not none)
+  if not share.is_steady() or word.size < shortest_sync or starts.size <= window_size {
+    return none
+  }
+
+  count = starts.size - 1
+  changes = all.map(bit => changes_in(rows.column(bit), count))
+  spells = spells_in(garbled_rows(word.map(bit => changes[bit]), count))
+  if not (1 <= spells.size <= most_spells and are_static(spells, changes, count)) { return none }
+
+  var spans = List<Stretch>(), start = 0
+  for spell in spells {
+    spans.push(Stretch { start, end: starts[spell.start] })
+    start = if spell.end == count { share.bits.size } else { starts[spell.end] }
+  }
+
+  share.within(spans + [Stretch { start, end: share.bits.size }])
+}
+
+// Marks those of the first `count` rows whose bit differs from the next row's.
+fn changes_in(column: [u64], count: Size) -> List<u64> {
+  List.filled_by(count.ceil_div(64), w => {
+    carried = if w + 1 < column.size { column[w + 1] <<% 63 } else { u64(0) }
+    (column[w] ^ ((column[w] >> 1) | carried)) & matrix.row_mask(count, w)
+  })
+}
+
+// Goes by the word's quietest bits, since the others may be idle data or flags.
+fn garbled_rows(word: [List<u64>], count: Size) -> List<Bool> {
+  quiet = word.map(marks => matrix.count_ones(marks)).sorted()[shortest_sync - 1]
+  steady = word.filter(marks => F64(matrix.count_ones(marks)) <= noise.with_luck(F64(quiet)))
+  watched = steady.first_items(most_watched)
+  List.filled_by(count, row => {
+    bits_per_change * watched.count(marks => (marks[row / 64] >> (row % 64)) & 1 == 1)
+      > watched.size
+  })
+}
+
+// Returns the rows of each spell.
+fn spells_in(is_garbled: [Bool]) -> List<Stretch> {
+  var spells = List<Stretch>()
+  for end in window_size..=is_garbled.size {
+    start = end - window_size
+    if is_garbled[start..end].count(it => it) < fewest_garbled { continue }
+    if edit spells.last() is some(last) and last.end >= start {
+      last.end = end
+    } else {
+      spells.push(Stretch { start, end })
+    }
+  }
+
+  spells
+}
+
+// Idle data has busy spells too. But static spares no bit, and a signal has some lively ones.
+fn are_static(spells: [Stretch], changes: [List<u64>], count: Size) -> Bool {
+  var inside = List.filled(count.ceil_div(64), u64(0))
+  for spell in spells {
+    for row in spell.start..spell.end { inside[row / 64] |= u64(1) << (row % 64) }
+  }
+
+  size = matrix.count_ones(inside)
+  var has_signal = false
+  for marks in changes {
+    within = matrix.count_ones(List.filled_by(marks.size, w => marks[w] & inside[w]))
+    if noise.with_luck(F64(within)) < F64(size / rows_per_change) { return false }
+    if rows_per_change * (matrix.count_ones(marks) - within) > count - size { has_signal = true }
+  }
+
+  has_signal
+}
