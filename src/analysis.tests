@@ -1354,7 +1354,8 @@ test "more static puts no padding in an equation, with a sync word or without" (
 test "a held-out fade that costs all of the padding doesn't make slow data look convolutional" {
   beacon = Beacon { ..samples.crc(24, 0x107), sync: pass_sync }
   readings = samples.walk(1, 4500, 1.0)
-  payload = List.filled_by(4500, frame => binary(readings[frame], 8) + samples.noise(frame, 16))
+  payload =
+    List.filled_by(4500, frame => binary(readings[frame] % 16, 4) + samples.noise(frame, 20))
   var heard = beacon.send(payload.flat_map(message => message))
   for at, value in samples.noise(2, heard.size / 20) { heard[48 * 320 + at] = value }
   _ = frame_under_static(beacon, samples.damage(heard, each(0..4), 0.004))

@@ -130,8 +130,9 @@ fn sift(found: Candidate, all_parity: [Checked], all_padding: [Checked]) -> Verd
 
   if parity.is_empty() and padding.is_empty() { return :nothing }
 
-  // With neither a clean cut nor padding to mark the frames, their width would mean nothing.
-  if found.is_seamless and padding.is_empty() { return :unframed }
+  // With neither a clean cut nor padding to mark the frames, their width would mean nothing. A sync
+  // word still marks them if static keeps it below the threshold.
+  if found.is_seamless and padding.is_empty() and not found.has_sync_word() { return :unframed }
 
   dropped = all_parity.size - parity.size
   :framed(Frame {
