@@ -1360,3 +1360,19 @@ test "a held-out fade that costs all of the padding doesn't make slow data look 
   for at, value in samples.noise(2, heard.size / 20) { heard[48 * 320 + at] = value }
   _ = frame_under_static(beacon, samples.damage(heard, each(0..4), 0.004))
 }
+
+test "static doesn't hide the silence beside it" (seed: u16) {
+  var rng = random.new(seed)
+  beacon = Beacon { ..weather, sync: pass_sync, codewords: rng.between(1, 4) }
+  sent = samples.damage(beacon.record(seed, [4000, 12_000][rng.below(2)]), seed, 0.002)
+  broken = samples.with_gaps(sent, seed, beacon.width())
+  heard = samples.with_static(broken, seed, sent.size / 20)
+
+  frame = frame_under_static(beacon, heard)
+  Framing { width, offset } = frame.framing
+  left_out = samples.silent_frames(heard, width, offset)
+  for one in frame.parity {
+    expect (one.tally.passes, one.tally.frames)
+      == samples.count_by_hand(heard, width, offset, one.equation.bits, false, left_out)
+  }
+}
