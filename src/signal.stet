@@ -3,6 +3,7 @@
 import parallel
 import random
 import ./candidate { Candidate }
+import ./dropout
 import ./evidence { Tally }
 import ./frames { Framing, Stretch, Width }
 import ./matrix
@@ -11,6 +12,7 @@ import ./runs { Runs }
 import ./search { Plan }
 import ./silence { Silence }
 import ./split { Share }
+import ./static
 import ./verdict
 
 const glimpses_per_stretch = 512
@@ -151,7 +153,8 @@ fn likely_framing(runs: Runs, searched: Share, widths: [Width]) -> Framing? {
 }
 
 fn glimpse(runs: Runs, searched: Share, width: Width, in_a_row: Int = frames_reached) -> Glimpse? {
-  rows = matrix.fold(searched.bits, frames_with_signal(runs, searched, width, in_a_row), width)
+  starts = frames_with_signal(runs, searched, width, in_a_row)
+  rows = matrix.fold(searched.bits, starts, width)
   constants = List.filled_by<Bool?>(width, bit => {
     ones = matrix.count_ones(rows.column(bit))
     zeros = rows.row_count - ones
@@ -161,8 +164,18 @@ fn glimpse(runs: Runs, searched: Share, width: Width, in_a_row: Int = frames_rea
 
   all = List.filled_by(width, offset => offset)
   offset = try all.max_by(at => candidate.sync_size(constants, at))
-  if candidate.sync_size(constants, offset) == 0 { return none }
-  Glimpse { framing: Framing { width, offset }, constants }
+  if candidate.sync_size(constants, offset) > 0 {
+    return Glimpse { framing: Framing { width, offset }, constants }
+  }
+
+  // Static may be all that hides the word.
+  suspects = dropout.suspects(rows, width)
+  if suspects.all(bit => bit is none) { return none }
+  var in_order = starts.sorted()
+  in_order.dedup()
+  clear =
+    static.left_out_of(searched, in_order, matrix.fold(searched.bits, in_order, width), suspects)
+  glimpse(runs, try clear, width, in_a_row)
 }
 
 // Returns where some frames begin that have no bit in a silence. They're drawn at random, since
