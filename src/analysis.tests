@@ -1376,3 +1376,9 @@ test "static doesn't hide the silence beside it" (seed: u16) {
       == samples.count_by_hand(heard, width, offset, one.equation.bits, false, left_out)
   }
 }
+
+test "a few frames of static don't halve a frame that's nearly all fill" {
+  beacon = Beacon { sync: "01".repeat(86) + "0" + pass_sync }
+  static = samples.noise(1, each(3..10) * beacon.width())
+  _ = frame_under_static(beacon, static + beacon.record(1, 1500) + static)
+}
