@@ -53,6 +53,9 @@ pub fn Candidate.score(self) -> F64 {
   (@parity + @padding).sum(finding => finding.worth()) / F64(@framing.width)
 }
 
+// The same, as if nothing ever failed.
+pub fn Candidate.coverage(self) -> F64 { F64(@parity.size + @padding.size) / F64(@framing.width) }
+
 pub fn examine(
   share: Share,
   width: Width,

@@ -49,8 +49,15 @@ pub fn best_candidate(share: Share, all: [Width], plan: Plan) -> Candidate? {
 
 // Returns the candidate that explains the most, or none if none explains anything.
 fn leader_of(surveyed: [Candidate]) -> read Candidate? {
-  best = try surveyed.max_by(found => found.score())
-  if best.score() == 0.0 { return none }
+  top = try surveyed.max_by(found => found.score())
+  if top.score() == 0.0 { return none }
+
+  // A spell of static may be too few frames to be left out at a multiple, and so lower its score.
+  best = try surveyed.max_by(found => {
+    (width, least) = (found.framing.width, top.framing.width)
+    (width == least or (top.has_static and width % least == 0), found.coverage())
+  })
+
   if not best.is_seamless { return best }
 
   // Where the data is slow, most bits are copies of those a frame earlier. Any greater width sees
