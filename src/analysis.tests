@@ -1382,3 +1382,17 @@ test "a few frames of static don't halve a frame that's nearly all fill" {
   static = samples.noise(1, each(3..10) * beacon.width())
   _ = frame_under_static(beacon, static + beacon.record(1, 1500) + static)
 }
+
+test "static doesn't make a code of the sync word, though half of the recording is silent" {
+  beacon = Beacon { ..weather, sync: pass_sync }
+  var heard = samples.damage(beacon.record(1, 4000), 1, 0.002)
+  for frame in 0..4000 by 20 { samples.mute(edit heard, 44 * frame, 440, false) }
+  for at, value in samples.noise(2, heard.size / 20) { heard[at] = value }
+  _ = frame_under_static(beacon, heard)
+}
+
+test "static on a sixth of the recording doesn't double the frame" {
+  (beacon, seed) = (Beacon { sync: pass_sync }, each(0..12))
+  sent = samples.damage(beacon.record(seed, 4000), seed, 0.002)
+  _ = frame_under_static(beacon, samples.with_static(sent, seed, sent.size / 6))
+}

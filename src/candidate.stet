@@ -4,7 +4,7 @@ import ./code
 import ./counter
 import ./equation { Equation }
 import ./evidence { Tally }
-import ./frames { Framing, Width }
+import ./frames { Framing, Stretch, Width }
 import ./noise { Constant, ErrorRate, Level, Noise }
 import ./pool { DataBit, Pool }
 import ./split { Share }
@@ -43,9 +43,9 @@ pub data Candidate {
   parity: List<Finding>,
   padding: List<Finding>,
   suspects: List<Equation> = [],  // The bits that may be a sync word's, even if it can't be seen.
-  has_bursts: Bool = false,       // Whether the sync word shows bursts of inverted bits.
-  has_static: Bool = false,       // Whether the hunt left any out.
-  drowned: List<Finding> = [],    // Constants that miss the threshold once that static is counted.
+  has_bursts: Bool = false,  // Whether the sync word shows bursts of inverted bits.
+  clear_spans: List<Stretch>? = none,  // Where it was hunted, if static was left out.
+  drowned: List<Finding> = [],  // Constants that miss the threshold once that static is counted.
 }
 
 // The share of the recording's bits that this candidate shows to be redundant.
@@ -55,6 +55,8 @@ pub fn Candidate.score(self) -> F64 {
 
 // The same, as if nothing ever failed.
 pub fn Candidate.coverage(self) -> F64 { F64(@parity.size + @padding.size) / F64(@framing.width) }
+
+pub fn Candidate.has_static(self) -> Bool { @clear_spans is not none }
 
 pub fn examine(
   share: Share,
@@ -83,7 +85,7 @@ pub fn examine(
     parity: parity.map(equation => weigh(frames, offset, equation)),
     padding: padding.map(equation => weigh(frames, offset, equation)),
     suspects: padding_from(frames.suspects, offset),
-    has_static: frames.clear is not none,
+    clear_spans: frames.clear?.spans,
   }
 }
 
@@ -164,7 +166,7 @@ pub fn Candidate.finished(self, share: Share) -> Candidate {
   placed = @begun_at(@framing.offset, share).settled(share)
   kept = placed.with_unseen_count(share).without_habits()
   found = if kept == placed { kept } else { kept.settled(share) }
-  if @has_static { found.with_static_counted(share) } else { found }
+  if @has_static() { found.with_static_counted(share) } else { found }
 }
 
 // Static is noise, so a constant that it keeps below the threshold isn't padding, and has no say in
@@ -331,7 +333,7 @@ fn constants_of(padding: [Finding], width: Width) -> List<Bool?> {
 
 pub fn Candidate.has_sync_word(self) -> Bool { shows_sync_word(@constants()) }
 
-fn shows_sync_word(constants: [Bool?]) -> Bool {
+pub fn shows_sync_word(constants: [Bool?]) -> Bool {
   any offset in 0..constants.size { sync_size(constants, offset) > 0 }
 }
 

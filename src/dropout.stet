@@ -13,15 +13,19 @@ const frames_per_lapse = 8
 // An equation has to hold in this many more of a bit's lapses than it fails in.
 const least_lead = 3
 
+// For each bit of the frame, its usual value if it lapses in at most one of so many rows.
+pub fn steady_bits(rows: Matrix, width: Int, rows_per_lapse: Int) -> List<Bool?> {
+  List.filled_by<Bool?>(width, bit => {
+    ones = matrix.count_ones(rows.column(bit))
+    zeros = rows.row_count - ones
+    if rows_per_lapse * min(ones, zeros) <= rows.row_count { ones > zeros } else { none }
+  })
+}
+
 // For each bit of the frame, its usual value if it's in a run of steady bits that may hold a sync
 // word, and otherwise none.
 pub fn suspects(rows: Matrix, width: Int) -> List<Bool?> {
-  steady = List.filled_by<Bool?>(width, bit => {
-    ones = matrix.count_ones(rows.column(bit))
-    zeros = rows.row_count - ones
-    if frames_per_lapse * min(ones, zeros) <= rows.row_count { ones > zeros } else { none }
-  })
-
+  steady = steady_bits(rows, width, frames_per_lapse)
   var found = List.filled<Bool?>(width, none)
   for start in if steady.has(none) { candidate.sync_starts(steady) } else { [0] } {
     for at in start..start + candidate.sync_size(steady, start) {

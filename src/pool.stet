@@ -84,12 +84,11 @@ pub fn Pool.new(
   for start in data_bits.flat_map(one => one.starts) { starts.push_unique(start) }
 
   rows = matrix.fold(share.bits, starts, 2 * width)
-  suspects = dropout.suspects(rows, width)
-  if static.left_out_of(share, starts[..sampled], rows, suspects) is some(clear) {
+  if static.left_out_of(share, width, starts[..sampled], rows) is some(clear) {
     return Pool { ..Pool.new(clear, width, channel, data_bits), clear }
   }
 
-  var pool = Pool { width, starts, suspects, rows, channel }
+  var pool = Pool { width, starts, suspects: dropout.suspects(rows, width), rows, channel }
   pool.constants = List.filled_by(width, bit => pool.constant_value(bit))
   for one in data_bits {
     pool.constants[one.bit] = none

@@ -55,7 +55,7 @@ fn leader_of(surveyed: [Candidate]) -> read Candidate? {
   // A spell of static may be too few frames to be left out at a multiple, and so lower its score.
   best = try surveyed.max_by(found => {
     (width, least) = (found.framing.width, top.framing.width)
-    (width == least or (top.has_static and width % least == 0), found.coverage())
+    (width == least or (top.has_static() and width % least == 0), found.coverage())
   })
 
   if not best.is_seamless { return best }
@@ -98,7 +98,8 @@ fn single_frame(share: Share, leader: Candidate, allowed: [Width], plan: Plan) -
 }
 
 fn shortest_period(share: Share, found: Candidate, allowed: [Width]) -> Width {
-  allowed.first_where(width => period.repeats_every(share, found, width))
+  clear = share.within(found.clear_spans else share.spans)
+  allowed.first_where(width => period.repeats_every(clear, found, width))
     else panic("a frame repeats at its own width")
 }
 

@@ -3,7 +3,6 @@
 import parallel
 import random
 import ./candidate { Candidate }
-import ./dropout
 import ./evidence { Tally }
 import ./frames { Framing, Stretch, Width }
 import ./matrix
@@ -169,12 +168,10 @@ fn glimpse(runs: Runs, searched: Share, width: Width, in_a_row: Int = frames_rea
   }
 
   // Static may be all that hides the word.
-  suspects = dropout.suspects(rows, width)
-  if suspects.all(bit => bit is none) { return none }
+  if not static.may_hide_sync_word(rows, width) { return none }
   var in_order = starts.sorted()
   in_order.dedup()
-  clear =
-    static.left_out_of(searched, in_order, matrix.fold(searched.bits, in_order, width), suspects)
+  clear = static.left_out_of(searched, width, in_order, matrix.fold(searched.bits, in_order, width))
   glimpse(runs, try clear, width, in_a_row)
 }
 

@@ -1,10 +1,14 @@
 // Static counts as noise, but it's no place to hunt. One frame of it can spoil a whole sample, and
 // it makes a sync word's bits look like rare flags. This finds it by what it does to that word.
 import ./candidate { shortest_sync }
-import ./frames { Stretch }
+import ./dropout
+import ./frames { Stretch, Width }
 import ./matrix { Matrix }
 import ./noise
 import ./split { Share }
+
+// The word's bits lapse in at most one of this many frames, which allows for two fifths static.
+const frames_per_lapse = 5
 
 // This many of the word's bits are enough to tell by.
 const most_watched = 16
@@ -22,18 +26,21 @@ const most_spells = 16
 // A lively bit changes in at least one of this many rows.
 const rows_per_change = 8
 
+// Whether frames of this width may have a sync word, once their static is left out.
+pub fn may_hide_sync_word(rows: Matrix, width: Width) -> Bool {
+  candidate.shows_sync_word(dropout.steady_bits(rows, width, frames_per_lapse))
+}
+
 // Returns the share without its spells of static, or none if these frames of it show none. `starts`
-// says where the first of the rows begin, in order. `suspects` has what may be the sync word.
-pub fn left_out_of(share: Share, starts: [Int], rows: Matrix, suspects: [Bool?]) -> Share? {
-  all = List.filled_by(suspects.size, bit => bit)
-  word = all.filter(bit => suspects[bit] is not none)
-  if not share.is_steady() or word.size < shortest_sync or starts.size <= window_size {
+// says where the first of the rows begin, in order. Locks have left static out already.
+pub fn left_out_of(share: Share, width: Width, starts: [Int], rows: Matrix) -> Share? {
+  if not (share.is_steady() and starts.size > window_size and may_hide_sync_word(rows, width)) {
     return none
   }
 
   count = starts.size - 1
-  changes = all.map(bit => changes_in(rows.column(bit), count))
-  spells = spells_in(garbled_rows(word.map(bit => changes[bit]), count))
+  changes = List.filled_by(width, bit => changes_in(rows.column(bit), count))
+  spells = spells_of(garbled_rows(changes), count)
   if not (1 <= spells.size <= most_spells and are_static(spells, changes, count)) { return none }
 
   var spans = List<Stretch>(), start = 0
@@ -53,23 +60,34 @@ fn changes_in(column: [u64], count: Size) -> List<u64> {
   })
 }
 
-// Goes by the word's quietest bits, since the others may be idle data or flags.
-fn garbled_rows(word: [List<u64>], count: Size) -> List<Bool> {
-  quiet = word.map(marks => matrix.count_ones(marks)).sorted()[shortest_sync - 1]
-  steady = word.filter(marks => F64(matrix.count_ones(marks)) <= noise.with_luck(F64(quiet)))
+// Goes by the frame's quietest bits, since the others may be idle data or flags.
+fn garbled_rows(changes: [List<u64>]) -> List<Int> {
+  quiet = changes.map(marks => matrix.count_ones(marks)).sorted()[shortest_sync - 1]
+  steady = changes.filter(marks => F64(matrix.count_ones(marks)) <= noise.with_luck(F64(quiet)))
   watched = steady.first_items(most_watched)
-  List.filled_by(count, row => {
-    bits_per_change * watched.count(marks => (marks[row / 64] >> (row % 64)) & 1 == 1)
-      > watched.size
-  })
+  var garbled = List<Int>()
+  for w in 0..changes[0].size {
+    var changed = u64(0)
+    for marks in watched { changed |= marks[w] }
+    while changed != 0 {
+      place = changed.trailing_zeros()
+      changed &= changed - 1
+      if bits_per_change * watched.count(marks => (marks[w] >> place) & 1 == 1) > watched.size {
+        garbled.push(64 * w + place)
+      }
+    }
+  }
+
+  garbled
 }
 
-// Returns the rows of each spell.
-fn spells_in(is_garbled: [Bool]) -> List<Stretch> {
+// Returns the rows of each spell, out of `count`.
+fn spells_of(garbled: [Int], count: Size) -> List<Stretch> {
   var spells = List<Stretch>()
-  for end in window_size..=is_garbled.size {
-    start = end - window_size
-    if is_garbled[start..end].count(it => it) < fewest_garbled { continue }
+  for next in fewest_garbled..=garbled.size {
+    (first, after) = (garbled[next - fewest_garbled], garbled[next - 1] + 1)
+    if after - first > window_size { continue }
+    (start, end) = (max(after - window_size, 0), min(first + window_size, count))
     if edit spells.last() is some(last) and last.end >= start {
       last.end = end
     } else {
@@ -87,7 +105,10 @@ fn are_static(spells: [Stretch], changes: [List<u64>], count: Size) -> Bool {
     for row in spell.start..spell.end { inside[row / 64] |= u64(1) << (row % 64) }
   }
 
+  // Lopsided data can look garbled nearly all of the time.
   size = matrix.count_ones(inside)
+  if 2 * size > count { return false }
+
   var has_signal = false
   for marks in changes {
     within = matrix.count_ones(List.filled_by(marks.size, w => marks[w] & inside[w]))
