@@ -8,7 +8,7 @@ import ./elimination
 import ./equation { Equation }
 import ./evidence
 import ./flag { Flag }
-import ./frames { Framing, Width }
+import ./frames { Framing, Stretch, Width }
 import ./matrix { Matrix }
 import ./noise { Constant, Level, Noise }
 import ./split { Share }
@@ -22,6 +22,9 @@ const run_size = 64
 
 // A bit that repeats within this many frames is a pattern, like a short counter's.
 const most_turns = 16
+
+// This many samples show a code in frames that were taken for static.
+const samples_of_static = 16
 
 // Nothing is known yet about alignment, so these frames begin at multiples of the width, and each
 // row covers two of them. That shows any equation whole, wherever it begins.
@@ -84,7 +87,8 @@ pub fn Pool.new(
   for start in data_bits.flat_map(one => one.starts) { starts.push_unique(start) }
 
   rows = matrix.fold(share.bits, starts, 2 * width)
-  if static.left_out_of(share, width, starts[..sampled], rows) is some(clear) {
+  if static.left_out_of(share, width, starts[..sampled], rows) is some(clear)
+      and not has_parity_outside(clear, width, starts[..sampled]) {
     return Pool { ..Pool.new(clear, width, channel, data_bits), clear }
   }
 
@@ -102,6 +106,16 @@ pub fn Pool.new(
   }
 
   pool
+}
+
+// A field that's fixed but for a busy spell looks like a sync word in static. But static obeys no
+// equation.
+fn has_parity_outside(clear: Share, width: Width, all: [Int]) -> Bool {
+  starts = all.filter(start => not clear.has(Stretch { start, end: start + width }))
+  rows = matrix.fold(clear.bits, starts, 2 * width)
+  unknown = List.filled<Bool?>(width, none)
+  outside = Pool { width, starts, rows, channel: Noise {}, suspects: unknown, constants: unknown }
+  outside.hunt(clear.bits, samples_of_static).crossings().any(count => count > 0)
 }
 
 pub fn Pool.shows_bursts(self) -> Bool { burst.are_shown(@rows, @constants) }

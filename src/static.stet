@@ -40,8 +40,9 @@ pub fn left_out_of(share: Share, width: Width, starts: [Int], rows: Matrix) -> S
 
   count = starts.size - 1
   changes = List.filled_by(width, bit => changes_in(rows.column(bit), count))
-  spells = spells_of(garbled_rows(changes), count)
-  if not (1 <= spells.size <= most_spells and are_static(spells, changes, count)) { return none }
+  garbled = garbled_rows(changes)
+  spells = spells_of(garbled, count)
+  if not (stand_out(spells, garbled, count) and are_static(spells, changes, count)) { return none }
 
   var spans = List<Stretch>(), start = 0
   for spell in spells {
@@ -98,6 +99,14 @@ fn spells_of(garbled: [Int], count: Size) -> List<Stretch> {
   spells
 }
 
+// Lopsided data can pass for a sync word, but it's garbled here and there all through.
+fn stand_out(spells: [Stretch], garbled: [Int], count: Size) -> Bool {
+  if not 1 <= spells.size <= most_spells { return false }
+  rest = count - spells.sum(spell => spell.size())
+  strays = garbled.count(row => not spells.any(spell => spell.start <= row < spell.end))
+  2 * rest >= count and rows_per_change * strays <= rest
+}
+
 // Idle data has busy spells too. But static spares no bit, and a signal has some lively ones.
 fn are_static(spells: [Stretch], changes: [List<u64>], count: Size) -> Bool {
   var inside = List.filled(count.ceil_div(64), u64(0))
@@ -105,10 +114,7 @@ fn are_static(spells: [Stretch], changes: [List<u64>], count: Size) -> Bool {
     for row in spell.start..spell.end { inside[row / 64] |= u64(1) << (row % 64) }
   }
 
-  // Lopsided data can look garbled nearly all of the time.
   size = matrix.count_ones(inside)
-  if 2 * size > count { return false }
-
   var has_signal = false
   for marks in changes {
     within = matrix.count_ones(List.filled_by(marks.size, w => marks[w] & inside[w]))

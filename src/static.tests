@@ -48,3 +48,20 @@ test "nor is a busy spell of idle data, beside padding or with nothing else in t
   sender = Beacon { sync, codewords: 3 }
   expect clear_share(mostly_idle(sender, lively), sender.width()) is none
 }
+
+test "nor is a busy spell of a field that passes for a sync word, if a code holds there" {
+  sender = samples.crc(24, 0x107)
+  expect clear_share(samples.damage(mostly_idle(sender, 10), 1, 0.001), 32) is none
+}
+
+test "nor is lopsided data, whose changes sometimes come in a row" {
+  (seed, share) = (each(0..10), each(0.08, 0.12, 0.16))
+  (rare, lively) = (samples.noise(seed, 9 * 700, share), samples.noise(-1 - seed, 9 * 700))
+  values = List.filled_by(rare.size, at => if at % 9 == 8 {
+    lively[at]
+  } else {
+    rare[at] != (at % 3 == 0)
+  })
+
+  expect clear_share(values, 9) is none
+}
