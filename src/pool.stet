@@ -26,6 +26,9 @@ const most_turns = 16
 // This many samples show a code in frames that were taken for static.
 const samples_of_static = 16
 
+// This many frames of static show no sync word by chance.
+const frames_per_turn = 16
+
 // Nothing is known yet about alignment, so these frames begin at multiples of the width, and each
 // row covers two of them. That shows any equation whole, wherever it begins.
 pub type Pool {
@@ -88,7 +91,7 @@ pub fn Pool.new(
 
   rows = matrix.fold(share.bits, starts, 2 * width)
   if static.left_out_of(share, width, starts[..sampled], rows) is some(clear)
-      and not has_parity_outside(clear, width, starts[..sampled]) {
+      and not has_signal_outside(clear, width, starts[..sampled]) {
     return Pool { ..Pool.new(clear, width, channel, data_bits), clear }
   }
 
@@ -108,10 +111,19 @@ pub fn Pool.new(
   pool
 }
 
-// A field that's fixed but for a busy spell looks like a sync word in static. But static obeys no
-// equation.
-fn has_parity_outside(clear: Share, width: Width, all: [Int]) -> Bool {
+// Data that's fixed but for a busy spell looks like a sync word in static. But static has no sync
+// word at a multiple of the width, and obeys no equation.
+fn has_signal_outside(clear: Share, width: Width, all: [Int]) -> Bool {
   starts = all.filter(start => not clear.has(Stretch { start, end: start + width }))
+  for turns in 2..=min(most_turns, starts.size / frames_per_turn) {
+    for turn in 0..turns {
+      in_turn = starts.filter(start => start / width % turns == turn)
+      if in_turn.size < frames_per_turn { continue }
+      steady = dropout.suspects(matrix.fold(clear.bits, in_turn, width), width)
+      if steady.any(bit => bit is not none) { return true }
+    }
+  }
+
   rows = matrix.fold(clear.bits, starts, 2 * width)
   unknown = List.filled<Bool?>(width, none)
   outside = Pool { width, starts, rows, channel: Noise {}, suspects: unknown, constants: unknown }

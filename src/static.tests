@@ -65,3 +65,9 @@ test "nor is lopsided data, whose changes sometimes come in a row" {
 
   expect clear_share(values, 9) is none
 }
+
+test "nor is a busy spell at half of the width, where the sync word shows in every second frame" {
+  // At a width of 24, the idle data lines up with half of this word.
+  sender = Beacon { ..samples.crc(24, 0x107), sync: "1000100011010111" }
+  expect clear_share(mostly_idle(sender, each(0, 4)), 24) is none
+}
