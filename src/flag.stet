@@ -10,24 +10,30 @@ import ./matrix { Matrix }
 const frames_per_lapse = 5
 
 // Luck hardly ever gives a gain this large.
-const standard_deviations = 4
+const standard_deviations = 5
 
 // A column that seldom lapses from its usual value, and the rows in which it does.
 pub type Flag { column: Int, usual: Bool, lapses: List<u64>, count: Int, lucky_gain: Int }
 
-pub fn Flag.at(rows: Matrix, column: Int) -> Flag? {
-  usual = 2 * matrix.count_ones(rows.column(column)) > rows.row_count
-  lapses = evidence.failures(rows, Equation { bits: [column], is_odd: usual })
-  count = matrix.count_ones(lapses)
-  if frames_per_lapse * count > rows.row_count { return none }
-  Flag { column, usual, lapses, count, lucky_gain: lucky_gain(lapses, count) }
+// Returns the flags among these columns.
+pub fn among(rows: Matrix, columns: [Int]) -> List<Flag> {
+  ones = List.filled_by(rows.column_count, column => matrix.count_ones(rows.column(column)))
+  fewest = ones.map(count => min(count, rows.row_count - count)).min() else return []
+  columns.filter_map(column => {
+    usual = 2 * ones[column] > rows.row_count
+    lapses = evidence.failures(rows, Equation { bits: [column], is_odd: usual })
+    count = matrix.count_ones(lapses)
+    if frames_per_lapse * count > rows.row_count { return none }
+    Flag { column, usual, lapses, count, lucky_gain: lucky_gain(lapses, count, fewest) }
+  })
 }
 
 // Static makes padding look like a flag whose lapses come in spells, and any equation fails in
 // about half of those. So such a flag has to gain more than luck would, or most of what it could.
-fn lucky_gain(lapses: [u64], count: Int) -> Int {
+// Static spares no column, so the `fewest` lapses of any show how much there is.
+fn lucky_gain(lapses: [u64], count: Int, fewest: Int) -> Int {
   repeated = lapses.sum(word => (word & (word >> 1)).count_ones())
-  if 4 * repeated < count { 0 } else { min(standard_deviations * count.isqrt(), count / 2) }
+  if 4 * repeated < count { 0 } else { min(standard_deviations * fewest.isqrt(), count / 2) }
 }
 
 // How many fewer failures an equation would have, if the flag were added to it.

@@ -105,7 +105,7 @@ pub fn Pool.new(
   // A first look tries every width, and at a wrong one long fill makes each bit look like a flag.
   if channel != Noise {} {
     varying = List.filled_by(2 * width, column => column).filter(column => pool.varies(column))
-    pool.flags = varying.filter_map(column => Flag.at(pool.rows, column))
+    pool.flags = flag.among(pool.rows, varying)
   }
 
   pool
