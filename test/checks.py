@@ -7,7 +7,7 @@ import re
 import subprocess
 import time
 
-from made_up import INVERT, add_noise, pack, transmit
+from made_up import INVERT, add_noise, pack, rng, transmit
 
 
 def silent_frames(digits, width, offset):
@@ -39,12 +39,12 @@ def count_by_hand(digits, stretch, width, offset, bits, value, silent):
 
 def check(
     name, code, depth, sync, frame_count, error_rate, share_left,
-    gaps=(), struck=b"01", fields=(), bursts=(),
+    gaps=(), struck=b"01", fields=(), bursts=(), static=(),
 ):
     """`share_left` is the most of the codewords' errors that may be left after mending.
 
     Each gap is a start, a size and the digit that fills it. Noise changes only the `struck` digits.
-    Each burst is a slice, whose digits are inverted.
+    Each burst is a slice, whose digits are inverted. Each spell of static is a range of frames.
     """
     data_size, rules = code
     size = data_size + len(rules)
@@ -55,6 +55,10 @@ def check(
         heard[start : start + length] = digit * length
     for burst in bursts:
         heard[burst] = heard[burst].translate(INVERT)
+    offset = -8 % width
+    for spell in static:
+        start, length = offset + spell.start * width, len(spell) * width
+        heard[start : start + length] = format(rng.getrandbits(length), f"0{length}b").encode()
     with open(name, "wb") as file:
         file.write(pack(heard))
 
@@ -63,7 +67,6 @@ def check(
     report = subprocess.run(command, check=True, capture_output=True, text=True).stdout
     print(f"{name}: {len(heard):,} bits in {time.monotonic() - began:.1f} s")
 
-    offset = -8 % width
     assert f"{width} bits, and the first whole one begins at bit {offset}\n" in report, report
     assert re.search(rf" {depth} codewords? of {size} bits \({data_size} data, \d+ parity\)\n", report)
     assert f"Interleave {'none' if depth == 1 else f'depth {depth}'}\n" in report, report
@@ -90,5 +93,7 @@ def check(
     coded = int(b"".join(masks[flag] for flag in silent[: frame_count - 1]), 2)
     sent, heard = int(sent, 2), int(heard, 2)
     assert (mended ^ heard) & ~coded == 0, "only codewords in whole frames with a signal may change"
+    for spell in static:
+        coded &= ~((1 << len(spell) * width) - 1 << (frame_count - 1 - spell.stop) * width)
     before, after = (bin((bits ^ sent) & coded).count("1") for bits in (heard, mended))
     assert after <= share_left * before, (before, after)

@@ -1,5 +1,5 @@
 #!/usr/bin/env python3
-"""Runs the built program, $PROGRAM, on 100 million bits with flags, bursts, a counter or fill."""
+"""Runs the built program, $PROGRAM, on 100 million bits: flags, bursts, a counter, fill, static."""
 from checks import check
 from made_up import HAMMING, SYNC, counter, cyclic, flag
 
@@ -14,3 +14,6 @@ count = counter(21, 15 << 17)
 check("count", cyclic(48, 0x11021), 1, SYNC, 15 << 17, 0.0005, 0.1, fields=count)
 
 check("fill", HAMMING, 2, ("0011" * 79)[:314] + SYNC, 300_000, 0, 0)
+
+ends = [range(31_250), range(1_218_750, 1_249_999)]
+check("static", cyclic(64, 0x11021), 1, SYNC, 1_250_000, 0.001, 0.1, static=ends)
