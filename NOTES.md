@@ -2,14 +2,9 @@
 
 ## Open questions about the spec
 
-- Is a counter's code to be found at every length? If its top bit changes only where the stretches
-  do, as an 8-bit count's does in 1,920 frames, the searched bits show just padding there. Finding
-  it would take the held-out bits (rule 2), or treating padding as data (rule 4). We keep those
-  rules, so part of the code is lost. Moving the stretches would settle it, but changes the report.
-- Is fill whose pattern is as long as a whole narrow frame one wide frame, or idle frames? The bits
-  are the same. We keep rule 9 over rule 21, and report the narrow frame.
-- Are README.md's other limits on flags, counters, bursts and fill acceptable? They narrow rules 5
-  and 21, mostly where the recording holds too little to tell.
+- Is rule 22 to hold where static keeps a real equation below the evidence threshold? That can
+  happen with half of the recording silent, or in the shortest recordings with 1% noise or more. The
+  ticket keeps the threshold, and static as noise. So we keep rule 3, and drop that equation.
 
 ## Rules that must always hold
 
@@ -57,13 +52,17 @@
     file's name.
 21. Fixed fill in a frame whose width is tried never gives me a false code, or changes a bit of a
     clean recording.
+22. With static on up to a twentieth of my recording, at its ends or in one fade, a code with a sync
+    word is found whole under light noise, and no sync bit is in an equation.
 
 The owner has accepted some limits of these, which README.md states. Rule 13 needs a sync word that
 clears the threshold. Rules 5 and 12 give way to judging an equation by the most reliable ones,
 unless the sync word shows bursts. Rule 14 only chooses among starts, and not among widths. A piece
 of the word that recurs in each half or third can narrow the frame. A lock runs on through slips
 that cancel within three frames. A long tone that fits a preamble is locked onto, which can cost the
-word or the code. The rest are what README.md lists as the ways to get a wrong code, or none.
+word or the code. Rules 2 and 4 outrank rule 5 if a counter's top bit changes only where the
+stretches do. Rule 9 outranks rule 21 if the fill's pattern is a whole narrow frame. The rest are
+README.md's limits on flags, counters, bursts and fill, and its ways to get a wrong code, or none.
 
 ## Other rules
 
@@ -74,7 +73,9 @@ word or the code. The rest are what README.md lists as the ways to get a wrong c
   or be judged for uneven noise, and show no whole sync word.
 - In bursts of about one frame the sync word may not be seen, and its bits may then be reported as a
   code. That's a stated limit of rules 4 and 10.
-- Without locks, static is noise, and isn't left out as silence is.
+- A sync word that static keeps below the threshold still settles the width, the silence and which
+  bits an equation takes. Of the starts that then fit equally well, the one that's shown goes by just
+  the constants that clear the threshold on the searched frames.
 - With `--follow`, the frame is the narrowest that shows the sync word, even if uncoded data takes
   turns. If that word is short or a preamble, and a multiple of the frame has a longer one, the
   rules for a steady recording choose. So rule 9 outranks rules 17 and 18. But a piece of a longer
