@@ -3,8 +3,9 @@
 ## Open questions about the spec
 
 - Is rule 22 to hold where static keeps a real equation below the evidence threshold? That can
-  happen with half of the recording silent, or in the shortest recordings with 1% noise or more. The
-  ticket keeps the threshold, and static as noise. So we keep rule 3, and drop that equation.
+  happen if all of its bits are slow, if half of the recording is silent, or in the shortest
+  recordings with 1% noise or more. The ticket keeps the threshold, and static as noise. So we keep
+  rule 3, and drop that equation.
 
 ## Rules that must always hold
 
