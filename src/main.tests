@@ -2547,3 +2547,314 @@ test "a counter doesn't hide a CRC in a round number of frames" with scenarios {
     expect_mended(text, 66, [4506, 4841, 13189])
   })
 }
+
+const raw: [u8] = embed "../test/recordings/bytes.bits"
+
+test "a packed recording is read, and its mended copy is packed too" with scenarios {
+  with_tool(() => {
+    write_file("bytes.bits", raw)
+    expect run_command("bytes.bits --format packed --mended mended.bits") == CommandResult {
+      stdout: """
+        Recording  24,000 bits
+        Widths     1-61
+        Held out   bits 1600-3199, and every second stretch of 1600 after them
+        Frame      8 bits, and the first whole one begins at bit 2
+                   (beginning at any of 0-2 would fit as well)
+        Code       1 codeword of 6 bits (3 data, 3 parity)
+        Interleave none
+
+        Parity, with the held-out frames that pass (b0 is a frame's first bit, + is XOR)
+          Codeword 1: bits 0-5
+            1389/1393  b3 = b0 + b1
+            1392/1393  b4 = b0 + b2
+            1390/1393  b5 = b1 + b2
+
+        Constant padding, with the held-out frames that pass for each run's worst bit
+            1393/1393  bits 6-7 = 01
+
+        Errors, in the whole recording
+            12 isolated errors can be mended, at bits 3562, 6163, 6850, ...
+            0 other codewords are damaged, with no one bit to blame
+
+        """,
+    }
+
+    mended = read_file_bytes("mended.bits") else panic("there's no mended copy")
+    changed = differences(digits_of(raw), digits_of(mended))
+    expect changed.size == 12 and changed[..3] == [3562, 6163, 6850]
+  })
+}
+
+const turns: [u8] = embed "../test/recordings/turns.bits"
+
+test "--min-width and --samples find a code whose sync word is inverted by turns" with scenarios {
+  text = as_text(turns, 132_000)
+  with_tool(() => {
+    write_file("turns.txt", text)
+    expect run_command("turns.txt --min-width 45 --max-width 100 --samples 64 --mended mended.txt")
+      == CommandResult {
+        stdout: """
+          Recording  132,000 bits
+          Widths     45-100
+          Held out   bits 8800-17599, and every second stretch of 8800 after them
+          Frame      88 bits, and the first whole one begins at bit 0
+                     (beginning at any of 0-16, 44-60 would fit as well)
+          Code       8 codewords of 7 bits (4 data, 3 parity)
+          Interleave depth 4
+
+          Parity, with the held-out frames that pass (b0 is a frame's first bit, + is XOR)
+            Codeword 1: bits 16-40 in steps of 4
+              698/700  b32 = b16 + b20 + b24
+              699/700  b36 = b16 + b20 + b28
+              698/700  b40 = b16 + b24 + b28
+            Codeword 2: bits 17-41 in steps of 4
+              699/700  b33 = b17 + b21 + b25
+              700/700  b37 = b17 + b21 + b29
+              699/700  b41 = b17 + b25 + b29
+            Codeword 3: bits 18-42 in steps of 4
+              700/700  b34 = b18 + b22 + b26
+              698/700  b38 = b18 + b22 + b30
+              698/700  b42 = b18 + b26 + b30
+            Codeword 4: bits 19-43 in steps of 4
+              697/700  b35 = b19 + b23 + b27
+              697/700  b39 = b19 + b23 + b31
+              696/700  b43 = b19 + b27 + b31
+            Codeword 5: bits 60-84 in steps of 4
+              698/700  b76 = b60 + b64 + b68
+              699/700  b80 = b60 + b64 + b72
+              699/700  b84 = b60 + b68 + b72
+            Codeword 6: bits 61-85 in steps of 4
+              697/700  b77 = b61 + b65 + b69
+              697/700  b81 = b61 + b65 + b73
+              696/700  b85 = b61 + b69 + b73
+            Codeword 7: bits 62-86 in steps of 4
+              699/700  b78 = b62 + b66 + b70
+              699/700  b82 = b62 + b66 + b74
+              699/700  b86 = b62 + b70 + b74
+            Codeword 8: bits 63-87 in steps of 4
+              698/700  b79 = b63 + b67 + b71
+              696/700  b83 = b63 + b67 + b75
+              698/700  b87 = b63 + b71 + b75
+
+          Constant padding, with the held-out frames that pass for each run's worst bit
+              698/700  bits 0-15 = 1110101110010000
+              698/700  bits 44-59 = 0001010001101111
+
+          Errors, in the whole recording
+              71 isolated errors can be mended, at bits 3417, 3859, 6802, ...
+              0 other codewords are damaged, with no one bit to blame
+
+          """,
+      }
+
+    expect_mended(text, 71, [3417, 3859, 6802])
+  })
+}
+
+const convolutional: [u8] = embed "../test/recordings/convolutional.bits"
+
+test "a convolutional code is reported as one, and not as blocks" with scenarios {
+  text = as_text(convolutional, 40_000)
+  with_tool(() => {
+    write_file("conv.txt", text)
+    expect run_command("conv.txt") == CommandResult {
+      exit_code: 1,
+      stdout: """
+        Recording  40,000 bits
+        Widths     1-84
+        Held out   bits 2667-5333, and every second stretch of 2667 after them
+
+        No code found. Bits do depend on their neighbors, but at every alignment, and not in blocks.
+        That suggests a convolutional code, a test pattern, or a signal that's sampled too often.
+
+        """,
+    }
+  })
+}
+
+const static_and_silence: [u8] = embed "../test/recordings/static-and-silence.bits"
+
+test "static beside silence costs no code, and only the silence is left out" with scenarios {
+  text = as_text(static_and_silence, 120_000)
+  with_tool(() => {
+    write_file("both.txt", text)
+    expect run_command("both.txt --mended mended.txt") == CommandResult {
+      stdout: """
+        Recording  120,000 bits
+        Widths     1-158
+        Held out   bits 8000-15999, and every second stretch of 8000 after them
+        Frame      30 bits, and the first whole one begins at bit 0
+                   (beginning at any of 0-16 would fit as well)
+        Code       2 codewords of 7 bits (4 data, 3 parity)
+        Interleave depth 2
+        Silence    601 frames left out
+
+        Parity, with the held-out frames that pass (b0 is a frame's first bit, + is XOR)
+          Codeword 1: bits 16-28 in steps of 2
+            1520/1529  b24 = b16 + b18 + b20
+            1523/1529  b26 = b16 + b18 + b22
+            1521/1529  b28 = b16 + b20 + b22
+          Codeword 2: bits 17-29 in steps of 2
+            1520/1529  b25 = b17 + b19 + b21
+            1518/1529  b27 = b17 + b19 + b23
+            1524/1529  b29 = b17 + b21 + b23
+
+        Constant padding, with the held-out frames that pass for each run's worst bit
+            1526/1529  bits 0-15 = 1110101110010000
+
+        Errors, in the whole recording
+            203 isolated errors can be mended, at bits 1940, 1945, 1968, ...
+            122 other codewords are damaged, with no one bit to blame
+
+        """,
+    }
+
+    expect_mended(text, 203, [1940, 1945, 1968])
+  })
+}
+
+const bursts_pass: [u8] = embed "../test/recordings/bursts-pass.bits"
+
+test "bursts neither lose nor join the codewords of a followed pass" with scenarios {
+  text = as_text(bursts_pass, 185_000)
+  with_tool(() => {
+    write_file("bursts.txt", text)
+    expect run_command("bursts.txt --follow --mended mended.txt") == CommandResult {
+      stdout: """
+        Recording  185,000 bits
+        Widths     1-201
+        Held out   bits 12334-24667, and every second stretch of 12334 after them
+        Lock       2,497 frames on 1110101110010000, and 5,216 bits outside them
+        Frame      72 bits, and the first locked one begins at bit 3001
+        Code       8 codewords of 7 bits (4 data, 3 parity)
+        Interleave depth 8
+
+        Locks
+            bits 3001-72984, 972 frames
+            bits 73056-142967, 971 frames, slip -1
+            bits 143040-182927, 554 frames, inverted
+
+        Parity, with the held-out frames that pass (b0 is a frame's first bit, + is XOR)
+          Codeword 1: bits 16-64 in steps of 8
+            1174/1190  b48 = b16 + b24 + b32
+            1175/1190  b56 = b16 + b24 + b40
+            1174/1190  b64 = b16 + b32 + b40
+          Codeword 2: bits 17-65 in steps of 8
+            1176/1190  b49 = b17 + b25 + b33
+            1174/1190  b57 = b17 + b25 + b41
+            1174/1190  b65 = b17 + b33 + b41
+          Codeword 3: bits 18-66 in steps of 8
+            1177/1190  b50 = b18 + b26 + b34
+            1175/1190  b58 = b18 + b26 + b42
+            1175/1190  b66 = b18 + b34 + b42
+          Codeword 4: bits 19-67 in steps of 8
+            1177/1190  b51 = b19 + b27 + b35
+            1175/1190  b59 = b19 + b27 + b43
+            1174/1190  b67 = b19 + b35 + b43
+          Codeword 5: bits 20-68 in steps of 8
+            1180/1190  b52 = b20 + b28 + b36
+            1176/1190  b60 = b20 + b28 + b44
+            1173/1190  b68 = b20 + b36 + b44
+          Codeword 6: bits 21-69 in steps of 8
+            1180/1190  b53 = b21 + b29 + b37
+            1178/1190  b61 = b21 + b29 + b45
+            1176/1190  b69 = b21 + b37 + b45
+          Codeword 7: bits 22-70 in steps of 8
+            1179/1190  b54 = b22 + b30 + b38
+            1179/1190  b62 = b22 + b30 + b46
+            1176/1190  b70 = b22 + b38 + b46
+          Codeword 8: bits 23-71 in steps of 8
+            1179/1190  b55 = b23 + b31 + b39
+            1180/1190  b63 = b23 + b31 + b47
+            1178/1190  b71 = b23 + b39 + b47
+
+        Constant padding, with the held-out frames that pass for each run's worst bit
+            1183/1190  bits 0-15 = 1110101110010000
+
+        Errors, in the whole recording
+            412 isolated errors can be mended, at bits 4745, 4889-4890, ...
+            0 other codewords are damaged, with no one bit to blame
+
+        """,
+    }
+
+    expect_mended(text, 412, [4745, 4889, 4890])
+  })
+}
+
+const fill_pass: [u8] = embed "../test/recordings/fill-pass.bits"
+
+test "long fill is followed with its sync word, and no bit is flipped" with scenarios {
+  text = as_text(fill_pass, 265_952)
+  with_tool(() => {
+    write_file("fill.txt", text)
+    expect run_command("fill.txt --follow --mended mended.txt") == CommandResult {
+      stdout: """
+        Recording  265,952 bits
+        Widths     1-245
+        Held out   bits 17731-35461, and every second stretch of 17731 after them
+        Lock       1,396 frames on 00110011001100110011001100110011001100110011001100110011001100110011001100110011001100110011001100110011001100110011001100110011001100110011001100110011001100111110101110010000, and 712 bits outside them
+        Frame      190 bits, and the first locked one begins at bit 140
+        Code       2 codewords of 7 bits (4 data, 3 parity)
+        Interleave depth 2
+
+        Locks
+            bits 140-119839, 630 frames
+            bits 120222-265761, 766 frames, slip +2
+
+        Parity, with the held-out frames that pass (b0 is a frame's first bit, + is XOR)
+          Codeword 1: bits 176-188 in steps of 2
+            646/646  b184 = b176 + b178 + b180
+            646/646  b186 = b176 + b178 + b182
+            646/646  b188 = b176 + b180 + b182
+          Codeword 2: bits 177-189 in steps of 2
+            646/646  b185 = b177 + b179 + b181
+            646/646  b187 = b177 + b179 + b183
+            646/646  b189 = b177 + b181 + b183
+
+        Constant padding, with the held-out frames that pass for each run's worst bit
+            646/646  bits 0-175 = 00110011001100110011001100110011001100110011001100110011001100110011001100110011001100110011001100110011001100110011001100110011001100110011001100110011001100111110101110010000
+
+        Errors, in the whole recording
+            0 isolated errors can be mended
+            0 other codewords are damaged, with no one bit to blame
+
+        """,
+    }
+
+    expect_mended(text, 0, [])
+  })
+}
+
+test "a recording that's too short to follow has no Lock line, and nothing is saved"
+    with scenarios {
+  with_tool(() => {
+    input = "1110101110010000 0110011\t0110011\r\n"
+    expect run_command("- --follow --mended mended.txt", input: input) == CommandResult {
+      exit_code: 1,
+      stdout: "Recording  30 bits\n\nNo code found. The recording is too short to search.\n",
+    }
+
+    expect read_file("mended.txt") is none
+  })
+}
+
+test "a bad byte is named by its offset in the file, and nothing is saved" with scenarios {
+  with_tool(() => {
+    write_file("typo.txt", "0101 1100\n01O1\n")
+    expect run_command("typo.txt --mended mended.txt") == CommandResult {
+      exit_code: 2,
+      stderr: "beacon: the byte at offset 12 isn't 0, 1 or white space. "
+        + "For raw bytes, use --format packed\n",
+    }
+
+    expect read_file("mended.txt") is none
+  })
+}
+
+fn digits_of(bytes: [u8]) -> Text { bytes.map(byte => Int(byte).to_radix(2, 8)).join("") }
+
+fn differences(digits: Str, other: Str) -> List<Int> {
+  expect digits.size == other.size
+  List.filled_by(digits.size, at => at).filter(at => digits[at] != other[at])
+}
