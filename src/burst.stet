@@ -1,7 +1,7 @@
 // A burst of inverted bits breaks the equations of neighboring codewords together, so their sum
 // hardly ever fails. The most reliable equations then say nothing of the noise. This tells from the
 // sync word whether there are such bursts.
-import ./candidate
+import ./constants { Constants }
 import ./equation { Equation }
 import ./evidence
 import ./matrix { Matrix }
@@ -10,18 +10,17 @@ import ./matrix { Matrix }
 // their share, since they often strike bits of just one value.
 const errors_per_burst_error = 8
 
-// Each row is two frames, and `constants` has each bit's value, or none if it varies.
-pub fn are_shown(rows: Matrix, constants: [Bool?]) -> Bool {
-  candidate.sync_starts(constants).any(start => {
-    word = candidate.constant_run(constants, start, 1)
-    errors = List.filled_by(word.size, at => {
-      evidence.failures(rows, Equation { bits: [start + at], is_odd: word[at] })
+// Each row is two frames.
+pub fn are_shown(rows: Matrix, constants: Constants) -> Bool {
+  constants.sync_words().any(word => {
+    errors = List.filled_by(word.values.size, at => {
+      evidence.failures(rows, Equation { bits: [word.start + at], is_odd: word.values[at] })
     })
 
     var total = 0, in_bursts = 0
     for w in 0..rows.height() {
       marks = errors.map(column => column[w])
-      inverted = inverted_runs(word, marks)
+      inverted = inverted_runs(word.values, marks)
       total += marks.sum(mark => mark.count_ones())
       in_bursts += marks.sum(mark => (mark & inverted).count_ones())
     }

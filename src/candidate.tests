@@ -12,7 +12,7 @@ test "interleaved codewords allow just one alignment" {
   offset = each(0, 1, 13, 20)
   found = examine_beacon(Beacon { codewords: 3, is_interleaved: true, offset })
   expect found.framing.offset == offset and found.offsets == [offset]
-  expect found.parity.size == 9 and found.padding.is_empty() and not found.is_seamless
+  expect found.parity.size == 9 and found.padding().is_empty() and not found.is_seamless
   expect found.score() == 9.0 / 21.0
 }
 
@@ -20,7 +20,7 @@ test "a frame begins with its sync word, though other cuts fit the equations too
   found = examine_beacon(Beacon { sync: "1110010", codewords: 2, offset: 10 })
   expect found.framing.offset == 10
   expect found.offsets == [3, 10, 11, 12, 13, 14, 15, 16, 17]
-  expect found.padding.map(finding => finding.equation.is_odd) == samples.from_digits("1110010")
+  expect constants.pattern_of(found.padding()) == "1110010" + "?".repeat(14)
 }
 
 test "a slow bit that's tied to the next frame doesn't move the frame off its sync word" {

@@ -1,28 +1,30 @@
 // A bit of a counter can change just where the stretches do, so that the search never sees it
 // change. Its neighbors give it away, and a CRC's other bits show which equations it's in.
 import ./code { Codeword }
+import ./constants { Constants }
 import ./equation { Equation }
 import ./frames { Framing }
 import ./split { Share }
 
 const frames_per_stretch = 64
 
-// Returns a constant that's really such a bit, and the equations with that put in.
+// Returns the position of a constant that's really such a bit, and the equations with that put in.
 pub fn unseen_bit(
   share: Share,
   framing: Framing,
   parity: [Equation],
-  padding: [Equation],
-) -> (Equation, List<Equation>)? {
+  constants: Constants,
+) -> (Int, List<Equation>)? {
   words = code.codewords(parity)
   for word in words {
     step = code.common_step([word])
-    for constant in padding {
+    for constant in constants.equations() {
       neighbors = [constant.first() - step, constant.first() + step]
       if not neighbors.all(bit => word.bits.has(bit)) { continue }
       if not flank_a_count(neighbors, share, framing) { continue }
       completed = with_bit(constant, word, step) else continue
-      return (constant, parity.filter(equation => not word.equations.has(equation)) + completed)
+      others = parity.filter(equation => not word.equations.has(equation))
+      return (constant.first(), others + completed)
     }
   }
 

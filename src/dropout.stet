@@ -1,9 +1,10 @@
 // Dropouts can spoil some bits of a sync word too often for those to count as constants. They then
 // rise and fall with their neighbors, as a code's bits do. A rare flag beside the sync word looks
 // much the same, but it really is in the code. This tells the two apart.
-import ./candidate
+import ./constants { Constants }
 import ./equation { Equation }
 import ./evidence
+import ./frames { Width }
 import ./matrix { Matrix }
 
 // A steady bit lapses from its value in at most one of this many frames. That allows for a share of
@@ -13,33 +14,15 @@ const frames_per_lapse = 8
 // An equation has to hold in this many more of a bit's lapses than it fails in.
 const least_lead = 3
 
-// For each bit of the frame, its usual value if it lapses in at most one of so many rows.
-pub fn steady_bits(rows: Matrix, width: Int, rows_per_lapse: Int) -> List<Bool?> {
-  List.filled_by<Bool?>(width, bit => {
-    ones = matrix.count_ones(rows.column(bit))
-    zeros = rows.row_count - ones
-    if rows_per_lapse * min(ones, zeros) <= rows.row_count { ones > zeros } else { none }
-  })
-}
-
-// For each bit of the frame, its usual value if it's in a run of steady bits that may hold a sync
-// word, and otherwise none.
-pub fn suspects(rows: Matrix, width: Int) -> List<Bool?> {
-  steady = steady_bits(rows, width, frames_per_lapse)
-  var found = List.filled<Bool?>(width, none)
-  for start in if steady.has(none) { candidate.sync_starts(steady) } else { [0] } {
-    for at in start..start + candidate.sync_size(steady, start) {
-      found[at % width] = steady[at % width]
-    }
-  }
-
-  found
+// Returns the bits that may be a sync word's, whether or not they're steady enough to be constants.
+pub fn suspects(rows: Matrix, width: Width) -> Constants {
+  Constants.usual_in(rows, width).steady(frames_per_lapse).in_sync_words()
 }
 
 // Leaves out each suspect bit that the equation only needs where one dropout covers it and another.
-pub fn without_spoiled_bits(rows: Matrix, suspects: [Bool?], equation: Equation) -> List<Int> {
+pub fn without_spoiled_bits(rows: Matrix, suspects: Constants, equation: Equation) -> List<Int> {
   equation.bits.filter(bit => {
-    usual = suspects[bit % suspects.size] else return true
+    usual = suspects.value(bit) else return true
     is_made_up_for(rows, equation, bit, usual)
   })
 }

@@ -89,7 +89,14 @@ fn is_telling(watches: [Watch], frames: Size) -> Bool {
 pub fn Tally.shows_padding(self) -> Bool {
   claim result == (20 * @passes >= 19 * @frames and is_seven_sigma(@passes, @frames))
 
-  100 * @passes >= padding_percent * @frames and beats_chance(@passes, @frames)
+  shows_padding(@passes, @frames)
+}
+
+// The threshold for a constant, which needs no watches.
+pub fn shows_padding(passes: Size, frame_count: Size) -> Bool {
+  claim result == (20 * passes >= 19 * frame_count and is_seven_sigma(passes, frame_count))
+
+  100 * passes >= padding_percent * frame_count and beats_chance(passes, frame_count)
 }
 
 spec fn is_seven_sigma(wins: Int, trials: Int) -> Bool {

@@ -61,8 +61,8 @@ test "padding that takes turns between patterns passes, but doesn't show parity"
   expect counted.passes == counted.frames and not counted.shows_parity()
 }
 
-expect not Tally { frames: 48, passes: 48, lags: [[]] }.shows_padding()
-expect Tally { frames: 49, passes: 49, lags: [[]] }.shows_padding()
+expect not shows_padding(48, 48)
+expect shows_padding(49, 49)
 expect not Tally { lags: [[Watch {}]] }.shows_parity()
 
 // Whether an equation that never fails shows parity, given its evidence at the second lag.

@@ -22,8 +22,9 @@ pub fn find(found: Candidate, share: Share, has_bursts: Bool) -> List<DataBit> {
   if found.parity.is_empty() or not found.has_sync_word() { return [] }
 
   // Beside the sync word, a flag's few lapses in the sample may also have passed for dropouts.
-  padding = found.padding.map(finding => finding.equation)
-  constants = padding + found.suspects.filter(suspect => not padding.has(suspect))
+  padding = found.constants.equations()
+  constants =
+    padding + found.suspects.equations().filter(one => not found.constants.has(one.first()))
   lapses = evidence.levels(share, found.framing, constants).map(level => level.failures)
   ranked = lapses[..padding.size].sorted().map(count => F64(count))
   (typical, high) = (ranked[(ranked.size - 1) / 2], ranked[3 * ranked.size / 4])
@@ -42,7 +43,8 @@ pub fn find(found: Candidate, share: Share, has_bursts: Bool) -> List<DataBit> {
     others = steady.filter(one => one != at).map(one => constants[one])
 
     // Dropouts would strike the other constants of its value too, unless they keep to one place.
-    may_be_dropouts = found.suspects.has(constant) or F64(lapses[at]) <= noise.with_luck(2.0 * high)
+    may_be_dropouts =
+      found.suspects.has(constant.first()) or F64(lapses[at]) <= noise.with_luck(2.0 * high)
     telling = try rows_that_need(constant, found.parity, others, rows, may_be_dropouts)
 
     // The hunt's rows are two frames long, so each lapse is in two of them.

@@ -37,17 +37,12 @@ pub fn repeats_every(share: Share, wide: Candidate, period: Width) -> Bool {
 
 // Whether each constant bit is constant in the other copies of the shorter frame too.
 fn padding_recurs(rows: Matrix, wide: Candidate, shifts: [Int]) -> Bool {
-  wide.padding.all(finding => shifts.all(shift => {
-    moved = finding.equation.shifted(shift)
-
-    // A counter's low bit is a constant with another value in each copy. Allowing for that only
-    // helps if there's parity to explain, and would let any period fit if no bit changes much.
-    misses = if wide.parity.is_empty() or wide.suspects.size == wide.framing.width {
-      failure_count(rows, moved)
-    } else {
-      exceptions(rows, moved)
-    }
-
+  // A counter's low bit is a constant with another value in each copy. Allowing for that only helps
+  // if there's parity to explain, and would let any period fit if no bit changes much.
+  may_take_turns = not (wide.parity.is_empty() or wide.suspects.are_whole_frame())
+  wide.constants.equations().all(constant => shifts.all(shift => {
+    moved = constant.shifted(shift)
+    misses = if may_take_turns { exceptions(rows, moved) } else { failure_count(rows, moved) }
     8 * misses <= rows.row_count
   }))
 }
@@ -55,9 +50,8 @@ fn padding_recurs(rows: Matrix, wide: Candidate, shifts: [Int]) -> Bool {
 // A sync word that dropouts have hidden is no padding, and any equation has a steady sum in it. So
 // it would pass for one more codeword, unless its bits have to be steady in the other copies too.
 fn suspects_recur(rows: Matrix, wide: Candidate, shifts: [Int]) -> Bool {
-  wide.suspects.all(
-    bit => shifts.all(shift => 3 * exceptions(rows, bit.shifted(shift)) <= rows.row_count)
-  )
+  wide.suspects.equations()
+    .all(bit => shifts.all(shift => 3 * exceptions(rows, bit.shifted(shift)) <= rows.row_count))
 }
 
 // Whether each equation fits in the shorter frame, and has a steady sum in its other copies too.
@@ -67,7 +61,7 @@ fn parity_recurs(rows: Matrix, wide: Candidate, shifts: [Int], drifts: [Bool]) -
 
   // An equation that doesn't recur is excused if all that it adds is a tie between drifting bits.
   // But if every bit drifts and none is padding, such ties may be all there is to mark the frame.
-  is_excused = if wide.padding.is_empty() and drifts.all(bit => bit) {
+  is_excused = if wide.constants.is_empty() and drifts.all(bit => bit) {
     List.filled(period, false)
   } else {
     copy drifts

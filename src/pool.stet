@@ -3,6 +3,7 @@ import random
 import ./basis { Basis }
 import ./bits { Bits }
 import ./burst
+import ./constants { Constants }
 import ./dropout
 import ./elimination
 import ./equation { Equation }
@@ -10,7 +11,7 @@ import ./evidence
 import ./flag { Flag }
 import ./frames { Framing, Stretch, Width }
 import ./matrix { Matrix }
-import ./noise { Constant, Level, Noise }
+import ./noise { Level, Noise }
 import ./split { Share }
 import ./static
 
@@ -36,11 +37,10 @@ pub type Pool {
   starts: List<Int>,
   rows: Matrix,
   channel: Noise,  // As much as is known of it so far.
-  // The bits that may be a sync word's, whether or not they're constant.
-  pub readonly suspects: List<Bool?>,
-  pub readonly constants: List<Bool?> = [],  // Each bit's value, or none if it varies.
-  pub readonly clear: Share? = none,         // The share without its static, if it has any.
-  flags: List<Flag> = [],                    // The columns that vary, but seldom.
+  pub readonly constants: Constants,
+  pub readonly suspects: Constants,   // The bits that may be a sync word's, constant or not.
+  pub readonly clear: Share? = none,  // The share without its static, if it has any.
+  flags: List<Flag> = [],             // The columns that vary, but seldom.
 }
 
 // A bit that's known to be data, however constant it looks, and some rows that show it.
@@ -95,11 +95,15 @@ pub fn Pool.new(
     return Pool { ..Pool.new(clear, width, channel, data_bits), clear }
   }
 
-  var pool = Pool { width, starts, suspects: dropout.suspects(rows, width), rows, channel }
-  pool.constants = List.filled_by(width, bit => pool.constant_value(bit))
-  for one in data_bits {
-    pool.constants[one.bit] = none
-    pool.suspects[one.bit] = none
+  known_data = data_bits.map(one => one.bit)
+  constants = Constants.usual_in(rows, width).above_threshold().explained_by(channel)
+  var pool = Pool {
+    width,
+    starts,
+    constants: constants.without(known_data),
+    suspects: dropout.suspects(rows, width).without(known_data),
+    rows,
+    channel,
   }
 
   // A first look tries every width, and at a wrong one long fill makes each bit look like a flag.
@@ -119,13 +123,13 @@ fn has_signal_outside(clear: Share, width: Width, all: [Int]) -> Bool {
     for turn in 0..turns {
       in_turn = starts.filter(start => start / width % turns == turn)
       if in_turn.size < frames_per_turn { continue }
-      steady = dropout.suspects(matrix.fold(clear.bits, in_turn, width), width)
-      if steady.any(bit => bit is not none) { return true }
+      rows = matrix.fold(clear.bits, in_turn, width)
+      if not dropout.suspects(rows, width).is_empty() { return true }
     }
   }
 
   rows = matrix.fold(clear.bits, starts, 2 * width)
-  unknown = List.filled<Bool?>(width, none)
+  unknown = Constants.unknown(width)
   outside = Pool { width, starts, rows, channel: Noise {}, suspects: unknown, constants: unknown }
   outside.hunt(clear.bits, samples_of_static).crossings().any(count => count > 0)
 }
@@ -179,17 +183,7 @@ fn Pool.fit(self, bits: [Int]) -> Equation {
   Equation { ..even, is_odd: @level(even).rate() > 0.5 }
 }
 
-fn Pool.constant_value(self, bit: Int) -> Bool? {
-  equation = @fit([bit])
-  is_constant = @channel.explains_constant(Constant {
-    value: equation.is_odd,
-    level: @level(equation),
-  }) and evidence.tally(@rows, equation).shows_padding()
-
-  if is_constant { equation.is_odd } else { none }
-}
-
-fn Pool.varies(self, position: Int) -> Bool { @constants[position.floor_mod(@width)] is none }
+fn Pool.varies(self, position: Int) -> Bool { not @constants.has(position) }
 
 // Eliminates on separate random samples of the frames, since noise can hide an equation in any one
 // of them, and keeps the equations that hold throughout the pool. `bits` are the pool's own.

@@ -31,7 +31,7 @@ test "a deep interleaver is found in noise that would spoil any sample of whole 
 
 test "constant bits are told apart, and appear in no equation" {
   values = samples.damage(Beacon { sync: "10" }.record(1, 1000), 1, 0.005)
-  expect Pool.new(searched(values), 9).constants == [true, false] + List.filled<Bool?>(7, none)
+  expect constants.pattern_of(Pool.new(searched(values), 9).constants) == "10???????"
   equations = hunt_in(values, 9).within_frame(0)
   expect equations.size == 3 and equations.all(equation => equation.first() >= 2)
 }

@@ -2,9 +2,9 @@
 // while, so it's folded a few frames at a time, and those blocks vote on the bits that stand still.
 import random
 import ./bits { Bits }
-import ./candidate { shortest_sync }
+import ./constants { shortest_sure_sync, shortest_sync }
 import ./frames { Framing, Width }
-import ./header { longest_pattern, shortest_sure_sync }
+import ./header { longest_pattern }
 import ./lock
 import ./split { Share }
 import ./sync_word { SyncWord }

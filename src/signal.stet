@@ -3,7 +3,7 @@
 import parallel
 import random
 import ./candidate { Candidate }
-import ./evidence { Tally }
+import ./constants { Constants }
 import ./frames { Framing, Stretch, Width }
 import ./matrix
 import ./pool { frames_reached }
@@ -128,7 +128,7 @@ fn in_brief_bursts(runs: Runs, searched: Share, widths: [Width], plain: Signal?)
 
   // A counter can look like a sync word in a multiple of a frame that has none.
   if plain is some(narrow) and narrow.found.framing.width < framing.width {
-    is_just_padding = narrow.found.parity.is_empty() and not narrow.found.padding.is_empty()
+    is_just_padding = narrow.found.parity.is_empty() and not narrow.found.padding().is_empty()
     if is_just_padding or shows_code(narrow, clear) { return none }
   }
 
@@ -137,7 +137,7 @@ fn in_brief_bursts(runs: Runs, searched: Share, widths: [Width], plain: Signal?)
 }
 
 // A sync word that shows at some width, once the silences for that width are passed over.
-data Glimpse { framing: Framing, constants: List<Bool?> }
+data Glimpse { framing: Framing, constants: Constants }
 
 // Takes the narrowest frame with a sync word, unless its silences are a wider one's padding.
 // Returns none as soon as it's plain that there's no silence.
@@ -147,23 +147,17 @@ fn likely_framing(runs: Runs, searched: Share, widths: [Width]) -> Framing? {
   if not runs.touch(whole, widths[first]) { return none }
 
   seen = parallel.map(widths, width => glimpse(runs, searched, width)).filter_map(one => one)
-  padding = try seen.map(one => longest_equal_run(one.constants)).max()
+  padding = try seen.map(one => one.constants.longest_equal_run()).max()
   seen.first_where(one => 2 * one.framing.width > padding)?.framing
 }
 
 fn glimpse(runs: Runs, searched: Share, width: Width, in_a_row: Int = frames_reached) -> Glimpse? {
   starts = frames_with_signal(runs, searched, width, in_a_row)
   rows = matrix.fold(searched.bits, starts, width)
-  constants = List.filled_by<Bool?>(width, bit => {
-    ones = matrix.count_ones(rows.column(bit))
-    zeros = rows.row_count - ones
-    tally = Tally { frames: rows.row_count, passes: max(ones, zeros), lags: [[]] }
-    if tally.shows_padding() { ones > zeros } else { none }
-  })
-
+  constants = Constants.usual_in(rows, width).above_threshold()
   all = List.filled_by(width, offset => offset)
-  offset = try all.max_by(at => candidate.sync_size(constants, at))
-  if candidate.sync_size(constants, offset) > 0 {
+  offset = try all.max_by(at => constants.sync_size(at))
+  if constants.sync_size(offset) > 0 {
     return Glimpse { framing: Framing { width, offset }, constants }
   }
 
@@ -191,16 +185,4 @@ fn frames_with_signal(runs: Runs, searched: Share, width: Width, in_a_row: Int) 
   }
 
   starts
-}
-
-// The most equal constants in a row, going around the frame.
-fn longest_equal_run(constants: [Bool?]) -> Int {
-  var longest = 0, size = 0
-  around = constants + constants
-  for at, value in around {
-    size = if value is none { 0 } else if at > 0 and value == around[at - 1] { size + 1 } else { 1 }
-    longest = max(longest, size)
-  }
-
-  longest
 }

@@ -94,8 +94,9 @@ test "static in the rest of a frame that's left out costs nothing" (seed: u16) {
 
   found = signal_in(values, max_width: 30).found
   expect found.framing == Framing { width: 25, offset: beacon.offset }
-  expect found.parity.size == 6 and found.padding.size == 11
-  expect (found.parity + found.padding).all(finding => finding.level.failures == 0)
+  expect found.parity.size == 6 and found.padding().count() == 11
+  expect found.parity.all(finding => finding.level.failures == 0)
+  expect found.padding().list().all(constant => constant.level.failures == 0)
 }
 
 test "a wide frame with a code keeps its silence out, though shorter runs cost it its sync word" {
@@ -109,7 +110,7 @@ test "a wide frame with a code keeps its silence out, though shorter runs cost i
   samples.mute(edit values, 30 * 300, 30 * 500, false)
   signal = signal_in(values)
   expect signal.found.framing.width == 30 and signal.found.has_sync_word()
-  expect signal.found.parity.size == 4 and signal.found.padding.size == 22
+  expect signal.found.parity.size == 4 and signal.found.padding().count() == 22
   expect signal.silent.frame_count(signal.found.framing)
     == samples.silent_frames(values, 30, signal.found.framing.offset).size
 }

@@ -1,7 +1,6 @@
 // Static counts as noise, but it's no place to hunt. One frame of it can spoil a whole sample, and
 // it makes a sync word's bits look like rare flags. This finds it by what it does to that word.
-import ./candidate { shortest_sync }
-import ./dropout
+import ./constants { Constants, shortest_sync }
 import ./frames { Stretch, Width }
 import ./matrix { Matrix }
 import ./noise
@@ -28,7 +27,7 @@ const rows_per_change = 8
 
 // Whether frames of this width may have a sync word, once their static is left out.
 pub fn may_hide_sync_word(rows: Matrix, width: Width) -> Bool {
-  candidate.shows_sync_word(dropout.steady_bits(rows, width, frames_per_lapse))
+  Constants.usual_in(rows, width).steady(frames_per_lapse).has_sync_word()
 }
 
 // Returns the share without its spells of static, or none if these frames of it show none. `starts`

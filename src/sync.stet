@@ -1,13 +1,11 @@
 // Finds the sync word and the width of a recording that slips, from the searched bits alone.
 import parallel
-import ./candidate
+import ./constants { Constants, shortest_sure_sync }
 import ./doubt
-import ./equation { Equation }
-import ./evidence { Tally }
 import ./frames { Framing, Stretch, Width }
-import ./header { longest_pattern, shortest_sure_sync }
+import ./header { longest_pattern }
 import ./lock
-import ./noise { Constant, Level, Noise }
+import ./noise { Constant, Level }
 import ./search { Plan }
 import ./sighting { Sighting }
 import ./silence
@@ -89,8 +87,9 @@ fn exact_word(searched: Share, seen: Sighting, plan: Plan) -> SyncWord? {
   locked = try locked_on(searched, seen)
   channel = search.padding_noise(locked, seen.width, plan)
   sure = try anchored(locked, seen)
-  constants = usual_values(sure, seen.width).map(bit => constant_value(bit, channel))
-  word = candidate.constant_run(constants, try frame_start(sure, constants, plan), 1)
+  usual = Constants.usual_on(sure, Framing { width: seen.width, offset: 0 })
+  constants = usual.above_threshold().only(one => channel.explains_constant(excused(one)))
+  word = constants.run_from(try frame_start(sure, constants, plan))
   if is_weak(word) and not search.examine_closely(locked, seen.width, plan).has_sync_word() {
     return none
   }
@@ -100,17 +99,13 @@ fn exact_word(searched: Share, seen: Sighting, plan: Plan) -> SyncWord? {
   SyncWord(word)
 }
 
-fn constant_value(bit: Constant, channel: Noise) -> Bool? {
-  level = bit.level
-  tally = Tally { frames: level.frames, passes: level.frames - level.failures, lags: [[]] }
-
-  // One unlucky bit would cut the word in two, so each is let off one more standard deviation.
-  excused = Constant {
-    ..bit,
+// One unlucky bit would cut the word in two, so each is let off one more standard deviation.
+fn excused(constant: Constant) -> Constant {
+  level = constant.level
+  Constant {
+    ..constant,
     level: Level { ..level, failures: level.failures - level.failures.isqrt() },
   }
-
-  if tally.shows_padding() and channel.explains_constant(excused) { bit.value } else { none }
 }
 
 fn has_code_outside(locked: Share, width: Width, plan: Plan) -> Bool {
@@ -125,12 +120,12 @@ fn has_code_outside(locked: Share, width: Width, plan: Plan) -> Bool {
 }
 
 // A fixed field can pass for a sync word too, and then the equations show which begins the frame.
-fn frame_start(sure: Share, constants: [Bool?], plan: Plan) -> Int? {
-  if not constants.has(none) { return 0 }
-  starts = candidate.sync_starts(constants)
+fn frame_start(sure: Share, constants: Constants, plan: Plan) -> Int? {
+  if constants.are_whole_frame() { return 0 }
+  starts = constants.sync_starts()
   if starts.size <= 1 { return starts.first() }
 
-  cuts = search.examine_closely(sure, constants.size, plan).cuts
+  cuts = search.examine_closely(sure, constants.width(), plan).cuts
   cuts.first_where(cut => starts.has(cut.offset))?.offset
 }
 
@@ -143,22 +138,13 @@ fn is_weak(word: [Bool]) -> Bool {
 // Keeps the frames that the word's most reliable piece vouches for. The whole word would pass over
 // those in which lopsided data has its rarer value, and so make that look constant.
 fn anchored(locked: Share, seen: Sighting) -> Share? {
-  usual = usual_values(locked, seen.width)
+  framing = Framing { width: seen.width, offset: 0 }
+  usual = Constants.usual_on(locked, framing).list()
   values = usual[..seen.word.size()].map(bit => bit.value)  // The word that was seen, but upright.
   size = min(anchor_size, values.size)
   start = try List
     .filled_by(values.size - size + 1, at => at)
     .filter(at => values[at..at + size].has(not values[at]))
     .min_by(at => usual[at..at + size].sum(bit => bit.level.failures))
-  framing = Framing { width: seen.width, offset: 0 }
   doubt.anchored_frames(locked, framing, SyncWord(values), Stretch { start, end: start + size })
-}
-
-// For each bit of the frame, its commoner value and how often it has the other.
-fn usual_values(locked: Share, width: Width) -> List<Constant> {
-  all_zero = List.filled_by(width, bit => Equation { bits: [bit] })
-  evidence.levels(locked, Framing { width, offset: 0 }, all_zero).map(level => {
-    (ones, zeros) = (level.failures, level.frames - level.failures)
-    Constant { value: ones > zeros, level: Level { ..level, failures: min(ones, zeros) } }
-  })
 }

@@ -1,6 +1,6 @@
 // Puts a candidate to the held-out bits. Only what clears the evidence threshold, and fails no more
 // often than noise can account for, comes out.
-import ./candidate { Candidate, Finding }
+import ./candidate { Candidate }
 import ./code
 import ./equation { Equation }
 import ./evidence { Tally }
@@ -59,8 +59,8 @@ pub type Verdict =
 pub fn judge(found: Candidate, held_out: Share) -> Verdict {
   // All that was proposed is sifted, and the threshold is applied to true counts.
   claim before sift(_, all_parity, all_padding) {
-    are_checks_of(all_parity, found.parity, held_out, found.framing)
-      and are_checks_of(all_padding, found.padding, held_out, found.framing)
+    are_checks_of(all_parity, found.equations(), held_out, found.framing)
+      and are_checks_of(all_padding, found.padding().equations(), held_out, found.framing)
   }
 
   claim any sift(_, _, _) returned sifted { identical(result, sifted) }
@@ -69,19 +69,19 @@ pub fn judge(found: Candidate, held_out: Share) -> Verdict {
       and every one in frame.parity + frame.padding { one.is_counted_on(held_out, frame.framing) }
   }
 
-  proposed = found.parity.map(finding => finding.equation)
-  constants = found.padding.map(finding => finding.equation)
+  proposed = found.equations()
+  constants = found.padding().equations()
   sift(found, check(proposed, found.framing, held_out), check(constants, found.framing, held_out))
 }
 
 spec fn are_checks_of(
   checks: [Checked],
-  findings: [Finding],
+  equations: [Equation],
   share: Share,
   framing: Framing,
 ) -> Bool {
-  checks.size == findings.size and every at, one in checks {
-    one.equation == findings[at].equation and one.is_counted_on(share, framing)
+  checks.size == equations.size and every at, one in checks {
+    one.equation == equations[at] and one.is_counted_on(share, framing)
   }
 }
 

@@ -1,3 +1,5 @@
+import ./candidate { Finding }
+import ./constants { Constants }
 import ./samples { Beacon }
 
 const beacon = Beacon { sync: "1110010" }
@@ -11,16 +13,13 @@ fn findings(equations: [Equation]) -> List<Finding> {
 
 // Judges these equations and the sync word, as if the search had proposed them.
 fn judge_proposal(values: [Bool], parity: [List<Int>]) -> Frame {
-  sync = samples.from_digits(beacon.sync)
   found = Candidate {
     framing: Framing { width: beacon.width(), offset: 0 },
     offsets: [0],
     is_seamless: false,
     parity: findings(parity.map(bits => Equation { bits })),
-    padding: findings(List.filled_by(sync.size, bit => Equation {
-      bits: [bit],
-      is_odd: sync[bit],
-    })),
+    constants: constants.of_pattern(beacon.sync.pad_end(beacon.width(), '?')),
+    suspects: Constants.unknown(beacon.width()),
   }
 
   :framed(frame) =
