@@ -1,4 +1,5 @@
 import ./bits { Bits }
+import ./frames { Framing }
 
 // A rule about a frame: the sum of these bits, modulo 2, is 1 if `is_odd` and otherwise 0. The
 // positions are in rising order. A rule with just one of them describes a constant bit.
@@ -22,6 +23,12 @@ pub fn Equation.span(self) -> Int { @last() - @first() + 1 }
 
 pub fn Equation.shifted(self, distance: Int) -> Equation {
   Equation { bits: @bits.map(bit => bit + distance), is_odd: @is_odd }
+}
+
+// Returns the equation for frames that begin elsewhere, with all of its bits from one of those.
+pub fn Equation.reframed(self, from: Framing, to: Framing) -> Equation {
+  bits = @bits.map(bit => (from.offset + bit - to.offset).floor_mod(to.width))
+  Equation { bits: bits.sorted(), is_odd: @is_odd }
 }
 
 // Returns the sum of two equations, in which the bits that they share cancel out.

@@ -3,11 +3,14 @@
 import parallel
 import ./candidate { Candidate }
 import ./doubt
+import ./finish
 import ./frames { Width }
 import ./header
 import ./hidden_flags
 import ./lock { Locks }
+import ./look
 import ./noise { Noise }
+import ./padding_noise
 import ./period
 import ./pool { DataBit, Pool }
 import ./split { Share }
@@ -33,7 +36,7 @@ pub fn widths(share: Share, plan: Plan) -> List<Width> {
 
 // Returns none if no width shows any parity or padding.
 pub fn best_candidate(share: Share, all: [Width], plan: Plan) -> Candidate? {
-  surveyed = parallel.map(all, width => candidate.examine(share, width, plan.samples))
+  surveyed = parallel.map(all, width => look.examine(share, width, plan.samples))
   found = single_frame(share, try leader_of(surveyed), all, plan)
 
   // Data that takes several frames to repeat explains more at a greater width, which needn't even
@@ -71,11 +74,11 @@ fn first_with_code(share: Share, allowed: [Width], wide: Candidate, plan: Plan) 
   // One hunt is enough to pass over a width with no equations at all.
   sample_count = second_round_factor * plan.samples
   hunts = parallel.map(allowed, width => {
-    candidate.examine(share, width, sample_count, padding_noise(share, width, plan))
+    look.examine(share, width, sample_count, noise_of_padding(share, width, plan))
   })
 
   for hunt in hunts.filter(hunt => not hunt.parity.is_empty()) {
-    found = examine_closely(share, hunt.framing.width, plan).finished(share)
+    found = examine_fully(share, hunt.framing.width, plan)
     if header.is_mistaken_for_frames(wide, found) { continue }
 
     // The code has to clear the whole threshold, or padding that takes turns could pass for one.
@@ -93,7 +96,7 @@ fn single_frame(share: Share, leader: Candidate, allowed: [Width], plan: Plan) -
   loop {
     found = examine_closely(share, width, plan)
     width = shortest_period(share, found, allowed)
-    if width == found.framing.width { return found.finished(share) }
+    if width == found.framing.width { return finish.on_whole_share(found, share) }
   }
 }
 
@@ -110,20 +113,26 @@ pub fn examine_closely(share: Share, width: Width, plan: Plan) -> Candidate {
   examine_in(share, share, width, plan, is_aligned: false)
 }
 
+// The same, and goes over the result on the whole share.
+pub fn examine_fully(share: Share, width: Width, plan: Plan) -> Candidate {
+  finish.on_whole_share(examine_closely(share, width, plan), share)
+}
+
 // The same for locked frames, which begin at the sync word. All of them show the noise, but only
 // the sure ones are hunted in.
 pub fn examine_locked(locked: Share, locks: Locks, plan: Plan) -> Candidate {
   claim result.framing == locks.framing()
 
   sure = doubt.sure_frames(locked, locks.framing(), locks.word)
-  found = examine_in(sure, locked, locks.width, plan, is_aligned: true).finished(locked)
+  hunted = examine_in(sure, locked, locks.width, plan, is_aligned: true)
+  found = finish.on_whole_share(hunted, locked)
   if found.framing != locks.framing() { panic("an aligned frame has nowhere to move to") }
   found
 }
 
 // Hunts in `share`, under the noise that `whole` shows.
 fn examine_in(share: Share, whole: Share, width: Width, plan: Plan, is_aligned: Bool) -> Candidate {
-  channel = padding_noise(whole, width, plan)
+  channel = noise_of_padding(whole, width, plan)
   sample = Pool.new(whole, width, channel)
   has_bursts = sample.shows_bursts()
   sample_count = second_round_factor * plan.samples
@@ -131,7 +140,7 @@ fn examine_in(share: Share, whole: Share, width: Width, plan: Plan, is_aligned: 
   loop {
     trials = parallel.map(noise.guesses, guess => {
       trial = Noise { ..channel, by_parity: guess }
-      candidate.examine(share, width, sample_count, trial, is_aligned, data_bits)
+      look.examine(share, width, sample_count, trial, is_aligned, data_bits)
     })
 
     // Only the laxest hunt is sure to have the equations that lack a flag.
@@ -139,7 +148,7 @@ fn examine_in(share: Share, whole: Share, width: Width, plan: Plan, is_aligned: 
     if flags.is_empty() {
       levels = trials.flat_map(trial => trial.parity.map(finding => finding.level))
       measured = Noise { ..channel, by_parity: noise.of_parity(levels, has_bursts) }
-      found = candidate.examine(share, width, sample_count, measured, is_aligned, data_bits)
+      found = look.examine(share, width, sample_count, measured, is_aligned, data_bits)
       return Candidate { ..found, has_bursts }
     }
 
@@ -147,6 +156,6 @@ fn examine_in(share: Share, whole: Share, width: Width, plan: Plan, is_aligned: 
   }
 }
 
-pub fn padding_noise(share: Share, width: Width, plan: Plan) -> Noise {
-  Noise { by_padding: candidate.padding_noise(share, width, second_round_factor * plan.samples) }
+pub fn noise_of_padding(share: Share, width: Width, plan: Plan) -> Noise {
+  Noise { by_padding: padding_noise.measure(share, width, second_round_factor * plan.samples) }
 }

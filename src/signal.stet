@@ -107,7 +107,7 @@ fn shows_code(signal: Signal, share: Share) -> Bool {
 // are none, or if the rest have no sync word.
 fn look_again(runs: Runs, share: Share, width: Width, plan: Plan) -> Signal? {
   if share.silence.is_empty() { return none }
-  found = search.examine_closely(share, width, plan).finished(share)
+  found = search.examine_fully(share, width, plan)
   if found.has_sync_word() { Signal(runs, found) } else { none }
 }
 

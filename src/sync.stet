@@ -85,7 +85,7 @@ fn locked_on(searched: Share, seen: Sighting) -> Share? {
 // of them that a frame begins with.
 fn exact_word(searched: Share, seen: Sighting, plan: Plan) -> SyncWord? {
   locked = try locked_on(searched, seen)
-  channel = search.padding_noise(locked, seen.width, plan)
+  channel = search.noise_of_padding(locked, seen.width, plan)
   sure = try anchored(locked, seen)
   usual = Constants.usual_on(sure, Framing { width: seen.width, offset: 0 })
   constants = usual.above_threshold().only(one => channel.explains_constant(excused(one)))
@@ -116,7 +116,7 @@ fn has_code_outside(locked: Share, width: Width, plan: Plan) -> Bool {
   }
 
   outside = locked.within(between + [Stretch { start, end: locked.bits.size }])
-  verdict.judge(search.examine_closely(outside, width, plan).finished(outside), outside).has_code()
+  verdict.judge(search.examine_fully(outside, width, plan), outside).has_code()
 }
 
 // A fixed field can pass for a sync word too, and then the equations show which begins the frame.

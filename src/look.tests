@@ -1,3 +1,4 @@
+import ./constants
 import ./samples { Beacon }
 
 fn examine_values(values: [Bool], width: Width) -> Candidate {

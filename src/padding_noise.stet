@@ -1,0 +1,35 @@
+// Measures the noise on the searched side, by how often a frame's constants lapse.
+import ./constants { Constants }
+import ./frames { Width }
+import ./look
+import ./noise { ErrorRate, Noise }
+import ./pool { Pool }
+import ./split { Share }
+
+// What the padding at this width shows of the noise, for a hunt to go by.
+pub fn measure(share: Share, width: Width, sample_count: Int) -> ErrorRate? {
+  frames = Pool.new(share, width)
+  constants = frames.constants
+  rate = error_rate(constants, frames.shows_bursts())
+  even = noise.of_padding(constants.list(), has_sync_word: false)
+  if rate == even or keeps_sync_word(constants, even) { return rate }
+
+  // A rare flag beside plain padding looks like a sync word under uneven noise, unless a code shows
+  // it to be data.
+  plain = look.examine(share, width, sample_count, Noise { by_padding: even })
+  coded = plain.parity.flat_map(finding => finding.equation.shifted(plain.framing.offset).bits)
+  if keeps_sync_word(constants.without(coded), rate) { rate } else { even }
+}
+
+// Which bits are constant depends on the noise. So each value is given its own, to see whether
+// that leaves a sync word.
+pub fn error_rate(constants: Constants, has_bursts: Bool) -> ErrorRate? {
+  all = constants.list()
+  uneven = noise.of_padding(all, has_sync_word: true, has_bursts: has_bursts)
+  noise.of_padding(all, has_sync_word: keeps_sync_word(constants, uneven), has_bursts: has_bursts)
+}
+
+// Whether there's a sync word among the constants that this much noise can account for.
+fn keeps_sync_word(constants: Constants, rate: ErrorRate?) -> Bool {
+  constants.explained_by(Noise { by_padding: rate }).has_sync_word()
+}
