@@ -7,7 +7,7 @@ import ./evidence
 import ./frames { Framing }
 import ./matrix { Matrix }
 import ./noise
-import ./pool { DataBit, frames_reached }
+import ./pool { frames_reached }
 import ./split { Share }
 
 // This many lapses of a bit are enough to tell by.
@@ -15,6 +15,9 @@ const ample_lapses = 64
 
 // Noise may be no likelier than this to make an equation fail in so many of them.
 const most_chance = 1e-7
+
+// A bit that's known to be data, however constant it looks, and some rows that show it.
+pub data DataBit { bit: Int, starts: List<Int> }
 
 // Returns the nearly constant bits that the code lacks. It takes a sync word to show how often a
 // real constant lapses.

@@ -2,7 +2,7 @@ import ./constants
 import ./samples { Beacon }
 
 fn examine_values(values: [Bool], width: Width) -> Candidate {
-  examine(split.share(samples.to_bits(values), :searched), width, 32)
+  first(split.share(samples.to_bits(values), :searched), width, 32)
 }
 
 fn examine_beacon(beacon: Beacon) -> Candidate {

@@ -49,6 +49,8 @@ fn ErrorRate.highest(self) -> F64 {
   }
 }
 
+pub fn Noise.is_measured(self) -> Bool { @by_parity is not none or @by_padding is not none }
+
 // Whether noise can account for an equation's failures. Its bits may have either value.
 pub fn Noise.explains(self, level: Level) -> Bool {
   claim result

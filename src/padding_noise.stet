@@ -1,22 +1,20 @@
 // Measures the noise on the searched side, by how often a frame's constants lapse.
+import ./burst
 import ./constants { Constants }
-import ./frames { Width }
 import ./look
 import ./noise { ErrorRate, Noise }
 import ./pool { Pool }
-import ./split { Share }
 
-// What the padding at this width shows of the noise, for a hunt to go by.
-pub fn measure(share: Share, width: Width, sample_count: Int) -> ErrorRate? {
-  frames = Pool.new(share, width)
-  constants = frames.constants
-  rate = error_rate(constants, frames.shows_bursts())
+// What the padding in the pool shows of the noise, for a hunt to go by.
+pub fn measure(pool: Pool, sample_count: Int) -> ErrorRate? {
+  constants = pool.constants()
+  rate = error_rate(constants, burst.are_shown(pool.rows, constants))
   even = noise.of_padding(constants.list(), has_sync_word: false)
   if rate == even or keeps_sync_word(constants, even) { return rate }
 
   // A rare flag beside plain padding looks like a sync word under uneven noise, unless a code shows
   // it to be data.
-  plain = look.examine(share, width, sample_count, Noise { by_padding: even })
+  plain = look.examine(pool, sample_count, Noise { by_padding: even })
   coded = plain.parity.flat_map(finding => finding.equation.shifted(plain.framing.offset).bits)
   if keeps_sync_word(constants.without(coded), rate) { rate } else { even }
 }

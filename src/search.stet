@@ -1,19 +1,21 @@
 // Tries every width, and picks the one that explains the most, unless a sync word and a code mark a
 // narrower one.
 import parallel
+import ./burst
 import ./candidate { Candidate }
 import ./doubt
 import ./finish
 import ./frames { Width }
 import ./header
-import ./hidden_flags
+import ./hidden_flags { DataBit }
 import ./lock { Locks }
 import ./look
 import ./noise { Noise }
 import ./padding_noise
 import ./period
-import ./pool { DataBit, Pool }
+import ./pool
 import ./split { Share }
+import ./static
 import ./verdict
 
 pub type SampleCount = Int where 1 <= it <= 1 << 32
@@ -22,6 +24,8 @@ pub data Plan { min_width: Width = 1, max_width: Width, samples: SampleCount }
 
 // The width that comes out of the first round gets this many times the samples.
 const second_round_factor = 32
+
+pub fn Plan.close_samples(self) -> Int { second_round_factor * @samples }
 
 // Returns the plan's widths, as far as the recording is long enough for them.
 pub fn widths(share: Share, plan: Plan) -> List<Width> {
@@ -36,7 +40,7 @@ pub fn widths(share: Share, plan: Plan) -> List<Width> {
 
 // Returns none if no width shows any parity or padding.
 pub fn best_candidate(share: Share, all: [Width], plan: Plan) -> Candidate? {
-  surveyed = parallel.map(all, width => look.examine(share, width, plan.samples))
+  surveyed = parallel.map(all, width => look.first(share, width, plan.samples))
   found = single_frame(share, try leader_of(surveyed), all, plan)
 
   // Data that takes several frames to repeat explains more at a greater width, which needn't even
@@ -72,9 +76,10 @@ fn leader_of(surveyed: [Candidate]) -> read Candidate? {
 // isn't just a piece of the wide frame.
 fn first_with_code(share: Share, allowed: [Width], wide: Candidate, plan: Plan) -> Candidate? {
   // One hunt is enough to pass over a width with no equations at all.
-  sample_count = second_round_factor * plan.samples
   hunts = parallel.map(allowed, width => {
-    look.examine(share, width, sample_count, noise_of_padding(share, width, plan))
+    frames = static.clear_pool(share, width, wanted: [])
+    channel = Noise { by_padding: padding_noise.measure(frames, plan.close_samples()) }
+    look.examine(frames, plan.close_samples(), channel)
   })
 
   for hunt in hunts.filter(hunt => not hunt.parity.is_empty()) {
@@ -132,30 +137,28 @@ pub fn examine_locked(locked: Share, locks: Locks, plan: Plan) -> Candidate {
 
 // Hunts in `share`, under the noise that `whole` shows.
 fn examine_in(share: Share, whole: Share, width: Width, plan: Plan, is_aligned: Bool) -> Candidate {
-  channel = noise_of_padding(whole, width, plan)
-  sample = Pool.new(whole, width, channel)
-  has_bursts = sample.shows_bursts()
-  sample_count = second_round_factor * plan.samples
+  sample_count = plan.close_samples()
+  gauge = static.clear_pool(whole, width, wanted: [])
+  channel = Noise { by_padding: padding_noise.measure(gauge, sample_count) }
+  has_bursts = burst.are_shown(gauge.rows, gauge.constants().explained_by(channel))
   var data_bits = List<DataBit>()
   loop {
+    frames = static.clear_pool(share, width, wanted: data_bits.flat_map(one => one.starts))
+    known_data = data_bits.map(one => one.bit)
     trials = parallel.map(noise.guesses, guess => {
       trial = Noise { ..channel, by_parity: guess }
-      look.examine(share, width, sample_count, trial, is_aligned, data_bits)
+      look.examine(frames, sample_count, trial, is_aligned, known_data)
     })
 
     // Only the laxest hunt is sure to have the equations that lack a flag.
-    flags = hidden_flags.find(trials[trials.size - 1], sample.clear else whole, has_bursts)
+    flags = hidden_flags.find(trials[trials.size - 1], gauge.clear else whole, has_bursts)
     if flags.is_empty() {
       levels = trials.flat_map(trial => trial.parity.map(finding => finding.level))
       measured = Noise { ..channel, by_parity: noise.of_parity(levels, has_bursts) }
-      found = look.examine(share, width, sample_count, measured, is_aligned, data_bits)
+      found = look.examine(frames, sample_count, measured, is_aligned, known_data)
       return Candidate { ..found, has_bursts }
     }
 
     data_bits.append(flags)
   }
-}
-
-pub fn noise_of_padding(share: Share, width: Width, plan: Plan) -> Noise {
-  Noise { by_padding: padding_noise.measure(share, width, second_round_factor * plan.samples) }
 }

@@ -45,7 +45,7 @@ test "a multiple of the frame is cut down, though little of it fits between the 
   for start in 0..values.size by (burst + 5) * width { samples.mute(edit values, start, 70, true) }
 
   share = searched_around_silence(values, Framing { width, offset: 0 })
-  wide = look.examine(share, 2 * width, 8)
+  wide = look.first(share, 2 * width, 8)
   expect [1, 3, width].filter(size => period.repeats_every(share, wide, size)) == [width]
 }
 

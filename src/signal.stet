@@ -161,12 +161,10 @@ fn glimpse(runs: Runs, searched: Share, width: Width, in_a_row: Int = frames_rea
     return Glimpse { framing: Framing { width, offset }, constants }
   }
 
-  // Static may be all that hides the word.
-  if not static.may_hide_sync_word(rows, width) { return none }
-  var in_order = starts.sorted()
-  in_order.dedup()
-  clear = static.left_out_of(searched, width, in_order, matrix.fold(searched.bits, in_order, width))
-  glimpse(runs, try clear, width, in_a_row)
+  // Static may be all that hides the word. A glance at it will do, since a glimpse only suggests
+  // which frames are silent and which bits are constant. Both are then tried on frames that still
+  // have the spells in them.
+  glimpse(runs, try static.left_out_at_a_glance(searched, width, starts, rows), width, in_a_row)
 }
 
 // Returns where some frames begin that have no bit in a silence. They're drawn at random, since

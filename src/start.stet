@@ -6,33 +6,35 @@ import ./constants { Constants }
 import ./equation { Equation }
 import ./evidence
 import ./frames { Framing }
-import ./pool { Pool }
+import ./hunt { Hunt }
 import ./split { Share }
+import ./static
 
 // Ranks the places where a frame could begin, best first.
-pub fn ranked(frames: Pool, known: Basis) -> List<Cut> {
-  cuts = ranked_cuts(frames, known, doubted: [])
-  marks = frames.constants.sync_starts()
+pub fn ranked(hunt: Hunt, known: Basis) -> List<Cut> {
+  cuts = ranked_cuts(hunt, known, doubted: [])
+  marks = hunt.constants.sync_starts()
   if marks.is_empty() or marks.has(cuts[0].offset) { return cuts }
 
   // A lively equation can take in a slow bit's copy too, and so pull the frame off its sync word.
-  ranked_cuts(frames, known, doubted: marks + [cuts[0].offset])
+  ranked_cuts(hunt, known, doubted: marks + [cuts[0].offset])
 }
 
 // An equation doesn't count as lively if it's only a tie between frames at a doubted offset.
-fn ranked_cuts(frames: Pool, known: Basis, doubted: [Int]) -> List<Cut> {
+fn ranked_cuts(hunt: Hunt, known: Basis, doubted: [Int]) -> List<Cut> {
   crossings = known.crossings()
   lively = known.crossings_where(equation => {
-    frames.is_lively(equation) and not doubted.any(offset => frames.is_tie_across(equation, offset))
+    hunt.pool.is_lively(equation)
+      and not doubted.any(offset => hunt.pool.is_tie_across(equation, offset))
   })
 
-  cuts = List.filled_by(frames.width, offset => Cut {
+  cuts = List.filled_by(hunt.pool.width, offset => Cut {
     offset,
     crossings: crossings[offset],
     lively_crossings: lively[offset],
   })
 
-  best_first(cuts, frames.constants, offset => known.has_end_before(offset))
+  best_first(cuts, hunt.constants, offset => known.has_end_before(offset))
 }
 
 // A slow bit matches its copies in the next frame as well as those in its own, so equations on such
@@ -116,7 +118,7 @@ fn fits(
   failures: Int,
   cuts: [Cut],
 ) -> List<Fit> {
-  sample = Pool.new(share, framing.width)
+  sample = static.clear_pool(share, framing.width, wanted: [])
   shapes = equations.map(equation => shape(equation))
   var counts = Map.of_pairs([(shapes, failures)]), found = List<Fit>()
   for cut in cuts {

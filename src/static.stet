@@ -1,9 +1,12 @@
 // Static counts as noise, but it's no place to hunt. One frame of it can spoil a whole sample, and
 // it makes a sync word's bits look like rare flags. This finds it by what it does to that word.
 import ./constants { Constants, shortest_sync }
+import ./dropout
 import ./frames { Stretch, Width }
+import ./hunt { Hunt }
 import ./matrix { Matrix }
 import ./noise
+import ./pool { Pool, most_turns }
 import ./split { Share }
 
 // The word's bits lapse in at most one of this many frames, which allows for two fifths static.
@@ -25,14 +28,63 @@ const most_spells = 16
 // A lively bit changes in at least one of this many rows.
 const rows_per_change = 8
 
+// This many samples show a code in frames that were taken for static.
+const samples_of_static = 16
+
+// This many frames of static show no sync word by chance.
+const frames_per_turn = 16
+
+// Returns a pool of the share's frames that has no static. It also has the rows that begin at
+// `wanted`.
+pub fn clear_pool(share: Share, width: Width, wanted: [Int]) -> Pool {
+  sampled = pool.sample_starts(share, width)
+  whole = Pool(share, width, joined(sampled, wanted))
+  clear = without_spells(share, width, sampled, whole.rows) else return whole
+  if has_signal_outside(clear, width, sampled) { return whole }
+
+  Pool { ..Pool(clear, width, joined(pool.sample_starts(clear, width), wanted)), clear }
+}
+
+fn joined(take starts: List<Int>, more: [Int]) -> List<Int> {
+  for start in more { starts.push_unique(start) }
+  starts
+}
+
+// Returns the share without what looks like static in these rows, which may be in any order. Unlike
+// `clear_pool`, this doesn't hunt in the spells, so it may leave out a busy spell of data as well.
+pub fn left_out_at_a_glance(share: Share, width: Width, starts: [Int], rows: Matrix) -> Share? {
+  if not may_hide_sync_word(rows, width) { return none }
+  var in_order = starts.sorted()
+  in_order.dedup()
+  without_spells(share, width, in_order, matrix.fold(share.bits, in_order, width))
+}
+
+// Data that's fixed but for a busy spell looks like a sync word in static. But static has no sync
+// word at a multiple of the width, and obeys no equation.
+fn has_signal_outside(clear: Share, width: Width, all: [Int]) -> Bool {
+  starts = all.filter(start => not clear.has(Stretch { start, end: start + width }))
+  for turns in 2..=min(most_turns, starts.size / frames_per_turn) {
+    for turn in 0..turns {
+      in_turn = starts.filter(start => start / width % turns == turn)
+      if in_turn.size < frames_per_turn { continue }
+      rows = matrix.fold(clear.bits, in_turn, width)
+      if not dropout.suspects(rows, width).is_empty() { return true }
+    }
+  }
+
+  outside = Pool(clear, width, starts)
+  Hunt.blind(outside).run(samples_of_static).crossings().any(count => count > 0)
+}
+
 // Whether frames of this width may have a sync word, once their static is left out.
-pub fn may_hide_sync_word(rows: Matrix, width: Width) -> Bool {
+fn may_hide_sync_word(rows: Matrix, width: Width) -> Bool {
   Constants.usual_in(rows, width).steady(frames_per_lapse).has_sync_word()
 }
 
-// Returns the share without its spells of static, or none if these frames of it show none. `starts`
-// says where the first of the rows begin, in order. Locks have left static out already.
-pub fn left_out_of(share: Share, width: Width, starts: [Int], rows: Matrix) -> Share? {
+// Returns the share without the spells in which its sync word is garbled, or none if these frames
+// show none. `starts` says where the first of the rows begin, in order. A share that isn't steady
+// has had its static left out already.
+fn without_spells(share: Share, width: Width, starts: [Int], rows: Matrix) -> Share? {
   if not (share.is_steady() and starts.size > window_size and may_hide_sync_word(rows, width)) {
     return none
   }

@@ -1,11 +1,9 @@
-import ./frames { Width }
-import ./pool { Pool }
 import ./samples { Beacon }
 
 const beacon = Beacon { sync: "1110010" }
 
 fn clear_share(values: [Bool], width: Width) -> Share? {
-  Pool.new(split.share(samples.to_bits(values), :searched), width).clear
+  clear_pool(split.share(samples.to_bits(values), :searched), width, wanted: []).clear
 }
 
 test "static is left out at both ends and in a fade, with hardly any of the signal" {

@@ -5,11 +5,13 @@ import ./doubt
 import ./frames { Framing, Stretch, Width }
 import ./header { longest_pattern }
 import ./lock
-import ./noise { Constant, Level }
+import ./noise { Constant, Level, Noise }
+import ./padding_noise
 import ./search { Plan }
 import ./sighting { Sighting }
 import ./silence
 import ./split { Share }
+import ./static
 import ./sync_word { SyncWord }
 import ./verdict
 
@@ -85,7 +87,8 @@ fn locked_on(searched: Share, seen: Sighting) -> Share? {
 // of them that a frame begins with.
 fn exact_word(searched: Share, seen: Sighting, plan: Plan) -> SyncWord? {
   locked = try locked_on(searched, seen)
-  channel = search.noise_of_padding(locked, seen.width, plan)
+  gauge = static.clear_pool(locked, seen.width, wanted: [])
+  channel = Noise { by_padding: padding_noise.measure(gauge, plan.close_samples()) }
   sure = try anchored(locked, seen)
   usual = Constants.usual_on(sure, Framing { width: seen.width, offset: 0 })
   constants = usual.above_threshold().only(one => channel.explains_constant(excused(one)))
