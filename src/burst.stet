@@ -5,14 +5,15 @@ import ./constants { Constants }
 import ./equation { Equation }
 import ./evidence
 import ./matrix { Matrix }
+import ./noise { Spread }
 
 // Bursts have to cause one in this many of the sync word's errors. Short ones show far less than
 // their share, since they often strike bits of just one value.
 const errors_per_burst_error = 8
 
 // Each row is two frames.
-pub fn are_shown(rows: Matrix, constants: Constants) -> Bool {
-  constants.sync_words().any(word => {
+pub fn spread_in(rows: Matrix, constants: Constants) -> Spread {
+  has_bursts = constants.sync_words().any(word => {
     errors = List.filled_by(word.values.size, at => {
       evidence.failures(rows, Equation { bits: [word.start + at], is_odd: word.values[at] })
     })
@@ -27,6 +28,8 @@ pub fn are_shown(rows: Matrix, constants: Constants) -> Bool {
 
     in_bursts > 0 and errors_per_burst_error * in_bursts >= total
   })
+
+  if has_bursts { :in_bursts } else { :scattered }
 }
 
 // Of 64 rows, marks those in which the word's errors are one run that has both values. A dropout

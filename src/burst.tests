@@ -6,7 +6,7 @@ const beacon = Beacon { sync: "1110101110010000", codewords: 2 }
 
 fn shows_bursts(heard: [Bool]) -> Bool {
   rows = matrix.fold(samples.to_bits(heard), List.filled_by(1999, frame => 30 * frame), 60)
-  are_shown(rows, constants.of_pattern(beacon.sync + "?".repeat(14)))
+  spread_in(rows, constants.of_pattern(beacon.sync + "?".repeat(14))) is :in_bursts
 }
 
 test "inverted runs are bursts, short or long, and with other noise too" {

@@ -4,7 +4,7 @@ import ./constants { Constants }
 import ./equation { Equation }
 import ./evidence
 import ./frames { Framing, Stretch }
-import ./noise { Level }
+import ./noise { Level, Spread }
 import ./split { Share }
 
 pub data Finding { equation: Equation, level: Level }
@@ -35,7 +35,7 @@ pub data Candidate {
   parity: List<Finding>,
   constants: Constants,  // These mark the frame, but only `padding` may be reported.
   suspects: Constants,  // The bits that may be a sync word's, which bad luck can't thin out.
-  has_bursts: Bool = false,  // Whether the sync word shows bursts of inverted bits.
+  spread: Spread,  // Whether the sync word shows bursts. Only a close look asks.
   clear_spans: List<Stretch>? = none,  // Where it was hunted, if static was left out.
 }
 
@@ -73,6 +73,7 @@ pub fn of_constants(share: Share, framing: Framing, constants: Constants) -> Can
     parity: [],
     constants: placed.recounted(evidence.levels(share, framing, placed.equations())),
     suspects: Constants.unknown(framing.width),
+    spread: :scattered,
   }
 }
 

@@ -31,8 +31,8 @@ fn with_unseen_count(found: Candidate, share: Share) -> Candidate {
 
 fn without_habits(found: Candidate) -> Candidate {
   channel = Noise {
-    by_parity: noise.of_parity(found.parity.map(finding => finding.level), found.has_bursts),
-    by_padding: padding_noise.error_rate(found.constants, found.has_bursts),
+    by_parity: noise.of_parity(found.parity.map(finding => finding.level), found.spread),
+    by_padding: padding_noise.error_rate(found.constants, found.spread),
   }
 
   Candidate {

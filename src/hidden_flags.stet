@@ -21,7 +21,7 @@ pub data DataBit { bit: Int, starts: List<Int> }
 
 // Returns the nearly constant bits that the code lacks. It takes a sync word to show how often a
 // real constant lapses.
-pub fn find(found: Candidate, share: Share, has_bursts: Bool) -> List<DataBit> {
+pub fn find(found: Candidate, share: Share) -> List<DataBit> {
   if found.parity.is_empty() or not found.has_sync_word() { return [] }
 
   // Beside the sync word, a flag's few lapses in the sample may also have passed for dropouts.
@@ -34,7 +34,10 @@ pub fn find(found: Candidate, share: Share, has_bursts: Bool) -> List<DataBit> {
 
   // Unless most of its lapses are its own, a flag makes its equations no better. Bursts make
   // neighbors unlucky together, so it takes more to be sure that a bit isn't steady.
-  least = max(noise.with_luck(if has_bursts { 2.0 * typical } else { typical }), 1.5 * typical)
+  least = max(
+    noise.with_luck(if found.spread is :in_bursts { 2.0 * typical } else { typical }),
+    1.5 * typical,
+  )
   all = List.filled_by(constants.size, at => at)
   steady = all.filter(at => F64(lapses[at]) <= noise.with_luck(3.0 * typical + 2.0))
 

@@ -23,11 +23,13 @@ const leeway = 2.0
 // The padding is measured on this many constants in a row, so that a sync word is enough.
 const constants_measured = 7
 
-// How many errors those constants may have escaped by luck. A burst spares neighbors together.
-const errors_escaped = 12.0
-
-// Where bursts are known to be the rule, the constants may have escaped five whole ones.
-const errors_escaped_in_bursts = 35.0
+// How the errors lie, and so how many of them those constants may have escaped by luck. A stray
+// burst spares neighbors together, and where bursts are the rule they may have escaped five whole
+// ones.
+pub table Spread | errors_escaped: F64 {
+  scattered      | 12.0
+  in_bursts      | 35.0
+}
 
 // Fewer constants of one value escape fewer errors, but never fewer than this many would.
 const fewest_escaping = 3
@@ -96,35 +98,31 @@ pub fn measure(
   parity: [Level],
   constants: [Constant],
   has_sync_word: Bool,
-  has_bursts: Bool = false,
+  spread: Spread,
 ) -> Noise {
   Noise {
-    by_parity: of_parity(parity, has_bursts),
-    by_padding: of_padding(constants, has_sync_word, has_bursts),
+    by_parity: of_parity(parity, spread),
+    by_padding: of_padding(constants, has_sync_word, spread),
   }
 }
 
 // Returns the level of the most reliable equations. Where several are about as good, the best of
 // them owe too much to luck, so a third are passed over. Bursts spare some equations far more than
 // others, so with those there's none to judge by.
-pub fn of_parity(parity: [Level], has_bursts: Bool = false) -> Level? {
+pub fn of_parity(parity: [Level], spread: Spread) -> Level? {
   claim if result is some(yardstick) { near_the_best(parity).has(yardstick) }
 
-  if has_bursts { return none }
+  if spread is :in_bursts { return none }
   quiet = near_the_best(parity).sorted_by(level => level.rate())
   quiet.get(quiet.size / 3)
 }
 
 // Measures the noise on a frame's constant bits, which are given in order.
-pub fn of_padding(
-  constants: [Constant],
-  has_sync_word: Bool,
-  has_bursts: Bool = false,
-) -> ErrorRate? {
+pub fn of_padding(constants: [Constant], has_sync_word: Bool, spread: Spread) -> ErrorRate? {
   // Without a sync word, noise is taken to be even.
   claim if result is some(:by_value(_, _)) { has_sync_word }
 
-  escaped = if has_bursts { errors_escaped_in_bursts } else { errors_escaped }
+  escaped = spread.errors_escaped
   if has_sync_word
       and of_value(constants, true, escaped) is some(ones)
       and of_value(constants, false, escaped) is some(zeros) {

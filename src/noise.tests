@@ -9,7 +9,9 @@ fn constants(value: Bool, failures: [Int]) -> List<Constant> {
 }
 
 fn shown_by(failures: [Int]) -> Noise {
-  Noise { by_padding: of_padding(constants(false, failures), has_sync_word: false) }
+  Noise {
+    by_padding: of_padding(constants(false, failures), has_sync_word: false, spread: :scattered),
+  }
 }
 
 fn pair(failures: Int) -> Level { Level { failures, frames: 460, weight: 2 } }
@@ -30,7 +32,12 @@ test "habits among the constants don't pass for noise, however many there are" {
 
 // The noise in a frame with a sync word, whose ones and zeros fail this often.
 fn by_value(ones: [Int], zeros: [Int]) -> Noise {
-  measure([], constants(true, ones) + constants(false, zeros), has_sync_word: true)
+  measure(
+    [],
+    constants(true, ones) + constants(false, zeros),
+    has_sync_word: true,
+    spread: :scattered,
+  )
 }
 
 test "a constant is judged by the padding of its own value, however seldom an equation fails" {
@@ -49,7 +56,8 @@ test "an equation is judged by the noisier value, and by the most reliable equat
 
 test "without a sync word, the quieter value and the equations judge every constant" {
   padding = constants(true, [20; 8]) + constants(false, [0; 8])
-  expect not measure([], padding, has_sync_word: false).explains_constant(constant(true, 20))
+  expect not measure([], padding, has_sync_word: false, spread: :scattered)
+    .explains_constant(constant(true, 20))
   expect not Noise { ..shown_by([10; 11]), by_parity: pair(0) }.explains_constant(
     constant(false, 20)
   )
@@ -83,7 +91,7 @@ test "a lucky bit of padding doesn't rule out a real equation" {
   padding = List.filled_by(each(7, 16, 200), _ => struck(edit rng, 1, error_rate))
   failures = [0] + padding.map(level => level.failures)
   all = List.filled_by(failures.size, at => constant(at % 2 == 0, failures[at]))
-  channel = measure([], all, has_sync_word: each(false, true))
+  channel = measure([], all, has_sync_word: each(false, true), spread: :scattered)
   for weight in 1..=30 {
     expect channel.explains(struck(edit rng, weight, error_rate))
   }
@@ -94,13 +102,15 @@ test "a lucky equation among many doesn't rule out the rest" {
   parity = List.filled_by(192, _ => struck(edit rng, 4, 0.004))
   lucky = Level { ..parity[0], failures: 0 }
   expect not parity.all(level => level.is_explained_by(lucky))
-  expect parity.all(level => measure([lucky] + parity, [], has_sync_word: false).explains(level))
+  expect parity.all(
+    level => measure([lucky] + parity, [], has_sync_word: false, spread: :scattered).explains(level)
+  )
 }
 
 test "one clean equation rules out any number of habits" {
-  expect of_parity([pair(0)] + List.filled(50, pair(25))) == pair(0)
+  expect of_parity([pair(0)] + List.filled(50, pair(25)), :scattered) == pair(0)
 }
 
 test "of several equations that are about as good, the luckiest third are passed over" {
-  expect of_parity([9, 4, 8, 5, 7, 6].map(failures => pair(failures))) == pair(6)
+  expect of_parity([9, 4, 8, 5, 7, 6].map(failures => pair(failures)), :scattered) == pair(6)
 }

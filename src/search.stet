@@ -9,8 +9,8 @@ import ./frames { Width }
 import ./header
 import ./hidden_flags { DataBit }
 import ./lock { Locks }
-import ./look
-import ./noise { Noise }
+import ./look { Alignment, Clues }
+import ./noise
 import ./padding_noise
 import ./period
 import ./pool
@@ -78,8 +78,8 @@ fn first_with_code(share: Share, allowed: [Width], wide: Candidate, plan: Plan) 
   // One hunt is enough to pass over a width with no equations at all.
   hunts = parallel.map(allowed, width => {
     frames = static.clear_pool(share, width, wanted: [])
-    channel = Noise { by_padding: padding_noise.measure(frames, plan.close_samples()) }
-    look.examine(frames, plan.close_samples(), channel)
+    channel = padding_noise.measure(frames, plan.close_samples())
+    look.with_clues(frames, Clues.of_noise(channel), plan.close_samples())
   })
 
   for hunt in hunts.filter(hunt => not hunt.parity.is_empty()) {
@@ -115,7 +115,7 @@ fn shortest_period(share: Share, found: Candidate, allowed: [Width]) -> Width {
 // hunts for just the equations that this much noise can account for. A lax hunt alone wouldn't do
 // for the measuring, since the payload's habits can crowd the real equations out of it.
 pub fn examine_closely(share: Share, width: Width, plan: Plan) -> Candidate {
-  examine_in(share, share, width, plan, is_aligned: false)
+  examine_in(share, share, width, plan, :unknown)
 }
 
 // The same, and goes over the result on the whole share.
@@ -129,34 +129,41 @@ pub fn examine_locked(locked: Share, locks: Locks, plan: Plan) -> Candidate {
   claim result.framing == locks.framing()
 
   sure = doubt.sure_frames(locked, locks.framing(), locks.word)
-  hunted = examine_in(sure, locked, locks.width, plan, is_aligned: true)
+  hunted = examine_in(sure, locked, locks.width, plan, :locked)
   found = finish.on_whole_share(hunted, locked)
   if found.framing != locks.framing() { panic("an aligned frame has nowhere to move to") }
   found
 }
 
 // Hunts in `share`, under the noise that `whole` shows.
-fn examine_in(share: Share, whole: Share, width: Width, plan: Plan, is_aligned: Bool) -> Candidate {
+fn examine_in(
+  share: Share,
+  whole: Share,
+  width: Width,
+  plan: Plan,
+  alignment: Alignment,
+) -> Candidate {
   sample_count = plan.close_samples()
   gauge = static.clear_pool(whole, width, wanted: [])
-  channel = Noise { by_padding: padding_noise.measure(gauge, sample_count) }
-  has_bursts = burst.are_shown(gauge.rows, gauge.constants().explained_by(channel))
+  channel = padding_noise.measure(gauge, sample_count)
+  spread = burst.spread_in(gauge.rows, gauge.constants().explained_by(channel))
   var data_bits = List<DataBit>()
   loop {
     frames = static.clear_pool(share, width, wanted: data_bits.flat_map(one => one.starts))
-    known_data = data_bits.map(one => one.bit)
+    clues = Clues { channel, spread, known_data: data_bits.map(one => one.bit), alignment }
     trials = parallel.map(noise.guesses, guess => {
-      trial = Noise { ..channel, by_parity: guess }
-      look.examine(frames, sample_count, trial, is_aligned, known_data)
+      look.with_clues(frames, clues.judging_by(guess), sample_count)
     })
 
     // Only the laxest hunt is sure to have the equations that lack a flag.
-    flags = hidden_flags.find(trials[trials.size - 1], gauge.clear else whole, has_bursts)
+    flags = hidden_flags.find(trials[trials.size - 1], gauge.clear else whole)
     if flags.is_empty() {
       levels = trials.flat_map(trial => trial.parity.map(finding => finding.level))
-      measured = Noise { ..channel, by_parity: noise.of_parity(levels, has_bursts) }
-      found = look.examine(frames, sample_count, measured, is_aligned, known_data)
-      return Candidate { ..found, has_bursts }
+      return look.with_clues(
+        frames,
+        clues.judging_by(noise.of_parity(levels, spread)),
+        sample_count,
+      )
     }
 
     data_bits.append(flags)

@@ -37,8 +37,10 @@ const frames_per_turn = 16
 // Returns a pool of the share's frames that has no static. It also has the rows that begin at
 // `wanted`.
 pub fn clear_pool(share: Share, width: Width, wanted: [Int]) -> Pool {
-  sampled = pool.sample_starts(share, width)
-  whole = Pool(share, width, joined(sampled, wanted))
+  starts = pool.sample_starts(share, width)
+  sample_size = starts.size
+  whole = Pool(share, width, joined(starts, wanted))
+  sampled = whole.starts[..sample_size]
   clear = without_spells(share, width, sampled, whole.rows) else return whole
   if has_signal_outside(clear, width, sampled) { return whole }
 

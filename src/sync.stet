@@ -5,7 +5,7 @@ import ./doubt
 import ./frames { Framing, Stretch, Width }
 import ./header { longest_pattern }
 import ./lock
-import ./noise { Constant, Level, Noise }
+import ./noise { Constant, Level }
 import ./padding_noise
 import ./search { Plan }
 import ./sighting { Sighting }
@@ -88,7 +88,7 @@ fn locked_on(searched: Share, seen: Sighting) -> Share? {
 fn exact_word(searched: Share, seen: Sighting, plan: Plan) -> SyncWord? {
   locked = try locked_on(searched, seen)
   gauge = static.clear_pool(locked, seen.width, wanted: [])
-  channel = Noise { by_padding: padding_noise.measure(gauge, plan.close_samples()) }
+  channel = padding_noise.measure(gauge, plan.close_samples())
   sure = try anchored(locked, seen)
   usual = Constants.usual_on(sure, Framing { width: seen.width, offset: 0 })
   constants = usual.above_threshold().only(one => channel.explains_constant(excused(one)))

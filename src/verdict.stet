@@ -92,7 +92,7 @@ fn sift(found: Candidate, all_parity: [Checked], all_padding: [Checked]) -> Verd
     all_parity.map(one => one.level()),
     all_padding.map(one => one.as_constant()),
     found.has_sync_word(),
-    found.has_bursts,
+    found.spread,
   )
   claim if result is :framed(frame) { identical(frame.channel, measured) }
 
@@ -117,7 +117,7 @@ fn sift(found: Candidate, all_parity: [Checked], all_padding: [Checked]) -> Verd
     all_parity.map(one => one.level()),
     all_padding.map(one => one.as_constant()),
     found.has_sync_word(),
-    found.has_bursts,
+    found.spread,
   )
   padding = all_padding.filter(
     one => one.tally.shows_padding() and channel.explains_constant(one.as_constant())

@@ -20,6 +20,7 @@ fn judge_proposal(values: [Bool], parity: [List<Int>]) -> Frame {
     parity: findings(parity.map(bits => Equation { bits })),
     constants: constants.of_pattern(beacon.sync.pad_end(beacon.width(), '?')),
     suspects: Constants.unknown(beacon.width()),
+    spread: :scattered,
   }
 
   :framed(frame) =
