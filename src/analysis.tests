@@ -436,11 +436,11 @@ fn uncoded(seed: Int, sync: Str, frame_count: Int, field: fn(Int) -> List<Bool>)
     .flat_map(frame => frame)
 }
 
-test "a counter isn't a code in short bursts between gaps either" {
-  (bursts, gaps) = each(((7, 8), (2, 9)), ((9, 10), (2, 11)), ((7, 8), (4, 9)))
+test "a counter isn't a code in short snatches between gaps either" {
+  (snatches, gaps) = each(((7, 8), (2, 9)), ((9, 10), (2, 11)), ((7, 8), (4, 9)))
   seed = each(0..3)
   sent = uncoded(seed, "1110101110010000", 8000, frame => binary(frame % 256, 8))
-  heard = samples.in_bursts(sent, seed, 40, bursts, gaps)
+  heard = samples.in_snatches(sent, seed, 40, snatches, gaps)
   expect_only_the_sync_word(heard, "1110101110010000", 40, Plan { max_width: 200, samples: 4 })
 }
 
@@ -456,11 +456,11 @@ fn expect_only_the_sync_word(heard: [Bool], sync: Str, width: Width, plan: Plan)
 test "gaps that are too short for a wider frame don't make a code of its sync word" {
   turns = each(2, 3)
   sent = uncoded(1, long_sync, 4000, frame => binary(frame % turns + 1, 2))
-  heard = samples.in_bursts(sent, 1, 29, (20, 30), (2, 3), share_of_ones: each(0.0, 1.0))
+  heard = samples.in_snatches(sent, 1, 29, (20, 30), (2, 3), share_of_ones: each(0.0, 1.0))
   expect_only_the_sync_word(heard, long_sync, 29, Plan { max_width: 130, samples: 2 })
 }
 
-test "no bursts and gaps make a code of a sync word, whatever the data does" (seed: u16) {
+test "no snatches and gaps make a code of a sync word, whatever the data does" (seed: u16) {
   expect_no_code_from_gaps(seed)
 }
 
@@ -475,10 +475,10 @@ fn expect_no_code_from_gaps(seed: Int) {
   sent = uncoded(seed, sync, 4000, frame => binary(frame % modulus, size))
 
   // Gaps at an exact period are a wide frame's padding, so these vary.
-  (burst, gap, width) = (rng.between(4, 24), rng.between(2, 5), sync.size + size + 16)
-  bursts = (burst, burst + rng.between(1, 4))
+  (snatch, gap, width) = (rng.between(4, 24), rng.between(2, 5), sync.size + size + 16)
+  snatches = (snatch, snatch + rng.between(1, 4))
   gaps = (gap, gap + rng.between(1, 9))
-  heard = samples.in_bursts(sent, seed, width, bursts, gaps, [0.0, 0.5, 1.0][rng.below(3)])
+  heard = samples.in_snatches(sent, seed, width, snatches, gaps, [0.0, 0.5, 1.0][rng.below(3)])
 
   found = analyze(samples.to_bits(heard), Plan { max_width: 4 * width, samples: 2 })
   :framed(frame) = found.verdict else panic("no frame was found")
@@ -490,10 +490,10 @@ fn expect_no_code_from_gaps(seed: Int) {
   expect frame.parity.all(one => one.equation.bits.all(bit => (offset + bit) % width >= sync.size))
 }
 
-test "bursts that are too brief to search show their sync word, and no code" {
-  (bursts, gaps) = each(((2, 2), (2, 9)), ((2, 3), (2, 4)), ((3, 3), (4, 8)))
+test "snatches that are too brief to search show their sync word, and no code" {
+  (snatches, gaps) = each(((2, 2), (2, 9)), ((2, 3), (2, 4)), ((3, 3), (4, 8)))
   sent = uncoded(1, "1110101110010000", 8000, frame => binary(frame % 256, 8))
-  heard = samples.in_bursts(sent, 1, 40, bursts, gaps, share_of_ones: each(0.0, 0.5, 1.0))
+  heard = samples.in_snatches(sent, 1, 40, snatches, gaps, share_of_ones: each(0.0, 0.5, 1.0))
   expect_only_the_sync_word(heard, "1110101110010000", 40, Plan { max_width: 100, samples: 4 })
 }
 

@@ -123,25 +123,25 @@ test "what a frame that's left out holds changes no tally" (seed: u16) {
   )
 }
 
-// Sends each bit twice, between a 1 and a 0, in bursts with silences of the same length between.
-fn tally_in_bursts(message: [Bool], burst: Int) -> Tally {
+// Sends each bit twice, between a 1 and a 0, in snatchs with silences of the same length between.
+fn tally_in_snatches(message: [Bool], snatch: Int) -> Tally {
   var values = message.flat_map(value => [true, value, value, false])
-  for start in 0..values.size by 8 * burst { samples.mute(edit values, start, 4 * burst, false) }
+  for start in 0..values.size by 8 * snatch { samples.mute(edit values, start, 4 * snatch, false) }
   framing = Framing { width: 4, offset: 0 }
   tally_all(held_out_around_silence(values, framing), framing, [Equation { bits: [1, 2] }])[0]
 }
 
 test "parity shows between gaps that leave no pairs of frames at some lags" {
-  expect tally_in_bursts(samples.noise(1, 3000), each(4..24)).shows_parity()
+  expect tally_in_snatches(samples.noise(1, 3000), each(4..24)).shows_parity()
 }
 
 test "so it does in a short recording, where half of the pairs are too few" {
-  expect tally_in_bursts(samples.noise(1, 900), each(8..24)).shows_parity()
+  expect tally_in_snatches(samples.noise(1, 900), each(8..24)).shows_parity()
 }
 
 test "padding that takes turns doesn't show parity between gaps either" {
   message = samples.from_digits(each("01", "011", "00101", "00001111", "0000100110101111"))
-  counted = tally_in_bursts(List.filled_by(6000, at => message[at % message.size]), each(12, 30))
+  counted = tally_in_snatches(List.filled_by(6000, at => message[at % message.size]), each(12, 30))
   expect counted.passes == counted.frames and not counted.shows_parity()
 }
 

@@ -203,19 +203,19 @@ pub fn with_gaps(take values: List<Bool>, seed: Int, width: Int) -> List<Bool> {
   values
 }
 
-// Leaves bursts of signal between gaps of one value. Each range is a number of frames, but a burst
-// or a gap can begin at any bit.
-pub fn in_bursts(
+// Leaves snatches of signal between gaps of one value. Each range is a number of frames, but a
+// snatch or a gap can begin at any bit.
+pub fn in_snatches(
   take values: List<Bool>,
   seed: Int,
   width: Int,
-  bursts: (Int, Int),
+  snatches: (Int, Int),
   gaps: (Int, Int),
   share_of_ones: F64 = 0.0,
 ) -> List<Bool> {
   var rng = random.new(-3 - seed), at = 0
   loop {
-    at += rng.between(bursts.0 * width, bursts.1 * width)
+    at += rng.between(snatches.0 * width, snatches.1 * width)
     if at + 2 * width > values.size { return values }
     size = rng.between(gaps.0 * width, gaps.1 * width)
     mute(edit values, at, size, rng.chance(share_of_ones))

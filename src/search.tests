@@ -40,9 +40,9 @@ fn searched_around_silence(values: [Bool], framing: Framing) -> Share {
 test "a multiple of the frame is cut down, though little of it fits between the gaps" {
   beacon = Beacon { sync: "11100010010", rules: each(Beacon {}.rules, []) }
   width = beacon.width()
-  burst = each(8, 12, 30)
+  snatch = each(8, 12, 30)
   var values = samples.damage(beacon.record(1, 3000), 1, 0.002)
-  for start in 0..values.size by (burst + 5) * width { samples.mute(edit values, start, 70, true) }
+  for start in 0..values.size by (snatch + 5) * width { samples.mute(edit values, start, 70, true) }
 
   share = searched_around_silence(values, Framing { width, offset: 0 })
   wide = look.first(share, 2 * width, 8)

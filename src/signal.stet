@@ -27,76 +27,86 @@ fn Signal.new(runs: Runs, found: Candidate) -> Signal {
 }
 
 // The search gets just the searched bits, and the whole recording's long runs.
+data Finder { runs: read Runs, searched: read Share, widths: [Width], plan: Plan }
+
 pub fn find(runs: Runs, searched: Share, widths: [Width], plan: Plan) -> Signal? {
   // With a sync word, just the silent frames are left out.
   claim if result is some(signal) and signal.found.has_sync_word() {
     runs.are_left_out_by(signal.silent, signal.found.framing)
   }
 
+  finder = Finder { runs, searched, widths, plan }
   if likely_framing(runs, searched, widths) is some(likely)
-      and around_silence(runs, searched, likely, widths, plan) is some(signal) {
+      and finder.around_silence(likely) is some(signal) {
     return signal
   }
 
-  plain = as_it_stands(runs, searched, widths, plan)
+  plain = finder.as_it_stands()
   if plain is some(signal) and signal.found.has_sync_word() { return signal }
-  in_brief_bursts(runs, searched, widths, plain) else plain
+  finder.in_brief_snatches(plain) else plain
 }
 
 // Searches every frame, and leaves silence out afterward if they show a sync word all the same.
-fn as_it_stands(runs: Runs, searched: Share, widths: [Width], plan: Plan) -> Signal? {
-  plain = Signal(runs, try search.best_candidate(searched, widths, plan))
-  look_again(runs, searched.without(plain.silent), plain.found.framing.width, plan) else plain
+fn Finder.as_it_stands(self) -> Signal? {
+  plain = Signal(@runs, try search.best_candidate(@searched, @widths, @plan))
+  @look_again(plain.found.framing.width, plain.silent) else plain
 }
 
 // Searches between the likely frame's silences. Returns none if it turns out that there are none,
 // because the frame is another one or has no sync word.
-fn around_silence(
-  runs: Runs,
-  searched: Share,
-  likely: Framing,
-  widths: [Width],
-  plan: Plan,
-) -> Signal? {
-  clear = searched.without(runs.silence(likely))
+fn Finder.around_silence(self, likely: Framing) -> Signal? {
+  clear = @searched.without(@runs.silence(likely))
   if clear.silence.is_empty() { return none }
 
   // A wider frame is made of whole sync words. Any other could seem to repeat between even gaps.
-  allowed = widths.filter(width => width < likely.width or width % likely.width == 0)
-  rough = Signal(runs, try search.best_candidate(clear, allowed, plan))
+  allowed = @widths.filter(width => width < likely.width or width % likely.width == 0)
+  rough = Signal(@runs, try search.best_candidate(clear, allowed, @plan))
   framing = rough.found.framing
-  if framing == likely and rough.found.has_sync_word() { return rough }
-
-  again = look_again(runs, searched.without(rough.silent), framing.width, plan)
-  if framing.width > likely.width {
-    wide = if rough.silent.is_empty() { as_it_stands(runs, searched, widths, plan) } else { again }
-
-    if wide is some(signal) and stands_in_spite_of_gaps(signal, framing.width, clear) {
-      return signal
-    }
-
-    // The gaps have cost the wider frame its sync word, but its code may still mark it.
-    if not rough.silent.is_empty()
-        and shows_code(rough, clear)
-        and shows_code(rough, clear.without(rough.silent)) {
-      return rough
-    }
-
-    if look_again(runs, clear, likely.width, plan) is some(single) { return single }
+  if framing == likely and rough.found.has_sync_word() {
+    rough
+  } else if framing.width > likely.width {
+    @wide_or_single(rough, likely.width, clear)
+  } else if rough.silent.is_empty() {
+    none
+  } else {
+    // A search of every frame would take these silences for data, and the sync word for a code.
+    @look_again(framing.width, rough.silent) else rough
   }
-
-  // A search of every frame would take these silences for data, and the sync word for a code.
-  if rough.silent.is_empty() { none } else { again else rough }
 }
 
-// The single frame's shorter silences are noise to a wider one. They mustn't make a code for it, or
-// cost an uncoded one its sync word. `clear` leaves all of them out.
-fn stands_in_spite_of_gaps(wide: Signal, width: Width, clear: Share) -> Bool {
-  if shows_code(wide, clear) {
+// Chooses between a frame that was found in `clear`, and the single one that it's a multiple of,
+// whose silences `clear` leaves out. Each choice is tried in turn.
+fn Finder.wide_or_single(self, rough: Signal, single: Width, clear: Share) -> Signal? {
+  width = rough.found.framing.width
+  if rough.silent.is_empty() {
+    in_spite_of_gaps(@as_it_stands(), width, clear) else @look_again(single, clear.silence)
+  } else {
+    again = @look_again(width, rough.silent)
+    in_spite_of_gaps(again, width, clear)
+      else marked_by_its_code(rough, clear)
+      else @look_again(single, clear.silence)
+      else again
+      else rough
+  }
+}
+
+// The single frame's shorter silences are noise to a wider one. Returns that unless they've made a
+// code for it, or cost an uncoded one its sync word.
+fn in_spite_of_gaps(found: Signal?, width: Width, clear: Share) -> Signal? {
+  wide = try found
+  stands = if shows_code(wide, clear) {
     wide.found.has_sync_word() or wide.found.framing.width == width
   } else {
     wide.found.has_sync_word() and not shows_code(wide, clear.without(wide.silent))
   }
+
+  if stands { wide } else { none }
+}
+
+// Where the gaps cost a wider frame its sync word, it stands if its code shows with them and
+// without.
+fn marked_by_its_code(wide: Signal, clear: Share) -> Signal? {
+  if shows_code(wide, clear) and shows_code(wide, clear.without(wide.silent)) { wide } else { none }
 }
 
 fn shows_code(signal: Signal, share: Share) -> Bool {
@@ -105,25 +115,25 @@ fn shows_code(signal: Signal, share: Share) -> Bool {
 
 // Examines a width again, now that it's known just which frames to leave out. Returns none if there
 // are none, or if the rest have no sync word.
-fn look_again(runs: Runs, share: Share, width: Width, plan: Plan) -> Signal? {
-  if share.silence.is_empty() { return none }
-  found = search.examine_fully(share, width, plan)
-  if found.has_sync_word() { Signal(runs, found) } else { none }
+fn Finder.look_again(self, width: Width, silent: Silence) -> Signal? {
+  if silent.is_empty() { return none }
+  found = search.examine_fully(@searched.without(silent), width, @plan)
+  if found.has_sync_word() { Signal(@runs, found) } else { none }
 }
 
-// Bursts that are too brief to search can still show their sync word, a frame at a time. That's
-// then all that is reported, since any equation on all of the frames may only tell signal from
-// silence.
-fn in_brief_bursts(runs: Runs, searched: Share, widths: [Width], plain: Signal?) -> Signal? {
+// Snatches of signal that are too brief to search can still show their sync word, a frame at a
+// time. That's then all that is reported, since any equation on all of the frames may only tell
+// signal from silence.
+fn Finder.in_brief_snatches(self, plain: Signal?) -> Signal? {
   // An opening this long with no silence would be enough to search.
-  broken = widths.filter(width => {
-    opening = Stretch { start: 0, end: min((4 * width + 256) * width, runs.size()) }
-    runs.touch(opening, width)
+  broken = @widths.filter(width => {
+    opening = Stretch { start: 0, end: min((4 * width + 256) * width, @runs.size()) }
+    @runs.touch(opening, width)
   })
 
-  seen = parallel.map(broken, width => glimpse(runs, searched, width, in_a_row: 1))
+  seen = parallel.map(broken, width => glimpse(@runs, @searched, width, in_a_row: 1))
   Glimpse { framing, constants } = try try seen.first_where(one => one is not none)
-  clear = searched.without(runs.silence(framing))
+  clear = @searched.without(@runs.silence(framing))
   if pool.can_search(clear, framing.width) { return none }
 
   // A counter can look like a sync word in a multiple of a frame that has none.
@@ -133,7 +143,7 @@ fn in_brief_bursts(runs: Runs, searched: Share, widths: [Width], plain: Signal?)
   }
 
   found = candidate.of_constants(clear, framing, constants)
-  if found.has_sync_word() { Signal(runs, found) } else { none }
+  if found.has_sync_word() { Signal(@runs, found) } else { none }
 }
 
 // A sync word that shows at some width, once the silences for that width are passed over.

@@ -41,14 +41,14 @@ test "with no code, a wider frame stands only if it keeps its sync word" {
 }
 
 test "a long run of padding in every frame isn't silence" {
-  burst = each(1, 2, 4)
-  values = Beacon { sync }.record(1, 800 * burst)
-    .chunks(18 * burst)
+  snatch = each(1, 2, 4)
+  values = Beacon { sync }.record(1, 800 * snatch)
+    .chunks(18 * snatch)
     .list()
     .flat_map(part => part + List.filled(54, false))
 
   signal = signal_in(values, max_width: 130)
-  expect signal.found.framing.width == 18 * burst + 54 and signal.silent.is_empty()
+  expect signal.found.framing.width == 18 * snatch + 54 and signal.silent.is_empty()
 }
 
 test "a run is measured by the whole frame, when a codeword spans two sync words" {
@@ -115,7 +115,7 @@ test "a wide frame with a code keeps its silence out, though shorter runs cost i
     == samples.silent_frames(values, 30, signal.found.framing.offset).size
 }
 
-test "a counter that looks like a sync word makes no brief bursts of a short recording" {
+test "a counter that looks like a sync word makes no brief snatches of a short recording" {
   payload = List.filled_by(4800, frame => {
     samples.from_digits((frame % 8).to_radix(2, 3)) + [frame % 2 == 0] + samples.noise(frame, 4)
   })

@@ -7,11 +7,11 @@ from checks import check, silent_frames
 from made_up import HAMMING, SYNC, cyclic, rng
 
 
-def check_uncoded(bursts, gaps):
-    """Leaves bursts of a sync word, a counter and noise between zeros. Sizes are in frames."""
+def check_uncoded(snatches, gaps):
+    """Leaves snatches of a sync word, a counter and noise between zeros. Sizes are in frames."""
     frames = (f"{SYNC}{count % 256:08b}{rng.getrandbits(16):016b}" for count in range(8000))
     heard, at = bytearray("".join(frames).encode()), 0
-    while (at := at + rng.randint(40 * bursts[0], 40 * bursts[1])) <= len(heard) - 80:
+    while (at := at + rng.randint(40 * snatches[0], 40 * snatches[1])) <= len(heard) - 80:
         size = min(rng.randint(40 * gaps[0], 40 * gaps[1]), len(heard) - at)
         heard[at : at + size] = b"0" * size
         at += size
