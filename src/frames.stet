@@ -45,8 +45,9 @@ pub fn Stretch.clipped_to(self, other: Stretch) -> Stretch {
   Stretch { start, end: max(min(@end, other.end), start) }
 }
 
-// A span is a stretch in which frames keep their step: a lock, or all of a steady recording. The
-// offset counts from the span's first bit, and this makes it count from the recording's.
+// A span is a stretch in which frames keep their step: a lock, what lies between spells of static,
+// or a whole recording. The offset counts from the span's first bit, and this makes it count from
+// the recording's.
 pub fn Framing.in_span(self, span: Stretch) -> Framing {
   Framing { width: @width, offset: (span.start + @offset) % @width }
 }

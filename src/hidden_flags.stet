@@ -6,7 +6,7 @@ import ./equation { Equation }
 import ./evidence
 import ./frames { Framing }
 import ./matrix { Matrix }
-import ./noise
+import ./noise { Spread }
 import ./pool { frames_reached }
 import ./split { Share }
 
@@ -15,6 +15,42 @@ const ample_lapses = 64
 
 // Noise may be no likelier than this to make an equation fail in so many of them.
 const most_chance = 1e-7
+
+// A flag lapses at least this many times as often as a typical constant. With fewer lapses of its
+// own, it would make its equations no better.
+const least_flag_factor = 1.5
+
+// Bursts make neighbors unlucky together, so a constant may then lapse this many times as often.
+const burst_factor = 2.0
+
+// A steady bit lapses at most this many times as often, and this much more in a clean recording.
+const steady_factor = 3.0
+const steady_allowance = 2.0
+
+// Dropouts make a bit lapse at most this many times as often as the noisier constants.
+const dropout_factor = 2.0
+
+// How often the real constants lapse: the median, and the upper quartile.
+data Yardstick { typical: F64, high: F64 }
+
+fn Yardstick.new(lapses: [Int]) -> Yardstick {
+  ranked = lapses.sorted().map(count => F64(count))
+  Yardstick { typical: ranked[(ranked.size - 1) / 2], high: ranked[3 * ranked.size / 4] }
+}
+
+fn Yardstick.may_be_flag(self, lapses: Int, spread: Spread) -> Bool {
+  expected = if spread is :in_bursts { burst_factor * @typical } else { @typical }
+  F64(lapses) > max(noise.with_luck(expected), least_flag_factor * @typical)
+}
+
+fn Yardstick.is_steady(self, lapses: Int) -> Bool {
+  F64(lapses) <= noise.with_luck(steady_factor * @typical + steady_allowance)
+}
+
+// Dropouts would strike the other constants of its value too, unless they keep to one place.
+fn Yardstick.may_be_dropouts(self, lapses: Int) -> Bool {
+  F64(lapses) <= noise.with_luck(dropout_factor * @high)
+}
 
 // A bit that's known to be data, however constant it looks, and some rows that show it.
 pub data DataBit { bit: Int, starts: List<Int> }
@@ -29,28 +65,17 @@ pub fn find(found: Candidate, share: Share) -> List<DataBit> {
   constants =
     padding + found.suspects.equations().filter(one => not found.constants.has(one.first()))
   lapses = evidence.levels(share, found.framing, constants).map(level => level.failures)
-  ranked = lapses[..padding.size].sorted().map(count => F64(count))
-  (typical, high) = (ranked[(ranked.size - 1) / 2], ranked[3 * ranked.size / 4])
-
-  // Unless most of its lapses are its own, a flag makes its equations no better. Bursts make
-  // neighbors unlucky together, so it takes more to be sure that a bit isn't steady.
-  least = max(
-    noise.with_luck(if found.spread is :in_bursts { 2.0 * typical } else { typical }),
-    1.5 * typical,
-  )
+  usual = Yardstick(lapses[..padding.size])
   all = List.filled_by(constants.size, at => at)
-  steady = all.filter(at => F64(lapses[at]) <= noise.with_luck(3.0 * typical + 2.0))
+  steady = all.filter(at => usual.is_steady(lapses[at]))
 
   width = found.framing.width
-  all.filter(at => F64(lapses[at]) > least).filter_map(at => {
+  all.filter(at => usual.may_be_flag(lapses[at], found.spread)).filter_map(at => {
     constant = constants[at]
     starts = lapses_of(constant, share, found.framing, step: max(lapses[at] / ample_lapses, 1))
     rows = matrix.fold(share.bits, starts, width)
     others = steady.filter(one => one != at).map(one => constants[one])
-
-    // Dropouts would strike the other constants of its value too, unless they keep to one place.
-    may_be_dropouts =
-      found.suspects.has(constant.first()) or F64(lapses[at]) <= noise.with_luck(2.0 * high)
+    may_be_dropouts = found.suspects.has(constant.first()) or usual.may_be_dropouts(lapses[at])
     telling = try rows_that_need(constant, found.parity, others, rows, may_be_dropouts)
 
     // The hunt's rows are two frames long, so each lapse is in two of them.

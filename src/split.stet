@@ -62,14 +62,15 @@ pub fn share(recording: Bits, side: Side) -> Share {
 
 pub fn Share.without(self, silence: Silence) -> Share { Share { ..self, silence } }
 
-// Keeps just the frames of these locks. A framing's offset then counts from the start of each.
-pub fn Share.within(self, locks: [Stretch]) -> Share {
-  require every at in 1..locks.size { locks[at - 1].end <= locks[at].start }
+// Keeps just the frames in these spans, which may be locks, the sure parts of locks, or what lies
+// between spells of static. A framing's offset then counts from the start of each.
+pub fn Share.within(self, spans: [Stretch]) -> Share {
+  require every at in 1..spans.size { spans[at - 1].end <= spans[at].start }
 
-  Share { ..self, spans: locks }
+  Share { ..self, spans }
 }
 
-// Whether frames keep their step through the whole recording.
+// Whether the whole recording is one span, with nothing cut out for locks or static.
 pub fn Share.is_steady(self) -> Bool { @spans == [Stretch { start: 0, end: @bits.size }] }
 
 pub fn Share.has_gaps(self) -> Bool { not (@is_steady() and @silence.is_empty()) }
