@@ -1,13 +1,12 @@
 // A long fixed header can pass for frames whose data never changes. Fold the real frame, and some
 // of its header may line up like a sync word. The code then holds in the header too, by luck or by
 // taking in a bit that takes turns. So where a code's bits change in just one of every few frames,
-// all rests on the sync word, and this says which ones are too weak for that.
+// all rests on the sync word, and this says which ones are too weak for that. It's asked twice of a
+// narrow frame that might outrank a wide one: after the first look, and again once it has a code.
 import ./candidate { Candidate }
-import ./constants { Constants, shortest_sure_sync }
+import ./constants { Constants, Word, shortest_sure_sync }
+import ./fill
 import ./frames { Framing }
-
-// A preamble repeats a pattern of up to this many bits.
-pub const longest_pattern = 8
 
 // Fill that passes for a constant gives way to the rest of the frame no more often than this.
 const views_per_miss = 8
@@ -19,6 +18,11 @@ fn View.bit(self, at: Int) -> Bool? { @constants.value(@start + at) }
 
 fn View.changes(self, at: Int) -> Bool { @bit(at) is none }
 
+// Whether the constants are all in one run, in a frame this wide.
+fn View.has_one_header(self, width: Int) -> Bool {
+  List.filled_by(width, at => at).count(at => @changes(at) and not @changes(at + 1)) == 1
+}
+
 // One for each place in the wide frame where a narrow one can begin.
 fn views_of(constants: Constants, wide: Framing, narrow: Framing) -> List<View> {
   step = narrow.width.gcd(wide.width)
@@ -28,8 +32,13 @@ fn views_of(constants: Constants, wide: Framing, narrow: Framing) -> List<View> 
   })
 }
 
+// Whether any view shows this sync word of the narrow frame to be fill.
+fn is_fill(word: Word, views: [View], narrow: Framing) -> Bool {
+  views.any(view => fill.is_in_frame(word.values, word.start, narrow.width, at => view.bit(at)))
+}
+
 // Whether the narrow frame has no sync word but the wide one's fill.
-pub fn has_only_fill(wide: Candidate, narrow: Candidate) -> Bool {
+pub fn rules_out_at_first_look(wide: Candidate, narrow: Candidate) -> Bool {
   views = views_of(wide.suspects, wide.framing, narrow.framing)
 
   // Fill that's nine tenths of a frame is nearly constant at many widths, where the rest of the
@@ -46,14 +55,13 @@ pub fn has_only_fill(wide: Candidate, narrow: Candidate) -> Bool {
   is_mostly_fixed = wide.framing.width - fixed <= narrow.framing.width
 
   // A frame that seems to be all fixed may have a code of rare flags.
-  not marks.are_whole_frame() and marks.sync_words().all(word => {
-    is_mostly_fixed
-      and views.any(view => view.has_fill(word.start, word.values, narrow.framing.width))
-  })
+  not marks.are_whole_frame()
+    and marks.sync_words().all(word => is_mostly_fixed and is_fill(word, views, narrow.framing))
 }
 
-// Whether the narrow frames are only pieces of a wide one.
-pub fn is_mistaken_for_frames(wide: Candidate, narrow: Candidate) -> Bool {
+// Whether the narrow frame's code is busy in just some of the views, and each of its sync words is
+// fill or may be a chance piece of the header.
+pub fn rules_out_with_code(wide: Candidate, narrow: Candidate) -> Bool {
   views = views_of(wide.constants, wide.framing, narrow.framing)
   step = narrow.framing.width.gcd(wide.framing.width)
   coded = narrow.parity.flat_map(finding => finding.equation.bits).map(bit => bit % step)
@@ -70,41 +78,7 @@ pub fn is_mistaken_for_frames(wide: Candidate, narrow: Candidate) -> Bool {
 
   narrow.constants.sync_words().all(word => {
     is_inside_header = views.all(view => not view.changes(word.start - 1))
-    views.any(view => view.has_fill(word.start, word.values, narrow.framing.width))
+    is_fill(word, views, narrow.framing)
       or (is_halved and is_inside_header and word.values.size < shortest_sure_sync)
   })
-}
-
-// Whether the piece is only some of a preamble that the word has.
-pub fn is_in_preamble(piece: [Bool], word: [Bool], longest_step: Int) -> Bool {
-  any start in 0..word.size {
-    (every at, value in piece { bit_of(word, start + at) == value })
-      and has_preamble(at => bit_of(word, start + at), piece, min(longest_step, word.size / 2))
-  }
-}
-
-// Reads a word as a frame of its own, which one bit of data ends.
-fn bit_of(word: [Bool], at: Int) -> Bool? { word.get(at.floor_mod(word.size + 1)) }
-
-// Whether the constants are all in one run, in a frame this wide.
-fn View.has_one_header(self, width: Int) -> Bool {
-  List.filled_by(width, at => at).count(at => @changes(at) and not @changes(at + 1)) == 1
-}
-
-// Whether the word at bit 0 comes twice more at a short step, and so lines up at many widths.
-fn has_preamble(bit: fn(Int) -> Bool?, word: [Bool], longest_step: Int) -> Bool {
-  any step in -longest_step..=longest_step {
-    step != 0
-      and every at, value in word { bit(at + step) == value and bit(at + 2 * step) == value }
-  }
-}
-
-// Fill may have a longer pattern than a preamble. But no real frame has its sync word three times,
-// or two halves that are alike and fixed.
-fn View.has_fill(self, start: Int, word: [Bool], width: Int) -> Bool {
-  half = width / 2
-  has_preamble(at => @bit(start + at), word, max(longest_pattern, (width - 1) / 2))
-    or (width % 2 == 0 and any first in 0..width {
-      every at in first..first + half { not @changes(at) and @bit(at) == @bit(at + half) }
-    })
 }

@@ -48,7 +48,7 @@ pub fn best_candidate(share: Share, all: [Width], plan: Plan) -> Candidate? {
   narrower = surveyed.filter(rough => {
     rough.framing.width < found.framing.width
       and rough.has_sync_word()
-      and not header.has_only_fill(found, rough)
+      and not header.rules_out_at_first_look(found, rough)
   })
 
   first_with_code(share, narrower.map(rough => rough.framing.width), found, plan) else found
@@ -84,7 +84,7 @@ fn first_with_code(share: Share, allowed: [Width], wide: Candidate, plan: Plan) 
 
   for hunt in hunts.filter(hunt => not hunt.parity.is_empty()) {
     found = examine_fully(share, hunt.framing.width, plan)
-    if header.is_mistaken_for_frames(wide, found) { continue }
+    if header.rules_out_with_code(wide, found) { continue }
 
     // The code has to clear the whole threshold, or padding that takes turns could pass for one.
     // The searched bits stand in for the held-out ones, which have no say in the choice.

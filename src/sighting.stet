@@ -3,8 +3,8 @@
 import random
 import ./bits { Bits }
 import ./constants { shortest_sure_sync, shortest_sync }
+import ./fill { Narrow, longest_pattern }
 import ./frames { Framing, Width }
-import ./header { longest_pattern }
 import ./lock
 import ./split { Share }
 import ./sync_word { SyncWord }
@@ -21,6 +21,27 @@ pub data Sighting {
   word: SyncWord,
   bits_covered: Int,  // About how many searched bits are in blocks that show the word.
   still_edges: Int,   // About how often a searched 0 and 1 stand still side by side.
+}
+
+// A word that repeats itself, or is all of its frame, may be just a wider frame's fill.
+pub fn Sighting.is_sure(self) -> Bool {
+  shortest_sure_sync <= @word.size() < @width and not fill.is_all_of(@word.values())
+}
+
+// Long fill stands still at other widths too. A few bits off, it can outscore the real width, and
+// in half of the frame it can pass for a sync word with a code.
+pub fn Sighting.is_fill_of(self, whole: Sighting) -> Bool {
+  (seen, word) = (@word.values(), whole.word.values())
+  is_all_fixed = seen.size == @width
+  if not (is_all_fixed or whole.width - word.size < @width) { return false }
+
+  // Half of the frame may be a real one, with just a preamble for a sync word and idle data by
+  // turns. So there the fill has to be longer than all that's seen, as it does if that could be a
+  // real word.
+  is_whole_needed = whole.width % @width == 0 or @is_sure()
+  piece = seen.first_items(if is_whole_needed { seen.size } else { shortest_sure_sync })
+  narrow: Narrow = if is_all_fixed { :followed_and_all_fixed } else { :followed }
+  [piece, piece.map(bit => not bit)].any(bits => fill.is_in_word(bits, narrow, @width, word))
 }
 
 pub fn at_width(searched: Share, width: Width) -> Sighting? {

@@ -3,7 +3,6 @@ import parallel
 import ./constants { Constants, shortest_sure_sync }
 import ./doubt
 import ./frames { Framing, Stretch, Width }
-import ./header { longest_pattern }
 import ./lock
 import ./noise { Constant, Level }
 import ./padding_noise
@@ -24,8 +23,8 @@ pub fn find(searched: Share, widths: [Width], plan: Plan) -> Sync? {
   seen = parallel.map(widths, width => sighting.at_width(searched, width)).filter_map(one => one)
   most = try seen.map(one => one.bits_covered).max()
   plentiful = seen.filter(one => 2 * one.bits_covered >= most)
-  sure = plentiful.filter(one => is_sure(one))
-  common = plentiful.filter(one => not sure.any(whole => is_just_preamble_of(one, whole)))
+  sure = plentiful.filter(one => one.is_sure())
+  common = plentiful.filter(one => not sure.any(whole => one.is_fill_of(whole)))
 
   // Part of a word may line up at other widths, but all of it only at the frame's multiples.
   leader = try common.max_by(one => one.still_edges)
@@ -38,42 +37,17 @@ pub fn find(searched: Share, widths: [Width], plan: Plan) -> Sync? {
   none
 }
 
-// A long preamble stands still at other widths too. A few bits off, it can outscore the real width,
-// and in half of the frame it can pass for a sync word with a code.
-fn is_just_preamble_of(part: Sighting, whole: Sighting) -> Bool {
-  (seen, word) = (part.word.values(), whole.word.values())
-  is_all_fixed = seen.size == part.width
-  if not (is_all_fixed or whole.width - word.size < part.width) { return false }
-
-  // Half of the frame may be a real one, with just a preamble for a sync word and idle data by
-  // turns. So there the preamble has to be longer than all that's seen, as it does if that
-  // could be a real word.
-  is_whole_needed = whole.width % part.width == 0 or is_sure(part)
-  piece = seen.first_items(if is_whole_needed { seen.size } else { shortest_sure_sync })
-
-  // Fill may have a longer pattern than a preamble, and be a whole narrow frame by itself.
-  longest_step = max(longest_pattern, if is_all_fixed { part.width } else { part.width / 2 })
-  [piece, piece.map(bit => not bit)].any(bits => header.is_in_preamble(bits, word, longest_step))
-}
-
 // A short word or a preamble may be only a piece of a wider frame's sync word. The rules for a
 // steady recording settle that, on the wider frame's locks.
 fn narrowest_frame(searched: Share, seen: [Sighting], plan: Plan) -> Width {
   narrow = seen[0].width
-  sure = seen.first_where(one => is_sure(one)) else return narrow
+  sure = seen.first_where(one => one.is_sure()) else return narrow
   if sure.width == narrow { return narrow }
 
   locked = locked_on(searched, sure) else return narrow
   vouched = anchored(locked, sure) else return narrow
   widths = seen.map(one => one.width).filter(width => sure.width % width == 0)
   search.best_candidate(vouched, widths, plan)?.framing.width else narrow
-}
-
-// A word that repeats itself, or is all of its frame, may be just a wider frame's fill.
-fn is_sure(seen: Sighting) -> Bool {
-  word = seen.word.values()
-  shortest_sure_sync <= word.size < seen.width
-    and every step in 1..=word.size / 2 { word[step..] != word[..word.size - step] }
 }
 
 // Places locks on the searched bits, and returns their frames.
