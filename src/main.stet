@@ -1,6 +1,5 @@
 // The command: it reads the options and the recording, and prints what the other modules find.
 import cli
-import file_changes
 import io
 import system
 import ./analysis
@@ -9,7 +8,7 @@ import ./frames { Width }
 import ./recording { Format, NotABit }
 import ./report
 import ./search { Plan, SampleCount }
-import ./source { Source }
+import ./source { IsRecording, Source }
 
 // Finds the block length, parity rules and interleaving in a recording of bits.
 data Options {
@@ -34,16 +33,18 @@ type Failure = bad_input(Text) | write_failed(Text)
 // Returns whether a code was found.
 fn run(options: Options) -> Bool {
   // Both ways that it writes a file are all or nothing. Only `--replace` can replace one.
-  claim never uses files except [files.read, io.save_new, replace_file]
-  claim if not options.replace { replace_file never called }
+  claim never uses files except [files.read, io.save_new, Source.replace_file]
+  claim if not options.replace { Source.replace_file never called }
 
   // Either way, what's saved is the mended copy.
   claim before io.save_new(_, saved) { is_right_to_save(saved, options) }
-  claim before replace_file(_, saved, _, _) { is_right_to_save(saved, options) }
-  claim before replace_file(replaced, _, _, _) { check_replaceable(path: replaced) returned _ }
+  claim before Source.replace_file(_, _, saved, _) { is_right_to_save(saved, options) }
+  claim before Source.replace_file(_, replaced, _, _) {
+    Source.check_replaceable(path: replaced) returned _
+  }
 
   origin = source.open(options.file.path()) catch e { fail Failure.bad_input("{e}") }
-  var bytes = origin.reader().read_all() catch e { fail Failure.bad_input("{e}") }
+  bytes = origin.reader().read_all() catch e { fail Failure.bad_input("{e}") }
 
   bits = recording.decode(bytes, options.format) catch NotABit(e) {
     fail Failure.bad_input(
@@ -62,27 +63,38 @@ fn run(options: Options) -> Bool {
 
   // Saving comes first, since a reader that closes the pipe ends the program.
   if has_code and options.mended is some(file) {
-    (path, flips) = (file.path(), found.repairs.flips)
-    {
-      if not options.replace {
-        // allow(slow-guard): one pass over the positions, so that none is flipped twice
-        recording.flip_bits(edit bytes, options.format, flips)
-        io.save_new(path, bytes)
-      } else if not (flips.is_empty() and is_saved_already(path, origin, bytes)) {
-        check_replaceable(path, origin, bytes)
-        var mended = copy bytes
-
-        // allow(slow-guard): the same pass
-        recording.flip_bits(edit mended, options.format, flips)
-        replace_file(path, mended, origin, heard: bytes)
-      }
-    } catch io.Error(e) {
-      fail not_saved("{e}")
+    save_mended(file.path(), bytes, found.repairs.flips, origin, options) catch e {
+      fail Failure.write_failed(match e {
+        io.Error(error) => "nothing was saved: {error}"
+        IsRecording(refusal) => "nothing was saved: {refusal.reason}"
+      })
     }
   }
 
   print(report.describe(found))
   has_code
+}
+
+// How a mended copy is saved. Replacing needs the recording as it was heard, to recognize it by.
+type Way = new_file | replace(heard: List<u8>) | saved_already
+
+// Fails if the file mustn't be replaced.
+fn way_to_replace(path: Path, heard: [u8], flips: [Int], origin: Source) -> Way {
+  if flips.is_empty() and origin.is_saved_already(path, heard) { return :saved_already }
+  origin.check_replaceable(path, heard)
+  :replace(heard)
+}
+
+fn save_mended(path: Path, take bytes: List<u8>, flips: [Int], origin: Source, options: Options) {
+  way: Way = if options.replace { way_to_replace(path, bytes, flips, origin) } else { :new_file }
+
+  // allow(slow-guard): one pass over the positions, so that none is flipped twice
+  recording.flip_bits(edit bytes, options.format, flips)
+  match way {
+    :new_file => io.save_new(path, bytes)
+    :replace(heard) => origin.replace_file(path, bytes, heard)
+    :saved_already => {}
+  }
 }
 
 // A code was found, and this is the file that was read, but for the bits that its analysis blames.
@@ -105,51 +117,6 @@ spec fn is_right_to_save(saved: [u8], options: Options) -> Bool {
 spec fn is_mended_copy(saved: [u8], input: [u8], format: Format, bits: Bits, flips: [Int]) -> Bool {
   recording.holds(input, format, bits) and recording.differ_at(input, saved, format, flips)
 }
-
-// Whether a file that may be a piped recording has just these bytes. It's then best left alone,
-// since a receiver that has it open would go on adding to the one that was replaced.
-fn is_saved_already(path: Path, origin: Source, bytes: [u8]) -> Bool {
-  target = io.stat(path) else return false
-  origin.is_unknown()
-    and target.kind is :file
-    and target.size == bytes.size
-    and begins_with(path, bytes)
-}
-
-// Fails unless the name is free, or belongs to an ordinary file that isn't the recording.
-fn check_replaceable(path: Path, origin: Source, heard: [u8]) {
-  target = io.stat(path) else return
-  if target.kind is :folder { fail io.error(path, :is_folder) }
-  if target.kind is not :file { fail io.error(path, :not_file) }
-  if origin.is_file(target) { fail not_saved("--mended names the recording itself") }
-
-  // After `cat FILE |`, the recording is only known by its bytes, and it may have grown since.
-  if origin.is_unknown() and begins_with(path, heard) {
-    fail not_saved("--mended names a file that may be the recording, since it begins the same way")
-  }
-}
-
-// Compares a piece at a time, since the file may be large.
-fn begins_with(path: Path, bytes: [u8]) -> Bool {
-  var reader = io.reader(path), rest = bytes
-  while reader.next() is some(piece) {
-    rest = rest.strip_prefix(piece) else return piece.starts_with(rest)
-  }
-
-  rest.is_empty()
-}
-
-// Writing takes a while, and the recording may be renamed meanwhile. So the name is checked again
-// when all that's left is to put the copy in its place.
-fn replace_file(path: Path, mended: [u8], origin: Source, heard: [u8]) {
-  file_changes.save_by_writer(path, out => {
-    out.add(mended)
-    out.sync()
-    check_replaceable(path, origin, heard)
-  })
-}
-
-fn not_saved(reason: Str) -> Failure { :write_failed("nothing was saved: {reason}") }
 
 fn print(text: Str) {
   io.with_stdout(add => add(text)) catch e {
