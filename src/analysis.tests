@@ -4,7 +4,7 @@ import ./code
 import ./equation { Equation }
 import ./frames { Framing, Width }
 import ./report
-import ./samples { Beacon }
+import ./samples { Beacon, sync11, sync16, sync7 }
 import ./verdict { Frame }
 
 fn verdict_of(values: [Bool]) -> Verdict {
@@ -43,7 +43,7 @@ fn expect_exact_description(seed: Int) {
   var beacon = Beacon {
     codewords: rng.between(2, 5),
     is_interleaved: rng.chance(0.5),
-    sync: "11100010010",
+    sync: sync11,
   }
 
   beacon.offset = rng.below(beacon.width())
@@ -137,7 +137,7 @@ fn telemetry(beacon: Beacon, field: fn(Int, F64) -> List<Bool>) -> List<Bool> {
   beacon.send(payload)
 }
 
-const weather = Beacon { sync: "1110010", codewords: 4, is_interleaved: true }
+const weather = Beacon { sync: sync7, codewords: 4, is_interleaved: true }
 
 fn expect_only_the_code(values: [Bool], without: [List<Int>] = []) {
   found = analyze(samples.to_bits(values), Plan { max_width: 140, samples: 8 })
@@ -178,7 +178,7 @@ test "a frame counter doesn't make a multiple of the frame look better" {
 }
 
 test "a counter isn't a code" {
-  bare = Beacon { sync: "1110010", data_size: 16, rules: [] }
+  bare = Beacon { sync: sync7, data_size: 16, rules: [] }
   frame = frame_of(telemetry(bare, (frame, _) => binary(frame % 256, 8)))
   expect frame.framing.width == 23 and frame.padding.size == 7 and frame.parity.is_empty()
 }
@@ -193,8 +193,6 @@ test "a checksum across bytes is found, though their padding repeats sooner" {
   expect frame.framing.width == 16 and frame.parity.size == 3 and frame.padding.size == 4
 }
 
-const long_sync = "11100010010"
-
 test "uncoded data has no code and no padding, whatever its habits" (seed: u16) {
   var rng = random.new(seed), columns = List.filled_by(3, bit => samples.noise(seed + bit, 3000))
 
@@ -208,7 +206,7 @@ test "uncoded data has no code and no padding, whatever its habits" (seed: u16) 
   }
 
   rng.shuffle(edit columns)
-  bare = Beacon { sync: long_sync, data_size: columns.size, rules: [] }
+  bare = Beacon { sync: sync11, data_size: columns.size, rules: [] }
   sent =
     bare.send(List.filled_by(3000, frame => columns.map(bits => bits[frame])).flat_map(it => it))
   heard = samples.damage(sent, seed, if rng.chance(0.5) { 0.0 } else { 0.001 })
@@ -217,7 +215,7 @@ test "uncoded data has no code and no padding, whatever its habits" (seed: u16) 
   :framed(frame) = found.verdict else panic("no frame was found")
   expect frame.parity.is_empty() and found.repairs == Repairs {}
   expect frame.framing == Framing { width: bare.width(), offset: 0 }
-  expect frame.padding.map(one => one.equation.is_odd) == samples.from_digits(long_sync)
+  expect frame.padding.map(one => one.equation.is_odd) == samples.from_digits(sync11)
 }
 
 // A reading's top three bits follow a habit, except in a spell of 150 frames. Nothing that the
@@ -259,7 +257,7 @@ test "a spell of other weather is left alone, wherever it falls" (seed: u16, is_
 
 test "the held-out padding alone, or the parity alone, can rule an equation out" {
   has_sync = each(true, false)
-  beacon = if has_sync { Beacon { sync: long_sync, rules: [[0, 1, 2]] } } else { Beacon {} }
+  beacon = if has_sync { Beacon { sync: sync11, rules: [[0, 1, 2]] } } else { Beacon {} }
   var values = beacon.record(1, 1500)
   for frame in 100..130 {
     at = frame * beacon.width() + beacon.position(0, 4)
@@ -281,7 +279,7 @@ test "lines of text don't widen a frame to something that isn't even a multiple 
     payload.append(line.bytes.flat_map(byte => binary(byte, 8)))
   }
 
-  beacon = Beacon { sync: "1110101110010000", codewords: 8, is_interleaved: true }
+  beacon = Beacon { sync: sync16, codewords: 8, is_interleaved: true }
   found = analyze(samples.to_bits(beacon.send(payload)), Plan { max_width: 180, samples: 8 })
   :framed(frame) = found.verdict else panic("no frame was found")
   expect frame.framing == Framing { width: 72, offset: 0 }
@@ -292,7 +290,7 @@ test "no pattern in the data widens a frame that a sync word and a code mark" (s
   var rng = random.new(seed), pattern = "????"
   for _ in 0..4 * rng.between(1, 6) { pattern.push("01??"[rng.below(4)]) }
   var beacon = Beacon {
-    sync: if rng.chance(0.5) { "1110010" } else { long_sync },
+    sync: if rng.chance(0.5) { sync7 } else { sync11 },
     codewords: rng.between(1, 3),
     is_interleaved: rng.chance(0.5),
   }
@@ -305,13 +303,13 @@ test "no pattern in the data widens a frame that a sync word and a code mark" (s
 }
 
 test "a sync word alone, or a code alone, doesn't settle the width" {
-  beacon = each(Beacon { sync: long_sync, rules: [] }, Beacon {}, Beacon { sync: "111001" })
+  beacon = each(Beacon { sync: sync11, rules: [] }, Beacon {}, Beacon { sync: "111001" })
   values = beacon.send(from_pattern("01??????????", 4 * 3000, 0.5))
   expect frame_of(values).framing.width == 3 * beacon.width()
 }
 
 test "a codeword that spans two sync words is found, though padding takes turns beside it" {
-  sync = samples.from_digits(long_sync)
+  sync = samples.from_digits(sync11)
   values = Beacon {}.record(1, 2000).chunks(7).list().flat_map(word => {
     sync + [false, false] + word[..4] + sync + [true, true] + word[4..] + [word[0]]
   })
@@ -321,7 +319,7 @@ test "a codeword that spans two sync words is found, though padding takes turns 
 }
 
 test "a frame counter doesn't lower the interleaving depth" {
-  beacon = Beacon { sync: long_sync, codewords: 8, is_interleaved: true }
+  beacon = Beacon { sync: sync11, codewords: 8, is_interleaved: true }
   payload = List.filled_by(2000, frame => binary(frame, 16) + samples.noise(frame, 16))
   words = frame_of(beacon.send(payload.flat_map(message => message))).codewords()
   expect words.size < 8 and code.interleaving_depth(words) == 8
@@ -334,7 +332,7 @@ test "wherever silence falls, just the other frames are counted and mended" (see
 fn expect_silence_left_out(seed: Int) {
   var rng = random.new(seed)
   var beacon = Beacon {
-    sync: if rng.chance(0.5) { "1110010" } else { long_sync },
+    sync: if rng.chance(0.5) { sync7 } else { sync11 },
     rules: if rng.chance(0.8) { Beacon {}.rules } else { [] },
     codewords: rng.between(1, 3),
     is_interleaved: rng.chance(0.5),
@@ -403,7 +401,7 @@ test "without a sync word, no run is a silence" (seed: u16) {
 
 test "a run of less than two frames is noise" (seed: u16) {
   var rng = random.new(seed)
-  beacon = Beacon { sync: long_sync, codewords: rng.between(1, 3) }
+  beacon = Beacon { sync: sync11, codewords: rng.between(1, 3) }
   var values = beacon.record(seed, 1500)
   for start in 1..values.size - 100 by rng.between(200, 10_000) {
     size = 2 * beacon.width() - rng.between(1, 3)
@@ -416,7 +414,7 @@ test "a run of less than two frames is noise" (seed: u16) {
 }
 
 test "with every held-out frame silent, there's no evidence of anything" {
-  beacon = Beacon { sync: long_sync }
+  beacon = Beacon { sync: sync11 }
   sent = beacon.record(1, 1500)
   found = analyze(samples.to_bits(splice(sent, List.filled(sent.size, each(true, false)))), Plan {
     max_width: 40,
@@ -439,9 +437,9 @@ fn uncoded(seed: Int, sync: Str, frame_count: Int, field: fn(Int) -> List<Bool>)
 test "a counter isn't a code in short snatches between gaps either" {
   (snatches, gaps) = each(((7, 8), (2, 9)), ((9, 10), (2, 11)), ((7, 8), (4, 9)))
   seed = each(0..3)
-  sent = uncoded(seed, "1110101110010000", 8000, frame => binary(frame % 256, 8))
+  sent = uncoded(seed, sync16, 8000, frame => binary(frame % 256, 8))
   heard = samples.in_snatches(sent, seed, 40, snatches, gaps)
-  expect_only_the_sync_word(heard, "1110101110010000", 40, Plan { max_width: 200, samples: 4 })
+  expect_only_the_sync_word(heard, sync16, 40, Plan { max_width: 200, samples: 4 })
 }
 
 fn expect_only_the_sync_word(heard: [Bool], sync: Str, width: Width, plan: Plan) {
@@ -455,9 +453,9 @@ fn expect_only_the_sync_word(heard: [Bool], sync: Str, width: Width, plan: Plan)
 
 test "gaps that are too short for a wider frame don't make a code of its sync word" {
   turns = each(2, 3)
-  sent = uncoded(1, long_sync, 4000, frame => binary(frame % turns + 1, 2))
+  sent = uncoded(1, sync11, 4000, frame => binary(frame % turns + 1, 2))
   heard = samples.in_snatches(sent, 1, 29, (20, 30), (2, 3), share_of_ones: each(0.0, 1.0))
-  expect_only_the_sync_word(heard, long_sync, 29, Plan { max_width: 130, samples: 2 })
+  expect_only_the_sync_word(heard, sync11, 29, Plan { max_width: 130, samples: 2 })
 }
 
 test "no snatches and gaps make a code of a sync word, whatever the data does" (seed: u16) {
@@ -470,7 +468,7 @@ test "gaps don't pass for the noise that would hide a short counter's repeating"
 
 fn expect_no_code_from_gaps(seed: Int) {
   var rng = random.new(seed)
-  (sync, size) = (if rng.chance(0.5) { "1110010" } else { long_sync }, rng.between(1, 8))
+  (sync, size) = (if rng.chance(0.5) { sync7 } else { sync11 }, rng.between(1, 8))
   modulus = rng.between(1, 1 << size)
   sent = uncoded(seed, sync, 4000, frame => binary(frame % modulus, size))
 
@@ -492,13 +490,13 @@ fn expect_no_code_from_gaps(seed: Int) {
 
 test "snatches that are too brief to search show their sync word, and no code" {
   (snatches, gaps) = each(((2, 2), (2, 9)), ((2, 3), (2, 4)), ((3, 3), (4, 8)))
-  sent = uncoded(1, "1110101110010000", 8000, frame => binary(frame % 256, 8))
+  sent = uncoded(1, sync16, 8000, frame => binary(frame % 256, 8))
   heard = samples.in_snatches(sent, 1, 40, snatches, gaps, share_of_ones: each(0.0, 0.5, 1.0))
-  expect_only_the_sync_word(heard, "1110101110010000", 40, Plan { max_width: 100, samples: 4 })
+  expect_only_the_sync_word(heard, sync16, 40, Plan { max_width: 100, samples: 4 })
 }
 
 test "runs that are short for a frame with a code are noise, though they cost it its sync word" {
-  marker = samples.from_digits(long_sync)
+  marker = samples.from_digits(sync11)
   var values = Beacon {}.record(1, 3000)
     .chunks(7)
     .list()
@@ -513,7 +511,7 @@ const bytewise = Beacon {
   data_size: 8,
   rules: [[0, 2, 4, 5], [0, 1, 3, 5, 6], [0, 1, 2, 4, 6, 7], [1, 3, 4, 7]],
   is_interleaved: true,
-  sync: long_sync,
+  sync: sync11,
 }
 
 test "a slow count doesn't pull the frame off its sync word, or get good bits flipped" {
@@ -532,7 +530,7 @@ test "a slow count doesn't pull the frame off its sync word, or get good bits fl
 }
 
 test "nor does the number of a sensor, outside the code" {
-  marker = samples.from_digits(long_sync)
+  marker = samples.from_digits(sync11)
   words = Beacon {}.record(1, 20_000).chunks(7).list()
   frames = List.filled_by(words.size, frame => marker + binary(frame % 3, 2) + words[frame])
   expect frame_of(frames.flat_map(frame => frame)).framing == Framing { width: 20, offset: 0 }
@@ -549,7 +547,7 @@ test "a frame begins at its sync word, however well its data foretells the next"
   payload = slow_messages(seed, 2000)
   size = payload[0].size + 8
   kind = if rng.chance(0.5) { weather } else { bytewise }
-  var beacon = Beacon { ..kind, sync: long_sync, codewords: size / kind.data_size }
+  var beacon = Beacon { ..kind, sync: sync11, codewords: size / kind.data_size }
   width = beacon.width()
   beacon.offset = rng.below(width)
 
@@ -566,14 +564,14 @@ test "a sync word that really is inside a codeword doesn't cut it, though some o
   sent = Beacon { ..bytewise, sync: "", codewords: 2 }.send(
     List.filled_by(2000, frame => payload[frame] + samples.noise(frame, 8)).flat_map(it => it)
   )
-  marker = samples.from_digits(long_sync)
+  marker = samples.from_digits(sync11)
   frame = frame_of(sent.chunks(24).list().flat_map(word => word[..12] + marker + word[12..]))
   expect frame.framing.width == 35 and frame.framing.offset != 12
   expect frame.codewords().any(word => word.bits.size == 12 and word.data_size() == 8)
 }
 
 test "a slow count doesn't hide the frame, or put sync bits in an equation" {
-  beacon = Beacon { sync: "1110101110010000", codewords: 4, is_interleaved: true }
+  beacon = Beacon { sync: sync16, codewords: 4, is_interleaved: true }
   payload = List.filled_by(8000, frame => binary(frame / 10, 16))
   sent = beacon.send(payload.flat_map(message => message))
   found = analyze(samples.to_bits(sent), Plan { max_width: 200, samples: 8 })
@@ -582,7 +580,7 @@ test "a slow count doesn't hide the frame, or put sync bits in an equation" {
 }
 
 test "a slow reading isn't taken for a convolutional code" {
-  bare = Beacon { sync: long_sync, data_size: 8, rules: [] }
+  bare = Beacon { sync: sync11, data_size: 8, rules: [] }
   sent = bare.send(samples.walk(1, 4000, 0.03).flat_map(reading => binary(reading, 8)))
   expect frame_of(sent).framing.width == 19
 }
@@ -591,14 +589,14 @@ test "a sync word is found and is never parity, however slow the data is" (seed:
   var rng = random.new(seed)
   payload = slow_messages(seed, 2000)
   kind = [weather, bytewise, Beacon { data_size: 8, rules: [] }][rng.below(3)]
-  beacon = Beacon { ..kind, sync: long_sync, codewords: payload[0].size / kind.data_size }
+  beacon = Beacon { ..kind, sync: sync11, codewords: payload[0].size / kind.data_size }
   sent = beacon.send(payload.flat_map(message => message))
   frame = frame_of(samples.damage(sent, seed, [0.0, 0.0005, 0.003][rng.below(3)]))
 
   // With no code to mark it, the frame may be several of the real ones.
   Framing { width, offset } = frame.framing
   expect width % beacon.width() == 0
-  is_sync = List.filled_by(width, bit => (offset + bit) % beacon.width() < long_sync.size)
+  is_sync = List.filled_by(width, bit => (offset + bit) % beacon.width() < sync11.size)
   expect frame.padding.count(one => is_sync[one.equation.first()]) == is_sync.count(bit => bit)
 }
 
@@ -618,8 +616,8 @@ fn spelled(text: Str) -> Text {
 
 test "a preamble or a call sign doesn't halve the frame" {
   beacon = each(
-    Beacon { ..weather, sync: "01".repeat(32) + "1110101110010000" },
-    Beacon { ..bytewise, sync: "1110101110010000" + spelled("NOAA-9") },
+    Beacon { ..weather, sync: "01".repeat(32) + sync16 },
+    Beacon { ..bytewise, sync: sync16 + spelled("NOAA-9") },
   )
   expect_whole_frame(beacon, beacon.record(1, 1500))
 }
@@ -628,9 +626,9 @@ test "no fixed header is taken for frames of its own" (seed: u16) {
   var rng = random.new(seed), letters = ""
   for _ in 0..rng.between(2, 8) { letters.push(u8(rng.between(65, 90))) }
   header = match rng.below(3) {
-    0 => "01".repeat(rng.between(8, 40)) + "1110101110010000"
+    0 => "01".repeat(rng.between(8, 40)) + sync16
     1 => "01111110".repeat(rng.between(3, 9))
-    else => "1110101110010000" + spelled(letters)
+    else => sync16 + spelled(letters)
   }
 
   extended = Beacon { rules: weather.rules + [[1, 2, 3]] }
@@ -650,7 +648,7 @@ test "frames that really are idle by turns keep their width" (seed: u16) {
   kind = if rng.chance(0.5) { weather } else { bytewise }
   beacon = Beacon {
     ..kind,
-    sync: if rng.chance(0.5) { "1110010" } else { long_sync },
+    sync: if rng.chance(0.5) { sync7 } else { sync11 },
     codewords: rng.between(1, 2),
   }
 
@@ -670,7 +668,7 @@ test "so do lines of text that have their digits in every second frame" {
 }
 
 test "a sync word of 16 bits marks idle frames, whatever comes before it" {
-  beacon = Beacon { ..bytewise, sync: "1110101110010000" }
+  beacon = Beacon { ..bytewise, sync: sync16 }
   frames = beacon.send(from_pattern("1???????00000000", 8 * 3000, 0.5)).chunks(28).list()
   values = List.filled_by(frames.size, frame => frames[frame] + [frame % 2 == 0])
   expect frame_of(values.flat_map(frame => frame)).framing.width == 29
@@ -678,14 +676,7 @@ test "a sync word of 16 bits marks idle frames, whatever comes before it" {
 
 // A sync word of 7 to 32 bits, with anything from one 1 to one 0.
 fn any_sync(edit rng: random.Rng) -> Text {
-  [
-    "1110010",
-    long_sync,
-    "1110101110010000",
-    "00011010110011111111110000011101",
-    "0001000",
-    "11111110",
-  ][rng.below(6)]
+  [sync7, sync11, sync16, "00011010110011111111110000011101", "0001000", "11111110"][rng.below(6)]
 }
 
 test "short dropouts cost no bit of the sync word, and make no equation" (seed: u16) {
@@ -747,7 +738,7 @@ test "uneven noise doesn't pass a habit off as parity or as padding" (seed: u16)
 }
 
 test "dropouts that keep to one place in the frame don't make a code of the sync word" {
-  bare = Beacon { sync: "1110101110010000", data_size: 16, rules: [] }
+  bare = Beacon { sync: sync16, data_size: 16, rules: [] }
   var values = bare.record(1, 3000), rng = random.new(1)
   for frame in 0..3000 by 25 {
     samples.mute(edit values, 32 * (frame + rng.below(25)), 6, false)
@@ -798,7 +789,7 @@ fn expect_no_sync_bit_in_parity(seed: Int) {
 
 test "a rare flag beside the sync word stays in its code" (seed: u16) {
   var rng = random.new(seed)
-  beacon = Beacon { sync: "1110101110010000", codewords: 2, is_interleaved: rng.chance(0.5) }
+  beacon = Beacon { sync: sync16, codewords: 2, is_interleaved: rng.chance(0.5) }
   (flags, share) = (rng.between(1, 8), F64(rng.between(3, 10)) / 100.0)
   (rare, usual) = (samples.noise(seed, 8 * 5000, share), rng.chance(0.5))
   lively = samples.noise(seed + 1, rare.size)
@@ -842,7 +833,7 @@ fn slow_recording(seed: Int, header: Str, frame_count: Int) -> (Beacon, List<Boo
 
 test "no start is given or listed where the equations fail more often" (seed: u16) {
   var rng = random.new(seed)
-  (beacon, sent) = slow_recording(seed, ["10", "1", "0110", long_sync][rng.below(4)], 3000)
+  (beacon, sent) = slow_recording(seed, ["10", "1", "0110", sync11][rng.below(4)], 3000)
   heard = samples.damage(sent, seed, [0.0, 0.0, 0.002][rng.below(3)])
   width = beacon.width()
   searched = split.share(samples.to_bits(heard), :searched)
@@ -905,7 +896,7 @@ test "a rare flag in a code doesn't make a sync word of the plain padding beside
 }
 
 test "a frame is found though all of its data is rare flags" {
-  beacon = Beacon { sync: "1110101110010000", codewords: 2, is_interleaved: true }
+  beacon = Beacon { sync: sync16, codewords: 2, is_interleaved: true }
   expect_whole_frame(beacon, beacon.send(samples.noise(1, 8 * 5000, share_of_ones: 0.03)))
 }
 
@@ -913,11 +904,9 @@ fn followed(values: [Bool]) -> Analysis {
   follow(samples.to_bits(values), Plan { max_width: 64, samples: 4 })
 }
 
-const pass_sync = "1110101110010000"
-
 test "a pass gives its code, with the locks and counts that you get by hand" (seed: u16) {
   var rng = random.new(seed)
-  beacon = Beacon { sync: pass_sync, codewords: rng.between(1, 4), is_interleaved: rng.chance(0.5) }
+  beacon = Beacon { sync: sync16, codewords: rng.between(1, 4), is_interleaved: rng.chance(0.5) }
   width = beacon.width()
   var sent = beacon.record(seed, 4 * width + 550)
   for _ in 0..3 {
@@ -970,7 +959,7 @@ test "padding or a preamble costs neither the sync word nor the code" (seed: u16
 }
 
 test "a frame that's nearly all preamble isn't taken for one that's two bits narrower" {
-  beacon = Beacon { sync: "10".repeat(64) + pass_sync }
+  beacon = Beacon { sync: "10".repeat(64) + sync16 }
   expect_word_and_code(beacon, samples.with_slips(beacon.record(1, 1214), 0, 50 * 151))
 }
 
@@ -982,7 +971,7 @@ test "a frame that's nearly all preamble is found, however long the recording is
 }
 
 test "one unlucky bit of a long preamble doesn't halve the frame" {
-  beacon = Beacon { sync: "10".repeat(64) + pass_sync, codewords: 8, is_interleaved: true }
+  beacon = Beacon { sync: "10".repeat(64) + sync16, codewords: 8, is_interleaved: true }
   var heard = beacon.record(1, 1400)
   for frame in 10..100 by 10 { heard[200 * frame + 40] = false }
   expect_word_and_code(beacon, heard)
@@ -1015,7 +1004,7 @@ fn expect_word_and_code(beacon: Beacon, heard: [Bool]) {
 }
 
 test "other bits outside the locks give the same report" (seed: u16) {
-  heard = samples.as_pass(Beacon { sync: pass_sync, codewords: 2 }.record(seed, 700), seed, 30)
+  heard = samples.as_pass(Beacon { sync: sync16, codewords: 2 }.record(seed, 700), seed, 30)
   found = followed(heard)
   :locked(locks) = found.following else panic("no lock")
 
@@ -1033,7 +1022,7 @@ test "static, slips and inversions make no code, even where a lock runs through 
   var rng = random.new(seed)
 
   // The second word still fits after a slip of one bit.
-  sync = [pass_sync, "1111111100000000"][rng.below(2)]
+  sync = [sync16, "1111111100000000"][rng.below(2)]
   pattern = "{sync}??????011010??11???"
   filler = samples.noise(seed, 1500 * pattern.size)
   var values = List.filled_by(filler.size, at => {
@@ -1050,13 +1039,13 @@ test "static, slips and inversions make no code, even where a lock runs through 
 test "a message that loops within 16 frames is no code, though slips keep every lock short" {
   message = samples.noise(1, 24 * each(13, 16))
   payload = List.filled_by(24 * 2000, at => message[at % message.size])
-  sent = Beacon { sync: pass_sync, data_size: 24, rules: [] }.send(payload)
+  sent = Beacon { sync: sync16, data_size: 24, rules: [] }.send(payload)
   found = followed(samples.with_slips(sent, 1, 30 * 40))
   expect found.following is :locked(_) and not found.verdict.has_code()
 }
 
 test "a pass on only one side of the split has no code" {
-  sent = Beacon { sync: pass_sync }.record(1, 1500)
+  sent = Beacon { sync: sync16 }.record(1, 1500)
   static = samples.noise(2, sent.size)
   expect followed(splice(static, sent)).following is :no_lock
 
@@ -1102,7 +1091,7 @@ fn expect_whole_code(beacon: Beacon, sent: [Bool], heard: [Bool]) {
 // A code that can mend one error, with short equations or long ones.
 fn any_code(edit rng: random.Rng) -> Beacon {
   all = [samples.crc(48, 0x11021), samples.crc(32, 0x18005), samples.crc(24, 0x107), bytewise]
-  Beacon { ..all[rng.below(all.size)], sync: pass_sync, is_interleaved: true }
+  Beacon { ..all[rng.below(all.size)], sync: sync16, is_interleaved: true }
 }
 
 // Sends random data, but for a few flags that are each set in this share of the frames.
@@ -1137,7 +1126,7 @@ test "nor does one whose few lapses could pass for dropouts" {
 
 fn expect_rarest_flags_found(seed: Int) {
   var rng = random.new(seed)
-  beacon = Beacon { ..samples.crc(18, 0x107), sync: pass_sync }
+  beacon = Beacon { ..samples.crc(18, 0x107), sync: sync16 }
   sent = with_flags(beacon, edit rng, 40_000, 0.001)
   expect_whole_code(beacon, sent, sent)
 }
@@ -1146,7 +1135,7 @@ test "bursts that are no longer than the depth neither lose nor join codewords" 
   var rng = random.new(seed)
   kind = [weather, bytewise, samples.crc(16, 0x107)][rng.below(3)]
   depth = rng.between(2, 112 / kind.block_size())
-  beacon = Beacon { ..kind, sync: pass_sync, codewords: depth, is_interleaved: true }
+  beacon = Beacon { ..kind, sync: sync16, codewords: depth, is_interleaved: true }
   has_flags = kind.data_size >= 6 and rng.chance(0.5)
   sent = if has_flags {
     with_flags(beacon, edit rng, 6000, 0.05)
@@ -1169,10 +1158,9 @@ test "bursts that favor a sync word's last bits, or spare the word, cost nothing
 
 fn expect_only_the_code_under_bursts(seed: Int) {
   var rng = random.new(seed)
-  sent =
-    telemetry(Beacon { ..weather, sync: pass_sync }, (_, chance) => [chance < 0.5, chance < 0.66])
+  sent = telemetry(Beacon { ..weather, sync: sync16 }, (_, chance) => [chance < 0.5, chance < 0.66])
   heard = samples.with_bursts(sent, seed, rng.between(2, 4), 0.004, 44)
-  expect_whole_code(Beacon { ..weather, sync: pass_sync }, sent, heard)
+  expect_whole_code(Beacon { ..weather, sync: sync16 }, sent, heard)
 }
 
 // Sends a count of this many bits, and random data.
@@ -1188,7 +1176,7 @@ fn with_count(beacon: Beacon, size: Int, frame_count: Int, seed: Int) -> List<Bo
 }
 
 fn expect_counted_frames(kind: Beacon, size: Int, frame_count: Int, seed: Int, error_rate: F64) {
-  beacon = Beacon { ..kind, sync: pass_sync }
+  beacon = Beacon { ..kind, sync: sync16 }
   sent = with_count(beacon, size, frame_count, seed)
   expect_whole_code(beacon, sent, samples.damage(sent, seed, error_rate))
 }
@@ -1213,7 +1201,7 @@ test "a count doesn't hide a CRC at any length of recording" (seed: u16) {
 }
 
 test "a constant above a count is still padding, at the length that would hide a bit there" {
-  beacon = Beacon { ..samples.crc(24, 0x107), sync: pass_sync }
+  beacon = Beacon { ..samples.crc(24, 0x107), sync: sync16 }
   payload = List.filled_by(15 * 256, frame => {
     samples.noise(frame, 15) + [false] + binary(frame % 256, 8)
   })
@@ -1237,11 +1225,11 @@ fn expect_fill_seen_through(seed: Int) {
   }
 
   // The fill is about nine tenths of the frame, and usually keeps its step from one to the next.
-  kind = Beacon { sync: pass_sync, rules: if rng.chance(0.7) { weather.rules } else { [] } }
+  kind = Beacon { sync: sync16, rules: if rng.chance(0.7) { weather.rules } else { [] } }
   size = rng.between(180, 250).round_up([1, 2, 4][rng.below(3)] * pattern.size) - kind.width()
   fill = pattern.repeat(size)[..size]
   beacon = if rng.chance(0.5) {
-    Beacon { ..kind, sync: fill + pass_sync }
+    Beacon { ..kind, sync: fill + sync16 }
   } else {
     Beacon { ..kind, tail: fill }
   }
@@ -1259,7 +1247,7 @@ fn expect_fill_seen_through(seed: Int) {
 }
 
 test "bursts cost a followed code nothing, though the hunt avoids a short word's missed hits" {
-  beacon = Beacon { sync: each("11101011", long_sync), codewords: 8, is_interleaved: true }
+  beacon = Beacon { sync: each("11101011", sync11), codewords: 8, is_interleaved: true }
   heard = samples.with_bursts(beacon.record(1, 6000), 1, each(4, 8), 0.004, 70)
   found = follow(samples.to_bits(heard), Plan { max_width: 70, samples: 4 })
   :framed(frame) = found.verdict else panic("no frame was found")
@@ -1271,7 +1259,7 @@ test "dropouts don't make a flag of padding that stands alone, though they fail 
 ) {
   var rng = random.new(seed)
   sent = Beacon {}.record(seed, 3000).chunks(7).list().flat_map(word => {
-    samples.from_digits(pass_sync) + word[..2] + [true] + word[2..6] + [not word[6]]
+    samples.from_digits(sync16) + word[..2] + [true] + word[2..6] + [not word[6]]
   })
 
   var heard = copy sent
@@ -1332,9 +1320,9 @@ test "static on up to a twentieth costs a code nothing, and still counts as nois
 
 test "static doesn't bring back the trouble with flags, a counter, bursts or fill" (seed: u16) {
   var rng = random.new(seed)
-  checked = Beacon { ..samples.crc(24, 0x107), sync: pass_sync }
-  deep = Beacon { ..weather, sync: pass_sync, codewords: 8 }
-  filled = Beacon { sync: ["0101", "0011"][rng.below(2)].repeat(43) + "0" + pass_sync }
+  checked = Beacon { ..samples.crc(24, 0x107), sync: sync16 }
+  deep = Beacon { ..weather, sync: sync16, codewords: 8 }
+  filled = Beacon { sync: ["0101", "0011"][rng.below(2)].repeat(43) + "0" + sync16 }
   (beacon, sent) = match rng.below(5) {
     0 => (checked, samples.damage(with_flags(checked, edit rng, 4000, 0.03), seed, 0.001))
     1 => (checked, with_flags(checked, edit rng, 40_000, 0.001))
@@ -1348,7 +1336,7 @@ test "static doesn't bring back the trouble with flags, a counter, bursts or fil
 
 test "more static puts no padding in an equation, with a sync word or without" (seed: u16) {
   var rng = random.new(seed)
-  beacon = Beacon { sync: [pass_sync, "111001", "00000000"][rng.below(3)] }
+  beacon = Beacon { sync: [sync16, "111001", "00000000"][rng.below(3)] }
   sent = samples.damage(beacon.record(seed, 4000), seed, [0.0, 0.002][rng.below(2)])
   heard = samples.with_static(sent, seed, sent.size * rng.between(5, 12) / 100)
 
@@ -1368,7 +1356,7 @@ test "with plain padding, static on a tenth seldom costs the code" {
 }
 
 test "a held-out fade that costs all of the padding doesn't make slow data look convolutional" {
-  beacon = Beacon { ..samples.crc(24, 0x107), sync: pass_sync }
+  beacon = Beacon { ..samples.crc(24, 0x107), sync: sync16 }
   readings = samples.walk(1, 4500, 1.0)
   payload =
     List.filled_by(4500, frame => binary(readings[frame] % 16, 4) + samples.noise(frame, 20))
@@ -1379,7 +1367,7 @@ test "a held-out fade that costs all of the padding doesn't make slow data look 
 
 test "static doesn't hide the silence beside it" (seed: u16) {
   var rng = random.new(seed)
-  beacon = Beacon { ..weather, sync: pass_sync, codewords: rng.between(1, 4) }
+  beacon = Beacon { ..weather, sync: sync16, codewords: rng.between(1, 4) }
   sent = samples.damage(beacon.record(seed, [4000, 12_000][rng.below(2)]), seed, 0.002)
   broken = samples.with_gaps(sent, seed, beacon.width())
   heard = samples.with_static(broken, seed, sent.size / 20)
@@ -1405,13 +1393,13 @@ test "static doesn't hide the silence beside it" (seed: u16) {
 }
 
 test "a few frames of static don't halve a frame that's nearly all fill" {
-  beacon = Beacon { sync: "01".repeat(86) + "0" + pass_sync }
+  beacon = Beacon { sync: "01".repeat(86) + "0" + sync16 }
   static = samples.noise(1, each(3..10) * beacon.width())
   _ = frame_under_static(beacon, static + beacon.record(1, 1500) + static)
 }
 
 test "static doesn't make a code of the sync word, though half of the recording is silent" {
-  beacon = Beacon { ..weather, sync: pass_sync }
+  beacon = Beacon { ..weather, sync: sync16 }
   var heard = samples.damage(beacon.record(1, 4000), 1, 0.002)
   for frame in 0..4000 by 20 { samples.mute(edit heard, 44 * frame, 440, false) }
   for at, value in samples.noise(2, heard.size / 20) { heard[at] = value }
@@ -1419,7 +1407,7 @@ test "static doesn't make a code of the sync word, though half of the recording 
 }
 
 test "static on a sixth of the recording doesn't double the frame" {
-  (beacon, seed) = (Beacon { sync: pass_sync }, each(0..12))
+  (beacon, seed) = (Beacon { sync: sync16 }, each(0..12))
   sent = samples.damage(beacon.record(seed, 4000), seed, 0.002)
   _ = frame_under_static(beacon, samples.with_static(sent, seed, sent.size / 6))
 }

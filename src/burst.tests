@@ -1,8 +1,8 @@
 import random
 import ./matrix
-import ./samples { Beacon }
+import ./samples { Beacon, sync16 }
 
-const beacon = Beacon { sync: "1110101110010000", codewords: 2 }
+const beacon = Beacon { sync: sync16, codewords: 2 }
 
 fn shows_bursts(heard: [Bool]) -> Bool {
   rows = matrix.fold(samples.to_bits(heard), List.filled_by(1999, frame => 30 * frame), 60)

@@ -1,4 +1,4 @@
-import ./samples { Beacon }
+import ./samples { Beacon, sync16 }
 
 // Returns the frames that are in doubt, of a lock on the first 20.
 fn doubted(beacon: Beacon, values: [Bool]) -> List<Int> {
@@ -11,7 +11,7 @@ fn doubted(beacon: Beacon, values: [Bool]) -> List<Int> {
 }
 
 test "a missed hit puts the frames on both sides of it in doubt, and one wrong bit doesn't" {
-  beacon = Beacon { sync: "1110101110010000", codewords: 2 }
+  beacon = Beacon { sync: sync16, codewords: 2 }
   var values = beacon.record(1, 400)
   samples.mute(edit values, 5 * 30, 16, false)
   samples.mute(edit values, 10 * 30, 1, false)

@@ -1,8 +1,8 @@
-import ./samples
+import ./samples { sync7 }
 
 // Whether a piece that comes twice more at this step is fill, to a frame of 40 bits.
 fn is_fill_at(step: Int, narrow: Narrow) -> Bool {
-  piece = samples.from_digits("1110010")
+  piece = samples.from_digits(sync7)
   turn = piece + List.filled(step - piece.size, false)
   word = turn + turn + turn
   if narrow is not :steady { return is_in_word(piece, narrow, 40, word) }

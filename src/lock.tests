@@ -1,7 +1,7 @@
 import random
-import ./samples { Beacon, HandLock }
+import ./samples { Beacon, HandLock, sync16 }
 
-const beacon = Beacon { sync: "1110101110010000", codewords: 2 }
+const beacon = Beacon { sync: sync16, codewords: 2 }
 
 fn locks_of(values: [Bool], sync: Str = beacon.sync, width: Width = 30) -> Locks? {
   place(samples.to_bits(values), SyncWord(samples.from_digits(sync)), width)
@@ -48,7 +48,7 @@ test "a hit needs room for the whole word, and no more" {
 test "upright is the polarity with more frames, or on a tie the first lock's" {
   later = each(19, 20, 21)
   values = samples.inverted(beacon.record(1, 20)) + beacon.record(2, later)
-  locks = locks_of(values, each("1110101110010000", "0001010001101111")) else panic("no lock")
+  locks = locks_of(values, each(sync16, "0001010001101111")) else panic("no lock")
   expect locks.all.map(lock => lock.is_inverted) == [later > 20, later <= 20]
   upright = locks.upright(samples.to_bits(values))
   expect locks.all.all(lock => locks.word.differences(upright, lock.span.start) == 0)

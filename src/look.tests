@@ -1,5 +1,5 @@
 import ./constants
-import ./samples { Beacon }
+import ./samples { Beacon, sync7 }
 
 fn examine_values(values: [Bool], width: Width) -> Candidate {
   first(split.share(samples.to_bits(values), :searched), width, 32)
@@ -18,17 +18,17 @@ test "interleaved codewords allow just one alignment" {
 }
 
 test "a frame begins with its sync word, though other cuts fit the equations too" {
-  found = examine_beacon(Beacon { sync: "1110010", codewords: 2, offset: 10 })
+  found = examine_beacon(Beacon { sync: sync7, codewords: 2, offset: 10 })
   expect found.framing.offset == 10
   expect found.offsets == [3, 10, 11, 12, 13, 14, 15, 16, 17]
-  expect constants.pattern_of(found.padding()) == "1110010" + "?".repeat(14)
+  expect constants.pattern_of(found.padding()) == sync7 + "?".repeat(14)
 }
 
 test "a slow bit that's tied to the next frame doesn't move the frame off its sync word" {
   slow = samples.noise(2, 301)
   fast = Beacon {}.record(1, 6000)
   values = List.filled_by(6000, frame => {
-    sync = samples.from_digits("1110010")
+    sync = samples.from_digits(sync7)
     sync + [slow[frame / 20]] + fast[7 * frame..][..7] + [slow[(frame + 1) / 20]]
   })
 

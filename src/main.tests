@@ -1,10 +1,11 @@
 // These tests run the real main on a simulated machine.
 import server/scenarios { CommandResult, read_file, read_file_bytes, run_command, write_file }
-import ./samples { Beacon }
+import ./samples { Beacon, sync16, sync7 }
+import ./texts { as_text, differences, digits_of, expect_mended }
 
 fn with_tool(scene: fn()) { scenarios.run(main, autostart: false, scene) }
 
-const beacon = Beacon { sync: "1110010", codewords: 2, is_interleaved: true, offset: 5 }
+const beacon = Beacon { sync: sync7, codewords: 2, is_interleaved: true, offset: 5 }
 
 test "a code is reported in full" with scenarios {
   var values = beacon.record(1, 600)
@@ -129,17 +130,11 @@ test "input that can't be read is refused with exit code 2" with scenarios {
   })
 }
 
-// Writes out a packed recording of whole frames as text, with a frame on each line.
-fn as_lines(packed: [u8], width: Int) -> Text {
-  digits = packed.map(byte => Int(byte).to_radix(2, 8)).join("")
-  List.filled_by(digits.size / width, frame => "{digits[frame * width..][..width]}\n").join("")
-}
-
 const uncoded: [u8] = embed "../test/recordings/uncoded.bits"
 
 test "a small signed reading isn't a code, and gets no mended copy" with scenarios {
   with_tool(() => {
-    write_file("uncoded.txt", as_lines(uncoded, 19))
+    write_file("uncoded.txt", as_text(uncoded, 19_000, 19))
     expect run_command("uncoded.txt --mended mended.txt") == CommandResult {
       exit_code: 1,
       stdout: """
@@ -166,7 +161,7 @@ const uncoded_noisy: [u8] = embed "../test/recordings/uncoded-noisy.bits"
 
 test "nor is it a code under light noise" with scenarios {
   with_tool(() => {
-    write_file("uncoded-noisy.txt", as_lines(uncoded_noisy, 19))
+    write_file("uncoded-noisy.txt", as_text(uncoded_noisy, 19_000, 19))
     expect run_command("uncoded-noisy.txt") == CommandResult {
       exit_code: 1,
       stdout: """
@@ -192,7 +187,7 @@ const noisy: [u8] = embed "../test/recordings/noisy.bits"
 test "a real code is found though its equations fail far more often than its padding"
     with scenarios {
   with_tool(() => {
-    write_file("noisy.txt", as_lines(noisy, 25))
+    write_file("noisy.txt", as_text(noisy, 20_000, 25))
     expect run_command("noisy.txt") == CommandResult {
       stdout: """
         Recording  20,000 bits
@@ -229,7 +224,7 @@ const gusts: [u8] = embed "../test/recordings/gusts.bits"
 
 test "gusts in the held-out frames aren't mended" with scenarios {
   with_tool(() => {
-    write_file("gusts.txt", as_lines(gusts, 23))
+    write_file("gusts.txt", as_text(gusts, 34_500, 23))
     expect run_command("gusts.txt --mended mended.txt") == CommandResult {
       stdout: """
         Recording  34,500 bits
@@ -258,7 +253,7 @@ test "gusts in the held-out frames aren't mended" with scenarios {
         """,
     }
 
-    expect read_file("mended.txt") == as_lines(gusts, 23)
+    expect read_file("mended.txt") == as_text(gusts, 34_500, 23)
   })
 }
 
@@ -266,7 +261,7 @@ const sensors: [u8] = embed "../test/recordings/sensors.bits"
 
 test "sensors that take turns don't widen the frame" with scenarios {
   with_tool(() => {
-    write_file("sensors.txt", as_lines(sensors, 25))
+    write_file("sensors.txt", as_text(sensors, 37_500, 25))
     expect run_command("sensors.txt") == CommandResult {
       stdout: """
         Recording  37,500 bits
@@ -303,7 +298,7 @@ const sensors_noisy: [u8] = embed "../test/recordings/sensors-noisy.bits"
 
 test "nor do they widen it under light noise" with scenarios {
   with_tool(() => {
-    write_file("sensors-noisy.txt", as_lines(sensors_noisy, 25))
+    write_file("sensors-noisy.txt", as_text(sensors_noisy, 37_500, 25))
     expect run_command("sensors-noisy.txt") == CommandResult {
       stdout: """
         Recording  37,500 bits
@@ -340,7 +335,7 @@ const spare: [u8] = embed "../test/recordings/spare.bits"
 
 test "a codeword whose data never changes still counts toward the depth" with scenarios {
   with_tool(() => {
-    write_file("spare.txt", as_lines(spare, 39))
+    write_file("spare.txt", as_text(spare, 27_300, 39))
     expect run_command("spare.txt") == CommandResult {
       stdout: """
         Recording  27,300 bits
@@ -381,22 +376,6 @@ test "a codeword whose data never changes still counts toward the depth" with sc
         """,
     }
   })
-}
-
-// Writes out the first `size` bits of a packed recording as text, in lines of `width`.
-fn as_text(packed: [u8], size: Int, width: Int = 100) -> Text {
-  digits = packed.map(byte => Int(byte).to_radix(2, 8)).join("")[..size]
-  List
-    .filled_by(size.ceil_div(width), line => "{digits[width * line..].first_bytes(width)}\n")
-    .join("")
-}
-
-// The positions of the bits in which the mended copy differs from the recording.
-fn mended_bits(recording: Str) -> List<Int> {
-  mended = read_file("mended.txt") else panic("there's no mended copy")
-  expect mended.size == recording.size
-  offsets = List.filled_by(mended.size, at => at).filter(at => mended[at] != recording[at])
-  offsets.map(at => at - at / 101)
 }
 
 const squelch: [u8] = embed "../test/recordings/squelch.bits"
@@ -516,8 +495,7 @@ test "fades are left out, and only the real errors are mended" with scenarios {
         """,
     }
 
-    changed = mended_bits(text)
-    expect changed.size == 42 and changed[..3] == [239, 1529, 5629]
+    expect_mended(text, 42, [239, 1529, 5629])
   })
 }
 
@@ -656,8 +634,7 @@ test "without a sync word, idle data isn't silence" with scenarios {
         """,
     }
 
-    changed = mended_bits(text)
-    expect changed.size == 49 and changed[..3] == [156, 749, 1037]
+    expect_mended(text, 49, [156, 749, 1037])
   })
 }
 
@@ -725,8 +702,7 @@ test "nor do they add a codeword to a real code" with scenarios {
         """,
     }
 
-    changed = mended_bits(text)
-    expect changed.size == 137 and changed[..3] == [210, 537, 599]
+    expect_mended(text, 137, [210, 537, 599])
   })
 }
 
@@ -794,8 +770,7 @@ test "a code is found though the receiver loses ones" with scenarios {
         """,
     }
 
-    changed = mended_bits(text)
-    expect changed.size == 231 and changed[..3] == [139, 556, 594]
+    expect_mended(text, 231, [139, 556, 594])
   })
 }
 
@@ -832,8 +807,7 @@ test "or though it mostly loses zeros" with scenarios {
         """,
     }
 
-    changed = mended_bits(text)
-    expect changed.size == 320 and changed[..3] == [139, 170, 512]
+    expect_mended(text, 320, [139, 170, 512])
   })
 }
 
@@ -901,12 +875,6 @@ test "without a sync word, a slow count doesn't move the frame or get good bits 
 
     expect read_file("mended.txt") == text
   })
-}
-
-// The mended copy differs in just this many bits, of which these are the first.
-fn expect_mended(text: Str, total: Int, first: [Int]) {
-  changed = mended_bits(text)
-  expect changed.size == total and changed.first_items(first.size) == first
 }
 
 const slips: [u8] = embed "../test/recordings/slips.bits"
@@ -2829,7 +2797,7 @@ test "long fill is followed with its sync word, and no bit is flipped" with scen
 test "a recording that's too short to follow has no Lock line, and nothing is saved"
     with scenarios {
   with_tool(() => {
-    input = "1110101110010000 0110011\t0110011\r\n"
+    input = "{sync16} 0110011\t0110011\r\n"
     expect run_command("- --follow --mended mended.txt", input: input) == CommandResult {
       exit_code: 1,
       stdout: "Recording  30 bits\n\nNo code found. The recording is too short to search.\n",
@@ -2850,11 +2818,4 @@ test "a bad byte is named by its offset in the file, and nothing is saved" with 
 
     expect read_file("mended.txt") is none
   })
-}
-
-fn digits_of(bytes: [u8]) -> Text { bytes.map(byte => Int(byte).to_radix(2, 8)).join("") }
-
-fn differences(digits: Str, other: Str) -> List<Int> {
-  expect digits.size == other.size
-  List.filled_by(digits.size, at => at).filter(at => digits[at] != other[at])
 }

@@ -1,6 +1,6 @@
 import random
 import ./equation { Equation }
-import ./samples { Beacon }
+import ./samples { Beacon, sync7 }
 import ./silence
 
 fn locate(beacon: Beacon, values: [Bool]) -> Repairs {
@@ -75,7 +75,7 @@ test "nothing is mended after the signal has faded or slipped" {
 }
 
 test "a silence is neither mended nor damaged, and the errors beside it are mended" {
-  beacon = Beacon { sync: "1110010" }
+  beacon = Beacon { sync: sync7 }
   var values = flipped(beacon.record(1, 64), [14 * 9 + 8, 14 * 10 + 8, 14 * 41 + 8])
   samples.mute(edit values, 14 * 10 + 12, 14 * 30, each(true, false))
   recording = samples.to_bits(values)

@@ -2,6 +2,11 @@
 import random
 import ./bits { Bits }
 
+// The usual sync words, by their sizes.
+pub const sync7 = "1110010"
+pub const sync11 = "11100010010"
+pub const sync16 = "1110101110010000"
+
 pub fn to_bits(values: [Bool]) -> Bits {
   var bits = Bits.zeros(values.size)
   for at, value in values {
@@ -365,7 +370,7 @@ pub fn as_pass(sent: [Bool], seed: Int, width: Int, error_rate: F64 = 0.005) -> 
 }
 
 const sync_words: List<Text> = [
-  "1110101110010000",
+  sync16,
   "0010110111010100",
   "1111111100000000",
   "111110101111001100100000",

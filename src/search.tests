@@ -1,5 +1,5 @@
 import ./frames { Framing }
-import ./samples { Beacon }
+import ./samples { Beacon, sync11, sync7 }
 import ./silence
 
 fn searched(values: [Bool]) -> Share { split.share(samples.to_bits(values), :searched) }
@@ -13,10 +13,10 @@ test "the frame is found, and not a multiple or a part of it" {
   beacon = each(
     Beacon { offset: 3 },
     Beacon { codewords: 4, is_interleaved: true, offset: 9 },
-    Beacon { sync: "1110010", codewords: 3, offset: 20 },
+    Beacon { sync: sync7, codewords: 3, offset: 20 },
     Beacon { tail: "0000000", codewords: 8 },  // The padding passes for a codeword.
     Beacon { data_size: 1, rules: List.filled<List<Int>>(7, [0]), offset: 2 },
-    Beacon { data_size: 12, rules: [], sync: "11100010010", offset: 1 },
+    Beacon { data_size: 12, rules: [], sync: sync11, offset: 1 },
   )
   values = samples.damage(beacon.record(1, 30_000 / beacon.width()), 1, each(0.0, 0.005))
   expect framing_of(values) == Framing { width: beacon.width(), offset: beacon.offset }
@@ -38,7 +38,7 @@ fn searched_around_silence(values: [Bool], framing: Framing) -> Share {
 }
 
 test "a multiple of the frame is cut down, though little of it fits between the gaps" {
-  beacon = Beacon { sync: "11100010010", rules: each(Beacon {}.rules, []) }
+  beacon = Beacon { sync: sync11, rules: each(Beacon {}.rules, []) }
   width = beacon.width()
   snatch = each(8, 12, 30)
   var values = samples.damage(beacon.record(1, 3000), 1, 0.002)
@@ -50,7 +50,7 @@ test "a multiple of the frame is cut down, though little of it fits between the 
 }
 
 test "the hunt makes do with the frames that silence leaves" {
-  beacon = Beacon { sync: "11100010010", codewords: 16, is_interleaved: true }
+  beacon = Beacon { sync: sync11, codewords: 16, is_interleaved: true }
   framing = Framing { width: beacon.width(), offset: 0 }
   (frames_left, equations) = each((400, 48), (120, 0), (0, 0))
   var values = beacon.record(1, 800)

@@ -1,5 +1,5 @@
 import random
-import ./samples { Beacon }
+import ./samples { Beacon, sync11 }
 
 fn signal_in(values: [Bool], max_width: Width = 100) -> Signal {
   recording = samples.to_bits(values)
@@ -9,8 +9,6 @@ fn signal_in(values: [Bool], max_width: Width = 100) -> Signal {
     else panic("no frame was found")
 }
 
-const sync = "11100010010"
-
 // Two of each frame's four data bits say which of three sensors it's from.
 fn sensors(frame_count: Int) -> List<Bool> {
   List
@@ -19,7 +17,7 @@ fn sensors(frame_count: Int) -> List<Bool> {
 }
 
 test "a few short silences don't let data that takes turns widen the frame" {
-  var values = Beacon { sync }.send(sensors(3000))
+  var values = Beacon { sync: sync11 }.send(sensors(3000))
   for frame in 100..3000 by 400 { samples.mute(edit values, 18 * frame, 18 * 3, false) }
   signal = signal_in(values)
   expect signal.found.framing == Framing { width: 18, offset: 0 }
@@ -28,7 +26,7 @@ test "a few short silences don't let data that takes turns widen the frame" {
 }
 
 test "with no code, a wider frame stands only if it keeps its sync word" {
-  var values = Beacon { sync, rules: [] }.send(sensors(3000))
+  var values = Beacon { sync: sync11, rules: [] }.send(sensors(3000))
   samples.mute(edit values, 0, 900, true)
   expect signal_in(values).found.framing.width == 45 and not signal_in(values).silent.is_empty()
 
@@ -42,7 +40,7 @@ test "with no code, a wider frame stands only if it keeps its sync word" {
 
 test "a long run of padding in every frame isn't silence" {
   snatch = each(1, 2, 4)
-  values = Beacon { sync }.record(1, 800 * snatch)
+  values = Beacon { sync: sync11 }.record(1, 800 * snatch)
     .chunks(18 * snatch)
     .list()
     .flat_map(part => part + List.filled(54, false))
@@ -52,7 +50,7 @@ test "a long run of padding in every frame isn't silence" {
 }
 
 test "a run is measured by the whole frame, when a codeword spans two sync words" {
-  marker = samples.from_digits(sync)
+  marker = samples.from_digits(sync11)
   var values = Beacon {}.record(1, 2000)
     .chunks(7)
     .list()
@@ -85,7 +83,7 @@ test "a counter that looks like a sync word in a multiple of the frame makes no 
 
 test "static in the rest of a frame that's left out costs nothing" (seed: u16) {
   var rng = random.new(seed)
-  beacon = Beacon { sync, codewords: 2, offset: rng.below(25) }
+  beacon = Beacon { sync: sync11, codewords: 2, offset: rng.below(25) }
   var values = beacon.record(seed, 2000)
   for start in beacon.offset..values.size - 150 by 25 * rng.between(20, 60) {
     for at in start..start + 100 { values[at] = rng.chance(0.5) }
@@ -100,7 +98,7 @@ test "static in the rest of a frame that's left out costs nothing" (seed: u16) {
 }
 
 test "a wide frame with a code keeps its silence out, though shorter runs cost it its sync word" {
-  marker = samples.from_digits(sync)
+  marker = samples.from_digits(sync11)
   var values = Beacon {}.record(1, 3000)
     .chunks(7)
     .list()
@@ -133,7 +131,7 @@ test "a counter that looks like a sync word makes no brief snatches of a short r
 
 test "nothing about the held-out bits but their long runs changes what's found" (seed: u16) {
   var rng = random.new(seed)
-  beacon = Beacon { sync: if rng.chance(0.7) { sync } else { "" }, codewords: 3 }
+  beacon = Beacon { sync: if rng.chance(0.7) { sync11 } else { "" }, codewords: 3 }
   width = beacon.width()
   var values = samples.damage(beacon.record(seed, 1500), seed, 0.002)
   if rng.chance(0.7) { values = samples.with_gaps(values, seed, width) }

@@ -1,6 +1,6 @@
-import ./samples { Beacon }
+import ./samples { Beacon, sync7 }
 
-const beacon = Beacon { sync: "1110010" }
+const beacon = Beacon { sync: sync7 }
 
 fn clear_share(values: [Bool], width: Width) -> Share? {
   clear_pool(split.share(samples.to_bits(values), :searched), width, wanted: []).clear
@@ -42,7 +42,7 @@ fn mostly_idle(sender: Beacon, lively: Int) -> List<Bool> {
 }
 
 test "nor is a busy spell of idle data, beside padding or with nothing else in the frame" {
-  (sync, lively) = each(("1110010", 4), ("10", 4), ("", 0))
+  (sync, lively) = each((sync7, 4), ("10", 4), ("", 0))
   sender = Beacon { sync, codewords: 3 }
   expect clear_share(mostly_idle(sender, lively), sender.width()) is none
 }

@@ -1,7 +1,5 @@
 import random
-import ./samples { Beacon }
-
-const sync = "1110101110010000"
+import ./samples { Beacon, sync16 }
 
 // The width, and the word in the polarity that begins with a 1.
 fn sync_of(values: [Bool]) -> (Int, Text)? {
@@ -74,17 +72,17 @@ test "data beside the word is no part of it, whether it's slow, lopsided or take
       else => [0x1d, 0xb2][frame % 2]
     }
 
-    "{sync}{field.to_radix(2, 8)}????????"
+    "{sync16}{field.to_radix(2, 8)}????????"
   })
 
-  expect sync_of(values) == (32, sync)
+  expect sync_of(values) == (32, sync16)
 }
 
 test "neither a preamble nor a piece of the word that recurs makes a narrower frame" {
   preamble = "10".repeat(26)
   expect sync_of(pass_of(1, _ => preamble + "1100100001??????????"))
     == (72, preamble + "1100100001")
-  expect sync_of(pass_of(1, _ => sync + "????????11101011????????????????")) == (48, sync)
+  expect sync_of(pass_of(1, _ => sync16 + "????????11101011????????????????")) == (48, sync16)
 }
 
 test "a short word is found too, and a counter beside it doesn't widen a coded frame" {
@@ -105,10 +103,10 @@ test "idle data that makes a short word longer in every second frame needn't wid
 test "a longer fixed field in the middle of a codeword doesn't begin the frame" {
   coded = samples.to_digits(Beacon {}.record(1, 1000))
   values = pass_of(1, frame => {
-    "{sync}{coded[7 * frame..][..4]}10010110011100001101{coded[7 * frame + 4..][..3]}"
+    "{sync16}{coded[7 * frame..][..4]}10010110011100001101{coded[7 * frame + 4..][..3]}"
   })
 
-  expect sync_of(values) == (43, sync)
+  expect sync_of(values) == (43, sync16)
 }
 
 test "slow data is no sync word" {
@@ -134,10 +132,10 @@ test "a word that begins with a preamble is found whole, though slips blur the r
 }
 
 test "brief inversions don't move the frame to a shorter fixed field" {
-  sent = Beacon { sync, data_size: 9, rules: [], tail: "0000011101?" }.record(1, 2000)
+  sent = Beacon { sync: sync16, data_size: 9, rules: [], tail: "0000011101?" }.record(1, 2000)
   filler = samples.noise(2, sent.size)
   values = List.filled_by(sent.size, at => if at % 36 == 35 { filler[at] } else { sent[at] })
-  expect sync_of(samples.with_inversions(values, 1, (36, 800), (36, 72))) == (36, sync)
+  expect sync_of(samples.with_inversions(values, 1, (36, 800), (36, 72))) == (36, sync16)
 }
 
 test "spells of idle data are no sync word, but a beacon that only repeats itself is locked onto" {
@@ -147,11 +145,11 @@ test "spells of idle data are no sync word, but a beacon that only repeats itsel
   payload =
     List.filled_by(busy.size, at => if at / 480 % 2 == 0 { busy[at] } else { idle[at % 12] })
   expect sync_of(beacon.send(payload)) is none
-  expect sync_of(pass_of(1, _ => sync + "10011")) is some((21, word)) and word.size == 21
+  expect sync_of(pass_of(1, _ => sync16 + "10011")) is some((21, word)) and word.size == 21
 }
 
 test "a long word with 16 bits that come twice is found whole" {
-  word = "{sync}0110001{sync}1001101"
+  word = "{sync16}0110001{sync16}1001101"
   sent = Beacon { sync: word }.record(1, 6000)
   seed = each(0..3)
   expect sync_of(samples.damage(samples.with_slips(sent, seed, 30 * 53), seed, 0.01)) == (53, word)

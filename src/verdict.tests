@@ -1,8 +1,8 @@
 import ./candidate { Finding }
 import ./constants { Constants }
-import ./samples { Beacon }
+import ./samples { Beacon, sync7 }
 
-const beacon = Beacon { sync: "1110010" }
+const beacon = Beacon { sync: sync7 }
 
 fn findings(equations: [Equation]) -> List<Finding> {
   equations.map(equation => Finding {
