@@ -434,7 +434,7 @@ fn uncoded(seed: Int, sync: Str, frame_count: Int, field: fn(Int) -> List<Bool>)
     .flat_map(frame => frame)
 }
 
-test "a counter isn't a code in short snatches between gaps either" {
+test "a counter isn't a code in short snatches between gaps" {
   (snatches, gaps) = each(((7, 8), (2, 9)), ((9, 10), (2, 11)), ((7, 8), (4, 9)))
   seed = each(0..3)
   sent = uncoded(seed, sync16, 8000, frame => binary(frame % 256, 8))
@@ -529,7 +529,7 @@ test "a slow count doesn't pull the frame off its sync word, or get good bits fl
   expect frame.framing == Framing { width: 59, offset: 0 }
 }
 
-test "nor does the number of a sensor, outside the code" {
+test "the number of a sensor, outside the code, doesn't pull the frame off its sync word" {
   marker = samples.from_digits(sync11)
   words = Beacon {}.record(1, 20_000).chunks(7).list()
   frames = List.filled_by(words.size, frame => marker + binary(frame % 3, 2) + words[frame])
@@ -660,7 +660,7 @@ test "frames that really are idle by turns keep their width" (seed: u16) {
   expect frame_of(sent).framing.width == beacon.width()
 }
 
-test "so do lines of text that have their digits in every second frame" {
+test "lines of text keep their frame's width, though their digits are in every second frame" {
   var rng = random.new(1), text = ""
   for _ in 0..1000 { text.add("TEMP {rng.below(100).zero_pad(2)}\n") }
   beacon = Beacon { ..bytewise, codewords: 4 }
@@ -1116,11 +1116,13 @@ test "rare flags cost a code nothing, wherever they are in it" (seed: u16) {
   expect_whole_code(beacon, sent, samples.damage(sent, seed, [0.0, 0.0005, 0.001][rng.below(3)]))
 }
 
-test "nor do flags that are too rare for a sample of the frames to show" (seed: u16) {
+test "flags cost a code nothing, though they're too rare for a sample of the frames to show" (
+  seed: u16,
+) {
   expect_rarest_flags_found(seed)
 }
 
-test "nor does one whose few lapses could pass for dropouts" {
+test "a flag costs a code nothing, though its few lapses could pass for dropouts" {
   expect_rarest_flags_found(each(259, 946, 27_321))
 }
 
@@ -1318,7 +1320,7 @@ test "static on up to a twentieth costs a code nothing, and still counts as nois
   }
 }
 
-test "static doesn't bring back the trouble with flags, a counter, bursts or fill" (seed: u16) {
+test "static costs no code beside flags, a counter, bursts or fill" (seed: u16) {
   var rng = random.new(seed)
   checked = Beacon { ..samples.crc(24, 0x107), sync: sync16 }
   deep = Beacon { ..weather, sync: sync16, codewords: 8 }
@@ -1334,7 +1336,9 @@ test "static doesn't bring back the trouble with flags, a counter, bursts or fil
   _ = frame_under_static(beacon, samples.with_static(sent, seed, sent.size / 20))
 }
 
-test "more static puts no padding in an equation, with a sync word or without" (seed: u16) {
+test "static on over a twentieth puts no padding in an equation, with a sync word or without" (
+  seed: u16,
+) {
   var rng = random.new(seed)
   beacon = Beacon { sync: [sync16, "111001", "00000000"][rng.below(3)] }
   sent = samples.damage(beacon.record(seed, 4000), seed, [0.0, 0.002][rng.below(2)])

@@ -18,7 +18,7 @@ test "scattered errors aren't bursts" {
   expect not shows_bursts(samples.damage(beacon.record(1, 2000), 1, each(0.0, 0.001, 0.02)))
 }
 
-test "nor are dropouts of either value, or spells of static" {
+test "dropouts of either value, and spells of static, aren't bursts" {
   var heard = beacon.record(1, 2000), rng = random.new(1)
   is_static = each(false, true)
   for start in 0..heard.size - 50 by 1001 {

@@ -135,11 +135,11 @@ test "parity shows between gaps that leave no pairs of frames at some lags" {
   expect tally_in_snatches(samples.noise(1, 3000), each(4..24)).shows_parity()
 }
 
-test "so it does in a short recording, where half of the pairs are too few" {
+test "parity shows between gaps in a short recording, where half of the pairs are too few" {
   expect tally_in_snatches(samples.noise(1, 900), each(8..24)).shows_parity()
 }
 
-test "padding that takes turns doesn't show parity between gaps either" {
+test "padding that takes turns doesn't show parity between gaps" {
   message = samples.from_digits(each("01", "011", "00101", "00001111", "0000100110101111"))
   counted = tally_in_snatches(List.filled_by(6000, at => message[at % message.size]), each(12, 30))
   expect counted.passes == counted.frames and not counted.shows_parity()

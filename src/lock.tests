@@ -76,7 +76,7 @@ test "the locks are those that you get by hand, even where chains compete" (seed
   expect listed(found) == samples.locks_by_hand(values, word, width)
 }
 
-test "so they are with padding or a preamble, and a silence or a tone that fits the word" (
+test "the locks are those by hand with padding or a preamble, and a silence or a tone that fits" (
   seed: u16,
 ) {
   var rng = random.new(seed)

@@ -159,7 +159,7 @@ test "a small signed reading isn't a code, and gets no mended copy" with scenari
 
 const uncoded_noisy: [u8] = embed "../test/recordings/uncoded-noisy.bits"
 
-test "nor is it a code under light noise" with scenarios {
+test "a small signed reading isn't a code under light noise" with scenarios {
   with_tool(() => {
     write_file("uncoded-noisy.txt", as_text(uncoded_noisy, 19_000, 19))
     expect run_command("uncoded-noisy.txt") == CommandResult {
@@ -296,7 +296,7 @@ test "sensors that take turns don't widen the frame" with scenarios {
 
 const sensors_noisy: [u8] = embed "../test/recordings/sensors-noisy.bits"
 
-test "nor do they widen it under light noise" with scenarios {
+test "sensors that take turns don't widen the frame under light noise" with scenarios {
   with_tool(() => {
     write_file("sensors-noisy.txt", as_text(sensors_noisy, 37_500, 25))
     expect run_command("sensors-noisy.txt") == CommandResult {
@@ -540,7 +540,7 @@ test "a recording may be half silent" with scenarios {
 
 const nocode: [u8] = embed "../test/recordings/nocode.bits"
 
-test "silence is left out and counted without a code too" with scenarios {
+test "silence is left out and counted, though there's no code" with scenarios {
   text = as_text(nocode, 31_800)
   with_tool(() => {
     write_file("nocode.txt", text)
@@ -668,7 +668,7 @@ test "short dropouts don't make a code of the sync word" with scenarios {
 
 const dropouts: [u8] = embed "../test/recordings/dropouts.bits"
 
-test "nor do they add a codeword to a real code" with scenarios {
+test "short dropouts don't add a codeword to a real code" with scenarios {
   text = as_text(dropouts, 89_981)
   with_tool(() => {
     write_file("dropouts.txt", text)
@@ -776,7 +776,7 @@ test "a code is found though the receiver loses ones" with scenarios {
 
 const strong: [u8] = embed "../test/recordings/strong.bits"
 
-test "or though it mostly loses zeros" with scenarios {
+test "a code is found though the receiver mostly loses zeros" with scenarios {
   text = as_text(strong, 92_988)
   with_tool(() => {
     write_file("strong.txt", text)
@@ -813,7 +813,7 @@ test "or though it mostly loses zeros" with scenarios {
 
 const weak_habit: [u8] = embed "../test/recordings/weak-habit.bits"
 
-test "sign bits aren't a code under uneven noise either" with scenarios {
+test "sign bits aren't a code under uneven noise" with scenarios {
   text = as_text(weak_habit, 95_995)
   with_tool(() => {
     write_file("weak-habit.txt", text)
@@ -1595,7 +1595,7 @@ test "a mended copy replaces an older and longer file" with scenarios {
   })
 }
 
-test "a followed pass replaces a file too, but only with --replace" with scenarios {
+test "a followed pass only replaces a file with --replace" with scenarios {
   with_tool(() => {
     write_file("evening.txt", as_text(evening, 44_976, 80))
     write_file("mended.txt", older_try())
@@ -1913,7 +1913,7 @@ test "rare flags under a CRC cost none of its equations" with scenarios {
 
 const bursts16: [u8] = embed "../test/recordings/bursts16.bits"
 
-test "bursts as long as the depth neither lose nor join codewords" with scenarios {
+test "bursts as long as a depth of 16 neither lose nor join codewords" with scenarios {
   text = as_text(bursts16, 512_000)
   with_tool(() => {
     write_file("bursts16.txt", text)
@@ -2009,7 +2009,7 @@ test "bursts as long as the depth neither lose nor join codewords" with scenario
 
 const bursts8: [u8] = embed "../test/recordings/bursts8.bits"
 
-test "nor do they at half of that depth" with scenarios {
+test "bursts neither lose nor join codewords at a depth of 8" with scenarios {
   text = as_text(bursts8, 288_000)
   with_tool(() => {
     write_file("bursts8.txt", text)
@@ -2154,7 +2154,7 @@ test "long idle fill makes no false frame, and no bit is flipped" with scenarios
 
 const fill_only: [u8] = embed "../test/recordings/fill-only.bits"
 
-test "nor does it make a code of an uncoded beacon" with scenarios {
+test "long idle fill makes no code of an uncoded beacon" with scenarios {
   text = as_text(fill_only, 545_376)
   with_tool(() => {
     write_file("fill-only.txt", text)
@@ -2274,7 +2274,7 @@ test "static at both ends costs no code, though it hides the sync word" with sce
 
 const tenth: [u8] = embed "../test/recordings/tenth.bits"
 
-test "nor does static on a tenth of the recording" with scenarios {
+test "static on a tenth of the recording costs no code" with scenarios {
   text = as_text(tenth, 288_000)
   with_tool(() => {
     write_file("tenth.txt", text)
@@ -2336,7 +2336,7 @@ test "nor does static on a tenth of the recording" with scenarios {
 
 const rise_bits: [u8] = embed "../test/recordings/rise.bits"
 
-test "nor does static before a CRC" with scenarios {
+test "static before a CRC costs none of its equations" with scenarios {
   text = as_text(rise_bits, 224_000)
   with_tool(() => {
     write_file("rise.txt", text)
@@ -2375,7 +2375,7 @@ test "nor does static before a CRC" with scenarios {
 
 const set_bits: [u8] = embed "../test/recordings/set.bits"
 
-test "nor does static after a Golay code" with scenarios {
+test "static after a Golay code costs none of its equations" with scenarios {
   text = as_text(set_bits, 256_000)
   with_tool(() => {
     write_file("set.txt", text)
@@ -2431,7 +2431,7 @@ test "nor does static after a Golay code" with scenarios {
 
 const fade_bits: [u8] = embed "../test/recordings/fade.bits"
 
-test "nor does one fade" with scenarios {
+test "one fade into static costs no code" with scenarios {
   text = as_text(fade_bits, 176_000)
   with_tool(() => {
     write_file("fade.txt", text)

@@ -41,18 +41,18 @@ fn mostly_idle(sender: Beacon, lively: Int) -> List<Bool> {
   }))
 }
 
-test "nor is a busy spell of idle data, beside padding or with nothing else in the frame" {
+test "a busy spell of idle data isn't static, beside padding or with nothing else in the frame" {
   (sync, lively) = each((sync7, 4), ("10", 4), ("", 0))
   sender = Beacon { sync, codewords: 3 }
   expect clear_share(mostly_idle(sender, lively), sender.width()) is none
 }
 
-test "nor is a busy spell of a field that passes for a sync word, if a code holds there" {
+test "a busy spell of a field that passes for a sync word isn't static, if a code holds there" {
   sender = samples.crc(24, 0x107)
   expect clear_share(samples.damage(mostly_idle(sender, 10), 1, 0.001), 32) is none
 }
 
-test "nor is lopsided data, whose changes sometimes come in a row" {
+test "lopsided data isn't static, though its changes sometimes come in a row" {
   (seed, share) = (each(0..10), each(0.08, 0.12, 0.16))
   (rare, lively) = (samples.noise(seed, 9 * 700, share), samples.noise(-1 - seed, 9 * 700))
   values = List.filled_by(rare.size, at => if at % 9 == 8 {
@@ -64,7 +64,7 @@ test "nor is lopsided data, whose changes sometimes come in a row" {
   expect clear_share(values, 9) is none
 }
 
-test "nor is a busy spell at half of the width, where the sync word shows in every second frame" {
+test "a busy spell isn't static at half of the width, where every second frame has the sync word" {
   // At a width of 24, the idle data lines up with half of this word.
   sender = Beacon { ..samples.crc(24, 0x107), sync: "1000100011010111" }
   expect clear_share(mostly_idle(sender, each(0, 4)), 24) is none

@@ -85,7 +85,7 @@ test "neither a preamble nor a piece of the word that recurs makes a narrower fr
   expect sync_of(pass_of(1, _ => sync16 + "????????11101011????????????????")) == (48, sync16)
 }
 
-test "a short word is found too, and a counter beside it doesn't widen a coded frame" {
+test "a short word is found, and a counter beside it doesn't widen a coded frame" {
   coded = samples.to_digits(Beacon {}.record(1, 1000))
   values = pass_of(
     1,
