@@ -1,33 +1,14 @@
+// The rules that hold for any recording. The tests in beacons/ go on from here, a topic to a file.
 import random
 import ./candidate { Candidate }
 import ./code
-import ./equation { Equation }
-import ./frames { Framing, Width }
 import ./report
 import ./samples { Beacon, sync11, sync16, sync7 }
 import ./verdict { Frame }
-
-fn verdict_of(values: [Bool]) -> Verdict {
-  analyze(samples.to_bits(values), Plan { max_width: 100, samples: 8 }).verdict
-}
-
-fn frame_of(values: [Bool]) -> Frame {
-  :framed(frame) = verdict_of(values) else panic("no frame was found")
-  frame
-}
-
-fn parity_bits(frame: Frame) -> Set<List<Int>> {
-  Set.of(frame.parity.map(one => one.equation.bits))
-}
-
-// Takes the searched bits from one recording, and the held-out bits from another.
-fn splice(searched: [Bool], held_out: [Bool]) -> List<Bool> {
-  stretch = (searched.size + 14) / 15
-  List.filled_by(searched.size, at => if at / stretch % 2 == 0 {
-    searched[at]
-  } else {
-    held_out[at]
-  })
+import ./beacons/helpers {
+  verdict_of, frame_of, parity_bits, splice, from_pattern, telemetry, weather, expect_only_the_code,
+  binary, bytewise, expect_whole_frame, any_sync, followed, expect_whole_code, with_flags,
+  with_count,
 }
 
 test "a beacon under light noise is described exactly, with exact counts" (seed: u16) {
@@ -89,15 +70,6 @@ test "a repeating pattern is padding, and not parity" {
   expect frame.framing.width == 7 and frame.padding.size == 7 and frame.parity.is_empty()
 }
 
-// Fills each ? of the repeated pattern with a random bit.
-fn from_pattern(pattern: Str, size: Size, share_of_ones: F64) -> List<Bool> {
-  filler = samples.noise(1, size, share_of_ones)
-  List.filled_by(size, at => match pattern[at % pattern.size] {
-    '?' => filler[at]
-    digit => digit == '1'
-  })
-}
-
 test "padding isn't parity at a part of its frame, even when the whole is too wide to search" {
   expect not verdict_of(from_pattern("10????10001?0?11", 1688, 0.6)).has_code()
   expect not verdict_of(from_pattern("?000?101", 18_138, 0.57)).has_code()
@@ -125,48 +97,6 @@ test "a convolutional code isn't given a block length" {
   expect verdict_of(values.flat_map(pair => pair)) is :unframed
 }
 
-// A beacon with 16 data bits, of which some are given by `field`, from a random number for each
-// frame.
-fn telemetry(beacon: Beacon, field: fn(Int, F64) -> List<Bool>) -> List<Bool> {
-  var rng = random.new(1), payload = List<Bool>()
-  for frame in 0..2000 {
-    bits = field(frame, rng.float())
-    payload.append(bits + samples.noise(frame, 16 - bits.size))
-  }
-
-  beacon.send(payload)
-}
-
-const weather = Beacon { sync: sync7, codewords: 4, is_interleaved: true }
-
-fn expect_only_the_code(values: [Bool], without: [List<Int>] = []) {
-  found = analyze(samples.to_bits(values), Plan { max_width: 140, samples: 8 })
-  :framed(frame) = found.verdict else panic("no frame was found")
-  expect frame.framing == Framing { width: 35, offset: 0 }
-  expect parity_bits(frame) == weather.equations().difference(Set.of(without))
-  expect frame.padding.size == 7
-  expect found.repairs == Repairs {}
-}
-
-test "a flag that's seldom set is data, and not padding" {
-  expect_only_the_code(telemetry(weather, (_, chance) => [chance < 0.03]))
-}
-
-test "sign bits that usually agree are data, and aren't mended" {
-  expect_only_the_code(telemetry(weather, (_, chance) => [
-    chance < 0.5,
-    chance < 0.54,
-    chance < 0.58,
-  ]))
-}
-
-test "lopsided data doesn't crowd out the code" {
-  values = weather.send(samples.noise(1, 16 * 4000, share_of_ones: 0.15))
-  expect parity_bits(frame_of(samples.damage(values, 1, 0.002))) == weather.equations()
-}
-
-fn binary(number: Int, size: Int) -> List<Bool> { samples.from_digits(number.to_radix(2, size)) }
-
 test "a frame counter doesn't make a multiple of the frame look better" {
   modulus = each(2, 8, 64)
   size = u64(modulus - 1).bit_width()
@@ -191,85 +121,6 @@ test "a checksum across bytes is found, though their padding repeats sooner" {
 
   frame = frame_of(values)
   expect frame.framing.width == 16 and frame.parity.size == 3 and frame.padding.size == 4
-}
-
-test "uncoded data has no code and no padding, whatever its habits" (seed: u16) {
-  var rng = random.new(seed), columns = List.filled_by(3, bit => samples.noise(seed + bit, 3000))
-
-  // A habit is the sum of some earlier bits, or of none, except in a share of the frames.
-  for _ in 0..rng.between(1, 5) {
-    terms = rng.sample(columns[..3], rng.between(0, 3))
-    lapses = samples.noise(rng.below(1 << 30), 3000, F64(rng.between(4, 15)) / 100.0)
-    columns.push(
-      List.filled_by(3000, frame => (terms.count(term => term[frame]) % 2 == 1) != lapses[frame])
-    )
-  }
-
-  rng.shuffle(edit columns)
-  bare = Beacon { sync: sync11, data_size: columns.size, rules: [] }
-  sent =
-    bare.send(List.filled_by(3000, frame => columns.map(bits => bits[frame])).flat_map(it => it))
-  heard = samples.damage(sent, seed, if rng.chance(0.5) { 0.0 } else { 0.001 })
-
-  found = analyze(samples.to_bits(heard), Plan { max_width: 40, samples: 4 })
-  :framed(frame) = found.verdict else panic("no frame was found")
-  expect frame.parity.is_empty() and found.repairs == Repairs {}
-  expect frame.framing == Framing { width: bare.width(), offset: 0 }
-  expect frame.padding.map(one => one.equation.is_odd) == samples.from_digits(sync11)
-}
-
-// A reading's top three bits follow a habit, except in a spell of 150 frames. Nothing that the
-// spell breaks may be reported or mended, and the other three codewords have to be found.
-fn expect_spell_left_alone(seed: Int, frame_count: Int, first_frame: Int) {
-  var rng = random.new(seed), payload = samples.noise(seed, 16 * frame_count)
-  is_signed = rng.chance(0.5)
-  calm = samples.noise(seed + 1, 3)
-  for frame in 0..frame_count {
-    if first_frame <= frame < first_frame + 150 { continue }
-    sign = is_signed and rng.chance(0.5)
-    for bit, value in calm { payload[16 * frame + bit] = value != sign }
-  }
-
-  sent = weather.send(payload)
-  found = analyze(samples.to_bits(sent), Plan { min_width: 35, max_width: 35, samples: 2 })
-  :framed(frame) = found.verdict else panic("no frame was found")
-  expect found.repairs == Repairs {}
-
-  // If the searched side has just a few frames of the spell, it's a habit too rare to tell from
-  // noise there, and may move the place where frames begin.
-  offset = frame.framing.offset
-  rows = sent[offset..][..35 * (frame_count - 1)]
-  for one in frame.parity + frame.padding {
-    Equation { bits, is_odd } = one.equation
-    expect rows.chunks(35).all(row => bits.count(bit => row[bit]) % 2 == Int(is_odd))
-  }
-
-  shown = Set.of(frame.parity.map(one => one.equation.shifted(offset).bits))
-  others = weather.equations().keys().filter(bits => bits[0] != weather.position(0, 0))
-  expect shown.has_all(Set.of(others))
-}
-
-test "a spell of other weather is left alone, wherever it falls" (seed: u16, is_long: Bool) {
-  var rng = random.new(-1 - Int(seed))
-  frame_count = if is_long { 40_000 } else { 6000 }
-  expect_spell_left_alone(seed, frame_count, rng.below(frame_count - 150))
-}
-
-test "the held-out padding alone, or the parity alone, can rule an equation out" {
-  has_sync = each(true, false)
-  beacon = if has_sync { Beacon { sync: sync11, rules: [[0, 1, 2]] } } else { Beacon {} }
-  var values = beacon.record(1, 1500)
-  for frame in 100..130 {
-    at = frame * beacon.width() + beacon.position(0, 4)
-    values[at] = not values[at]
-  }
-
-  frame = frame_of(values)
-  expect frame.dropped == 1 and frame.parity.size == beacon.rules.size - 1
-}
-
-test "a spell is left alone in searched frames that the hunt skips" {
-  expect_spell_left_alone(1, 60_000, 100)
 }
 
 test "lines of text don't widen a frame to something that isn't even a multiple of it" {
@@ -506,14 +357,6 @@ test "runs that are short for a frame with a code are noise, though they cost it
   expect_nothing_left_out(values, Plan { max_width: 30, samples: 4 })
 }
 
-// The (12,8) Hamming code.
-const bytewise = Beacon {
-  data_size: 8,
-  rules: [[0, 2, 4, 5], [0, 1, 3, 5, 6], [0, 1, 2, 4, 6, 7], [1, 3, 4, 7]],
-  is_interleaved: true,
-  sync: sync11,
-}
-
 test "a slow count doesn't pull the frame off its sync word, or get good bits flipped" {
   beacon = Beacon { ..bytewise, codewords: 4 }
   readings = samples.walk(1, 8000, 0.1)
@@ -600,16 +443,6 @@ test "a sync word is found and is never parity, however slow the data is" (seed:
   expect frame.padding.count(one => is_sync[one.equation.first()]) == is_sync.count(bit => bit)
 }
 
-fn expect_whole_frame(beacon: Beacon, values: [Bool]) {
-  found = analyze(samples.to_bits(values), Plan { max_width: beacon.width(), samples: 4 })
-  :framed(frame) = found.verdict else panic("no frame was found")
-  expect frame.framing == Framing { width: beacon.width(), offset: beacon.offset }
-  expect frame.padding.map(one => one.equation.is_odd) == samples.from_digits(beacon.sync)
-  expect frame.parity.size == beacon.equations().size
-  expect frame.codewords().map(word => word.bits.size)
-    == List.filled(beacon.codewords, beacon.block_size())
-}
-
 fn spelled(text: Str) -> Text {
   samples.to_digits(text.bytes.flat_map(byte => binary(byte, 8)))
 }
@@ -672,11 +505,6 @@ test "a sync word of 16 bits marks idle frames, whatever comes before it" {
   frames = beacon.send(from_pattern("1???????00000000", 8 * 3000, 0.5)).chunks(28).list()
   values = List.filled_by(frames.size, frame => frames[frame] + [frame % 2 == 0])
   expect frame_of(values.flat_map(frame => frame)).framing.width == 29
-}
-
-// A sync word of 7 to 32 bits, with anything from one 1 to one 0.
-fn any_sync(edit rng: random.Rng) -> Text {
-  [sync7, sync11, sync16, "00011010110011111111110000011101", "0001000", "11111110"][rng.below(6)]
 }
 
 test "short dropouts cost no bit of the sync word, and make no equation" (seed: u16) {
@@ -900,10 +728,6 @@ test "a frame is found though all of its data is rare flags" {
   expect_whole_frame(beacon, beacon.send(samples.noise(1, 8 * 5000, share_of_ones: 0.03)))
 }
 
-fn followed(values: [Bool]) -> Analysis {
-  follow(samples.to_bits(values), Plan { max_width: 64, samples: 4 })
-}
-
 test "a pass gives its code, with the locks and counts that you get by hand" (seed: u16) {
   var rng = random.new(seed)
   beacon = Beacon { sync: sync16, codewords: rng.between(1, 4), is_interleaved: rng.chance(0.5) }
@@ -1062,51 +886,10 @@ test "a recording that's too short to search reads the same when it's followed" 
     == report.describe(analyze(samples.to_bits(values), Plan { max_width: 64, samples: 4 }))
 }
 
-// Expects every equation of every codeword, and that each codeword with one error or none is mended
-// to what was sent. The codewords have to be interleaved, and the recording to begin with a frame.
-fn expect_whole_code(beacon: Beacon, sent: [Bool], heard: [Bool]) {
-  width = beacon.width()
-  found = analyze(samples.to_bits(heard), Plan { min_width: width, max_width: width, samples: 8 })
-  :framed(frame) = found.verdict else panic("no frame was found")
-  expect frame.framing == Framing { width, offset: 0 }
-  expect frame.parity.size == beacon.equations().size
-  expect code.interleaving_depth(frame.codewords()) == beacon.codewords
-
-  words = List.filled_by(beacon.codewords, word => {
-    List.filled_by(beacon.block_size(), bit => beacon.position(word, bit))
-  })
-
-  expect frame.codewords().map(word => word.bits) == words
-
-  var mended = copy heard
-  for at in found.repairs.flips { mended[at] = not mended[at] }
-  for start in 0..sent.size by width {
-    for bits in words {
-      expect bits.count(bit => heard[start + bit] != sent[start + bit]) > 1
-        or bits.all(bit => mended[start + bit] == sent[start + bit])
-    }
-  }
-}
-
 // A code that can mend one error, with short equations or long ones.
 fn any_code(edit rng: random.Rng) -> Beacon {
   all = [samples.crc(48, 0x11021), samples.crc(32, 0x18005), samples.crc(24, 0x107), bytewise]
   Beacon { ..all[rng.below(all.size)], sync: sync16, is_interleaved: true }
-}
-
-// Sends random data, but for a few flags that are each set in this share of the frames.
-fn with_flags(beacon: Beacon, edit rng: random.Rng, frame_count: Int, share: F64) -> List<Bool> {
-  size = beacon.data_size * beacon.codewords
-  all = List.filled_by(size, bit => bit)
-  count = rng.between(1, beacon.data_size / 6)
-  places = if rng.chance(0.5) { all[..count] } else { rng.sample(all, count) }
-  usual = rng.chance(0.3)
-  var payload = samples.noise(rng.below(1 << 30), size * frame_count)
-  for start in 0..payload.size by size {
-    for bit in places { payload[start + bit] = usual != rng.chance(share) }
-  }
-
-  beacon.send(payload)
 }
 
 test "rare flags cost a code nothing, wherever they are in it" (seed: u16) {
@@ -1163,18 +946,6 @@ fn expect_only_the_code_under_bursts(seed: Int) {
   sent = telemetry(Beacon { ..weather, sync: sync16 }, (_, chance) => [chance < 0.5, chance < 0.66])
   heard = samples.with_bursts(sent, seed, rng.between(2, 4), 0.004, 44)
   expect_whole_code(Beacon { ..weather, sync: sync16 }, sent, heard)
-}
-
-// Sends a count of this many bits, and random data.
-fn with_count(beacon: Beacon, size: Int, frame_count: Int, seed: Int) -> List<Bool> {
-  var payload = samples.noise(seed, beacon.data_size * frame_count)
-  for frame in 0..frame_count {
-    for bit in 0..size {
-      payload[frame * beacon.data_size + bit] = (frame >> (size - 1 - bit)) & 1 == 1
-    }
-  }
-
-  beacon.send(payload)
 }
 
 fn expect_counted_frames(kind: Beacon, size: Int, frame_count: Int, seed: Int, error_rate: F64) {
