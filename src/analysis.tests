@@ -1,12 +1,11 @@
 // The rules that hold for any recording. The tests in beacons/ go on from here, a topic to a file.
 import random
-import ./code
 import ./report
-import ./samples { Beacon, sync11, sync16, sync7 }
+import ./samples { Beacon, sync11, sync16 }
 import ./verdict { Frame }
 import ./beacons/helpers {
   verdict_of, frame_of, parity_bits, splice, from_pattern, telemetry, weather, binary, bytewise,
-  expect_whole_frame, any_sync, followed, expect_whole_code, with_flags, with_count,
+  any_sync, followed, expect_whole_code, with_flags, with_count,
 }
 
 test "a beacon under light noise is described exactly, with exact counts" (seed: u16) {
@@ -95,56 +94,6 @@ test "a convolutional code isn't given a block length" {
   expect verdict_of(values.flat_map(pair => pair)) is :unframed
 }
 
-test "a counter isn't a code" {
-  bare = Beacon { sync: sync7, data_size: 16, rules: [] }
-  frame = frame_of(telemetry(bare, (frame, _) => binary(frame % 256, 8)))
-  expect frame.framing.width == 23 and frame.padding.size == 7 and frame.parity.is_empty()
-}
-
-test "a frame counter doesn't lower the interleaving depth" {
-  beacon = Beacon { sync: sync11, codewords: 8, is_interleaved: true }
-  payload = List.filled_by(2000, frame => binary(frame, 16) + samples.noise(frame, 16))
-  words = frame_of(beacon.send(payload.flat_map(message => message))).codewords()
-  expect words.size < 8 and code.interleaving_depth(words) == 8
-}
-
-test "a rare flag beside the sync word stays in its code" (seed: u16) {
-  var rng = random.new(seed)
-  beacon = Beacon { sync: sync16, codewords: 2, is_interleaved: rng.chance(0.5) }
-  (flags, share) = (rng.between(1, 8), F64(rng.between(3, 10)) / 100.0)
-  (rare, usual) = (samples.noise(seed, 8 * 5000, share), rng.chance(0.5))
-  lively = samples.noise(seed + 1, rare.size)
-  payload =
-    List.filled_by(rare.size, at => if at % 8 < flags { rare[at] != usual } else { lively[at] })
-  expect_whole_frame(beacon, beacon.send(payload))
-}
-
-test "a rare flag in a code doesn't make a sync word of the plain padding beside it" (seed: u16) {
-  var rng = random.new(seed)
-  usual = rng.chance(0.5)
-  beacon = Beacon {
-    ..if rng.chance(0.5) { weather } else { bytewise },
-    sync: "{Int(not usual)}".repeat(rng.between(6, 12)),
-    codewords: 1,
-  }
-
-  (size, share) = (beacon.data_size, F64(rng.between(2, 4)) / 100.0)
-  (rare, lively) = (samples.noise(seed, 6000, share), samples.noise(seed + 1, 6000 * size))
-  payload = List.filled_by(lively.size, at => if at % size == 0 {
-    rare[at / size] != usual
-  } else {
-    lively[at]
-  })
-
-  frame = frame_of(samples.damage(beacon.send(payload), seed, [0.0, 0.0005][rng.below(2)]))
-  expect frame.padding.size == beacon.sync.size and frame.parity.size == beacon.rules.size
-}
-
-test "a frame is found though all of its data is rare flags" {
-  beacon = Beacon { sync: sync16, codewords: 2, is_interleaved: true }
-  expect_whole_frame(beacon, beacon.send(samples.noise(1, 8 * 5000, share_of_ones: 0.03)))
-}
-
 test "other bits outside the locks give the same report" (seed: u16) {
   heard = samples.as_pass(Beacon { sync: sync16, codewords: 2 }.record(seed, 700), seed, 30)
   found = followed(heard)
@@ -158,36 +107,6 @@ test "other bits outside the locks give the same report" (seed: u16) {
   again = analyze_locked(samples.to_bits(other), locks, [30], Plan { max_width: 64, samples: 4 })
   expect found.verdict.has_code() and again.repairs == found.repairs
   expect report.describe(Analysis { ..again, widths: found.widths }) == report.describe(found)
-}
-
-// A code that can mend one error, with short equations or long ones.
-fn any_code(edit rng: random.Rng) -> Beacon {
-  all = [samples.crc(48, 0x11021), samples.crc(32, 0x18005), samples.crc(24, 0x107), bytewise]
-  Beacon { ..all[rng.below(all.size)], sync: sync16, is_interleaved: true }
-}
-
-test "rare flags cost a code nothing, wherever they are in it" (seed: u16) {
-  var rng = random.new(seed)
-  beacon = any_code(edit rng)
-  sent = with_flags(beacon, edit rng, 4000, F64(rng.between(1, 10)) / 100.0)
-  expect_whole_code(beacon, sent, samples.damage(sent, seed, [0.0, 0.0005, 0.001][rng.below(3)]))
-}
-
-test "flags cost a code nothing, though they're too rare for a sample of the frames to show" (
-  seed: u16,
-) {
-  expect_rarest_flags_found(seed)
-}
-
-test "a flag costs a code nothing, though its few lapses could pass for dropouts" {
-  expect_rarest_flags_found(each(259, 946, 27_321))
-}
-
-fn expect_rarest_flags_found(seed: Int) {
-  var rng = random.new(seed)
-  beacon = Beacon { ..samples.crc(18, 0x107), sync: sync16 }
-  sent = with_flags(beacon, edit rng, 40_000, 0.001)
-  expect_whole_code(beacon, sent, sent)
 }
 
 test "bursts that are no longer than the depth neither lose nor join codewords" (seed: u16) {
@@ -220,41 +139,6 @@ fn expect_only_the_code_under_bursts(seed: Int) {
   sent = telemetry(Beacon { ..weather, sync: sync16 }, (_, chance) => [chance < 0.5, chance < 0.66])
   heard = samples.with_bursts(sent, seed, rng.between(2, 4), 0.004, 44)
   expect_whole_code(Beacon { ..weather, sync: sync16 }, sent, heard)
-}
-
-fn expect_counted_frames(kind: Beacon, size: Int, frame_count: Int, seed: Int, error_rate: F64) {
-  beacon = Beacon { ..kind, sync: sync16 }
-  sent = with_count(beacon, size, frame_count, seed)
-  expect_whole_code(beacon, sent, samples.damage(sent, seed, error_rate))
-}
-
-test "a count doesn't hide a CRC, though one of its bits changes just where the stretches do" {
-  expect_counted_frames(samples.crc(32, 0x11021), 16, 61_440, 1, 0.0)
-}
-
-test "a count doesn't hide a CRC at any length of recording" (seed: u16) {
-  var rng = random.new(seed)
-
-  // Round lengths are the likeliest to keep step with it.
-  frame_count = match rng.below(3) {
-    0 => rng.between(4000, 32_000)
-    1 => 15 * 64 * rng.between(4, 32)
-    else => (15 << rng.between(8, 11)) + [0, rng.between(-3, 3)][rng.below(2)]
-  }
-
-  kind = if rng.chance(0.5) { samples.crc(24, 0x107) } else { samples.crc(24, 0x11021) }
-  size = [8, u64(frame_count).bit_width() - 1][rng.below(2)]
-  expect_counted_frames(kind, size, frame_count, seed, [0.0, 0.0005][rng.below(2)])
-}
-
-test "a constant above a count is still padding, at the length that would hide a bit there" {
-  beacon = Beacon { ..samples.crc(24, 0x107), sync: sync16 }
-  payload = List.filled_by(15 * 256, frame => {
-    samples.noise(frame, 15) + [false] + binary(frame % 256, 8)
-  })
-
-  frame = frame_of(beacon.send(payload.flat_map(message => message)))
-  expect frame.parity.size == 8 and frame.padding.any(one => one.equation.bits == [31])
 }
 
 test "fixed fill never makes a false frame or code, or changes a clean recording" (seed: u16) {
