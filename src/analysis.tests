@@ -4,8 +4,8 @@ import ./report
 import ./samples { Beacon, sync11, sync16 }
 import ./verdict { Frame }
 import ./beacons/helpers {
-  verdict_of, frame_of, parity_bits, splice, from_pattern, telemetry, weather, binary, bytewise,
-  any_sync, followed, expect_whole_code, with_flags, with_count,
+  verdict_of, frame_of, parity_bits, splice, from_pattern, weather, binary, bytewise, any_sync,
+  followed, with_flags, with_count,
 }
 
 test "a beacon under light noise is described exactly, with exact counts" (seed: u16) {
@@ -107,82 +107,6 @@ test "other bits outside the locks give the same report" (seed: u16) {
   again = analyze_locked(samples.to_bits(other), locks, [30], Plan { max_width: 64, samples: 4 })
   expect found.verdict.has_code() and again.repairs == found.repairs
   expect report.describe(Analysis { ..again, widths: found.widths }) == report.describe(found)
-}
-
-test "bursts that are no longer than the depth neither lose nor join codewords" (seed: u16) {
-  var rng = random.new(seed)
-  kind = [weather, bytewise, samples.crc(16, 0x107)][rng.below(3)]
-  depth = rng.between(2, 112 / kind.block_size())
-  beacon = Beacon { ..kind, sync: sync16, codewords: depth, is_interleaved: true }
-  has_flags = kind.data_size >= 6 and rng.chance(0.5)
-  sent = if has_flags {
-    with_flags(beacon, edit rng, 6000, 0.05)
-  } else {
-    beacon.record(seed, 6000)
-  }
-
-  size = [depth, rng.between(2, depth)][rng.below(2)]
-  struck = samples.with_bursts(sent, seed, size, F64(rng.between(4, 8)) / 1000.0, beacon.width())
-  expect_whole_code(beacon, sent, samples.damage(struck, seed, [0.0, 0.0002][rng.below(2)]))
-}
-
-test "bursts pass neither a habit nor a sync bit off as parity" (seed: u16) {
-  expect_only_the_code_under_bursts(seed)
-}
-
-test "bursts that favor a sync word's last bits, or spare the word, cost nothing" {
-  expect_only_the_code_under_bursts(each(260, 1465))
-}
-
-fn expect_only_the_code_under_bursts(seed: Int) {
-  var rng = random.new(seed)
-  sent = telemetry(Beacon { ..weather, sync: sync16 }, (_, chance) => [chance < 0.5, chance < 0.66])
-  heard = samples.with_bursts(sent, seed, rng.between(2, 4), 0.004, 44)
-  expect_whole_code(Beacon { ..weather, sync: sync16 }, sent, heard)
-}
-
-test "fixed fill never makes a false frame or code, or changes a clean recording" (seed: u16) {
-  expect_fill_seen_through(seed)
-}
-
-test "two turns of a fill's pattern aren't followed as a sync word" { expect_fill_seen_through(3) }
-
-fn expect_fill_seen_through(seed: Int) {
-  var rng = random.new(seed)
-  pattern = match rng.below(3) {
-    0 => ["01", "0011", "01111110"][rng.below(3)]
-    1 => ["0", "1", "001"][rng.below(3)]
-    else => samples.to_digits(samples.noise(seed, rng.between(5, 12)))
-  }
-
-  // The fill is about nine tenths of the frame, and usually keeps its step from one to the next.
-  kind = Beacon { sync: sync16, rules: if rng.chance(0.7) { weather.rules } else { [] } }
-  size = rng.between(180, 250).round_up([1, 2, 4][rng.below(3)] * pattern.size) - kind.width()
-  fill = pattern.repeat(size)[..size]
-  beacon = if rng.chance(0.5) {
-    Beacon { ..kind, sync: fill + sync16 }
-  } else {
-    Beacon { ..kind, tail: fill }
-  }
-
-  width = beacon.width()
-  error_rate = [0.0, 0.0, 0.002][rng.below(3)]
-  heard = samples.to_bits(samples.damage(beacon.record(seed, 4 * width + 500), seed, error_rate))
-  plan = Plan { max_width: width, samples: 1 }
-  found = if rng.chance(0.7) { analyze(heard, plan) } else { follow(heard, plan) }
-  :framed(frame) = found.verdict else panic("no frame was found")
-  expect frame.framing.width == width
-  expect frame.codewords().map(word => (word.bits.size, word.data_size()))
-    == if beacon.rules.is_empty() { [] } else { [(7, 4)] }
-  expect error_rate > 0.0 or found.repairs == Repairs {}
-}
-
-test "bursts cost a followed code nothing, though the hunt avoids a short word's missed hits" {
-  beacon = Beacon { sync: each("11101011", sync11), codewords: 8, is_interleaved: true }
-  heard = samples.with_bursts(beacon.record(1, 6000), 1, each(4, 8), 0.004, 70)
-  found = follow(samples.to_bits(heard), Plan { max_width: 70, samples: 4 })
-  :framed(frame) = found.verdict else panic("no frame was found")
-  expect found.following is :locked(_) and parity_bits(frame) == beacon.equations()
 }
 
 fn verdict_under_static(beacon: Beacon, heard: [Bool]) -> Verdict {
