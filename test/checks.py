@@ -1,4 +1,4 @@
-"""Checks the built program, $PROGRAM, on a known code, for the scripts beside this file.
+"""Checks the built program, $PROGRAM, on a made-up recording, for the scripts beside this file.
 
 Every pass count that it prints is counted again here, from the words of the report alone.
 """
@@ -7,7 +7,7 @@ import re
 import subprocess
 import time
 
-from made_up import INVERT, add_noise, pack, rng, transmit
+from made_up import pack
 
 
 def silent_frames(digits, width, offset):
@@ -37,63 +37,67 @@ def count_by_hand(digits, stretch, width, offset, bits, value, silent):
     return passes, frames
 
 
-def check(
-    name, code, depth, sync, frame_count, error_rate, share_left,
-    gaps=(), struck=b"01", fields=(), bursts=(), static=(),
-):
-    """`share_left` is the most of the codewords' errors that may be left after mending.
+def check(name, recording, share_left):
+    """`share_left` is the most of the codewords' errors that may be left after mending."""
+    report, mended = run(name, recording.heard)
+    if recording.sync:
+        silent = silent_frames(recording.heard, recording.width, recording.offset)
+    else:
+        silent = b"0" * recording.frame_count
 
-    Each gap is a start, a size and the digit that fills it. Noise changes only the `struck` digits.
-    Each burst is a slice, whose digits are inverted. Each spell of static is a range of frames.
-    """
-    data_size, rules = code
-    size = data_size + len(rules)
-    width = len(sync) + depth * size
-    sent = transmit(code, depth, sync, frame_count, fields)[8:]
-    heard = add_noise(sent, error_rate, struck)
-    for start, length, digit in gaps:
-        heard[start : start + length] = digit * length
-    for burst in bursts:
-        heard[burst] = heard[burst].translate(INVERT)
-    offset = -8 % width
-    for spell in static:
-        start, length = offset + spell.start * width, len(spell) * width
-        heard[start : start + length] = format(rng.getrandbits(length), f"0{length}b").encode()
+    check_heading(report, recording, silent)
+    check_pass_counts(report, recording, silent)
+    check_mending(mended, recording, silent, share_left)
+
+
+def run(name, digits):
+    """Returns the report, and the mended copy as one number."""
     with open(name, "wb") as file:
-        file.write(pack(heard))
+        file.write(pack(digits))
 
     began = time.monotonic()
     command = [os.environ["PROGRAM"], name, "--format", "packed", "--mended", f"{name}.mended"]
     report = subprocess.run(command, check=True, capture_output=True, text=True).stdout
-    print(f"{name}: {len(heard):,} bits in {time.monotonic() - began:.1f} s")
+    print(f"{name}: {len(digits):,} bits in {time.monotonic() - began:.1f} s")
+    with open(f"{name}.mended", "rb") as file:
+        return report, int.from_bytes(file.read(), "big")
 
-    assert f"{width} bits, and the first whole one begins at bit {offset}\n" in report, report
-    assert re.search(rf" {depth} codewords? of {size} bits \({data_size} data, \d+ parity\)\n", report)
+
+def check_heading(report, recording, silent):
+    """Checks the frame, the code, the sync word and the silence."""
+    depth, sync = recording.depth, recording.sync
+    frame = f"{recording.width} bits, and the first whole one begins at bit {recording.offset}\n"
+    assert frame in report, report
+    sizes = rf"{recording.block_size} bits \({recording.data_size} data, \d+ parity\)"
+    assert re.search(rf" {depth} codewords? of {sizes}\n", report), report
     assert f"Interleave {'none' if depth == 1 else f'depth {depth}'}\n" in report, report
     padding = f"bits 0-{len(sync) - 1} = {sync}\n"
     assert (padding in report) if sync else ("padding" not in report), report
 
-    silent = silent_frames(heard, width, offset) if sync else b"0" * frame_count
     left_out = silent.count(b"1")
     shown = re.findall(r"Silence    (.*) frames left out\n", report)
-    assert shown == ([f"{left_out:,}"] if gaps else []), report
+    assert shown == ([f"{left_out:,}"] if recording.has_gaps else []), report
 
+
+def check_pass_counts(report, recording, silent):
+    heard, width, offset = recording.heard, recording.width, recording.offset
     stretch = int(re.search(r"every second stretch of (\d+)", report)[1])
     equations = re.findall(r"(\d+)/(\d+)  (b\d+ = .*)", report)
-    assert len(equations) == depth * len(rules), report
+    assert len(equations) == recording.depth * len(recording.rules), report
     for passes, frames, equation in equations:
         bits = [int(bit) for bit in re.findall(r"b(\d+)", equation)]
         value = int(equation.endswith("+ 1"))
         counted = count_by_hand(heard, stretch, width, offset, bits, value, silent)
         assert (int(passes), int(frames)) == counted, (equation, counted)
 
-    with open(f"{name}.mended", "rb") as file:
-        mended = int.from_bytes(file.read(), "big")
-    masks = {ord("0"): b"0" * len(sync) + b"1" * (depth * size), ord("1"): b"0" * width}
-    coded = int(b"".join(masks[flag] for flag in silent[: frame_count - 1]), 2)
-    sent, heard = int(sent, 2), int(heard, 2)
+
+def check_mending(mended, recording, silent, share_left):
+    width, whole_frames = recording.width, recording.frame_count - 1
+    masks = {ord("0"): (b"0" * len(recording.sync)).ljust(width, b"1"), ord("1"): b"0" * width}
+    coded = int(b"".join(masks[flag] for flag in silent[:whole_frames]), 2)
+    sent, heard = int(recording.sent, 2), int(recording.heard, 2)
     assert (mended ^ heard) & ~coded == 0, "only codewords in whole frames with a signal may change"
-    for spell in static:
-        coded &= ~((1 << len(spell) * width) - 1 << (frame_count - 1 - spell.stop) * width)
+    for spell in recording.static:
+        coded &= ~((1 << len(spell) * width) - 1 << (whole_frames - spell.stop) * width)
     before, after = (bin((bits ^ sent) & coded).count("1") for bits in (heard, mended))
     assert after <= share_left * before, (before, after)

@@ -56,6 +56,49 @@ def add_noise(digits, error_rate, struck):
     return heard
 
 
+class Recording:
+    """What a beacon sent and what was heard of it, which begins 8 bits into a frame.
+
+    Each `with_` method spoils what was heard, and returns the recording.
+    """
+
+    def __init__(self, code, depth, sync, frame_count, fields=()):
+        self.data_size, self.rules = code
+        self.depth, self.sync, self.frame_count = depth, sync, frame_count
+        self.block_size = self.data_size + len(self.rules)
+        self.width = len(sync) + depth * self.block_size
+        self.offset = -8 % self.width
+        self.sent = transmit(code, depth, sync, frame_count, fields)[8:]
+        self.heard = bytearray(self.sent)
+        self.has_gaps, self.static = False, []
+
+    def with_noise(self, error_rate, struck=b"01"):
+        """Noise changes only the `struck` digits."""
+        self.heard = add_noise(self.heard, error_rate, struck)
+        return self
+
+    def with_gaps(self, gaps):
+        """Each gap is a start, a size and the digit that fills it."""
+        for start, size, digit in gaps:
+            self.heard[start : start + size] = digit * size
+        self.has_gaps = True
+        return self
+
+    def with_bursts(self, bursts):
+        """Each burst is a slice, whose digits are inverted."""
+        for burst in bursts:
+            self.heard[burst] = self.heard[burst].translate(INVERT)
+        return self
+
+    def with_static(self, spells):
+        """Each spell is a range of frames."""
+        for spell in spells:
+            start, size = self.offset + spell.start * self.width, len(spell) * self.width
+            self.heard[start : start + size] = format(rng.getrandbits(size), f"0{size}b").encode()
+        self.static += spells
+        return self
+
+
 def flag(share, frame_count):
     return add_noise(b"0" * frame_count, share, b"0")
 

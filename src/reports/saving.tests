@@ -1,6 +1,5 @@
 // Saving the mended copy, with --replace and without.
 import server/scenarios { CommandResult, read_file, read_file_bytes, run_command, write_file }
-import ../analysis { follow }
 import ../main { with_tool, beacon }
 import ../samples
 import ../texts { as_text }
