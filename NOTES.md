@@ -11,15 +11,15 @@ None.
    hand, and the same pass counts over them.
 2. **No bit that was used to find an equation is used for its pass count.** The search may know the
    locks, but the sync word and the width come from the searched bits alone.
-3. **I'm never told of a code that doesn't clear the evidence threshold.** Noise has no code, even if
-   it's lopsided or has silent gaps, and following makes none out of static, slips or inversions.
+3. **I'm never told of a code that doesn't clear the evidence threshold.** Noise has no code, even
+   if it's lopsided or has silent gaps, and following makes none out of static, slips or inversions.
 4. **Constant padding is never passed off as parity.** No sync bit is in an equation while dropouts
    spoil none in more than one frame in 25, or under the static that rule 5 allows. Fixed fill in a
    frame whose width is tried never gives me a false code, or changes a bit of a clean recording.
 5. **A block code under light noise is found,** with its width, alignment and interleaving. With a
    sync word it's found whole, even with rare flags or a counter in it, bursts no longer than its
-   depth, noise that strikes only ones or only zeros, or static on up to a twentieth of my recording,
-   at its ends or in one fade.
+   depth, noise that strikes only ones or only zeros, or static on up to a twentieth of my
+   recording, at its ends or in one fade.
 6. **Mending flips a bit only if that bit alone explains every failed equation of its codeword,** so
    a codeword with one error or none is never made worse.
 7. **My recording is never overwritten,** even with `--replace`, however it's opened or renamed. The
@@ -34,8 +34,8 @@ None.
    doesn't begin.
 10. **Silence and the bits outside the locks are never evidence,** for or against an equation or a
     constant, and are never changed. Only a frame that has a sync word has silence.
-11. **I'm never given the start that fails more** on the searched bits, where two starts fit the same
-    equations and no sync word decides.
+11. **I'm never given the start that fails more** on the searched bits, where two starts fit the
+    same equations and no sync word decides.
 12. **With `--follow`, a sync word of 16 bits or more is found, with its code,** under light noise,
     through inversions, with a slip every 50 frames, or with two thirds of the recording static. Up
     to 128 bits of plain padding or preamble beside the word cost me neither. That takes as many
@@ -82,10 +82,10 @@ The sync word:
   run of equal bits, since a dropout does just that.
 
 With `--follow`:
-- The frame is the narrowest that shows the sync word, even if uncoded data takes turns. If that word
-  is short or a preamble, and a multiple of the frame has a longer one, the rules for a steady
-  recording choose. But a piece of a longer word's preamble marks no frame, if that word leaves fewer
-  bits for data than such a frame has.
+- The frame is the narrowest that shows the sync word, even if uncoded data takes turns. If that
+  word is short or a preamble, and a multiple of the frame has a longer one, the rules for a steady
+  recording choose. But a piece of a longer word's preamble marks no frame, if that word leaves
+  fewer bits for data than such a frame has.
 - Of several fixed fields, the one that's locked onto is the one at which a steady frame would
   soonest begin. A frame that's all fixed is its own sync word, from any of its bits, unless the
   bits outside its locks show a code.
